@@ -1,0 +1,22 @@
+// The list of architects.
+import ../../src/architects
+import ./layout { Field, Layout }
+
+view ArchitectsScreen() at "/" in Layout {
+  live all = await Server.architects.list()
+
+  <h1>"Architects"</h1>
+  <button on.click={Server.sign_out("/")}>"Sign out"</button>
+  <ul class="list">
+    for architect in @all { <li>{architect.practice.name}</li> }
+  </ul>
+  <form
+    on.submit={
+      _ = await Server.architects.add(form)
+      form.reset()
+    }
+  >
+    <Field label="Practice" name="name" required/>
+    <button class="primary">"Add architect"</button>
+  </form>
+}
