@@ -1,13 +1,13 @@
 import test_tabs { css }
 import server/scenarios
-import ./account { joined }
 import ./main { play }
+import ./people { consultant }
 
 with scenarios
 
 test "an architect is recorded once, however the name is typed" with test_tabs {
   play(() => {
-    tab = joined("ann").open_tab("/")
+    tab = consultant("ann").open_tab("/")
     for name in ["Holt Studio", " holt STUDIO "] {
       tab.type("Practice", name)
       tab.click("Add architect")
