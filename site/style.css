@@ -1,9 +1,23 @@
 @import "stet/look";
 
-/* The build works out the page's colors from this one. `stet doc PAGE-PARTS.look` has the other settings, and the classes. */
-@palette { color: #0f766e }
+/* The build works out the page's colors from this one, the blue of a blueprint. */
+@palette { color: #1d4f8c; gray: warm }
 
-.sign-in { width: 100%; max-width: 24rem; margin-inline: auto }
+:root {
+  --radius: 6px;
+  --font-heading: "Iowan Old Style", Charter, Georgia, "Liberation Serif", serif;
+}
+
+h1 { font-size: 2rem; overflow-wrap: anywhere }
+h2 { font-size: 1.3rem }
+.brand { font-family: var(--font-heading); font-size: 1.15rem; line-height: 1.1; white-space: normal }
+.account { max-width: 100%; padding-inline: .4rem }
+.account .wide-only { overflow: hidden; text-overflow: ellipsis; white-space: nowrap }
+
+.field { display: grid; gap: .3rem; align-content: start }
+.form-column { max-width: 32rem }
+.person { --gap: .5rem; flex-wrap: nowrap }
+
 .signed-out { visibility: hidden }
 .sign-in-again { width: 26rem; border: 0; background: none; box-shadow: none }
 .sign-in-again[open] { display: grid; gap: 1rem }

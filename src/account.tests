@@ -37,3 +37,20 @@ test "signing in takes the right password, which its owner can change" with scen
     expect tab.is_visible("Your password has been changed.")
   })
 }
+
+test "the first partner gives their name, and signing out clears every tab"
+    with scenarios, test_tabs {
+  play(() => {
+    tab = signed_in("pat").open_tab("/account")
+    tab.type("Name", "Pat Okafor")
+    tab.click("Change name")
+    expect tab.has_text("Account menu", "Pat Okafor")
+
+    other = open_tab("/")
+    sign_in_by_form(other, "pat", "a-password")
+    second = open_tab("/people")
+    other.click("Account menu")
+    other.click("Sign out")
+    expect second.is_visible("Sign in") and not second.is_visible("pat@example.com")
+  })
+}

@@ -26,6 +26,7 @@ test "a partner invites another, demotes them, and disables them" with scenarios
   play(() => {
     (office, since) = (partner().open_tab("/account"), checkpoint())
     office.click("People")
+    office.click("Invite someone")
     office.type("Their name", "ann")
     office.type("Their email", "ann@example.com")
     office.type("Their role", "partner")
@@ -34,9 +35,11 @@ test "a partner invites another, demotes them, and disables them" with scenarios
 
     ann = signed_in("ann")
     expect ann.send(Server.people.list()).size == 2
-    office.click("Make ann@example.com consultant")
+    office.click("Change ann")
+    office.click("Make consultant")
     expect ann.send(Server.people.list()) fails e and e.kind is :forbidden
-    office.click("Disable ann@example.com")
+    office.click("Change ann")
+    office.click("Disable")
     expect ann.send(Server.people.list()) fails e and e.kind is :signed_out
   })
 }

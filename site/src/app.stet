@@ -6,6 +6,7 @@ import ./layout { Layout }
 import ./account_screen
 import ./architects_screen
 import ./people_screen
+import ./porch { Porch }
 import ./reset_screens
 import ./sign_in { SignInForm }
 
@@ -17,9 +18,11 @@ const config = site.Config {}
 view ErrorPage(error: CallError) at else in Layout {
   // If a session has just ended, the layout is already offering a sign-in.
   if error.kind is :signed_out and not Server.session_ended {
-    <SignInForm/>
+    <Porch><SignInForm/></Porch>
   } else {
-    <h1>{error.message}</h1>
-    <a href="/">"Go to the list"</a>
+    <main class="flow narrow">
+      <h1>{error.message}</h1>
+      <p><a href="/">"Back to the book"</a></p>
+    </main>
   }
 }

@@ -1,12 +1,12 @@
 // The list of architects.
 import ../../src/architects
-import ./layout { Field, Layout }
+import ./layout { Shell }
+import ./parts { Field }
 
-view ArchitectsScreen() at "/" in Layout {
+view ArchitectsScreen() at "/" in Shell {
   live all = await Server.architects.list()
 
   <h1>"Architects"</h1>
-  <button on.click={Server.sign_out("/")}>"Sign out"</button>
   <ul class="list">
     for architect in @all { <li>{architect.practice.name}</li> }
   </ul>

@@ -1,10 +1,10 @@
 // Signing in, which loads the page afresh at the same address.
 import ../../src/account
-import ./layout { Field }
+import ./parts { Field }
 
 pub view SignInForm() {
-  <form class="card sign-in" on.submit={await Server.account.sign_in(form)}>
-    <h2>"Welcome"</h2>
+  <form class="card" on.submit={await Server.account.sign_in(form)}>
+    <h2>"Welcome back"</h2>
     <Field label="Email" name="email" type="email" required autocomplete="username"/>
     <Field
       label="Password"

@@ -1,0 +1,19 @@
+// Small views that several screens use.
+
+// An input and its label. If what's typed is refused, Stet puts the reason after the label, inside
+// the div.
+pub view Field(label: Str, hint: Str = "", ...input) {
+  <div class="field">
+    <label>{label} <input .../></label>
+    if not hint.is_empty() { <small class="muted">{hint}</small> }
+  </div>
+}
+
+// A screen's title, with its buttons as the children.
+pub view Heading(title: Str, about: Str, children: view()) {
+  <title>{title}</title>
+  <header>
+    <hgroup><h1>{title}</h1><p>{about}</p></hgroup>
+    children()
+  </header>
+}
