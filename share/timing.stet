@@ -1,0 +1,132 @@
+// How late an architect usually is, and so when a building's window probably opens and closes. The
+// window is the time between its funding and the fixing of its layout.
+import time { Date }
+
+// A slip of the keyboard, such as the year 0027, would otherwise count as a delay of centuries.
+pub type Day = Date where 1950 <= it.year <= 2100, "Enter a date between 1950 and 2100."
+
+// `announced` is the first date that the architect gave. It's none if the firm only heard of the
+// milestone after it had happened.
+pub data Milestone { announced: Day? = none, actual: Day? = none }
+  where announced is not none or actual is not none,
+    "Enter the announced date, or the date that it happened."
+
+pub data Schedule { funding: Milestone, layout: Milestone }
+
+pub table MilestoneKind | label: Str {
+  funding               | "Funding"
+  layout                | "Layout"
+}
+
+pub fn Schedule.milestone(self, kind: MilestoneKind) -> Milestone {
+  match kind {
+    :funding => @funding
+    :layout => @layout
+  }
+}
+
+pub fn days_between(from: Date, to: Date) -> Int { to.day_number() - from.day_number() }
+
+// ## Delays
+
+// How many days late a completed milestone was, which is negative if it was early.
+pub fn Milestone.delay(self) -> Int? {
+  claim if @announced is some(announced) and @actual is some(actual) {
+    result == time.epoch_day(actual) - time.epoch_day(announced)
+  } else {
+    result is none
+  }
+
+  days_between(try @announced, try @actual)
+}
+
+// With an even number of delays, this is halfway between the middle two. Half a day is rounded
+// down, since it's better to call early than late.
+pub fn median(delays: [Int]) -> Int? {
+  claim (result is none) == delays.is_empty()
+
+  // At least half of the delays are on each side, so one disaster can't drag an estimate with it.
+  claim if result is some(middle) {
+    2 * delays.count(delay => delay <= middle) >= delays.size
+      and 2 * delays.count(delay => delay >= middle) >= delays.size
+  }
+
+  if delays.is_empty() { return none }
+  in_order = delays.sorted()
+  (lower, upper) = (in_order[(delays.size - 1) / 2], in_order[delays.size / 2])
+  (lower + upper).floor_div(2)
+}
+
+// What an architect's past says about their dates. `typical_delay` is none without a history.
+pub data TrackRecord { completed: Int = 0, typical_delay: Int? = none }
+
+// Takes all of one architect's schedules. Both kinds of milestone count alike.
+pub fn track_record(schedules: [Schedule]) -> TrackRecord {
+  funding_delays = schedules.filter_map(schedule => schedule.funding.delay())
+  layout_delays = schedules.filter_map(schedule => schedule.layout.delay())
+  delays = funding_delays + layout_delays
+  TrackRecord { completed: delays.size, typical_delay: median(delays) }
+}
+
+// ## Estimates
+
+// The best date that's known for a milestone.
+pub data Expected { day: Date, is_actual: Bool }
+
+pub fn Milestone.expected(self, typical_delay: Int?) -> Expected {
+  claim result.is_actual == (@actual is not none)
+  claim if @actual is some(actual) { result.day == actual }
+  claim if @actual is none and @announced is some(announced) {
+    time.epoch_day(result.day) == time.epoch_day(announced) + (typical_delay else 0)
+  }
+
+  if @actual is some(actual) { return Expected { day: actual, is_actual: true } }
+  announced = @announced else panic("a milestone has at least one date")
+  day = announced.plus_days(typical_delay else 0) else panic("a delay is at most 151 years")
+  Expected { day, is_actual: false }
+}
+
+// ## Stages
+
+// A window counts as opening or closing for this many days beforehand.
+pub const notice_days = 30
+
+// `lapsed` means that the layout's estimate has passed, and nobody has said whether it was fixed.
+pub type Stage = closing | open | opening | lapsed | early | fixed
+
+pub data Forecast { opens: Expected, closes: Expected, stage: Stage }
+
+pub fn Schedule.forecast(self, typical_delay: Int?, today: Date) -> Forecast {
+  // A layout is shown as fixed if it's known to be, and never on an estimate.
+  claim (result.stage is :fixed) == (@layout.actual is not none)
+
+  // Nobody is told to wait for funding that has already come.
+  claim if @funding.actual is not none { result.stage is not (:early | :opening) }
+
+  (opens, closes) = (@funding.expected(typical_delay), @layout.expected(typical_delay))
+  Forecast { opens, closes, stage: stage_on(today, opens, closes) }
+}
+
+pub fn stage_on(today: Date, opens: Expected, closes: Expected) -> Stage {
+  spec now = time.epoch_day(today)
+  spec is_funded = opens.is_actual or time.epoch_day(opens.day) <= now
+  spec is_unsettled = not closes.is_actual and now <= time.epoch_day(closes.day)
+  claim (result is :open | :closing) == (is_funded and is_unsettled)
+  claim (result is :early | :opening) == (not is_funded and is_unsettled)
+  claim if result is :open | :closing {
+    (result is :closing) == (time.epoch_day(closes.day) <= now + 30)
+  }
+
+  claim if result is :early | :opening {
+    (result is :opening) == (time.epoch_day(opens.day) <= now + 30)
+  }
+
+  (days_to_open, days_to_close) = (days_between(today, opens.day), days_between(today, closes.day))
+  if closes.is_actual { return :fixed }
+  if days_to_close < 0 { return :lapsed }
+  if opens.is_actual or days_to_open <= 0 {
+    return if days_to_close <= notice_days { :closing } else { :open }
+  }
+
+  if days_to_open <= notice_days { :opening } else { :early }
+}

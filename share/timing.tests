@@ -1,0 +1,78 @@
+pub fn day(text: Str) -> Day {
+  Day.of(Date.parse(text) else panic("not a date")) else panic("out of range")
+}
+
+// A blank stands for a date that isn't known.
+pub fn milestone(announced: Str, actual: Str = "") -> Milestone {
+  Milestone {
+    announced: if announced == "" { none } else { day(announced) },
+    actual: if actual == "" { none } else { day(actual) },
+  }
+}
+
+expect median([]) is none
+expect median([400, -3, 10]) == 10
+expect median([40, 10, 400, 20]) == 30
+expect median([7, 7, 7, 90]) == 7
+expect median([1, 2]) == 1 and median([-2, -1]) == -2
+
+test "the median is what's left once the extremes are struck out in pairs" (drawn: List<i16>) {
+  var left = drawn.map(delay => Int(delay))
+  found = median(left)
+  while left.size > 2 {
+    _ = left.remove(left.find(left.min() else never) else never)
+    _ = left.remove(left.find(left.max() else never) else never)
+  }
+
+  expect found == if left.is_empty() { none } else { some(left.sum().floor_div(left.size)) }
+}
+
+test "a track record has both kinds of milestone, but only those with both dates" {
+  record = track_record([
+    Schedule {
+      funding: milestone("2024-02-20", "2024-03-01"),  // 10 days late, over a leap day
+      layout: milestone("2024-06-01", "2024-07-31"),   // 60 days late
+    },
+    Schedule { funding: milestone("2025-01-10", "2025-01-05"), layout: milestone("2025-06-01") },
+    Schedule { funding: milestone("", "2025-03-01"), layout: milestone("2025-09-01") },
+  ])
+
+  expect record == TrackRecord { completed: 3, typical_delay: 10 }
+  expect track_record([]) == TrackRecord { completed: 0, typical_delay: none }
+}
+
+test "an estimate allows for the delay, until there's an actual date" {
+  expect milestone("2027-01-20").expected(none).day == day("2027-01-20")
+  expect milestone("2027-01-20").expected(45).day == day("2027-03-06")
+  expect milestone("2027-01-20").expected(-20).day == day("2026-12-31")
+  expect milestone("2027-01-20", "2027-01-02").expected(45).day == day("2027-01-02")
+}
+
+test "the longest delays that can be recorded still give an estimate" {
+  latest = milestone("1950-01-01", "2100-12-31").delay()
+  earliest = milestone("2100-12-31", "1950-01-01").delay()
+  expect milestone("2100-12-31").expected(latest).day.year == 2251
+  expect milestone("1950-01-01").expected(earliest).day.year == 1799
+}
+
+test "a project moves through the stages on the right days" {
+  // Ten days late, this window runs from April 11 to August 11.
+  schedule = Schedule { funding: milestone("2027-04-01"), layout: milestone("2027-08-01") }
+  (today, stage) = each(
+    ("2027-03-11", Stage.early),
+    ("2027-03-12", Stage.opening),
+    ("2027-04-10", Stage.opening),
+    ("2027-04-11", Stage.open),
+    ("2027-07-11", Stage.open),
+    ("2027-07-12", Stage.closing),
+    ("2027-08-11", Stage.closing),
+    ("2027-08-12", Stage.lapsed),
+  )
+
+  expect schedule.forecast(10, day(today)).stage == stage
+}
+
+test "a layout that was fixed before any funding leaves no window" {
+  schedule = Schedule { funding: milestone("2027-04-01"), layout: milestone("", "2027-02-01") }
+  expect schedule.forecast(none, day(each("2027-03-01", "2027-04-02"))).stage is :fixed
+}
