@@ -3,6 +3,7 @@ import server/scenarios { anonymous }
 import server/two_worlds
 import ./main { play }
 import ./people { consultant, invited, partner }
+import ./projects { add_architect, add_project }
 
 // This finds each export by itself, and fails if a visitor or someone who has left can use one, or
 // if a consultant can use one that isn't listed below. The firm shares one book, so nothing keeps
@@ -35,11 +36,13 @@ const closed_to_visitors = """
 const closed_to_consultants = """
   /_calls/* except /_calls/account/* /_calls/reset/* /_calls/session /_calls/sign_out
   /_calls/architects/list /_calls/architects/add
+  /_calls/projects/one /_calls/projects/add /_calls/projects/update /_calls/projects/complete
   """
 
 // This is called for each of two users, on one server.
 fn set_up_users(name: Str) -> Customer {
   (user, pat) = (consultant(name), partner())
+  _ = add_project(user, add_architect(user, "{name} studio"), "{name} hall")
   (leaver, leaver_id) = invited("left-{name}", :partner)
   pat.send(Server.people.set_disabled(leaver_id, true))
   signed_out = consultant("old-{name}")

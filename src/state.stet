@@ -1,11 +1,14 @@
 // What the server saves, and the rules that it follows. Rows are held in memory, and each change is
 // synced to a log on disk before the reply is sent.
+import time
 import unicode
 import server/members
 import server/saved_state
 import server/store
+import ../share/building { Building }
 import ../share/practice { Practice }
-import ../share/texts { Name }
+import ../share/texts { Line, Name }
+import ../share/timing { Day, Schedule }
 import ./roles { Role }
 
 pub data Architect { practice: Practice }
@@ -18,10 +21,28 @@ pub ArchitectIndexes is store.Indexes<Text, Architect> {
   }
 }
 
+pub data Project {
+  architect_id: Text,
+  name: Name,
+  place: Line,
+  building: Building,
+  schedule: Schedule,
+}
+
+pub data ProjectIndexes { architect: store.Index<Text>, name: store.Index<(Text, Text)> }
+
+pub ProjectIndexes is store.Indexes<Text, Project> {
+  fn add_keys(edit self, _id: Text, project: Project) {
+    @architect.add(project.architect_id)
+    @name.add_unique((project.architect_id, unicode.name_key(project.name)))
+  }
+}
+
 pub type State {
   // By user id. Show these to others, and not email addresses.
   pub names: store.Table<Text, Name> = store.Table(),
   pub architects: store.Table<Text, Architect, store.InMemory, ArchitectIndexes> = store.Table(),
+  pub projects: store.Table<Text, Project, store.InMemory, ProjectIndexes> = store.Table(),
 }
 
 pub State is store.Tables
@@ -47,12 +68,39 @@ pub State is saved_state.Stored {
   // nothing is saved. To add a rule, copy one of these, and test it in state.tests.
   fn rules(before: State, after: State, edit tx: saved_state.Tx) {
     // A new table won't compile until it's listed here. Give it a rule, or write `name: _`.
-    State { names, architects: _ } = after
+    State { names, architects: _, projects } = after
 
     only_own_name = names.all_changes(before.names, (member_id, _, _) => member_id == tx.user_id)
     tx.guard_rule(
       "only a partner can set someone else's name",
       only_own_name or tx.role >= Role.partner.rank(),
     )
+
+    only_past_days = projects.all_new_values(
+      before.projects,
+      project => project.schedule.funding.actual,
+      actual => has_come(actual, tx.now),
+    )
+      and projects.all_new_values(
+        before.projects,
+        project => project.schedule.layout.actual,
+        actual => has_come(actual, tx.now),
+      )
+    tx.guard_rule("nothing happens on a day that hasn't come", only_past_days)
+  }
+
+  fn invariants(before: State, after: State, edit checks: saved_state.Checks) {
+    State { architects, projects, .. } = after
+
+    has_architect = projects.all_new_values(
+      before.projects,
+      project => project.architect_id,
+      id => architects.has(id),
+    )
+    kept_architect = checks.keeps_rule("every project has an architect", has_architect)
+    proved require kept_architect
   }
 }
+
+// A rule can't see the firm's time zone, so this allows for any. The mutations test the exact day.
+fn has_come(day: Day?, now: Moment) -> Bool { (day else return true) <= time.date(now + 24h) }

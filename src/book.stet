@@ -1,0 +1,42 @@
+// Projects as the screens show them. No estimate is saved, so a newly recorded date moves all of
+// that architect's estimates at once.
+import time { Date }
+import ../share/building { Building }
+import ../share/timing { Forecast, Schedule, TrackRecord }
+import ./state { Project, State }
+
+pub data Summary {
+  key id: Text,
+  name: Text,
+  place: Text,
+  building: Building,
+  architect_id: Text,
+  architect: Text,
+  record: TrackRecord,
+  schedule: Schedule,
+  forecast: Forecast,
+}
+
+pub fn track_record(db: State, architect_id: Str) -> TrackRecord {
+  theirs = db.projects.all_with_key(it => it.architect, architect_id)
+  timing.track_record(theirs.map(row => row.value().schedule))
+}
+
+pub fn summary(db: State, id: Str, project: Project, today: Date) -> Summary {
+  summarize(db, id, project, track_record(db, project.architect_id), today)
+}
+
+fn summarize(db: State, id: Str, project: Project, record: TrackRecord, today: Date) -> Summary {
+  architect = db.architects.get(project.architect_id) else panic("every project has an architect")
+  Summary {
+    id,
+    name: project.name,
+    place: project.place,
+    building: project.building,
+    architect_id: project.architect_id,
+    architect: architect.practice.name,
+    record,
+    schedule: project.schedule,
+    forecast: project.schedule.forecast(record.typical_delay, today),
+  }
+}
