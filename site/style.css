@@ -15,6 +15,8 @@ h2 { font-size: 1.3rem }
 .account .wide-only { overflow: hidden; text-overflow: ellipsis; white-space: nowrap }
 
 .field { display: grid; gap: .3rem; align-content: start }
+.pair { display: grid; grid-template-columns: repeat(auto-fit, minmax(11rem, 1fr)); gap: 1rem }
+.subline { display: block; color: var(--muted-foreground); font-weight: normal }
 .form-column { max-width: 32rem }
 .person { --gap: .5rem; flex-wrap: nowrap }
 

@@ -3,12 +3,30 @@ import calls
 import unicode
 import server/backend { Tx, User }
 import ../share/practice { Practice }
+import ../share/timing { TrackRecord }
+import ./book
 import ./state { Architect, State }
 
-pub data ListedArchitect { key id: Text, practice: Practice }
+pub data ListedArchitect {
+  key id: Text,
+  name: Text,
+  contact: Text,
+  record: TrackRecord,
+  project_count: Int,
+}
 
 export query list(_user: User, db: State) -> List<ListedArchitect> {
-  db.architects.all().map(row => ListedArchitect { id: row.key(), practice: row.value().practice })
+  db.architects.all_by(it => it.name).map(row => listed(db, row.key(), row.value().practice))
+}
+
+fn listed(db: State, id: Str, practice: Practice) -> ListedArchitect {
+  ListedArchitect {
+    id,
+    name: practice.name,
+    contact: practice.contact,
+    record: book.track_record(db, id),
+    project_count: db.projects.count_by(it => it.architect, id),
+  }
 }
 
 export mutation add(_user: User, edit db: State, edit tx: Tx, practice: Practice) -> Text {

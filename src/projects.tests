@@ -1,9 +1,9 @@
 import server/scenarios { TestClient }
 import ../share/practice { Practice }
 import ../share/timing { day, milestone }
+import ./architects
 import ./main { play, play_with }
 import ./people { consultant }
-import ./architects
 
 with scenarios
 

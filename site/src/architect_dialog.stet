@@ -1,0 +1,39 @@
+// The forms that add an architect and edit one.
+import editing { Draft }
+import widgets/dialog
+import ../../share/practice { Practice }
+import ../../src/architects
+import ./parts { Field }
+
+// `on.added` is given the new architect's id.
+pub view NewArchitectDialog(on.added: Text, on.close) {
+  var draft = Draft<Practice>.blank()
+
+  <dialog.Dialog aria-label="A new architect" on.close={on.close()}>
+    <form
+      edits={edit @draft}
+      key={0}
+      on.submit={
+        id = await Server.architects.add(form)
+        await on.added(id)
+      }
+    >
+      <h2>"Add an architect"</h2>
+      <PracticeFields practice={edit @draft}/>
+      <footer>
+        <button type="button" on.click={on.close()}>"Cancel"</button>
+        <button class="primary">"Add to the book"</button>
+      </footer>
+    </form>
+  </dialog.Dialog>
+}
+
+view PracticeFields(edit practice: Draft<Practice>) {
+  <Field label="Practice" value={edit @practice.name} required autofocus autocomplete="off"/>
+  <Field label="Who to ask for" value={edit @practice.contact} autocomplete="off"/>
+  <div class="pair">
+    <Field label="Phone" type="tel" value={edit @practice.phone} autocomplete="off"/>
+    <Field label="Email" type="email" value={edit @practice.email} autocomplete="off"/>
+  </div>
+  <label>"Notes" <textarea value={edit @practice.notes}></textarea></label>
+}
