@@ -2,7 +2,7 @@
 // window is the time between its funding and the fixing of its layout.
 import time { Date }
 
-// A slip of the keyboard, such as the year 0027, would otherwise count as a delay of centuries.
+// A slip of the keyboard, such as the year 1027, would otherwise count as a delay of centuries.
 pub type Day = Date where 1950 <= it.year <= 2100, "Enter a date between 1950 and 2100."
 
 // `announced` is the first date that the architect gave. It's none if the firm only heard of the

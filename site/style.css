@@ -20,6 +20,14 @@ h2 { font-size: 1.3rem }
 .form-column { max-width: 32rem }
 .person { --gap: .5rem; flex-wrap: nowrap }
 
+/* Each stage has one color, which its badges, bars and headings share. */
+.stage-closing { --stage: var(--warning-mark); --stage-ink: var(--warning); --stage-soft: var(--warning-soft) }
+.stage-open { --stage: var(--success-mark); --stage-ink: var(--success); --stage-soft: var(--success-soft) }
+.stage-opening { --stage: var(--chart-1); --stage-ink: var(--primary-text); --stage-soft: var(--selected) }
+.stage-lapsed { --stage: var(--destructive); --stage-ink: var(--destructive); --stage-soft: var(--destructive-soft) }
+.stage-early, .stage-fixed { --stage: var(--input); --stage-ink: var(--muted-foreground); --stage-soft: var(--secondary) }
+.badge.stage { color: var(--stage-ink); background: var(--stage-soft) }
+
 .signed-out { visibility: hidden }
 .sign-in-again { width: 26rem; border: 0; background: none; box-shadow: none }
 .sign-in-again[open] { display: grid; gap: 1rem }

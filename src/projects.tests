@@ -1,3 +1,4 @@
+import test_tabs { css }
 import server/scenarios { TestClient }
 import ../share/practice { Practice }
 import ../share/timing { day, milestone }
@@ -108,5 +109,75 @@ test "a date isn't overwritten from a screen that's out of date" {
     }))) fails _
 
     expect summary_of(bo, hall).forecast.opens.day == day("2027-02-10")
+  })
+}
+
+// ## Through the page
+
+test "a consultant records a project for a new architect, and then its funding" with test_tabs {
+  play(() => {
+    tab = consultant("ann").open_tab("/projects/new")
+    tab.type("Project", "Corn Exchange")
+    tab.click("New architect")
+    tab.type("Practice", "Holt")
+    tab.click("Add to the book")
+    expect tab.value("Architect") == "Holt"
+    tab.type("Town", "Leeds")
+    tab.type("Kind of building", "performance")
+    tab.type("Funding announced for", "2027-02-01")
+    tab.type("Layout announced for", "2027-03-21")
+    tab.click("Save project")
+    expect tab.is_visible("Concert hall or theater in Leeds, by Holt")
+    expect tab.texts(css(".verdict > *")) == ["Closing soon", "About 20 days left"]
+    expect tab.is_visible("Announced for Mar 21, 2027. There's no history to adjust that by.")
+
+    tab.click("It's been funded")
+    tab.type("Date", "2027-02-15")
+    tab.click("Record date")
+    expect tab.texts(css(".milestone .date")) == ["Feb 15, 2027", "Apr 4, 2027"]
+    expect tab.texts(css(".milestone .badge")) == ["Actual", "Estimate"]
+    expect tab.texts(css(".verdict > *")) == ["In the window", "About 34 days left"]
+    expect tab.is_visible("Announced for Feb 1, 2027, so it was 14 days late.")
+    expect tab.is_visible("Announced for Mar 21, 2027, and they're usually 14 days late.")
+  })
+}
+
+test "the form previews the estimate, explains each mistake and keeps what was typed"
+    with test_tabs {
+  play(() => {
+    ann = consultant("ann")
+    holt = add_architect(ann, "Holt")
+    _ = add_project(ann, holt, "Hall", funding: milestone("2027-01-01", "2027-01-31"))
+    tab = ann.open_tab("/projects/new?architect={holt}")
+    tab.type("Project", "Inn")
+    tab.type("Funding announced for", "2027-05-01")
+    expect tab.is_visible("Usually 30 days late")
+    expect tab.is_visible("Expect it around May 31, 2027.")
+
+    tab.click("Save project")
+    expect tab.has_text(css("form"), "Enter the announced date, or the date that it happened.")
+    tab.type("Layout announced for", "0027-09-01")
+    tab.click("Save project")
+    expect tab.is_visible("Enter the year in full.")
+    tab.type("Layout announced for", "1027-09-01")
+    tab.click("Save project")
+    expect tab.is_visible("Enter a date between 1950 and 2100.")
+    tab.type("Layout announced for", "2027-04-01")
+    tab.click("Save project")
+    expect tab.is_visible("Enter a date after the funding.") and tab.value("Project") == "Inn"
+  })
+}
+
+test "clearing a mistaken actual date brings the estimate back" with test_tabs {
+  play(() => {
+    ann = consultant("ann")
+    mistaken = milestone("2027-06-01", "2027-02-20")
+    hall = add_project(ann, add_architect(ann, "Holt"), "Hall", layout: mistaken)
+    tab = ann.open_tab("/projects/{hall}")
+    expect tab.texts(css(".verdict > *")) == ["Layout fixed", "Closed on Feb 20, 2027"]
+    tab.click("Edit")
+    tab.type("Layout fixed on", "")
+    tab.click("Save project")
+    expect tab.texts(css(".milestone .date")) == ["Feb 1, 2027", "Jun 1, 2027"]
   })
 }

@@ -7,6 +7,8 @@ import ./account_screen
 import ./architects_screen
 import ./people_screen
 import ./porch { Porch }
+import ./project_form
+import ./project_screen
 import ./reset_screens
 import ./sign_in { SignInForm }
 

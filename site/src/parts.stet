@@ -1,4 +1,6 @@
 // Small views that several screens use.
+import ../../share/timing { Stage }
+import ./words
 
 // An input and its label. If what's typed is refused, Stet puts the reason after the label, inside
 // the div.
@@ -16,4 +18,8 @@ pub view Heading(title: Str, about: Str, children: view()) {
     <hgroup><h1>{title}</h1><p>{about}</p></hgroup>
     children()
   </header>
+}
+
+pub view StageBadge(stage: Stage) {
+  <span class="badge stage stage-{stage.name}">{words.stage_label(stage)}</span>
 }

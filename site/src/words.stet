@@ -1,5 +1,7 @@
 // How delays and windows are put into words.
-import ../../share/timing { TrackRecord }
+import locale
+import time { Date }
+import ../../share/timing { Forecast, Stage, TrackRecord, days_between }
 
 pub fn days(count: Int) -> Text { count.with_noun("day", "days") }
 
@@ -16,3 +18,25 @@ pub fn habit(record: TrackRecord) -> Text {
 expect habit(TrackRecord {}) == "No history yet"
 expect habit(TrackRecord { completed: 1, typical_delay: 0 }) == "Usually on time"
 expect habit(TrackRecord { completed: 1, typical_delay: -1 }) == "Usually 1 day early"
+
+pub table stage_label(stage: Stage) -> Str {
+  :closing => "Closing soon"
+  :open    => "In the window"
+  :opening => "Opening soon"
+  :lapsed  => "Probably fixed"
+  :early   => "Too early"
+  :fixed   => "Layout fixed"
+}
+
+// Says what happens next to the window, and never words an estimate as a fact.
+pub fn countdown(forecast: Forecast, today: Date) -> Text {
+  (to_open, to_close) =
+    (days_between(today, forecast.opens.day), days_between(today, forecast.closes.day))
+  match forecast.stage {
+    :early | :opening => "Opens in about {days(to_open)}"
+    :open | :closing if to_close == 0 => "May close today"
+    :open | :closing => "About {days(to_close)} left"
+    :lapsed => "May have closed {days(-to_close)} ago"
+    :fixed => "Closed on {locale.date(forecast.closes.day)}"
+  }
+}

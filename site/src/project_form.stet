@@ -1,0 +1,140 @@
+// The screens that record a project and correct one.
+import editing { Draft }
+import locale
+import router
+import text_search
+import widgets/combobox { Option }
+import ../../share/building { Building }
+import ../../share/timing { Milestone }
+import ../../src/architects { ListedArchitect }
+import ../../src/projects { Details }
+import ./architect_dialog { NewArchitectDialog }
+import ./layout { Shell }
+import ./parts { Field, Heading }
+import ./words
+
+view NewProjectScreen(architect: Text? = none) at "/projects/new" in Shell {
+  live all = await Server.architects.list()
+  var draft = Draft<Details>.blank().preset((edit new) => new.architect_id.set(architect))
+  var is_adding_architect = false
+
+  <Heading title="Record a project" about="Finished ones help too: they show how dates slip."/>
+  <form
+    class="project-form"
+    edits={edit @draft}
+    key={0}
+    on.submit={
+      id = await Server.projects.add(form)
+      router.replace("/projects/{id}")
+    }
+  >
+    <ProjectFields details={edit @draft} architects={@all}>
+      <button type="button" on.click={@is_adding_architect = true}>"New architect"</button>
+    </ProjectFields>
+    <footer>
+      <button type="button" on.click={router.return_to("/")}>"Cancel"</button>
+      <button class="primary">"Save project"</button>
+    </footer>
+  </form>
+  if @is_adding_architect {
+    <NewArchitectDialog
+      on.added={
+        @draft.architect_id.set(value)
+        @is_adding_architect = false
+      }
+      on.close={@is_adding_architect = false}
+    />
+  }
+}
+
+view EditProjectScreen(id: Text) at "/projects/{id}/edit" in Shell {
+  live all = await Server.architects.list()
+  live project = await Server.projects.one(id)
+  var draft = Draft.of(@project.details)
+
+  <Heading title="Edit project" about={@project.details.name}/>
+  <form
+    class="project-form"
+    edits={edit @draft}
+    key={id}
+    on.submit={
+      await Server.projects.update(id, form)
+      router.return_to("/projects/{id}")
+    }
+  >
+    <ProjectFields details={edit @draft} architects={@all}/>
+    <footer>
+      <button type="button" on.click={router.return_to("/projects/{id}")}>"Cancel"</button>
+      <button class="primary">"Save project"</button>
+    </footer>
+  </form>
+}
+
+fn option_for(architect: ListedArchitect) -> Option {
+  Option { value: architect.id, label: architect.name }
+}
+
+// The children go beside the choice of architect.
+view ProjectFields(edit details: Draft<Details>, architects: [ListedArchitect], children: view()) {
+  var search = ""
+  live matches = architects.filter(it => text_search.contains(it.name, @search)).map(option_for)
+  live chosen = architects.first_where(it => @details.architect_id.value() == some(it.id))
+  live delay = @chosen?.record.typical_delay
+
+  <Field label="Project" value={edit @details.name} required autofocus autocomplete="off"/>
+  <div class="field">
+    <div class="choice">
+      <label>
+        "Architect"
+        <combobox.SelectField
+          value={edit @details.architect_id}
+          options={@matches}
+          saved={@chosen.map(option_for)}
+          no_options="No architect has that name."
+          required
+          on.search={@search = value}
+        />
+      </label>
+      children()
+    </div>
+    if @chosen is some(architect) {
+      <small class="muted">{words.habit(architect.record)}</small>
+    }
+  </div>
+  <div class="pair">
+    <label>
+      "Kind of building"
+      <select value={edit @details.building}>
+        for building in Building.all { <option value={building}>{building.label}</option> }
+      </select>
+    </label>
+    <Field label="Town" value={edit @details.place} autocomplete="off"/>
+  </div>
+  <p class="alert">
+    "Enter the first date that the architect announced, and keep it if they name a later one. That's how the book learns how far they slip."
+  </p>
+  <div class="pair">
+    <MilestoneFields
+      name="Funding"
+      past="Funded on"
+      dates={edit @details.schedule.funding}
+      delay={@delay}
+    />
+    <MilestoneFields
+      name="Layout"
+      past="Layout fixed on"
+      dates={edit @details.schedule.layout}
+      delay={@delay}
+    />
+  </div>
+}
+
+view MilestoneFields(name: Str, past: Str, edit dates: Draft<Milestone>, delay: Int?) {
+  <div class="card stack">
+    <Field label="{name} announced for" type="date" value={edit @dates.announced}/>
+    <Field label={past} type="date" value={edit @dates.actual} hint="Blank until it has happened."/>
+    if @dates.value() is some(milestone) and milestone.actual is none {
+      <p class="estimate">"Expect it around {locale.date(milestone.expected(delay).day)}."</p>
+    }
+  </div>
+}
