@@ -1,8 +1,10 @@
 // Who may do what. Queries and mutations ask these functions, and don't test the user themselves.
 import calls
 import server/backend { Tx, User }
+import server/private_rows { Private }
+import ../share/lead { Lead }
 import ./roles { Role }
-import ./state { Project, State }
+import ./state { Debrief, Project, State }
 
 // Whoever is making a call. Only this module can make one.
 pub type Actor { pub readonly id: Text, pub readonly is_partner: Bool }
@@ -16,9 +18,47 @@ pub fn writer(tx: Tx) -> Actor {
   Actor { id: tx.user_id, is_partner: tx.role >= Role.partner.rank() }
 }
 
-pub type Action = read | update
+pub type Action = read | update | assign | close | reopen
 
-// The firm shares its book, so anyone in it may read or correct a project.
-pub fn project(db: State, _actor: Actor, id: Str, _action: Action) -> Project {
-  db.projects.get(id) else fail calls.not_found("That project isn't in the book.")
+// Returns why `actor` may not do `action` to this lead's project, or none if they may. The screens
+// ask this too, so they offer only what the server would allow.
+pub fn refusal(actor: Actor, lead: Lead, action: Action) -> Str? {
+  // The rules would all hold if everything were refused, so this says exactly who may close a lead.
+  claim if action is :close {
+    (result is none)
+      == (lead.closing is none and (actor.is_partner or lead.assignee_id == actor.id))
+  }
+
+  is_assignee = lead.assignee_id == actor.id
+  first_refusal(action, actor.is_partner, is_assignee, is_closed: lead.closing is not none)
+}
+
+// The first row that matches wins.
+table first_refusal(action: Action, is_partner: Bool, is_assignee: Bool, is_closed: Bool) -> Str? {
+  :read or :update   | _     | _     | _     => none
+  :assign or :reopen | false | _     | _     => "Only a partner can do that."
+  :close             | false | false | _     => "Only the assigned consultant or a partner can do that."
+  :reopen            | _     | _     | false => "This lead is already open."
+  :reopen            | _     | _     | true  => none
+  _                  | _     | _     | true  => "This lead has been closed."
+  _                  | _     | _     | false => none
+}
+
+pub fn allowed(actor: Actor, lead: Lead) -> List<Action> {
+  Action.all.filter(action => refusal(actor, lead, action) is none)
+}
+
+// Returns the project if `actor` may do `action` to it. Otherwise the page shows why they may not.
+pub fn project(db: State, actor: Actor, id: Str, action: Action) -> Project {
+  saved = db.projects.get(id) else fail calls.not_found("That project isn't in the book.")
+  if refusal(actor, saved.lead, action) is some(reason) { fail calls.forbidden(reason) }
+  saved
+}
+
+// This is the only function that can look inside a debrief, as main.stet claims.
+pub fn debrief(actor: Actor, stored: Private<Debrief>) -> Text? {
+  claim if result is not none { actor.is_partner or stored.owner == actor.id }
+
+  owner = if actor.is_partner { stored.owner } else { actor.id }
+  stored.read(private_rows.read_as(owner))?.text
 }

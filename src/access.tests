@@ -1,9 +1,11 @@
 import server/access_test { Customer }
-import server/scenarios { anonymous }
+import server/scenarios { TestClient, anonymous }
 import server/two_worlds
+import ../share/timing { milestone }
+import ./leads { Firm, assign_lead, close_lead, firm_with_a_lead, reopen_lead, seen_lead }
 import ./main { play }
 import ./people { consultant, invited, partner }
-import ./projects { add_architect, add_project }
+import ./projects { add_architect, add_project, record_actual }
 
 // This finds each export by itself, and fails if a visitor or someone who has left can use one, or
 // if a consultant can use one that isn't listed below. The firm shares one book, so nothing keeps
@@ -21,11 +23,35 @@ test "only a partner can tell what someone's email address is" with scenarios {
     (pat, bo) = (partner(), consultant("bo"))
     _ = worlds.secretly_either(
       owner: pat,
-      outsiders: [bo, anonymous()],
+      outsiders: [copy bo, anonymous()],
       () => pat.post_call(Server.people.invite("Ann", "ann@example.com", :consultant)),
       () => pat.post_call(Server.people.invite("Ann", "amy@example.com", :consultant)),
     )
+
+    record_a_project(bo)
   })
+}
+
+test "nothing that a colleague reads or does tells them what a debrief says" with scenarios {
+  set_time_limit(5m)
+  two_worlds.run(play, worlds => {
+    Firm { ann, hall, .. } = firm_with_a_lead()
+    (bo, seen) = (consultant("bo"), seen_lead(ann, hall))
+    _ = worlds.secretly_either(
+      owner: ann,
+      outsiders: [copy bo, anonymous()],
+      () => ann.post_call(Server.leads.close(hall, seen, :lost, "I missed the meeting.")),
+      () => ann.post_call(Server.leads.close(hall, seen, :lost, "")),
+    )
+
+    record_a_project(bo)
+  })
+}
+
+// two_worlds can't make up arguments that these calls accept.
+fn record_a_project(outsider: TestClient) {
+  school = add_project(outsider, add_architect(outsider, "Vega"), "School")
+  record_actual(outsider, school, :funding, "2027-02-10")
 }
 
 // These list what's allowed, so that a route that's added later is refused too.
@@ -37,12 +63,20 @@ const closed_to_consultants = """
   /_calls/* except /_calls/account/* /_calls/reset/* /_calls/session /_calls/sign_out
   /_calls/architects/list /_calls/architects/add
   /_calls/projects/one /_calls/projects/add /_calls/projects/update /_calls/projects/complete
+  /_calls/leads/close
   """
 
 // This is called for each of two users, on one server.
 fn set_up_users(name: Str) -> Customer {
-  (user, pat) = (consultant(name), partner())
-  _ = add_project(user, add_architect(user, "{name} studio"), "{name} hall")
+  ((user, user_id), pat) = (invited(name), partner())
+  studio = add_architect(user, "{name} studio")
+  hall = add_project(user, studio, "{name} hall", funding: milestone("2027-01-01", "2027-02-01"))
+  inn = add_project(user, studio, "{name} inn", layout: milestone("2027-02-10", "2027-02-20"))
+  for id in [hall, copy inn] { assign_lead(pat, id, user_id) }
+  close_lead(user, inn, :lost)
+  reopen_lead(pat, inn)
+  close_lead(user, inn, :won)
+
   (leaver, leaver_id) = invited("left-{name}", :partner)
   pat.send(Server.people.set_disabled(leaver_id, true))
   signed_out = consultant("old-{name}")

@@ -2,7 +2,9 @@
 // that architect's estimates at once.
 import time { Date }
 import ../share/building { Building }
+import ../share/lead { Lead }
 import ../share/timing { Forecast, Schedule, TrackRecord }
+import ./account
 import ./state { Project, State }
 
 pub data Summary {
@@ -15,6 +17,8 @@ pub data Summary {
   record: TrackRecord,
   schedule: Schedule,
   forecast: Forecast,
+  lead: Lead,
+  consultant: Text?,
 }
 
 pub fn track_record(db: State, architect_id: Str) -> TrackRecord {
@@ -38,5 +42,7 @@ fn summarize(db: State, id: Str, project: Project, record: TrackRecord, today: D
     record,
     schedule: project.schedule,
     forecast: project.schedule.forecast(record.typical_delay, today),
+    lead: project.lead,
+    consultant: project.lead.assignee_id.map(assignee_id => account.name_of(db, assignee_id)),
   }
 }

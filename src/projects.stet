@@ -6,7 +6,7 @@ import server/backend { Now, ServerZone, Tx, User }
 import ../share/building { Building }
 import ../share/texts { Line, Name }
 import ../share/timing { Day, Milestone, MilestoneKind, Schedule }
-import ./access
+import ./access { Action }
 import ./book { Summary }
 import ./calendar
 import ./state { Project, State }
@@ -20,7 +20,13 @@ pub data Details {
   schedule: Schedule,
 }
 
-pub data ProjectPage { today: Date, summary: Summary, details: Details }
+pub data ProjectPage {
+  today: Date,
+  summary: Summary,
+  details: Details,
+  debrief: Text?,
+  allowed: List<Action>,
+}
 
 fn details_of(project: Project) -> Details {
   Project { architect_id, name, place, building, schedule, .. } = project
@@ -28,9 +34,16 @@ fn details_of(project: Project) -> Details {
 }
 
 export query one(user: User, db: State, zone: ServerZone, now: Now, id: Text) -> ProjectPage {
-  project = access.project(db, access.reader(user), id, :read)
+  actor = access.reader(user)
+  project = access.project(db, actor, id, :read)
   today = calendar.today(zone, now)
-  ProjectPage { today, summary: book.summary(db, id, project, today), details: details_of(project) }
+  ProjectPage {
+    today,
+    summary: book.summary(db, id, project, today),
+    details: details_of(project),
+    debrief: if db.debriefs.get(id) is some(stored) { access.debrief(actor, stored) } else { none },
+    allowed: access.allowed(actor, project.lead),
+  }
 }
 
 export mutation add(

@@ -4,6 +4,7 @@ import server/http
 import ./account
 import ./account_mail
 import ./architects
+import ./leads
 import ./people
 import ./projects
 import ./reset
@@ -20,6 +21,7 @@ pub fn config() -> http.Config {
 pub fn add(edit router: backend.Router) {
   account.add_routes(edit router)
   architects.add_routes(edit router)
+  leads.add_routes(edit router)
   people.add_routes(edit router)
   projects.add_routes(edit router)
   reset.add_routes(edit router)

@@ -1,14 +1,16 @@
 // What the server saves, and the rules that it follows. Rows are held in memory, and each change is
 // synced to a log on disk before the reply is sent.
-import time
 import unicode
 import server/members
+import server/private_rows { Private }
 import server/saved_state
 import server/store
 import ../share/building { Building }
+import ../share/lead { Lead }
 import ../share/practice { Practice }
-import ../share/texts { Line, Name }
-import ../share/timing { Day, Schedule }
+import ../share/texts { Line, Name, Paragraph }
+import ../share/timing { Schedule }
+import ./rules
 import ./roles { Role }
 
 pub data Architect { practice: Practice }
@@ -27,22 +29,33 @@ pub data Project {
   place: Line,
   building: Building,
   schedule: Schedule,
+  lead: Lead = Lead {},
 }
 
-pub data ProjectIndexes { architect: store.Index<Text>, name: store.Index<(Text, Text)> }
+pub data ProjectIndexes {
+  architect: store.Index<Text>,
+  name: store.Index<(Text, Text)>,
+  open_lead: store.Index<Text>,
+}
 
 pub ProjectIndexes is store.Indexes<Text, Project> {
   fn add_keys(edit self, _id: Text, project: Project) {
     @architect.add(project.architect_id)
     @name.add_unique((project.architect_id, unicode.name_key(project.name)))
+    if project.lead.closing is none and project.lead.assignee_id is some(id) { @open_lead.add(id) }
   }
 }
+
+// A frank account of why a lead ended as it did. Its owner is the lead's consultant, or "" if it
+// had none.
+pub data Debrief { text: Paragraph }
 
 pub type State {
   // By user id. Show these to others, and not email addresses.
   pub names: store.Table<Text, Name> = store.Table(),
   pub architects: store.Table<Text, Architect, store.InMemory, ArchitectIndexes> = store.Table(),
   pub projects: store.Table<Text, Project, store.InMemory, ProjectIndexes> = store.Table(),
+  pub debriefs: store.Table<Text, Private<Debrief>> = store.Table(),  // by project id
 }
 
 pub State is store.Tables
@@ -64,29 +77,46 @@ pub State is saved_state.Stored {
   keeps_jobs = true
   staff_role = Role.partner.rank()  // The lowest rank for an export that takes `Staff`.
 
-  // This runs after every change, whichever mutation, job or sign-up made it. If a rule is broken,
-  // nothing is saved. To add a rule, copy one of these, and test it in state.tests.
+  // This runs after every change, whichever mutation made it. If a rule is broken, nothing is
+  // saved. `stet prove` shows that no mutation breaks those that have a `proved require`.
   fn rules(before: State, after: State, edit tx: saved_state.Tx) {
-    // A new table won't compile until it's listed here. Give it a rule, or write `name: _`.
-    State { names, architects: _, projects } = after
+    // A new table won't compile until it's listed here, as a reminder to give it a rule.
+    State { names: _, architects: _, projects: _, debriefs: _ } = after
+    is_partner = tx.role >= Role.partner.rank()
 
-    only_own_name = names.all_changes(before.names, (member_id, _, _) => member_id == tx.user_id)
     tx.guard_rule(
       "only a partner can set someone else's name",
-      only_own_name or tx.role >= Role.partner.rank(),
+      is_partner or rules.sets_only_own_name(before, after, tx.user_id),
     )
 
-    only_past_days = projects.all_new_values(
-      before.projects,
-      project => project.schedule.funding.actual,
-      actual => has_come(actual, tx.now),
+    tx.guard_rule(
+      "nothing happens on a day that hasn't come",
+      rules.has_only_past_days(before, after, tx.now),
     )
-      and projects.all_new_values(
-        before.projects,
-        project => project.schedule.layout.actual,
-        actual => has_come(actual, tx.now),
-      )
-    tx.guard_rule("nothing happens on a day that hasn't come", only_past_days)
+
+    kept_assigning = tx.keeps_rule(
+      "only a partner assigns a lead",
+      is_partner or rules.assigns_nothing(before, after),
+    )
+    proved require kept_assigning
+
+    kept_closing = tx.keeps_rule(
+      "only the assigned consultant or a partner closes a lead, and in their own name",
+      rules.closes_by_right(before, after, tx.user_id, is_partner),
+    )
+    proved require kept_closing
+
+    kept_outcomes = tx.keeps_rule(
+      "a closed lead stays as it is until a partner reopens it",
+      rules.keeps_closed_leads(before, after, is_partner),
+    )
+    proved require kept_outcomes
+
+    kept_debriefs = tx.keeps_rule(
+      "a debrief comes and goes with its lead's outcome, and is its consultant's",
+      rules.ties_debriefs_to_outcomes(before, after),
+    )
+    proved require kept_debriefs
   }
 
   fn invariants(before: State, after: State, edit checks: saved_state.Checks) {
@@ -101,6 +131,3 @@ pub State is saved_state.Stored {
     proved require kept_architect
   }
 }
-
-// A rule can't see the firm's time zone, so this allows for any. The mutations test the exact day.
-fn has_come(day: Day?, now: Moment) -> Bool { (day else return true) <= time.date(now + 24h) }

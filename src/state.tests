@@ -1,5 +1,6 @@
 // These tests break each rule on purpose. The mutations never do, so nothing else would notice if a
 // rule were weakened or removed.
+import ../share/lead { Closing }
 import ../share/timing { day, milestone }
 
 const hall = Project {
@@ -8,12 +9,23 @@ const hall = Project {
   place: "",
   building: :performance,
   schedule: Schedule { funding: milestone("2027-02-01"), layout: milestone("2027-06-01") },
+  lead: Lead { assignee_id: "ann" },
 }
 
+fn won_by(closer_id: Str) -> Closing {
+  Closing { outcome: :won, closer_id, day: day("2027-03-01") }
+}
+
+fn debrief_for(owner: Str) -> Private<Debrief> { Private(owner, Debrief { text: "Well done." }) }
+
+// Ann has the lead on the hall, and has won the inn.
 fn sample_state() -> State {
   var sample = State {}
   sample.architects.insert("holt", Architect { practice: Practice { name: "Holt" } })
   sample.projects.insert("hall", hall)
+  won = Lead { assignee_id: "ann", closing: won_by("ann") }
+  sample.projects.insert("inn", Project { ..hall, name: "Inn", lead: won })
+  sample.debriefs.insert("inn", debrief_for("ann"))
   sample
 }
 
@@ -45,4 +57,40 @@ test "nothing happens on a day that hasn't come" {
 
 test "every project has an architect" {
   expect not may_change("pat", "hall", it => { it.architect_id = "nobody" })
+}
+
+test "only a partner assigns a lead" {
+  expect may_change("pat", "hall", it => { it.lead.assignee_id = "bo" })
+  expect not may_change(each("ann", "bo"), "hall", it => { it.lead.assignee_id = "bo" })
+  expect not may_change("ann", "hall", it => { it.lead.assignee_id = none })
+  expect not is_allowed("ann", it => it.projects.put("new", Project { ..hall, name: "New" }))
+}
+
+test "only the assigned consultant or a partner closes a lead, and in their own name" {
+  closer = each("ann", "pat")
+  expect may_change(closer, "hall", it => { it.lead.closing = won_by(closer) })
+  expect not may_change(closer, "hall", it => { it.lead.closing = won_by("bo") })
+  expect not may_change("bo", "hall", it => { it.lead.closing = won_by("bo") })
+}
+
+test "a closed lead stays as it is until a partner reopens it" {
+  expect may_change("pat", "inn", it => { it.lead.closing = none })
+  expect may_change("bo", "inn", it => { it.place = "Leeds" })
+  expect not may_change("ann", "inn", it => { it.lead.closing = none })
+  expect not may_change("pat", "inn", it => { it.lead.closing = won_by("pat") })
+  expect not may_change("pat", "inn", it => { it.lead.assignee_id = "bo" })
+  expect not is_allowed("pat", it => it.projects.remove("inn"))
+}
+
+test "a debrief comes and goes with its lead's outcome, and is its consultant's" {
+  expect not is_allowed("ann", it => it.debriefs.put("hall", debrief_for("ann")))
+  expect not is_allowed("pat", it => it.debriefs.remove("inn"))
+
+  owner = each("ann", "bo")
+  is_saved = is_allowed("pat", it => {
+    _ = it.projects.update("hall", project => { project.lead.closing = won_by("pat") })
+    it.debriefs.put("hall", debrief_for(owner))
+  })
+
+  expect is_saved == (owner == "ann")
 }

@@ -1,0 +1,70 @@
+// Assigning leads, closing them and reopening them.
+import calls { Seen }
+import server/backend { ServerZone, Staff, Tx }
+import server/private_rows { Private }
+import ../share/lead { Closing, Lead, Outcome }
+import ../share/texts { Paragraph }
+import ./access
+import ./calendar
+import ./state { Debrief, Project, State }
+
+// With no `assignee_id`, this takes the lead back.
+export mutation assign(
+  _: Staff,
+  edit db: State,
+  edit tx: Tx,
+  id: Text,
+  seen: Seen<Lead>,
+  assignee_id: Text?,
+) {
+  project = access.project(db, access.writer(tx), id, :assign)
+  seen.check_unchanged(project.lead)
+  if assignee_id is some(chosen) and not is_in_firm(tx, chosen) {
+    fail calls.invalid("That person is no longer with the firm.")
+  }
+
+  if assignee_id == project.lead.assignee_id { return }
+  save(edit db, id, project, assignee_id, none)
+}
+
+export mutation close(
+  edit db: State,
+  edit tx: Tx,
+  zone: ServerZone,
+  id: Text,
+  seen: Seen<Lead>,
+  outcome: Outcome,
+  debrief: Paragraph,
+) {
+  project = access.project(db, access.writer(tx), id, :close)
+  seen.check_unchanged(project.lead)
+  closing = Closing { outcome, closer_id: tx.user_id, day: calendar.today(zone, tx.now) }
+  save(edit db, id, project, project.lead.assignee_id, closing)
+  if not debrief.is_blank() {
+    db.debriefs.put(id, Private(project.lead.assignee_id else "", Debrief { text: debrief }))
+  }
+}
+
+// The debrief goes, since it explained an outcome that no longer stands.
+export mutation reopen(_: Staff, edit db: State, edit tx: Tx, id: Text, seen: Seen<Lead>) {
+  project = access.project(db, access.writer(tx), id, :reopen)
+  seen.check_unchanged(project.lead)
+  is_still_here = project.lead.assignee_id is some(assignee_id) and is_in_firm(tx, assignee_id)
+  save(edit db, id, project, if is_still_here { project.lead.assignee_id } else { none }, none)
+  db.debriefs.remove(id)
+}
+
+// Takes back the open leads of someone who has left, so that none waits for a call that won't come.
+pub fn release_all(edit db: State, person_id: Str) {
+  for id in db.projects.all_with_key(it => it.open_lead, person_id).keys() {
+    project = db.projects.get(id) else continue
+    if project.lead.closing is none { save(edit db, id, project, none, none) }
+  }
+}
+
+fn is_in_firm(tx: Tx, id: Str) -> Bool { tx.members.get(id)?.disabled == false }
+
+fn save(edit db: State, id: Str, project: Project, assignee_id: Text?, closing: Closing?) {
+  lead = Lead { assignee_id, closing, revision: project.lead.revision + 1 }
+  db.projects.put(id, Project { ..project, lead })
+}

@@ -1,0 +1,111 @@
+import tasks
+import server/scenarios { TestClient }
+import ./main { play }
+import ./people { consultant, invited, partner }
+import ./projects { add_architect, add_project, summary_of }
+
+with scenarios
+
+pub fn seen_lead(client: TestClient, id: Str) -> Seen<Lead> { Seen.of(summary_of(client, id).lead) }
+
+pub fn assign_lead(client: TestClient, id: Str, assignee_id: Text?) {
+  client.send(Server.leads.assign(id, seen_lead(client, id), assignee_id))
+}
+
+pub fn close_lead(client: TestClient, id: Str, outcome: Outcome, debrief: Paragraph = "") {
+  client.send(Server.leads.close(id, seen_lead(client, id), outcome, debrief))
+}
+
+pub fn reopen_lead(client: TestClient, id: Str) {
+  client.send(Server.leads.reopen(id, seen_lead(client, id)))
+}
+
+pub data Firm { pat: TestClient, ann: TestClient, ann_id: Text, hall: Text }
+
+// Pat is the partner, and has given the lead on the hall to Ann.
+pub fn firm_with_a_lead() -> Firm {
+  (pat, (ann, ann_id)) = (partner(), invited("ann"))
+  hall = add_project(ann, add_architect(ann, "Holt"), "Hall")
+  assign_lead(pat, hall, ann_id)
+  Firm { pat, ann, ann_id, hall }
+}
+
+test "only the assigned consultant or a partner closes a lead" {
+  play(() => {
+    Firm { pat, ann, hall, .. } = firm_with_a_lead()
+    expect close_lead(consultant("bo"), hall, :won) fails e
+      and e.message == "Only the assigned consultant or a partner can do that."
+    close_lead(each(copy ann, copy pat), hall, :too_late)
+    expect summary_of(ann, hall).lead.closing?.outcome == :too_late
+  })
+}
+
+test "a consultant can't take a lead, or close one that's been taken from them" {
+  play(() => {
+    Firm { pat, ann, ann_id, hall } = firm_with_a_lead()
+    closing = Server.leads.close(hall, seen_lead(ann, hall), :won, "")
+    assign_lead(pat, hall, none)
+    expect ann.send(closing) fails e and e.kind is :forbidden
+    expect assign_lead(ann, hall, ann_id) fails e and e.kind is :forbidden
+  })
+}
+
+test "a closed lead stays closed until a partner reopens it, and a late Close doesn't undo that" {
+  play(() => {
+    Firm { pat, ann, hall, .. } = firm_with_a_lead()
+    late_close = Server.leads.close(hall, seen_lead(ann, hall), :lost, "")
+    close_lead(ann, hall, :lost, "Our fee was too high.")
+    expect close_lead(ann, hall, :won) fails e and e.message == "This lead has been closed."
+    expect assign_lead(pat, hall, none) fails e and e.message == "This lead has been closed."
+    expect reopen_lead(ann, hall) fails e and e.kind is :forbidden
+
+    reopen_lead(pat, hall)
+    expect ann.send(late_close) fails e and e.code == "changed_elsewhere"
+    expect summary_of(ann, hall).consultant == "ann"
+    expect pat.send(Server.projects.one(hall)).debrief is none
+  })
+}
+
+test "a debrief is for the lead's consultant and the partners" {
+  play(() => {
+    Firm { pat, ann, hall, .. } = firm_with_a_lead()
+    close_lead(each(copy ann, copy pat), hall, :lost, "Too dear.")
+    expect ann.send(Server.projects.one(hall)).debrief == "Too dear."
+    expect pat.send(Server.projects.one(hall)).debrief == "Too dear."
+    expect consultant("bo").send(Server.projects.one(hall)).debrief is none
+  })
+}
+
+test "someone who leaves keeps their results, and gives up their open leads" {
+  play(() => {
+    Firm { pat, ann, ann_id, hall } = firm_with_a_lead()
+    inn = add_project(ann, summary_of(ann, hall).architect_id, "Inn")
+    assign_lead(pat, inn, ann_id)
+    close_lead(ann, inn, :won)
+
+    pat.send(Server.people.set_disabled(ann_id, true))
+    expect summary_of(pat, hall).consultant is none and summary_of(pat, inn).consultant == "ann"
+    expect assign_lead(pat, hall, each(copy ann_id, "nobody")) fails e
+      and e.message == "That person is no longer with the firm."
+    reopen_lead(pat, inn)
+    expect summary_of(pat, inn).consultant is none
+  })
+}
+
+test "of several decisions on a lead at the same moment, exactly one stands" {
+  play(() => {
+    simulate(only: [], () => {
+      Firm { pat, ann, hall, .. } = firm_with_a_lead()
+      seen = seen_lead(pat, hall)
+      replies = tasks.map_index(3, i => match i {
+        0 => ann.post_call(Server.leads.close(hall, seen, :won, ""))
+        1 => pat.post_call(Server.leads.close(hall, seen, :lost, ""))
+        else => pat.post_call(Server.leads.assign(hall, seen, none))
+      })
+
+      saved = replies.map(reply => reply.status() == 200)
+      outcome = summary_of(pat, hall).lead.closing?.outcome
+      expect saved == [outcome == :won, outcome == :lost, outcome is none]
+    })
+  })
+}

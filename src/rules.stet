@@ -1,0 +1,57 @@
+// What each rule in `State.rules` tests. They all compare the State before a change with the State
+// after it. In `all_changes`, a row is none before it's added and after it's removed.
+import time
+import ../share/timing { Day }
+import ./state { State }
+
+pub fn sets_only_own_name(before: State, after: State, user_id: Str) -> Bool {
+  after.names.all_changes(before.names, (id, _, _) => id == user_id)
+}
+
+pub fn has_only_past_days(before: State, after: State, now: Moment) -> Bool {
+  after.projects.all_new_values(
+    before.projects,
+    project => project.schedule.funding.actual,
+    actual => has_come(actual, now),
+  )
+    and after.projects.all_new_values(
+      before.projects,
+      project => project.schedule.layout.actual,
+      actual => has_come(actual, now),
+    )
+}
+
+// A rule can't see the firm's time zone, so this allows for any. The mutations test the exact day.
+fn has_come(day: Day?, now: Moment) -> Bool { (day else return true) <= time.date(now + 24h) }
+
+pub fn assigns_nothing(before: State, after: State) -> Bool {
+  after.projects.all_changes(before.projects, (_, old_project, new_project) => {
+    new_project?.lead.assignee_id == old_project?.lead.assignee_id
+  })
+}
+
+// This goes by who had the lead before the change, so nobody can take one and close it in one step.
+pub fn closes_by_right(before: State, after: State, user_id: Str, is_partner: Bool) -> Bool {
+  after.projects.all_changes(before.projects, (_, old_project, new_project) => {
+    closing = new_project?.lead.closing else return true
+    if old_project?.lead.closing == closing { return true }
+    closing.closer_id == user_id and (is_partner or old_project?.lead.assignee_id == user_id)
+  })
+}
+
+pub fn keeps_closed_leads(before: State, after: State, is_partner: Bool) -> Bool {
+  after.projects.all_changes(before.projects, (_, old_project, new_project) => {
+    if old_project?.lead.closing is none { return true }
+    lead = new_project?.lead else return false
+    old_project?.lead == lead or (is_partner and lead.closing is none)
+  })
+}
+
+pub fn ties_debriefs_to_outcomes(before: State, after: State) -> Bool {
+  after.debriefs.all_changes(before.debriefs, (id, _, new_debrief) => {
+    was_closed = before.projects.get(id)?.lead.closing is not none
+    lead = after.projects.get(id)?.lead else return false
+    debrief = new_debrief else return was_closed and lead.closing is none
+    not was_closed and lead.closing is not none and debrief.owner == (lead.assignee_id else "")
+  })
+}
