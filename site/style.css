@@ -17,8 +17,17 @@ h2 { font-size: 1.3rem }
 .field { display: grid; gap: .3rem; align-content: start }
 .pair { display: grid; grid-template-columns: repeat(auto-fit, minmax(11rem, 1fr)); gap: 1rem }
 .subline { display: block; color: var(--muted-foreground); font-weight: normal }
+.card h2 { font-size: 1.05rem; overflow-wrap: anywhere }
+.detail { display: grid; grid-template-columns: minmax(0, 1fr) 19rem; gap: 1.5rem; align-items: start }
+.detail > * { --gap: 1.5rem }
+.detail .card { --gap: 1rem }
+@media (max-width: 66rem) { .detail { grid-template-columns: minmax(0, 1fr) } }
 .form-column { max-width: 32rem }
+.typed { white-space: pre-wrap; overflow-wrap: anywhere }
 .person { --gap: .5rem; flex-wrap: nowrap }
+.person .avatar { width: 1.6rem; height: 1.6rem; font-size: .65rem }
+.assign { max-width: 11rem }
+.assign span, .consultant { overflow: hidden; text-overflow: ellipsis; white-space: nowrap }
 
 /* Each stage has one color, which its badges, bars and headings share. */
 .stage-closing { --stage: var(--warning-mark); --stage-ink: var(--warning); --stage-soft: var(--warning-soft) }
@@ -27,6 +36,10 @@ h2 { font-size: 1.3rem }
 .stage-lapsed { --stage: var(--destructive); --stage-ink: var(--destructive); --stage-soft: var(--destructive-soft) }
 .stage-early, .stage-fixed { --stage: var(--input); --stage-ink: var(--muted-foreground); --stage-soft: var(--secondary) }
 .badge.stage { color: var(--stage-ink); background: var(--stage-soft) }
+
+.outcome-won { --outcome: var(--success-mark); color: var(--success); background: var(--success-soft) }
+.outcome-lost { --outcome: var(--input); color: var(--foreground); background: var(--accent) }
+.outcome-too_late { --outcome: var(--destructive); color: var(--destructive); background: var(--destructive-soft) }
 
 .signed-out { visibility: hidden }
 .sign-in-again { width: 26rem; border: 0; background: none; box-shadow: none }

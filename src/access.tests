@@ -73,7 +73,7 @@ fn set_up_users(name: Str) -> Customer {
   hall = add_project(user, studio, "{name} hall", funding: milestone("2027-01-01", "2027-02-01"))
   inn = add_project(user, studio, "{name} inn", layout: milestone("2027-02-10", "2027-02-20"))
   for id in [hall, copy inn] { assign_lead(pat, id, user_id) }
-  close_lead(user, inn, :lost)
+  close_lead(user, inn, :too_late)
   reopen_lead(pat, inn)
   close_lead(user, inn, :won)
 

@@ -3,6 +3,7 @@
 import time { Date }
 import ../share/building { Building }
 import ../share/lead { Lead }
+import ../share/practice { Practice }
 import ../share/timing { Forecast, Schedule, TrackRecord }
 import ./account
 import ./state { Project, State }
@@ -26,19 +27,22 @@ pub fn track_record(db: State, architect_id: Str) -> TrackRecord {
   timing.track_record(theirs.map(row => row.value().schedule))
 }
 
+pub fn practice_of(db: State, project: Project) -> Practice {
+  db.architects.get(project.architect_id)?.practice else panic("every project has an architect")
+}
+
 pub fn summary(db: State, id: Str, project: Project, today: Date) -> Summary {
   summarize(db, id, project, track_record(db, project.architect_id), today)
 }
 
 fn summarize(db: State, id: Str, project: Project, record: TrackRecord, today: Date) -> Summary {
-  architect = db.architects.get(project.architect_id) else panic("every project has an architect")
   Summary {
     id,
     name: project.name,
     place: project.place,
     building: project.building,
     architect_id: project.architect_id,
-    architect: architect.practice.name,
+    architect: practice_of(db, project).name,
     record,
     schedule: project.schedule,
     forecast: project.schedule.forecast(record.typical_delay, today),

@@ -1,5 +1,6 @@
 import tasks
-import server/scenarios { TestClient }
+import test_tabs { css }
+import server/scenarios { TestClient, becomes_true, wait }
 import ./main { play }
 import ./people { consultant, invited, partner }
 import ./projects { add_architect, add_project, summary_of }
@@ -107,5 +108,49 @@ test "of several decisions on a lead at the same moment, exactly one stands" {
       outcome = summary_of(pat, hall).lead.closing?.outcome
       expect saved == [outcome == :won, outcome == :lost, outcome is none]
     })
+  })
+}
+
+// ## Through the page
+
+test "a partner hands a lead on, its consultant closes it, and the partner reopens it"
+    with test_tabs {
+  play(() => {
+    Firm { pat, hall, .. } = firm_with_a_lead()
+    bo = consultant("bo").open_tab("/projects/{hall}")
+    expect not bo.is_visible("Close lead") and not bo.is_visible("Assign Hall")
+
+    office = pat.open_tab("/projects/{hall}")
+    office.click("Assign Hall")
+    office.click("bo")
+    expect becomes_true(10s, () => bo.is_visible("Close lead"))
+    wait(1s)
+    bo.click("Close lead")
+    bo.click("Too late: the layout was already settled")
+    bo.type("Debrief", "I rang a month late.")
+    bo.click("Save outcome")
+    expect bo.texts(css(".ending > *")) == ["Too late", "Closed on Mar 1, 2027"]
+    expect not bo.is_visible("Close lead") and not bo.is_visible("Reopen lead")
+
+    expect becomes_true(10s, () => office.is_visible("I rang a month late."))
+    wait(1s)
+    office.click("Reopen lead")
+    office.click("Reopen")
+    expect office.is_visible("Close lead") and not office.is_visible("I rang a month late.")
+  })
+}
+
+test "a consultant whose lead is taken back while they're closing it is told why" with test_tabs {
+  play(() => {
+    Firm { pat, ann, hall, .. } = firm_with_a_lead()
+    tab = ann.open_tab("/projects/{hall}")
+    tab.click("Close lead")
+    tab.click("Won: we were appointed")
+    tab.set_network(:late_request(2s))
+    tab.click("Save outcome")
+    assign_lead(pat, hall, none)
+    refusal = "Only the assigned consultant or a partner can do that."
+    expect becomes_true(10s, () => tab.is_visible(refusal))
+    expect summary_of(pat, hall).lead.closing is none
   })
 }

@@ -4,6 +4,7 @@ import time { Date }
 import unicode
 import server/backend { Now, ServerZone, Tx, User }
 import ../share/building { Building }
+import ../share/practice { Practice }
 import ../share/texts { Line, Name }
 import ../share/timing { Day, Milestone, MilestoneKind, Schedule }
 import ./access { Action }
@@ -24,6 +25,7 @@ pub data ProjectPage {
   today: Date,
   summary: Summary,
   details: Details,
+  practice: Practice,
   debrief: Text?,
   allowed: List<Action>,
 }
@@ -41,6 +43,7 @@ export query one(user: User, db: State, zone: ServerZone, now: Now, id: Text) ->
     today,
     summary: book.summary(db, id, project, today),
     details: details_of(project),
+    practice: book.practice_of(db, project),
     debrief: if db.debriefs.get(id) is some(stored) { access.debrief(actor, stored) } else { none },
     allowed: access.allowed(actor, project.lead),
   }

@@ -1,4 +1,6 @@
 // Small views that several screens use.
+import avatar { Avatar }
+import ../../share/lead { Outcome }
 import ../../share/timing { Stage }
 import ./words
 
@@ -22,4 +24,16 @@ pub view Heading(title: Str, about: Str, children: view()) {
 
 pub view StageBadge(stage: Stage) {
   <span class="badge stage stage-{stage.name}">{words.stage_label(stage)}</span>
+}
+
+pub view OutcomeBadge(outcome: Outcome) {
+  <span class="badge outcome outcome-{outcome.name}">{outcome.label}</span>
+}
+
+pub view Consultant(name: Text?) {
+  if name is some(known) {
+    <span class="row person"><Avatar name={known}/><span class="consultant">{known}</span></span>
+  } else {
+    <span class="muted consultant">"Unassigned"</span>
+  }
 }

@@ -15,6 +15,11 @@ pub fn habit(record: TrackRecord) -> Text {
   "Usually {lateness(delay)}"
 }
 
+pub fn habit_and_basis(record: TrackRecord) -> Text {
+  if record.completed == 0 { return habit(record) }
+  "{habit(record)}, over {record.completed.with_noun("milestone", "milestones")}"
+}
+
 expect habit(TrackRecord {}) == "No history yet"
 expect habit(TrackRecord { completed: 1, typical_delay: 0 }) == "Usually on time"
 expect habit(TrackRecord { completed: 1, typical_delay: -1 }) == "Usually 1 day early"

@@ -1,0 +1,103 @@
+// Who has a project's lead and how it ended, with whatever this user may do about that.
+import calls
+import locale
+import widgets/dialog
+import ../../share/lead { Closing, Outcome }
+import ../../src/book { Summary }
+import ../../src/leads
+import ../../src/projects { ProjectPage }
+import ./assign_menu { AssignMenu }
+import ./parts { Consultant, OutcomeBadge }
+
+pub view LeadCard(found: ProjectPage) {
+  live project = found.summary
+  live decision = calls.deciding_on(@project.lead)
+  var is_closing = false
+
+  action reopen() {
+    skip if running
+
+    detail = "It leaves the firm's results, and its debrief is erased."
+    if await dialog.confirm("Reopen this lead?", detail: detail, accept: "Reopen") {
+      await Server.leads.reopen(@project.id, @decision.seen)
+    }
+  }
+
+  <div class="card stack lead">
+    <div class="row">
+      <h2>"Lead"</h2>
+      <div class="end">
+        if found.allowed.has(:assign) {
+          <AssignMenu project={@project}/>
+        } else {
+          <Consultant name={@project.consultant}/>
+        }
+      </div>
+    </div>
+    if @project.lead.closing is some(closing) {
+      <Ending closing={closing} debrief={found.debrief}/>
+    } else if found.allowed.has(:close) {
+      <button on.click={@is_closing = true}>"Close lead"</button>
+    } else {
+      <p class="muted">"Only the assigned consultant or a partner can work on this lead."</p>
+    }
+    if found.allowed.has(:reopen) { <button on.click={reopen()}>"Reopen lead"</button> }
+  </div>
+  if @is_closing {
+    <CloseDialog project={@project} on.close={@is_closing = false}/>
+  }
+}
+
+view Ending(closing: Closing, debrief: Text?) {
+  <p class="row ending">
+    <OutcomeBadge outcome={closing.outcome}/>
+    <span class="muted">"Closed on {locale.date(closing.day)}"</span>
+  </p>
+  if debrief is some(text) {
+    <div>
+      <p class="typed">{text}</p>
+      <small class="muted">"Only this lead's consultant and the partners see this."</small>
+    </div>
+  }
+}
+
+table meaning(outcome: Outcome) -> Str {
+  :won      => "Won: we were appointed"
+  :lost     => "Lost: they chose someone else, or nobody"
+  :too_late => "Too late: the layout was already settled"
+}
+
+// This decides on the lead as it was when the dialog opened. Otherwise a consultant who had just
+// been given the lead would be stopped, and told that it had changed.
+view CloseDialog(project: Summary, on.close) {
+  live decision = calls.deciding_on(project.lead)
+
+  <dialog.Dialog aria-label="How did it end?" on.close={on.close()}>
+    <form
+      on.submit={
+        await Server.leads.close(project.id, @decision.seen, form)
+        on.close()
+      }
+    >
+      <h2>"How did it end?"</h2>
+      <fieldset name="outcome" class="stack">
+        <legend>"Outcome"</legend>
+        for outcome in Outcome.all {
+          <label>
+            <input type="radio" name="outcome" value={outcome.name} required/>{meaning(outcome)}
+          </label>
+        }
+      </fieldset>
+      <div class="field">
+        <label>"Debrief" <textarea name="debrief" data-never-store=""></textarea></label>
+        <small class="muted">
+          "Optional. Only this lead's consultant and the partners can read it."
+        </small>
+      </div>
+      <footer>
+        <button type="button" on.click={on.close()}>"Cancel"</button>
+        <button class="primary">"Save outcome"</button>
+      </footer>
+    </form>
+  </dialog.Dialog>
+}
