@@ -1,5 +1,6 @@
 // The firm's pursuit of one project.
 import time { Date }
+import ./timing { Day }
 
 pub table Outcome | label: Str {
   won             | "Won"
@@ -11,3 +12,17 @@ pub data Closing { outcome: Outcome, closer_id: Text, day: Date }
 
 // `revision` goes up with each change, so that a Close that arrives late can't undo a Reopen.
 pub data Lead { assignee_id: Text? = none, closing: Closing? = none, revision: Int = 0 }
+
+// The days of the first and the latest call, and of the follow-up that the latest one agreed.
+pub data Outreach { first: Day, last: Day, again: Day? }
+
+// Calls may be logged in any order.
+pub fn Outreach.with_call(so_far: Outreach?, day: Day, again: Day?) -> Outreach {
+  earlier = so_far else return Outreach { first: day, last: day, again }
+  first = if day < earlier.first { day } else { earlier.first }
+  if day < earlier.last {
+    Outreach { ..earlier, first }
+  } else {
+    Outreach { first, last: day, again }
+  }
+}

@@ -7,3 +7,6 @@ pub type Name = Text
 
 pub type Line = Text where it.char_count() <= 100, "Keep this to 100 characters."
 pub type Paragraph = Text where it.char_count() <= 2_000, "Keep this to 2,000 characters."
+
+pub type Note = Text
+  where not it.is_blank() and it.char_count() <= 2_000, "Write a note of up to 2,000 characters."

@@ -18,7 +18,7 @@ pub fn writer(tx: Tx) -> Actor {
   Actor { id: tx.user_id, is_partner: tx.role >= Role.partner.rank() }
 }
 
-pub type Action = read | update | assign | close | reopen
+pub type Action = read | update | assign | call | close | reopen
 
 // Returns why `actor` may not do `action` to this lead's project, or none if they may. The screens
 // ask this too, so they offer only what the server would allow.
@@ -37,7 +37,7 @@ pub fn refusal(actor: Actor, lead: Lead, action: Action) -> Str? {
 table first_refusal(action: Action, is_partner: Bool, is_assignee: Bool, is_closed: Bool) -> Str? {
   :read or :update   | _     | _     | _     => none
   :assign or :reopen | false | _     | _     => "Only a partner can do that."
-  :close             | false | false | _     => "Only the assigned consultant or a partner can do that."
+  :call or :close    | false | false | _     => "Only the assigned consultant or a partner can do that."
   :reopen            | _     | _     | false => "This lead is already open."
   :reopen            | _     | _     | true  => none
   _                  | _     | _     | true  => "This lead has been closed."

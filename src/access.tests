@@ -1,7 +1,9 @@
 import server/access_test { Customer }
 import server/scenarios { TestClient, anonymous }
 import server/two_worlds
+import ../share/lead { Outcome }
 import ../share/timing { milestone }
+import ./history { call_on }
 import ./leads { Firm, assign_lead, close_lead, firm_with_a_lead, reopen_lead, seen_lead }
 import ./main { play }
 import ./people { consultant, invited, partner }
@@ -63,7 +65,7 @@ const closed_to_consultants = """
   /_calls/* except /_calls/account/* /_calls/reset/* /_calls/session /_calls/sign_out
   /_calls/architects/list /_calls/architects/add
   /_calls/projects/one /_calls/projects/add /_calls/projects/update /_calls/projects/complete
-  /_calls/leads/close
+  /_calls/leads/close /_calls/history/list /_calls/history/add_note /_calls/history/log_call
   """
 
 // This is called for each of two users, on one server.
@@ -73,8 +75,12 @@ fn set_up_users(name: Str) -> Customer {
   hall = add_project(user, studio, "{name} hall", funding: milestone("2027-01-01", "2027-02-01"))
   inn = add_project(user, studio, "{name} inn", layout: milestone("2027-02-10", "2027-02-20"))
   for id in [hall, copy inn] { assign_lead(pat, id, user_id) }
-  close_lead(user, inn, :too_late)
-  reopen_lead(pat, inn)
+  call_on(user, inn, "2027-02-01", again: "2027-03-08")
+  for outcome in [Outcome.lost, Outcome.too_late] {
+    close_lead(user, inn, outcome)
+    reopen_lead(pat, inn)
+  }
+
   close_lead(user, inn, :won)
 
   (leaver, leaver_id) = invited("left-{name}", :partner)

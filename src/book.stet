@@ -2,7 +2,7 @@
 // that architect's estimates at once.
 import time { Date }
 import ../share/building { Building }
-import ../share/lead { Lead }
+import ../share/lead { Lead, Outreach }
 import ../share/practice { Practice }
 import ../share/timing { Forecast, Schedule, TrackRecord }
 import ./account
@@ -20,6 +20,7 @@ pub data Summary {
   forecast: Forecast,
   lead: Lead,
   consultant: Text?,
+  outreach: Outreach?,
 }
 
 pub fn track_record(db: State, architect_id: Str) -> TrackRecord {
@@ -48,5 +49,6 @@ fn summarize(db: State, id: Str, project: Project, record: TrackRecord, today: D
     forecast: project.schedule.forecast(record.typical_delay, today),
     lead: project.lead,
     consultant: project.lead.assignee_id.map(assignee_id => account.name_of(db, assignee_id)),
+    outreach: project.outreach,
   }
 }

@@ -6,7 +6,8 @@ import ../share/lead { Closing, Lead, Outcome }
 import ../share/texts { Paragraph }
 import ./access
 import ./calendar
-import ./state { Debrief, Project, State }
+import ./history
+import ./state { Debrief, Event, Project, State }
 
 // With no `assignee_id`, this takes the lead back.
 export mutation assign(
@@ -25,6 +26,8 @@ export mutation assign(
 
   if assignee_id == project.lead.assignee_id { return }
   save(edit db, id, project, assignee_id, none)
+  event: Event = if assignee_id is some(chosen) { :assigned(chosen) } else { :taken_back }
+  history.record(edit db, edit tx, id, event)
 }
 
 export mutation close(
@@ -40,6 +43,7 @@ export mutation close(
   seen.check_unchanged(project.lead)
   closing = Closing { outcome, closer_id: tx.user_id, day: calendar.today(zone, tx.now) }
   save(edit db, id, project, project.lead.assignee_id, closing)
+  history.record(edit db, edit tx, id, :closed(outcome))
   if not debrief.is_blank() {
     db.debriefs.put(id, Private(project.lead.assignee_id else "", Debrief { text: debrief }))
   }
@@ -49,16 +53,21 @@ export mutation close(
 export mutation reopen(_: Staff, edit db: State, edit tx: Tx, id: Text, seen: Seen<Lead>) {
   project = access.project(db, access.writer(tx), id, :reopen)
   seen.check_unchanged(project.lead)
-  is_still_here = project.lead.assignee_id is some(assignee_id) and is_in_firm(tx, assignee_id)
-  save(edit db, id, project, if is_still_here { project.lead.assignee_id } else { none }, none)
+  save(edit db, id, project, project.lead.assignee_id, none)
   db.debriefs.remove(id)
+  history.record(edit db, edit tx, id, :reopened)
+  if project.lead.assignee_id is some(assignee_id) and not is_in_firm(tx, assignee_id) {
+    release_all(edit db, edit tx, assignee_id)
+  }
 }
 
 // Takes back the open leads of someone who has left, so that none waits for a call that won't come.
-pub fn release_all(edit db: State, person_id: Str) {
+pub fn release_all(edit db: State, edit tx: Tx, person_id: Str) {
   for id in db.projects.all_with_key(it => it.open_lead, person_id).keys() {
     project = db.projects.get(id) else continue
-    if project.lead.closing is none { save(edit db, id, project, none, none) }
+    if project.lead.closing is not none { continue }
+    save(edit db, id, project, none, none)
+    history.record(edit db, edit tx, id, :taken_back)
   }
 }
 

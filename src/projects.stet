@@ -10,6 +10,7 @@ import ../share/timing { Day, Milestone, MilestoneKind, Schedule }
 import ./access { Action }
 import ./book { Summary }
 import ./calendar
+import ./history
 import ./state { Project, State }
 
 // What the project form has. `architect_id` is none until one has been chosen.
@@ -61,6 +62,7 @@ export mutation add(
   Details { name, place, building, schedule, .. } = details
   check_dates(schedule, calendar.today(zone, tx.now))
   db.projects.insert(id, Project { architect_id, name, place, building, schedule })
+  history.record(edit db, edit tx, id, :recorded)
   id
 }
 
@@ -77,6 +79,11 @@ export mutation update(
   Details { name, place, building, schedule, .. } = details
   check_dates(schedule, calendar.today(zone, tx.now))
   db.projects.put(id, Project { ..saved, architect_id, name, place, building, schedule })
+  if Details { ..details_of(saved), schedule } != details {
+    history.record(edit db, edit tx, id, :corrected)
+  }
+
+  record_new_dates(edit db, edit tx, id, saved.schedule, schedule)
   details
 }
 
@@ -90,15 +97,26 @@ export mutation complete(
   seen: Seen<Milestone>,
   day: Day,
 ) {
-  var project = access.project(db, access.writer(tx), id, :update)
-  seen.check_unchanged(project.schedule.milestone(kind))
+  saved = access.project(db, access.writer(tx), id, :update)
+  seen.check_unchanged(saved.schedule.milestone(kind))
   calendar.check_has_come(day, calendar.today(zone, tx.now), "day")
+  var schedule = saved.schedule
   match kind {
-    :funding => project.schedule.funding.actual = day
-    :layout => project.schedule.layout.actual = day
+    :funding => schedule.funding.actual = day
+    :layout => schedule.layout.actual = day
   }
 
-  db.projects.put(id, project)
+  db.projects.put(id, Project { ..saved, schedule })
+  record_new_dates(edit db, edit tx, id, saved.schedule, schedule)
+}
+
+fn record_new_dates(edit db: State, edit tx: Tx, id: Str, before: Schedule, after: Schedule) {
+  for kind in MilestoneKind.all {
+    (was, now) = (before.milestone(kind), after.milestone(kind))
+    if was != now {
+      history.record(edit db, edit tx, id, :dates_changed(kind, was, now))
+    }
+  }
 }
 
 // Returns the id of the chosen architect, who mustn't have another project of this name. A second

@@ -4,6 +4,7 @@ import server/http
 import ./account
 import ./account_mail
 import ./architects
+import ./history
 import ./leads
 import ./people
 import ./projects
@@ -21,6 +22,7 @@ pub fn config() -> http.Config {
 pub fn add(edit router: backend.Router) {
   account.add_routes(edit router)
   architects.add_routes(edit router)
+  history.add_routes(edit router)
   leads.add_routes(edit router)
   people.add_routes(edit router)
   projects.add_routes(edit router)

@@ -55,3 +55,19 @@ pub fn ties_debriefs_to_outcomes(before: State, after: State) -> Bool {
     not was_closed and lead.closing is not none and debrief.owner == (lead.assignee_id else "")
   })
 }
+
+pub fn calls_only_own_leads(before: State, after: State, user_id: Str) -> Bool {
+  after.history.all_changes(before.history, ((project_id, _), _, entry) => {
+    entry?.event is not some(:called(..))
+      or before.projects.get(project_id)?.lead.assignee_id == user_id
+  })
+    and after.projects.all_changes(before.projects, (_, old_project, new_project) => {
+      new_project?.outreach == old_project?.outreach or old_project?.lead.assignee_id == user_id
+    })
+}
+
+pub fn only_adds_history(before: State, after: State, user_id: Str) -> Bool {
+  after.history.all_changes(before.history, (_, old_entry, new_entry) => {
+    old_entry is none and new_entry?.author_id == user_id
+  })
+}

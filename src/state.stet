@@ -6,10 +6,10 @@ import server/private_rows { Private }
 import server/saved_state
 import server/store
 import ../share/building { Building }
-import ../share/lead { Lead }
+import ../share/lead { Lead, Outcome, Outreach }
 import ../share/practice { Practice }
-import ../share/texts { Line, Name, Paragraph }
-import ../share/timing { Schedule }
+import ../share/texts { Line, Name, Note, Paragraph }
+import ../share/timing { Day, Milestone, MilestoneKind, Schedule }
 import ./rules
 import ./roles { Role }
 
@@ -30,6 +30,7 @@ pub data Project {
   building: Building,
   schedule: Schedule,
   lead: Lead = Lead {},
+  outreach: Outreach? = none,
 }
 
 pub data ProjectIndexes {
@@ -50,12 +51,26 @@ pub ProjectIndexes is store.Indexes<Text, Project> {
 // had none.
 pub data Debrief { text: Paragraph }
 
+pub type Event =
+  | recorded
+  | corrected
+  | dates_changed(kind: MilestoneKind, was: Milestone, now: Milestone)
+  | assigned(assignee_id: Text)
+  | taken_back
+  | closed(Outcome)
+  | reopened
+  | called(day: Day, text: Paragraph, again: Day?)
+  | noted(Note)
+
+pub data Entry { author_id: Text, at: Moment, event: Event }
+
 pub type State {
   // By user id. Show these to others, and not email addresses.
   pub names: store.Table<Text, Name> = store.Table(),
   pub architects: store.Table<Text, Architect, store.InMemory, ArchitectIndexes> = store.Table(),
   pub projects: store.Table<Text, Project, store.InMemory, ProjectIndexes> = store.Table(),
   pub debriefs: store.Table<Text, Private<Debrief>> = store.Table(),  // by project id
+  pub history: store.Table<(Text, Text), Entry> = store.Table(),      // by project id and entry id
 }
 
 pub State is store.Tables
@@ -81,7 +96,7 @@ pub State is saved_state.Stored {
   // saved. `stet prove` shows that no mutation breaks those that have a `proved require`.
   fn rules(before: State, after: State, edit tx: saved_state.Tx) {
     // A new table won't compile until it's listed here, as a reminder to give it a rule.
-    State { names: _, architects: _, projects: _, debriefs: _ } = after
+    State { names: _, architects: _, projects: _, debriefs: _, history: _ } = after
     is_partner = tx.role >= Role.partner.rank()
 
     tx.guard_rule(
@@ -117,6 +132,18 @@ pub State is saved_state.Stored {
       rules.ties_debriefs_to_outcomes(before, after),
     )
     proved require kept_debriefs
+
+    kept_calls = tx.keeps_rule(
+      "only the assigned consultant or a partner logs a call",
+      is_partner or rules.calls_only_own_leads(before, after, tx.user_id),
+    )
+    proved require kept_calls
+
+    kept_history = tx.keeps_rule(
+      "history is written in one's own name, and never rewritten",
+      rules.only_adds_history(before, after, tx.user_id),
+    )
+    proved require kept_history
   }
 
   fn invariants(before: State, after: State, edit checks: saved_state.Checks) {

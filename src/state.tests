@@ -26,8 +26,11 @@ fn sample_state() -> State {
   won = Lead { assignee_id: "ann", closing: won_by("ann") }
   sample.projects.insert("inn", Project { ..hall, name: "Inn", lead: won })
   sample.debriefs.insert("inn", debrief_for("ann"))
+  sample.history.insert(("hall", "1"), entry("ann", :recorded))
   sample
 }
+
+fn entry(author_id: Str, event: Event) -> Entry { Entry { author_id, at: Moment.epoch(), event } }
 
 // Returns whether the rules let this user make the edit on March 1, 2027. Pat is the only partner.
 fn is_allowed(user_id: Str, make_edit: fn(edit State)) -> Bool {
@@ -93,4 +96,19 @@ test "a debrief comes and goes with its lead's outcome, and is its consultant's"
   })
 
   expect is_saved == (owner == "ann")
+}
+
+test "only the assigned consultant or a partner logs a call" {
+  (caller, monday) = (each("ann", "bo", "pat"), day("2027-03-01"))
+  call = entry(caller, :called(monday, "", none))
+  expect is_allowed(caller, it => it.history.put(("hall", "2"), call)) == (caller != "bo")
+  outreach = Outreach { first: monday, last: monday, again: none }
+  expect may_change(caller, "hall", it => { it.outreach = outreach }) == (caller != "bo")
+}
+
+test "history is written in one's own name, and never rewritten" {
+  expect is_allowed("bo", it => it.history.put(("hall", "2"), entry("bo", :noted("Hello"))))
+  expect not is_allowed("pat", it => it.history.put(("hall", "2"), entry("bo", :noted("Hello"))))
+  expect not is_allowed("ann", it => it.history.put(("hall", "1"), entry("ann", :corrected)))
+  expect not is_allowed("pat", it => it.history.remove(("hall", "1")))
 }

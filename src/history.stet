@@ -1,0 +1,76 @@
+// A project's history: what was changed and by whom, and the calls and notes that people add.
+import calls
+import server/backend { ServerZone, Tx, User }
+import ../share/lead { Outcome, Outreach }
+import ../share/texts { Note, Paragraph }
+import ../share/timing { Day, Milestone, MilestoneKind }
+import ./access
+import ./account
+import ./calendar
+import ./state { Entry, Event, State }
+
+// An Event as the page shows it, with a name in place of an id.
+pub type Happening =
+  | recorded
+  | corrected
+  | dates_changed(kind: MilestoneKind, was: Milestone, now: Milestone)
+  | assigned(name: Text)
+  | taken_back
+  | closed(Outcome)
+  | reopened
+  | called(day: Day, text: Text, again: Day?)
+  | noted(Text)
+
+pub data ListedEntry { key id: Text, author: Text, at: Moment, happening: Happening }
+
+pub fn record(edit db: State, edit tx: Tx, project_id: Str, take event: Event) {
+  db.history.insert((project_id, tx.new_id()), Entry { author_id: tx.user_id, at: tx.now, event })
+}
+
+// The newest entry comes first.
+export query list(user: User, db: State, id: Text) -> List<ListedEntry> {
+  _ = access.project(db, access.reader(user), id, :read)
+  db.history.all().under(id).reversed().map(row => listed(db, row.key().1, row.value()))
+}
+
+fn listed(db: State, id: Str, entry: Entry) -> ListedEntry {
+  happening: Happening = match entry.event {
+    :recorded => :recorded
+    :corrected => :corrected
+    :dates_changed(kind, was, now) => :dates_changed(kind, was, now)
+    :assigned(assignee_id) => :assigned(account.name_of(db, assignee_id))
+    :taken_back => :taken_back
+    :closed(outcome) => :closed(outcome)
+    :reopened => :reopened
+    :called(day, text, again) => :called(day, text, again)
+    :noted(text) => :noted(text)
+  }
+
+  ListedEntry { id, author: account.name_of(db, entry.author_id), at: entry.at, happening }
+}
+
+export mutation add_note(edit db: State, edit tx: Tx, id: Text, text: Note) {
+  _ = access.project(db, access.writer(tx), id, :update)
+  record(edit db, edit tx, id, :noted(text))
+}
+
+// `again` is the day on which to call next, if one was agreed.
+export mutation log_call(
+  edit db: State,
+  edit tx: Tx,
+  zone: ServerZone,
+  id: Text,
+  day: Day,
+  text: Paragraph,
+  again: Day?,
+) {
+  var project = access.project(db, access.writer(tx), id, :call)
+  calendar.check_has_come(day, calendar.today(zone, tx.now), "day")
+  if again is some(next) and next <= day {
+    fail calls.invalid("Choose a day after this call.", field: "again")
+  }
+
+  project.outreach = Outreach.with_call(project.outreach, day, again)
+  db.projects.put(id, project)
+  record(edit db, edit tx, id, :called(day, text, again))
+}
