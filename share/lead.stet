@@ -26,3 +26,5 @@ pub fn Outreach.with_call(so_far: Outreach?, day: Day, again: Day?) -> Outreach 
     Outreach { first, last: day, again }
   }
 }
+
+pub fn Outreach.is_due(self, today: Date) -> Bool { @again is some(day) and day <= today }

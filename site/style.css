@@ -26,6 +26,8 @@ h2 { font-size: 1.3rem }
 .typed { white-space: pre-wrap; overflow-wrap: anywhere }
 .person { --gap: .5rem; flex-wrap: nowrap }
 .person .avatar { width: 1.6rem; height: 1.6rem; font-size: .65rem }
+.call-status { color: var(--muted-foreground) }
+.call-status.due { color: var(--destructive); font-weight: 600 }
 .assign { max-width: 11rem }
 .assign span, .consultant { overflow: hidden; text-overflow: ellipsis; white-space: nowrap }
 

@@ -1,3 +1,4 @@
+import test_tabs { css }
 import server/scenarios { TestClient }
 import ../share/timing { day }
 import ./leads { Firm, close_lead, firm_with_a_lead }
@@ -43,5 +44,38 @@ test "the latest call sets the follow-up, whichever is logged last" {
     call_on(ann, hall, "2027-03-01")
     expect summary_of(ann, hall).outreach
       == Outreach { first: day("2027-02-05"), last: day("2027-03-01"), again: none }
+  })
+}
+
+// ## Through the page
+
+test "the history says who did what to a project, newest first" with test_tabs {
+  play(() => {
+    Firm { ann, hall, .. } = firm_with_a_lead()
+    tab = ann.open_tab("/projects/{hall}")
+    expect tab.is_visible("Not called yet")
+    tab.click("Log a call")
+    tab.type("What did they say?", "Send our brochure.")
+    tab.type("Call again on", "2027-03-08")
+    tab.click("Save call")
+    expect tab.is_visible("Call back in 7 days")
+
+    tab.click("Edit")
+    tab.type("Town", "Leeds")
+    tab.type("Funded on", "2027-02-10")
+    tab.type("Layout announced for", "2027-07-01")
+    tab.click("Save project")
+    tab.type("Note", "They want a bigger stage.")
+    tab.click("Add note")
+    expect tab.texts(css(".typed")) == ["They want a bigger stage.", "Send our brochure."]
+    expect tab.texts(css(".happening")) == [
+      "ann added a note.",
+      "ann changed the announced layout date from Jun 1, 2027 to Jul 1, 2027.",
+      "ann set the actual funding date to Feb 10, 2027.",
+      "ann corrected the project's details.",
+      "ann called on Mar 1, 2027, and will call again on Mar 8, 2027.",
+      "Partner assigned the lead to ann.",
+      "ann recorded the project.",
+    ]
   })
 }

@@ -1,5 +1,6 @@
 // Who has a project's lead and how it ended, with whatever this user may do about that.
 import calls
+import icons { Icon }
 import locale
 import widgets/dialog
 import ../../share/lead { Closing, Outcome }
@@ -7,11 +8,13 @@ import ../../src/book { Summary }
 import ../../src/leads
 import ../../src/projects { ProjectPage }
 import ./assign_menu { AssignMenu }
-import ./parts { Consultant, OutcomeBadge }
+import ./call_dialog { CallDialog }
+import ./parts { CallStatus, Consultant, OutcomeBadge }
 
 pub view LeadCard(found: ProjectPage) {
   live project = found.summary
   live decision = calls.deciding_on(@project.lead)
+  var is_calling = false
   var is_closing = false
 
   action reopen() {
@@ -36,13 +39,29 @@ pub view LeadCard(found: ProjectPage) {
     </div>
     if @project.lead.closing is some(closing) {
       <Ending closing={closing} debrief={found.debrief}/>
-    } else if found.allowed.has(:close) {
-      <button on.click={@is_closing = true}>"Close lead"</button>
     } else {
-      <p class="muted">"Only the assigned consultant or a partner can work on this lead."</p>
+      <CallStatus outreach={@project.outreach} today={found.today}/>
+      <div class="row">
+        if found.allowed.has(:call) {
+          <button class="primary" on.click={@is_calling = true}>
+            <Icon name={icons.phone}/>
+            "Log a call"
+          </button>
+        }
+        if found.allowed.has(:close) {
+          <button on.click={@is_closing = true}>"Close lead"</button>
+        } else {
+          <small class="muted">
+            "Only the assigned consultant or a partner can work on this lead."
+          </small>
+        }
+      </div>
     }
     if found.allowed.has(:reopen) { <button on.click={reopen()}>"Reopen lead"</button> }
   </div>
+  if @is_calling {
+    <CallDialog project={@project} today={found.today} on.close={@is_calling = false}/>
+  }
   if @is_closing {
     <CloseDialog project={@project} on.close={@is_closing = false}/>
   }

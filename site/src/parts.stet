@@ -1,6 +1,7 @@
 // Small views that several screens use.
 import avatar { Avatar }
-import ../../share/lead { Outcome }
+import time { Date }
+import ../../share/lead { Outcome, Outreach }
 import ../../share/timing { Stage }
 import ./words
 
@@ -36,4 +37,10 @@ pub view Consultant(name: Text?) {
   } else {
     <span class="muted consultant">"Unassigned"</span>
   }
+}
+
+pub view CallStatus(outreach: Outreach?, today: Date) {
+  <span class="call-status" class.due={outreach?.is_due(today) == true}>
+    {words.call_status(outreach, today)}
+  </span>
 }

@@ -4,8 +4,10 @@ import time { Date }
 import ../../share/practice { Practice }
 import ../../share/timing { MilestoneKind }
 import ../../src/book { Summary }
+import ../../src/history
 import ../../src/projects
 import ./contact { Contact }
+import ./history_card { HistoryCard }
 import ./layout { Shell }
 import ./lead_card { LeadCard }
 import ./milestone_card { MilestoneCard }
@@ -14,6 +16,7 @@ import ./words
 
 view ProjectScreen(id: Text) at "/projects/{id}" in Shell {
   live found = await Server.projects.one(id)
+  live entries = await Server.history.list(id)
   live project = @found.summary
 
   <Heading title={@project.name} about={description(@project)}>
@@ -22,6 +25,7 @@ view ProjectScreen(id: Text) at "/projects/{id}" in Shell {
   <div class="detail">
     <div class="stack">
       <WindowCard project={@project} today={@found.today}/>
+      <HistoryCard project_id={id} entries={@entries}/>
     </div>
     <aside class="stack">
       <LeadCard found={@found}/>

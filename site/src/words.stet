@@ -1,6 +1,7 @@
 // How delays and windows are put into words.
 import locale
 import time { Date }
+import ../../share/lead { Outreach }
 import ../../share/timing { Forecast, Stage, TrackRecord, days_between }
 
 pub fn days(count: Int) -> Text { count.with_noun("day", "days") }
@@ -44,4 +45,20 @@ pub fn countdown(forecast: Forecast, today: Date) -> Text {
     :lapsed => "May have closed {days(-to_close)} ago"
     :fixed => "Closed on {locale.date(forecast.closes.day)}"
   }
+}
+
+pub fn call_status(outreach: Outreach?, today: Date) -> Text {
+  so_far = outreach else return "Not called yet"
+  if so_far.again is some(again) {
+    overdue = days_between(again, today)
+    if overdue == 0 { return "Call back today" }
+    return if overdue > 0 {
+      "Call back: {days(overdue)} overdue"
+    } else {
+      "Call back in {days(-overdue)}"
+    }
+  }
+
+  since = days_between(so_far.last, today)
+  if since <= 0 { "Called today" } else { "Called {days(since)} ago" }
 }
