@@ -1,4 +1,4 @@
-import test_tabs { css }
+import test_tabs { BrowserTab, css }
 import server/scenarios { TestClient }
 import ../share/practice { Practice }
 import ../share/timing { day, milestone }
@@ -179,5 +179,30 @@ test "clearing a mistaken actual date brings the estimate back" with test_tabs {
     tab.type("Layout fixed on", "")
     tab.click("Save project")
     expect tab.texts(css(".milestone .date")) == ["Feb 1, 2027", "Jun 1, 2027"]
+  })
+}
+
+// Gives the percentages in the style of something that's drawn on an axis.
+pub fn placement(tab: BrowserTab, selector: Str) -> List<F64> {
+  style = tab.attribute(css(selector), "style") else ""
+  style.split(';')
+    .list()
+    .filter_map(rule => (try rule.cut(':').1).replace("%", "").trim().to_float())
+}
+
+test "the chart draws the likely window, the announced one and today" with test_tabs {
+  play(() => {
+    ann = consultant("ann")
+    (funding, layout) = (milestone("2027-01-13", "2027-01-31"), milestone("2027-04-01"))
+    hall = add_project(ann, add_architect(ann, "Holt"), "Hall", funding: funding, layout: layout)
+    tab = ann.open_tab("/projects/{hall}")
+
+    // The axis has 120 days. The window is from day 30 to day 108, and was announced for 12 to 90.
+    expect tab.texts(css(".months span")) == ["Jan ’27", "Feb", "Mar", "Apr"]
+    expect placement(tab, ".track .expected") == [25.0, 10.0]
+    expect placement(tab, ".track .announced") == [10.0, 25.0]
+    expect placement(tab, ".track .today") == [49.2]
+    expect tab.count(css(".expected.opened")) == 1 and tab.count(css(".expected.closed")) == 0
+    expect tab.name_of(css(".track")) == "Funding on Jan 31, 2027, layout around Apr 19, 2027"
   })
 }

@@ -12,6 +12,7 @@ import ./layout { Shell }
 import ./lead_card { LeadCard }
 import ./milestone_card { MilestoneCard }
 import ./parts { Heading, StageBadge }
+import ./timeline { WindowChart }
 import ./words
 
 view ProjectScreen(id: Text) at "/projects/{id}" in Shell {
@@ -40,6 +41,7 @@ view WindowCard(project: Summary, today: Date) {
       <StageBadge stage={project.forecast.stage}/>
       <strong>{words.countdown(project.forecast, today)}</strong>
     </p>
+    <WindowChart project={project} today={today}/>
     <div class="pair">
       for kind in MilestoneKind.all {
         <MilestoneCard project={project} kind={kind} today={today}/>

@@ -1,0 +1,88 @@
+// Draws a project's window on an axis, over a thin line for the dates that were announced.
+import locale
+import time { Date }
+import ../../share/timing { Expected }
+import ../../src/book { Summary }
+import ./axis { Axis }
+
+// The chart on a project's own screen.
+pub view WindowChart(project: Summary, today: Date) {
+  live months = axis.covering(today, dates_in(project))
+
+  <div class="chart">
+    <Months months={@months}/>
+    <WindowBar project={project} months={@months} today={today}/>
+    <Legend/>
+  </div>
+}
+
+fn dates_in(project: Summary) -> List<Date> {
+  var dates: List<Date> = [project.forecast.opens.day, project.forecast.closes.day]
+  if project.schedule.funding.announced is some(day) { dates.push(day) }
+  if project.schedule.layout.announced is some(day) { dates.push(day) }
+  dates
+}
+
+pub view Months(months: Axis) {
+  <div class="months" aria-hidden="true">
+    for i, tick in months.ticks() key i {
+      <span style.left="{months.percent(tick)}%">
+        {locale.date(tick, :short_month)}
+        if i == 0 or months.ticks()[i - 1].year != tick.year { " ’{(tick.year % 100).zero_pad(2)}" }
+      </span>
+    }
+  </div>
+}
+
+pub view WindowBar(project: Summary, months: Axis, today: Date) {
+  live opens = project.forecast.opens
+  live closes = project.forecast.closes
+  live label = "Funding {dated(@opens)}, layout {dated(@closes)}"
+
+  <div
+    class="track stage-{project.forecast.stage.name}"
+    role="img"
+    aria-label={@label}
+    data-tip={@label}
+  >
+    for i, tick in months.ticks() key i {
+      <i class="tick" style.left="{months.percent(tick)}%"></i>
+    }
+    if project.schedule.funding.announced is some(from)
+        and project.schedule.layout.announced is some(to) {
+      <Stretch class="announced" months={months} from={from} to={to}/>
+    }
+    if @opens.day <= @closes.day {
+      <Stretch
+        class="expected"
+        class.opened={@opens.is_actual and months.percent(@opens.day) > 0.0}
+        class.closed={@closes.is_actual}
+        months={months}
+        from={@opens.day}
+        to={@closes.day}
+      />
+    }
+    <i class="today" style.left="{months.percent(today).round_to(1)}%"></i>
+  </div>
+}
+
+view Stretch(months: Axis, from: Date, to: Date, ...i) {
+  <i
+    style.left="{months.percent(from).round_to(1)}%"
+    style.right="{(100.0 - months.percent(to)).round_to(1)}%"
+    ...
+  ></i>
+}
+
+fn dated(expected: Expected) -> Text {
+  "{if expected.is_actual { "on" } else { "around" }} {locale.date(expected.day)}"
+}
+
+pub view Legend() {
+  <p class="legend" aria-hidden="true">
+    <span><i class="expected"></i>"Likely window"</span>
+    <span><i class="actual"></i>"Actual date"</span>
+    <span><i class="announced"></i>"As announced"</span>
+    <span><i class="today"></i>"Today"</span>
+  </p>
+}
