@@ -91,7 +91,8 @@ pub fn Milestone.expected(self, typical_delay: Int?) -> Expected {
 // A window counts as opening or closing for this many days beforehand.
 pub const notice_days = 30
 
-// `lapsed` means that the layout's estimate has passed, and nobody has said whether it was fixed.
+// These are in the order of the call list. `lapsed` means that the layout's estimate has passed,
+// and nobody has said whether it was fixed.
 pub type Stage = closing | open | opening | lapsed | early | fixed
 
 pub data Forecast { opens: Expected, closes: Expected, stage: Stage }

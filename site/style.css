@@ -29,6 +29,7 @@ h2 { font-size: 1.3rem }
 .call-status { color: var(--muted-foreground) }
 .call-status.due { color: var(--destructive); font-weight: 600 }
 .assign { max-width: 11rem }
+.assign.wanted { color: var(--primary-text); background: var(--selected) }
 .assign span, .consultant { overflow: hidden; text-overflow: ellipsis; white-space: nowrap }
 
 /* Each stage has one color, which its badges, bars and headings share. */

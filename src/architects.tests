@@ -9,7 +9,7 @@ with scenarios
 
 test "an architect is recorded once, however the name is typed" with test_tabs {
   play(() => {
-    tab = consultant("ann").open_tab("/")
+    tab = consultant("ann").open_tab("/architects")
     expect tab.is_visible("No architects have been recorded yet.")
     for name in ["Holt Studio", " holt STUDIO "] {
       tab.click("Add architect")
@@ -32,7 +32,7 @@ test "the list shows each architect's median delay, and what it rests on" with t
     _ = add_project(ann, holt, "Inn", funding: milestone("2026-01-01", "2026-12-31"))
     _ = add_project(ann, vega, "Clinic")
 
-    tab = ann.open_tab("/")
+    tab = ann.open_tab("/architects")
     expect tab.texts(css("tbody a")) == ["Holt", "Vega"]
     expect tab.texts(css("tbody td:not(:first-child)"))
       == ["20 days late", "3", "2", "No history yet", "0", "1"]

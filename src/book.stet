@@ -23,6 +23,11 @@ pub data Summary {
   outreach: Outreach?,
 }
 
+// A project whose layout was fixed before anyone was given its lead is only there as history.
+pub fn Summary.needs_attention(self) -> Bool {
+  @lead.closing is none and (@forecast.stage is not :fixed or @lead.assignee_id is not none)
+}
+
 pub fn track_record(db: State, architect_id: Str) -> TrackRecord {
   theirs = db.projects.all_with_key(it => it.architect, architect_id)
   timing.track_record(theirs.map(row => row.value().schedule))
@@ -34,6 +39,16 @@ pub fn practice_of(db: State, project: Project) -> Practice {
 
 pub fn summary(db: State, id: Str, project: Project, today: Date) -> Summary {
   summarize(db, id, project, track_record(db, project.architect_id), today)
+}
+
+pub fn by_architect(db: State, architect_id: Str, today: Date) -> List<Summary> {
+  record = track_record(db, architect_id)
+  theirs = db.projects.all_with_key(it => it.architect, architect_id)
+  theirs.map(row => summarize(db, row.key(), row.value(), record, today))
+}
+
+pub fn all(db: State, today: Date) -> List<Summary> {
+  db.architects.all().keys().flat_map(architect_id => by_architect(db, architect_id, today))
 }
 
 fn summarize(db: State, id: Str, project: Project, record: TrackRecord, today: Date) -> Summary {

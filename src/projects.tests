@@ -131,7 +131,7 @@ test "a consultant records a project for a new architect, and then its funding" 
     expect tab.texts(css(".verdict > *")) == ["Closing soon", "About 20 days left"]
     expect tab.is_visible("Announced for Mar 21, 2027. There's no history to adjust that by.")
 
-    tab.click("It's been funded")
+    tab.click("Mark as funded")
     tab.type("Date", "2027-02-15")
     tab.click("Record date")
     expect tab.texts(css(".milestone .date")) == ["Feb 15, 2027", "Apr 4, 2027"]
@@ -174,7 +174,7 @@ test "clearing a mistaken actual date brings the estimate back" with test_tabs {
     mistaken = milestone("2027-06-01", "2027-02-20")
     hall = add_project(ann, add_architect(ann, "Holt"), "Hall", layout: mistaken)
     tab = ann.open_tab("/projects/{hall}")
-    expect tab.texts(css(".verdict > *")) == ["Layout fixed", "Closed on Feb 20, 2027"]
+    expect tab.texts(css(".verdict > *")) == ["Layout fixed", "Fixed on Feb 20, 2027"]
     tab.click("Edit")
     tab.type("Layout fixed on", "")
     tab.click("Save project")

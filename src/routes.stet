@@ -4,6 +4,7 @@ import server/http
 import ./account
 import ./account_mail
 import ./architects
+import ./call_list
 import ./history
 import ./leads
 import ./people
@@ -22,6 +23,7 @@ pub fn config() -> http.Config {
 pub fn add(edit router: backend.Router) {
   account.add_routes(edit router)
   architects.add_routes(edit router)
+  call_list.add_routes(edit router)
   history.add_routes(edit router)
   leads.add_routes(edit router)
   people.add_routes(edit router)

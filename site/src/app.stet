@@ -5,6 +5,7 @@ import site
 import ./layout { Layout }
 import ./account_screen
 import ./architects_screen
+import ./call_list_screen
 import ./people_screen
 import ./porch { Porch }
 import ./project_form
@@ -24,7 +25,7 @@ view ErrorPage(error: CallError) at else in Layout {
   } else {
     <main class="flow narrow">
       <h1>{error.message}</h1>
-      <p><a href="/">"Back to the book"</a></p>
+      <p><a href="/">"Back to the call list"</a></p>
     </main>
   }
 }

@@ -23,7 +23,7 @@ fn row_for(architect: ListedArchitect) -> Row {
   }
 }
 
-view ArchitectsScreen() at "/" in Shell {
+view ArchitectsScreen() at "/architects" in Shell {
   live all = await Server.architects.list()
   live rows = @all.map(row_for)
   live columns = [

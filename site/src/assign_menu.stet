@@ -11,7 +11,11 @@ pub view AssignMenu(project: Summary) {
   live everyone = Server.people.list()
   live decision = calls.deciding_on(project.lead)
 
-  <menus.Menu class="small assign" aria-label="Assign {project.name}">
+  <menus.Menu
+    class="small assign"
+    class.wanted={project.consultant is none}
+    aria-label="Assign {project.name}"
+  >
     view label() {
       <span>{project.consultant else "Assign"}</span>
       <Icon name={icons.chevron_down}/>

@@ -6,5 +6,5 @@ li { position: relative; display: grid; grid-template-columns: auto minmax(0, 1f
 li:last-child { padding-bottom: 0 }
 li:not(:last-child)::before { content: ""; position: absolute; inset: 1.75rem auto 0 .875rem; border-left: 1px solid var(--border) }
 .mark { display: grid; place-items: center; width: 1.75rem; height: 1.75rem; border-radius: 50%; color: var(--muted-foreground); background: var(--secondary) }
-.happening { padding-top: .2rem; overflow-wrap: anywhere }
+.happening { margin: 0; padding-top: .2rem; overflow-wrap: anywhere }
 .typed { margin-block: .3rem; padding: .5rem .75rem; border-radius: var(--radius); background: var(--muted) }

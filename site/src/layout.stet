@@ -39,7 +39,8 @@ pub view Shell(children: view()) in Layout {
         <span>"Before the Walls Are Fixed"</span>
       </a>
       <nav>
-        <a href="/" aria-current={current_if("")}>
+        <a href="/" aria-current={current_if("")}><Icon name={icons.phone}/>"Call list"</a>
+        <a href="/architects" aria-current={current_if("architects")}>
           <Icon name={icons.drafting_compass}/>"Architects"
         </a>
         if @me.is_partner {

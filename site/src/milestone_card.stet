@@ -15,8 +15,8 @@ table question(kind: MilestoneKind) -> Str {
 }
 
 table button_text(kind: MilestoneKind) -> Str {
-  :funding => "It's been funded"
-  :layout  => "The layout is fixed"
+  :funding => "Mark as funded"
+  :layout  => "Mark as fixed"
 }
 
 pub view MilestoneCard(project: Summary, kind: MilestoneKind, today: Date) {

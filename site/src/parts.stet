@@ -1,5 +1,6 @@
 // Small views that several screens use.
 import avatar { Avatar }
+import icons { Icon }
 import time { Date }
 import ../../share/lead { Outcome, Outreach }
 import ../../share/timing { Stage }
@@ -21,6 +22,16 @@ pub view Heading(title: Str, about: Str, children: view()) {
     <hgroup><h1>{title}</h1><p>{about}</p></hgroup>
     children()
   </header>
+}
+
+pub view RecordProjectLink(architect_id: Text? = none) {
+  address: Href = if architect_id is some(id) {
+    "/projects/new?architect={id}"
+  } else {
+    "/projects/new"
+  }
+
+  <a class="button primary" href={address}><Icon name={icons.plus}/>"Record a project"</a>
 }
 
 pub view StageBadge(stage: Stage) {

@@ -14,7 +14,7 @@
   --tone: var(--stage, var(--input));
   border-radius: 2px;
   background:
-    repeating-linear-gradient(135deg, var(--tone) 0 1px, transparent 1px 5px),
+    linear-gradient(135deg, var(--tone) 8%, transparent 0 42%, var(--tone) 0 58%, transparent 0 92%, var(--tone) 0) 0 0 / 6px 6px,
     color-mix(in srgb, var(--tone) 35%, transparent);
 }
 

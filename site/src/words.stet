@@ -43,7 +43,7 @@ pub fn countdown(forecast: Forecast, today: Date) -> Text {
     :open | :closing if to_close == 0 => "May close today"
     :open | :closing => "About {days(to_close)} left"
     :lapsed => "May have closed {days(-to_close)} ago"
-    :fixed => "Closed on {locale.date(forecast.closes.day)}"
+    :fixed => "Fixed on {locale.date(forecast.closes.day)}"
   }
 }
 

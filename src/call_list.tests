@@ -1,0 +1,106 @@
+import test_tabs { css }
+import server/scenarios { TestClient, becomes_true, wait }
+import ../share/timing { milestone }
+import ./history { call_on }
+import ./leads { Firm, assign_lead, close_lead, firm_with_a_lead }
+import ./main { play }
+import ./people { invited, partner }
+import ./projects { add_architect, add_project, placement, record_actual }
+
+with scenarios
+
+// Holt is usually 40 days late, and Vega has no history. Ann has the barn, the court and the
+// gallery, and has won the arena. This returns her client.
+fn busy_firm() -> TestClient {
+  (pat, (ann, ann_id)) = (partner(), invited("ann"))
+  (holt, vega) = (add_architect(ann, "Holt"), add_architect(ann, "Vega"))
+  _ = add_project(
+    ann,
+    holt,
+    "Old Mill",
+    milestone("2026-01-01", "2026-02-10"),
+    milestone("2026-06-01", "2026-07-11"),
+  )
+  _ = add_project(ann, holt, "Depot", milestone("2027-02-01"), milestone("2027-09-01"))
+  _ = add_project(ann, vega, "Factory", milestone("2027-06-01"), milestone("2027-09-01"))
+  _ = add_project(ann, vega, "Embassy", milestone("2026-06-01"), milestone("2027-02-24"))
+  _ = add_project(ann, vega, "Chapel", milestone("2027-01-01"), milestone("2027-03-05"))
+  barn = add_project(ann, holt, "Barn", milestone("2026-10-01"), milestone("2027-02-01"))
+  court = add_project(ann, holt, "Court", milestone("2026-10-01"), milestone("2027-03-01"))
+  gallery = add_project(ann, vega, "Gallery", milestone("2026-06-01"), milestone("", "2027-02-02"))
+  arena = add_project(ann, vega, "Arena")
+  for id in [copy barn, copy court, gallery, copy arena] { assign_lead(pat, id, ann_id) }
+  close_lead(ann, arena, :won)
+  call_on(ann, barn, "2027-02-10", again: "2027-02-26")
+  call_on(ann, court, "2027-02-19")
+  ann
+}
+
+test "a partner sees every open lead, the most urgent first, allowing for each architect's delay"
+    with test_tabs {
+  play(() => {
+    _ = busy_firm()
+    tab = partner().open_tab("/")
+    expect tab.texts(css("[role=tab]")) == ["Mine (0)", "Unassigned (4)", "Everyone's (7)"]
+    expect tab.texts(css(".stats dd")) == ["2", "1", "1", "1"]
+    expect tab.texts(css(".group h2")) == [
+      "Closing soon", "In the window", "Opening soon", "Probably fixed", "Too early",
+      "Layout fixed",
+    ]
+    expect tab.texts(css(".what a"))
+      == ["Chapel", "Barn", "Court", "Depot", "Embassy", "Factory", "Gallery"]
+    expect tab.texts(css(".countdown")) == [
+      "About 4 days left",
+      "About 12 days left",
+      "About 40 days left",
+      "Opens in about 12 days",
+      "May have closed 5 days ago",
+      "Opens in about 92 days",
+      "Fixed on Feb 2, 2027",
+    ]
+
+    // The axis has 365 days from December 1. The depot's window is from day 102 to day 314.
+    expect placement(tab, ".group.stage-opening .expected") == [27.9, 14.0]
+  })
+}
+
+test "a consultant starts with their own leads and call-backs, and can't assign any"
+    with test_tabs {
+  play(() => {
+    tab = busy_firm().open_tab("/")
+    expect tab.texts(css(".what a")) == ["Barn", "Court", "Gallery"]
+    expect tab.texts(css(".stats dd")) == ["1", "1", "0", "1"]
+    expect tab.texts(css(".call-status"))
+      == ["Call back: 3 days overdue", "Called 10 days ago", "Not called yet"]
+    expect tab.texts(css(".what small"))
+      == ["Holt · Usually 40 days late", "Holt · Usually 40 days late", "Vega · No history yet"]
+
+    tab.click("Unassigned (4)")
+    expect tab.texts(css(".what a")) == ["Chapel", "Depot", "Embassy", "Factory"]
+    expect not tab.is_visible("Assign Chapel")
+  })
+}
+
+test "a lead that a partner assigns from the list reaches its consultant's screen" with test_tabs {
+  play(() => {
+    Firm { pat, hall, .. } = firm_with_a_lead()
+    (tab, office) = (invited("bo").0.open_tab("/"), pat.open_tab("/"))
+    expect tab.is_visible("You have no open leads. A partner assigns them.")
+    office.click("Assign Hall")
+    office.click("bo")
+    expect becomes_true(10s, () => tab.is_visible("About 92 days left"))
+    record_actual(pat, hall, :funding, "2027-02-11")
+    expect becomes_true(10s, () => tab.is_visible("About 102 days left"))
+  })
+}
+
+test "a list that's left open overnight moves on to the next day" with test_tabs {
+  play(() => {
+    tab = firm_with_a_lead().ann.open_tab("/")
+    tab.hide()
+    wait(24h)
+    tab.show()
+    expect becomes_true(10s, () => tab.is_visible("About 91 days left"))
+    expect tab.is_visible("Tuesday, March 2, 2027")
+  })
+}
