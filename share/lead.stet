@@ -1,6 +1,6 @@
 // The firm's pursuit of one project.
 import time { Date }
-import ./timing { Day }
+import ./timing { Day, Stage }
 
 pub table Outcome | label: Str {
   won             | "Won"
@@ -12,6 +12,26 @@ pub data Closing { outcome: Outcome, closer_id: Text, day: Date }
 
 // `revision` goes up with each change, so that a Close that arrives late can't undo a Reopen.
 pub data Lead { assignee_id: Text? = none, closing: Closing? = none, revision: Int = 0 }
+
+pub table Standing | label: Str {
+  unassigned       | "Unassigned"
+  assigned         | "Assigned"
+  won              | "Won"
+  lost             | "Lost"
+  too_late         | "Too late"
+  not_pursued      | "Not pursued"
+}
+
+// A project whose layout was fixed while nobody had its lead is only in the book as history.
+pub fn Lead.standing(self, stage: Stage) -> Standing {
+  match @closing?.outcome {
+    some(:won) => :won
+    some(:lost) => :lost
+    some(:too_late) => :too_late
+    none if @assignee_id is not none => :assigned
+    none => if stage is :fixed { :not_pursued } else { :unassigned }
+  }
+}
 
 // The days of the first and the latest call, and of the follow-up that the latest one agreed.
 pub data Outreach { first: Day, last: Day, again: Day? }

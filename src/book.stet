@@ -23,11 +23,6 @@ pub data Summary {
   outreach: Outreach?,
 }
 
-// A project whose layout was fixed before anyone was given its lead is only there as history.
-pub fn Summary.needs_attention(self) -> Bool {
-  @lead.closing is none and (@forecast.stage is not :fixed or @lead.assignee_id is not none)
-}
-
 pub fn track_record(db: State, architect_id: Str) -> TrackRecord {
   theirs = db.projects.all_with_key(it => it.architect, architect_id)
   timing.track_record(theirs.map(row => row.value().schedule))

@@ -9,9 +9,13 @@ pub data CallList { today: Date, leads: List<Summary> }
 
 export query get(_user: User, db: State, zone: ServerZone, now: Now) -> CallList {
   today = calendar.today(zone, now)
-  var leads = book.all(db, today).filter(project => project.needs_attention())
+  var leads = book.all(db, today).filter(is_live)
   leads.sort_by(project => (Int(project.forecast.stage), next_turn(project)))
   CallList { today, leads }
+}
+
+fn is_live(project: Summary) -> Bool {
+  project.lead.standing(project.forecast.stage) is :unassigned | :assigned
 }
 
 // The day on which the project's window opens, or else closes.

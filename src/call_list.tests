@@ -11,7 +11,7 @@ with scenarios
 
 // Holt is usually 40 days late, and Vega has no history. Ann has the barn, the court and the
 // gallery, and has won the arena. This returns her client.
-fn busy_firm() -> TestClient {
+pub fn busy_firm() -> TestClient {
   (pat, (ann, ann_id)) = (partner(), invited("ann"))
   (holt, vega) = (add_architect(ann, "Holt"), add_architect(ann, "Vega"))
   _ = add_project(

@@ -36,6 +36,10 @@ fn details_of(project: Project) -> Details {
   Details { architect_id, name, place, building, schedule }
 }
 
+export query list(_user: User, db: State, zone: ServerZone, now: Now) -> List<Summary> {
+  book.all(db, calendar.today(zone, now))
+}
+
 export query one(user: User, db: State, zone: ServerZone, now: Now, id: Text) -> ProjectPage {
   actor = access.reader(user)
   project = access.project(db, actor, id, :read)

@@ -3,6 +3,7 @@ import server/scenarios { TestClient }
 import ../share/practice { Practice }
 import ../share/timing { day, milestone }
 import ./architects
+import ./call_list { busy_firm }
 import ./main { play, play_with }
 import ./people { consultant }
 
@@ -204,5 +205,23 @@ test "the chart draws the likely window, the announced one and today" with test_
     expect placement(tab, ".track .today") == [49.2]
     expect tab.count(css(".expected.opened")) == 1 and tab.count(css(".expected.closed")) == 0
     expect tab.name_of(css(".track")) == "Funding on Jan 31, 2027, layout around Apr 19, 2027"
+  })
+}
+
+test "the table has every project, and tells estimates from actual dates" with test_tabs {
+  play(() => {
+    tab = busy_firm().open_tab("/projects")
+    expect tab.texts(css("tbody a"))
+      == ["Barn", "Chapel", "Arena", "Court", "Depot", "Embassy", "Factory", "Gallery", "Old Mill"]
+    expect tab.texts(css("tbody td:nth-child(5)")) == [
+      "Assigned", "Unassigned", "Won", "Assigned", "Unassigned", "Unassigned", "Unassigned",
+      "Assigned", "Not pursued",
+    ]
+
+    tab.type("Search", "gallery")
+    expect tab.texts(css("tbody td:not(:first-child)"))
+      == ["Layout fixed", "about Jun 1, 2026", "Feb 2, 2027", "Assigned", "ann"]
+    tab.type("Search", "holt")
+    expect tab.texts(css("tbody a")) == ["Barn", "Court", "Depot", "Old Mill"]
   })
 }

@@ -10,6 +10,7 @@ import ./people_screen
 import ./porch { Porch }
 import ./project_form
 import ./project_screen
+import ./projects_screen
 import ./reset_screens
 import ./sign_in { SignInForm }
 

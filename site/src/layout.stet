@@ -40,6 +40,9 @@ pub view Shell(children: view()) in Layout {
       </a>
       <nav>
         <a href="/" aria-current={current_if("")}><Icon name={icons.phone}/>"Call list"</a>
+        <a href="/projects" aria-current={current_if("projects")}>
+          <Icon name={icons.building_2}/>"Projects"
+        </a>
         <a href="/architects" aria-current={current_if("architects")}>
           <Icon name={icons.drafting_compass}/>"Architects"
         </a>
