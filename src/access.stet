@@ -4,7 +4,7 @@ import server/backend { Tx, User }
 import server/private_rows { Private }
 import ../share/lead { Lead }
 import ./roles { Role }
-import ./state { Debrief, Project, State }
+import ./state { Architect, Debrief, Project, State }
 
 // Whoever is making a call. Only this module can make one.
 pub type Actor { pub readonly id: Text, pub readonly is_partner: Bool }
@@ -53,6 +53,11 @@ pub fn project(db: State, actor: Actor, id: Str, action: Action) -> Project {
   saved = db.projects.get(id) else fail calls.not_found("That project isn't in the book.")
   if refusal(actor, saved.lead, action) is some(reason) { fail calls.forbidden(reason) }
   saved
+}
+
+// Anyone in the firm may read or correct an architect.
+pub fn architect(db: State, id: Str) -> Architect {
+  db.architects.get(id) else fail calls.not_found("That architect isn't in the book.")
 }
 
 // This is the only function that can look inside a debrief, as main.stet claims.

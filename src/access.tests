@@ -63,9 +63,10 @@ const closed_to_visitors = """
 
 const closed_to_consultants = """
   /_calls/* except /_calls/account/* /_calls/reset/* /_calls/session /_calls/sign_out
-  /_calls/architects/list /_calls/architects/add /_calls/call_list/get /_calls/projects/list
-  /_calls/projects/one /_calls/projects/add /_calls/projects/update /_calls/projects/complete
-  /_calls/leads/close /_calls/history/list /_calls/history/add_note /_calls/history/log_call
+  /_calls/architects/list /_calls/architects/one /_calls/architects/add /_calls/architects/update
+  /_calls/projects/list /_calls/projects/one /_calls/projects/add /_calls/projects/update
+  /_calls/projects/complete /_calls/call_list/get /_calls/leads/close
+  /_calls/history/list /_calls/history/add_note /_calls/history/log_call
   """
 
 // This is called for each of two users, on one server.

@@ -1,10 +1,12 @@
 // The architects whose projects the firm follows.
-import calls
+import calls { Edit }
 import unicode
-import server/backend { Tx, User }
+import server/backend { Now, ServerZone, Tx, User }
 import ../share/practice { Practice }
 import ../share/timing { TrackRecord }
-import ./book
+import ./access
+import ./book { Summary }
+import ./calendar
 import ./state { Architect, State }
 
 pub data ListedArchitect {
@@ -14,6 +16,8 @@ pub data ListedArchitect {
   record: TrackRecord,
   project_count: Int,
 }
+
+pub data ArchitectPage { practice: Practice, record: TrackRecord, projects: List<Summary> }
 
 export query list(_user: User, db: State) -> List<ListedArchitect> {
   db.architects.all_by(it => it.name).map(row => listed(db, row.key(), row.value().practice))
@@ -29,11 +33,26 @@ fn listed(db: State, id: Str, practice: Practice) -> ListedArchitect {
   }
 }
 
+export query one(_user: User, db: State, zone: ServerZone, now: Now, id: Text) -> ArchitectPage {
+  ArchitectPage {
+    practice: access.architect(db, id).practice,
+    record: book.track_record(db, id),
+    projects: book.by_architect(db, id, calendar.today(zone, now)),
+  }
+}
+
 export mutation add(_user: User, edit db: State, edit tx: Tx, practice: Practice) -> Text {
   id = tx.new_id()
   check_name_is_free(db, id, practice.name)
   db.architects.insert(id, Architect { practice })
   id
+}
+
+export mutation update(_user: User, edit db: State, id: Text, change: Edit<Practice>) -> Practice {
+  practice = change.over(access.architect(db, id).practice)
+  check_name_is_free(db, id, practice.name)
+  db.architects.put(id, Architect { practice })
+  practice
 }
 
 // A second entry would split the architect's history in two.

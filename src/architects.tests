@@ -1,9 +1,9 @@
 import test_tabs { css }
-import server/scenarios
+import server/scenarios { wait }
 import ../share/timing { milestone }
 import ./main { play }
 import ./people { consultant }
-import ./projects { add_architect, add_project }
+import ./projects { add_architect, add_project, placement }
 
 with scenarios
 
@@ -36,5 +36,54 @@ test "the list shows each architect's median delay, and what it rests on" with t
     expect tab.texts(css("tbody a")) == ["Holt", "Vega"]
     expect tab.texts(css("tbody td:not(:first-child)"))
       == ["20 days late", "3", "2", "No history yet", "0", "1"]
+  })
+}
+
+test "an architect's screen draws each completed milestone against the median" with test_tabs {
+  play(() => {
+    ann = consultant("ann")
+    holt = add_architect(ann, "Holt")
+    tab = ann.open_tab("/architects/{holt}")
+    expect tab.is_visible("No history yet") and tab.count(css(".slip")) == 0
+
+    (early_by_20, late_by_80) =
+      (milestone("2026-01-21", "2026-01-01"), milestone("2026-03-01", "2026-05-20"))
+    _ = add_project(ann, holt, "Hall", funding: early_by_20, layout: late_by_80)
+    _ = add_project(ann, holt, "Inn", funding: milestone("2026-02-01", "2026-02-11"))
+    _ = add_project(ann, add_architect(ann, "Vega"), "Clinic", funding: late_by_80)
+    tab.reload()
+    expect tab.is_visible("Usually 10 days late, over 3 milestones")
+    expect tab.texts(css(".slip a")) == ["Hall", "Inn", "Hall"]
+    expect tab.texts(css(".slip .delay")) == ["80 days late", "10 days late", "20 days early"]
+    expect tab.texts(css("tbody a")) == ["Inn", "Hall"]
+
+    // The scale runs from 20 days early to 80 days late.
+    expect placement(tab, ".slip:nth-child(2) .bar") == [20.0, 70.0]
+    expect placement(tab, ".slip:nth-child(3) .bar") == [0.0, 80.0]
+    expect placement(tab, ".slip:nth-child(1) .median") == [30.0]
+  })
+}
+
+test "two people edit an architect at once, and both changes are kept" with test_tabs {
+  play(() => {
+    (ann, bo) = (consultant("ann"), consultant("bo"))
+    (holt, _) = (add_architect(ann, "Holt"), add_architect(ann, "Vega"))
+    (first, second) = (ann.open_tab("/architects/{holt}"), bo.open_tab("/architects/{holt}"))
+    first.click("Edit")
+    second.click("Edit")
+    first.type("Phone", "+44 113 496 0102")
+    second.type("Email", "studio@holt.example")
+    second.type("Practice", "vega")
+    first.click("Save")
+    wait(5s)
+
+    // The first press is stopped, to show what Ann has changed.
+    second.click("Save")
+    second.click("Save")
+    expect second.is_visible("Vega is already in the book.")
+    second.type("Practice", "Holt")
+    second.click("Save")
+    expect second.texts(css(".contact li")) == ["+44 113 496 0102", "studio@holt.example"]
+    expect second.attribute("+44 113 496 0102", "href") == "tel:+441134960102"
   })
 }

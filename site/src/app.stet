@@ -4,6 +4,7 @@ import calls { CallError }
 import site
 import ./layout { Layout }
 import ./account_screen
+import ./architect_screen
 import ./architects_screen
 import ./call_list_screen
 import ./people_screen

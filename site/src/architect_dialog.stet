@@ -28,6 +28,28 @@ pub view NewArchitectDialog(on.added: Text, on.close) {
   </dialog.Dialog>
 }
 
+pub view EditArchitectDialog(id: Str, practice: Practice, on.close) {
+  var draft = Draft.of(practice)
+
+  <dialog.Dialog aria-label="Edit architect" on.close={on.close()}>
+    <form
+      edits={edit @draft}
+      key={id}
+      on.submit={
+        await Server.architects.update(id, form)
+        on.close()
+      }
+    >
+      <h2>"Edit {practice.name}"</h2>
+      <PracticeFields practice={edit @draft}/>
+      <footer>
+        <button type="button" on.click={on.close()}>"Cancel"</button>
+        <button class="primary">"Save"</button>
+      </footer>
+    </form>
+  </dialog.Dialog>
+}
+
 view PracticeFields(edit practice: Draft<Practice>) {
   <Field label="Practice" value={edit @practice.name} required autofocus autocomplete="off"/>
   <Field label="Who to ask for" value={edit @practice.contact} autocomplete="off"/>

@@ -10,7 +10,7 @@ pub view Contact(practice: Practice) {
     if not practice.phone.is_blank() {
       <li>
         <Icon name={icons.phone}/>
-        <a href="tel:{practice.phone.replace(" ", "")}">{practice.phone}</a>
+        <a href={dial(practice.phone)}>{practice.phone}</a>
       </li>
     }
     if practice.email is some(address) {
@@ -22,4 +22,10 @@ pub view Contact(practice: Practice) {
     }
   </ul>
   if not practice.notes.is_blank() { <p class="typed muted">{practice.notes}</p> }
+}
+
+// A plus sign that's interpolated would be escaped, which not every phone understands.
+fn dial(phone: Str) -> Href {
+  number = phone.replace(" ", "")
+  if number.strip_prefix("+") is some(digits) { "tel:+{digits}" } else { "tel:{number}" }
 }
