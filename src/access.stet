@@ -18,7 +18,7 @@ pub fn writer(tx: Tx) -> Actor {
   Actor { id: tx.user_id, is_partner: tx.role >= Role.partner.rank() }
 }
 
-pub type Action = read | update | assign | call | close | reopen
+pub type Action = read | update | assign | call | close | reopen | delete
 
 // Returns why `actor` may not do `action` to this lead's project, or none if they may. The screens
 // ask this too, so they offer only what the server would allow.
@@ -33,15 +33,17 @@ pub fn refusal(actor: Actor, lead: Lead, action: Action) -> Str? {
   first_refusal(action, actor.is_partner, is_assignee, is_closed: lead.closing is not none)
 }
 
+const not_their_lead = "Only the assigned consultant or a partner can do that."
+
 // The first row that matches wins.
 table first_refusal(action: Action, is_partner: Bool, is_assignee: Bool, is_closed: Bool) -> Str? {
-  :read or :update   | _     | _     | _     => none
-  :assign or :reopen | false | _     | _     => "Only a partner can do that."
-  :call or :close    | false | false | _     => "Only the assigned consultant or a partner can do that."
-  :reopen            | _     | _     | false => "This lead is already open."
-  :reopen            | _     | _     | true  => none
-  _                  | _     | _     | true  => "This lead has been closed."
-  _                  | _     | _     | false => none
+  :read or :update              | _     | _     | _     => none
+  :assign or :reopen or :delete | false | _     | _     => "Only a partner can do that."
+  :call or :close               | false | false | _     => not_their_lead
+  :reopen                       | _     | _     | false => "This lead is already open."
+  :reopen                       | _     | _     | true  => none
+  _                             | _     | _     | true  => "This lead has been closed."
+  _                             | _     | _     | false => none
 }
 
 pub fn allowed(actor: Actor, lead: Lead) -> List<Action> {

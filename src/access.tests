@@ -7,7 +7,7 @@ import ./history { call_on }
 import ./leads { Firm, assign_lead, close_lead, firm_with_a_lead, reopen_lead, seen_lead }
 import ./main { play }
 import ./people { consultant, invited, partner }
-import ./projects { add_architect, add_project, record_actual }
+import ./projects { add_architect, add_project, delete_project, record_actual }
 
 // This finds each export by itself, and fails if a visitor or someone who has left can use one, or
 // if a consultant can use one that isn't listed below. The firm shares one book, so nothing keeps
@@ -54,6 +54,7 @@ test "nothing that a colleague reads or does tells them what a debrief says" wit
 fn record_a_project(outsider: TestClient) {
   school = add_project(outsider, add_architect(outsider, "Vega"), "School")
   record_actual(outsider, school, :funding, "2027-02-10")
+  expect delete_project(outsider, school) fails e and e.kind is :forbidden
 }
 
 // These list what's allowed, so that a route that's added later is refused too.

@@ -1,7 +1,7 @@
 // The architects whose projects the firm follows.
-import calls { Edit }
+import calls { Edit, Seen }
 import unicode
-import server/backend { Now, ServerZone, Tx, User }
+import server/backend { Now, ServerZone, Staff, Tx, User }
 import ../share/practice { Practice }
 import ../share/timing { TrackRecord }
 import ./access
@@ -53,6 +53,15 @@ export mutation update(_user: User, edit db: State, id: Text, change: Edit<Pract
   check_name_is_free(db, id, practice.name)
   db.architects.put(id, Architect { practice })
   practice
+}
+
+export mutation delete(_: Staff, edit db: State, id: Text, seen: Seen<Practice>) {
+  seen.check_unchanged(access.architect(db, id).practice)
+  if db.projects.count_by(it => it.architect, id) > 0 {
+    fail calls.invalid("This architect has projects. Move or delete those first.")
+  }
+
+  db.architects.remove(id)
 }
 
 // A second entry would split the architect's history in two.

@@ -2,8 +2,9 @@
 import calls { Edit, Seen }
 import time { Date }
 import unicode
-import server/backend { Now, ServerZone, Tx, User }
+import server/backend { Now, ServerZone, Staff, Tx, User }
 import ../share/building { Building }
+import ../share/lead { Lead }
 import ../share/practice { Practice }
 import ../share/texts { Line, Name }
 import ../share/timing { Day, Milestone, MilestoneKind, Schedule }
@@ -112,6 +113,20 @@ export mutation complete(
 
   db.projects.put(id, Project { ..saved, schedule })
   record_new_dates(edit db, edit tx, id, saved.schedule, schedule)
+}
+
+// This is for a project that was recorded by mistake. Its delays leave the architect's history.
+export mutation delete(
+  _: Staff,
+  edit db: State,
+  edit tx: Tx,
+  id: Text,
+  seen: Seen<(Details, Lead)>,
+) {
+  saved = access.project(db, access.writer(tx), id, :delete)
+  seen.check_unchanged((details_of(saved), saved.lead))
+  db.projects.remove(id)
+  for key in db.history.all().under(id).keys() { db.history.remove(key) }
 }
 
 fn record_new_dates(edit db: State, edit tx: Tx, id: Str, before: Schedule, after: Schedule) {

@@ -1,9 +1,10 @@
 import test_tabs { BrowserTab, css }
-import server/scenarios { TestClient }
+import server/scenarios { TestClient, becomes_true }
 import ../share/practice { Practice }
 import ../share/timing { day, milestone }
 import ./architects
 import ./call_list { busy_firm }
+import ./leads { Firm, close_lead, firm_with_a_lead }
 import ./main { play, play_with }
 import ./people { consultant }
 
@@ -33,6 +34,11 @@ pub fn summary_of(client: TestClient, id: Str) -> Summary {
 pub fn record_actual(client: TestClient, id: Str, kind: MilestoneKind, date: Str) {
   seen = Seen.of(summary_of(client, id).schedule.milestone(kind))
   client.send(Server.projects.complete(id, kind, seen, day(date)))
+}
+
+pub fn delete_project(client: TestClient, id: Str) {
+  found = client.send(Server.projects.one(id))
+  client.send(Server.projects.delete(id, Seen.of((found.details, found.summary.lead))))
 }
 
 test "an actual date moves that architect's estimates, and nobody else's" {
@@ -110,6 +116,19 @@ test "a date isn't overwritten from a screen that's out of date" {
     }))) fails _
 
     expect summary_of(bo, hall).forecast.opens.day == day("2027-02-10")
+  })
+}
+
+test "a consultant deletes nothing, and nobody deletes a result or an architect with projects" {
+  play(() => {
+    Firm { pat, ann, hall, .. } = firm_with_a_lead()
+    holt = summary_of(ann, hall).architect_id
+    deleting_holt = Server.architects.delete(holt, Seen.of(Practice { name: "Holt" }))
+    expect delete_project(ann, hall) fails e and e.kind is :forbidden
+    expect ann.send(deleting_holt) fails e and e.kind is :forbidden
+    expect pat.send(deleting_holt) fails e and e.message.contains("This architect has projects.")
+    close_lead(ann, hall, :lost)
+    expect delete_project(pat, hall) fails e and e.message == "This lead has been closed."
   })
 }
 
@@ -223,5 +242,23 @@ test "the table has every project, and tells estimates from actual dates" with t
       == ["Layout fixed", "about Jun 1, 2026", "Feb 2, 2027", "Assigned", "ann"]
     tab.type("Search", "holt")
     expect tab.texts(css("tbody a")) == ["Barn", "Court", "Depot", "Old Mill"]
+  })
+}
+
+test "a partner deletes a mistaken project, and then its architect" with test_tabs {
+  play(() => {
+    Firm { pat, ann, hall, .. } = firm_with_a_lead()
+    holt = summary_of(ann, hall).architect_id
+    (tab, office) = (ann.open_tab("/projects/{hall}"), pat.open_tab("/projects/{hall}"))
+    expect not tab.is_visible("Delete project")
+    office.click("Delete project")
+    office.click("Delete")
+    expect office.is_visible("No projects have been recorded yet.")
+    expect becomes_true(10s, () => tab.is_visible("That project isn't in the book."))
+
+    office.visit("/architects/{holt}")
+    office.click("Delete architect")
+    office.click("Delete")
+    expect office.is_visible("No architects have been recorded yet.")
   })
 }

@@ -66,8 +66,14 @@ pub fn calls_only_own_leads(before: State, after: State, user_id: Str) -> Bool {
     })
 }
 
-pub fn only_adds_history(before: State, after: State, user_id: Str) -> Bool {
-  after.history.all_changes(before.history, (_, old_entry, new_entry) => {
-    old_entry is none and new_entry?.author_id == user_id
+pub fn keeps_history(before: State, after: State, user_id: Str) -> Bool {
+  after.history.all_changes(before.history, ((project_id, _), old_entry, new_entry) => {
+    entry = new_entry else return not after.projects.has(project_id)
+    old_entry is none and entry.author_id == user_id
   })
+}
+
+pub fn deletes_nothing(before: State, after: State) -> Bool {
+  after.projects.all_changes(before.projects, (_, _, project) => project is not none)
+    and after.architects.all_changes(before.architects, (_, _, architect) => architect is not none)
 }

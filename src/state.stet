@@ -141,9 +141,15 @@ pub State is saved_state.Stored {
 
     kept_history = tx.keeps_rule(
       "history is written in one's own name, and never rewritten",
-      rules.only_adds_history(before, after, tx.user_id),
+      rules.keeps_history(before, after, tx.user_id),
     )
     proved require kept_history
+
+    kept_deleting = tx.keeps_rule(
+      "only a partner deletes a project or an architect",
+      is_partner or rules.deletes_nothing(before, after),
+    )
+    proved require kept_deleting
   }
 
   fn invariants(before: State, after: State, edit checks: saved_state.Checks) {
@@ -156,5 +162,12 @@ pub State is saved_state.Stored {
     )
     kept_architect = checks.keeps_rule("every project has an architect", has_architect)
     proved require kept_architect
+
+    leaves_no_projects = architects.all_changes(before.architects, (id, _, _) => {
+      architects.has(id) or projects.count_by(it => it.architect, id) == 0
+    })
+
+    kept_projects = checks.keeps_rule("an architect who has projects stays", leaves_no_projects)
+    proved require kept_projects
   }
 }

@@ -18,14 +18,16 @@ fn won_by(closer_id: Str) -> Closing {
 
 fn debrief_for(owner: Str) -> Private<Debrief> { Private(owner, Debrief { text: "Well done." }) }
 
-// Ann has the lead on the hall, and has won the inn.
+// Ann has the lead on the hall, and has won the inn. Nobody has the barn.
 fn sample_state() -> State {
   var sample = State {}
   sample.architects.insert("holt", Architect { practice: Practice { name: "Holt" } })
+  sample.architects.insert("vega", Architect { practice: Practice { name: "Vega" } })
   sample.projects.insert("hall", hall)
   won = Lead { assignee_id: "ann", closing: won_by("ann") }
   sample.projects.insert("inn", Project { ..hall, name: "Inn", lead: won })
   sample.debriefs.insert("inn", debrief_for("ann"))
+  sample.projects.insert("barn", Project { ..hall, name: "Barn", lead: Lead {} })
   sample.history.insert(("hall", "1"), entry("ann", :recorded))
   sample
 }
@@ -60,6 +62,7 @@ test "nothing happens on a day that hasn't come" {
 
 test "every project has an architect" {
   expect not may_change("pat", "hall", it => { it.architect_id = "nobody" })
+  expect not is_allowed("pat", it => it.architects.remove("holt"))
 }
 
 test "only a partner assigns a lead" {
@@ -111,4 +114,10 @@ test "history is written in one's own name, and never rewritten" {
   expect not is_allowed("pat", it => it.history.put(("hall", "2"), entry("bo", :noted("Hello"))))
   expect not is_allowed("ann", it => it.history.put(("hall", "1"), entry("ann", :corrected)))
   expect not is_allowed("pat", it => it.history.remove(("hall", "1")))
+}
+
+test "only a partner deletes a project or an architect" {
+  user = each("ann", "pat")
+  expect is_allowed(user, it => it.projects.remove("barn")) == (user == "pat")
+  expect is_allowed(user, it => it.architects.remove("vega")) == (user == "pat")
 }

@@ -1,5 +1,10 @@
 // One architect: how their dates slip, how to reach them, and their projects.
+import calls
 import icons { Icon }
+import router
+import widgets/dialog
+import ../../share/practice { Practice }
+import ../../src/account
 import ../../src/architects
 import ./architect_dialog { EditArchitectDialog }
 import ./contact { Contact }
@@ -10,10 +15,14 @@ import ./project_table { ProjectTable }
 import ./words
 
 view ArchitectScreen(id: Text) at "/architects/{id}" in Shell {
+  live me = await Server.account.me()
   live found = await Server.architects.one(id)
   var is_editing = false
 
   <Heading title={@found.practice.name} about={words.habit_and_basis(@found.record)}>
+    if @me.is_partner and @found.projects.is_empty() {
+      <DeleteButton id={id} practice={@found.practice}/>
+    }
     <RecordProjectLink architect_id={id}/>
   </Heading>
   <div class="detail">
@@ -44,4 +53,19 @@ view ArchitectScreen(id: Text) at "/architects/{id}" in Shell {
   if @is_editing {
     <EditArchitectDialog id={id} practice={@found.practice} on.close={@is_editing = false}/>
   }
+}
+
+view DeleteButton(id: Text, practice: Practice) {
+  live decision = calls.deciding_on(practice)
+
+  action delete() {
+    skip if running
+
+    if await dialog.confirm("Delete {practice.name}?", accept: "Delete", is_destructive: true) {
+      await Server.architects.delete(id, @decision.seen)
+      router.replace("/architects")
+    }
+  }
+
+  <button class="ghost" on.click={delete()}><Icon name={icons.trash}/>"Delete architect"</button>
 }

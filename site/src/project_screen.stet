@@ -1,11 +1,14 @@
 // One project.
+import calls
 import icons { Icon }
+import router
 import time { Date }
+import widgets/dialog
 import ../../share/practice { Practice }
 import ../../share/timing { MilestoneKind }
 import ../../src/book { Summary }
 import ../../src/history
-import ../../src/projects
+import ../../src/projects { ProjectPage }
 import ./contact { Contact }
 import ./history_card { HistoryCard }
 import ./layout { Shell }
@@ -21,6 +24,7 @@ view ProjectScreen(id: Text) at "/projects/{id}" in Shell {
   live project = @found.summary
 
   <Heading title={@project.name} about={description(@project)}>
+    if @found.allowed.has(:delete) { <DeleteButton found={@found}/> }
     <a class="button" href="/projects/{id}/edit"><Icon name={icons.pencil}/>"Edit"</a>
   </Heading>
   <div class="detail">
@@ -33,6 +37,23 @@ view ProjectScreen(id: Text) at "/projects/{id}" in Shell {
       <ArchitectCard project={@project} practice={@found.practice}/>
     </aside>
   </div>
+}
+
+view DeleteButton(found: ProjectPage) {
+  live decision = calls.deciding_on((found.details, found.summary.lead))
+
+  action delete() {
+    skip if running
+
+    detail = "Its history goes too, and its dates stop counting toward the architect's delay."
+    question = "Delete {found.summary.name}?"
+    if await dialog.confirm(question, detail: detail, accept: "Delete", is_destructive: true) {
+      await Server.projects.delete(found.summary.id, @decision.seen)
+      router.replace("/projects")
+    }
+  }
+
+  <button class="ghost" on.click={delete()}><Icon name={icons.trash}/>"Delete project"</button>
 }
 
 view WindowCard(project: Summary, today: Date) {
