@@ -92,7 +92,7 @@ fn set_up_users(name: Str) -> Customer {
   Customer {
     people: [copy user],
     staff: [pat],
-    staff_only: ["/_calls/people/*"],
+    staff_only: ["/_calls/people/*", "/_calls/results/*"],
     refused: [
       (signed_out, closed_to_visitors),
       (leaver, closed_to_visitors),

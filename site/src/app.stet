@@ -13,6 +13,7 @@ import ./project_form
 import ./project_screen
 import ./projects_screen
 import ./reset_screens
+import ./results_screen
 import ./sign_in { SignInForm }
 
 // The page's settings, which an ordinary app leaves as they are.

@@ -47,6 +47,9 @@ pub view Shell(children: view()) in Layout {
           <Icon name={icons.drafting_compass}/>"Architects"
         </a>
         if @me.is_partner {
+          <a href="/results" aria-current={current_if("results")}>
+            <Icon name={icons.chart_no_axes_column}/>"Results"
+          </a>
           <a href="/people" aria-current={current_if("people")}>
             <Icon name={icons.users}/>"People"
           </a>
