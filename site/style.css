@@ -18,10 +18,19 @@ h2 { font-size: 1.3rem }
 .pair { display: grid; grid-template-columns: repeat(auto-fit, minmax(11rem, 1fr)); gap: 1rem }
 .subline { display: block; color: var(--muted-foreground); font-weight: normal }
 .card h2 { font-size: 1.05rem; overflow-wrap: anywhere }
-.detail { display: grid; grid-template-columns: minmax(0, 1fr) 19rem; gap: 1.5rem; align-items: start }
-.detail > * { --gap: 1.5rem }
+
+/* On a narrow screen, the aside comes straight after the first card. */
+.detail { display: grid; grid-template-columns: minmax(0, 1fr); gap: 1.5rem; align-items: start }
+.detail > aside { --gap: 1.5rem }
 .detail .card { --gap: 1rem }
-@media (max-width: 66rem) { .detail { grid-template-columns: minmax(0, 1fr) } }
+@media (min-width: 66rem) {
+  .detail { grid-template: auto 1fr / minmax(0, 1fr) 19rem; row-gap: 0 }
+  .detail > aside { grid-area: 1 / 2 / span 2 }
+  .detail > aside + * { margin-top: 1.5rem }
+}
+
+.stats { grid-template-columns: repeat(4, 1fr); column-gap: .75rem }
+.stats > div { align-content: space-between; padding-top: 0; border: 0 }
 .form-column { max-width: 32rem }
 .typed { white-space: pre-wrap; overflow-wrap: anywhere }
 .person { --gap: .5rem; flex-wrap: nowrap }

@@ -7,6 +7,7 @@ import ./parts { Field }
 
 pub view CallDialog(project: Summary, today: Date, on.close) {
   <dialog.Dialog aria-label="A call" on.close={on.close()}>
+    // allow(unchecked-edit): It only adds a call, and suggests today's date.
     <form
       key={project.id}
       on.submit={

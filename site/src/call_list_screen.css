@@ -1,5 +1,4 @@
 .groups { --gap: 1.25rem }
-.stats > div { padding-top: 0; border: 0 }
 .group { display: grid; gap: .5rem; container-type: inline-size }
 .title { --gap: .1rem .75rem; align-items: baseline }
 .title h2 { font-size: 1.05rem; color: var(--stage-ink) }

@@ -10,4 +10,9 @@ a:hover { text-decoration: underline }
 .plot .bar { inset-block: calc(50% - .4rem); border-radius: 2px; background: color-mix(in srgb, var(--chart-1) 65%, transparent) }
 .plot .early { background: var(--success-mark) }
 .zero { border-left: 1px solid var(--input) }
-.median { border-left: 2px dashed var(--warning-mark) }
+.median { border-left: 2px solid var(--warning-mark) }
+
+@media (max-width: 36rem) {
+  li { grid-template-columns: minmax(0, 1fr) 6rem; row-gap: 0; padding-bottom: .5rem }
+  li > :first-child { grid-column: 1 / -1 }
+}

@@ -54,5 +54,5 @@ pub view DelayChart(projects: [Summary], median: Int) {
       </li>
     }
   </ul>
-  <small class="muted">"The dashed line is the median, which their estimates allow for."</small>
+  <small class="muted">"The amber line is the median, which their estimates allow for."</small>
 }

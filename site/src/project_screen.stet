@@ -28,14 +28,12 @@ view ProjectScreen(id: Text) at "/projects/{id}" in Shell {
     <a class="button" href="/projects/{id}/edit"><Icon name={icons.pencil}/>"Edit"</a>
   </Heading>
   <div class="detail">
-    <div class="stack">
-      <WindowCard project={@project} today={@found.today}/>
-      <HistoryCard project_id={id} entries={@entries}/>
-    </div>
+    <WindowCard project={@project} today={@found.today}/>
     <aside class="stack">
       <LeadCard found={@found}/>
       <ArchitectCard project={@project} practice={@found.practice}/>
     </aside>
+    <HistoryCard project_id={id} entries={@entries}/>
   </div>
 }
 

@@ -1,5 +1,4 @@
 .report { --gap: 1.5rem }
-.stats > div { padding-top: 0; border: 0 }
 .breakdowns { display: grid; grid-template-columns: repeat(auto-fit, minmax(16rem, 1fr)); gap: 1rem }
 .card { --gap: .9rem; align-content: start }
 

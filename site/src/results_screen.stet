@@ -55,7 +55,9 @@ view Totals(tally: Tally) {
     for outcome in Outcome.all {
       <div><dt><OutcomeBadge outcome={outcome}/></dt><dd>{tally.count(outcome)}</dd></div>
     }
-    if tally.win_rate() is some(rate) { <div><dt>"Win rate"</dt><dd>"{rate}%"</dd></div> }
+    if tally.win_rate() is some(rate) {
+      <div><dt><span class="badge primary">"Win rate"</span></dt><dd>"{rate}%"</dd></div>
+    }
   </dl>
 }
 
