@@ -241,6 +241,8 @@ test "the table has every project, and tells estimates from actual dates" with t
     expect tab.texts(css("tbody td:not(:first-child)"))
       == ["Layout fixed", "about Jun 1, 2026", "Feb 2, 2027", "Assigned", "ann"]
     tab.type("Search", "holt")
+    tab.click("Depot")
+    tab.back()
     expect tab.texts(css("tbody a")) == ["Barn", "Court", "Depot", "Old Mill"]
   })
 }

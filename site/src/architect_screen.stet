@@ -2,6 +2,7 @@
 import calls
 import icons { Icon }
 import router
+import extra/data_table { Query }
 import widgets/dialog
 import ../../share/practice { Practice }
 import ../../src/account
@@ -17,6 +18,7 @@ import ./words
 view ArchitectScreen(id: Text) at "/architects/{id}" in Shell {
   live me = await Server.account.me()
   live found = await Server.architects.one(id)
+  var query = Query {}
   var is_editing = false
 
   <Heading title={@found.practice.name} about={words.habit_and_basis(@found.record)}>
@@ -48,7 +50,7 @@ view ArchitectScreen(id: Text) at "/architects/{id}" in Shell {
   </div>
   <section>
     <h2>"Projects"</h2>
-    <ProjectTable projects={@found.projects}/>
+    <ProjectTable projects={@found.projects} query={edit @query}/>
   </section>
   if @is_editing {
     <EditArchitectDialog id={id} practice={@found.practice} on.close={@is_editing = false}/>

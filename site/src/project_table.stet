@@ -2,7 +2,7 @@
 import fields
 import locale
 import time { Date }
-import extra/data_table { DataTable, FilterOption }
+import extra/data_table { DataTable, FilterOption, Query }
 import ../../share/lead { Standing }
 import ../../share/timing { Stage }
 import ../../src/book { Summary }
@@ -52,10 +52,17 @@ fn project_columns() -> List<data_table.Column> {
   ]
 }
 
-pub view ProjectTable(projects: [Summary]) {
+pub view ProjectTable(projects: [Summary], edit query: Query) {
   live rows = projects.map(row_for)
   live columns = project_columns()
-  live table = data_table.table(@rows, row => row.id, @columns, default_sort: "stage,-closes")
+  live table = data_table.table(
+    @rows,
+    row => row.id,
+    @columns,
+    @query,
+    default_sort: "stage,-closes",
+    on.query: @query = value,
+  )
 
   <DataTable table={@table} label="Projects" empty="No projects have been recorded yet.">
     view cell(row, field) {
