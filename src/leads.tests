@@ -2,7 +2,7 @@ import tasks
 import test_tabs { css }
 import server/scenarios { TestClient, becomes_true, wait }
 import ./main { play }
-import ./people { consultant, invited, partner }
+import ./people { consultant, id_of, invited, partner }
 import ./projects { add_architect, add_project, summary_of }
 
 with scenarios
@@ -90,6 +90,17 @@ test "someone who leaves keeps their results, and gives up their open leads" {
       and e.message == "That person is no longer with the firm."
     reopen_lead(pat, inn)
     expect summary_of(pat, inn).consultant is none
+  })
+}
+
+test "withdrawing an invitation takes back the leads that were waiting for that person" {
+  play(() => {
+    Firm { pat, hall, .. } = firm_with_a_lead()
+    pat.send(Server.people.invite("cy", "cy@example.com", :consultant))
+    cy_id = id_of(pat, "cy")
+    assign_lead(pat, hall, cy_id)
+    pat.send(Server.people.withdraw(cy_id))
+    expect summary_of(pat, hall).lead.assignee_id is none
   })
 }
 

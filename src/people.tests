@@ -17,7 +17,7 @@ pub fn invited(name: Str, role: Role = :consultant) -> (TestClient, Text) {
   (signed_in(name), id_of(pat, name))
 }
 
-fn id_of(staff: TestClient, name: Str) -> Text {
+pub fn id_of(staff: TestClient, name: Str) -> Text {
   everyone = staff.send(Server.people.list())
   copy (everyone.first_where(it => it.email == "{name}@example.com") else panic("not listed")).id
 }
@@ -40,6 +40,7 @@ test "a partner invites another, demotes them, and disables them" with scenarios
     expect ann.send(Server.people.list()) fails e and e.kind is :forbidden
     office.click("Change ann")
     office.click("Disable")
+    office.click("Disable their account")
     expect ann.send(Server.people.list()) fails e and e.kind is :signed_out
   })
 }

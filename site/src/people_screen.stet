@@ -62,6 +62,21 @@ view Standing(person: Person) {
 }
 
 view PersonMenu(person: Person) {
+  action disable() {
+    skip if running
+
+    detail = "They'll be signed out, and their open leads will become unassigned."
+    accept = "Disable their account"
+    if await dialog.confirm(
+      "Disable {person.name}?",
+      detail: detail,
+      accept: accept,
+      is_destructive: true,
+    ) {
+      await Server.people.set_disabled(person.id, true)
+    }
+  }
+
   <menus.Menu class="ghost icon small" aria-label="Change {person.name}">
     view label() { <Icon name={icons.ellipsis}/> }
     for role in Role.all if role != person.role {
@@ -69,9 +84,13 @@ view PersonMenu(person: Person) {
         "Make {role.name}"
       </menus.MenuItem>
     }
-    <menus.MenuItem on.click={await Server.people.set_disabled(person.id, not person.is_disabled)}>
-      if person.is_disabled { "Enable" } else { "Disable" }
-    </menus.MenuItem>
+    if person.is_disabled {
+      <menus.MenuItem on.click={await Server.people.set_disabled(person.id, false)}>
+        "Enable"
+      </menus.MenuItem>
+    } else {
+      <menus.MenuItem on.click={disable()}>"Disable"</menus.MenuItem>
+    }
     if person.is_invited {
       <menus.MenuItem on.click={await Server.people.withdraw(person.id)}>
         "Withdraw invitation"
