@@ -1,13 +1,17 @@
+import calls { Edit, Seen }
 import server/access_test { Customer }
+import server/request_search
 import server/scenarios { TestClient, anonymous }
 import server/two_worlds
 import ../share/lead { Outcome }
+import ../share/practice { Practice }
 import ../share/timing { milestone }
 import ./history { call_on }
 import ./leads { Firm, assign_lead, close_lead, firm_with_a_lead, reopen_lead, seen_lead }
 import ./main { play }
-import ./people { consultant, invited, partner }
-import ./projects { add_architect, add_project, delete_project, record_actual }
+import ./people { consultant, id_of, invited, partner }
+import ./projects { Details, add_architect, add_project, delete_project, record_actual }
+import ./architects
 
 // This finds each export by itself, and fails if a visitor or someone who has left can use one, or
 // if a consultant can use one that isn't listed below. The firm shares one book, so nothing keeps
@@ -15,6 +19,13 @@ import ./projects { add_architect, add_project, delete_project, record_actual }
 test "each route is only for those who may use it" with scenarios {
   set_time_limit(5m)
   access_test.run(play, set_up_users, [:shared("/*")])
+}
+
+test "no request breaks a rule or panics" (seed: request_search.Seed) with scenarios {
+  set_time_limit(5m)
+
+  // A password is only set with a mailed code, which the search can't read. reset.tests covers it.
+  request_search.run(play, seed, set_up_users, except: ["POST /_calls/reset/set_password"])
 }
 
 // This plays a scene twice, changing only a secret, and fails if any route then sends an outsider
@@ -73,17 +84,8 @@ const closed_to_consultants = """
 // This is called for each of two users, on one server.
 fn set_up_users(name: Str) -> Customer {
   ((user, user_id), pat) = (invited(name), partner())
-  studio = add_architect(user, "{name} studio")
-  hall = add_project(user, studio, "{name} hall", funding: milestone("2027-01-01", "2027-02-01"))
-  inn = add_project(user, studio, "{name} inn", layout: milestone("2027-02-10", "2027-02-20"))
-  for id in [hall, copy inn] { assign_lead(pat, id, user_id) }
-  call_on(user, inn, "2027-02-01", again: "2027-03-08")
-  for outcome in [Outcome.lost, Outcome.too_late] {
-    close_lead(user, inn, outcome)
-    reopen_lead(pat, inn)
-  }
-
-  close_lead(user, inn, :won)
+  work_on_leads(name, user, user_id, pat)
+  undo_mistakes(name, user, pat)
 
   (leaver, leaver_id) = invited("left-{name}", :partner)
   pat.send(Server.people.set_disabled(leaver_id, true))
@@ -99,4 +101,35 @@ fn set_up_users(name: Str) -> Customer {
       (user, closed_to_consultants),
     ],
   }
+}
+
+// The searches copy these calls, which they couldn't make up.
+fn work_on_leads(name: Str, user: TestClient, user_id: Text, pat: TestClient) {
+  studio = add_architect(user, "{name} studio")
+  hall = add_project(user, studio, "{name} hall", funding: milestone("2027-01-01", "2027-02-01"))
+  inn = add_project(user, studio, "{name} inn", layout: milestone("2027-02-10", "2027-02-20"))
+  record_actual(user, inn, :funding, "2027-02-05")
+  for id in [hall, copy inn] { assign_lead(pat, id, user_id) }
+  call_on(user, inn, "2027-02-01", again: "2027-03-08")
+  for outcome in [Outcome.lost, Outcome.too_late] {
+    close_lead(user, inn, outcome)
+    reopen_lead(pat, inn)
+  }
+
+  close_lead(user, inn, :won)
+}
+
+fn undo_mistakes(name: Str, user: TestClient, pat: TestClient) {
+  mistake = Practice { name: "{name} mistake" }
+  studio = add_architect(user, mistake.name)
+  barn = add_project(user, studio, "{name} barn")
+  record_actual(user, barn, :funding, "2027-02-05")
+  record_actual(user, barn, :layout, "2027-02-25")
+  was = user.send(Server.projects.one(barn)).details
+  _ = user.send(Server.projects.update(barn, Edit.of(was, Details { ..was, place: "Leeds" })))
+  delete_project(pat, barn)
+  pat.send(Server.architects.delete(studio, Seen.of(mistake)))
+
+  pat.send(Server.people.invite("Nobody", "wrong-{name}@example.com", :consultant))
+  pat.send(Server.people.withdraw(id_of(pat, "wrong-{name}")))
 }

@@ -1,5 +1,11 @@
 // Scenes run the real main on a simulated network, disk and clock.
-import server/scenarios
+import test_tabs { css }
+import server/scenarios { kill, start, wait }
+import ../share/timing { day }
+import ./history
+import ./leads { Firm, close_lead, firm_with_a_lead, seen_lead }
+import ./people { consultant }
+import ./projects { record_actual, summary_of }
 
 // Starts the server and runs a scene.
 pub fn play(scene: fn()) { play_with([], scene) }
@@ -14,4 +20,58 @@ pub fn play_with(more_settings: [Str], scene: fn()) {
   ]
 
   scenarios.run(main, settings: settings + more_settings, scene)
+}
+
+test "dates, leads, debriefs and history all last through a restart" with scenarios {
+  play(() => {
+    Firm { ann, hall, .. } = firm_with_a_lead()
+    record_actual(ann, hall, :funding, "2027-02-11")
+    close_lead(ann, hall, :lost, "Too dear.")
+    before = (ann.send(Server.projects.one(hall)), ann.send(Server.history.list(hall)))
+    kill()
+    start([])
+    expect (ann.send(Server.projects.one(hall)), ann.send(Server.history.list(hall))) == before
+  })
+}
+
+test "a lead is closed once and in full, even if the server crashes or its disk fails"
+    with scenarios {
+  play(() => {
+    Firm { ann, hall, .. } = firm_with_a_lead()
+    closing = Server.leads.close(hall, seen_lead(ann, hall), :won, "Good timing.")
+    same_call = ann.with_header("idempotency-key", "closing")
+    _ = simulate(() => same_call.post_call(closing))
+    same_call.send(closing)
+
+    found = ann.send(Server.projects.one(hall))
+    expect found.summary.lead.closing?.outcome == :won and found.debrief == "Good timing."
+    expect ann.send(Server.history.list(hall)).count(entry => entry.happening is :closed(_)) == 1
+  })
+}
+
+test "a call is logged once, whatever the network does" with scenarios, test_tabs {
+  play(() => {
+    Firm { ann, hall, .. } = firm_with_a_lead()
+    tab = ann.open_tab("/projects/{hall}")
+    tab.click("Log a call")
+    tab.type("What did they say?", "Come and see us.")
+    tab.set_network(each(:lost_request(1), :lost_reply(1), :repeat(5s)))
+    tab.click("Save call")
+    wait(45s)
+    expect tab.texts(css(".typed")) == ["Come and see us."] and tab.is_visible("Called today")
+  })
+}
+
+test "someone who records a date that a colleague has just recorded is stopped"
+    with scenarios, test_tabs {
+  play(() => {
+    Firm { ann, hall, .. } = firm_with_a_lead()
+    tab = consultant("bo").open_tab("/projects/{hall}")
+    tab.click("Mark as funded")
+    record_actual(ann, hall, :funding, "2027-02-11")
+    wait(5s)
+    tab.click("Record date")
+    expect tab.has_text(css("body"), "has changed since")
+    expect summary_of(ann, hall).forecast.opens.day == day("2027-02-11")
+  })
 }

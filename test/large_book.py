@@ -1,0 +1,78 @@
+#!/usr/bin/env python3
+"""Fills the built server with far more than a firm would record, and reads each long list back."""
+import json
+import os
+import subprocess
+import time
+import urllib.request
+import uuid
+from concurrent.futures import ThreadPoolExecutor
+
+ARCHITECTS = 300
+PROJECTS_EACH = 10
+URL = os.environ["URL"]
+browser = urllib.request.build_opener(
+    urllib.request.ProxyHandler({}), urllib.request.HTTPCookieProcessor()
+)
+
+
+def call(name, **arguments):
+    headers = {
+        "content-type": "application/json",
+        "origin": URL,
+        "idempotency-key": str(uuid.uuid4()),
+    }
+    request = urllib.request.Request(f"{URL}/_calls/{name}", json.dumps(arguments).encode(), headers)
+    with browser.open(request, timeout=60) as reply:
+        return json.loads(reply.read() or "null")
+
+
+def wait_for_server():
+    for _ in range(300):
+        try:
+            return browser.open(f"{URL}/healthz", timeout=5).close()
+        except OSError:
+            time.sleep(0.1)
+    raise SystemExit("The server didn't start.")
+
+
+def add_architect_with_projects(number):
+    architect_id = call("architects/add", practice={"name": f"Architect {number}"})
+    for day in range(1, PROJECTS_EACH + 1):
+        schedule = {
+            "funding": {"announced": "2020-01-01", "actual": f"2020-01-{day:02}"},
+            "layout": {"announced": "2099-01-01"},
+        }
+        details = {"architect_id": architect_id, "name": f"Project {day}", "schedule": schedule}
+        call("projects/add", details=details)
+
+
+def timed(name):
+    start = time.monotonic()
+    result = call(name)
+    print(f"{name}: {time.monotonic() - start:.3f} s")
+    return result
+
+
+def check_large_book():
+    call("account/sign_in", email="pat@example.com", password="a-password")
+    with ThreadPoolExecutor(8) as pool:
+        list(pool.map(add_architect_with_projects, range(ARCHITECTS)))
+
+    assert len(timed("architects/list")) == ARCHITECTS
+    assert len(timed("projects/list")) == ARCHITECTS * PROJECTS_EACH
+    leads = timed("call_list/get")["leads"]
+    assert len(leads) == ARCHITECTS * PROJECTS_EACH
+
+    # Each architect's delays run from 0 to 9 days, so their median of 4.5 is rounded down to 4.
+    assert {lead["forecast"]["closes"]["day"] for lead in leads} == {"2099-01-05"}
+
+
+settings = {**os.environ, "ADMIN_EMAIL": "pat@example.com", "ADMIN_PASSWORD": "a-password"}
+server = subprocess.Popen([os.environ["PROGRAM"]], env=settings, stderr=subprocess.DEVNULL)
+try:
+    wait_for_server()
+    check_large_book()
+finally:
+    server.terminate()
+    server.wait()
