@@ -62,6 +62,10 @@ pub data TrackRecord { completed: Int = 0, typical_delay: Int? = none }
 
 // Takes all of one architect's schedules. Both kinds of milestone count alike.
 pub fn track_record(schedules: [Schedule]) -> TrackRecord {
+  claim (result.typical_delay is none) == every schedule in schedules {
+    schedule.funding.delay() is none and schedule.layout.delay() is none
+  }
+
   funding_delays = schedules.filter_map(schedule => schedule.funding.delay())
   layout_delays = schedules.filter_map(schedule => schedule.layout.delay())
   delays = funding_delays + layout_delays
@@ -98,6 +102,10 @@ pub type Stage = closing | open | opening | lapsed | early | fixed
 pub data Forecast { opens: Expected, closes: Expected, stage: Stage }
 
 pub fn Schedule.forecast(self, typical_delay: Int?, today: Date) -> Forecast {
+  claim result.opens == @funding.expected(typical_delay)
+  claim result.closes == @layout.expected(typical_delay)
+  claim result.stage == stage_on(today, result.opens, result.closes)
+
   // A layout is shown as fixed if it's known to be, and never on an estimate.
   claim (result.stage is :fixed) == (@layout.actual is not none)
 

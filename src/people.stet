@@ -11,7 +11,6 @@ import ../share/texts { Name }
 import ./account
 import ./account_mail
 import ./leads
-import ./roles
 import ./roles { Role }
 import ./state { database, State }
 

@@ -10,8 +10,8 @@ import ../share/lead { Lead, Outcome, Outreach }
 import ../share/practice { Practice }
 import ../share/texts { Line, Name, Note, Paragraph }
 import ../share/timing { Day, Milestone, MilestoneKind, Schedule }
-import ./rules
 import ./roles { Role }
+import ./rules
 
 pub data Architect { practice: Practice }
 
