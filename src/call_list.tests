@@ -104,3 +104,24 @@ test "a list that's left open overnight moves on to the next day" with test_tabs
     expect tab.is_visible("Tuesday, March 2, 2027")
   })
 }
+
+test "on the last day of a window, a call-back that was agreed for today is due" with test_tabs {
+  play(() => {
+    pat = partner()
+    hall = add_project(pat, add_architect(pat, "Holt"), "Hall", layout: milestone("2027-03-01"))
+    call_on(pat, hall, "2027-02-20", again: "2027-03-01")
+    tab = pat.open_tab("/")
+    expect tab.texts(css(".countdown, .due")) == ["May close today", "Call back today"]
+    expect tab.texts(css(".stats dd")) == ["1", "0", "0", "1"]
+  })
+}
+
+test "windows that haven't opened are in the order that they open" {
+  play(() => {
+    pat = partner()
+    holt = add_architect(pat, "Holt")
+    _ = add_project(pat, holt, "Second", milestone("2027-03-20"), milestone("2027-05-01"))
+    _ = add_project(pat, holt, "First", milestone("2027-03-10"), milestone("2027-09-01"))
+    expect pat.send(Server.call_list.get()).leads.map(lead => lead.name) == ["First", "Second"]
+  })
+}

@@ -64,6 +64,11 @@ export mutation reopen(_: Staff, edit db: State, edit tx: Tx, id: Text, seen: Se
 // Takes back the open leads of someone who has left, so that none waits for a call that won't come.
 pub fn release_all(edit db: State, edit tx: Tx, person_id: Str) {
   for id in db.projects.all_with_key(it => it.open_lead, person_id).keys() {
+    // The rule about deleted projects needs to know that this deletes none.
+    invariant every other: Text {
+      if (old db).projects.row(other) is not none { db.projects.row(other) is not none }
+    }
+
     project = db.projects.get(id) else continue
     if project.lead.closing is not none { continue }
     save(edit db, id, project, none, none)

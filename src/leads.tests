@@ -165,3 +165,15 @@ test "a consultant whose lead is taken back while they're closing it is told why
     expect summary_of(pat, hall).lead.closing is none
   })
 }
+
+test "the menu offers everyone who is still with the firm, by name" with test_tabs {
+  play(() => {
+    Firm { pat, hall, .. } = firm_with_a_lead()
+    pat.send(Server.people.set_disabled(invited("bo").1, true))
+    office = pat.open_tab("/projects/{hall}")
+    office.click("Assign Hall")
+    expect office.texts(css("[role=menuitemradio]")) == ["ann", "Partner"]
+    office.click("Take it back")
+    expect summary_of(pat, hall).consultant is none
+  })
+}

@@ -126,7 +126,7 @@ export mutation delete(
   saved = access.project(db, access.writer(tx), id, :delete)
   seen.check_unchanged((details_of(saved), saved.lead))
   db.projects.remove(id)
-  for key in db.history.all().under(id).keys() { db.history.remove(key) }
+  _ = db.history.remove_range(:under(id))
 }
 
 fn record_new_dates(edit db: State, edit tx: Tx, id: Str, before: Schedule, after: Schedule) {

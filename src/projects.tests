@@ -132,6 +132,16 @@ test "a consultant deletes nothing, and nobody deletes a result or an architect 
   })
 }
 
+test "a project that has changed since the partner saw it isn't deleted" {
+  play(() => {
+    Firm { pat, ann, hall, .. } = firm_with_a_lead()
+    found = pat.send(Server.projects.one(hall))
+    record_actual(ann, hall, :funding, "2027-02-10")
+    deleting = Server.projects.delete(hall, Seen.of((found.details, found.summary.lead)))
+    expect pat.send(deleting) fails e and e.code == "changed_elsewhere"
+  })
+}
+
 // ## Through the page
 
 test "a consultant records a project for a new architect, and then its funding" with test_tabs {
@@ -159,6 +169,7 @@ test "a consultant records a project for a new architect, and then its funding" 
     expect tab.texts(css(".verdict > *")) == ["In the window", "About 34 days left"]
     expect tab.is_visible("Announced for Feb 1, 2027, so it was 14 days late.")
     expect tab.is_visible("Announced for Mar 21, 2027, and they're usually 14 days late.")
+    expect tab.is_visible("Usually 14 days late, over 1 milestone")
   })
 }
 

@@ -153,7 +153,7 @@ pub State is saved_state.Stored {
   }
 
   fn invariants(before: State, after: State, edit checks: saved_state.Checks) {
-    State { architects, projects, .. } = after
+    State { architects, projects, history, .. } = after
 
     has_architect = projects.all_new_values(
       before.projects,
@@ -169,5 +169,12 @@ pub State is saved_state.Stored {
 
     kept_projects = checks.keeps_rule("an architect who has projects stays", leaves_no_projects)
     proved require kept_projects
+
+    leaves_no_history = projects.all_changes(before.projects, (id, _, project) => {
+      project is not none or history.count_under(id) == 0
+    })
+
+    kept_tidy = checks.keeps_rule("a deleted project leaves no history", leaves_no_history)
+    proved require kept_tidy
   }
 }

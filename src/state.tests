@@ -121,3 +121,11 @@ test "only a partner deletes a project or an architect" {
   expect is_allowed(user, it => it.projects.remove("barn")) == (user == "pat")
   expect is_allowed(user, it => it.architects.remove("vega")) == (user == "pat")
 }
+
+test "a deleted project leaves no history" {
+  expect not is_allowed("pat", it => it.projects.remove("hall"))
+  expect is_allowed("pat", it => {
+    it.projects.remove("hall")
+    it.history.remove(("hall", "1"))
+  })
+}
