@@ -3,6 +3,7 @@
 ## Open questions
 - **"Or none without a history."** We read this as no *delay*: an architect with no completed milestones is taken at their word, and the screen says so. It could also mean no estimate at all, which would keep their projects off the call list.
 - **When an architect announces a new date,** the book keeps the first one. A delay that was measured from the latest promise would make every architect look punctual. An announced date can be corrected, and the project's history shows who did that.
+- **Who sees outcomes?** Everyone sees how each lead ended, so that nobody calls about a finished one. A consultant could add those up, though only partners get the report.
 - **"The partner."** A firm can have several, so that someone is left when one leaves. Each can do all that the brief gives the partner.
 
 ## Rules that must always hold
@@ -13,14 +14,14 @@
 - Only a partner assigns a lead.
 - Only the assigned consultant or a partner closes a lead, or logs a call on it.
 - A closed lead keeps its outcome and its consultant until a partner reopens it.
-- Only a partner sees the firm's results, deletes anything, or manages people.
+- Only a partner opens the report of the firm's results, deletes anything, or manages people.
 - A lead's debrief is read only by the partners, and by the consultant who had the lead when it was closed.
 
 ### Estimates
 - An architect's typical delay is the median delay of their completed milestones, and of nobody else's.
 - An estimate is the announced date plus that delay. Without a history, it's the announced date.
 - An actual date always replaces an estimate.
-- Nobody is told to call about a layout that's known to be fixed, or that a funded project is too early.
+- No window is shown as open once its layout is known to be fixed, and no funded project is shown as too early.
 
 ### The book
 - Nothing is recorded as having happened on a day that hasn't come.
@@ -28,3 +29,18 @@
 - Every project has an architect.
 - Nobody writes history in someone else's name, and nobody rewrites it. It only goes when its project is deleted.
 - Nobody overwrites or decides on something that has changed since they saw it.
+
+## Other rules that a user would notice
+- Funding and layout delays go into one median, including those of the project that's being estimated. An early milestone is a negative delay.
+- With an even number of delays, the median is halfway between the middle two, rounded down to a day.
+- A milestone needs an announced date, an actual date or both. One that was never announced doesn't count toward the delay.
+- Dates are from 1950 to 2100. The announced layout date has to be after the announced funding date, but actual dates may come in either order.
+- A window is open from the day of its funding through the day of its layout's estimate. After that it's "Probably fixed", and stays on the call list until someone records the date or closes the lead.
+- A project whose layout is fixed while nobody has its lead is "Not pursued". It leaves the call list and isn't a result, so past projects can be recorded just for their dates.
+- Whoever closes a lead chooses its outcome. Closing it as too late doesn't record a layout date. A canceled project is closed as lost.
+- A result belongs to the lead's consultant, whoever closed it, and to the year in which it was closed. The win rate is out of all closed leads.
+- Results place the first call before, in or after the window by the best dates known now, so that can change as actual dates come in.
+- A call can be logged for an earlier day. The latest call decides when to call back.
+- Reopening a lead erases its debrief. A closed lead has to be reopened before it's reassigned or its project is deleted, and an architect can only be deleted once they have no projects.
+- A lead can be given to a partner, or to someone who hasn't accepted their invitation yet. When someone is disabled or their invitation is withdrawn, their open leads become unassigned, and so does any of theirs that's reopened.
+- Names of architects, and of one architect's projects, count as the same if they differ only in case or in the spaces around them.
