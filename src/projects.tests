@@ -148,6 +148,7 @@ test "a consultant records a project for a new architect, and then its funding" 
   play(() => {
     tab = consultant("ann").open_tab("/projects/new")
     tab.type("Project", "Corn Exchange")
+    tab.type("Architect", "Hol")
     tab.click("New architect")
     tab.type("Practice", "Holt")
     tab.click("Add to the book")
@@ -196,6 +197,19 @@ test "the form previews the estimate, explains each mistake and keeps what was t
     tab.type("Layout announced for", "2027-04-01")
     tab.click("Save project")
     expect tab.is_visible("Enter a date after the funding.") and tab.value("Project") == "Inn"
+  })
+}
+
+test "a project is moved to an architect who is found by part of their name" with test_tabs {
+  play(() => {
+    ann = consultant("ann")
+    (holt, _) = (add_architect(ann, "Holt"), add_architect(ann, "Studio Vega"))
+    tab = ann.open_tab("/projects/{add_project(ann, holt, "Hall")}/edit")
+    expect tab.value("Architect") == "Holt"
+    tab.type("Architect", "veg")
+    tab.click("Studio Vega")
+    tab.click("Save project")
+    expect tab.is_visible("Other building, by Studio Vega")
   })
 }
 

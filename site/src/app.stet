@@ -26,9 +26,9 @@ view ErrorPage(error: CallError) at else in Layout {
   if error.kind is :signed_out and not Server.session_ended {
     <Porch><SignInForm/></Porch>
   } else {
-    <main class="flow narrow">
+    <div class="empty">
       <h1>{error.message}</h1>
       <p><a href="/">"Back to the call list"</a></p>
-    </main>
+    </div>
   }
 }

@@ -17,6 +17,7 @@ view NewProjectScreen(architect: Text? = none) at "/projects/new" in Shell {
   live all = await Server.architects.list()
   var draft = Draft<Details>.blank().preset((edit new) => new.architect_id.set(architect))
   var is_adding_architect = false
+  var added_id = ""
 
   <Heading title="Record a project" about="Finished ones help too: they show how dates slip."/>
   <form
@@ -28,7 +29,8 @@ view NewProjectScreen(architect: Text? = none) at "/projects/new" in Shell {
       router.replace("/projects/{id}")
     }
   >
-    <ProjectFields details={edit @draft} architects={@all}>
+    // The key clears a search that found nobody, which would otherwise hide the new architect.
+    <ProjectFields key={@added_id} details={edit @draft} architects={@all}>
       <button type="button" on.click={@is_adding_architect = true}>"New architect"</button>
     </ProjectFields>
     <footer>
@@ -40,6 +42,7 @@ view NewProjectScreen(architect: Text? = none) at "/projects/new" in Shell {
     <NewArchitectDialog
       on.added={
         @draft.architect_id.set(value)
+        @added_id = value
         @is_adding_architect = false
       }
       on.close={@is_adding_architect = false}
