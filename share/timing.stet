@@ -40,10 +40,24 @@ pub fn Milestone.delay(self) -> Int? {
   days_between(try @announced, try @actual)
 }
 
-// With an even number of delays, this is halfway between the middle two. Half a day is rounded
-// down, since it's better to call early than late.
+// The delays of the milestones that have both an announced date and an actual one.
+spec fn completed_delays(schedules: [Schedule]) -> [Int] {
+  schedules.filter_map(it => it.funding.delay()) + schedules.filter_map(it => it.layout.delay())
+}
+
+// With an even number of delays, the median is halfway between the middle two. Half a day is
+// rounded down, since it's better to call early than late.
+spec fn is_median(delays: [Int], found: Int?) -> Bool {
+  middle = found else return delays.is_empty()
+  if delays.is_empty() { return false }
+  (in_order, half) = (delays.sorted(), delays.size / 2)
+  if delays.size % 2 == 1 { return middle == in_order[half] }
+  2 * middle <= in_order[half - 1] + in_order[half] <= 2 * middle + 1
+}
+
 pub fn median(delays: [Int]) -> Int? {
   claim (result is none) == delays.is_empty()
+  claim is_median(delays, result)
 
   // At least half of the delays are on each side, so one disaster can't drag an estimate with it.
   claim if result is some(middle) {
@@ -60,8 +74,14 @@ pub fn median(delays: [Int]) -> Int? {
 // What an architect's past says about their dates. `typical_delay` is none without a history.
 pub data TrackRecord { completed: Int = 0, typical_delay: Int? = none }
 
+pub spec fn TrackRecord.rests_on(self, schedules: [Schedule]) -> Bool {
+  delays = completed_delays(schedules)
+  @completed == delays.size and is_median(delays, @typical_delay)
+}
+
 // Takes all of one architect's schedules. Both kinds of milestone count alike.
 pub fn track_record(schedules: [Schedule]) -> TrackRecord {
+  claim result.rests_on(schedules)
   claim (result.typical_delay is none) == every schedule in schedules {
     schedule.funding.delay() is none and schedule.layout.delay() is none
   }
