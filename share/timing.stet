@@ -49,10 +49,18 @@ spec fn completed_delays(schedules: [Schedule]) -> [Int] {
 // rounded down, since it's better to call early than late.
 spec fn is_median(delays: [Int], found: Int?) -> Bool {
   middle = found else return delays.is_empty()
-  if delays.is_empty() { return false }
-  (in_order, half) = (delays.sorted(), delays.size / 2)
-  if delays.size % 2 == 1 { return middle == in_order[half] }
-  2 * middle <= in_order[half - 1] + in_order[half] <= 2 * middle + 1
+  any lower in delays {
+    any upper in delays {
+      has_rank(delays, lower, (delays.size - 1) / 2)
+        and has_rank(delays, upper, delays.size / 2)
+        and 2 * middle <= lower + upper <= 2 * middle + 1
+    }
+  }
+}
+
+// Whether `delay` would be at this position if the delays were in order.
+spec fn has_rank(delays: [Int], delay: Int, rank: Int) -> Bool {
+  delays.count(it => it < delay) <= rank < delays.count(it => it <= delay)
 }
 
 pub fn median(delays: [Int]) -> Int? {
@@ -68,6 +76,7 @@ pub fn median(delays: [Int]) -> Int? {
   if delays.is_empty() { return none }
   in_order = delays.sorted()
   (lower, upper) = (in_order[(delays.size - 1) / 2], in_order[delays.size / 2])
+  prove has_rank(delays, lower, (delays.size - 1) / 2) and has_rank(delays, upper, delays.size / 2)
   (lower + upper).floor_div(2)
 }
 

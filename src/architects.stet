@@ -8,6 +8,7 @@ import ./access
 import ./book { Summary }
 import ./calendar
 import ./state { Architect, State }
+import ./truth
 
 pub data ListedArchitect {
   key id: Text,
@@ -20,6 +21,8 @@ pub data ListedArchitect {
 pub data ArchitectPage { practice: Practice, record: TrackRecord, projects: List<Summary> }
 
 export query list(_user: User, db: State) -> List<ListedArchitect> {
+  claim succeeds and every shown in result { truth.is_record_of(db, shown.id, shown.record) }
+
   db.architects.all_by(it => it.name).map(row => listed(db, row.key(), row.value().practice))
 }
 
@@ -34,6 +37,12 @@ fn listed(db: State, id: Str, practice: Practice) -> ListedArchitect {
 }
 
 export query one(_user: User, db: State, zone: ServerZone, now: Now, id: Text) -> ArchitectPage {
+  claim succeeds == (db.architects.row(id) is not none)
+  claim if succeeds {
+    truth.is_record_of(db, id, result.record)
+      and truth.lists_just(db, truth.today(zone, now), result.projects, it => it.architect_id == id)
+  }
+
   ArchitectPage {
     practice: access.architect(db, id).practice,
     record: book.track_record(db, id),

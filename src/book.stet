@@ -7,6 +7,7 @@ import ../share/practice { Practice }
 import ../share/timing { Forecast, Schedule, TrackRecord }
 import ./account
 import ./state { Project, State }
+import ./truth
 
 pub data Summary {
   key id: Text,
@@ -23,9 +24,34 @@ pub data Summary {
   outreach: Outreach?,
 }
 
+fn projects_of(db: State, architect_id: Str) -> List<(Text, Project)> {
+  claim identical(result, truth.projects_of(db, architect_id))
+
+  theirs = db.projects.all_with_key(it => it.architect, architect_id).to_list()
+  spec wanted = truth.projects_of(db, architect_id)
+  prove theirs.strictly_sorted((a, b) => a.0 < b.0)
+  prove db.projects.entries().strictly_sorted((a, b) => a.0 < b.0)
+  prove wanted.strictly_sorted((a, b) => a.0 < b.0)
+  prove every x in theirs {
+    any y in db.projects.entries() { identical(x, y) }
+  }
+
+  prove every x in theirs {
+    any y in wanted { identical(x, y) }
+  }
+
+  prove every x in wanted {
+    any y in theirs { identical(x, y) }
+  }
+
+  proof same_members_sorted(theirs, wanted, (a, b) => a.0 < b.0)
+  theirs
+}
+
 pub fn track_record(db: State, architect_id: Str) -> TrackRecord {
-  theirs = db.projects.all_with_key(it => it.architect, architect_id)
-  timing.track_record(theirs.map(row => row.value().schedule))
+  claim truth.is_record_of(db, architect_id, result)
+
+  timing.track_record(projects_of(db, architect_id).map(((_, project)) => project.schedule))
 }
 
 pub fn practice_of(db: State, project: Project) -> Practice {
@@ -33,17 +59,33 @@ pub fn practice_of(db: State, project: Project) -> Practice {
 }
 
 pub fn summary(db: State, id: Str, project: Project, today: Date) -> Summary {
+  proved require identical(db.projects.row(id), some(project))
+  claim result.id == id and truth.is_summary(db, today, result)
+
   summarize(db, id, project, track_record(db, project.architect_id), today)
 }
 
 pub fn by_architect(db: State, architect_id: Str, today: Date) -> List<Summary> {
+  claim truth.lists_just(db, today, result, it => it.architect_id == architect_id)
+
   record = track_record(db, architect_id)
-  theirs = db.projects.all_with_key(it => it.architect, architect_id)
-  theirs.map(row => summarize(db, row.key(), row.value(), record, today))
+  projects_of(db, architect_id).map(((id, project)) => summarize(db, id, project, record, today))
 }
 
 pub fn all(db: State, today: Date) -> List<Summary> {
-  db.architects.all().keys().flat_map(architect_id => by_architect(db, architect_id, today))
+  claim truth.lists_just(db, today, result, _ => true)
+
+  architect_ids = db.architects.all().keys()
+  var found = List<Summary>()
+  for done, architect_id in architect_ids {
+    invariant truth.lists_just(db, today, found, it => architect_ids[..done].has(it.architect_id))
+
+    prove not architect_ids[..done].has(architect_id)
+    theirs = by_architect(db, architect_id, today)
+    found.append(theirs)
+  }
+
+  found
 }
 
 fn summarize(db: State, id: Str, project: Project, record: TrackRecord, today: Date) -> Summary {

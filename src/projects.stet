@@ -13,6 +13,7 @@ import ./book { Summary }
 import ./calendar
 import ./history
 import ./state { Project, State }
+import ./truth
 
 // What the project form has. `architect_id` is none until one has been chosen.
 pub data Details {
@@ -38,10 +39,19 @@ fn details_of(project: Project) -> Details {
 }
 
 export query list(_user: User, db: State, zone: ServerZone, now: Now) -> List<Summary> {
+  claim succeeds and truth.lists_just(db, truth.today(zone, now), result, _ => true)
+
   book.all(db, calendar.today(zone, now))
 }
 
 export query one(user: User, db: State, zone: ServerZone, now: Now, id: Text) -> ProjectPage {
+  claim succeeds == (db.projects.row(id) is not none)
+  claim if succeeds {
+    result.today == truth.today(zone, now)
+      and result.summary.id == id
+      and truth.is_summary(db, result.today, result.summary)
+  }
+
   actor = access.reader(user)
   project = access.project(db, actor, id, :read)
   today = calendar.today(zone, now)
