@@ -1,17 +1,47 @@
 // The leads that still need something from the firm, in the order that they need it.
 import time { Date }
 import server/backend { Now, ServerZone, User }
+import ../share/timing { Forecast }
 import ./book { Summary }
 import ./calendar
-import ./state { State }
+import ./state { Project, State }
+import ./truth
 
 pub data CallList { today: Date, leads: List<Summary> }
 
 export query get(_user: User, db: State, zone: ServerZone, now: Now) -> CallList {
+  claim succeeds and result.today == truth.today(zone, now)
+  claim succeeds and truth.lists_just(db, result.today, result.leads, it => needs_attention(it))
+  claim succeeds and every i in 1..result.leads.size {
+    may_come_before(result.leads[i - 1].forecast, result.leads[i].forecast)
+  }
+
   today = calendar.today(zone, now)
-  var leads = book.all(db, today).filter(is_live)
+  all = book.all(db, today)
+  prove every shown in all {
+    db.projects.row(shown.id) is some(saved) and is_live(shown) == needs_attention(saved)
+  }
+
+  var leads = all.filter(is_live)
+  prove truth.lists_just(db, today, leads, it => needs_attention(it))
+  spec unsorted = leads
   leads.sort_by(project => (Int(project.forecast.stage), next_turn(project)))
+  proof permutation_has_same_items(leads, unsorted)
   CallList { today, leads }
+}
+
+// An open lead only leaves the list if its layout is known to be fixed and nobody has it.
+spec fn needs_attention(project: Project) -> Bool {
+  project.lead.closing is none
+    and (project.schedule.layout.actual is none or project.lead.assignee_id is not none)
+}
+
+spec fn may_come_before(first: Forecast, second: Forecast) -> Bool {
+  if first.stage != second.stage { return Int(first.stage) < Int(second.stage) }
+  match first.stage {
+    :early | :opening => first.opens.day <= second.opens.day
+    :closing | :open | :lapsed | :fixed => first.closes.day <= second.closes.day
+  }
 }
 
 fn is_live(project: Summary) -> Bool {
