@@ -25,6 +25,12 @@ pub fn Tally.count(self, outcome: Outcome) -> Int {
 
 // The share of these leads that were won, to the nearest percent.
 pub fn Tally.win_rate(self) -> Int? {
+  spec closed = Int(@won) + @lost + @too_late
+  claim (result is none) == (closed == 0)
+  claim if result is some(rate) {
+    (2 * rate - 1) * closed <= 200 * @won < (2 * rate + 1) * closed
+  }
+
   if @total() == 0 { none } else { (200 * @won + @total()) / (2 * @total()) }
 }
 
@@ -40,6 +46,14 @@ pub table Approach | label: Str {
 
 // This goes by the best dates that are known now, and not by those that were known at the call.
 pub fn approach(first_call: Date?, forecast: Forecast) -> Approach {
+  claim match result {
+    :not_called => first_call is none
+    :before_window =>
+      first_call is some(day) and day < forecast.opens.day and day <= forecast.closes.day
+    :in_window => first_call is some(day) and forecast.opens.day <= day <= forecast.closes.day
+    :after_window => first_call is some(day) and forecast.closes.day < day
+  }
+
   day = first_call else return :not_called
   if day > forecast.closes.day { return :after_window }
   if day < forecast.opens.day { :before_window } else { :in_window }

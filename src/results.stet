@@ -7,6 +7,7 @@ import ../share/tally { Approach, Tally }
 import ./book { Summary }
 import ./calendar
 import ./state { State }
+import ./truth
 
 pub data ClosedLead {
   key id: Text,
@@ -35,8 +36,12 @@ pub data Results {
 }
 
 export query get(_: Staff, db: State, zone: ServerZone, now: Now, year: Int?) -> Results {
-  all = book.all(db, calendar.today(zone, now)).filter_map(closed_lead)
+  claim succeeds and are_results(db, truth.today(zone, now), year, result.leads)
+  claim succeeds and counts(result.tally, result.leads)
+
+  all = closed_leads(db, calendar.today(zone, now))
   leads = all.filter(lead => year is none or year == lead.day.year)
+  prove are_results(db, truth.today(zone, now), year, leads)
   Results {
     years: Map.of(all, lead => (Int(lead.day.year), ())).keys().sorted().reversed(),
     tally: tally_of(leads),
@@ -51,7 +56,72 @@ export query get(_: Staff, db: State, zone: ServerZone, now: Now, year: Int?) ->
   }
 }
 
+// These are the leads that were closed in `year`, or in any year if that's none, and each comes
+// once.
+spec fn are_results(db: State, today: Date, year: Int?, leads: [ClosedLead]) -> Bool {
+  leads.all_distinct(it => it.id)
+    and (every lead in leads {
+      is_result(db, today, lead) and (year is none or year == lead.day.year)
+    })
+    and every (id, saved) in db.projects.entries() {
+      if saved.lead.closing is some(closing)
+          and (year is none or year == closing.day.year)
+          and db.architects.row(saved.architect_id) is not none {
+        any lead in leads { lead.id == id }
+      }
+    }
+}
+
+spec fn is_result(db: State, today: Date, lead: ClosedLead) -> Bool {
+  any project: Summary {
+    truth.is_summary(db, today, project) and reports(lead, project)
+  }
+}
+
+// A result belongs to the lead's consultant, whoever closed it.
+spec fn reports(lead: ClosedLead, project: Summary) -> Bool {
+  project.lead.closing is some(closing)
+    and lead.id == project.id
+    and lead.outcome == closing.outcome
+    and lead.day == closing.day
+    and lead.consultant_id == (project.lead.assignee_id else "")
+    and lead.architect_id == project.architect_id
+    and lead.approach == tally.approach(project.outreach?.first, project.forecast)
+}
+
+spec fn counts(tally: Tally, leads: [ClosedLead]) -> Bool {
+  tally.won == leads.count(it => it.outcome is :won)
+    and tally.lost == leads.count(it => it.outcome is :lost)
+    and tally.too_late == leads.count(it => it.outcome is :too_late)
+}
+
+fn closed_leads(db: State, today: Date) -> List<ClosedLead> {
+  claim are_results(db, today, none, result)
+
+  projects = book.all(db, today)
+  var found = List<ClosedLead>()
+  for done, project in projects {
+    invariant found.all_distinct(it => it.id)
+    invariant every lead in found { is_result(db, today, lead) }
+    invariant every lead in found {
+      any i in 0..done { projects[i].id == lead.id }
+    }
+
+    invariant every i in 0..done {
+      if projects[i].lead.closing is not none {
+        any lead in found { lead.id == projects[i].id }
+      }
+    }
+
+    if closed_lead(project) is some(lead) { found.push(lead) }
+  }
+
+  found
+}
+
 fn closed_lead(project: Summary) -> ClosedLead? {
+  claim if result is some(lead) { reports(lead, project) } else { project.lead.closing is none }
+
   closing = try project.lead.closing
   ClosedLead {
     id: project.id,
