@@ -23,10 +23,12 @@ pub type Action = read | update | assign | call | close | reopen | delete
 // Returns why `actor` may not do `action` to this lead's project, or none if they may. The screens
 // ask this too, so they offer only what the server would allow.
 pub fn refusal(actor: Actor, lead: Lead, action: Action) -> Str? {
-  // The rules would all hold if everything were refused, so this says exactly who may close a lead.
-  claim if action is :close {
-    (result is none)
-      == (lead.closing is none and (actor.is_partner or lead.assignee_id == actor.id))
+  // The rules would all hold if everything were refused, so this says exactly who may do what.
+  claim (result is none) == match action {
+    :read | :update => true
+    :call | :close => lead.closing is none and (actor.is_partner or lead.assignee_id == actor.id)
+    :assign | :delete => lead.closing is none and actor.is_partner
+    :reopen => lead.closing is not none and actor.is_partner
   }
 
   is_assignee = lead.assignee_id == actor.id
@@ -64,7 +66,7 @@ pub fn architect(db: State, id: Str) -> Architect {
 
 // This is the only function that can look inside a debrief, as main.stet claims.
 pub fn debrief(actor: Actor, stored: Private<Debrief>) -> Text? {
-  claim if result is not none { actor.is_partner or stored.owner == actor.id }
+  claim (result is not none) == (actor.is_partner or stored.owner == actor.id)
 
   owner = if actor.is_partner { stored.owner } else { actor.id }
   stored.read(private_rows.read_as(owner))?.text

@@ -8,6 +8,7 @@ import ./access
 import ./calendar
 import ./history
 import ./state { Debrief, Event, Project, State }
+import ./truth
 
 // With no `assignee_id`, this takes the lead back.
 export mutation assign(
@@ -18,6 +19,17 @@ export mutation assign(
   seen: Seen<Lead>,
   assignee_id: Text?,
 ) {
+  claim succeeds
+    == ((old db).projects.row(id) is some(was)
+      and truth.is_partner(old tx)
+      and was.lead.closing is none
+      and was.lead == seen.value
+      and (assignee_id is not some(chosen) or truth.is_in_firm(old tx, chosen)))
+  claim if succeeds {
+    truth.sets_lead(old db, db, id, assignee_id, none)
+      and db.projects.differs_only_at((old db).projects, id)
+  }
+
   project = access.project(db, access.writer(tx), id, :assign)
   seen.check_unchanged(project.lead)
   if assignee_id is some(chosen) and not is_in_firm(tx, chosen) {
@@ -39,6 +51,26 @@ export mutation close(
   outcome: Outcome,
   debrief: Paragraph,
 ) {
+  claim succeeds
+    == ((old db).projects.row(id) is some(was)
+      and truth.may_work_on(old tx, was)
+      and was.lead == seen.value)
+  spec chosen = Closing {
+    outcome,
+    closer_id: (old tx).user_id,
+    day: truth.today(zone, (old tx).now),
+  }
+
+  claim if succeeds {
+    truth.sets_lead(old db, db, id, seen.value.assignee_id, chosen)
+      and db.projects.differs_only_at((old db).projects, id)
+  }
+
+  claim if succeeds { truth.records(old db, db, id, :closed(outcome)) }
+  claim if succeeds and not debrief.is_blank() {
+    db.debriefs.row(id) == Private(seen.value.assignee_id else "", Debrief { text: debrief })
+  }
+
   project = access.project(db, access.writer(tx), id, :close)
   seen.check_unchanged(project.lead)
   closing = Closing { outcome, closer_id: tx.user_id, day: calendar.today(zone, tx.now) }
@@ -51,6 +83,19 @@ export mutation close(
 
 // The debrief goes, since it explained an outcome that no longer stands.
 export mutation reopen(_: Staff, edit db: State, edit tx: Tx, id: Text, seen: Seen<Lead>) {
+  claim succeeds
+    == ((old db).projects.row(id) is some(was)
+      and truth.is_partner(old tx)
+      and was.lead.closing is not none
+      and was.lead == seen.value)
+  spec is_still_here =
+    seen.value.assignee_id is some(person_id) and truth.is_in_firm(old tx, person_id)
+  claim if succeeds {
+    truth.sets_lead(old db, db, id, if is_still_here { seen.value.assignee_id } else { none }, none)
+  }
+
+  claim if succeeds { db.debriefs.row(id) is none }
+
   project = access.project(db, access.writer(tx), id, :reopen)
   seen.check_unchanged(project.lead)
   save(edit db, id, project, project.lead.assignee_id, none)
@@ -63,10 +108,16 @@ export mutation reopen(_: Staff, edit db: State, edit tx: Tx, id: Text, seen: Se
 
 // Takes back the open leads of someone who has left, so that none waits for a call that won't come.
 pub fn release_all(edit db: State, edit tx: Tx, person_id: Str) {
-  for id in db.projects.all_with_key(it => it.open_lead, person_id).keys() {
-    // The rule about deleted projects needs to know that this deletes none.
+  claim truth.releases(old db, db, person_id)
+
+  theirs = db.projects.all_with_key(it => it.open_lead, person_id).keys()
+  for done, id in theirs {
     invariant every other: Text {
-      if (old db).projects.row(other) is not none { db.projects.row(other) is not none }
+      if theirs[..done].has(other) {
+        truth.sets_lead(old db, db, other, none, none)
+      } else {
+        identical(db.projects.row(other), (old db).projects.row(other))
+      }
     }
 
     project = db.projects.get(id) else continue

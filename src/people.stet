@@ -13,6 +13,7 @@ import ./account_mail
 import ./leads
 import ./roles { Role }
 import ./state { database, State }
+import ./truth
 
 // If the role went to whoever came first, a stranger could take over a new server. If no partner
 // can sign in, a new ADMIN_EMAIL adds another, who can then disable the old ones.
@@ -71,6 +72,8 @@ Invitation is backend.Change {
 // Removes someone who hasn't accepted, which ends their link and frees their address. Their name
 // stays, since a lead may have been given to them.
 export mutation withdraw(staff: Staff, edit db: State, edit tx: Tx, id: Text) {
+  claim if succeeds { truth.releases(old db, db, id) }
+
   members.withdraw_invitation(edit tx, id, members.as_staff(staff), database)
   leads.release_all(edit db, edit tx, id)
 }
@@ -88,6 +91,8 @@ export mutation set_disabled(
   id: Text,
   is_disabled: Bool,
 ) {
+  claim if succeeds and is_disabled { truth.releases(old db, db, id) }
+
   if is_disabled {
     members.disable(edit tx, id, members.as_staff(staff), database)
     leads.release_all(edit db, edit tx, id)

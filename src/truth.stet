@@ -1,12 +1,65 @@
 // What it means for a reply to be true to the saved book. Only claims use this, so it's written to
 // be read and not to be fast: it looks at every row, and uses no index.
 import time { Date }
-import server/backend { ServerZone }
+import server/backend { ServerZone, Tx }
+import ../share/lead { Closing, Lead }
 import ../share/timing { TrackRecord }
 import ./book { Summary }
-import ./state { Project, State }
+import ./roles { Role }
+import ./state { Event, Project, State }
 
 pub spec fn today(zone: ServerZone, now: Moment) -> Date { zone.to_local(now).date }
+
+pub spec fn is_partner(tx: Tx) -> Bool { tx.role >= Role.partner.rank() }
+
+pub spec fn is_in_firm(tx: Tx, id: Str) -> Bool {
+  tx.members.get(id) is some(member) and not member.disabled
+}
+
+// The lead is open, and whoever makes this change is its consultant or a partner.
+pub spec fn may_work_on(tx: Tx, project: Project) -> Bool {
+  project.lead.closing is none and (is_partner(tx) or project.lead.assignee_id == tx.user_id)
+}
+
+// One project has become `saved`, which is none if it was deleted, and the others are as they were.
+pub spec fn saves_just(before: State, after: State, id: Str, saved: Project?) -> Bool {
+  after.projects.row(id) == saved and after.projects.differs_only_at(before.projects, id)
+}
+
+// This project now has that consultant and that outcome, and its details and calls are as they
+// were.
+pub spec fn sets_lead(
+  before: State,
+  after: State,
+  id: Str,
+  assignee_id: Text?,
+  closing: Closing?,
+) -> Bool {
+  before.projects.row(id) is some(was)
+    and after.projects.row(id) is some(saved)
+    and saved
+      == Project { ..was, lead: Lead { assignee_id, closing, revision: saved.lead.revision } }
+}
+
+// Each of this person's open leads has become unassigned, and no other project has changed.
+pub spec fn releases(before: State, after: State, person_id: Str) -> Bool {
+  every id: Text {
+    if before.projects.row(id) is some(was)
+        and was.lead.closing is none
+        and was.lead.assignee_id == person_id {
+      sets_lead(before, after, id, none, none)
+    } else {
+      after.projects.row(id) == before.projects.row(id)
+    }
+  }
+}
+
+// The project's history has a new entry for this event.
+pub spec fn records(before: State, after: State, id: Str, event: Event) -> Bool {
+  any entry_id: Text {
+    before.history.row((id, entry_id)) is none and after.history.row((id, entry_id))?.event == event
+  }
+}
 
 pub spec fn projects_of(db: State, architect_id: Str) -> [(Text, Project)] {
   db.projects.entries().filter(((_, project)) => project.architect_id == architect_id)
