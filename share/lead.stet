@@ -38,6 +38,10 @@ pub data Outreach { first: Day, last: Day, again: Day? }
 
 // Calls may be logged in any order.
 pub fn Outreach.with_call(so_far: Outreach?, day: Day, again: Day?) -> Outreach {
+  claim result.first == min(day, so_far?.first else day)
+  claim result.last == max(day, so_far?.last else day)
+  claim result.again == if result.last == day { again } else { so_far?.again }
+
   earlier = so_far else return Outreach { first: day, last: day, again }
   first = if day < earlier.first { day } else { earlier.first }
   if day < earlier.last {

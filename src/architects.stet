@@ -51,6 +51,9 @@ export query one(_user: User, db: State, zone: ServerZone, now: Now, id: Text) -
 }
 
 export mutation add(_user: User, edit db: State, edit tx: Tx, practice: Practice) -> Text {
+  claim succeeds == is_free(old db, none, practice.name)
+  claim if succeeds { db.architects.row(result)?.practice == practice }
+
   id = tx.new_id()
   check_name_is_free(db, id, practice.name)
   db.architects.insert(id, Architect { practice })
@@ -58,6 +61,16 @@ export mutation add(_user: User, edit db: State, edit tx: Tx, practice: Practice
 }
 
 export mutation update(_user: User, edit db: State, id: Text, change: Edit<Practice>) -> Practice {
+  claim succeeds
+    == ((old db).architects.row(id) is some(was)
+      and change.over(was.practice) returns typed
+      and is_free(old db, id, typed.name))
+  claim if succeeds {
+    (old db).architects.row(id) is some(was)
+      and change.over(was.practice) == result
+      and db.architects.row(id)?.practice == result
+  }
+
   practice = change.over(access.architect(db, id).practice)
   check_name_is_free(db, id, practice.name)
   db.architects.put(id, Architect { practice })
@@ -65,12 +78,24 @@ export mutation update(_user: User, edit db: State, id: Text, change: Edit<Pract
 }
 
 export mutation delete(_: Staff, edit db: State, id: Text, seen: Seen<Practice>) {
+  claim succeeds
+    == ((old db).architects.row(id)?.practice == seen.value
+      and every (_, project) in (old db).projects.entries() { project.architect_id != id })
+  claim if succeeds { db.architects.row(id) is none }
+
   seen.check_unchanged(access.architect(db, id).practice)
   if db.projects.count_by(it => it.architect, id) > 0 {
     fail calls.invalid("This architect has projects. Move or delete those first.")
   }
 
   db.architects.remove(id)
+}
+
+// No architect has this name, apart from `own_id`.
+spec fn is_free(db: State, own_id: Text?, name: Str) -> Bool {
+  every (id, other) in db.architects.entries() {
+    own_id == id or unicode.name_key(other.practice.name) != unicode.name_key(name)
+  }
 }
 
 // A second entry would split the architect's history in two.

@@ -7,7 +7,8 @@ import ../share/timing { Day, Milestone, MilestoneKind }
 import ./access
 import ./account
 import ./calendar
-import ./state { Entry, Event, State }
+import ./state { Entry, Event, Project, State }
+import ./truth
 
 // An Event as the page shows it, with a name in place of an id.
 pub type Happening =
@@ -50,6 +51,9 @@ fn listed(db: State, id: Str, entry: Entry) -> ListedEntry {
 }
 
 export mutation add_note(edit db: State, edit tx: Tx, id: Text, text: Note) {
+  claim succeeds == ((old db).projects.row(id) is not none)
+  claim if succeeds { truth.records(old db, db, id, :noted(text)) }
+
   _ = access.project(db, access.writer(tx), id, :update)
   record(edit db, edit tx, id, :noted(text))
 }
@@ -64,6 +68,20 @@ export mutation log_call(
   text: Paragraph,
   again: Day?,
 ) {
+  spec found = (old db).projects.row(id)
+  claim succeeds
+    == (found is some(was)
+      and truth.may_work_on(old tx, was)
+      and day <= truth.today(zone, (old tx).now)
+      and (again is not some(next) or day < next))
+  claim if succeeds { truth.records(old db, db, id, :called(day, text, again)) }
+  claim if succeeds and found is some(was) {
+    truth.saves_just(old db, db, id, Project {
+      ..was,
+      outreach: Outreach.with_call(was.outreach, day, again),
+    })
+  }
+
   var project = access.project(db, access.writer(tx), id, :call)
   calendar.check_has_come(day, calendar.today(zone, tx.now), "day")
   if again is some(next) and next <= day {

@@ -38,6 +38,38 @@ fn details_of(project: Project) -> Details {
   Details { architect_id, name, place, building, schedule }
 }
 
+spec fn has_details(project: Project, details: Details) -> Bool {
+  details.architect_id == project.architect_id
+    and (details.name, details.place) == (project.name, project.place)
+    and (details.building, details.schedule) == (project.building, project.schedule)
+}
+
+// The architect is in the book, and has no project of this name apart from `own_id`.
+spec fn fits_in(db: State, own_id: Text?, details: Details) -> Bool {
+  architect_id = details.architect_id else return false
+  db.architects.row(architect_id) is not none and every (id, other) in db.projects.entries() {
+    own_id == id
+      or other.architect_id != architect_id
+      or unicode.name_key(other.name) != unicode.name_key(details.name)
+  }
+}
+
+spec fn makes_sense(schedule: Schedule, today: Date) -> Bool {
+  Schedule { funding, layout } = schedule
+  (funding.actual is not some(funded) or funded <= today)
+    and (layout.actual is not some(fixed) or fixed <= today)
+    and (funding.announced is not some(first)
+      or layout.announced is not some(second)
+      or first < second)
+}
+
+spec fn with_actual(schedule: Schedule, kind: MilestoneKind, day: Day) -> Schedule {
+  match kind {
+    :funding => Schedule { ..schedule, funding: Milestone { ..schedule.funding, actual: day } }
+    :layout => Schedule { ..schedule, layout: Milestone { ..schedule.layout, actual: day } }
+  }
+}
+
 export query list(_user: User, db: State, zone: ServerZone, now: Now) -> List<Summary> {
   claim succeeds and truth.lists_just(db, truth.today(zone, now), result, _ => true)
 
@@ -72,6 +104,18 @@ export mutation add(
   zone: ServerZone,
   details: Details,
 ) -> Text {
+  claim if succeeds {
+    (old db).projects.row(result) is none
+      and db.projects.row(result) is some(saved)
+      and saved.lead == Lead {}
+      and has_details(saved, details)
+      and db.projects.differs_only_at((old db).projects, result)
+  }
+
+  claim succeeds
+    == (fits_in(old db, none, details)
+      and makes_sense(details.schedule, truth.today(zone, (old tx).now)))
+
   id = tx.new_id()
   architect_id = checked_architect(db, id, details)
   Details { name, place, building, schedule, .. } = details
@@ -88,6 +132,21 @@ export mutation update(
   id: Text,
   change: Edit<Details>,
 ) -> Details {
+  claim if succeeds {
+    (old db).projects.row(id) is some(was)
+      and change.over(details_of(was)) == result
+      and db.projects.row(id) is some(saved)
+      and has_details(saved, result)
+      and (saved.lead, saved.outreach) == (was.lead, was.outreach)
+      and db.projects.differs_only_at((old db).projects, id)
+  }
+
+  claim succeeds
+    == ((old db).projects.row(id) is some(was)
+      and change.over(details_of(was)) returns typed
+      and fits_in(old db, id, typed)
+      and makes_sense(typed.schedule, truth.today(zone, (old tx).now)))
+
   saved = access.project(db, access.writer(tx), id, :update)
   details = change.over(details_of(saved))
   architect_id = checked_architect(db, id, details)
@@ -112,6 +171,18 @@ export mutation complete(
   seen: Seen<Milestone>,
   day: Day,
 ) {
+  spec found = (old db).projects.row(id)
+  claim succeeds
+    == (found is some(was)
+      and was.schedule.milestone(kind) == seen.value
+      and day <= truth.today(zone, (old tx).now))
+  claim if succeeds and found is some(was) {
+    truth.saves_just(old db, db, id, Project {
+      ..was,
+      schedule: with_actual(was.schedule, kind, day),
+    })
+  }
+
   saved = access.project(db, access.writer(tx), id, :update)
   seen.check_unchanged(saved.schedule.milestone(kind))
   calendar.check_has_come(day, calendar.today(zone, tx.now), "day")
@@ -133,6 +204,14 @@ export mutation delete(
   id: Text,
   seen: Seen<(Details, Lead)>,
 ) {
+  claim succeeds
+    == ((old db).projects.row(id) is some(was)
+      and truth.is_partner(old tx)
+      and was.lead.closing is none
+      and has_details(was, seen.value.0)
+      and was.lead == seen.value.1)
+  claim if succeeds { truth.saves_just(old db, db, id, none) }
+
   saved = access.project(db, access.writer(tx), id, :delete)
   seen.check_unchanged((details_of(saved), saved.lead))
   db.projects.remove(id)
@@ -152,7 +231,7 @@ fn record_new_dates(edit db: State, edit tx: Tx, id: Str, before: Schedule, afte
 // copy would count twice toward their delay, and could be given to a second consultant.
 fn checked_architect(db: State, id: Str, details: Details) -> Text {
   chosen = details.architect_id else ""
-  if not db.architects.has(chosen) {
+  if details.architect_id is none or not db.architects.has(chosen) {
     fail calls.invalid("Choose an architect who is in the book.", field: "architect_id")
   }
 
@@ -167,6 +246,8 @@ fn checked_architect(db: State, id: Str, details: Details) -> Text {
 // Only the announced dates have to be in order, since a layout can really be fixed before the money
 // is found.
 fn check_dates(schedule: Schedule, today: Date) {
+  claim succeeds == makes_sense(schedule, today)
+
   for kind in MilestoneKind.all {
     actual = schedule.milestone(kind).actual else continue
     calendar.check_has_come(actual, today, "schedule.{kind.name}.actual")
