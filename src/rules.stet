@@ -1,7 +1,6 @@
 // What each rule in `State.rules` tests. They all compare the State before a change with the State
 // after it. In `all_changes`, a row is none before it's added and after it's removed.
-import time
-import ../share/timing { Day }
+import time { Date }
 import ./state { State }
 
 pub fn sets_only_own_name(before: State, after: State, user_id: Str) -> Bool {
@@ -9,20 +8,27 @@ pub fn sets_only_own_name(before: State, after: State, user_id: Str) -> Bool {
 }
 
 pub fn has_only_past_days(before: State, after: State, now: Moment) -> Bool {
-  after.projects.all_new_values(
-    before.projects,
-    project => project.schedule.funding.actual,
-    actual => has_come(actual, now),
-  )
-    and after.projects.all_new_values(
-      before.projects,
-      project => project.schedule.layout.actual,
-      actual => has_come(actual, now),
-    )
+  after.projects.all_changes(before.projects, (_, was, saved) => {
+    is_old_or_past(was?.schedule.funding.actual, saved?.schedule.funding.actual, now)
+      and is_old_or_past(was?.schedule.layout.actual, saved?.schedule.layout.actual, now)
+      and is_old_or_past(was?.lead.closing?.day, saved?.lead.closing?.day, now)
+      and is_old_or_past(was?.outreach?.first, saved?.outreach?.first, now)
+      and is_old_or_past(was?.outreach?.last, saved?.outreach?.last, now)
+  })
+    and after.history.all_changes(before.history, (_, _, new_entry) => {
+      entry = new_entry else return true
+      entry.at <= now and (entry.event is not :called(day, _, _) or has_come(day, now))
+    })
+}
+
+// A day that's already saved isn't tested again, so a clock that's set back doesn't block edits.
+fn is_old_or_past(old_day: Date?, new_day: Date?, now: Moment) -> Bool {
+  day = new_day else return true
+  old_day == day or has_come(day, now)
 }
 
 // A rule can't see the firm's time zone, so this allows for any. The mutations test the exact day.
-fn has_come(day: Day?, now: Moment) -> Bool { (day else return true) <= time.date(now + 24h) }
+fn has_come(day: Date, now: Moment) -> Bool { day <= time.date(now + 24h) }
 
 pub fn assigns_nothing(before: State, after: State) -> Bool {
   after.projects.all_changes(before.projects, (_, old_project, new_project) => {
@@ -53,6 +59,19 @@ pub fn ties_debriefs_to_outcomes(before: State, after: State) -> Bool {
     lead = after.projects.get(id)?.lead else return false
     debrief = new_debrief else return was_closed and lead.closing is none
     not was_closed and lead.closing is not none and debrief.owner == (lead.assignee_id else "")
+  })
+    // The test above only sees debriefs that changed, and so not one that was left behind.
+    and after.projects.all_changes(before.projects, (id, old_project, new_project) => {
+      old_project?.lead.closing is none
+        or new_project?.lead.closing is not none
+        or not after.debriefs.has(id)
+    })
+}
+
+pub fn raises_revisions(before: State, after: State) -> Bool {
+  after.projects.all_changes(before.projects, (_, old_project, new_project) => {
+    (some(was), some(saved)) = (old_project, new_project) else return true
+    saved.lead == was.lead or saved.lead.revision > was.lead.revision
   })
 }
 

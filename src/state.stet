@@ -104,10 +104,11 @@ pub State is saved_state.Stored {
       is_partner or rules.sets_only_own_name(before, after, tx.user_id),
     )
 
-    tx.guard_rule(
+    kept_days = tx.keeps_rule(
       "nothing happens on a day that hasn't come",
       rules.has_only_past_days(before, after, tx.now),
     )
+    proved require kept_days
 
     kept_assigning = tx.keeps_rule(
       "only a partner assigns a lead",
@@ -132,6 +133,14 @@ pub State is saved_state.Stored {
       rules.ties_debriefs_to_outcomes(before, after),
     )
     proved require kept_debriefs
+
+    // Otherwise a lead could go back to how it was, and a stale decision would pass for a fresh
+    // one.
+    kept_revisions = tx.keeps_rule(
+      "each change to a lead raises its revision",
+      rules.raises_revisions(before, after),
+    )
+    proved require kept_revisions
 
     kept_calls = tx.keeps_rule(
       "only the assigned consultant or a partner logs a call",

@@ -34,98 +34,156 @@ fn sample_state() -> State {
 
 fn entry(author_id: Str, event: Event) -> Entry { Entry { author_id, at: Moment.epoch(), event } }
 
-// Returns whether the rules let this user make the edit on March 1, 2027. Pat is the only partner.
-fn is_allowed(user_id: Str, make_edit: fn(edit State)) -> Bool {
+// Returns the first rule that stops this user from making the edit on March 1, 2027. A test looks
+// at which it is, or another rule could hide that one has gone. Pat is the only partner.
+fn rule_against(user_id: Str, make_edit: fn(edit State)) -> Text? {
   role = if user_id == "pat" { Role.partner } else { Role.consultant }
   before = sample_state()
   var after = copy before
   var tx = saved_state.fake_tx(user_id, day("2027-03-01").start_of_day(), role.rank())
   make_edit(edit after)
   saved_state.run_rules(before, after, edit tx)
-  tx.broken_rule is none
+  tx.broken_rule.map(rule => "{rule.text()}")
 }
 
-fn may_change(user_id: Str, id: Str, change: fn(edit Project)) -> Bool {
-  is_allowed(user_id, current => { expect current.projects.update(id, change) })
+fn revise(edit current: State, id: Str, change: fn(edit Project)) {
+  expect current.projects.update(id, project => {
+    was = copy project.lead
+    change(edit project)
+    if project.lead != was { project.lead.revision += 1 }
+  })
+}
+
+fn rule_against_change(user_id: Str, id: Str, change: fn(edit Project)) -> Text? {
+  rule_against(user_id, it => revise(edit it, id, change))
+}
+
+fn reopen_inn(edit current: State) {
+  revise(edit current, "inn", it => { it.lead.closing = none })
+  current.debriefs.remove("inn")
 }
 
 test "only a partner can set someone else's name" {
-  expect is_allowed(each("ann", "pat"), current => current.names.put("ann", "Ann"))
-  expect not is_allowed("bo", current => current.names.put("ann", "Ann"))
+  rule = "only a partner can set someone else's name"
+  expect rule_against(each("ann", "pat"), it => it.names.put("ann", "Ann")) is none
+  expect rule_against("bo", it => it.names.put("ann", "Ann")) == rule
 }
 
 test "nothing happens on a day that hasn't come" {
-  expect may_change("ann", "hall", it => { it.schedule.funding.actual = day("2027-03-01") })
-  expect not may_change("pat", "hall", it => { it.schedule.funding.actual = day("2027-03-03") })
-  expect not may_change("pat", "hall", it => { it.schedule.layout.actual = day("2027-03-03") })
+  (today, date) = (day("2027-03-01"), each(day("2027-03-01"), day("2027-03-03")))
+  rule = if date == today { none } else { some("nothing happens on a day that hasn't come") }
+  user = each("ann", "pat")
+  expect rule_against_change(user, "hall", it => { it.schedule.funding.actual = date }) == rule
+  expect rule_against_change(user, "hall", it => { it.schedule.layout.actual = date }) == rule
+
+  closing = Closing { ..won_by(user), day: date }
+  expect rule_against_change(user, "hall", it => { it.lead.closing = closing }) == rule
+
+  for (first, last) in [(date, today), (today, date)] {
+    outreach = Outreach { first, last, again: day("2027-04-01") }
+    expect rule_against_change(user, "hall", it => { it.outreach = outreach }) == rule
+  }
+
+  call = entry(user, :called(date, "", day("2027-04-01")))
+  note = Entry { ..entry(user, :noted("Hello")), at: date.start_of_day() }
+  expect rule_against(user, it => it.history.put(("hall", "2"), call)) == rule
+  expect rule_against(user, it => it.history.put(("hall", "2"), note)) == rule
 }
 
 test "every project has an architect" {
-  expect not may_change("pat", "hall", it => { it.architect_id = "nobody" })
-  expect not is_allowed("pat", it => it.architects.remove("holt"))
+  expect rule_against_change("pat", "hall", it => { it.architect_id = "nobody" })
+    == "every project has an architect"
+  expect rule_against("pat", it => it.architects.remove("holt"))
+    == "an architect who has projects stays"
 }
 
 test "only a partner assigns a lead" {
-  expect may_change("pat", "hall", it => { it.lead.assignee_id = "bo" })
-  expect not may_change(each("ann", "bo"), "hall", it => { it.lead.assignee_id = "bo" })
-  expect not may_change("ann", "hall", it => { it.lead.assignee_id = none })
-  expect not is_allowed("ann", it => it.projects.put("new", Project { ..hall, name: "New" }))
+  (rule, consultant) = ("only a partner assigns a lead", each("ann", "bo"))
+  expect rule_against_change("pat", "hall", it => { it.lead.assignee_id = "bo" }) is none
+  expect rule_against_change(consultant, "hall", it => { it.lead.assignee_id = "bo" }) == rule
+  expect rule_against_change("ann", "hall", it => { it.lead.assignee_id = none }) == rule
+  expect rule_against("ann", it => it.projects.put("new", Project { ..hall, name: "New" })) == rule
 }
 
 test "only the assigned consultant or a partner closes a lead, and in their own name" {
+  rule = "only the assigned consultant or a partner closes a lead, and in their own name"
   closer = each("ann", "pat")
-  expect may_change(closer, "hall", it => { it.lead.closing = won_by(closer) })
-  expect not may_change(closer, "hall", it => { it.lead.closing = won_by("bo") })
-  expect not may_change("bo", "hall", it => { it.lead.closing = won_by("bo") })
+  expect rule_against_change(closer, "hall", it => { it.lead.closing = won_by(closer) }) is none
+  expect rule_against_change(closer, "hall", it => { it.lead.closing = won_by("bo") }) == rule
+  expect rule_against_change("bo", "hall", it => { it.lead.closing = won_by("bo") }) == rule
+  expect rule_against_change("bo", "barn", it => { it.lead.closing = won_by("bo") }) == rule
 }
 
 test "a closed lead stays as it is until a partner reopens it" {
-  expect may_change("pat", "inn", it => { it.lead.closing = none })
-  expect may_change("bo", "inn", it => { it.place = "Leeds" })
-  expect not may_change("ann", "inn", it => { it.lead.closing = none })
-  expect not may_change("pat", "inn", it => { it.lead.closing = won_by("pat") })
-  expect not may_change("pat", "inn", it => { it.lead.assignee_id = "bo" })
-  expect not is_allowed("pat", it => it.projects.remove("inn"))
+  rule = "a closed lead stays as it is until a partner reopens it"
+  expect rule_against("pat", reopen_inn) is none
+  expect rule_against_change("bo", "inn", it => { it.place = "Leeds" }) is none
+  expect rule_against("ann", reopen_inn) == rule
+  expect rule_against_change("pat", "inn", it => { it.lead.closing = won_by("pat") }) == rule
+  expect rule_against_change("pat", "inn", it => { it.lead.assignee_id = "bo" }) == rule
+  expect rule_against("pat", it => it.projects.remove("inn")) == rule
 }
 
 test "a debrief comes and goes with its lead's outcome, and is its consultant's" {
-  expect not is_allowed("ann", it => it.debriefs.put("hall", debrief_for("ann")))
-  expect not is_allowed("pat", it => it.debriefs.remove("inn"))
+  rule = "a debrief comes and goes with its lead's outcome, and is its consultant's"
+  expect rule_against("ann", it => it.debriefs.put("hall", debrief_for("ann"))) == rule
+  expect rule_against("pat", it => it.debriefs.remove("inn")) == rule
+  expect rule_against("pat", it => it.debriefs.put("inn", debrief_for("bo"))) == rule
+  expect rule_against_change("pat", "inn", it => { it.lead.closing = none }) == rule
 
   owner = each("ann", "bo")
-  is_saved = is_allowed("pat", it => {
-    _ = it.projects.update("hall", project => { project.lead.closing = won_by("pat") })
+  broken = rule_against("pat", it => {
+    revise(edit it, "hall", project => { project.lead.closing = won_by("pat") })
     it.debriefs.put("hall", debrief_for(owner))
   })
 
-  expect is_saved == (owner == "ann")
+  expect if owner == "ann" { broken is none } else { broken == rule }
+}
+
+test "each change to a lead raises its revision" {
+  revision = each(-1, 0)
+  broken = rule_against("pat", it => {
+    it.projects.put("hall", Project { ..hall, lead: Lead { assignee_id: "bo", revision } })
+  })
+
+  expect broken == "each change to a lead raises its revision"
 }
 
 test "only the assigned consultant or a partner logs a call" {
   (caller, monday) = (each("ann", "bo", "pat"), day("2027-03-01"))
+  rule = if caller == "bo" {
+    some("only the assigned consultant or a partner logs a call")
+  } else {
+    none
+  }
+
   call = entry(caller, :called(monday, "", none))
-  expect is_allowed(caller, it => it.history.put(("hall", "2"), call)) == (caller != "bo")
+  expect rule_against(caller, it => it.history.put(("hall", "2"), call)) == rule
   outreach = Outreach { first: monday, last: monday, again: none }
-  expect may_change(caller, "hall", it => { it.outreach = outreach }) == (caller != "bo")
+  expect rule_against_change(caller, "hall", it => { it.outreach = outreach }) == rule
 }
 
 test "history is written in one's own name, and never rewritten" {
-  expect is_allowed("bo", it => it.history.put(("hall", "2"), entry("bo", :noted("Hello"))))
-  expect not is_allowed("pat", it => it.history.put(("hall", "2"), entry("bo", :noted("Hello"))))
-  expect not is_allowed("ann", it => it.history.put(("hall", "1"), entry("ann", :corrected)))
-  expect not is_allowed("pat", it => it.history.remove(("hall", "1")))
+  rule = "history is written in one's own name, and never rewritten"
+  note = entry("bo", :noted("Hello"))
+  expect rule_against("bo", it => it.history.put(("hall", "2"), note)) is none
+  expect rule_against("pat", it => it.history.put(("hall", "2"), note)) == rule
+  expect rule_against("ann", it => it.history.put(("hall", "1"), entry("ann", :corrected))) == rule
+  expect rule_against("pat", it => it.history.remove(("hall", "1"))) == rule
 }
 
 test "only a partner deletes a project or an architect" {
   user = each("ann", "pat")
-  expect is_allowed(user, it => it.projects.remove("barn")) == (user == "pat")
-  expect is_allowed(user, it => it.architects.remove("vega")) == (user == "pat")
+  rule = if user == "pat" { none } else { some("only a partner deletes a project or an architect") }
+  expect rule_against(user, it => it.projects.remove("barn")) == rule
+  expect rule_against(user, it => it.architects.remove("vega")) == rule
 }
 
 test "a deleted project leaves no history" {
-  expect not is_allowed("pat", it => it.projects.remove("hall"))
-  expect is_allowed("pat", it => {
+  expect rule_against("pat", it => it.projects.remove("hall"))
+    == "a deleted project leaves no history"
+  expect rule_against("pat", it => {
     it.projects.remove("hall")
     it.history.remove(("hall", "1"))
-  })
+  }) is none
 }
