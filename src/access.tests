@@ -9,7 +9,7 @@ import ../share/timing { milestone }
 import ./history { call_on }
 import ./leads { Firm, assign_lead, close_lead, firm_with_a_lead, reopen_lead, seen_lead }
 import ./main { play }
-import ./people { consultant, id_of, invited, partner }
+import ./people { change_role, consultant, disable, id_of, invited, partner }
 import ./projects { Details, add_architect, add_project, delete_project, record_actual }
 import ./architects
 
@@ -88,7 +88,7 @@ fn set_up_users(name: Str) -> Customer {
   undo_mistakes(name, user, pat)
 
   (leaver, leaver_id) = invited("left-{name}", :partner)
-  pat.send(Server.people.set_disabled(leaver_id, true))
+  disable(pat, leaver_id)
   signed_out = consultant("old-{name}")
   expect signed_out.post("/_calls/sign_out", "").status() == 204
   Customer {
@@ -131,5 +131,6 @@ fn undo_mistakes(name: Str, user: TestClient, pat: TestClient) {
   pat.send(Server.architects.delete(studio, Seen.of(mistake)))
 
   pat.send(Server.people.invite("Nobody", "wrong-{name}@example.com", :consultant))
+  change_role(pat, id_of(pat, "wrong-{name}"), :partner)
   pat.send(Server.people.withdraw(id_of(pat, "wrong-{name}")))
 }

@@ -2,7 +2,7 @@ import tasks
 import test_tabs { css }
 import server/scenarios { TestClient, becomes_true, wait }
 import ./main { play }
-import ./people { consultant, id_of, invited, partner }
+import ./people { consultant, disable, id_of, invited, partner }
 import ./projects { add_architect, add_project, summary_of }
 
 with scenarios
@@ -84,7 +84,7 @@ test "someone who leaves keeps their results, and gives up their open leads" {
     assign_lead(pat, inn, ann_id)
     close_lead(ann, inn, :won)
 
-    pat.send(Server.people.set_disabled(ann_id, true))
+    disable(pat, ann_id)
     expect summary_of(pat, hall).consultant is none and summary_of(pat, inn).consultant == "ann"
     expect assign_lead(pat, hall, each(copy ann_id, "nobody")) fails e
       and e.message == "That person is no longer with the firm."
@@ -169,7 +169,7 @@ test "a consultant whose lead is taken back while they're closing it is told why
 test "the menu offers everyone who is still with the firm, by name" with test_tabs {
   play(() => {
     Firm { pat, hall, .. } = firm_with_a_lead()
-    pat.send(Server.people.set_disabled(invited("bo").1, true))
+    disable(pat, invited("bo").1)
     office = pat.open_tab("/projects/{hall}")
     office.click("Assign Hall")
     expect office.texts(css("[role=menuitemradio]")) == ["ann", "Partner"]

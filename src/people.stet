@@ -3,6 +3,7 @@
 //
 // Nothing here sets a password or an address, since whoever can do that can sign in as anyone, and
 // read what's private to them. People choose their own passwords, by a link that's mailed to them.
+import calls { Seen }
 import fields
 import server/backend { After, Staff, Tx }
 import server/members
@@ -78,7 +79,25 @@ export mutation withdraw(staff: Staff, edit db: State, edit tx: Tx, id: Text) {
   leads.release_all(edit db, edit tx, id)
 }
 
-export mutation set_role(staff: Staff, edit _db: State, edit tx: Tx, id: Text, role: Role) {
+// What a partner sees of someone's account when they decide to change it.
+pub data Rights { role: Role, is_disabled: Bool = false }
+
+fn rights_of(tx: Tx, id: Str) -> Rights {
+  member = tx.members.get(id) else fail calls.not_found("That person is no longer with the firm.")
+  Rights { role: roles.with_rank(member.role), is_disabled: member.disabled }
+}
+
+export mutation set_role(
+  staff: Staff,
+  edit _db: State,
+  edit tx: Tx,
+  id: Text,
+  seen: Seen<Rights>,
+  role: Role,
+) {
+  claim if succeeds { rights_of(old tx, id) == seen.value }
+
+  seen.check_unchanged(rights_of(tx, id))
   members.set_role(edit tx, id, role.rank(), members.as_staff(staff), database)
 }
 
@@ -89,10 +108,13 @@ export mutation set_disabled(
   edit db: State,
   edit tx: Tx,
   id: Text,
+  seen: Seen<Rights>,
   is_disabled: Bool,
 ) {
+  claim if succeeds { rights_of(old tx, id) == seen.value }
   claim if succeeds and is_disabled { truth.releases(old db, db, id) }
 
+  seen.check_unchanged(rights_of(tx, id))
   if is_disabled {
     members.disable(edit tx, id, members.as_staff(staff), database)
     leads.release_all(edit db, edit tx, id)

@@ -1,5 +1,6 @@
+import tasks
 import test_tabs { open_tab }
-import server/scenarios { TestClient, anonymous, checkpoint }
+import server/scenarios { TestClient, anonymous, checkpoint, wait }
 import ./account { mailed_code, signed_in }
 import ./main { play }
 import ./people
@@ -20,6 +21,20 @@ pub fn invited(name: Str, role: Role = :consultant) -> (TestClient, Text) {
 pub fn id_of(staff: TestClient, name: Str) -> Text {
   everyone = staff.send(Server.people.list())
   copy (everyone.first_where(it => it.email == "{name}@example.com") else panic("not listed")).id
+}
+
+fn seen_rights(staff: TestClient, id: Str) -> Seen<Rights> {
+  everyone = staff.send(Server.people.list())
+  person = everyone.first_where(it => it.id == id) else panic("not listed")
+  Seen.of(Rights { role: person.role, is_disabled: person.is_disabled })
+}
+
+pub fn change_role(staff: TestClient, id: Str, role: Role) {
+  staff.send(Server.people.set_role(id, seen_rights(staff, id), role))
+}
+
+pub fn disable(staff: TestClient, id: Str) {
+  staff.send(Server.people.set_disabled(id, seen_rights(staff, id), true))
 }
 
 test "a partner invites another, demotes them, and disables them" with scenarios, test_tabs {
@@ -50,16 +65,61 @@ test "a consultant can't invite anyone, promote themselves or disable a partner"
     ((ann, ann_id), pat_id) = (invited("ann"), id_of(partner(), "pat"))
     inviting = Server.people.invite("cy", "cy@example.com", :consultant)
     expect ann.send(inviting) fails e and e.kind is :forbidden
-    expect ann.send(Server.people.set_role(ann_id, :partner)) fails e and e.kind is :forbidden
-    expect ann.send(Server.people.set_disabled(pat_id, true)) fails e and e.kind is :forbidden
+    promoting = Server.people.set_role(ann_id, seen_rights(partner(), ann_id), :partner)
+    expect ann.send(promoting) fails e and e.kind is :forbidden
+    disabling = Server.people.set_disabled(pat_id, seen_rights(partner(), pat_id), true)
+    expect ann.send(disabling) fails e and e.kind is :forbidden
   })
 }
 
 test "a partner can disable another, even the first, but not themselves" with scenarios {
   play(() => {
     ((ann, ann_id), first) = (invited("ann", :partner), partner())
-    ann.send(Server.people.set_disabled(id_of(ann, "pat"), true))
+    disable(ann, id_of(ann, "pat"))
     expect first.send(Server.people.list()) fails e and e.kind is :signed_out
-    expect ann.send(Server.people.set_disabled(ann_id, true)) fails e and e.kind is :forbidden
+    expect disable(ann, ann_id) fails e and e.kind is :forbidden
+  })
+}
+
+test "an Enable that arrives late doesn't let in someone who has since been made a partner"
+    with scenarios, test_tabs {
+  play(() => {
+    (pat, (_, ann_id), (bo, _)) = (partner(), invited("ann"), invited("bo", :partner))
+    disable(pat, ann_id)
+    office = pat.open_tab("/people")
+    office.click("Change ann")
+    office.set_network(:late_request(2s))
+    office.click("Enable")
+    change_role(bo, ann_id, :partner)
+    wait(10s)
+    expect bo.send(Server.people.list()).any(it => it.id == ann_id and it.is_disabled)
+  })
+}
+
+test "a role isn't given from a screen that's out of date" with scenarios {
+  play(() => {
+    (pat, (_, ann_id)) = (partner(), invited("ann"))
+    promoting = Server.people.set_role(ann_id, seen_rights(pat, ann_id), :partner)
+    disable(pat, ann_id)
+    expect pat.send(promoting) fails e and e.code == "changed_elsewhere"
+  })
+}
+
+test "two partners who remove each other at the same moment leave one partner" with scenarios {
+  play(() => {
+    simulate(only: [], () => {
+      (partners, is_demotion) = ([partner(), invited("bo", :partner).0], each(true, false))
+      rivals = [id_of(partners[0], "bo"), id_of(partners[0], "pat")]
+      seen = Seen.of(Rights { role: :partner })
+      replies = tasks.map_index(2, i => if is_demotion {
+        partners[i].post_call(Server.people.set_role(rivals[i], seen, :consultant))
+      } else {
+        partners[i].post_call(Server.people.set_disabled(rivals[i], seen, true))
+      })
+
+      is_partner = partners.map(it => it.post_call(Server.people.list()).status() == 200)
+      expect is_partner.count(it => it) == 1
+      expect replies.map(reply => reply.status() == 200) == is_partner
+    })
   })
 }

@@ -1,12 +1,13 @@
 // The partners' list of accounts. For anyone else the query is refused, and they get the error
 // page.
 import avatar { Avatar }
+import calls
 import icons { Icon }
 import extra/data_table
 import widgets/dialog
 import widgets/menus
 import widgets/toasts
-import ../../src/people { Person }
+import ../../src/people { Person, Rights }
 import ../../src/roles { Role }
 import ./layout { Shell }
 import ./parts { Field, Heading }
@@ -62,6 +63,8 @@ view Standing(person: Person) {
 }
 
 view PersonMenu(person: Person) {
+  live decision = calls.deciding_on(Rights { role: person.role, is_disabled: person.is_disabled })
+
   action disable() {
     skip if running
 
@@ -73,19 +76,19 @@ view PersonMenu(person: Person) {
       accept: accept,
       is_destructive: true,
     ) {
-      await Server.people.set_disabled(person.id, true)
+      await Server.people.set_disabled(person.id, @decision.seen, true)
     }
   }
 
   <menus.Menu class="ghost icon small" aria-label="Change {person.name}">
     view label() { <Icon name={icons.ellipsis}/> }
     for role in Role.all if role != person.role {
-      <menus.MenuItem on.click={await Server.people.set_role(person.id, role)}>
+      <menus.MenuItem on.click={await Server.people.set_role(person.id, @decision.seen, role)}>
         "Make {role.name}"
       </menus.MenuItem>
     }
     if person.is_disabled {
-      <menus.MenuItem on.click={await Server.people.set_disabled(person.id, false)}>
+      <menus.MenuItem on.click={await Server.people.set_disabled(person.id, @decision.seen, false)}>
         "Enable"
       </menus.MenuItem>
     } else {
