@@ -24,10 +24,14 @@ pub data Details {
   schedule: Schedule,
 }
 
+// What goes when a project is deleted. Any call or note adds to its history.
+pub data Contents { details: Details, lead: Lead, history_size: Int }
+
 pub data ProjectPage {
   today: Date,
   summary: Summary,
   details: Details,
+  history_size: Int,
   practice: Practice,
   debrief: Text?,
   allowed: List<Action>,
@@ -91,6 +95,7 @@ export query one(user: User, db: State, zone: ServerZone, now: Now, id: Text) ->
     today,
     summary: book.summary(db, id, project, today),
     details: details_of(project),
+    history_size: db.history.count_under(id),
     practice: book.practice_of(db, project),
     debrief: if db.debriefs.get(id) is some(stored) { access.debrief(actor, stored) } else { none },
     allowed: access.allowed(actor, project.lead),
@@ -197,23 +202,19 @@ export mutation complete(
 }
 
 // This is for a project that was recorded by mistake. Its delays leave the architect's history.
-export mutation delete(
-  _: Staff,
-  edit db: State,
-  edit tx: Tx,
-  id: Text,
-  seen: Seen<(Details, Lead)>,
-) {
+export mutation delete(_: Staff, edit db: State, edit tx: Tx, id: Text, seen: Seen<Contents>) {
   claim succeeds
     == ((old db).projects.row(id) is some(was)
       and truth.is_partner(old tx)
       and was.lead.closing is none
-      and has_details(was, seen.value.0)
-      and was.lead == seen.value.1)
+      and has_details(was, seen.value.details)
+      and was.lead == seen.value.lead
+      and (old db).history.count_in(:under(id)) == seen.value.history_size)
   claim if succeeds { truth.saves_just(old db, db, id, none) }
 
   saved = access.project(db, access.writer(tx), id, :delete)
-  seen.check_unchanged((details_of(saved), saved.lead))
+  history_size = db.history.count_under(id)
+  seen.check_unchanged(Contents { details: details_of(saved), lead: saved.lead, history_size })
   db.projects.remove(id)
   _ = db.history.remove_range(:under(id))
 }

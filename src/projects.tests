@@ -1,9 +1,10 @@
 import test_tabs { BrowserTab, css }
-import server/scenarios { TestClient, becomes_true }
+import server/scenarios { TestClient, becomes_true, wait }
 import ../share/practice { Practice }
 import ../share/timing { day, milestone }
 import ./architects
 import ./call_list { busy_firm }
+import ./history { call_on }
 import ./leads { Firm, close_lead, firm_with_a_lead }
 import ./main { play, play_with }
 import ./people { consultant }
@@ -36,9 +37,13 @@ pub fn record_actual(client: TestClient, id: Str, kind: MilestoneKind, date: Str
   client.send(Server.projects.complete(id, kind, seen, day(date)))
 }
 
+fn seen_contents(client: TestClient, id: Str) -> Seen<Contents> {
+  ProjectPage { details, summary, history_size, .. } = client.send(Server.projects.one(id))
+  Seen.of(Contents { details, lead: summary.lead, history_size })
+}
+
 pub fn delete_project(client: TestClient, id: Str) {
-  found = client.send(Server.projects.one(id))
-  client.send(Server.projects.delete(id, Seen.of((found.details, found.summary.lead))))
+  client.send(Server.projects.delete(id, seen_contents(client, id)))
 }
 
 test "an actual date moves that architect's estimates, and nobody else's" {
@@ -135,9 +140,8 @@ test "a consultant deletes nothing, and nobody deletes a result or an architect 
 test "a project that has changed since the partner saw it isn't deleted" {
   play(() => {
     Firm { pat, ann, hall, .. } = firm_with_a_lead()
-    found = pat.send(Server.projects.one(hall))
+    deleting = Server.projects.delete(hall, seen_contents(pat, hall))
     record_actual(ann, hall, :funding, "2027-02-10")
-    deleting = Server.projects.delete(hall, Seen.of((found.details, found.summary.lead)))
     expect pat.send(deleting) fails e and e.code == "changed_elsewhere"
   })
 }
@@ -287,5 +291,23 @@ test "a partner deletes a mistaken project, and then its architect" with test_ta
     office.click("Delete architect")
     office.click("Delete")
     expect office.is_visible("No architects have been recorded yet.")
+  })
+}
+
+test "a call or a note that the partner hasn't seen isn't deleted with its project" with test_tabs {
+  play(() => {
+    Firm { pat, ann, hall, .. } = firm_with_a_lead()
+    office = pat.open_tab("/projects/{hall}")
+    office.click("Delete project")
+    if each(true, false) {
+      call_on(ann, hall, "2027-03-01")
+    } else {
+      ann.send(Server.history.add_note(hall, "This one is real."))
+    }
+
+    wait(5s)
+    office.click("Delete")
+    expect office.has_text(css("body"), "has changed since")
+    expect summary_of(ann, hall).name == "Hall"
   })
 }

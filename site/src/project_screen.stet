@@ -8,7 +8,7 @@ import ../../share/practice { Practice }
 import ../../share/timing { MilestoneKind }
 import ../../src/book { Summary }
 import ../../src/history
-import ../../src/projects { ProjectPage }
+import ../../src/projects { Contents, ProjectPage }
 import ./contact { Contact }
 import ./history_card { HistoryCard }
 import ./layout { Shell }
@@ -38,7 +38,11 @@ view ProjectScreen(id: Text) at "/projects/{id}" in Shell {
 }
 
 view DeleteButton(found: ProjectPage) {
-  live decision = calls.deciding_on((found.details, found.summary.lead))
+  live decision = calls.deciding_on(Contents {
+    details: found.details,
+    lead: found.summary.lead,
+    history_size: found.history_size,
+  })
 
   action delete() {
     skip if running
