@@ -12,6 +12,7 @@ import ./access { Action }
 import ./book { Summary }
 import ./calendar
 import ./history
+import ./roles { Role }
 import ./state { Project, State }
 import ./truth
 
@@ -86,6 +87,11 @@ export query one(user: User, db: State, zone: ServerZone, now: Now, id: Text) ->
     result.today == truth.today(zone, now)
       and result.summary.id == id
       and truth.is_summary(db, result.today, result.summary)
+  }
+
+  // privacy.stet proves that nobody else is shown a debrief.
+  claim if succeeds and db.debriefs.row(id) is some(stored) {
+    if stored.owner == user.id or user.role >= Role.partner.rank() { result.debrief is not none }
   }
 
   actor = access.reader(user)
