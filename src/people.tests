@@ -37,6 +37,10 @@ pub fn disable(staff: TestClient, id: Str) {
   staff.send(Server.people.set_disabled(id, seen_rights(staff, id), true))
 }
 
+pub fn enable(staff: TestClient, id: Str) {
+  staff.send(Server.people.set_disabled(id, seen_rights(staff, id), false))
+}
+
 test "a partner invites another, demotes them, and disables them" with scenarios, test_tabs {
   play(() => {
     (office, since) = (partner().open_tab("/account"), checkpoint())

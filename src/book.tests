@@ -1,0 +1,268 @@
+// Runs generated steps on the real server and on a plain model of NOTES.md, and compares them after
+// each one. The model shares no code with the server, and counts days from March 1, 2027.
+import calls { Edit }
+import server/scenarios { TestClient, kill, start, wait }
+import ../share/lead { Outcome }
+import ../share/tally { Approach, Tally }
+import ../share/timing { Day, Milestone, MilestoneKind, Stage, day }
+import ./account { signed_in }
+import ./history
+import ./leads { assign_lead, close_lead, reopen_lead }
+import ./main { play }
+import ./people { disable, enable, id_of, invited, partner }
+import ./projects { Details, add_architect, add_project, delete_project, record_actual }
+import ./results { Group }
+import ./call_list
+
+type Who = pat | ann | bo
+type Studio = holt | vega
+type Offset = Int where -60 <= it <= 40
+type Length = Int where 1 <= it <= 60
+type Slot = Int where 0 <= it <= 2
+
+data Plan { studio: Studio, funding: Offset, length: Length, assignee: Who? }
+
+type Deed =
+  | complete(MilestoneKind, Offset)
+  | move(Studio)
+  | assign(Who?)
+  | call(Offset)
+  | close(Outcome)
+  | reopen
+  | delete
+
+type Step = work(Who, Slot, Deed) | oversee(Slot, Deed) | bo_leaves_or_returns | restart_next_day
+
+// ## The model
+
+data Dates { announced: Int, actual: Int? = none }
+
+data Row {
+  id: Text,
+  studio: Studio,
+  funding: Dates,
+  layout: Dates,
+  assignee: Who? = none,
+  outcome: Outcome? = none,
+  calls: List<Int> = [],
+  history_size: Int = 1,
+}
+
+data Model { rows: List<Row> = [], today: Int = 0, has_bo_left: Bool = false }
+
+// Returns whether the deed is allowed.
+fn Model.apply(edit self, who: Who, at: Int, deed: Deed) -> Bool {
+  var row = @rows[at]
+  (is_partner, is_open) = (who is :pat, row.outcome is none)
+  may_work = is_open and (is_partner or row.assignee == who)
+  match deed {
+    :complete(:funding, on) if on <= @today => row.funding.actual = on
+    :complete(:layout, on) if on <= @today => row.layout.actual = on
+    :move(studio) => row.studio = studio
+    :assign(to) if is_partner and is_open and not (to == :bo and @has_bo_left) => row.assignee = to
+    :call(on) if may_work and on <= @today => row.calls.push(on)
+    :close(outcome) if may_work => row.outcome = outcome
+    :reopen if is_partner and not is_open => row.outcome = none
+    :delete if is_partner and is_open => {
+      _ = @rows.remove(at)
+      return true
+    }
+    else => return false
+  }
+
+  if row != @rows[at] { row.history_size += 1 }
+  @rows[at] = row
+  true
+}
+
+fn Model.take_back_leads(edit self) {
+  for edit row in @rows {
+    if @has_bo_left and row.assignee == :bo and row.outcome is none {
+      row.assignee = none
+      row.history_size += 1
+    }
+  }
+}
+
+fn Model.typical_delay(self, studio: Studio) -> Int? {
+  var delays = List<Int>()
+  for row in @rows.filter(it => it.studio == studio) {
+    for dates in [row.funding, row.layout] {
+      if dates.actual is some(actual) { delays.push(actual - dates.announced) }
+    }
+  }
+
+  delays.sort()
+  while delays.size > 2 { delays = delays[1..delays.size - 1].map(it => it) }
+  if delays.is_empty() { none } else { delays.sum().floor_div(delays.size) }
+}
+
+fn Model.window(self, row: Row) -> (Int, Int) {
+  delay = @typical_delay(row.studio) else 0
+  (
+    row.funding.actual else (row.funding.announced + delay),
+    row.layout.actual else (row.layout.announced + delay),
+  )
+}
+
+fn Model.stage(self, row: Row) -> Stage {
+  (opens, closes) = @window(row)
+  if row.layout.actual is not none { return :fixed }
+  if closes < @today { return :lapsed }
+  if opens > @today {
+    return if opens > @today + 30 { :early } else { :opening }
+  }
+
+  if closes > @today + 30 { :open } else { :closing }
+}
+
+fn Model.approach(self, row: Row) -> Approach {
+  (opens, closes) = @window(row)
+  first = row.calls.min() else return :not_called
+  if first > closes { :after_window } else if first >= opens { :in_window } else { :before_window }
+}
+
+// The closed leads of each group that has any.
+fn Model.tallies(self, label_of: fn(Row) -> Text) -> Map<Text, Tally> {
+  var found = Map<Text, Tally>()
+  for row in @rows {
+    outcome = row.outcome else continue
+    edit tally = found.get_or_insert(label_of(row), Tally { won: 0, lost: 0, too_late: 0 })
+    match outcome {
+      :won => tally.won += 1
+      :lost => tally.lost += 1
+      :too_late => tally.too_late += 1
+    }
+  }
+
+  found
+}
+
+// ## The server
+
+// These lists are in the order of Who and of Studio.
+data Office { clients: List<TestClient>, people: List<Text>, studios: List<Text> }
+
+fn date(offset: Int) -> Day {
+  Day.of(day("2027-03-01").plus_days(offset) else never) else never
+}
+
+fn name_of(who: Who) -> Text {
+  if who is :pat { "Partner" } else { who.name }
+}
+
+fn Office.send(self, who: Who, id: Text, deed: Deed) {
+  client = @clients[Int(who)]
+  match deed {
+    :complete(kind, on) => record_actual(client, id, kind, "{date(on)}")
+    :move(studio) => {
+      was = client.send(Server.projects.one(id)).details
+      moved = Details { ..was, architect_id: @studios[Int(studio)] }
+      _ = client.send(Server.projects.update(id, Edit.of(was, moved)))
+    }
+    :assign(to) => assign_lead(client, id, to.map(it => @people[Int(it)]))
+    :call(on) => client.send(Server.history.log_call(id, date(on), "", none))
+    :close(outcome) => close_lead(client, id, outcome, "Why it was {outcome.name}")
+    :reopen => reopen_lead(client, id)
+    :delete => delete_project(client, id)
+  }
+}
+
+fn try_in_both(office: Office, edit model: Model, who: Who, slot: Slot, deed: Deed) {
+  id = copy (model.rows.get(slot) else return).id
+  if who is :bo and model.has_bo_left {
+    expect office.send(who, id, deed) fails e and e.kind is :signed_out
+  } else if model.apply(who, slot, deed) {
+    office.send(who, id, deed)
+  } else {
+    expect office.send(who, id, deed) fails e and e.kind is :forbidden | :invalid
+  }
+}
+
+fn compare_projects(office: Office, model: Model) {
+  for row in model.rows {
+    found = office.clients[Int(Who.ann)].send(Server.projects.one(row.id))
+    Forecast { opens, closes, stage } = found.summary.forecast
+    expect found.summary.record.typical_delay == model.typical_delay(row.studio)
+    expect (opens.day, closes.day) == (date(model.window(row).0), date(model.window(row).1))
+    expect stage == model.stage(row)
+    expect found.summary.architect == row.studio.name
+    expect found.summary.consultant == row.assignee.map(name_of)
+    expect found.history_size == row.history_size
+
+    debrief = row.outcome.map(outcome => "Why it was {outcome.name}")
+    expect found.debrief == if row.assignee == :ann { debrief } else { none }
+  }
+}
+
+fn compare_lists(pat: TestClient, model: Model) {
+  live = model.rows.filter(
+    it => it.outcome is none and (it.assignee is not none or it.layout.actual is none)
+  )
+  expect pat.send(Server.call_list.get()).leads.map(it => it.id).sorted()
+    == live.map(it => it.id).sorted()
+
+  report = pat.send(Server.results.get(none))
+  expect tallies(report.by_approach) == model.tallies(it => model.approach(it).label)
+  expect tallies(report.by_architect) == model.tallies(it => it.studio.name)
+  expect tallies(report.by_consultant)
+    == model.tallies(it => it.assignee.map(name_of) else "Unassigned")
+}
+
+fn tallies(groups: [Group]) -> Map<Text, Tally> {
+  Map.of(groups.filter(it => it.tally.total() > 0), it => (it.label, it.tally))
+}
+
+test "the server agrees with a plain model of the book" (plans: [Plan; 3], steps: [Step; 24])
+    with scenarios {
+  set_time_limit(5m)
+  play(() => {
+    (pat, (ann, ann_id), (bo, bo_id)) = (partner(), invited("ann"), invited("bo"))
+    var office = Office {
+      clients: [copy pat, ann, bo],
+      people: [id_of(pat, "pat"), ann_id, copy bo_id],
+      studios: Studio.all.map(studio => add_architect(pat, studio.name)),
+    }
+
+    var model = Model {}
+    for slot, plan in plans {
+      (funding, layout) =
+        (Dates { announced: plan.funding }, Dates { announced: plan.funding + plan.length })
+      id = add_project(
+        pat,
+        office.studios[Int(plan.studio)],
+        "Project {slot}",
+        Milestone { announced: date(funding.announced) },
+        Milestone { announced: date(layout.announced) },
+      )
+      model.rows.push(Row { id, studio: plan.studio, funding, layout })
+      try_in_both(office, edit model, :pat, slot, :assign(plan.assignee))
+    }
+
+    for step in steps {
+      match step {
+        :work(who, slot, deed) => try_in_both(office, edit model, who, slot, deed)
+        :oversee(slot, deed) => try_in_both(office, edit model, :pat, slot, deed)
+        :bo_leaves_or_returns => {
+          model.has_bo_left = not model.has_bo_left
+          if model.has_bo_left {
+            disable(pat, bo_id)
+          } else {
+            enable(pat, bo_id)
+            office.clients[Int(Who.bo)] = signed_in("bo")
+          }
+        }
+        :restart_next_day => {
+          kill()
+          wait(24h)
+          start([])
+          model.today += 1
+        }
+      }
+
+      model.take_back_leads()
+      compare_projects(office, model)
+      compare_lists(pat, model)
+    }
+  })
+}
