@@ -19,6 +19,8 @@ pub table MilestoneKind | label: Str {
 }
 
 pub fn Schedule.milestone(self, kind: MilestoneKind) -> Milestone {
+  claim result == if kind is :funding { @funding } else { @layout }
+
   match kind {
     :funding => @funding
     :layout => @layout

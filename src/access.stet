@@ -49,6 +49,8 @@ table first_refusal(action: Action, is_partner: Bool, is_assignee: Bool, is_clos
 }
 
 pub fn allowed(actor: Actor, lead: Lead) -> List<Action> {
+  claim every action: Action { result.has(action) == (refusal(actor, lead, action) is none) }
+
   Action.all.filter(action => refusal(actor, lead, action) is none)
 }
 

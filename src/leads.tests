@@ -130,6 +130,7 @@ test "a partner hands a lead on, its consultant closes it, and the partner reope
     Firm { pat, hall, .. } = firm_with_a_lead()
     bo = consultant("bo").open_tab("/projects/{hall}")
     expect not bo.is_visible("Close lead") and not bo.is_visible("Assign Hall")
+    expect not bo.is_visible("Log a call")
 
     office = pat.open_tab("/projects/{hall}")
     office.click("Assign Hall")

@@ -83,6 +83,12 @@ export mutation withdraw(staff: Staff, edit db: State, edit tx: Tx, id: Text) {
 pub data Rights { role: Role, is_disabled: Bool = false }
 
 fn rights_of(tx: Tx, id: Str) -> Rights {
+  claim if succeeds {
+    tx.members.get(id) is some(saved)
+      and result.is_disabled == saved.disabled
+      and (result.role is :partner) == (saved.role >= Role.partner.rank())
+  }
+
   member = tx.members.get(id) else fail calls.not_found("That person is no longer with the firm.")
   Rights { role: roles.with_rank(member.role), is_disabled: member.disabled }
 }

@@ -79,6 +79,7 @@ test "each year has the leads that were closed in it" with test_tabs {
     expect tab.texts(css("[role=tab]")) == ["All time", "2028", "2027"]
     expect tab.texts(css(".stats dd")) == ["1", "1", "0", "50%"]
     tab.click("2028")
+    expect tab.texts(css("[role=tab]")) == ["All time", "2028", "2027"]
     expect tab.texts(css(".stats dd")) == ["0", "1", "0", "0%"]
     expect tab.texts(css("tbody a")) == ["Inn"]
   })
