@@ -28,6 +28,8 @@ fn projects_of(db: State, architect_id: Str) -> List<(Text, Project)> {
   claim identical(result, truth.projects_of(db, architect_id))
 
   theirs = db.projects.all_with_key(it => it.architect, architect_id).to_list()
+
+  // The index and a search of the whole table find the same rows, and both go in the order of ids.
   spec wanted = truth.projects_of(db, architect_id)
   prove theirs.strictly_sorted((a, b) => a.0 < b.0)
   prove db.projects.entries().strictly_sorted((a, b) => a.0 < b.0)
@@ -80,9 +82,7 @@ pub fn all(db: State, today: Date) -> List<Summary> {
   for done, architect_id in architect_ids {
     invariant truth.lists_just(db, today, found, it => architect_ids[..done].has(it.architect_id))
 
-    prove not architect_ids[..done].has(architect_id)
-    theirs = by_architect(db, architect_id, today)
-    found.append(theirs)
+    found.append(by_architect(db, architect_id, today))
   }
 
   found

@@ -24,9 +24,7 @@ export query get(_user: User, db: State, zone: ServerZone, now: Now) -> CallList
 
   var leads = all.filter(is_live)
   prove truth.lists_just(db, today, leads, it => needs_attention(it))
-  spec unsorted = leads
   leads.sort_by(project => (Int(project.forecast.stage), next_turn(project)))
-  proof permutation_has_same_items(leads, unsorted)
   CallList { today, leads }
 }
 

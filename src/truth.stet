@@ -1,5 +1,5 @@
-// What it means for a reply to be true to the saved book. Only claims use this, so it's written to
-// be read and not to be fast: it looks at every row, and uses no index.
+// The words in which queries and mutations claim to be true to the saved book. Only claims use
+// them, so they look at every row and use no index. Don't merge one with the code that it checks.
 import time { Date }
 import server/backend { ServerZone, Tx }
 import ../share/lead { Closing, Lead }
@@ -9,6 +9,8 @@ import ./roles { Role }
 import ./state { Event, Project, State }
 
 pub spec fn today(zone: ServerZone, now: Moment) -> Date { zone.to_local(now).date }
+
+// ## Changes
 
 pub spec fn is_partner(tx: Tx) -> Bool { tx.role >= Role.partner.rank() }
 
@@ -60,6 +62,8 @@ pub spec fn records(before: State, after: State, id: Str, event: Event) -> Bool 
     before.history.row((id, entry_id)) is none and after.history.row((id, entry_id))?.event == event
   }
 }
+
+// ## Replies
 
 pub spec fn projects_of(db: State, architect_id: Str) -> [(Text, Project)] {
   db.projects.entries().filter(((_, project)) => project.architect_id == architect_id)
