@@ -3,6 +3,7 @@ import calls { Edit, Seen }
 import time { Date }
 import unicode
 import server/backend { Now, ServerZone, Staff, Tx, User }
+import server/private_rows { Private }
 import ../share/building { Building }
 import ../share/lead { Lead }
 import ../share/practice { Practice }
@@ -13,7 +14,7 @@ import ./book { Summary }
 import ./calendar
 import ./history
 import ./roles { Role }
-import ./state { Project, State }
+import ./state { Debrief, Project, State }
 import ./truth
 
 // What the project form has. `architect_id` is none until one has been chosen.
@@ -91,7 +92,9 @@ export query one(user: User, db: State, zone: ServerZone, now: Now, id: Text) ->
 
   // privacy.stet proves that nobody else is shown a debrief.
   claim if succeeds and db.debriefs.row(id) is some(stored) {
-    if stored.owner == user.id or user.role >= Role.partner.rank() { result.debrief is not none }
+    if stored.owner == user.id or user.role >= Role.partner.rank() {
+      result.debrief is some(text) and stored == Private(stored.owner, Debrief { text })
+    }
   }
 
   actor = access.reader(user)
