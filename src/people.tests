@@ -100,6 +100,35 @@ test "an Enable that arrives late doesn't let in someone who has since been made
   })
 }
 
+test "an Enable that arrives late doesn't undo a newer Disable" with scenarios, test_tabs {
+  play(() => {
+    (pat, (_, ann_id), (bo, _)) = (partner(), invited("ann"), invited("bo", :partner))
+    disable(pat, ann_id)
+    office = pat.open_tab("/people")
+    office.click("Change ann")
+    office.set_network(:late_request(2s))
+    office.click("Enable")
+    enable(bo, ann_id)
+    disable(bo, ann_id)
+    wait(10s)
+    expect bo.send(Server.people.list()).any(it => it.id == ann_id and it.is_disabled)
+  })
+}
+
+test "a Withdraw that arrives late doesn't end a newer invitation" with scenarios, test_tabs {
+  play(() => {
+    (pat, (bo, _)) = (partner(), invited("bo", :partner))
+    pat.send(Server.people.invite("cy", "cy@example.com", :consultant))
+    office = pat.open_tab("/people")
+    office.click("Change cy")
+    office.set_network(:late_request(2s))
+    office.click("Withdraw invitation")
+    bo.send(Server.people.invite("Cy Young", "cy@example.com", :partner))
+    wait(10s)
+    expect bo.send(Server.people.list()).any(it => it.name == "Cy Young")
+  })
+}
+
 test "a role isn't given from a screen that's out of date" with scenarios {
   play(() => {
     (pat, (_, ann_id)) = (partner(), invited("ann"))
