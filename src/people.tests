@@ -138,6 +138,54 @@ test "a role isn't given from a screen that's out of date" with scenarios {
   })
 }
 
+type AccountChange = other_role | other_access | withdrawal | new_invitation
+
+// Sends a change to Cy's account that was decided on when it looked like `seen`.
+fn change_cy(staff: TestClient, id: Str, seen: Seen<Rights>, change: AccountChange) {
+  Rights { role, is_disabled, .. } = seen.value
+  other: Role = if role is :partner { :consultant } else { :partner }
+  match change {
+    :other_role => staff.send(Server.people.set_role(id, seen, other))
+    :other_access => staff.send(Server.people.set_disabled(id, seen, not is_disabled))
+    :withdrawal => staff.send(Server.people.withdraw(id))
+    :new_invitation => staff.send(Server.people.invite("cy", "cy@example.com", role))
+  }
+}
+
+test "a decision about an account is saved just if nothing has been done to it meanwhile" (
+  meanwhile: [AccountChange?; 3],
+) with scenarios {
+  set_time_limit(2m)
+  play(() => {
+    pat = partner()
+    pat.send(Server.people.invite("cy", "cy@example.com", :consultant))
+    id = id_of(pat, "cy")
+    seen = seen_rights(pat, id)
+    var is_stale = false
+    for drawn in meanwhile {
+      (some(change), latest) = (drawn, seen_rights(pat, id)) else continue
+
+      // A withdrawal would leave no account, and someone who is disabled can't be invited.
+      if change is :withdrawal or (change is :new_invitation and latest.value.is_disabled) {
+        continue
+      }
+
+      change_cy(pat, id, latest, change)
+      is_stale = true
+    }
+
+    decision = each(AccountChange.other_role, AccountChange.other_access, AccountChange.withdrawal)
+    before = pat.send(Server.people.list())
+    if is_stale {
+      expect change_cy(pat, id, seen, decision) fails e and e.code == "changed_elsewhere"
+    } else {
+      change_cy(pat, id, seen, decision)
+    }
+
+    expect (pat.send(Server.people.list()) == before) == is_stale
+  })
+}
+
 test "two partners who remove each other at the same moment leave one partner" with scenarios {
   play(() => {
     simulate(only: [], () => {
