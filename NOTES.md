@@ -41,7 +41,7 @@
 - A result belongs to the lead's consultant, whoever closed it, and to the year in which it was closed. The win rate is out of all closed leads.
 - Results place the first call before, in or after the window by the best dates known now, so that can change as actual dates come in.
 - A call can be logged for an earlier day. The latest call decides when to call back, which has to be after that call.
-- A project isn't deleted if anything has been added to its history since the partner saw it. A change to someone's role or access is stopped if either has changed since.
+- A project isn't deleted if anything has been added to its history since the partner saw it. Changing someone's role or access, or withdrawing their invitation, is stopped if their role or access has changed since, even if it has been changed back, or if they've been invited again.
 - Inviting someone again before they've accepted replaces the name and the role that they were given.
 - Reopening a lead erases its debrief. A closed lead has to be reopened before it's reassigned or its project is deleted, and an architect can only be deleted once they have no projects.
 - A lead can be given to a partner, or to someone who hasn't accepted their invitation yet. When someone is disabled or their invitation is withdrawn, their open leads become unassigned, and so does any of theirs that's reopened.

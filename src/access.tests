@@ -9,7 +9,7 @@ import ../share/timing { milestone }
 import ./history { call_on }
 import ./leads { Firm, assign_lead, close_lead, firm_with_a_lead, reopen_lead, seen_lead }
 import ./main { play }
-import ./people { change_role, consultant, disable, id_of, invited, partner }
+import ./people { change_role, consultant, disable, id_of, invited, partner, withdraw_invitation }
 import ./projects { Details, add_architect, add_project, delete_project, record_actual }
 import ./architects
 
@@ -130,7 +130,15 @@ fn undo_mistakes(name: Str, user: TestClient, pat: TestClient) {
   delete_project(pat, barn)
   pat.send(Server.architects.delete(studio, Seen.of(mistake)))
 
-  pat.send(Server.people.invite("Nobody", "wrong-{name}@example.com", :consultant))
-  change_role(pat, id_of(pat, "wrong-{name}"), :partner)
-  pat.send(Server.people.withdraw(id_of(pat, "wrong-{name}")))
+  // Each change is the first to its account, so that the search can replay it without the others.
+  for i, guest in ["typo-{name}", "wrong-{name}", "gone-{name}"] {
+    pat.send(Server.people.invite("Nobody", "{guest}@example.com", :consultant))
+    id = id_of(pat, guest)
+    if i == 1 { change_role(pat, id, :partner) }
+    if i == 2 { disable(pat, id) }
+    withdraw_invitation(pat, id)
+  }
+
+  // This leaves an invitation for a replay to withdraw.
+  pat.send(Server.people.invite("Somebody", "waiting-{name}@example.com", :consultant))
 }

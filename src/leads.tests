@@ -2,7 +2,7 @@ import tasks
 import test_tabs { css }
 import server/scenarios { TestClient, becomes_true, wait }
 import ./main { play }
-import ./people { consultant, disable, id_of, invited, partner }
+import ./people { consultant, disable, id_of, invited, partner, withdraw_invitation }
 import ./projects { add_architect, add_project, summary_of }
 
 with scenarios
@@ -99,7 +99,7 @@ test "withdrawing an invitation takes back the leads that were waiting for that 
     pat.send(Server.people.invite("cy", "cy@example.com", :consultant))
     cy_id = id_of(pat, "cy")
     assign_lead(pat, hall, cy_id)
-    pat.send(Server.people.withdraw(cy_id))
+    withdraw_invitation(pat, cy_id)
     expect summary_of(pat, hall).lead.assignee_id is none
   })
 }

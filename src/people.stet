@@ -35,6 +35,7 @@ pub data Person {
   role: Role,
   is_invited: Bool,
   is_disabled: Bool,
+  revision: Int,
   may_change: Bool,
 }
 
@@ -48,6 +49,7 @@ export query list(staff: Staff) -> List<Person> {
     role: roles.with_rank(member.role),
     is_invited: member.invited,
     is_disabled: member.disabled,
+    revision: revision_of(database.state(), member.id),
     may_change: member.id != staff.id,
   })
 }
@@ -67,43 +69,54 @@ Invitation is backend.Change {
     member = password_reset.invite(edit tx, @email, members.as_staff(staff), database)
     members.set_role(edit tx, member.id, @role.rank(), members.as_staff(staff), database)
     db.names.put(member.id, @name)
+    revise(edit db, member.id)
   }
 }
 
-// Removes someone who hasn't accepted, which ends their link and frees their address. Their name
-// stays, since a lead may have been given to them.
-export mutation withdraw(staff: Staff, edit db: State, edit tx: Tx, id: Text) {
-  claim if succeeds { truth.releases(old db, db, id) }
+// What a partner sees of someone's account when they decide to change it.
+pub data Rights { role: Role, is_disabled: Bool, revision: Int }
 
-  members.withdraw_invitation(edit tx, id, members.as_staff(staff), database)
-  leads.release_all(edit db, edit tx, id)
+fn revision_of(db: State, id: Str) -> Int { db.account_revisions.get(id) else 0 }
+
+// Every change to an account calls this, which stops any other that was decided before it.
+fn revise(edit db: State, id: Str) { db.account_revisions.put(id, revision_of(db, id) + 1) }
+
+// The account was as the partner saw it, and won't pass for that again.
+spec fn is_decided_afresh(before: State, after: State, tx: Tx, id: Str, seen: Rights) -> Bool {
+  rights_of(before, tx, id) returns saved
+    and saved == seen
+    and after.account_revisions.row(id) is some(revision)
+    and revision > seen.revision
 }
 
-// What a partner sees of someone's account when they decide to change it.
-pub data Rights { role: Role, is_disabled: Bool = false }
-
-fn rights_of(tx: Tx, id: Str) -> Rights {
+fn rights_of(db: State, tx: Tx, id: Str) -> Rights {
   claim if succeeds {
     tx.members.get(id) is some(saved)
       and result.is_disabled == saved.disabled
       and (result.role is :partner) == (saved.role >= Role.partner.rank())
+      and result.revision == (db.account_revisions.row(id) else 0)
   }
 
   member = tx.members.get(id) else fail calls.not_found("That person is no longer with the firm.")
-  Rights { role: roles.with_rank(member.role), is_disabled: member.disabled }
+  Rights {
+    role: roles.with_rank(member.role),
+    is_disabled: member.disabled,
+    revision: revision_of(db, id),
+  }
 }
 
 export mutation set_role(
   staff: Staff,
-  edit _db: State,
+  edit db: State,
   edit tx: Tx,
   id: Text,
   seen: Seen<Rights>,
   role: Role,
 ) {
-  claim if succeeds { rights_of(old tx, id) == seen.value }
+  claim if succeeds { is_decided_afresh(old db, db, old tx, id, seen.value) }
 
-  seen.check_unchanged(rights_of(tx, id))
+  seen.check_unchanged(rights_of(db, tx, id))
+  revise(edit db, id)
   members.set_role(edit tx, id, role.rank(), members.as_staff(staff), database)
 }
 
@@ -117,14 +130,27 @@ export mutation set_disabled(
   seen: Seen<Rights>,
   is_disabled: Bool,
 ) {
-  claim if succeeds { rights_of(old tx, id) == seen.value }
+  claim if succeeds { is_decided_afresh(old db, db, old tx, id, seen.value) }
   claim if succeeds and is_disabled { truth.releases(old db, db, id) }
 
-  seen.check_unchanged(rights_of(tx, id))
+  seen.check_unchanged(rights_of(db, tx, id))
+  revise(edit db, id)
   if is_disabled {
     members.disable(edit tx, id, members.as_staff(staff), database)
     leads.release_all(edit db, edit tx, id)
   } else {
     members.enable(edit tx, id, members.as_staff(staff), database)
   }
+}
+
+// Removes someone who hasn't accepted, which ends their link and frees their address. Their name
+// stays, since a lead may have been given to them.
+export mutation withdraw(staff: Staff, edit db: State, edit tx: Tx, id: Text, seen: Seen<Rights>) {
+  claim if succeeds { is_decided_afresh(old db, db, old tx, id, seen.value) }
+  claim if succeeds { truth.releases(old db, db, id) }
+
+  seen.check_unchanged(rights_of(db, tx, id))
+  revise(edit db, id)
+  members.withdraw_invitation(edit tx, id, members.as_staff(staff), database)
+  leads.release_all(edit db, edit tx, id)
 }

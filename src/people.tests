@@ -26,7 +26,7 @@ pub fn id_of(staff: TestClient, name: Str) -> Text {
 fn seen_rights(staff: TestClient, id: Str) -> Seen<Rights> {
   everyone = staff.send(Server.people.list())
   person = everyone.first_where(it => it.id == id) else panic("not listed")
-  Seen.of(Rights { role: person.role, is_disabled: person.is_disabled })
+  Seen.of(Rights { role: person.role, is_disabled: person.is_disabled, revision: person.revision })
 }
 
 pub fn change_role(staff: TestClient, id: Str, role: Role) {
@@ -39,6 +39,10 @@ pub fn disable(staff: TestClient, id: Str) {
 
 pub fn enable(staff: TestClient, id: Str) {
   staff.send(Server.people.set_disabled(id, seen_rights(staff, id), false))
+}
+
+pub fn withdraw_invitation(staff: TestClient, id: Str) {
+  staff.send(Server.people.withdraw(id, seen_rights(staff, id)))
 }
 
 test "a partner invites another, demotes them, and disables them" with scenarios, test_tabs {
@@ -147,7 +151,7 @@ fn change_cy(staff: TestClient, id: Str, seen: Seen<Rights>, change: AccountChan
   match change {
     :other_role => staff.send(Server.people.set_role(id, seen, other))
     :other_access => staff.send(Server.people.set_disabled(id, seen, not is_disabled))
-    :withdrawal => staff.send(Server.people.withdraw(id))
+    :withdrawal => staff.send(Server.people.withdraw(id, seen))
     :new_invitation => staff.send(Server.people.invite("cy", "cy@example.com", role))
   }
 }
@@ -191,11 +195,11 @@ test "two partners who remove each other at the same moment leave one partner" w
     simulate(only: [], () => {
       (partners, is_demotion) = ([partner(), invited("bo", :partner).0], each(true, false))
       rivals = [id_of(partners[0], "bo"), id_of(partners[0], "pat")]
-      seen = Seen.of(Rights { role: :partner })
+      seen = rivals.map(id => seen_rights(partners[0], id))
       replies = tasks.map_index(2, i => if is_demotion {
-        partners[i].post_call(Server.people.set_role(rivals[i], seen, :consultant))
+        partners[i].post_call(Server.people.set_role(rivals[i], seen[i], :consultant))
       } else {
-        partners[i].post_call(Server.people.set_disabled(rivals[i], seen, true))
+        partners[i].post_call(Server.people.set_disabled(rivals[i], seen[i], true))
       })
 
       is_partner = partners.map(it => it.post_call(Server.people.list()).status() == 200)

@@ -7,6 +7,12 @@ pub fn sets_only_own_name(before: State, after: State, user_id: Str) -> Bool {
   after.names.all_changes(before.names, (id, _, _) => id == user_id)
 }
 
+pub fn raises_account_revisions(before: State, after: State) -> Bool {
+  after.account_revisions.all_changes(before.account_revisions, (_, was, saved) => {
+    (saved else 0) > (was else 0)
+  })
+}
+
 pub fn has_only_past_days(before: State, after: State, now: Moment) -> Bool {
   after.projects.all_changes(before.projects, (_, was, saved) => {
     is_old_or_past(was?.schedule.funding.actual, saved?.schedule.funding.actual, now)

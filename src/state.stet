@@ -67,6 +67,10 @@ pub data Entry { author_id: Text, at: Moment, event: Event }
 pub type State {
   // By user id. Show these to others, and not email addresses.
   pub names: store.Table<Text, Name> = store.Table(),
+
+  // By user id. This counts the changes that partners have made to each account, so that a late
+  // Enable can't undo a newer Disable.
+  pub account_revisions: store.Table<Text, Int> = store.Table(),
   pub architects: store.Table<Text, Architect, store.InMemory, ArchitectIndexes> = store.Table(),
   pub projects: store.Table<Text, Project, store.InMemory, ProjectIndexes> = store.Table(),
   pub debriefs: store.Table<Text, Private<Debrief>> = store.Table(),  // by project id
@@ -96,12 +100,18 @@ pub State is saved_state.Stored {
   // saved. `stet prove` shows that no mutation breaks those that have a `proved require`.
   fn rules(before: State, after: State, edit tx: saved_state.Tx) {
     // A new table won't compile until it's listed here, as a reminder to give it a rule.
-    State { names: _, architects: _, projects: _, debriefs: _, history: _ } = after
+    State { names: _, account_revisions: _, architects: _, projects: _, debriefs: _, history: _ } =
+      after
     is_partner = tx.role >= Role.partner.rank()
 
     tx.guard_rule(
       "only a partner can set someone else's name",
       is_partner or rules.sets_only_own_name(before, after, tx.user_id),
+    )
+
+    tx.guard_rule(
+      "an account's revision only goes up",
+      rules.raises_account_revisions(before, after),
     )
 
     kept_days = tx.keeps_rule(

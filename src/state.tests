@@ -21,6 +21,7 @@ fn debrief_for(owner: Str) -> Private<Debrief> { Private(owner, Debrief { text: 
 // Ann has the lead on the hall, and has won the inn. Nobody has the barn.
 fn sample_state() -> State {
   var sample = State {}
+  sample.account_revisions.insert("ann", 2)
   sample.architects.insert("holt", Architect { practice: Practice { name: "Holt" } })
   sample.architects.insert("vega", Architect { practice: Practice { name: "Vega" } })
   sample.projects.insert("hall", hall)
@@ -67,6 +68,13 @@ test "only a partner can set someone else's name" {
   rule = "only a partner can set someone else's name"
   expect rule_against(each("ann", "pat"), it => it.names.put("ann", "Ann")) is none
   expect rule_against("bo", it => it.names.put("ann", "Ann")) == rule
+}
+
+test "an account's revision only goes up" {
+  rule = "an account's revision only goes up"
+  expect rule_against("pat", it => it.account_revisions.put("ann", 3)) is none
+  expect rule_against("pat", it => it.account_revisions.put("ann", 1)) == rule
+  expect rule_against("pat", it => it.account_revisions.remove("ann")) == rule
 }
 
 test "nothing happens on a day that hasn't come" {

@@ -63,7 +63,7 @@ view Standing(person: Person) {
 }
 
 view PersonMenu(person: Person) {
-  live decision = calls.deciding_on(Rights { role: person.role, is_disabled: person.is_disabled })
+  live decision = calls.deciding_on(Rights { role: person.role, is_disabled: person.is_disabled, revision: person.revision })
 
   action disable() {
     skip if running
@@ -95,7 +95,7 @@ view PersonMenu(person: Person) {
       <menus.MenuItem on.click={disable()}>"Disable"</menus.MenuItem>
     }
     if person.is_invited {
-      <menus.MenuItem on.click={await Server.people.withdraw(person.id)}>
+      <menus.MenuItem on.click={await Server.people.withdraw(person.id, @decision.seen)}>
         "Withdraw invitation"
       </menus.MenuItem>
     }
