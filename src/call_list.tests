@@ -4,7 +4,7 @@ import ../share/timing { milestone }
 import ./history { call_on }
 import ./leads { Firm, assign_lead, close_lead, firm_with_a_lead }
 import ./main { play }
-import ./people { invited, partner }
+import ./people { disable, invited, partner }
 import ./projects { add_architect, add_project, placement, record_actual }
 
 with scenarios
@@ -91,6 +91,20 @@ test "a lead that a partner assigns from the list reaches its consultant's scree
     expect becomes_true(10s, () => tab.is_visible("About 92 days left"))
     record_actual(pat, hall, :funding, "2027-02-11")
     expect becomes_true(10s, () => tab.is_visible("About 102 days left"))
+  })
+}
+
+test "a lead that was called stays on the list when its consultant leaves after the layout is fixed"
+    with test_tabs {
+  play(() => {
+    Firm { pat, ann, ann_id, hall } = firm_with_a_lead()
+    call_on(ann, hall, "2027-02-20", again: "2027-03-03")
+    record_actual(ann, hall, :layout, "2027-02-25")
+    disable(pat, ann_id)
+    tab = pat.open_tab("/?whose=unassigned")
+    expect tab.texts(css(".what a, .call-status")) == ["Hall", "Call back in 2 days"]
+    tab.click("Projects")
+    expect tab.texts(css("tbody td:nth-child(5)")) == ["Unassigned"]
   })
 }
 
