@@ -63,7 +63,11 @@ view Standing(person: Person) {
 }
 
 view PersonMenu(person: Person) {
-  live decision = calls.deciding_on(Rights { role: person.role, is_disabled: person.is_disabled, revision: person.revision })
+  live decision = calls.deciding_on(Rights {
+    role: person.role,
+    is_disabled: person.is_disabled,
+    revision: person.revision,
+  })
 
   action disable() {
     skip if running
