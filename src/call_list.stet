@@ -16,6 +16,15 @@ export query get(_user: User, db: State, zone: ServerZone, now: Now) -> CallList
     may_come_before(result.leads[i - 1].forecast, result.leads[i].forecast)
   }
 
+  // Once an architect has been called about a project, only an outcome takes it off the list.
+  claim succeeds and every (id, saved) in db.projects.entries() {
+    if saved.outreach is not none
+        and saved.lead.closing is none
+        and db.architects.row(saved.architect_id) is not none {
+      any shown in result.leads { shown.id == id }
+    }
+  }
+
   today = calendar.today(zone, now)
   all = book.all(db, today)
   prove every shown in all {
