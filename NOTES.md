@@ -36,7 +36,7 @@
 - A milestone needs an announced date, an actual date or both. One that was never announced doesn't count toward the delay.
 - Dates are from 1950 to 2100. The announced layout date has to be after the announced funding date, but actual dates may come in either order.
 - A window is open from the day of its funding through the day of its layout's estimate. After that it's "Probably fixed", and stays on the call list until someone records the date or closes the lead.
-- A project whose layout is fixed while nobody has its lead is "Not pursued". It leaves the call list and isn't a result, so past projects can be recorded just for their dates.
+- A project is "Not pursued" if its layout is fixed, nobody has its lead and no call has been logged on it. It's off the call list and isn't a result, so past projects can be recorded just for their dates. A lead that has been called stays on the list until it's closed.
 - Whoever closes a lead chooses its outcome. Closing it as too late doesn't record a layout date. A canceled project is closed as lost.
 - A result belongs to the lead's consultant, whoever closed it, and to the year in which it was closed. The win rate is out of all closed leads.
 - Results place the first call before, in or after the window by the best dates known now, so that can change as actual dates come in.

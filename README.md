@@ -14,7 +14,7 @@ NOTES.md has the rules, and the questions that the brief left open.
 **What the server sends**
 - **Estimates.** An architect's typical delay is the median of all their completed milestones' delays and of nobody else's. With an even number, that's halfway between the middle two, rounded down. An estimate is the announced date plus that delay, or the announced date without a history, and an actual date always replaces it. This holds from the saved rows to the replies for the call list, the projects and the architects.
 - **Stages.** A project is in its window just when its best dates and the firm's today say so, and is opening or closing for the 30 days beforehand. Its layout counts as fixed only on an actual date, and a funded project is never too early.
-- **Lists.** The list of projects has each one once, and an architect's has just theirs. The call list has each open lead once, unless its layout is fixed and nobody has it. It's grouped by stage, with the nearest date first in each.
+- **Lists.** The list of projects has each one once, and an architect's has just theirs. The call list has each open lead once, unless its layout is fixed, nobody has it and nobody has called about it. It's grouped by stage, with the nearest date first in each.
 - **Results.** They have each lead that was closed in the chosen year once, with its outcome, its consultant, and where its first call fell. The totals count those leads, and a win rate is right to the nearest percent.
 - **Debriefs.** None of the seven queries in src/privacy.stet, which are all that a consultant may call today, depends on a colleague's debrief or on whether there is one. Its consultant and the partners are shown it. Only one function can look inside a saved debrief.
 

@@ -22,14 +22,14 @@ pub table Standing | label: Str {
   not_pursued      | "Not pursued"
 }
 
-// A project whose layout was fixed while nobody had its lead is only in the book as history.
-pub fn Lead.standing(self, stage: Stage) -> Standing {
+// Once its layout is fixed, a project that nobody has or has called about is only history.
+pub fn Lead.standing(self, stage: Stage, outreach: Outreach?) -> Standing {
   match @closing?.outcome {
     some(:won) => :won
     some(:lost) => :lost
     some(:too_late) => :too_late
     none if @assignee_id is not none => :assigned
-    none => if stage is :fixed { :not_pursued } else { :unassigned }
+    none => if stage is :fixed and outreach is none { :not_pursued } else { :unassigned }
   }
 }
 

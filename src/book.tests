@@ -197,7 +197,8 @@ fn compare_projects(office: Office, model: Model) {
 
 fn compare_lists(pat: TestClient, model: Model) {
   live = model.rows.filter(
-    it => it.outcome is none and (it.assignee is not none or it.layout.actual is none)
+    it => it.outcome is none
+      and (it.assignee is not none or it.layout.actual is none or not it.calls.is_empty())
   )
   expect pat.send(Server.call_list.get()).leads.map(it => it.id).sorted()
     == live.map(it => it.id).sorted()

@@ -37,10 +37,13 @@ export query get(_user: User, db: State, zone: ServerZone, now: Now) -> CallList
   CallList { today, leads }
 }
 
-// An open lead only leaves the list if its layout is known to be fixed and nobody has it.
+// An open lead only leaves the list if its layout is known to be fixed, nobody has it and nobody
+// has called.
 spec fn needs_attention(project: Project) -> Bool {
   project.lead.closing is none
-    and (project.schedule.layout.actual is none or project.lead.assignee_id is not none)
+    and (project.schedule.layout.actual is none
+      or project.lead.assignee_id is not none
+      or project.outreach is not none)
 }
 
 spec fn may_come_before(first: Forecast, second: Forecast) -> Bool {
@@ -52,7 +55,7 @@ spec fn may_come_before(first: Forecast, second: Forecast) -> Bool {
 }
 
 fn is_live(project: Summary) -> Bool {
-  project.lead.standing(project.forecast.stage) is :unassigned | :assigned
+  project.lead.standing(project.forecast.stage, project.outreach) is :unassigned | :assigned
 }
 
 // The day on which the project's window opens, or else closes.

@@ -34,7 +34,7 @@ fn row_for(project: Summary) -> Row {
     opens: project.forecast.opens.day,
     is_funded: project.forecast.opens.is_actual,
     closes: project.forecast.closes.day,
-    standing: project.lead.standing(project.forecast.stage),
+    standing: project.lead.standing(project.forecast.stage, project.outreach),
     consultant: project.consultant,
   }
 }
