@@ -204,6 +204,18 @@ test "the form previews the estimate, explains each mistake and keeps what was t
   })
 }
 
+test "the form's estimate allows for a delay that has just been typed" with test_tabs {
+  play(() => {
+    ann = consultant("ann")
+    tab = ann.open_tab("/projects/{add_project(ann, add_architect(ann, "Holt"), "Hall")}/edit")
+    tab.type("Funded on", "2027-02-21")
+    expect tab.texts(css(".estimate")) == ["Expect it around Jun 21, 2027."]
+    expect tab.is_visible("Usually 20 days late")
+    tab.click("Save project")
+    expect tab.texts(css(".milestone .date")) == ["Feb 21, 2027", "Jun 21, 2027"]
+  })
+}
+
 test "a project is moved to an architect who is found by part of their name" with test_tabs {
   play(() => {
     ann = consultant("ann")
