@@ -216,6 +216,52 @@ test "the form's estimate allows for a delay that has just been typed" with test
   })
 }
 
+// How late a milestone that was announced for January 1 was, if it has happened.
+type Lateness = Int where -30 <= it <= 50
+
+fn new_year_milestone(lateness: Lateness?) -> Milestone {
+  milestone("2027-01-01", actual_text(lateness))
+}
+
+fn actual_text(lateness: Lateness?) -> Text {
+  days = lateness else return ""
+  "{day("2027-01-01").plus_days(days) else never}"
+}
+
+test "whatever is typed, the form previews the estimates that the saved project has" (
+  holts: Lateness?,
+  vegas: Lateness?,
+  saved: Lateness?,
+  typed: Lateness?,
+  is_layout: Bool,
+) with test_tabs {
+  set_time_limit(5m)
+  play(() => {
+    ann = consultant("ann")
+    (holt, vega) = (add_architect(ann, "Holt"), add_architect(ann, "Vega"))
+    _ = add_project(ann, holt, "Inn", funding: new_year_milestone(holts))
+    _ = add_project(ann, vega, "Inn", funding: new_year_milestone(vegas))
+    hall = add_project(ann, holt, "Hall", funding: new_year_milestone(saved))
+
+    tab = ann.open_tab(each("/projects/new?architect={holt}", "/projects/{hall}/edit"))
+    if each(false, true) {
+      tab.type("Architect", "veg")
+      tab.click("Vega")
+    }
+
+    tab.type("Project", "Theater")
+    tab.type("Funding announced for", "2027-01-01")
+    tab.type("Layout announced for", "2027-02-01")
+    tab.type("Funded on", if is_layout { "" } else { actual_text(typed) })
+    tab.type("Layout fixed on", if is_layout { actual_text(typed) } else { "" })
+    previews = tab.texts(css(".estimate"))
+    tab.click("Save project")
+
+    estimates = tab.texts(css(".milestone:has(button) .date"))
+    expect not previews.is_empty() and previews == estimates.map(it => "Expect it around {it}.")
+  })
+}
+
 test "a project is moved to an architect who is found by part of their name" with test_tabs {
   play(() => {
     ann = consultant("ann")
