@@ -240,7 +240,7 @@ test "whatever is typed, the form previews the estimates that the saved project 
     ann = consultant("ann")
     (holt, vega) = (add_architect(ann, "Holt"), add_architect(ann, "Vega"))
     _ = add_project(ann, holt, "Inn", funding: new_year_milestone(holts))
-    _ = add_project(ann, vega, "Inn", funding: new_year_milestone(vegas))
+    _ = add_project(ann, vega, "Inn", milestone("2026-06-01"), new_year_milestone(vegas))
     hall = add_project(ann, holt, "Hall", funding: new_year_milestone(saved))
 
     tab = ann.open_tab(each("/projects/new?architect={holt}", "/projects/{hall}/edit"))

@@ -5,8 +5,9 @@ import router
 import text_search
 import widgets/combobox { Option }
 import ../../share/building { Building }
-import ../../share/timing { Milestone }
+import ../../share/timing { Milestone, TrackRecord }
 import ../../src/architects { ListedArchitect }
+import ../../src/book { Summary }
 import ../../src/projects { Details }
 import ./architect_dialog { NewArchitectDialog }
 import ./layout { Shell }
@@ -15,6 +16,7 @@ import ./words
 
 view NewProjectScreen(architect: Text? = none) at "/projects/new" in Shell {
   live all = await Server.architects.list()
+  live others = await Server.projects.list()
   var draft = Draft<Details>.blank().preset((edit new) => new.architect_id.set(architect))
   var is_adding_architect = false
   var added_id = ""
@@ -30,7 +32,7 @@ view NewProjectScreen(architect: Text? = none) at "/projects/new" in Shell {
     }
   >
     // The key clears a search that found nobody, which would otherwise hide the new architect.
-    <ProjectFields key={@added_id} details={edit @draft} architects={@all}>
+    <ProjectFields key={@added_id} details={edit @draft} architects={@all} others={@others}>
       <button type="button" on.click={@is_adding_architect = true}>"New architect"</button>
     </ProjectFields>
     <footer>
@@ -53,6 +55,8 @@ view NewProjectScreen(architect: Text? = none) at "/projects/new" in Shell {
 view EditProjectScreen(id: Text) at "/projects/{id}/edit" in Shell {
   live all = await Server.architects.list()
   live project = await Server.projects.one(id)
+  live listed = await Server.projects.list()
+  live others = @listed.filter(it => it.id != id)
   var draft = Draft.of(@project.details)
 
   <Heading title="Edit project" about={@project.details.name}/>
@@ -65,7 +69,7 @@ view EditProjectScreen(id: Text) at "/projects/{id}/edit" in Shell {
       router.return_to("/projects/{id}")
     }
   >
-    <ProjectFields details={edit @draft} architects={@all}/>
+    <ProjectFields details={edit @draft} architects={@all} others={@others}/>
     <footer>
       <button type="button" on.click={router.return_to("/projects/{id}")}>"Cancel"</button>
       <button class="primary">"Save project"</button>
@@ -77,12 +81,31 @@ fn option_for(architect: ListedArchitect) -> Option {
   Option { value: architect.id, label: architect.name }
 }
 
-// The children go beside the choice of architect.
-view ProjectFields(edit details: Draft<Details>, architects: [ListedArchitect], children: view()) {
+// The record that the architect will have once the form is saved, since its own delays count too.
+// A typed milestone is none until its dates make sense.
+fn record_once_saved(architect_id: Text?, typed: [Milestone?], others: [Summary]) -> TrackRecord {
+  var delays = typed.filter_map(milestone => (try milestone).delay())
+  for project in others {
+    if architect_id != project.architect_id { continue }
+    if project.schedule.funding.delay() is some(delay) { delays.push(delay) }
+    if project.schedule.layout.delay() is some(delay) { delays.push(delay) }
+  }
+
+  TrackRecord { completed: delays.size, typical_delay: timing.median(delays) }
+}
+
+// `others` has every project apart from this one. The children go beside the choice of architect.
+view ProjectFields(
+  edit details: Draft<Details>,
+  architects: [ListedArchitect],
+  others: [Summary],
+  children: view(),
+) {
   var search = ""
   live matches = architects.filter(it => text_search.contains(it.name, @search)).map(option_for)
   live chosen = architects.first_where(it => @details.architect_id.value() == some(it.id))
-  live delay = @chosen?.record.typical_delay
+  live typed = [@details.schedule.funding.value(), @details.schedule.layout.value()]
+  live record = record_once_saved(@chosen?.id, @typed, others)
 
   <Field label="Project" value={edit @details.name} required autofocus autocomplete="off"/>
   <div class="field">
@@ -100,8 +123,8 @@ view ProjectFields(edit details: Draft<Details>, architects: [ListedArchitect], 
       </label>
       children()
     </div>
-    if @chosen is some(architect) {
-      <small class="muted">{words.habit(architect.record)}</small>
+    if @chosen is not none {
+      <small class="muted">{words.habit(@record)}</small>
     }
   </div>
   <div class="pair">
@@ -121,13 +144,13 @@ view ProjectFields(edit details: Draft<Details>, architects: [ListedArchitect], 
       name="Funding"
       past="Funded on"
       dates={edit @details.schedule.funding}
-      delay={@delay}
+      delay={@record.typical_delay}
     />
     <MilestoneFields
       name="Layout"
       past="Layout fixed on"
       dates={edit @details.schedule.layout}
-      delay={@delay}
+      delay={@record.typical_delay}
     />
   </div>
 }
