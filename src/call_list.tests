@@ -139,3 +139,13 @@ test "windows that haven't opened are in the order that they open" {
     expect pat.send(Server.call_list.get()).leads.map(lead => lead.name) == ["First", "Second"]
   })
 }
+
+test "of the windows that have probably closed, the one that only just has comes first" {
+  play(() => {
+    pat = partner()
+    holt = add_architect(pat, "Holt")
+    _ = add_project(pat, holt, "Years ago", milestone("2024-01-01"), milestone("2024-06-01"))
+    _ = add_project(pat, holt, "Yesterday", milestone("2026-01-01"), milestone("2027-02-28"))
+    expect pat.send(Server.call_list.get()).leads.map(it => it.name) == ["Yesterday", "Years ago"]
+  })
+}
