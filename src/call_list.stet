@@ -13,7 +13,7 @@ export query get(_user: User, db: State, zone: ServerZone, now: Now) -> CallList
   claim succeeds and result.today == truth.today(zone, now)
   claim succeeds and truth.lists_just(db, result.today, result.leads, it => needs_attention(it))
   claim succeeds and every i in 1..result.leads.size {
-    may_come_before(result.leads[i - 1].forecast, result.leads[i].forecast)
+    may_come_before(result.today, result.leads[i - 1].forecast, result.leads[i].forecast)
   }
 
   // Once an architect has been called about a project, only an outcome takes it off the list.
@@ -46,12 +46,18 @@ spec fn needs_attention(project: Project) -> Bool {
       or project.outreach is not none)
 }
 
-spec fn may_come_before(first: Forecast, second: Forecast) -> Bool {
+// Within a stage, the date that's nearest to today comes first, whether it's ahead or behind.
+spec fn may_come_before(today: Date, first: Forecast, second: Forecast) -> Bool {
   if first.stage != second.stage { return Int(first.stage) < Int(second.stage) }
   match first.stage {
-    :early | :opening => first.opens.day <= second.opens.day
-    :closing | :open | :lapsed | :fixed => first.closes.day <= second.closes.day
+    :early | :opening => is_as_near(today, first.opens.day, second.opens.day)
+    :closing | :open | :lapsed | :fixed => is_as_near(today, first.closes.day, second.closes.day)
   }
+}
+
+spec fn is_as_near(today: Date, first: Date, second: Date) -> Bool {
+  now = time.epoch_day(today)
+  (time.epoch_day(first) - now).abs() <= (time.epoch_day(second) - now).abs()
 }
 
 fn is_live(project: Summary) -> Bool {
