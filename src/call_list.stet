@@ -1,7 +1,7 @@
 // The leads that still need something from the firm, in the order that they need it.
 import time { Date }
 import server/backend { Now, ServerZone, User }
-import ../share/timing { Forecast }
+import ../share/timing { Forecast, days_between }
 import ./book { Summary }
 import ./calendar
 import ./state { Project, State }
@@ -33,7 +33,9 @@ export query get(_user: User, db: State, zone: ServerZone, now: Now) -> CallList
 
   var leads = all.filter(is_live)
   prove truth.lists_just(db, today, leads, it => needs_attention(it))
-  leads.sort_by(project => (Int(project.forecast.stage), next_turn(project)))
+  leads.sort_by(
+    project => (Int(project.forecast.stage), days_between(today, turning_day(project)).abs())
+  )
   CallList { today, leads }
 }
 
@@ -64,8 +66,8 @@ fn is_live(project: Summary) -> Bool {
   project.lead.standing(project.forecast.stage, project.outreach) is :unassigned | :assigned
 }
 
-// The day on which the project's window opens, or else closes.
-fn next_turn(project: Summary) -> Date {
+// The day on which the project's window opens, or else closes or closed.
+fn turning_day(project: Summary) -> Date {
   forecast = project.forecast
   if forecast.stage is :early | :opening { forecast.opens.day } else { forecast.closes.day }
 }
