@@ -84,3 +84,18 @@ test "each year has the leads that were closed in it" with test_tabs {
     expect tab.texts(css("tbody a")) == ["Inn"]
   })
 }
+
+test "a period with no results says so, and says nothing of other periods" with test_tabs {
+  play(() => {
+    Firm { pat, ann, hall, .. } = firm_with_a_lead()
+    close_lead(ann, hall, :won)
+    (address, notice) = each(
+      ("/results", ""),
+      ("/results?year=2026", "No leads were closed in 2026."),
+      ("/results?year=2027", ""),
+      ("/results?year=2028", "No leads were closed in 2028."),
+    )
+
+    expect pat.open_tab(address).texts(css(".empty")).join("") == notice
+  })
+}
