@@ -26,7 +26,7 @@ view ResultsScreen(edit year: Int? = none) at "/results" in Shell {
   </tabs.Tabs>
   <tabs.Panel id="period" class="stack report">
     if @report.leads.is_empty() {
-      <div class="empty"><Icon name={icons.flag}/><p>"No leads have been closed yet."</p></div>
+      <div class="empty"><Icon name={icons.flag}/><p>{nothing_closed(@year)}</p></div>
     } else {
       <Totals tally={@report.tally}/>
       <div class="breakdowns">
@@ -42,6 +42,14 @@ view ResultsScreen(edit year: Int? = none) at "/results" in Shell {
       <ClosedLeads leads={@report.leads}/>
     }
   </tabs.Panel>
+}
+
+fn nothing_closed(year: Int?) -> Text {
+  if year is some(number) {
+    "No leads were closed in {number}."
+  } else {
+    "No leads have been closed yet."
+  }
 }
 
 fn periods(years: [Int]) -> List<Int?> {
