@@ -5,6 +5,11 @@
 - **When an architect announces a new date,** the book keeps the first one. A delay that was measured from the latest promise would make every architect look punctual. An announced date can be corrected, and the project's history shows who did that.
 - **Who sees outcomes?** Everyone sees how each lead ended, so that nobody calls about a finished one. A consultant could add those up, though only partners get the report.
 - **"The partner."** A firm can have several, so that someone is left when one leaves. Each can do all that the brief gives the partner.
+- **Should two people be able to share a name?** Anyone can change their own name to a colleague's. Their notes and calls, old and new, are then shown under it, and the Assign menu has the name twice. Names could have to differ, or be set only by partners.
+- **Should a partner's invitations end when they're disabled?** They don't, so a partner who invites another address of their own can come back through it, as a partner. People lists the invitation, and another partner can withdraw it.
+- **Should a very late funding push back the layout's estimate?** By the brief it only adds one delay to the median. So a building that's funded a year late, by an architect who is usually 10 days late, can be "Probably fixed" on the day that it's funded, and a call that day counts as after the window.
+- **Should a call's date be correctable?** History is never rewritten, so a call that's logged for the wrong year stays the first call, and Results counts the lead as called before its window.
+- **Should a phone number have a fixed form?** It's free text, and its link only drops the spaces. So the link for "+44 (0)113 496 0102" keeps the 0, and one for a number with an extension keeps that too.
 
 ## Rules that must always hold
 
@@ -41,6 +46,7 @@
 - A result belongs to the lead's consultant, whoever closed it, and to the year in which it was closed. The win rate is out of all closed leads.
 - Results place the first call before, in or after the window by the best dates known now, so that can change as actual dates come in.
 - A call can be logged for an earlier day. The latest call decides when to call back, which has to be after that call.
+- A date or a detail that has been changed and then changed back counts as unchanged, so it doesn't stop a colleague's edit.
 - A project isn't deleted if anything has been added to its history since the partner saw it. Changing someone's role or access, or withdrawing their invitation, is stopped if their role or access has changed since, even if it has been changed back, or if they've been invited again.
 - Inviting someone again before they've accepted replaces the name and the role that they were given.
 - Reopening a lead erases its debrief. A closed lead has to be reopened before it's reassigned or its project is deleted, and an architect can only be deleted once they have no projects.

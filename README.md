@@ -14,30 +14,33 @@ NOTES.md has the rules, and the questions that the brief left open.
 **What the server sends**
 - **Estimates.** An architect's typical delay is the median of all their completed milestones' delays and of nobody else's. With an even number, that's halfway between the middle two, rounded down. An estimate is the announced date plus that delay, or the announced date without a history, and an actual date always replaces it. This holds from the saved rows to the replies for the call list, the projects and the architects.
 - **Stages.** A project is in its window just when its best dates and the firm's today say so, and is opening or closing for the 30 days beforehand. Its layout counts as fixed only on an actual date, and a funded project is never too early.
-- **Lists.** The list of projects has each one once, and an architect's has just theirs. The call list has each open lead once, unless its layout is fixed, nobody has it and nobody has called about it. It's grouped by stage, with the nearest date first in each.
+- **Lists.** The list of projects has each one once, and an architect's has just theirs. The call list has each open lead once, unless its layout is fixed, nobody has it and nobody has called about it. It's grouped by stage, and in each the date that's nearest to today comes first.
 - **Results.** They have each lead that was closed in the chosen year once, with its outcome, its consultant, and where its first call fell. The totals count those leads, and a win rate is right to the nearest percent.
 - **Debriefs.** None of the seven queries in src/privacy.stet, which are all that a consultant may call today, depends on a colleague's debrief or on whether there is one. Its consultant and the partners are shown it. Only one function can look inside a saved debrief.
 
 **Of every mutation, even one that's added later**
 - **Leads.** Only a partner assigns one. Only its consultant or a partner closes it or logs a call on it. Once it's closed, it keeps its outcome and its consultant until a partner reopens it. A debrief is only saved as its lead closes, belongs to that lead's consultant, and goes when it's reopened.
-- **The book.** Only a partner deletes a project or an architect, and every project has an architect. History is written in one's own name, is never rewritten, and goes only with its project.
+- **The book.** Only a partner deletes a project or an architect, and every project has an architect. A history entry is saved under its author's own account, is never rewritten, and goes only with its project. It's shown with that account's current name, which its owner can change.
 - **Days.** No actual date, call or closing is saved that's later than the date in UTC 24 hours on. That allows for any time zone.
 
 **Of each mutation that there is today**
 - Assigning, closing and reopening a lead, logging a call, adding a note, recording an actual date, and adding, editing or deleting a project or an architect are each accepted just when NOTES.md allows it. Each saves what was asked for, such as the outcome that was chosen.
-- So they refuse a day after the firm's today, a second architect or project of the same name, and an edit or a decision from a screen that's out of date. A stale change to someone's role or access is refused too.
+- So they refuse a day after the firm's today, a second architect or project of the same name, and an edit or a decision from a screen that's out of date.
+- Changing someone's role or access, or withdrawing their invitation, is refused if their role or access has changed since the partner saw it, even if it has been changed back.
 - Disabling someone or withdrawing their invitation takes back their open leads, and changes no other project.
 
 **Where the proofs stop.** They begin at a query's or a mutation's arguments and end at its result, so they don't cover signing in, the network or the page. They take the word of Stet's libraries for the store, time zones and which names are the same. They don't rule out a panic, which fails its request and saves nothing.
 
 ## What's checked as it runs
-- That only a partner sets someone else's name, on every save.
+- That only a partner sets someone else's name, and that the count of an account's changes only goes up, on every save.
 - That the firm's time zone isn't over a day ahead of UTC, which the proof about days rests on.
 - The store's unique indexes stop any other code from saving a name twice.
 
 ## What's only tested
 - Everything on the screens, including the order of the stages, the drawings, and the estimates that the form previews. Page tests compare them with answers that were worked out by hand.
 - The names in replies, the list of architects apart from their delays, the results' years and their breakdowns by timing, consultant and architect, and that each change leaves its entry in the history. src/book.tests also compares the server with a plain model of the book, on generated steps.
+- That a mutation changes nothing beyond what was asked for, where the rules above don't say so.
+- That an invitation or a change of role or access takes effect, and that inviting someone again stops an earlier decision about them.
 - That visitors and people who have left get nothing, that only partners open Results and People, and that a partner is always left.
 - That no mutation's reply gives away a debrief, and that no reply gives a consultant a colleague's email address.
 - That an allowed change is saved, and only once, through races, lost replies and crashes.
