@@ -1,13 +1,8 @@
 # Notes
 
 ## Open questions
-- **"Or none without a history."** We read this as no *delay*: an architect with no completed milestones is taken at their word, and the screen says so. It could also mean no estimate at all, which would keep their projects off the call list.
-- **When an architect announces a new date,** the book keeps the first one. A delay that was measured from the latest promise would make every architect look punctual. An announced date can be corrected, and the project's history shows who did that.
-- **Who sees outcomes?** Everyone sees how each lead ended, so that nobody calls about a finished one. A consultant could add those up, though only partners get the report.
-- **"The partner."** A firm can have several, so that someone is left when one leaves. Each can do all that the brief gives the partner.
 - **Should two people be able to share a name?** Anyone can change their own name to a colleague's. Their notes and calls, old and new, are then shown under it, and the Assign menu has the name twice. Names could have to differ, or be set only by partners.
 - **Should a partner's invitations end when they're disabled?** They don't, so a partner who invites another address of their own can come back through it, as a partner. People lists the invitation, and another partner can withdraw it.
-- **Should a very late funding push back the layout's estimate?** By the brief it only adds one delay to the median. So a building that's funded a year late, by an architect who is usually 10 days late, can be "Probably fixed" on the day that it's funded, and a call that day counts as after the window.
 - **Should a call's date be correctable?** History is never rewritten, so a call that's logged for the wrong year stays the first call, and Results counts the lead as called before its window.
 - **Should a phone number have a fixed form?** It's free text, and its link only drops the spaces. So the link for "+44 (0)113 496 0102" keeps the 0, and one for a number with an extension keeps that too.
 
@@ -16,6 +11,8 @@
 ### Who may see and do what
 - Only people whom a partner has invited get in. A visitor, or someone who has left, sees nothing.
 - Everyone in the firm sees every architect, project, lead and history. Anyone may record and correct architects, projects and their dates, and add a note.
+- Everyone sees how each lead ended.
+- A firm may have several partners, and each can do all that the brief gives the partner.
 - Only a partner assigns a lead.
 - Only the assigned consultant or a partner closes a lead, or logs a call on it.
 - A closed lead keeps its outcome and its consultant until a partner reopens it.
@@ -24,7 +21,9 @@
 
 ### Estimates
 - An architect's typical delay is the median delay of their completed milestones, and of nobody else's.
+- A delay runs from the first date that was announced, and not from a later promise. That date can be corrected, and the project's history shows who did it.
 - An estimate is the announced date plus that delay. Without a history, it's the announced date.
+- A late funding affects the layout's estimate only through the median.
 - An actual date always replaces an estimate.
 - No window is shown as open once its layout is known to be fixed, and no funded project is shown as too early.
 
@@ -32,6 +31,7 @@
 - Nothing is recorded as having happened on a day that hasn't come.
 - No architect is in the book twice, and nor is any of their projects.
 - Every project has an architect.
+- A lead that has been called stays on the call list until it's closed.
 - Nobody writes history in someone else's name, and nobody rewrites it. It only goes when its project is deleted.
 - Nobody overwrites or decides on something that has changed since they saw it.
 
@@ -41,7 +41,7 @@
 - A milestone needs an announced date, an actual date or both. One that was never announced doesn't count toward the delay.
 - Dates are from 1950 to 2100. The announced layout date has to be after the announced funding date, but actual dates may come in either order.
 - A window is open from the day of its funding through the day of its layout's estimate. After that it's "Probably fixed", and stays on the call list until someone records the date or closes the lead.
-- A project is "Not pursued" if its layout is fixed, nobody has its lead and no call has been logged on it. It's off the call list and isn't a result, so past projects can be recorded just for their dates. A lead that has been called stays on the list until it's closed.
+- A project is "Not pursued" if its layout is fixed, nobody has its lead and no call has been logged on it. It's off the call list and isn't a result, so past projects can be recorded just for their dates.
 - Whoever closes a lead chooses its outcome. Closing it as too late doesn't record a layout date. A canceled project is closed as lost.
 - A result belongs to the lead's consultant, whoever closed it, and to the year in which it was closed. The win rate is out of all closed leads.
 - Results place the first call before, in or after the window by the best dates known now, so that can change as actual dates come in.
