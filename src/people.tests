@@ -2,8 +2,11 @@ import tasks
 import test_tabs { open_tab }
 import server/scenarios { TestClient, anonymous, checkpoint, wait }
 import ./account { mailed_code, signed_in }
+import ./history
+import ./leads { assign_lead }
 import ./main { play }
 import ./people
+import ./projects { add_architect, add_project, summary_of }
 import ./reset
 import ./roles { Role }
 
@@ -12,10 +15,20 @@ pub fn consultant(name: Str) -> TestClient { invited(name).0 }
 
 // Returns someone whom the partner has invited, and their account's id.
 pub fn invited(name: Str, role: Role = :consultant) -> (TestClient, Text) {
-  (pat, since) = (partner(), checkpoint())
-  pat.send(Server.people.invite(name, "{name}@example.com", role))
-  anonymous().send(Server.reset.set_password(mailed_code(name, since), "a-password"))
+  pat = partner()
+  accept(send_invitation(pat, name, role))
   (signed_in(name), id_of(pat, name))
+}
+
+// Returns the code in the link that they're mailed.
+fn send_invitation(staff: TestClient, name: Str, role: Role = :consultant) -> Text {
+  since = checkpoint()
+  staff.send(Server.people.invite(name, "{name}@example.com", role))
+  mailed_code(name, since)
+}
+
+fn accept(code: Str) {
+  anonymous().send(Server.reset.set_password(code, "a-password"))
 }
 
 pub fn id_of(staff: TestClient, name: Str) -> Text {
@@ -206,5 +219,36 @@ test "two partners who remove each other at the same moment leave one partner" w
       expect is_partner.count(it => it) == 1
       expect replies.map(reply => reply.status() == 200) == is_partner
     })
+  })
+}
+
+// ## A former partner's invitations
+
+fn names_in(staff: TestClient) -> List<Text> {
+  staff.send(Server.people.list()).map(it => it.name).sorted()
+}
+
+test "a partner's waiting invitations end for good when they're disabled or made a consultant"
+    with scenarios {
+  play(() => {
+    (pat, (quin, quin_id), is_demotion) = (partner(), invited("quin", :partner), each(false, true))
+    cy_link = send_invitation(quin, "cy", :partner)
+    accept(send_invitation(quin, "di"))
+    ed_link = send_invitation(pat, "ed")
+    hall = add_project(pat, add_architect(pat, "Holt"), "Hall")
+    assign_lead(pat, hall, id_of(pat, "cy"))
+
+    if is_demotion { change_role(pat, quin_id, :consultant) } else { disable(pat, quin_id) }
+    expect accept(cy_link) fails e and e.code == "bad-link"
+    expect names_in(pat) == ["Partner", "di", "ed", "quin"]
+    expect summary_of(pat, hall).consultant is none
+    newest = pat.send(Server.history.list(hall))[0]
+    expect newest.author == "Partner" and newest.happening is :taken_back
+    expect signed_in("di").send(Server.account.me()).name == "di"
+    accept(ed_link)
+
+    if is_demotion { change_role(pat, quin_id, :partner) } else { enable(pat, quin_id) }
+    expect accept(cy_link) fails e and e.code == "bad-link"
+    expect names_in(pat) == ["Partner", "di", "ed", "quin"]
   })
 }
