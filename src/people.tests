@@ -252,3 +252,96 @@ test "a partner's waiting invitations end for good when they're disabled or made
     expect names_in(pat) == ["Partner", "di", "ed", "quin"]
   })
 }
+
+type Sender = quin | rae
+type Guest = cy | di
+
+// With no Sender, it's Pat who invites.
+type InvitationStep =
+  | invite(Sender?, Guest)
+  | accept(Guest)
+  | other_role(Sender)
+  | other_access(Sender)
+
+data Colleague { client: TestClient, id: Text, is_partner: Bool = true, is_disabled: Bool = false }
+data Link { code: Text, sender: Sender?, is_live: Bool = true }
+
+test "an invitation lasts just until whoever sent it last stops being a partner" (
+  steps: [InvitationStep; 12],
+) with scenarios {
+  set_time_limit(2m)
+  play(() => {
+    pat = partner()
+    var colleagues = Sender.all.map(sender => {
+      (client, id) = invited(sender.name, :partner)
+      Colleague { client, id }
+    })
+
+    var links = Map<Guest, Link>(), joined = Set<Guest>()
+    for step in steps {
+      match step {
+        :invite(sender, guest) => {
+          if joined.has(guest) { continue }
+          colleague = sender.map(it => copy colleagues[Int(it)])
+          if colleague is some(it) and (it.is_disabled or not it.is_partner) { continue }
+          code = send_invitation(colleague?.client else pat, guest.name, :partner)
+          links[guest] = Link { code, sender }
+        }
+        :accept(guest) => {
+          link = links.swap_remove(guest) else continue
+          if link.is_live {
+            accept(link.code)
+            joined.add(guest)
+          } else {
+            expect accept(link.code) fails e and e.code == "bad-link"
+          }
+        }
+        :other_role(sender) => {
+          edit colleague = colleagues[Int(sender)]
+          colleague.is_partner = not colleague.is_partner
+          change_role(pat, colleague.id, if colleague.is_partner { :partner } else { :consultant })
+        }
+        :other_access(sender) => {
+          edit colleague = colleagues[Int(sender)]
+          colleague.is_disabled = not colleague.is_disabled
+          if colleague.is_disabled {
+            disable(pat, colleague.id)
+          } else {
+            enable(pat, colleague.id)
+            colleague.client = signed_in(sender.name)
+          }
+        }
+      }
+
+      for _, edit link in links {
+        colleague = colleagues[Int(link.sender else continue)]
+        if colleague.is_disabled or not colleague.is_partner { link.is_live = false }
+      }
+
+      guests = Guest.all.filter(it => joined.has(it) or links.get(it)?.is_live == true)
+      expect names_in(pat) == ["Partner"] + guests.map(it => Text(it.name)) + ["quin", "rae"]
+    }
+  })
+}
+
+test "an invitation that's sent or accepted as its sender is removed is never left waiting"
+    with scenarios {
+  set_time_limit(2m)
+  play(() => {
+    simulate(only: [], () => {
+      (pat, (quin, quin_id), is_demotion) =
+        (partner(), invited("quin", :partner), each(false, true))
+      (cy_link, seen) = (send_invitation(quin, "cy"), seen_rights(pat, quin_id))
+      replies = tasks.map_index(3, i => match i {
+        0 if is_demotion => pat.post_call(Server.people.set_role(quin_id, seen, :consultant))
+        0 => pat.post_call(Server.people.set_disabled(quin_id, seen, true))
+        1 => anonymous().post_call(Server.reset.set_password(cy_link, "a-password"))
+        else => quin.post_call(Server.people.invite("di", "di@example.com", :partner))
+      })
+
+      expect replies[0].status() == 200
+      expect pat.send(Server.people.list()).all(it => not it.is_invited)
+      expect names_in(pat).has("cy") == (replies[1].status() == 200)
+    })
+  })
+}
