@@ -69,6 +69,7 @@ Invitation is backend.Change {
     member = password_reset.invite(edit tx, @email, members.as_staff(staff), database)
     members.set_role(edit tx, member.id, @role.rank(), members.as_staff(staff), database)
     db.names.put(member.id, @name)
+    db.invitations.put(member.id, tx.user_id)
     revise(edit db, member.id)
   }
 }
@@ -114,14 +115,19 @@ export mutation set_role(
   role: Role,
 ) {
   claim if succeeds { is_decided_afresh(old db, db, old tx, id, seen.value) }
+  claim if succeeds and role is :consultant {
+    truth.withdraws_invitations(old db, db, id)
+      and truth.releases(old db, db, it => truth.is_invited_by(old db, it, id))
+  }
 
   seen.check_unchanged(rights_of(db, tx, id))
   revise(edit db, id)
   members.set_role(edit tx, id, role.rank(), members.as_staff(staff), database)
+  if role is :consultant { withdraw_all_from(staff, edit db, edit tx, id) }
 }
 
-// For someone who has left. They're signed out and can't sign in, and their open leads go
-// back to the partners.
+// For someone who has left. They're signed out and can't sign in, their open leads go back to the
+// partners, and their waiting invitations are withdrawn.
 export mutation set_disabled(
   staff: Staff,
   edit db: State,
@@ -131,26 +137,43 @@ export mutation set_disabled(
   is_disabled: Bool,
 ) {
   claim if succeeds { is_decided_afresh(old db, db, old tx, id, seen.value) }
-  claim if succeeds and is_disabled { truth.releases(old db, db, id) }
+  claim if succeeds and is_disabled {
+    truth.withdraws_invitations(old db, db, id)
+      and truth.releases(old db, db, it => it == id or truth.is_invited_by(old db, it, id))
+  }
 
   seen.check_unchanged(rights_of(db, tx, id))
   revise(edit db, id)
   if is_disabled {
     members.disable(edit tx, id, members.as_staff(staff), database)
     leads.release_all(edit db, edit tx, id)
+    withdraw_all_from(staff, edit db, edit tx, id)
   } else {
     members.enable(edit tx, id, members.as_staff(staff), database)
   }
 }
 
-// Removes someone who hasn't accepted, which ends their link and frees their address. Their name
-// stays, since a lead may have been given to them.
 export mutation withdraw(staff: Staff, edit db: State, edit tx: Tx, id: Text, seen: Seen<Rights>) {
   claim if succeeds { is_decided_afresh(old db, db, old tx, id, seen.value) }
-  claim if succeeds { truth.releases(old db, db, id) }
+  claim if succeeds { truth.releases(old db, db, it => it == id) }
 
   seen.check_unchanged(rights_of(db, tx, id))
+  end_invitation(staff, edit db, edit tx, id)
+}
+
+// Otherwise a partner who has been removed could come back by inviting another address of their
+// own.
+fn withdraw_all_from(staff: Staff, edit db: State, edit tx: Tx, sender_id: Str) {
+  for (id, invited_by) in db.invitations.all().to_list() {
+    if invited_by == sender_id { end_invitation(staff, edit db, edit tx, id) }
+  }
+}
+
+// Removes someone who hasn't accepted, which ends their link and frees their address. Their name
+// stays, since a lead may have been given to them.
+fn end_invitation(staff: Staff, edit db: State, edit tx: Tx, id: Str) {
   revise(edit db, id)
   members.withdraw_invitation(edit tx, id, members.as_staff(staff), database)
+  db.invitations.remove(id)
   leads.release_all(edit db, edit tx, id)
 }

@@ -253,6 +253,17 @@ test "a partner's waiting invitations end for good when they're disabled or made
   })
 }
 
+test "a partner's invitation ends with them even if the person they invited is disabled"
+    with scenarios {
+  play(() => {
+    (pat, (quin, quin_id)) = (partner(), invited("quin", :partner))
+    _ = send_invitation(quin, "cy", :partner)
+    disable(pat, id_of(pat, "cy"))
+    disable(pat, quin_id)
+    expect names_in(pat) == ["Partner", "quin"]
+  })
+}
+
 type Sender = quin | rae
 type Guest = cy | di
 

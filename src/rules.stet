@@ -1,6 +1,8 @@
 // What each rule in `State.rules` tests. They all compare the State before a change with the State
 // after it. In `all_changes`, a row is none before it's added and after it's removed.
 import time { Date }
+import server/backend { Tx }
+import ./roles { Role }
 import ./state { State }
 
 pub fn sets_only_own_name(before: State, after: State, user_id: Str) -> Bool {
@@ -10,6 +12,20 @@ pub fn sets_only_own_name(before: State, after: State, user_id: Str) -> Bool {
 pub fn raises_account_revisions(before: State, after: State) -> Bool {
   after.account_revisions.all_changes(before.account_revisions, (_, was, saved) => {
     (saved else 0) > (was else 0)
+  })
+}
+
+pub fn records_senders(before: State, after: State, tx: Tx) -> Bool {
+  after.invitations.all_changes(before.invitations, (id, _, sender_id) => {
+    if tx.members.get(id)?.invited == true { sender_id == tx.user_id } else { sender_id is none }
+  })
+}
+
+// A rule isn't told which accounts have changed, so this tests every waiting invitation.
+pub fn has_only_partners_invitations(after: State, tx: Tx) -> Bool {
+  after.invitations.all().values().all(sender_id => {
+    sender = tx.members.get(sender_id) else return false
+    sender.role >= Role.partner.rank() and not sender.disabled
   })
 }
 

@@ -71,6 +71,10 @@ pub type State {
   // By user id. This counts the changes that partners have made to each account, so that a late
   // Enable can't undo a newer Disable.
   pub account_revisions: store.Table<Text, Int> = store.Table(),
+
+  // The id of whoever last sent each waiting invitation, by the id of the person who is invited.
+  // Invitations from before senders were recorded have no row.
+  pub invitations: store.Table<Text, Text> = store.Table(),
   pub architects: store.Table<Text, Architect, store.InMemory, ArchitectIndexes> = store.Table(),
   pub projects: store.Table<Text, Project, store.InMemory, ProjectIndexes> = store.Table(),
   pub debriefs: store.Table<Text, Private<Debrief>> = store.Table(),  // by project id
@@ -100,8 +104,16 @@ pub State is saved_state.Stored {
   // saved. `stet prove` shows that no mutation breaks those that have a `proved require`.
   fn rules(before: State, after: State, edit tx: saved_state.Tx) {
     // A new table won't compile until it's listed here, as a reminder to give it a rule.
-    State { names: _, account_revisions: _, architects: _, projects: _, debriefs: _, history: _ } =
-      after
+    State {
+      names: _,
+      account_revisions: _,
+      invitations: _,
+      architects: _,
+      projects: _,
+      debriefs: _,
+      history: _,
+    } = after
+
     is_partner = tx.role >= Role.partner.rank()
 
     tx.guard_rule(
@@ -112,6 +124,16 @@ pub State is saved_state.Stored {
     tx.guard_rule(
       "an account's revision only goes up",
       rules.raises_account_revisions(before, after),
+    )
+
+    tx.guard_rule(
+      "an invitation is its last sender's for as long as it's waiting",
+      rules.records_senders(before, after, tx),
+    )
+
+    tx.guard_rule(
+      "an invitation only waits while its sender is a partner in the firm",
+      rules.has_only_partners_invitations(after, tx),
     )
 
     kept_days = tx.keeps_rule(

@@ -47,6 +47,25 @@ fn rule_against(user_id: Str, make_edit: fn(edit State)) -> Text? {
   tx.broken_rule.map(rule => "{rule.text()}")
 }
 
+// The same for an edit to accounts. It starts just after Quin has invited Cy, and Pat makes it.
+fn rule_against_account_edit(make_edit: fn(edit State, edit saved_state.Tx, Accounts)) -> Text? {
+  var tx = saved_state.fake_tx("pat", day("2027-03-01").start_of_day(), Role.partner.rank())
+  accounts = Accounts { quin: add_account(edit tx, "quin"), cy: add_account(edit tx, "cy") }
+  members.set_role(edit tx, accounts.quin, Role.partner.rank(), members.allowed_by_app(), database)
+  var before = State {}
+  before.invitations.insert(accounts.cy, accounts.quin)
+  var after = copy before
+  make_edit(edit after, edit tx, accounts)
+  saved_state.run_rules(before, after, edit tx)
+  tx.broken_rule.map(rule => "{rule.text()}")
+}
+
+data Accounts { quin: Text, cy: Text }
+
+fn add_account(edit tx: saved_state.Tx, name: Str) -> Text {
+  members.add_account(edit tx, "{name}@example.com", members.no_password(), database).to_member().id
+}
+
 fn revise(edit current: State, id: Str, change: fn(edit Project)) {
   expect current.projects.update(id, project => {
     was = copy project.lead
@@ -75,6 +94,40 @@ test "an account's revision only goes up" {
   expect rule_against("pat", it => it.account_revisions.put("ann", 3)) is none
   expect rule_against("pat", it => it.account_revisions.put("ann", 1)) == rule
   expect rule_against("pat", it => it.account_revisions.remove("ann")) == rule
+}
+
+test "an invitation is its last sender's for as long as it's waiting" {
+  rule = "an invitation is its last sender's for as long as it's waiting"
+  expect rule_against_account_edit((it, _, ids) => it.invitations.remove(ids.cy)) == rule
+  expect rule_against_account_edit((it, _, _) => it.invitations.put("nobody", "pat")) == rule
+  expect rule_against_account_edit((it, tx, ids) => {
+    it.invitations.put(add_account(edit tx, "di"), ids.quin)
+  }) == rule
+}
+
+test "an invitation only waits while its sender is a partner in the firm" {
+  (is_demotion, is_withdrawn) = (each(false, true), each(false, true))
+  broken = rule_against_account_edit((it, tx, ids) => {
+    if is_demotion {
+      members.set_role(
+        edit tx,
+        ids.quin,
+        Role.consultant.rank(),
+        members.allowed_by_app(),
+        database,
+      )
+    } else {
+      members.disable(edit tx, ids.quin, members.allowed_by_app(), database)
+    }
+
+    if is_withdrawn {
+      members.withdraw_invitation(edit tx, ids.cy, members.allowed_by_app(), database)
+      it.invitations.remove(ids.cy)
+    }
+  })
+
+  rule = "an invitation only waits while its sender is a partner in the firm"
+  expect if is_withdrawn { broken is none } else { broken == rule }
 }
 
 test "nothing happens on a day that hasn't come" {

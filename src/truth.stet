@@ -43,16 +43,29 @@ pub spec fn sets_lead(
       == Project { ..was, lead: Lead { assignee_id, closing, revision: saved.lead.revision } }
 }
 
-// Each of this person's open leads has become unassigned, and no other project has changed.
-pub spec fn releases(before: State, after: State, person_id: Str) -> Bool {
+// The open leads of those who have left have become unassigned, and no other project has changed.
+pub spec fn releases(before: State, after: State, has_left: fn(Text) -> Bool) -> Bool {
   every id: Text {
     if before.projects.row(id) is some(was)
         and was.lead.closing is none
-        and was.lead.assignee_id == person_id {
+        and was.lead.assignee_id is some(person_id)
+        and has_left(person_id) {
       sets_lead(before, after, id, none, none)
     } else {
       after.projects.row(id) == before.projects.row(id)
     }
+  }
+}
+
+pub spec fn is_invited_by(db: State, id: Str, sender_id: Str) -> Bool {
+  db.invitations.row(id) == sender_id
+}
+
+// Each of this sender's waiting invitations has gone, and everyone else's is as it was.
+pub spec fn withdraws_invitations(before: State, after: State, sender_id: Str) -> Bool {
+  every id: Text {
+    after.invitations.row(id)
+      == if is_invited_by(before, id, sender_id) { none } else { before.invitations.row(id) }
   }
 }
 
