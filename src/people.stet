@@ -34,6 +34,7 @@ pub data Person {
   email: Text,
   role: Role,
   is_invited: Bool,
+  sender_id: Text?,  // of their invitation, while that's waiting
   is_disabled: Bool,
   revision: Int,
   may_change: Bool,
@@ -48,6 +49,7 @@ export query list(staff: Staff) -> List<Person> {
     email: member.name,
     role: roles.with_rank(member.role),
     is_invited: member.invited,
+    sender_id: database.state().invitations.get(member.id),
     is_disabled: member.disabled,
     revision: revision_of(database.state(), member.id),
     may_change: member.id != staff.id,

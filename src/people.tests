@@ -1,5 +1,5 @@
 import tasks
-import test_tabs { open_tab }
+import test_tabs { css, open_tab }
 import server/scenarios { TestClient, anonymous, checkpoint, wait }
 import ./account { mailed_code, signed_in }
 import ./history
@@ -76,6 +76,7 @@ test "a partner invites another, demotes them, and disables them" with scenarios
     expect ann.send(Server.people.list()) fails e and e.kind is :forbidden
     office.click("Change ann")
     office.click("Disable")
+    expect not office.has_text(css("dialog"), "invitations")
     office.click("Disable their account")
     expect ann.send(Server.people.list()) fails e and e.kind is :signed_out
   })
@@ -250,6 +251,38 @@ test "a partner's waiting invitations end for good when they're disabled or made
     if is_demotion { change_role(pat, quin_id, :partner) } else { enable(pat, quin_id) }
     expect accept(cy_link) fails e and e.code == "bad-link"
     expect names_in(pat) == ["Partner", "di", "ed", "quin"]
+  })
+}
+
+test "People shows who sent each invitation last, and warns before it's withdrawn with them"
+    with scenarios, test_tabs {
+  play(() => {
+    (pat, (quin, _)) = (partner(), invited("quin", :partner))
+    _ = (send_invitation(quin, "cy"), send_invitation(quin, "di"))
+    cy_link = send_invitation(pat, "cy")
+    office = pat.open_tab("/people")
+    expect office.texts(css("tbody .subline"))
+      == ["Invitation from Partner", "Invitation from quin"]
+
+    (choice, confirmation) =
+      each(("Disable", "Disable their account"), ("Make consultant", "Change their role"))
+    office.click("Change quin")
+    office.click(choice)
+    expect office.has_text(css("dialog"), "Their waiting invitations will be withdrawn")
+    expect office.has_text(css("dialog"), "They've invited: di.")
+    office.click("Cancel")
+    expect names_in(pat) == ["Partner", "cy", "di", "quin"]
+
+    office.click("Change quin")
+    office.click(choice)
+    _ = send_invitation(quin, "ed")
+    wait(5s)
+    office.click(confirmation)
+    expect quin.send(Server.people.list()) fails e and e.kind is :signed_out | :forbidden
+    expect names_in(pat) == ["Partner", "cy", "quin"]
+    accept(cy_link)
+    wait(5s)
+    expect office.count(css("tbody .subline")) == 0
   })
 }
 

@@ -45,34 +45,60 @@ view PeopleScreen() at "/people" in Shell {
       match field {
         "name" => <span class="row person"><Avatar name={person.name}/>{person.name}</span>
         "email" => "{person.email}"
-        "role" => <Standing person={person}/>
-        else => if person.may_change { <PersonMenu person={person}/> }
+        "role" => <Standing person={person} everyone={@everyone}/>
+        else => if person.may_change { <PersonMenu person={person} everyone={@everyone}/> }
       }
     }
   </data_table.Table>
   if @is_inviting { <InviteDialog on.close={@is_inviting = false}/> }
 }
 
-view Standing(person: Person) {
+view Standing(person: Person, everyone: [Person]) {
   "{role_label(person.role)} "
   if person.is_disabled {
     <span class="badge danger">"Disabled"</span>
   } else if person.is_invited {
     <span class="badge">"Invited"</span>
   }
+  if everyone.first_where(it => it.id == person.sender_id) is some(sender) {
+    <small class="subline">"Invitation from {sender.name}"</small>
+  }
 }
 
-view PersonMenu(person: Person) {
+// Returns none if this person has no invitations waiting.
+fn invitations_warning(person: Person, everyone: [Person]) -> Text? {
+  names = everyone.filter(it => it.sender_id == person.id).map(it => copy it.name)
+  if names.is_empty() { return none }
+  "Their waiting invitations will be withdrawn, and any open leads of those they invited will "
+    + "become unassigned. They've invited: {names.join(", ")}."
+}
+
+view PersonMenu(person: Person, everyone: [Person]) {
   live decision = calls.deciding_on(Rights {
     role: person.role,
     is_disabled: person.is_disabled,
     revision: person.revision,
   })
 
+  action set_role(role: Role) {
+    skip if running
+
+    if invitations_warning(person, everyone) is some(warning) {
+      question = "Make {person.name} a {role.name}?"
+      accept = "Change their role"
+      if not await dialog.confirm(question, detail: warning, accept: accept, is_destructive: true) {
+        return
+      }
+    }
+
+    await Server.people.set_role(person.id, @decision.seen, role)
+  }
+
   action disable() {
     skip if running
 
-    detail = "They'll be signed out, and their open leads will become unassigned."
+    var detail = "They'll be signed out, and their open leads will become unassigned."
+    if invitations_warning(person, everyone) is some(warning) { detail += " {warning}" }
     accept = "Disable their account"
     if await dialog.confirm(
       "Disable {person.name}?",
@@ -87,7 +113,7 @@ view PersonMenu(person: Person) {
   <menus.Menu class="ghost icon small" aria-label="Change {person.name}">
     view label() { <Icon name={icons.ellipsis}/> }
     for role in Role.all if role != person.role {
-      <menus.MenuItem on.click={await Server.people.set_role(person.id, @decision.seen, role)}>
+      <menus.MenuItem on.click={set_role(role)}>
         "Make {role.name}"
       </menus.MenuItem>
     }
