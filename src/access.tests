@@ -140,5 +140,5 @@ fn undo_mistakes(name: Str, user: TestClient, pat: TestClient) {
   }
 
   // This leaves an invitation for a replay to withdraw.
-  pat.send(Server.people.invite("Somebody", "waiting-{name}@example.com", :consultant))
+  pat.send(Server.people.invite("Guest of {name}", "waiting-{name}@example.com", :consultant))
 }

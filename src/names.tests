@@ -1,7 +1,7 @@
 import calls { Edit }
 import server/scenarios { TestClient, checkpoint, wait }
 import ./main { play }
-import ./people { consultant, disable, invited, partner }
+import ./people { consultant, disable, id_of, invited, partner, withdraw_invitation }
 import ./account
 
 with scenarios
@@ -31,4 +31,91 @@ test "nobody takes a colleague's name, however it's typed, even once they're dis
     expect since.outgoing_calls("MAIL").is_empty()
     expect pat.send(Server.people.list()).map(it => it.name) == ["Partner", "ANN LEE", "Ann Leeson"]
   })
+}
+
+test "names are the same just if they differ only in case, spaces or invisible characters" {
+  gap = each(
+    " ",
+    "\t",
+    "\n",
+    "\u{0}",
+    "\u{A0}",
+    "\u{AD}",
+    "\u{34F}",
+    "\u{200D}",
+    "\u{202E}",
+    "\u{2800}",
+    "\u{3000}",
+    "\u{3164}",
+    "\u{FE0F}",
+    "\u{FEFF}",
+    "\u{FFF9}",
+    "\u{E0041}",
+  )
+  expect key("{gap}REN{gap}E{gap}\u{301}{gap}") == key("René")
+  expect key("Straße") == key("STRASSE") and key("İpek Işık") == key("ipek IŞIK")
+  expect key(each("René", "Re-ne", "Rene 2", "Rene.", "Ren")) != key("Rene")
+}
+
+type Holder = ann | bo | cy | di  // Ann and Bo have joined, and the others never accept.
+type Wanted = lee | kim | joy
+
+table Gap | text: Str {
+  nothing | ""
+  space   | " "
+  hidden  | "\u{200B}"
+}
+
+data Spelling { wanted: Wanted, letters: [(Bool, Gap); 3] }
+
+fn Spelling.text(self) -> Text {
+  var typed = ""
+  for i, (is_capital, gap) in @letters {
+    letter = @wanted.name[i..i + 1]
+    typed += "{if is_capital { letter.upper_ascii() } else { letter }}{gap.text}"
+  }
+
+  typed
+}
+
+type NameStep = name(Holder, Spelling) | leave(Holder)
+
+test "a name is given just if nobody else in the firm holds it" (steps: [NameStep; 12]) {
+  set_time_limit(2m)
+  play(() => {
+    pat = partner()
+    clients = [consultant("ann"), consultant("bo")]
+    var held = Map<Holder, Spelling>(), disabled = Set<Holder>()
+    for step in steps {
+      match step {
+        :name(holder, spelling) if not disabled.has(holder) => {
+          is_free = held.all((other, theirs) => other == holder or theirs.wanted != spelling.wanted)
+          if is_free {
+            give_name(pat, clients, holder, spelling.text())
+            held[holder] = spelling
+          } else {
+            expect give_name(pat, clients, holder, spelling.text()) fails e and e.message == refusal
+          }
+        }
+        :leave(holder) if holder is :ann => {
+          disable(pat, id_of(pat, holder.name))
+          disabled.add(holder)
+        }
+        :leave(holder) if holder is :cy | :di and held.has(holder) => {
+          withdraw_invitation(pat, id_of(pat, holder.name))
+          _ = held.swap_remove(holder)
+        }
+        else => continue
+      }
+
+      listed = pat.send(Server.people.list()).map(it => it.name)
+      expect listed.filter(it => not ["Partner", "ann", "bo"].has(it)).sorted()
+        == held.map((_, spelling) => spelling.text()).sorted()
+    }
+  })
+}
+
+fn give_name(pat: TestClient, clients: [TestClient], holder: Holder, name: Str) {
+  if clients.get(Int(holder)) is some(client) { return rename(client, name) }
+  pat.send(Server.people.invite(name, "{holder.name}@example.com", :consultant))
 }

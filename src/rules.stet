@@ -2,11 +2,20 @@
 // after it. In `all_changes`, a row is none before it's added and after it's removed.
 import time { Date }
 import server/backend { Tx }
+import ./names
 import ./roles { Role }
 import ./state { State }
 
 pub fn sets_only_own_name(before: State, after: State, user_id: Str) -> Bool {
   after.names.all_changes(before.names, (id, _, _) => id == user_id)
+}
+
+pub fn gives_only_free_names(before: State, after: State, tx: Tx) -> Bool {
+  after.names.all_changes(before.names, (id, _, new_name) => {
+    name = new_name else return true
+    namesakes = after.names.all_with_key(it => it.key, names.key(name)).keys()
+    namesakes.all(other_id => other_id == id or tx.members.get(other_id) is none)
+  })
 }
 
 pub fn raises_account_revisions(before: State, after: State) -> Bool {

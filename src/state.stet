@@ -10,8 +10,17 @@ import ../share/lead { Lead, Outcome, Outreach }
 import ../share/practice { Practice }
 import ../share/texts { Line, Name, Note, Paragraph }
 import ../share/timing { Day, Milestone, MilestoneKind, Schedule }
+import ./names
 import ./roles { Role }
 import ./rules
+
+pub data NameIndexes { key: store.Index<Text> }
+
+// This isn't unique, since a withdrawn invitation leaves its name, and an older book may have
+// twins.
+pub NameIndexes is store.Indexes<Text, Name> {
+  fn add_keys(edit self, _id: Text, name: Name) { @key.add(names.key(name)) }
+}
 
 pub data Architect { practice: Practice }
 
@@ -66,7 +75,7 @@ pub data Entry { author_id: Text, at: Moment, event: Event }
 
 pub type State {
   // By user id. Show these to others, and not email addresses.
-  pub names: store.Table<Text, Name> = store.Table(),
+  pub names: store.Table<Text, Name, store.InMemory, NameIndexes> = store.Table(),
 
   // By user id. This counts the changes that partners have made to each account, so that a late
   // Enable can't undo a newer Disable.
@@ -119,6 +128,11 @@ pub State is saved_state.Stored {
     tx.guard_rule(
       "only a partner can set someone else's name",
       is_partner or rules.sets_only_own_name(before, after, tx.user_id),
+    )
+
+    tx.guard_rule(
+      "no change gives two people the same name",
+      rules.gives_only_free_names(before, after, tx),
     )
 
     tx.guard_rule(

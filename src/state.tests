@@ -53,6 +53,9 @@ fn rule_against_account_edit(make_edit: fn(edit State, edit saved_state.Tx, Acco
   accounts = Accounts { quin: add_account(edit tx, "quin"), cy: add_account(edit tx, "cy") }
   members.set_role(edit tx, accounts.quin, Role.partner.rank(), members.allowed_by_app(), database)
   var before = State {}
+  before.names.insert(accounts.quin, "Quin")
+  before.names.insert(accounts.cy, "Cy")
+  before.names.insert("withdrawn", "Di")
   before.invitations.insert(accounts.cy, accounts.quin)
   var after = copy before
   make_edit(edit after, edit tx, accounts)
@@ -87,6 +90,13 @@ test "only a partner can set someone else's name" {
   rule = "only a partner can set someone else's name"
   expect rule_against(each("ann", "pat"), it => it.names.put("ann", "Ann")) is none
   expect rule_against("bo", it => it.names.put("ann", "Ann")) == rule
+}
+
+test "no change gives two people the same name" {
+  rule = "no change gives two people the same name"
+  expect rule_against_account_edit((it, _, ids) => it.names.put(ids.cy, each("CY", "Di"))) is none
+  expect rule_against_account_edit((it, _, ids) => it.names.put(ids.cy, "q uin")) == rule
+  expect rule_against_account_edit((it, _, ids) => it.names.put(ids.quin, "Cy")) == rule
 }
 
 test "an account's revision only goes up" {
