@@ -1,7 +1,6 @@
 # Notes
 
 ## Open questions
-- **Should two people be able to share a name?** Anyone can change their own name to a colleague's. Their notes and calls, old and new, are then shown under it, and the Assign menu has the name twice. Names could have to differ, or be set only by partners.
 - **Should a call's date be correctable?** History is never rewritten, so a call that's logged for the wrong year stays the first call, and Results counts the lead as called before its window.
 - **Should a phone number have a fixed form?** It's free text, and its link only drops the spaces. So the link for "+44 (0)113 496 0102" keeps the 0, and one for a number with an extension keeps that too.
 
@@ -10,6 +9,7 @@
 ### Who may see and do what
 - Only people whom a partner has invited get in. A visitor, or someone who has left, sees nothing.
 - No invitation is accepted after its recorded sender was disabled or made a consultant.
+- No change gives two people the same name.
 - Everyone in the firm sees every architect, project, lead and history. Anyone may record and correct architects, projects and their dates, and add a note.
 - Everyone sees how each lead ended.
 - A firm may have several partners, and each can do all that the brief gives the partner.
@@ -52,4 +52,7 @@
 - Disabling a partner or making them a consultant withdraws each invitation of theirs that hasn't been accepted, even if it has expired or its invitee is disabled. Enabling or promoting them brings none back. The partner who does it is warned first, and an invitation that's sent after the warning goes too, without stopping the change.
 - Reopening a lead erases its debrief. A closed lead has to be reopened before it's reassigned or its project is deleted, and an architect can only be deleted once they have no projects.
 - A lead can be given to a partner, or to someone who hasn't accepted their invitation yet. When someone is disabled or their invitation is withdrawn, their open leads become unassigned, and so does any of theirs that's reopened.
+- People's names count as the same if they differ only in case, spaces or invisible characters. A change of name or an invitation that would repeat one is refused. Invited and disabled people hold their names, and a withdrawn invitation frees its name.
+- People who already share a name keep it until they change it. Respelling it, even just in case, is a change, and is refused while someone else has it.
+- A partner whom ADMIN_EMAIL adds is never refused, and gets the first free name of "Partner", "Partner 2" and so on.
 - Names of architects, and of one architect's projects, count as the same if they differ only in case or in the spaces around them.

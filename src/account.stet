@@ -1,8 +1,9 @@
 // Signing in, and a user's own account.
 import calls { Edit }
-import server/backend { Password, Session, User }
+import server/backend { Password, Session, Tx, User }
 import ../share/texts { Name }
 import ./access
+import ./names
 import ./state { database, State }
 
 pub data Me { id: Text, name: Name, is_partner: Bool }
@@ -14,9 +15,9 @@ export query me(user: User, db: State) -> Me {
   Me { id: user.id, name, is_partner: access.reader(user).is_partner }
 }
 
-export mutation rename(user: User, edit db: State, change: Edit<Name>) -> Name {
+export mutation rename(user: User, edit db: State, edit tx: Tx, change: Edit<Name>) -> Name {
   name = change.over(me(user, db).name)
-  db.names.put(user.id, name)
+  names.give(edit db, tx, user.id, name)
   name
 }
 

@@ -1,5 +1,44 @@
 // People's names. The history shows who wrote something by name alone, so no two may share one.
+import calls
 import unicode
+import server/backend { Tx }
+import ../share/texts { Name }
+import ./state { State }
+import ./truth
+
+// People who shared a name before this was refused may keep it, exactly as it's spelled.
+pub fn give(edit db: State, tx: Tx, id: Str, name: Name) {
+  claim succeeds == ((old db).names.row(id) == name or truth.is_free_name(old db, tx, id, name))
+  claim if succeeds {
+    db.names.row(id) == name and db.names.differs_only_at((old db).names, id)
+  }
+
+  if db.names.get(id) == name { return }
+  if not is_free(db, tx, id, name) {
+    fail calls.invalid("Someone in the firm already has that name.")
+  }
+
+  db.names.put(id, name)
+}
+
+// For a partner whom the server's settings add, and who mustn't be refused.
+pub fn give_placeholder(edit db: State, tx: Tx, id: Str) {
+  var name: Name = "Partner", number = 1
+  while not is_free(db, tx, id, name) {
+    number += 1
+    name = "Partner {number}"
+  }
+
+  db.names.put(id, name)
+}
+
+// Every account holds its name, even if it's invited or disabled. A withdrawn invitation has none.
+fn is_free(db: State, tx: Tx, own_id: Str, name: Str) -> Bool {
+  claim result == truth.is_free_name(db, tx, own_id, name)
+
+  namesakes = db.names.all_with_key(it => it.key, key(name)).keys()
+  namesakes.all(id => id == own_id or tx.members.get(id) is none)
+}
 
 // Two names have the same key if they differ only in case, spaces or invisible characters.
 pub fn key(name: Str) -> Text {

@@ -1,8 +1,13 @@
 import calls { Edit }
-import server/scenarios { TestClient, checkpoint, wait }
+import tasks
+import test_tabs
+import server/members
+import server/saved_state
+import server/scenarios { TestClient, checkpoint, start, wait }
 import ./main { play }
 import ./people { consultant, disable, id_of, invited, partner, withdraw_invitation }
-import ./account
+import ./state { database }
+import ./account { signed_in }
 
 with scenarios
 
@@ -30,6 +35,78 @@ test "nobody takes a colleague's name, however it's typed, even once they're dis
     wait(1m)
     expect since.outgoing_calls("MAIL").is_empty()
     expect pat.send(Server.people.list()).map(it => it.name) == ["Partner", "ANN LEE", "Ann Leeson"]
+  })
+}
+
+test "an invitation holds its name until it's withdrawn" {
+  play(() => {
+    pat = partner()
+    pat.send(Server.people.invite("Cy", "typo@example.com", :consultant))
+    expect pat.send(Server.people.invite("Cy", "cy@example.com", :consultant)) fails e
+      and e.message == refusal
+    withdraw_invitation(pat, id_of(pat, "typo"))
+    pat.send(Server.people.invite("Cy", "cy@example.com", :consultant))
+    expect pat.send(Server.people.list()).map(it => it.name) == ["Partner", "Cy"]
+  })
+}
+
+test "a partner whom the settings add gets the first name that's free" {
+  play(() => {
+    start(["ADMIN_EMAIL=quin@example.com"])
+    expect signed_in("quin").send(Server.account.me()).name == "Partner 2"
+    rename(partner(), "partner3")
+    start(["ADMIN_EMAIL=rae@example.com"])
+    start(["ADMIN_EMAIL=sam@example.com"])
+    expect partner().send(Server.people.list()).map(it => it.name)
+      == ["partner3", "Partner 2", "Partner", "Partner 4"]
+  })
+}
+
+test "people who already share a name keep it until they change it" {
+  var tx = saved_state.fake_tx("", Moment.epoch()), db = State {}
+  for email in ["ann@example.com", "bo@example.com"] {
+    member = members.add_account(edit tx, email, members.no_password(), database).to_member()
+    db.names.insert(member.id, "Ann Lee")
+  }
+
+  id = db.names.all().keys()[0]
+  expect give(edit db, tx, id, "Ann Lee") succeeds
+  expect give(edit db, tx, id, "ANN LEE") fails e and e.message == refusal
+  give(edit db, tx, id, "Bo")
+  expect give(edit db, tx, id, "Ann Lee") fails e and e.message == refusal
+}
+
+test "of several people who want a name at the same moment, one gets it" {
+  play(() => {
+    simulate(only: [], () => {
+      (pat, ann, bo) = (partner(), consultant("ann"), consultant("bo"))
+      replies = tasks.map_index(3, i => match i {
+        0 => ann.post_call(Server.account.rename(Edit.of("ann", "Lee")))
+        1 => bo.post_call(Server.account.rename(Edit.of("bo", "LEE")))
+        else => pat.post_call(Server.people.invite("lee", "lee@example.com", :consultant))
+      })
+
+      listed = pat.send(Server.people.list()).map(it => it.name)
+      expect replies.count(reply => reply.contains(refusal)) == 2
+      expect replies.map(reply => reply.status() == 200)
+        == ["Lee", "LEE", "lee"].map(name => listed.has(name))
+    })
+  })
+}
+
+test "both forms say when a name is taken" with test_tabs {
+  play(() => {
+    tab = consultant("bo").open_tab("/account")
+    tab.type("Name", "partner")
+    tab.click("Change name")
+    expect tab.is_visible(refusal) and tab.has_text("Account menu", "bo")
+
+    office = partner().open_tab("/people")
+    office.click("Invite someone")
+    office.type("Their name", "Bo")
+    office.type("Their email", "cy@example.com")
+    office.click("Invite")
+    expect office.is_visible(refusal)
   })
 }
 

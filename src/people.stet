@@ -12,6 +12,7 @@ import ../share/texts { Name }
 import ./account
 import ./account_mail
 import ./leads
+import ./names
 import ./roles { Role }
 import ./state { database, State }
 import ./truth
@@ -24,7 +25,7 @@ pub fn add_first_partner() {
     "ADMIN_PASSWORD",
     database,
     Role.partner.rank(),
-    (draft, partner) => { draft.state.names.insert(partner.id, "Partner") },
+    (draft, partner) => names.give_placeholder(edit draft.state, draft.tx, partner.id),
   )
 }
 
@@ -70,7 +71,7 @@ Invitation is backend.Change {
   fn save(self, staff: Staff, edit db: State, edit tx: Tx) {
     member = password_reset.invite(edit tx, @email, members.as_staff(staff), database)
     members.set_role(edit tx, member.id, @role.rank(), members.as_staff(staff), database)
-    db.names.put(member.id, @name)
+    names.give(edit db, tx, member.id, @name)
     db.invitations.put(member.id, tx.user_id)
     revise(edit db, member.id)
   }
@@ -171,8 +172,8 @@ fn withdraw_all_from(staff: Staff, edit db: State, edit tx: Tx, sender_id: Str) 
   }
 }
 
-// Removes someone who hasn't accepted, which ends their link and frees their address. Their name
-// stays, since a lead may have been given to them.
+// Removes someone who hasn't accepted, which ends their link and frees their address and name. Their
+// row in `names` stays, since a lead may have been given to them.
 fn end_invitation(staff: Staff, edit db: State, edit tx: Tx, id: Str) {
   revise(edit db, id)
   members.withdraw_invitation(edit tx, id, members.as_staff(staff), database)

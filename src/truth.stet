@@ -5,6 +5,7 @@ import server/backend { ServerZone, Tx }
 import ../share/lead { Closing, Lead }
 import ../share/timing { TrackRecord }
 import ./book { Summary }
+import ./names
 import ./roles { Role }
 import ./state { Event, Project, State }
 
@@ -16,6 +17,13 @@ pub spec fn is_partner(tx: Tx) -> Bool { tx.role >= Role.partner.rank() }
 
 pub spec fn is_in_firm(tx: Tx, id: Str) -> Bool {
   tx.members.get(id) is some(member) and not member.disabled
+}
+
+// No account has this name, apart from `own_id`.
+pub spec fn is_free_name(db: State, tx: Tx, own_id: Str, name: Str) -> Bool {
+  every (id, other) in db.names.entries() {
+    id == own_id or tx.members.get(id) is none or names.key(other) != names.key(name)
+  }
 }
 
 // The lead is open, and whoever makes this change is its consultant or a partner.
