@@ -1,10 +1,11 @@
 import test_tabs { css }
 import server/scenarios { TestClient }
-import ../share/timing { day }
-import ./leads { Firm, close_lead, firm_with_a_lead }
+import ../share/timing { day, milestone }
+import ./leads { Firm, assign_lead, close_lead, firm_with_a_lead }
 import ./main { play }
-import ./people { consultant }
-import ./projects { summary_of }
+import ./people { consultant, invited, partner }
+import ./projects { add_architect, add_project, summary_of }
+import ./results
 
 with scenarios
 
@@ -76,6 +77,29 @@ test "the history says who did what to a project, newest first" with test_tabs {
       "ann called on Mar 1, 2027, and will call again on Mar 8, 2027.",
       "Partner assigned the lead to ann.",
       "ann recorded the project.",
+    ]
+  })
+}
+
+test "a partner corrects a call's day on a closed lead, and the results follow" with test_tabs {
+  play(() => {
+    (pat, (ann, ann_id)) = (partner(), invited("ann"))
+    hall =
+      add_project(ann, add_architect(ann, "Holt"), "Hall", milestone("2027-01-20", "2027-01-20"))
+    assign_lead(pat, hall, ann_id)
+    call_on(ann, hall, "2026-02-10")
+    close_lead(ann, hall, :lost, "Too dear.")
+    expect pat.send(Server.results.get(none)).leads.map(it => it.approach) == [:before_window]
+
+    office = pat.open_tab("/projects/{hall}")
+    office.click("Correct the day of the call on Feb 10, 2026")
+    office.type("Called on", "2027-02-10")
+    office.click("Save day")
+    expect pat.send(Server.results.get(none)).leads.map(it => it.approach) == [:in_window]
+    expect office.texts(css(".happening"))[..3] == [
+      "Partner changed the day of a call from Feb 10, 2026 to Feb 10, 2027.",
+      "ann closed the lead as lost.",
+      "ann called on Feb 10, 2026 (corrected to Feb 10, 2027).",
     ]
   })
 }
