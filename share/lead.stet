@@ -36,6 +36,29 @@ pub fn Lead.standing(self, stage: Stage, outreach: Outreach?) -> Standing {
 // The days of the first and the latest call, and of the follow-up that the latest one agreed.
 pub data Outreach { first: Day, last: Day, again: Day? }
 
+// `id` is that of its entry in the history, and `day` allows for any corrections.
+pub data Call { id: Text, day: Day, again: Day? }
+
+// Of two calls on one day, the one that was logged later is the latest.
+pub spec fn sums_up(outreach: Outreach?, calls: [Call]) -> Bool {
+  found = outreach else return calls.is_empty()
+  (every call in calls { found.first <= call.day <= found.last })
+    and (any call in calls { call.day == found.first })
+    and any i in 0..calls.size {
+      (calls[i].day, calls[i].again) == (found.last, found.again)
+        and every later in i + 1..calls.size { calls[later].day < found.last }
+    }
+}
+
+// Takes the calls in the order that they were logged.
+pub fn Outreach.of(calls: [Call]) -> Outreach? {
+  claim sums_up(result, calls)
+
+  var so_far: Outreach? = none
+  for call in calls { so_far = Outreach.with_call(so_far, call.day, call.again) }
+  so_far
+}
+
 // Calls may be logged in any order.
 pub fn Outreach.with_call(so_far: Outreach?, day: Day, again: Day?) -> Outreach {
   claim result.first == min(day, so_far?.first else day)

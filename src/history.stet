@@ -20,6 +20,7 @@ pub type Happening =
   | closed(Outcome)
   | reopened
   | called(day: Day, text: Text, again: Day?)
+  | call_corrected(was: Day, now: Day)
   | noted(Text)
 
 pub data ListedEntry { key id: Text, author: Text, at: Moment, happening: Happening }
@@ -44,6 +45,7 @@ fn listed(db: State, id: Str, entry: Entry) -> ListedEntry {
     :closed(outcome) => :closed(outcome)
     :reopened => :reopened
     :called(day, text, again) => :called(day, text, again)
+    :call_corrected(_, was, now) => :call_corrected(was, now)
     :noted(text) => :noted(text)
   }
 

@@ -2,6 +2,7 @@
 // after it. In `all_changes`, a row is none before it's added and after it's removed.
 import time { Date }
 import server/backend { Tx }
+import ./call_log
 import ./names
 import ./roles { Role }
 import ./state { State }
@@ -114,6 +115,20 @@ pub fn calls_only_own_leads(before: State, after: State, user_id: Str) -> Bool {
     and after.projects.all_changes(before.projects, (_, old_project, new_project) => {
       new_project?.outreach == old_project?.outreach or old_project?.lead.assignee_id == user_id
     })
+}
+
+pub fn ties_outreach_to_history(before: State, after: State) -> Bool {
+  after.projects.all_changes(before.projects, (id, was, saved) => {
+    saved is none or saved?.outreach == was?.outreach or agrees_with_history(after, id)
+  })
+    and after.history.all_changes(before.history, ((project_id, _), _, entry) => {
+      entry?.event is not some(:called(..) | :call_corrected(..))
+        or agrees_with_history(after, project_id)
+    })
+}
+
+fn agrees_with_history(db: State, id: Str) -> Bool {
+  db.projects.get(id)?.outreach == call_log.outreach(db, id)
 }
 
 pub fn keeps_history(before: State, after: State, user_id: Str) -> Bool {

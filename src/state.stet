@@ -70,6 +70,7 @@ pub type Event =
   | reopened
   | called(day: Day, text: Paragraph, again: Day?)
   | noted(Note)
+  | call_corrected(call_id: Text, was: Day, now: Day)
 
 pub data Entry { author_id: Text, at: Moment, event: Event }
 
@@ -193,6 +194,12 @@ pub State is saved_state.Stored {
       is_partner or rules.calls_only_own_leads(before, after, tx.user_id),
     )
     proved require kept_calls
+
+    kept_outreach = tx.keeps_rule(
+      "a lead's first call, latest call and call-back agree with its history",
+      rules.ties_outreach_to_history(before, after),
+    )
+    proved require kept_outreach
 
     kept_history = tx.keeps_rule(
       "history is written in one's own name, and never rewritten",

@@ -2,6 +2,7 @@
 // rule were weakened or removed.
 import ../share/lead { Closing }
 import ../share/timing { day, milestone }
+import ./call_log
 
 const hall = Project {
   architect_id: "holt",
@@ -81,6 +82,13 @@ fn rule_against_change(user_id: Str, id: Str, change: fn(edit Project)) -> Text?
   rule_against(user_id, it => revise(edit it, id, change))
 }
 
+// Adds an entry about a call, and gives the lead the first and latest call that follow from it.
+fn add_to_calls(edit current: State, id: Str, author_id: Str, event: Event) {
+  current.history.put((id, "{current.history.size() + 1}"), entry(author_id, event))
+  outreach = call_log.outreach(current, id)
+  revise(edit current, id, it => { it.outreach = outreach })
+}
+
 fn reopen_inn(edit current: State) {
   revise(edit current, "inn", it => { it.lead.closing = none })
   current.debriefs.remove("inn")
@@ -152,12 +160,15 @@ test "nothing happens on a day that hasn't come" {
 
   for (first, last) in [(date, today), (today, date)] {
     outreach = Outreach { first, last, again: day("2027-04-01") }
-    expect rule_against_change(user, "hall", it => { it.outreach = outreach }) == rule
+    expect rule_against(user, it => {
+      add_to_calls(edit it, "hall", user, :called(today, "", day("2027-04-01")))
+      revise(edit it, "hall", project => { project.outreach = outreach })
+    }) == rule
   }
 
-  call = entry(user, :called(date, "", day("2027-04-01")))
+  call: Event = :called(date, "", day("2027-04-01"))
   note = Entry { ..entry(user, :noted("Hello")), at: date.start_of_day() }
-  expect rule_against(user, it => it.history.put(("hall", "2"), call)) == rule
+  expect rule_against(user, it => add_to_calls(edit it, "hall", user, call)) == rule
   expect rule_against(user, it => it.history.put(("hall", "2"), note)) == rule
 }
 
@@ -221,17 +232,34 @@ test "each change to a lead raises its revision" {
 }
 
 test "only the assigned consultant or a partner logs a call" {
-  (caller, monday) = (each("ann", "bo", "pat"), day("2027-03-01"))
-  rule = if caller == "bo" {
-    some("only the assigned consultant or a partner logs a call")
-  } else {
-    none
-  }
-
-  call = entry(caller, :called(monday, "", none))
-  expect rule_against(caller, it => it.history.put(("hall", "2"), call)) == rule
+  rule = "only the assigned consultant or a partner logs a call"
+  (caller, monday) = (each("ann", "pat"), day("2027-03-01"))
+  call: Event = :called(monday, "", none)
+  expect rule_against(caller, it => add_to_calls(edit it, "hall", caller, call)) is none
+  expect rule_against("bo", it => it.history.put(("hall", "2"), entry("bo", call))) == rule
   outreach = Outreach { first: monday, last: monday, again: none }
-  expect rule_against_change(caller, "hall", it => { it.outreach = outreach }) == rule
+  expect rule_against_change("bo", "hall", it => { it.outreach = outreach }) == rule
+}
+
+test "a lead's first call, latest call and call-back agree with its history" {
+  rule = "a lead's first call, latest call and call-back agree with its history"
+  (sunday, monday) = (day("2027-02-28"), day("2027-03-01"))
+  call: Event = :called(monday, "", none)
+  expect rule_against("pat", it => it.history.put(("hall", "2"), entry("pat", call))) == rule
+  outreach = Outreach { first: monday, last: monday, again: none }
+  expect rule_against_change("pat", "hall", it => { it.outreach = outreach }) == rule
+
+  is_followed = each(false, true)
+  broken = rule_against("pat", it => {
+    add_to_calls(edit it, "hall", "pat", call)
+    it.history.put(("hall", "3"), entry("pat", :call_corrected("2", monday, sunday)))
+    corrected = Outreach { first: sunday, last: sunday, again: none }
+    if is_followed {
+      revise(edit it, "hall", project => { project.outreach = corrected })
+    }
+  })
+
+  expect if is_followed { broken is none } else { broken == rule }
 }
 
 test "history is written in one's own name, and never rewritten" {

@@ -2,12 +2,12 @@
 // them, so they look at every row and use no index. Don't merge one with the code that it checks.
 import time { Date }
 import server/backend { ServerZone, Tx }
-import ../share/lead { Closing, Lead }
-import ../share/timing { TrackRecord }
+import ../share/lead { Call, Closing, Lead }
+import ../share/timing { Day, TrackRecord }
 import ./book { Summary }
 import ./names
 import ./roles { Role }
-import ./state { Event, Project, State }
+import ./state { Entry, Event, Project, State }
 
 pub spec fn today(zone: ServerZone, now: Moment) -> Date { zone.to_local(now).date }
 
@@ -82,6 +82,30 @@ pub spec fn records(before: State, after: State, id: Str, event: Event) -> Bool 
   any entry_id: Text {
     before.history.row((id, entry_id)) is none and after.history.row((id, entry_id))?.event == event
   }
+}
+
+// ## Calls
+
+pub spec fn history_of(db: State, project_id: Str) -> [((Text, Text), Entry)] {
+  db.history.entries().filter(((key, _)) => key.0 == project_id)
+}
+
+// The days to which this call has been corrected, from the first correction to the latest.
+pub spec fn corrections_of(history: [((Text, Text), Entry)], call_id: Str) -> [Day] {
+  history.filter_map(((_, entry)) => {
+    if entry.event is :call_corrected(id, _, day) and id == call_id { some(day) } else { none }
+  })
+}
+
+pub spec fn calls_of(db: State, project_id: Str) -> [Call] {
+  history = history_of(db, project_id)
+  history.filter_map((((_, id), entry)) => {
+    if entry.event is :called(logged, _, again) {
+      some(Call { id, day: corrections_of(history, id).last() else logged, again })
+    } else {
+      none
+    }
+  })
 }
 
 // ## Replies

@@ -48,7 +48,7 @@ view EntryRow(entry: ListedEntry) {
 view HappeningIcon(happening: Happening) {
   match happening {
     :recorded | :corrected => <Icon name={icons.pencil}/>
-    :dates_changed(..) => <Icon name={icons.calendar}/>
+    :dates_changed(..) | :call_corrected(..) => <Icon name={icons.calendar}/>
     :assigned(_) | :taken_back => <Icon name={icons.user}/>
     :closed(_) | :reopened => <Icon name={icons.flag}/>
     :called(..) => <Icon name={icons.phone}/>
@@ -68,6 +68,8 @@ fn describe(happening: Happening) -> Text {
     :called(day, _, none) => "called on {locale.date(day)}."
     :called(day, _, some(again)) =>
       "called on {locale.date(day)}, and will call again on {locale.date(again)}."
+    :call_corrected(was, now) =>
+      "changed the day of a call from {locale.date(was)} to {locale.date(now)}."
     :noted(_) => "added a note."
   }
 }

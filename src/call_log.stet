@@ -1,0 +1,42 @@
+// A project's calls, as its history tells them. No entry is rewritten, so a call's day is the one
+// in its latest correction, or else the one that it was logged with.
+import ../share/lead { Call, Outreach }
+import ../share/timing { Day }
+import ./state { Entry, State }
+import ./truth
+
+// They come in the order that they were logged.
+pub fn list(db: State, project_id: Str) -> List<Call> {
+  claim identical(result, truth.calls_of(db, project_id))
+
+  entries = entries_of(db, project_id)
+  corrected = corrected_days(entries)
+  entries.filter_map((((_, id), entry)) => {
+    :called(day, _, again) = entry.event else return none
+    Call { id, day: corrected.get(id) else day, again }
+  })
+}
+
+pub fn outreach(db: State, project_id: Str) -> Outreach? {
+  claim lead.sums_up(result, truth.calls_of(db, project_id))
+
+  Outreach.of(list(db, project_id))
+}
+
+fn entries_of(db: State, project_id: Str) -> List<((Text, Text), Entry)> {
+  claim identical(result, truth.history_of(db, project_id))
+
+  db.history.all().under(project_id).to_list()
+}
+
+// By the id of the call's entry.
+fn corrected_days(entries: [((Text, Text), Entry)]) -> Map<Text, Day> {
+  claim every id: Text { result.get(id) == truth.corrections_of(entries, id).last() }
+
+  var days = Map<Text, Day>()
+  for (_, entry) in entries {
+    if entry.event is :call_corrected(call_id, _, day) { days[call_id] = day }
+  }
+
+  days
+}
