@@ -1,7 +1,6 @@
 # Notes
 
 ## Open questions
-- **Should a call's date be correctable?** History is never rewritten, so a call that's logged for the wrong year stays the first call, and Results counts the lead as called before its window.
 - **Should a phone number have a fixed form?** It's free text, and its link only drops the spaces. So the link for "+44 (0)113 496 0102" keeps the 0, and one for a number with an extension keeps that too.
 
 ## Rules that must always hold
@@ -15,6 +14,7 @@
 - A firm may have several partners, and each can do all that the brief gives the partner.
 - Only a partner assigns a lead.
 - Only the assigned consultant or a partner closes a lead, or logs a call on it.
+- A call's day is only corrected by the assigned consultant while the lead is open, or by a partner, even once it's closed.
 - A closed lead keeps its outcome and its consultant until a partner reopens it.
 - Only a partner opens the report of the firm's results, deletes anything, or manages people.
 - A lead's debrief is read only by the partners, and by the consultant who had the lead when it was closed.
@@ -33,6 +33,7 @@
 - Every project has an architect.
 - A lead that has been called stays on the call list until it's closed.
 - Nobody writes history in someone else's name, and nobody rewrites it. It only goes when its project is deleted.
+- A lead's first call, latest call and call-back always agree with its history, corrections included.
 - Nobody overwrites or decides on something that has changed since they saw it.
 
 ## Other rules that a user would notice
@@ -45,8 +46,10 @@
 - Whoever closes a lead chooses its outcome. Closing it as too late doesn't record a layout date. A canceled project is closed as lost.
 - A result belongs to the lead's consultant, whoever closed it, and to the year in which it was closed. The win rate is out of all closed leads.
 - Results place the first call before, in or after the window by the best dates known now, so that can change as actual dates come in.
-- A call can be logged for an earlier day. The latest call decides when to call back, which has to be after that call.
-- A date or a detail that has been changed and then changed back counts as unchanged, so it doesn't stop a colleague's edit.
+- A call can be logged for an earlier day. The latest call decides when to call back, which has to be after that call. Of two calls on one day, the one that was logged later is the latest.
+- A call's corrected day can't be after today, and has to be before that call's call-back day. The correction is refused if that call's day has changed since it was seen. It leaves the outcome, the closing day and the debrief alone, and Results go by the corrected days.
+- A corrected call's entry stays as it was saved, with the day that it has now beside it, and a new entry says who changed it, from what and to what. A correction to the same day saves nothing.
+- A date or a detail that has been changed and then changed back counts as unchanged, so it doesn't stop a colleague's edit. That includes a call's day.
 - A project isn't deleted if anything has been added to its history since the partner saw it. Changing someone's role or access, or withdrawing their invitation, is stopped if their role or access has changed since, even if it has been changed back, or if they've been invited again.
 - Inviting someone again before they've accepted replaces the name and the role that they were given. An invitation belongs to whoever sent it last, and People shows who that was.
 - Disabling a partner or making them a consultant withdraws each invitation of theirs that hasn't been accepted, even if it has expired or its invitee is disabled. Enabling or promoting them brings none back. The partner who does it is warned first, and an invitation that's sent after the warning goes too, without stopping the change.

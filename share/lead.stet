@@ -60,7 +60,7 @@ pub fn Outreach.of(calls: [Call]) -> Outreach? {
 }
 
 // Calls may be logged in any order.
-pub fn Outreach.with_call(so_far: Outreach?, day: Day, again: Day?) -> Outreach {
+fn Outreach.with_call(so_far: Outreach?, day: Day, again: Day?) -> Outreach {
   claim result.first == min(day, so_far?.first else day)
   claim result.last == max(day, so_far?.last else day)
   claim result.again == if result.last == day { again } else { so_far?.again }

@@ -18,7 +18,7 @@ pub fn writer(tx: Tx) -> Actor {
   Actor { id: tx.user_id, is_partner: tx.role >= Role.partner.rank() }
 }
 
-pub type Action = read | update | assign | call | close | reopen | delete
+pub type Action = read | update | assign | call | correct_call | close | reopen | delete
 
 // Returns why `actor` may not do `action` to this lead's project, or none if they may. The screens
 // ask this too, so they offer only what the server would allow.
@@ -27,6 +27,7 @@ pub fn refusal(actor: Actor, lead: Lead, action: Action) -> Str? {
   claim (result is none) == match action {
     :read | :update => true
     :call | :close => lead.closing is none and (actor.is_partner or lead.assignee_id == actor.id)
+    :correct_call => actor.is_partner or (lead.closing is none and lead.assignee_id == actor.id)
     :assign | :delete => lead.closing is none and actor.is_partner
     :reopen => lead.closing is not none and actor.is_partner
   }
@@ -41,7 +42,8 @@ const not_their_lead = "Only the assigned consultant or a partner can do that."
 table first_refusal(action: Action, is_partner: Bool, is_assignee: Bool, is_closed: Bool) -> Str? {
   :read or :update              | _     | _     | _     => none
   :assign or :reopen or :delete | false | _     | _     => "Only a partner can do that."
-  :call or :close               | false | false | _     => not_their_lead
+  _                             | false | false | _     => not_their_lead
+  :correct_call                 | true  | _     | _     => none
   :reopen                       | _     | _     | false => "This lead is already open."
   :reopen                       | _     | _     | true  => none
   _                             | _     | _     | true  => "This lead has been closed."

@@ -6,7 +6,7 @@ import server/two_worlds
 import ../share/lead { Outcome }
 import ../share/practice { Practice }
 import ../share/timing { milestone }
-import ./history { call_on }
+import ./history { call_on, correct }
 import ./leads { Firm, assign_lead, close_lead, firm_with_a_lead, reopen_lead, seen_lead }
 import ./main { play }
 import ./people { change_role, consultant, disable, id_of, invited, partner, withdraw_invitation }
@@ -78,7 +78,7 @@ const closed_to_consultants = """
   /_calls/architects/list /_calls/architects/one /_calls/architects/add /_calls/architects/update
   /_calls/projects/list /_calls/projects/one /_calls/projects/add /_calls/projects/update
   /_calls/projects/complete /_calls/call_list/get /_calls/leads/close
-  /_calls/history/list /_calls/history/add_note /_calls/history/log_call
+  /_calls/history/list /_calls/history/add_note /_calls/history/log_call /_calls/history/correct_call
   """
 
 // This is called for each of two users, on one server.
@@ -111,6 +111,7 @@ fn work_on_leads(name: Str, user: TestClient, user_id: Text, pat: TestClient) {
   record_actual(user, inn, :funding, "2027-02-05")
   for id in [hall, copy inn] { assign_lead(pat, id, user_id) }
   call_on(user, inn, "2027-02-01", again: "2027-03-08")
+  correct(user, inn, 0, from: "2027-02-01", to: "2027-02-02")
   for outcome in [Outcome.lost, Outcome.too_late] {
     close_lead(user, inn, outcome)
     reopen_lead(pat, inn)

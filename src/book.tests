@@ -2,11 +2,11 @@
 // each one. The model shares no code with the server, and counts days from March 1, 2027.
 import calls { Edit }
 import server/scenarios { TestClient, kill, start, wait }
-import ../share/lead { Outcome }
+import ../share/lead { Outcome, Outreach }
 import ../share/tally { Approach, Tally }
 import ../share/timing { Day, Milestone, MilestoneKind, Stage, day }
 import ./account { signed_in }
-import ./history
+import ./history { correct }
 import ./leads { assign_lead, close_lead, reopen_lead }
 import ./main { play }
 import ./people { disable, enable, id_of, invited, partner }
@@ -20,13 +20,20 @@ type Offset = Int where -60 <= it <= 40
 type Length = Int where 1 <= it <= 60
 type Slot = Int where 0 <= it <= 2
 
-data Plan { studio: Studio, funding: Offset, length: Length, assignee: Who? }
+data Plan {
+  studio: Studio,
+  funding: Offset,
+  length: Length,
+  assignee: Who?,
+  calls: [(Offset, Length?); 3],
+}
 
 type Deed =
   | complete(MilestoneKind, Offset)
   | move(Studio)
   | assign(Who?)
-  | call(Offset)
+  | call(Offset, gap: Length?)
+  | correct(call: Slot, Offset)
   | close(Outcome)
   | reopen
   | delete
@@ -37,6 +44,8 @@ type Step = work(Who, Slot, Deed) | oversee(Slot, Deed) | bo_leaves_or_returns |
 
 data Dates { announced: Int, actual: Int? = none }
 
+data Rung { on: Int, again: Int? }
+
 data Row {
   id: Text,
   studio: Studio,
@@ -44,7 +53,7 @@ data Row {
   layout: Dates,
   assignee: Who? = none,
   outcome: Outcome? = none,
-  calls: List<Int> = [],
+  calls: List<Rung> = [],
   history_size: Int = 1,
 }
 
@@ -60,7 +69,12 @@ fn Model.apply(edit self, who: Who, at: Int, deed: Deed) -> Bool {
     :complete(:layout, on) if on <= @today => row.layout.actual = on
     :move(studio) => row.studio = studio
     :assign(to) if is_partner and is_open and not (to == :bo and @has_bo_left) => row.assignee = to
-    :call(on) if may_work and on <= @today => row.calls.push(on)
+    :call(on, gap) if may_work and on <= @today =>
+      row.calls.push(Rung { on, again: gap.map(days => on + days) })
+    :correct(call, on) if (may_work or is_partner) and on <= @today => {
+      if row.calls[call].again is some(again) and again <= on { return false }
+      row.calls[call].on = on
+    }
     :close(outcome) if may_work => row.outcome = outcome
     :reopen if is_partner and not is_open => row.outcome = none
     :delete if is_partner and is_open => {
@@ -118,8 +132,15 @@ fn Model.stage(self, row: Row) -> Stage {
 
 fn Model.approach(self, row: Row) -> Approach {
   (opens, closes) = @window(row)
-  first = row.calls.min() else return :not_called
+  first = row.calls.map(it => it.on).min() else return :not_called
   if first > closes { :after_window } else if first >= opens { :in_window } else { :before_window }
+}
+
+// The sort is stable, so of two calls on one day, the one that was logged later comes last.
+fn Row.outreach(self) -> Outreach? {
+  in_order = @calls.sorted_by(it => it.on)
+  (first, latest) = (try in_order.first(), try in_order.last())
+  Outreach { first: date(first.on), last: date(latest.on), again: latest.again.map(date) }
 }
 
 // The closed leads of each group that has any.
@@ -151,8 +172,8 @@ fn name_of(who: Who) -> Text {
   if who is :pat { "Partner" } else { who.name }
 }
 
-fn Office.send(self, who: Who, id: Text, deed: Deed) {
-  client = @clients[Int(who)]
+fn Office.send(self, who: Who, row: Row, deed: Deed) {
+  (client, id) = (@clients[Int(who)], row.id)
   match deed {
     :complete(kind, on) => record_actual(client, id, kind, "{date(on)}")
     :move(studio) => {
@@ -161,7 +182,9 @@ fn Office.send(self, who: Who, id: Text, deed: Deed) {
       _ = client.send(Server.projects.update(id, Edit.of(was, moved)))
     }
     :assign(to) => assign_lead(client, id, to.map(it => @people[Int(it)]))
-    :call(on) => client.send(Server.history.log_call(id, date(on), "", none))
+    :call(on, gap) =>
+      client.send(Server.history.log_call(id, date(on), "", gap.map(days => date(on + days))))
+    :correct(call, on) => correct(client, id, call, "{date(row.calls[call].on)}", "{date(on)}")
     :close(outcome) => close_lead(client, id, outcome, "Why it was {outcome.name}")
     :reopen => reopen_lead(client, id)
     :delete => delete_project(client, id)
@@ -169,13 +192,14 @@ fn Office.send(self, who: Who, id: Text, deed: Deed) {
 }
 
 fn try_in_both(office: Office, edit model: Model, who: Who, slot: Slot, deed: Deed) {
-  id = copy (model.rows.get(slot) else return).id
+  row = copy (model.rows.get(slot) else return)
+  if deed is :correct(call, _) and call >= row.calls.size { return }
   if who is :bo and model.has_bo_left {
-    expect office.send(who, id, deed) fails e and e.kind is :signed_out
+    expect office.send(who, row, deed) fails e and e.kind is :signed_out
   } else if model.apply(who, slot, deed) {
-    office.send(who, id, deed)
+    office.send(who, row, deed)
   } else {
-    expect office.send(who, id, deed) fails e and e.kind is :forbidden | :invalid
+    expect office.send(who, row, deed) fails e and e.kind is :forbidden | :invalid
   }
 }
 
@@ -188,6 +212,7 @@ fn compare_projects(office: Office, model: Model) {
     expect stage == model.stage(row)
     expect found.summary.architect == row.studio.name
     expect found.summary.consultant == row.assignee.map(name_of)
+    expect found.summary.outreach == row.outreach()
     expect found.history_size == row.history_size
 
     debrief = row.outcome.map(outcome => "Why it was {outcome.name}")
@@ -238,6 +263,7 @@ test "the server agrees with a plain model of the book" (plans: [Plan; 3], steps
       )
       model.rows.push(Row { id, studio: plan.studio, funding, layout })
       try_in_both(office, edit model, :pat, slot, :assign(plan.assignee))
+      for (on, gap) in plan.calls { try_in_both(office, edit model, :pat, slot, :call(on, gap)) }
     }
 
     for step in steps {

@@ -1,12 +1,13 @@
 // A project's history: what was changed and by whom, and the calls and notes that people add.
-import calls
+import calls { Seen }
 import server/backend { ServerZone, Tx, User }
-import ../share/lead { Outcome, Outreach }
+import ../share/lead { Outcome }
 import ../share/texts { Note, Paragraph }
 import ../share/timing { Day, Milestone, MilestoneKind }
 import ./access
 import ./account
 import ./calendar
+import ./call_log
 import ./state { Entry, Event, Project, State }
 import ./truth
 
@@ -77,20 +78,51 @@ export mutation log_call(
       and day <= truth.today(zone, (old tx).now)
       and (again is not some(next) or day < next))
   claim if succeeds { truth.records(old db, db, id, :called(day, text, again)) }
-  claim if succeeds and found is some(was) {
-    truth.saves_just(old db, db, id, Project {
-      ..was,
-      outreach: Outreach.with_call(was.outreach, day, again),
-    })
-  }
+  claim if succeeds { truth.sets_outreach(old db, db, id) }
 
-  var project = access.project(db, access.writer(tx), id, :call)
+  project = access.project(db, access.writer(tx), id, :call)
   calendar.check_has_come(day, calendar.today(zone, tx.now), "day")
   if again is some(next) and next <= day {
     fail calls.invalid("Choose a day after this call.", field: "again")
   }
 
-  project.outreach = Outreach.with_call(project.outreach, day, again)
-  db.projects.put(id, project)
   record(edit db, edit tx, id, :called(day, text, again))
+  db.projects.put(id, Project { ..project, outreach: call_log.outreach(db, id) })
+}
+
+// `call_id` is the id of the call's entry, and `seen` is the day that the call had on the screen.
+export mutation correct_call(
+  edit db: State,
+  edit tx: Tx,
+  zone: ServerZone,
+  id: Text,
+  call_id: Text,
+  seen: Seen<Day>,
+  day: Day,
+) {
+  claim succeeds
+    == ((old db).projects.row(id) is some(was)
+      and (truth.is_partner(old tx) or truth.may_work_on(old tx, was))
+      and truth.calls_of(old db, id).first_where(it => it.id == call_id) is some(call)
+      and call.day == seen.value
+      and day <= truth.today(zone, (old tx).now)
+      and (call.again is not some(next) or day < next))
+  claim if succeeds and day != seen.value {
+    truth.records(old db, db, id, :call_corrected(call_id, seen.value, day))
+      and truth.sets_outreach(old db, db, id)
+  }
+
+  project = access.project(db, access.writer(tx), id, :correct_call)
+  calls_so_far = call_log.list(db, id)
+  call = calls_so_far.first_where(it => it.id == call_id)
+    else fail calls.not_found("That call isn't in this project's history.")
+  seen.check_unchanged(call.day)
+  calendar.check_has_come(day, calendar.today(zone, tx.now), "day")
+  if call.again is some(next) and next <= day {
+    fail calls.invalid("Choose a day before this call's call-back.", field: "day")
+  }
+
+  if day == call.day { return }
+  record(edit db, edit tx, id, :call_corrected(call_id, call.day, day))
+  db.projects.put(id, Project { ..project, outreach: call_log.outreach(db, id) })
 }

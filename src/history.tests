@@ -1,5 +1,7 @@
+import tasks
 import test_tabs { css }
 import server/scenarios { TestClient }
+import ../share/lead { Outreach }
 import ../share/timing { day, milestone }
 import ./leads { Firm, assign_lead, close_lead, firm_with_a_lead }
 import ./main { play }
@@ -12,6 +14,17 @@ with scenarios
 pub fn call_on(client: TestClient, id: Str, date: Str, again: Str = "") {
   next = if again == "" { none } else { some(day(again)) }
   client.send(Server.history.log_call(id, day(date), "", next))
+}
+
+// These are in the order that they were logged.
+fn call_ids(client: TestClient, id: Str) -> List<Text> {
+  entries = client.send(Server.history.list(id))
+  entries.filter(it => it.happening is :called(..)).map(it => copy it.id).reversed()
+}
+
+pub fn correct(client: TestClient, id: Str, position: Int, from: Str, to: Str) {
+  call_id = call_ids(client, id)[position]
+  client.send(Server.history.correct_call(id, call_id, Seen.of(day(from)), day(to)))
 }
 
 test "anyone adds a note, but only the assigned consultant or a partner logs a call" {
@@ -42,9 +55,88 @@ test "the latest call sets the follow-up, whichever is logged last" {
     call_on(ann, hall, "2027-02-05", again: "2027-02-19")
     expect summary_of(ann, hall).outreach
       == Outreach { first: day("2027-02-05"), last: day("2027-02-20"), again: day("2027-03-10") }
+
     call_on(ann, hall, "2027-03-01")
     expect summary_of(ann, hall).outreach
       == Outreach { first: day("2027-02-05"), last: day("2027-03-01"), again: none }
+  })
+}
+
+// ## Corrections
+
+fn firm_with_two_calls() -> Firm {
+  firm = firm_with_a_lead()
+  call_on(firm.ann, firm.hall, "2027-02-10", again: "2027-02-26")
+  call_on(firm.ann, firm.hall, "2027-02-20", again: "2027-03-15")
+  firm
+}
+
+test "a lead goes by the corrected days, and of two calls on one day by the later one" {
+  play(() => {
+    Firm { ann, hall, .. } = firm_with_two_calls()
+    correct(ann, hall, 1, from: "2027-02-20", to: "2027-02-05")
+    expect summary_of(ann, hall).outreach
+      == Outreach { first: day("2027-02-05"), last: day("2027-02-10"), again: day("2027-02-26") }
+
+    correct(ann, hall, 1, from: "2027-02-05", to: "2027-02-10")
+    expect summary_of(ann, hall).outreach
+      == Outreach { first: day("2027-02-10"), last: day("2027-02-10"), again: day("2027-03-15") }
+
+    // A new call doesn't bring back the days as they were logged.
+    call_on(ann, hall, "2027-02-15")
+    expect summary_of(ann, hall).outreach
+      == Outreach { first: day("2027-02-10"), last: day("2027-02-15"), again: none }
+  })
+}
+
+test "a correction that's refused, or that changes nothing, saves nothing" {
+  play(() => {
+    (Firm { ann, hall, .. }, bo) = (firm_with_two_calls(), consultant("bo"))
+    before = (summary_of(ann, hall), ann.send(Server.history.list(hall)))
+    expect correct(ann, hall, 1, from: "2027-02-20", to: "2027-03-02") fails e
+      and e.message == "That day hasn't come yet."
+    expect correct(ann, hall, 0, from: "2027-02-10", to: "2027-02-26") fails e
+      and e.message == "Choose a day before this call's call-back."
+    for position, from in ["2027-02-10", "2027-02-20"] {
+      expect correct(bo, hall, position, from, to: "2027-02-01") fails e and e.kind is :forbidden
+    }
+
+    expect correct(ann, hall, 1, from: "2027-02-19", to: "2027-02-18") fails e
+      and e.code == "changed_elsewhere"
+    correct(ann, hall, 1, from: "2027-02-20", to: "2027-02-20")
+    expect (summary_of(ann, hall), ann.send(Server.history.list(hall))) == before
+  })
+}
+
+test "only a call is corrected, and only through its own project" {
+  play(() => {
+    Firm { pat, hall, .. } = firm_with_two_calls()
+    inn = add_project(pat, summary_of(pat, hall).architect_id, "Inn")
+    oldest = pat.send(Server.history.list(hall)).reversed()[0].id
+    (id, call_id) = each((copy hall, copy oldest), (copy inn, copy call_ids(pat, hall)[0]))
+    correction =
+      Server.history.correct_call(id, call_id, Seen.of(day("2027-02-10")), day("2027-02-01"))
+    expect pat.send(correction) fails e and e.kind is :not_found
+  })
+}
+
+test "of two corrections to a call at the same moment, exactly one stands" {
+  play(() => {
+    simulate(only: [], () => {
+      Firm { pat, ann, hall, .. } = firm_with_two_calls()
+      (call_id, seen) = (copy call_ids(pat, hall)[1], Seen.of(day("2027-02-20")))
+      days = [day("2027-02-18"), day("2027-02-19")]
+      replies = tasks.map_index(3, i => match i {
+        0 => pat.post_call(Server.history.correct_call(hall, call_id, seen, days[0]))
+        1 => ann.post_call(Server.history.correct_call(hall, call_id, seen, days[1]))
+        else => ann.post_call(Server.history.log_call(hall, day("2027-02-01"), "", none))
+      })
+
+      outreach = summary_of(pat, hall).outreach else panic("not called")
+      expect outreach.first == day("2027-02-01") and days.has(outreach.last)
+      expect replies.map(reply => reply.status() == 200)
+        == [outreach.last == days[0], outreach.last == days[1], true]
+    })
   })
 }
 

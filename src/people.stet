@@ -172,8 +172,8 @@ fn withdraw_all_from(staff: Staff, edit db: State, edit tx: Tx, sender_id: Str) 
   }
 }
 
-// Removes someone who hasn't accepted, which ends their link and frees their address and name. Their
-// row in `names` stays, since a lead may have been given to them.
+// Removes someone who hasn't accepted, which ends their link and frees their address and name.
+// Their row in `names` stays, since a lead may have been given to them.
 fn end_invitation(staff: Staff, edit db: State, edit tx: Tx, id: Str) {
   revise(edit db, id)
   members.withdraw_invitation(edit tx, id, members.as_staff(staff), database)

@@ -39,17 +39,19 @@ pub fn has_only_partners_invitations(after: State, tx: Tx) -> Bool {
   })
 }
 
+// A lead's first and latest call take their days from its history, by `ties_outreach_to_history`.
 pub fn has_only_past_days(before: State, after: State, now: Moment) -> Bool {
   after.projects.all_changes(before.projects, (_, was, saved) => {
     is_old_or_past(was?.schedule.funding.actual, saved?.schedule.funding.actual, now)
       and is_old_or_past(was?.schedule.layout.actual, saved?.schedule.layout.actual, now)
       and is_old_or_past(was?.lead.closing?.day, saved?.lead.closing?.day, now)
-      and is_old_or_past(was?.outreach?.first, saved?.outreach?.first, now)
-      and is_old_or_past(was?.outreach?.last, saved?.outreach?.last, now)
   })
     and after.history.all_changes(before.history, (_, _, new_entry) => {
       entry = new_entry else return true
-      entry.at <= now and (entry.event is not :called(day, _, _) or has_come(day, now))
+      entry.at <= now and match entry.event {
+        :called(day, _, _) | :call_corrected(_, _, day) => has_come(day, now)
+        else => true
+      }
     })
 }
 
@@ -115,6 +117,14 @@ pub fn calls_only_own_leads(before: State, after: State, user_id: Str) -> Bool {
     and after.projects.all_changes(before.projects, (_, old_project, new_project) => {
       new_project?.outreach == old_project?.outreach or old_project?.lead.assignee_id == user_id
     })
+}
+
+pub fn corrects_only_own_open_leads(before: State, after: State, user_id: Str) -> Bool {
+  after.history.all_changes(before.history, ((project_id, _), _, entry) => {
+    if entry?.event is not some(:call_corrected(..)) { return true }
+    lead = before.projects.get(project_id)?.lead else return false
+    lead.assignee_id == user_id and lead.closing is none
+  })
 }
 
 pub fn ties_outreach_to_history(before: State, after: State) -> Bool {

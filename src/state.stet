@@ -195,6 +195,12 @@ pub State is saved_state.Stored {
     )
     proved require kept_calls
 
+    kept_corrections = tx.keeps_rule(
+      "only a partner or an open lead's consultant corrects a call",
+      is_partner or rules.corrects_only_own_open_leads(before, after, tx.user_id),
+    )
+    proved require kept_corrections
+
     kept_outreach = tx.keeps_rule(
       "a lead's first call, latest call and call-back agree with its history",
       rules.ties_outreach_to_history(before, after),

@@ -158,13 +158,19 @@ test "nothing happens on a day that hasn't come" {
   closing = Closing { ..won_by(user), day: date }
   expect rule_against_change(user, "hall", it => { it.lead.closing = closing }) == rule
 
+  // The history has no call on a later day, so a lead can't have one either.
   for (first, last) in [(date, today), (today, date)] {
     outreach = Outreach { first, last, again: day("2027-04-01") }
     expect rule_against(user, it => {
       add_to_calls(edit it, "hall", user, :called(today, "", day("2027-04-01")))
       revise(edit it, "hall", project => { project.outreach = outreach })
-    }) == rule
+    }) == rule.map(_ => "a lead's first call, latest call and call-back agree with its history")
   }
+
+  expect rule_against(user, it => {
+    add_to_calls(edit it, "hall", user, :called(today, "", none))
+    add_to_calls(edit it, "hall", user, :call_corrected("2", today, date))
+  }) == rule
 
   call: Event = :called(date, "", day("2027-04-01"))
   note = Entry { ..entry(user, :noted("Hello")), at: date.start_of_day() }
@@ -239,6 +245,18 @@ test "only the assigned consultant or a partner logs a call" {
   expect rule_against("bo", it => it.history.put(("hall", "2"), entry("bo", call))) == rule
   outreach = Outreach { first: monday, last: monday, again: none }
   expect rule_against_change("bo", "hall", it => { it.outreach = outreach }) == rule
+}
+
+test "only a partner or an open lead's consultant corrects a call" {
+  rule = "only a partner or an open lead's consultant corrects a call"
+  correction: Event = :call_corrected("1", day("2027-02-01"), day("2027-02-02"))
+  (user, id) = (each("ann", "bo", "pat"), each("hall", "inn"))
+  broken = rule_against(user, it => add_to_calls(edit it, id, user, correction))
+  expect if user == "pat" or (user, id) == ("ann", "hall") {
+    broken is none
+  } else {
+    broken == rule
+  }
 }
 
 test "a lead's first call, latest call and call-back agree with its history" {

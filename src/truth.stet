@@ -108,6 +108,15 @@ pub spec fn calls_of(db: State, project_id: Str) -> [Call] {
   })
 }
 
+// This project's first call, latest call and call-back now agree with its history. Nothing else
+// about it has changed, and nor has any other project.
+pub spec fn sets_outreach(before: State, after: State, id: Str) -> Bool {
+  before.projects.row(id) is some(was)
+    and after.projects.row(id) is some(saved)
+    and lead.sums_up(saved.outreach, calls_of(after, id))
+    and saves_just(before, after, id, Project { ..was, outreach: saved.outreach })
+}
+
 // ## Replies
 
 pub spec fn projects_of(db: State, architect_id: Str) -> [(Text, Project)] {

@@ -113,9 +113,7 @@ view PersonMenu(person: Person, everyone: [Person]) {
   <menus.Menu class="ghost icon small" aria-label="Change {person.name}">
     view label() { <Icon name={icons.ellipsis}/> }
     for role in Role.all if role != person.role {
-      <menus.MenuItem on.click={set_role(role)}>
-        "Make {role.name}"
-      </menus.MenuItem>
+      <menus.MenuItem on.click={set_role(role)}>"Make {role.name}"</menus.MenuItem>
     }
     if person.is_disabled {
       <menus.MenuItem on.click={await Server.people.set_disabled(person.id, @decision.seen, false)}>
