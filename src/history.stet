@@ -11,7 +11,8 @@ import ./call_log
 import ./state { Entry, Event, Project, State }
 import ./truth
 
-// An Event as the page shows it, with a name in place of an id.
+// An Event as the page shows it, with a name in place of an id. A call has the day that it was
+// logged with, and `corrected` is the day that it has now, if that's another.
 pub type Happening =
   | recorded
   | corrected
@@ -20,7 +21,7 @@ pub type Happening =
   | taken_back
   | closed(Outcome)
   | reopened
-  | called(day: Day, text: Text, again: Day?)
+  | called(day: Day, text: Text, again: Day?, corrected: Day?)
   | call_corrected(was: Day, now: Day)
   | noted(Text)
 
@@ -33,10 +34,11 @@ pub fn record(edit db: State, edit tx: Tx, project_id: Str, take event: Event) {
 // The newest entry comes first.
 export query list(user: User, db: State, id: Text) -> List<ListedEntry> {
   _ = access.project(db, access.reader(user), id, :read)
-  db.history.all().under(id).reversed().map(row => listed(db, row.key().1, row.value()))
+  call_days = Map.of(call_log.list(db, id), call => (copy call.id, call.day))
+  db.history.all().under(id).reversed().map(row => listed(db, call_days, row.key().1, row.value()))
 }
 
-fn listed(db: State, id: Str, entry: Entry) -> ListedEntry {
+fn listed(db: State, call_days: Map<Text, Day>, id: Str, entry: Entry) -> ListedEntry {
   happening: Happening = match entry.event {
     :recorded => :recorded
     :corrected => :corrected
@@ -45,7 +47,8 @@ fn listed(db: State, id: Str, entry: Entry) -> ListedEntry {
     :taken_back => :taken_back
     :closed(outcome) => :closed(outcome)
     :reopened => :reopened
-    :called(day, text, again) => :called(day, text, again)
+    :called(day, text, again) =>
+      :called(day, text, again, if call_days.get(id) == day { none } else { call_days.get(id) })
     :call_corrected(_, was, now) => :call_corrected(was, now)
     :noted(text) => :noted(text)
   }

@@ -1,6 +1,6 @@
 import tasks
 import test_tabs { css }
-import server/scenarios { TestClient }
+import server/scenarios { TestClient, wait }
 import ../share/lead { Outreach }
 import ../share/timing { day, milestone }
 import ./leads { Firm, assign_lead, close_lead, firm_with_a_lead }
@@ -182,16 +182,64 @@ test "a partner corrects a call's day on a closed lead, and the results follow" 
     call_on(ann, hall, "2026-02-10")
     close_lead(ann, hall, :lost, "Too dear.")
     expect pat.send(Server.results.get(none)).leads.map(it => it.approach) == [:before_window]
+    expect not ann.open_tab("/projects/{hall}")
+      .is_visible("Correct the day of the call on Feb 10, 2026")
+    expect correct(ann, hall, 0, from: "2026-02-10", to: "2027-02-10") fails e
+      and e.message == "This lead has been closed."
+    lead = summary_of(ann, hall).lead
 
     office = pat.open_tab("/projects/{hall}")
     office.click("Correct the day of the call on Feb 10, 2026")
     office.type("Called on", "2027-02-10")
     office.click("Save day")
     expect pat.send(Server.results.get(none)).leads.map(it => it.approach) == [:in_window]
+    expect summary_of(ann, hall).lead == lead and lead.closing?.day == day("2027-03-01")
+    expect ann.send(Server.projects.one(hall)).debrief == "Too dear."
     expect office.texts(css(".happening"))[..3] == [
       "Partner changed the day of a call from Feb 10, 2026 to Feb 10, 2027.",
       "ann closed the lead as lost.",
       "ann called on Feb 10, 2026 (corrected to Feb 10, 2027).",
     ]
+  })
+}
+
+test "a consultant corrects a call twice, and the call-back follows" with test_tabs {
+  play(() => {
+    Firm { ann, hall, .. } = firm_with_two_calls()
+    tab = ann.open_tab("/projects/{hall}")
+    tab.click("Correct the day of the call on Feb 20, 2027")
+    tab.type("Called on", "2027-03-02")
+    tab.click("Save day")
+    expect tab.is_visible("That day hasn't come yet.")
+    tab.type("Called on", "2027-02-05")
+    tab.click("Save day")
+    expect tab.is_visible("Call back: 3 days overdue")
+
+    tab.click("Correct the day of the call on Feb 5, 2027")
+    expect tab.value("Called on") == "2027-02-05"
+    tab.type("Called on", "2027-02-10")
+    tab.click("Save day")
+    expect tab.is_visible("Call back in 14 days")
+    expect tab.texts(css(".happening"))[..4] == [
+      "ann changed the day of a call from Feb 5, 2027 to Feb 10, 2027.",
+      "ann changed the day of a call from Feb 20, 2027 to Feb 5, 2027.",
+      "ann called on Feb 20, 2027 (corrected to Feb 10, 2027), and will call again on Mar 15, 2027.",
+      "ann called on Feb 10, 2027, and will call again on Feb 26, 2027.",
+    ]
+    expect consultant("bo").open_tab("/projects/{hall}").count(css("ol button")) == 0
+  })
+}
+
+test "someone who corrects a call that a colleague has just corrected is stopped" with test_tabs {
+  play(() => {
+    Firm { pat, ann, hall, .. } = firm_with_two_calls()
+    office = pat.open_tab("/projects/{hall}")
+    office.click("Correct the day of the call on Feb 20, 2027")
+    office.type("Called on", "2027-02-18")
+    correct(ann, hall, 1, from: "2027-02-20", to: "2027-02-19")
+    wait(each(0s, 5s))
+    office.click("Save day")
+    expect office.has_text(css("dialog"), "has changed since")
+    expect summary_of(ann, hall).outreach?.last == day("2027-02-19")
   })
 }

@@ -1,6 +1,9 @@
-// The form that logs a call to a project's architect.
+// The forms that log a call to a project's architect, and correct its day.
+import calls
+import locale
 import time { Date }
 import widgets/dialog
+import ../../share/timing { Day }
 import ../../src/book { Summary }
 import ../../src/history
 import ./parts { Field }
@@ -27,4 +30,39 @@ pub view CallDialog(project: Summary, today: Date, on.close) {
       </footer>
     </form>
   </dialog.Dialog>
+}
+
+// `day` is the one that the call has now.
+pub view CorrectCall(project_id: Str, call_id: Str, day: Day) {
+  live decision = calls.deciding_on(day)
+  var is_asking = false
+
+  <button
+    class="ghost small"
+    aria-label="Correct the day of the call on {locale.date(day)}"
+    on.click={@is_asking = true}
+  >
+    "Correct the day"
+  </button>
+  if @is_asking {
+    <dialog.Dialog aria-label="When was the call?" on.close={@is_asking = false}>
+      <form
+        key={call_id}
+        on.submit={
+          await Server.history.correct_call(project_id, call_id, @decision.seen, form)
+          @is_asking = false
+        }
+      >
+        <h2>"When was the call?"</h2>
+        <p class="muted">
+          "The book has it on {locale.date(day)}. The history will show the change."
+        </p>
+        <Field label="Called on" name="day" type="date" value={day} required/>
+        <footer>
+          <button type="button" on.click={@is_asking = false}>"Cancel"</button>
+          <button class="primary">"Save day"</button>
+        </footer>
+      </form>
+    </dialog.Dialog>
+  }
 }

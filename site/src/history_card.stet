@@ -3,14 +3,16 @@ import icons { Icon }
 import locale
 import ../../share/timing { Day, Milestone }
 import ../../src/history { Happening, ListedEntry }
+import ../../src/projects { ProjectPage }
+import ./call_dialog { CorrectCall }
 
-pub view HistoryCard(project_id: Str, entries: [ListedEntry]) {
+pub view HistoryCard(found: ProjectPage, entries: [ListedEntry]) {
   <div class="card stack">
     <h2>"History"</h2>
     <form
-      key={project_id}
+      key={found.summary.id}
       on.submit={
-        await Server.history.add_note(project_id, form)
+        await Server.history.add_note(found.summary.id, form)
         form.reset()
       }
     >
@@ -26,21 +28,26 @@ pub view HistoryCard(project_id: Str, entries: [ListedEntry]) {
       <button>"Add note"</button>
     </form>
     <ol>
-      for entry in entries { <EntryRow entry={entry}/> }
+      for entry in entries { <EntryRow found={found} entry={entry}/> }
     </ol>
   </div>
 }
 
-view EntryRow(entry: ListedEntry) {
+view EntryRow(found: ProjectPage, entry: ListedEntry) {
   <li>
     <span class="mark"><HappeningIcon happening={entry.happening}/></span>
     <div>
       <p class="happening"><strong>{entry.author}</strong>" {describe(entry.happening)}"</p>
       match entry.happening {
-        :noted(text) | :called(_, text, _) if not text.is_blank() => <p class="typed">{text}</p>
+        :noted(text) | :called(_, text, _, _) if not text.is_blank() => <p class="typed">{text}</p>
         else => {}
       }
-      <small class="muted">{locale.date_time(entry.at)}</small>
+      <div class="row">
+        <small class="muted">{locale.date_time(entry.at)}</small>
+        if found.allowed.has(:correct_call) and entry.happening is :called(day, _, _, corrected) {
+          <CorrectCall project_id={found.summary.id} call_id={entry.id} day={corrected else day}/>
+        }
+      </div>
     </div>
   </li>
 }
@@ -65,13 +72,18 @@ fn describe(happening: Happening) -> Text {
     :taken_back => "took the lead back."
     :closed(outcome) => "closed the lead as {outcome.label.lower_ascii()}."
     :reopened => "reopened the lead."
-    :called(day, _, none) => "called on {locale.date(day)}."
-    :called(day, _, some(again)) =>
-      "called on {locale.date(day)}, and will call again on {locale.date(again)}."
+    :called(day, _, none, corrected) => "called on {call_day(day, corrected)}."
+    :called(day, _, some(again), corrected) =>
+      "called on {call_day(day, corrected)}, and will call again on {locale.date(again)}."
     :call_corrected(was, now) =>
       "changed the day of a call from {locale.date(was)} to {locale.date(now)}."
     :noted(_) => "added a note."
   }
+}
+
+fn call_day(logged: Day, corrected: Day?) -> Text {
+  day = corrected else return locale.date(logged)
+  "{locale.date(logged)} (corrected to {locale.date(day)})"
 }
 
 fn date_changes(milestone: Str, was: Milestone, now: Milestone) -> Text {

@@ -33,7 +33,7 @@ view ProjectScreen(id: Text) at "/projects/{id}" in Shell {
       <LeadCard found={@found}/>
       <ArchitectCard project={@project} practice={@found.practice}/>
     </aside>
-    <HistoryCard project_id={id} entries={@entries}/>
+    <HistoryCard found={@found} entries={@entries}/>
   </div>
 }
 
