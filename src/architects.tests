@@ -2,7 +2,7 @@ import test_tabs { css }
 import server/scenarios { wait }
 import ../share/timing { milestone }
 import ./main { play }
-import ./people { consultant }
+import ./people { consultant, partner }
 import ./projects { add_architect, add_project, placement }
 
 with scenarios
@@ -86,4 +86,27 @@ test "two people edit an architect at once, and both changes are kept" with test
     expect second.texts(css(".contact li")) == ["+44 113 496 0102", "studio@holt.example"]
     expect second.attribute("+44 113 496 0102", "href") == "tel:+441134960102"
   })
+}
+
+// ## Phone links
+
+// Returns where the number leads on a project's screen, which has to show it as it was typed.
+fn phone_link(phone: Str) -> Text? {
+  pat = partner()
+  holt = pat.send(Server.architects.add(Practice { name: "Holt", phone }))
+  tab = pat.open_tab("/projects/{add_project(pat, holt, "Hall")}")
+  expect tab.texts(css(".contact li")) == [phone]
+  if tab.count(css(".contact a")) == 0 { none } else { tab.attribute(css(".contact a"), "href") }
+}
+
+test "a phone number is shown as it was typed, and its link dials just the number" with test_tabs {
+  (phone, link) = each(
+    ("+44 (0)113 496 0102", some("tel:+441134960102")),
+    ("(0113) 496-0102", some("tel:01134960102")),
+    ("0113 496 0102 ext. 23", some("tel:01134960102")),
+    ("0113 496 0102 / 0113 496 0103", some("tel:01134960102")),
+    ("Ask at reception", none),
+  )
+
+  play(() => { expect phone_link(phone) == link.map(it => Text(it)) })
 }
