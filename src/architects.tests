@@ -95,7 +95,7 @@ fn phone_link(phone: Str) -> Text? {
   pat = partner()
   holt = pat.send(Server.architects.add(Practice { name: "Holt", phone }))
   tab = pat.open_tab("/projects/{add_project(pat, holt, "Hall")}")
-  expect tab.texts(css(".contact li")) == [phone]
+  expect tab.texts(css(".contact li")).join("") == phone
   if tab.count(css(".contact a")) == 0 { none } else { tab.attribute(css(".contact a"), "href") }
 }
 
@@ -109,4 +109,53 @@ test "a phone number is shown as it was typed, and its link dials just the numbe
   )
 
   play(() => { expect phone_link(phone) == link.map(it => Text(it)) })
+}
+
+type Digit = Int where 0 <= it <= 9
+
+table Spacing | text: Str {
+  together    | ""
+  space       | " "
+  hyphen      | "-"
+  dot         | "."
+  bracket     | ") "
+  plus        | "+"
+  hidden      | "\u{202C}"
+}
+
+table Ending | text: Str {
+  nothing    | ""
+  extension  | "x23"
+  russian    | "доб. 23"
+  pause      | ",23"
+  second     | "/ +44 496"
+  hash       | "#23"
+}
+
+// `(0)` is written before the digit at `trunk_at`, if there's one there.
+test "however a number is written out, its link has the digits that it was made from" (
+  is_international: Bool,
+  digits: [(Digit?, Spacing); 6],
+  trunk_at: Digit,
+  ending: Ending,
+) with test_tabs {
+  var phone = if is_international { "+" } else { "" }, wanted = ""
+  for i, (drawn, spacing) in digits {
+    digit = drawn else continue
+    if i == trunk_at {
+      phone += "(0)"
+      if not is_international { wanted += "0" }
+    }
+
+    phone += "{digit}{spacing.text}"
+    wanted += "{digit}"
+  }
+
+  link = if wanted == "" {
+    none
+  } else {
+    some("tel:{if is_international { "+" } else { "" }}{wanted}")
+  }
+
+  play(() => { expect phone_link("{phone}{ending.text}".trim()) == link })
 }
