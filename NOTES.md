@@ -1,7 +1,7 @@
 # Notes
 
 ## Open questions
-- **Should a phone number have a fixed form?** It's free text, and its link only drops the spaces. So the link for "+44 (0)113 496 0102" keeps the 0, and one for a number with an extension keeps that too.
+None.
 
 ## Rules that must always hold
 
@@ -59,3 +59,4 @@
 - People who already share a name keep it until they change it. Respelling it, even just in case, is a change, and is refused while someone else has it.
 - A partner whom ADMIN_EMAIL adds is never refused, and gets the first free name of "Partner", "Partner 2" and so on.
 - Names of architects, and of one architect's projects, count as the same if they differ only in case or in the spaces around them.
+- A phone number is shown as it was typed. Its link stops at the first letter, comma, slash or #, and keeps only the digits and a leading +, which is one that comes before any digit, as in "(+44) 113". In such a number, "(0)" is dropped. With no digits left, there's no link.

@@ -105,6 +105,8 @@ test "a phone number is shown as it was typed, and its link dials just the numbe
     ("(0113) 496-0102", some("tel:01134960102")),
     ("0113 496 0102 ext. 23", some("tel:01134960102")),
     ("0113 496 0102 / 0113 496 0103", some("tel:01134960102")),
+    ("(+44) (0)113 496 0102", some("tel:+441134960102")),
+    ("０１１３ 496 0102", some("tel:01134960102")),
     ("Ask at reception", none),
   )
 

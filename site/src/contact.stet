@@ -1,5 +1,6 @@
 // How to reach an architect.
 import icons { Icon }
+import unicode
 import ../../share/practice { Practice }
 
 pub view Contact(practice: Practice) {
@@ -10,7 +11,11 @@ pub view Contact(practice: Practice) {
     if not practice.phone.is_blank() {
       <li>
         <Icon name={icons.phone}/>
-        <a href={dial(practice.phone)}>{practice.phone}</a>
+        if dial(practice.phone) is some(link) {
+          <a href={link}>{practice.phone}</a>
+        } else {
+          {practice.phone}
+        }
       </li>
     }
     if practice.email is some(address) {
@@ -24,8 +29,24 @@ pub view Contact(practice: Practice) {
   if not practice.notes.is_blank() { <p class="typed muted">{practice.notes}</p> }
 }
 
-// A plus sign that's interpolated would be escaped, which not every phone understands.
-fn dial(phone: Str) -> Href {
-  number = phone.replace(" ", "")
-  if number.strip_prefix("+") is some(digits) { "tel:+{digits}" } else { "tel:{number}" }
+// Returns none if there's nothing to dial.
+fn dial(phone: Str) -> Href? {
+  (number, _) = unicode.split_prefix_where(phone, c => not ends_number(c))
+  (before_digits, _) = unicode.split_prefix_where(number, c => not unicode.is_digit(c))
+  is_international = before_digits.has('+')
+
+  // "(0)" marks a digit that's only dialed from inside the country.
+  dialed = if is_international { number.replace("(0)", "") } else { number }
+  var digits = ""
+  for c in dialed.chars {
+    if unicode.digit_value(c) is some(digit) { digits += "{digit}" }
+  }
+
+  if digits.is_empty() { return none }
+
+  // A plus sign that's interpolated would be escaped, which not every phone understands.
+  if is_international { "tel:+{digits}" } else { "tel:{digits}" }
 }
+
+// What follows is an extension, a second number or a remark.
+fn ends_number(c: Char) -> Bool { unicode.is_letter(c) or c is ',' | '/' | '#' }
