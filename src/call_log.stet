@@ -26,7 +26,27 @@ pub fn outreach(db: State, project_id: Str) -> Outreach? {
 fn entries_of(db: State, project_id: Str) -> List<((Text, Text), Entry)> {
   claim identical(result, truth.history_of(db, project_id))
 
-  db.history.all().under(project_id).to_list()
+  found = db.history.all().under(project_id).to_list()
+
+  // The walk and a search of the whole table find the same rows, and both go in the order of keys.
+  spec wanted = truth.history_of(db, project_id)
+  prove found.strictly_sorted((a, b) => a.0 < b.0)
+  prove db.history.entries().strictly_sorted((a, b) => a.0 < b.0)
+  prove wanted.strictly_sorted((a, b) => a.0 < b.0)
+  prove every x in found {
+    any y in db.history.entries() { identical(x, y) }
+  }
+
+  prove every x in found {
+    any y in wanted { identical(x, y) }
+  }
+
+  prove every x in wanted {
+    any y in found { identical(x, y) }
+  }
+
+  proof same_members_sorted(found, wanted, (a, b) => a.0 < b.0)
+  found
 }
 
 // By the id of the call's entry.

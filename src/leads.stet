@@ -109,9 +109,11 @@ export mutation reopen(_: Staff, edit db: State, edit tx: Tx, id: Text, seen: Se
 // Takes back the open leads of someone who has left, so that none waits for a call that won't come.
 pub fn release_all(edit db: State, edit tx: Tx, person_id: Str) {
   claim truth.releases(old db, db, it => it == person_id)
+  claim truth.records_only_releases(old db, db)
 
   theirs = db.projects.all_with_key(it => it.open_lead, person_id).keys()
   for done, id in theirs {
+    invariant truth.records_only_releases(old db, db)
     invariant every other: Text {
       if theirs[..done].has(other) {
         truth.sets_lead(old db, db, other, none, none)

@@ -167,8 +167,24 @@ export mutation withdraw(staff: Staff, edit db: State, edit tx: Tx, id: Text, se
 // Otherwise a partner who has been removed could come back by inviting another address of their
 // own.
 fn withdraw_all_from(staff: Staff, edit db: State, edit tx: Tx, sender_id: Str) {
-  for (id, invited_by) in db.invitations.all().to_list() {
-    if invited_by == sender_id { end_invitation(staff, edit db, edit tx, id) }
+  claim if succeeds { truth.withdraws_invitations(old db, db, sender_id) }
+  claim if succeeds {
+    truth.releases(old db, db, it => truth.is_invited_by(old db, it, sender_id))
+  }
+
+  claim if succeeds { truth.records_only_releases(old db, db) }
+
+  theirs = db.invitations.all().keys().filter(id => db.invitations.get(id) == sender_id)
+  for done, id in theirs {
+    invariant every other: Text {
+      db.invitations.row(other)
+        == if theirs[..done].has(other) { none } else { (old db).invitations.row(other) }
+    }
+
+    invariant truth.releases(old db, db, it => theirs[..done].has(it))
+    invariant truth.records_only_releases(old db, db)
+
+    end_invitation(staff, edit db, edit tx, id)
   }
 }
 

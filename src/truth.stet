@@ -65,6 +65,14 @@ pub spec fn releases(before: State, after: State, has_left: fn(Text) -> Bool) ->
   }
 }
 
+// The history has gained nothing apart from entries for leads that were taken back.
+pub spec fn records_only_releases(before: State, after: State) -> Bool {
+  every key: (Text, Text) {
+    identical(after.history.row(key), before.history.row(key))
+      or after.history.row(key)?.event is some(:taken_back)
+  }
+}
+
 pub spec fn is_invited_by(db: State, id: Str, sender_id: Str) -> Bool {
   db.invitations.row(id) == sender_id
 }
