@@ -16,6 +16,8 @@ export query me(user: User, db: State) -> Me {
 }
 
 export mutation rename(user: User, edit db: State, edit tx: Tx, change: Edit<Name>) -> Name {
+  claim if succeeds { db.names.row(user.id) == result }
+
   name = change.over(me(user, db).name)
   names.give(edit db, tx, user.id, name)
   name

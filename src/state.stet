@@ -131,10 +131,11 @@ pub State is saved_state.Stored {
       is_partner or rules.sets_only_own_name(before, after, tx.user_id),
     )
 
-    tx.guard_rule(
+    kept_names = tx.keeps_rule(
       "no change gives two people the same name",
       rules.gives_only_free_names(before, after, tx),
     )
+    proved require kept_names
 
     tx.guard_rule(
       "an account's revision only goes up",
