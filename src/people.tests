@@ -268,8 +268,7 @@ test "People shows who sent each invitation last, and warns before it's withdraw
       each(("Disable", "Disable their account"), ("Make consultant", "Change their role"))
     office.click("Change quin")
     office.click(choice)
-    expect office.has_text(css("dialog"), "Their waiting invitations will be withdrawn")
-    expect office.has_text(css("dialog"), "They've invited: di.")
+    expect office.has_text(css("dialog"), "Their waiting invitations will be withdrawn: di.")
     office.click("Cancel")
     expect names_in(pat) == ["Partner", "cy", "di", "quin"]
 

@@ -1,5 +1,6 @@
 // The forms that log a call to a project's architect, and correct its day.
 import calls
+import icons { Icon }
 import locale
 import time { Date }
 import widgets/dialog
@@ -42,6 +43,7 @@ pub view CorrectCall(project_id: Str, call_id: Str, day: Day) {
     aria-label="Correct the day of the call on {locale.date(day)}"
     on.click={@is_asking = true}
   >
+    <Icon name={icons.pencil}/>
     "Correct the day"
   </button>
   if @is_asking {

@@ -54,7 +54,7 @@ view PeopleScreen() at "/people" in Shell {
 }
 
 view Standing(person: Person, everyone: [Person]) {
-  "{role_label(person.role)} "
+  <span>"{role_label(person.role)} "</span>
   if person.is_disabled {
     <span class="badge danger">"Disabled"</span>
   } else if person.is_invited {
@@ -69,8 +69,8 @@ view Standing(person: Person, everyone: [Person]) {
 fn invitations_warning(person: Person, everyone: [Person]) -> Text? {
   names = everyone.filter(it => it.sender_id == person.id).map(it => copy it.name)
   if names.is_empty() { return none }
-  "Their waiting invitations will be withdrawn, and any open leads of those they invited will "
-    + "become unassigned. They've invited: {names.join(", ")}."
+  "Their waiting invitations will be withdrawn: {names.join(", ")}. "
+    + "Any open leads that those people were given will become unassigned."
 }
 
 view PersonMenu(person: Person, everyone: [Person]) {
