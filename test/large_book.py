@@ -10,6 +10,7 @@ from concurrent.futures import ThreadPoolExecutor
 
 ARCHITECTS = 300
 PROJECTS_EACH = 10
+CALLS = 1000
 URL = os.environ["URL"]
 browser = urllib.request.build_opener(
     urllib.request.ProxyHandler({}), urllib.request.HTTPCookieProcessor()
@@ -47,9 +48,9 @@ def add_architect_with_projects(number):
         call("projects/add", details=details)
 
 
-def timed(name):
+def timed(name, **arguments):
     start = time.monotonic()
-    result = call(name)
+    result = call(name, **arguments)
     print(f"{name}: {time.monotonic() - start:.3f} s")
     return result
 
@@ -66,6 +67,22 @@ def check_large_book():
 
     # Each architect's delays run from 0 to 9 days, so their median of 4.5 is rounded down to 4.
     assert {lead["forecast"]["closes"]["day"] for lead in leads} == {"2099-01-05"}
+    check_long_history(leads[0]["id"])
+
+
+def check_long_history(project_id):
+    def log_call(_):
+        call("history/log_call", id=project_id, day="2020-02-10", text="x" * 2000, again=None)
+
+    with ThreadPoolExecutor(8) as pool:
+        list(pool.map(log_call, range(CALLS)))
+
+    entries = timed("history/list", id=project_id)
+    assert len(entries) == CALLS + 1
+    call_id = entries[CALLS // 2]["id"]
+    timed("history/correct_call", id=project_id, call_id=call_id, seen="2020-02-10", day="2020-02-05")
+    outreach = call("projects/one", id=project_id)["summary"]["outreach"]
+    assert (outreach["first"], outreach["last"]) == ("2020-02-05", "2020-02-10")
 
 
 settings = {**os.environ, "ADMIN_EMAIL": "pat@example.com", "ADMIN_PASSWORD": "a-password"}
