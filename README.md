@@ -6,7 +6,13 @@ An acoustics firm's lead book. The time to call an architect is after a building
 
 Open http://127.0.0.1:8081 and sign in with those, as the first partner. Give your name under Your account, and invite the others under People. `stet run` prints each invitation in place of mailing it. The server also starts with no settings, but then nobody can sign in. `--watch` and the tests need Node 22.15 or later, and test/large_book.py needs Python 3.
 
-NOTES.md has the rules, and the questions that the brief left open.
+NOTES.md has the rules.
+
+## Limits
+- **Someone who has accepted an invitation stays** when its sender is disabled or made a consultant. So when a partner leaves, look through People for an account that you don't know.
+- **Invitations from before senders were recorded stay too.** People shows them as Invited, with no sender. Withdraw them, or send them again.
+- **Names that merely look alike count as different,** such as one with a Cyrillic А for an A, or one that's typed backward after a mark that reverses text. People who already shared a name keep it.
+- **A phone link only has the digits before the first letter, comma, slash or #.** So it dials no extension or second number, and "Tel. 0113 496 0102" has no link. An extension or a second number that follows any other mark, such as a hyphen, is run into the first. Only "(0)" itself is dropped after a +, and nothing checks that the number is real.
 
 ## What's proved
 `stet prove` shows these for every input, in each call that returns.
@@ -20,35 +26,40 @@ NOTES.md has the rules, and the questions that the brief left open.
 
 **Of every mutation, even one that's added later**
 - **Leads.** Only a partner assigns one. Only its consultant or a partner closes it or logs a call on it. Once it's closed, it keeps its outcome and its consultant until a partner reopens it. A debrief is only saved as its lead closes, belongs to that lead's consultant, and goes when it's reopened.
+- **Calls.** Only a partner, or the consultant of an open lead, corrects one. Whenever a call is logged or corrected, the lead's first call, latest call and call-back agree with its history, corrections included, and nothing else can make them disagree.
+- **Names.** Nobody is given a name that another account has. Which spellings count as one name is only tested.
 - **The book.** Only a partner deletes a project or an architect, and every project has an architect. A history entry is saved under its author's own account, is never rewritten, and goes only with its project. It's shown with that account's current name, which its owner can change.
 - **Days.** No actual date, call or closing is saved that's later than the date in UTC 24 hours on. That allows for any time zone.
 
 **Of each mutation that there is today**
-- Assigning, closing and reopening a lead, logging a call, adding a note, recording an actual date, and adding, editing or deleting a project or an architect are each accepted just when NOTES.md allows it. Each saves what was asked for, such as the outcome that was chosen.
+- Assigning, closing and reopening a lead, logging or correcting a call, adding a note, recording an actual date, and adding, editing or deleting a project or an architect are each accepted just when NOTES.md allows it. Each saves what was asked for, such as the outcome that was chosen. Logging or correcting a call changes nothing about a project but its calls.
 - So they refuse a day after the firm's today, a second architect or project of the same name, and an edit or a decision from a screen that's out of date.
 - Changing someone's role or access, or withdrawing their invitation, is refused if their role or access has changed since the partner saw it, even if it has been changed back.
-- Disabling someone or withdrawing their invitation takes back their open leads, and changes no other project.
+- Disabling someone or withdrawing their invitation takes back their open leads. Disabling a partner or making them a consultant takes just their invitations off the list of those waiting, and takes back those invitees' open leads. None of these changes any other project.
 
-**Where the proofs stop.** They begin at a query's or a mutation's arguments and end at its result, so they don't cover signing in, the network or the page. They take the word of Stet's libraries for the store, time zones and which names are the same. They don't rule out a panic, which fails its request and saves nothing.
+**Where the proofs stop.** They begin at a query's or a mutation's arguments and end at its result, so they don't cover signing in, the network or the page. They take the word of Stet's libraries for the store, time zones and which names of architects and projects are the same. They don't rule out a panic, which fails its request and saves nothing.
 
 ## What's checked as it runs
 - That only a partner sets someone else's name, and that the count of an account's changes only goes up, on every save.
+- That every waiting invitation's recorded sender is still a partner and isn't disabled, and that the record stays for as long as the invitation waits, on every save.
 - That the firm's time zone isn't over a day ahead of UTC, which the proof about days rests on.
-- The store's unique indexes stop any other code from saving a name twice.
+- The store's unique indexes stop any other code from saving an architect's or a project's name twice.
 
 ## What's only tested
-- Everything on the screens, including the order of the stages, the drawings, and the estimates that the form previews. Page tests compare them with answers that were worked out by hand.
+- Everything on the screens, including the order of the stages, the drawings, the phone links, the warning about a partner's invitations, and the estimates that the form previews. Page tests compare them with answers that were worked out by hand.
 - The names in replies, the list of architects apart from their delays, the results' years and their breakdowns by timing, consultant and architect, and that each change leaves its entry in the history. src/book.tests also compares the server with a plain model of the book, on generated steps.
 - That a mutation changes nothing beyond what was asked for, where the rules above don't say so.
-- That an invitation or a change of role or access takes effect, and that inviting someone again stops an earlier decision about them.
+- That a correction is ordered after the entries before it, and that the history shows a call's corrected day.
+- That a name which is free is accepted, and which one ADMIN_EMAIL's partner gets.
+- That an invitation or a change of role or access takes effect, that an invitation's sender is recorded, that a withdrawn link stops working, and that inviting someone again stops an earlier decision about them.
 - That visitors and people who have left get nothing, that only partners open Results and People, and that a partner is always left.
 - That no mutation's reply gives away a debrief, and that no reply gives a consultant a colleague's email address.
 - That an allowed change is saved, and only once, through races, lost replies and crashes.
-- That a book of 3,000 projects can be filled and read back.
+- That a book of 3,000 projects, and a project with 1,000 calls, can be filled and read back.
 
 ## Where things are
 - share/timing.stet has the delays, estimates and stages. Start reading there.
-- src/state.stet has the saved data and names its rules, which src/rules.stet spells out. src/access.stet says who may do what. Most of the rest of src/ is queries and mutations.
+- src/state.stet has the saved data and names its rules, which src/rules.stet spells out. src/access.stet says who may do what, src/names.stet who may have a name, and src/call_log.stet what a history says about its calls. Most of the rest of src/ is queries and mutations.
 - The book's queries and mutations begin with their claims, in words that src/truth.stet defines. proofs/ has the proofs that took a long search.
 - site/ is the page, which starts in site/src/app.stet.
 - `stet test` runs the .tests files, and `--scripts` adds those in test/. After changing a saved type, run `stet accept`.
