@@ -62,7 +62,7 @@ NOTES.md has the rules.
 - src/state.stet has the saved data and names its rules, which src/rules.stet spells out. src/access.stet says who may do what, src/names.stet who may have a name, and src/call_log.stet what a history says about its calls. Most of the rest of src/ is queries and mutations.
 - The book's queries and mutations begin with their claims, in words that src/truth.stet defines. proofs/ has the proofs that took a long search.
 - site/ is the page, which starts in site/src/app.stet.
-- `stet test` runs the .tests files, and `--scripts` adds those in test/. After changing a saved type, run `stet accept`.
+- `stet test` runs the .tests files, and `--scripts` adds those in test/. support/ has the script that starts Chromium for test/play.sh. After changing a saved type, run `stet accept`.
 
 The page uses Stet's look, data tables, dialogs, menus, tabs, toasts, tooltips, combobox and icons. The timelines and bars are drawn by hand, since Stet has no part for charts. The call list isn't a data table, because its rows share a calendar and their order is the advice. Projects has the same leads in a table to sort and filter.
 
