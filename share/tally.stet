@@ -1,7 +1,7 @@
 // Counting how leads ended, and judging when they were first called.
 import time { Date }
 import ./lead { Outcome }
-import ./timing { Forecast }
+import ./timing { Forecast, is_out_of_date }
 
 pub data Tally { won: Size, lost: Size, too_late: Size }
 
@@ -46,15 +46,20 @@ pub table Approach | label: Str {
 
 // This goes by the best dates that are known now, and not by those that were known at the call.
 pub fn approach(first_call: Date?, forecast: Forecast) -> Approach {
+  // A window whose layout's estimate is out of date has no known end.
+  spec has_end = forecast.closes.is_actual or forecast.opens.day <= forecast.closes.day
+  spec is_late = has_end and first_call is some(called) and forecast.closes.day < called
   claim match result {
     :not_called => first_call is none
-    :before_window =>
-      first_call is some(day) and day < forecast.opens.day and day <= forecast.closes.day
-    :in_window => first_call is some(day) and forecast.opens.day <= day <= forecast.closes.day
-    :after_window => first_call is some(day) and forecast.closes.day < day
+    :before_window => first_call is some(day) and day < forecast.opens.day and not is_late
+    :in_window => first_call is some(day) and forecast.opens.day <= day and not is_late
+    :after_window => is_late
   }
 
   day = first_call else return :not_called
-  if day > forecast.closes.day { return :after_window }
+  if day > forecast.closes.day and not is_out_of_date(forecast.opens, forecast.closes) {
+    return :after_window
+  }
+
   if day < forecast.opens.day { :before_window } else { :in_window }
 }

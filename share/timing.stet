@@ -127,10 +127,18 @@ pub fn Milestone.expected(self, typical_delay: Int?) -> Expected {
 pub const notice_days = 30
 
 // These are in the order of the call list. `lapsed` means that the layout's estimate has passed,
-// and nobody has said whether it was fixed.
-pub type Stage = closing | open | opening | lapsed | early | fixed
+// and nobody has said whether it was fixed. `needs_date` means that the funding has come, or
+// probably has, and the layout's estimate is out of date.
+pub type Stage = closing | needs_date | open | opening | lapsed | early | fixed
 
 pub data Forecast { opens: Expected, closes: Expected, stage: Stage }
+
+// A layout's estimate that's before the funding says nothing of when the window closes.
+pub fn is_out_of_date(opens: Expected, closes: Expected) -> Bool {
+  claim result == (not closes.is_actual and time.epoch_day(closes.day) < time.epoch_day(opens.day))
+
+  not closes.is_actual and closes.day < opens.day
+}
 
 pub fn Schedule.forecast(self, typical_delay: Int?, today: Date) -> Forecast {
   claim result.opens == @funding.expected(typical_delay)
@@ -143,6 +151,9 @@ pub fn Schedule.forecast(self, typical_delay: Int?, today: Date) -> Forecast {
   // Nobody is told to wait for funding that has already come.
   claim if @funding.actual is not none { result.stage is not (:early | :opening) }
 
+  // A late funding doesn't make a lead look as if it had been missed.
+  claim if result.stage is :lapsed { result.opens.day <= result.closes.day }
+
   (opens, closes) = (@funding.expected(typical_delay), @layout.expected(typical_delay))
   Forecast { opens, closes, stage: stage_on(today, opens, closes) }
 }
@@ -150,9 +161,11 @@ pub fn Schedule.forecast(self, typical_delay: Int?, today: Date) -> Forecast {
 pub fn stage_on(today: Date, opens: Expected, closes: Expected) -> Stage {
   spec now = time.epoch_day(today)
   spec is_funded = opens.is_actual or time.epoch_day(opens.day) <= now
+  spec is_stale = not closes.is_actual and time.epoch_day(closes.day) < time.epoch_day(opens.day)
   spec is_unsettled = not closes.is_actual and now <= time.epoch_day(closes.day)
-  claim (result is :open | :closing) == (is_funded and is_unsettled)
-  claim (result is :early | :opening) == (not is_funded and is_unsettled)
+  claim (result is :open | :closing) == (is_funded and is_unsettled and not is_stale)
+  claim (result is :needs_date) == (is_funded and is_stale)
+  claim (result is :early | :opening) == (not is_funded and (is_unsettled or is_stale))
   claim if result is :open | :closing {
     (result is :closing) == (time.epoch_day(closes.day) <= now + 30)
   }
@@ -163,10 +176,11 @@ pub fn stage_on(today: Date, opens: Expected, closes: Expected) -> Stage {
 
   (days_to_open, days_to_close) = (days_between(today, opens.day), days_between(today, closes.day))
   if closes.is_actual { return :fixed }
-  if days_to_close < 0 { return :lapsed }
-  if opens.is_actual or days_to_open <= 0 {
-    return if days_to_close <= notice_days { :closing } else { :open }
+  if not opens.is_actual and days_to_open > 0 {
+    return if days_to_open <= notice_days { :opening } else { :early }
   }
 
-  if days_to_open <= notice_days { :opening } else { :early }
+  if is_out_of_date(opens, closes) { return :needs_date }
+  if days_to_close < 0 { return :lapsed }
+  if days_to_close <= notice_days { :closing } else { :open }
 }

@@ -76,3 +76,16 @@ test "a layout that was fixed before any funding leaves no window" {
   schedule = Schedule { funding: milestone("2027-04-01"), layout: milestone("", "2027-02-01") }
   expect schedule.forecast(none, day(each("2027-03-01", "2027-04-02"))).stage is :fixed
 }
+
+test "a layout's estimate that's before the funding isn't trusted, whether or not it has passed" {
+  schedule = Schedule { funding: milestone("2027-08-01"), layout: milestone("2027-07-15") }
+  (today, stage) = each(
+    ("2027-07-01", Stage.early),
+    ("2027-07-02", Stage.opening),
+    ("2027-07-31", Stage.opening),
+    ("2027-08-01", Stage.needs_date),
+    ("2030-01-01", Stage.needs_date),
+  )
+
+  expect schedule.forecast(none, day(today)).stage == stage
+}

@@ -122,17 +122,22 @@ fn Model.window(self, row: Row) -> (Int, Int) {
 fn Model.stage(self, row: Row) -> Stage {
   (opens, closes) = @window(row)
   if row.layout.actual is not none { return :fixed }
-  if closes < @today { return :lapsed }
+  if opens <= closes < @today { return :lapsed }
   if opens > @today {
     return if opens > @today + 30 { :early } else { :opening }
   }
 
+  if closes < opens { return :needs_date }
   if closes > @today + 30 { :open } else { :closing }
 }
 
 fn Model.approach(self, row: Row) -> Approach {
   (opens, closes) = @window(row)
   first = row.calls.map(it => it.on).min() else return :not_called
+  if row.layout.actual is none and closes < opens {
+    return if first >= opens { :in_window } else { :before_window }
+  }
+
   if first > closes { :after_window } else if first >= opens { :in_window } else { :before_window }
 }
 

@@ -52,7 +52,7 @@ spec fn needs_attention(project: Project) -> Bool {
 spec fn may_come_before(today: Date, first: Forecast, second: Forecast) -> Bool {
   if first.stage != second.stage { return Int(first.stage) < Int(second.stage) }
   match first.stage {
-    :early | :opening => is_as_near(today, first.opens.day, second.opens.day)
+    :early | :opening | :needs_date => is_as_near(today, first.opens.day, second.opens.day)
     :closing | :open | :lapsed | :fixed => is_as_near(today, first.closes.day, second.closes.day)
   }
 }
@@ -66,8 +66,13 @@ fn is_live(project: Summary) -> Bool {
   project.lead.standing(project.forecast.stage, project.outreach) is :unassigned | :assigned
 }
 
-// The day on which the project's window opens, or else closes or closed.
+// The day on which the project's window closes or closed, unless it has yet to open or has no known
+// end. Then it's the day of the funding.
 fn turning_day(project: Summary) -> Date {
   forecast = project.forecast
-  if forecast.stage is :early | :opening { forecast.opens.day } else { forecast.closes.day }
+  if forecast.stage is :early | :opening | :needs_date {
+    forecast.opens.day
+  } else {
+    forecast.closes.day
+  }
 }

@@ -1,11 +1,12 @@
 import test_tabs { css }
 import server/scenarios { TestClient, becomes_true, wait }
 import ../share/timing { milestone }
-import ./history { call_on }
+import ./history { call_on, correct }
 import ./leads { Firm, assign_lead, close_lead, firm_with_a_lead }
 import ./main { play }
 import ./people { disable, invited, partner }
-import ./projects { add_architect, add_project, placement, record_actual }
+import ./projects { add_architect, add_project, placement, record_actual, summary_of }
+import ./results
 
 with scenarios
 
@@ -36,13 +37,41 @@ pub fn busy_firm() -> TestClient {
   ann
 }
 
+// Holt's three finished projects were 40 days late at each milestone, and so was the funding of the
+// hall, which is Ann's lead. Its layout was announced for January 1, so its estimate is
+// February 10.
+pub fn firm_with_a_lapsed_lead() -> Firm {
+  (pat, (ann, ann_id)) = (partner(), invited("ann"))
+  holt = add_architect(ann, "Holt")
+  for name in ["Old Bank", "Old Dock", "Old Mill"] {
+    _ = add_project(
+      ann,
+      holt,
+      name,
+      milestone("2026-01-01", "2026-02-10"),
+      milestone("2026-06-01", "2026-07-11"),
+    )
+  }
+
+  hall =
+    add_project(ann, holt, "Hall", milestone("2026-10-01", "2026-11-10"), milestone("2027-01-01"))
+  assign_lead(pat, hall, ann_id)
+  Firm { pat, ann, ann_id, hall }
+}
+
+// It was funded nine days ago, almost a year late.
+pub fn add_library(firm: Firm, layout: Str = "2026-10-01") -> Text {
+  holt = summary_of(firm.pat, firm.hall).architect_id
+  add_project(firm.pat, holt, "Library", milestone("2026-03-01", "2027-02-20"), milestone(layout))
+}
+
 test "a partner sees every open lead, the most urgent first, allowing for each architect's delay"
     with test_tabs {
   play(() => {
     _ = busy_firm()
     tab = partner().open_tab("/")
     expect tab.texts(css("[role=tab]")) == ["Mine (0)", "Unassigned (4)", "Everyone's (7)"]
-    expect tab.texts(css(".stats dd")) == ["2", "1", "1", "1"]
+    expect tab.texts(css(".stats dd")) == ["2", "0", "1", "1", "1"]
     expect tab.texts(css(".group h2")) == [
       "Closing soon", "In the window", "Opening soon", "Probably fixed", "Too early",
       "Layout fixed",
@@ -69,7 +98,7 @@ test "a consultant starts with their own leads and call-backs, and can't assign 
   play(() => {
     tab = busy_firm().open_tab("/")
     expect tab.texts(css(".what a")) == ["Barn", "Court", "Gallery"]
-    expect tab.texts(css(".stats dd")) == ["1", "1", "0", "1"]
+    expect tab.texts(css(".stats dd")) == ["1", "0", "1", "0", "1"]
     expect tab.texts(css(".call-status"))
       == ["Call back: 3 days overdue", "Called 10 days ago", "Not called yet"]
     expect tab.texts(css(".what small"))
@@ -126,7 +155,7 @@ test "on the last day of a window, a call-back that was agreed for today is due"
     call_on(pat, hall, "2027-02-20", again: "2027-03-01")
     tab = pat.open_tab("/")
     expect tab.texts(css(".countdown, .due")) == ["May close today", "Call back today"]
-    expect tab.texts(css(".stats dd")) == ["1", "0", "0", "1"]
+    expect tab.texts(css(".stats dd")) == ["1", "0", "0", "0", "1"]
   })
 }
 
@@ -147,5 +176,80 @@ test "of the windows that have probably closed, the one that only just has comes
     _ = add_project(pat, holt, "Years ago", milestone("2024-01-01"), milestone("2024-06-01"))
     _ = add_project(pat, holt, "Yesterday", milestone("2026-01-01"), milestone("2027-02-28"))
     expect pat.send(Server.call_list.get()).leads.map(it => it.name) == ["Yesterday", "Years ago"]
+  })
+}
+
+// ## A layout date that's out of date
+
+test "projects that need a new date have their own group, with the latest funding first"
+    with test_tabs {
+  play(() => {
+    pat = partner()
+    holt = add_architect(pat, "Holt")
+    _ = add_project(pat, holt, "Open")
+    _ = add_project(pat, holt, "Older", milestone("", "2027-02-20"), milestone("2027-02-19"))
+    _ = add_project(pat, holt, "Newer", milestone("", "2027-03-01"), milestone("2026-01-01"))
+    _ = add_project(pat, holt, "Closing", layout: milestone("2027-03-05"))
+    tab = pat.open_tab("/")
+    expect tab.texts(css(".group h2")) == ["Closing soon", "Needs a new date", "In the window"]
+    expect tab.texts(css(".what a")) == ["Closing", "Newer", "Older", "Open"]
+    expect tab.texts(css(".stats dt"))[1] == "Needs a new date"
+    expect tab.texts(css(".stats dd")) == ["1", "2", "1", "0", "0"]
+    expect tab.is_visible("The layout was expected before the funding. Ask when it's due now.")
+    expect tab.texts(css(".stage-needs_date .countdown")) == ["Funded today", "Funded 9 days ago"]
+
+    // The axis has 365 days from December 1, and February 20 is day 81.
+    expect placement(tab, ".stage-needs_date li:last-child .expected.opened") == [22.2]
+  })
+}
+
+test "no screen says that a project which was funded late has closed" with test_tabs {
+  play(() => {
+    firm = firm_with_a_lapsed_lead()
+    tab = firm.pat.open_tab("/projects/{add_library(firm)}")
+    expect tab.texts(css(".verdict > *")) == ["Needs a new date", "Funded 9 days ago"]
+    expect tab.texts(css(".milestone .date")) == ["Feb 20, 2027", "Nov 10, 2026"]
+    expect tab.texts(css(".milestone .badge")) == ["Actual", "Out of date"]
+    expect tab.name_of(css(".track")) == "Funding on Feb 20, 2027, layout needs a new date"
+
+    // The axis has 396 days from March 1, 2026, and the funding came on day 356.
+    expect placement(tab, ".track .expected.opened") == [89.9]
+
+    tab.click("Edit")
+    expect tab.count(css(".out-of-date")) == 1
+    tab.type("Layout announced for", "2027-01-11")
+    expect tab.texts(css(".estimate, .out-of-date")) == ["Expect it around Feb 20, 2027."]
+
+    tab.visit("/projects")
+    tab.click(css("button", text: "Window"))
+    tab.click("Needs a new date")
+    expect tab.texts(css("tbody a")) == ["Library"]
+    expect tab.texts(css("tbody td:nth-child(4) > *")) == ["about Nov 10, 2026", "Out of date"]
+  })
+}
+
+test "a layout's estimate on the very day of the funding is still trusted" {
+  play(() => {
+    firm = firm_with_a_lapsed_lead()
+    forecast = summary_of(firm.pat, add_library(firm, layout: "2027-01-11")).forecast
+    expect "{forecast.closes.day}" == "2027-02-20" and forecast.stage is :lapsed
+  })
+}
+
+test "while its layout needs a new date, a first call is in the window from the funding on" {
+  play(() => {
+    firm = firm_with_a_lapsed_lead()
+    (pat, library) = (firm.pat, add_library(firm))
+    call_on(pat, library, "2027-02-25")
+    close_lead(pat, library, :won)
+    expect pat.send(Server.results.get(none)).leads.map(it => it.approach) == [:in_window]
+    correct(pat, library, 0, from: "2027-02-25", to: "2027-02-19")
+    expect pat.send(Server.results.get(none)).leads.map(it => it.approach) == [:before_window]
+    correct(pat, library, 0, from: "2027-02-19", to: "2027-02-20")
+    expect pat.send(Server.results.get(none)).leads.map(it => it.approach) == [:in_window]
+
+    // A layout that was really fixed before the funding left no window.
+    record_actual(pat, library, :layout, "2026-11-10")
+    expect pat.send(Server.results.get(none)).leads.map(it => it.approach) == [:after_window]
   })
 }

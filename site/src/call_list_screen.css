@@ -1,4 +1,8 @@
 .groups { --gap: 1.25rem }
+.totals { grid-template-columns: repeat(5, 1fr) }
+@media (max-width: 40rem) {
+  .totals { grid-template-columns: repeat(3, 1fr) }
+}
 .group { display: grid; gap: .5rem; container-type: inline-size }
 .title { --gap: .1rem .75rem; align-items: baseline }
 .title h2 { font-size: 1.05rem; color: var(--stage-ink) }

@@ -63,8 +63,8 @@ view CallListScreen(edit whose: Scope? = none) at "/" in Shell {
 }
 
 view Totals(leads: [Summary], today: Date) {
-  <dl class="stats">
-    for stage in [Stage.closing, Stage.open, Stage.opening] {
+  <dl class="stats totals">
+    for stage in [Stage.closing, Stage.needs_date, Stage.open, Stage.opening] {
       <div>
         <dt>{words.stage_label(stage)}</dt>
         <dd>{leads.count(project => project.forecast.stage == stage)}</dd>
@@ -80,6 +80,7 @@ view Totals(leads: [Summary], today: Date) {
 fn advice(stage: Stage) -> Text {
   match stage {
     :closing => "Call now. The layout is expected within {notice_days} days."
+    :needs_date => "The layout was expected before the funding. Ask when it's due now."
     :open => "Funded, or probably so, with time to shape the plan."
     :opening => "Get ready. Funding is expected within {notice_days} days."
     :lapsed => "The estimate has passed. Ask whether the layout has been settled."

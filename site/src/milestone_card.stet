@@ -3,7 +3,7 @@ import calls
 import locale
 import time { Date }
 import widgets/dialog
-import ../../share/timing { Day, Milestone, MilestoneKind }
+import ../../share/timing { Day, Milestone, MilestoneKind, is_out_of_date }
 import ../../src/book { Summary }
 import ../../src/projects
 import ./parts { Field }
@@ -22,6 +22,8 @@ table button_text(kind: MilestoneKind) -> Str {
 pub view MilestoneCard(project: Summary, kind: MilestoneKind, today: Date) {
   live milestone = project.schedule.milestone(kind)
   live expected = @milestone.expected(project.record.typical_delay)
+  live needs_date =
+    kind is :layout and is_out_of_date(project.forecast.opens, project.forecast.closes)
   live decision = calls.deciding_on(@milestone)
   var is_asking = false
 
@@ -37,12 +39,15 @@ pub view MilestoneCard(project: Summary, kind: MilestoneKind, today: Date) {
       {kind.label}
       if @expected.is_actual {
         <span class="badge success">"Actual"</span>
+      } else if @needs_date {
+        <span class="badge stage stage-needs_date">"Out of date"</span>
       } else {
         <span class="badge">"Estimate"</span>
       }
     </h3>
     <p class="date">{locale.date(@expected.day)}</p>
     <p class="muted">{explanation(@milestone, project.record.typical_delay)}</p>
+    if @needs_date { <p class="out-of-date">{words.out_of_date}</p> }
     if not @expected.is_actual {
       <button class="small" on.click={@is_asking = true}>{button_text(kind)}</button>
     }

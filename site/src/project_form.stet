@@ -5,7 +5,7 @@ import router
 import text_search
 import widgets/combobox { Option }
 import ../../share/building { Building }
-import ../../share/timing { Milestone, TrackRecord }
+import ../../share/timing { Expected, Milestone, TrackRecord, is_out_of_date }
 import ../../src/architects { ListedArchitect }
 import ../../src/book { Summary }
 import ../../src/projects { Details }
@@ -106,6 +106,8 @@ view ProjectFields(
   live chosen = architects.first_where(it => @details.architect_id.value() == some(it.id))
   live typed = [@details.schedule.funding.value(), @details.schedule.layout.value()]
   live record = record_once_saved(@chosen?.id, @typed, others)
+  live opens = @details.schedule.funding.value()?.expected(@record.typical_delay)
+  live closes = @details.schedule.layout.value()?.expected(@record.typical_delay)
 
   <Field label="Project" value={edit @details.name} required autofocus autocomplete="off"/>
   <div class="field">
@@ -144,23 +146,25 @@ view ProjectFields(
       name="Funding"
       past="Funded on"
       dates={edit @details.schedule.funding}
-      delay={@record.typical_delay}
+      expected={@opens}
     />
     <MilestoneFields
       name="Layout"
       past="Layout fixed on"
       dates={edit @details.schedule.layout}
-      delay={@record.typical_delay}
+      expected={@closes}
+      needs_date={(@opens, @closes) is (some(from), some(to)) and is_out_of_date(from, to)}
     />
   </div>
 }
 
-view MilestoneFields(name: Str, past: Str, edit dates: Draft<Milestone>, delay: Int?) {
+view MilestoneFields(name: Str, past: Str, edit dates: Draft<Milestone>, expected: Expected?, needs_date: Bool = false) {
   <div class="card stack">
     <Field label="{name} announced for" type="date" value={edit @dates.announced}/>
     <Field label={past} type="date" value={edit @dates.actual} hint="Blank until it has happened."/>
-    if @dates.value() is some(milestone) and milestone.actual is none {
-      <p class="estimate">"Expect it around {locale.date(milestone.expected(delay).day)}."</p>
+    if expected is some(estimate) and not estimate.is_actual {
+      <p class="estimate">"Expect it around {locale.date(estimate.day)}."</p>
+      if needs_date { <p class="out-of-date">{words.out_of_date}</p> }
     }
   </div>
 }

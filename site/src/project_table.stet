@@ -4,7 +4,7 @@ import locale
 import time { Date }
 import extra/data_table { DataTable, FilterOption, Query }
 import ../../share/lead { Standing }
-import ../../share/timing { Stage }
+import ../../share/timing { Stage, is_out_of_date }
 import ../../src/book { Summary }
 import ./parts { StageBadge }
 import ./words
@@ -18,6 +18,7 @@ data Row {
   opens: Date,
   is_funded: Bool,
   closes: Date,
+  is_out_of_date: Bool,
   standing: Standing,
   consultant: Text?,
 }
@@ -34,6 +35,7 @@ fn row_for(project: Summary) -> Row {
     opens: project.forecast.opens.day,
     is_funded: project.forecast.opens.is_actual,
     closes: project.forecast.closes.day,
+    is_out_of_date: is_out_of_date(project.forecast.opens, project.forecast.closes),
     standing: project.lead.standing(project.forecast.stage, project.outreach),
     consultant: project.consultant,
   }
@@ -76,7 +78,10 @@ pub view ProjectTable(projects: [Summary], edit query: Query) {
         }
         "stage" => <StageBadge stage={row.stage}/>
         "opens" => <BestDate day={row.opens} is_actual={row.is_funded}/>
-        "closes" => <BestDate day={row.closes} is_actual={row.stage is :fixed}/>
+        "closes" => {
+          <BestDate day={row.closes} is_actual={row.stage is :fixed}/>
+          if row.is_out_of_date { <small class="subline">"Out of date"</small> }
+        }
         "standing" => <span class="badge outcome-{row.standing.name}">{row.standing.label}</span>
         else => "{row.consultant else ""}"
       }

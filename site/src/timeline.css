@@ -1,7 +1,7 @@
 .months { position: relative; height: 1.2rem; overflow: hidden; font-size: .75rem; color: var(--muted-foreground) }
 .months span { position: absolute; padding-left: .25rem; white-space: nowrap }
 
-.track { position: relative; min-height: 2.5rem; height: 100% }
+.track { position: relative; min-height: 2.5rem; height: 100%; overflow: clip; overflow-clip-margin: .5rem }
 .track i { position: absolute }
 .track .tick, .track .today { inset-block: 0 }
 .track .expected { top: calc(50% - .65rem); height: .9rem; min-width: 3px }
@@ -17,6 +17,9 @@
     linear-gradient(135deg, var(--tone) 8%, transparent 0 42%, var(--tone) 0 58%, transparent 0 92%, var(--tone) 0) 0 0 / 6px 6px,
     color-mix(in srgb, var(--tone) 35%, transparent);
 }
+
+/* A window with no known end fades out just after its funding. */
+.endless { width: 1.75rem; mask-image: linear-gradient(to right, black 35%, transparent) }
 
 /* A date that has really happened is drawn as a solid wall. */
 .opened { border-left: 5px solid var(--stage-ink) }

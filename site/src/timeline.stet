@@ -1,7 +1,7 @@
 // Draws a project's window on an axis, over a thin line for the dates that were announced.
 import locale
 import time { Date }
-import ../../share/timing { Expected }
+import ../../share/timing { Expected, is_out_of_date }
 import ../../src/book { Summary }
 import ./axis { Axis }
 
@@ -37,7 +37,9 @@ pub view Months(months: Axis) {
 pub view WindowBar(project: Summary, months: Axis, today: Date) {
   live opens = project.forecast.opens
   live closes = project.forecast.closes
-  live label = "Funding {dated(@opens)}, layout {dated(@closes)}"
+  live needs_date = is_out_of_date(@opens, @closes)
+  live layout = if @needs_date { "needs a new date" } else { dated(@closes) }
+  live label = "Funding {dated(@opens)}, layout {@layout}"
 
   <div
     class="track stage-{project.forecast.stage.name}"
@@ -52,7 +54,13 @@ pub view WindowBar(project: Summary, months: Axis, today: Date) {
         and project.schedule.layout.announced is some(to) {
       <Stretch class="announced" months={months} from={from} to={to}/>
     }
-    if @opens.day <= @closes.day {
+    if @needs_date {
+      <i
+        class="expected endless"
+        class.opened={@opens.is_actual and months.percent(@opens.day) > 0.0}
+        style.left="{months.percent(@opens.day).round_to(1)}%"
+      ></i>
+    } else if @opens.day <= @closes.day {
       <Stretch
         class="expected"
         class.opened={@opens.is_actual and months.percent(@opens.day) > 0.0}

@@ -27,12 +27,15 @@ expect habit(TrackRecord { completed: 1, typical_delay: -1 }) == "Usually 1 day 
 
 pub table stage_label(stage: Stage) -> Str {
   :closing => "Closing soon"
+  :needs_date => "Needs a new date"
   :open    => "In the window"
   :opening => "Opening soon"
   :lapsed  => "Probably fixed"
   :early   => "Too early"
   :fixed   => "Layout fixed"
 }
+
+pub const out_of_date = "That's before the funding, so it can't be trusted. Ask for a new date."
 
 // Says what happens next to the window, and never words an estimate as a fact.
 pub fn countdown(forecast: Forecast, today: Date) -> Text {
@@ -42,6 +45,8 @@ pub fn countdown(forecast: Forecast, today: Date) -> Text {
     :early | :opening => "Opens in about {days(to_open)}"
     :open | :closing if to_close == 0 => "May close today"
     :open | :closing => "About {days(to_close)} left"
+    :needs_date if forecast.opens.is_actual => "Funded {ago(forecast.opens.day, today)}"
+    :needs_date => "Probably funded {ago(forecast.opens.day, today)}"
     :lapsed => "May have closed {days(-to_close)} ago"
     :fixed => "Fixed on {locale.date(forecast.closes.day)}"
   }
@@ -59,6 +64,10 @@ pub fn call_status(outreach: Outreach?, today: Date) -> Text {
     }
   }
 
-  since = days_between(so_far.last, today)
-  if since <= 0 { "Called today" } else { "Called {days(since)} ago" }
+  "Called {ago(so_far.last, today)}"
+}
+
+fn ago(day: Date, today: Date) -> Text {
+  since = days_between(day, today)
+  if since <= 0 { "today" } else { "{days(since)} ago" }
 }
