@@ -103,22 +103,84 @@ pub fn track_record(schedules: [Schedule]) -> TrackRecord {
   TrackRecord { completed: delays.size, typical_delay: median(delays) }
 }
 
+// ## Word
+
+// The architect last said "not yet" on `day`, and `author_id` recorded it. `revised` is the last
+// new date that they gave, which may have been on an earlier day.
+pub data Word { day: Date, revised: Day?, author_id: Text }
+
+// This is kept apart from the Schedule, so that it has no part in any delay.
+pub data LatestWord { funding: Word? = none, layout: Word? = none }
+
+pub fn LatestWord.about(self, kind: MilestoneKind) -> Word? {
+  claim result == if kind is :funding { @funding } else { @layout }
+
+  match kind {
+    :funding => @funding
+    :layout => @layout
+  }
+}
+
 // ## Estimates
 
-// The best date that's known for a milestone.
-pub data Expected { day: Date, is_actual: Bool }
+// When word rules out an estimate, the book guesses that it's worth asking again this much later.
+pub const days_until_asking_again = 30
 
-pub fn Milestone.expected(self, typical_delay: Int?) -> Expected {
+// The best date that's known for a milestone. If `is_guess`, it only says when to ask again.
+pub data Expected { day: Date, is_actual: Bool, is_guess: Bool = false }
+
+// The day that the architect's own dates point to, allowing for their typical delay.
+spec fn adjusted_day(announced: Day, revised: Day?, delay: Int) -> Int {
+  usual = time.epoch_day(announced) + delay
+  date = revised else return usual
+  promised = time.epoch_day(date)
+  if promised > time.epoch_day(announced) { max(promised, usual) } else { promised + delay }
+}
+
+pub fn Milestone.expected(self, word: Word?, typical_delay: Int?) -> Expected {
   claim result.is_actual == (@actual is not none)
-  claim if @actual is some(actual) { result.day == actual }
+  claim if @actual is some(actual) { result.day == actual and not result.is_guess }
   claim if @actual is none and @announced is some(announced) {
-    time.epoch_day(result.day) == time.epoch_day(announced) + (typical_delay else 0)
+    adjusted = adjusted_day(announced, word?.revised, typical_delay else 0)
+    if word is some(heard) and adjusted <= time.epoch_day(heard.day) {
+      result.is_guess and time.epoch_day(result.day) == time.epoch_day(heard.day) + 30
+    } else {
+      not result.is_guess and time.epoch_day(result.day) == adjusted
+    }
+  }
+
+  // Nothing is expected by a day on which the architect said that it hadn't happened.
+  claim if not result.is_actual and word is some(heard) { heard.day < result.day }
+
+  // Nor is anything expected before the date that the architect has put it off until.
+  claim if not result.is_actual
+      and @announced is some(announced)
+      and word?.revised is some(revised)
+      and announced < revised {
+    revised <= result.day
   }
 
   if @actual is some(actual) { return Expected { day: actual, is_actual: true } }
   announced = @announced else panic("a milestone has at least one date")
-  day = announced.plus_days(typical_delay else 0) else panic("a delay is at most 151 years")
+  delay = typical_delay else 0
+  usual = days_after(announced, delay)
+  day = match word?.revised {
+    none => usual
+    // A later date already has some of the slip in it, which mustn't be counted twice.
+    some(revised) if revised > announced => if revised > usual { revised } else { usual }
+    some(revised) => days_after(revised, delay)
+  }
+
+  if word is some(heard) and day <= heard.day {
+    guess = days_after(heard.day, days_until_asking_again)
+    return Expected { day: guess, is_actual: false, is_guess: true }
+  }
+
   Expected { day, is_actual: false }
+}
+
+fn days_after(day: Date, days: Int) -> Date {
+  day.plus_days(days) else panic("a delay is at most 151 years")
 }
 
 // ## Stages
@@ -140,9 +202,9 @@ pub fn is_out_of_date(opens: Expected, closes: Expected) -> Bool {
   not closes.is_actual and closes.day < opens.day
 }
 
-pub fn Schedule.forecast(self, typical_delay: Int?, today: Date) -> Forecast {
-  claim result.opens == @funding.expected(typical_delay)
-  claim result.closes == @layout.expected(typical_delay)
+pub fn Schedule.forecast(self, word: LatestWord, typical_delay: Int?, today: Date) -> Forecast {
+  claim result.opens == @funding.expected(word.funding, typical_delay)
+  claim result.closes == @layout.expected(word.layout, typical_delay)
   claim result.stage == stage_on(today, result.opens, result.closes)
 
   // A layout is shown as fixed if it's known to be, and never on an estimate.
@@ -154,7 +216,8 @@ pub fn Schedule.forecast(self, typical_delay: Int?, today: Date) -> Forecast {
   // A late funding doesn't make a lead look as if it had been missed.
   claim if result.stage is :lapsed { result.opens.day <= result.closes.day }
 
-  (opens, closes) = (@funding.expected(typical_delay), @layout.expected(typical_delay))
+  opens = @funding.expected(word.funding, typical_delay)
+  closes = @layout.expected(word.layout, typical_delay)
   Forecast { opens, closes, stage: stage_on(today, opens, closes) }
 }
 

@@ -42,17 +42,51 @@ test "a track record has both kinds of milestone, but only those with both dates
 }
 
 test "an estimate allows for the delay, until there's an actual date" {
-  expect milestone("2027-01-20").expected(none).day == day("2027-01-20")
-  expect milestone("2027-01-20").expected(45).day == day("2027-03-06")
-  expect milestone("2027-01-20").expected(-20).day == day("2026-12-31")
-  expect milestone("2027-01-20", "2027-01-02").expected(45).day == day("2027-01-02")
+  expect milestone("2027-01-20").expected(none, none).day == day("2027-01-20")
+  expect milestone("2027-01-20").expected(none, 45).day == day("2027-03-06")
+  expect milestone("2027-01-20").expected(none, -20).day == day("2026-12-31")
+  expect milestone("2027-01-20", "2027-01-02").expected(none, 45).day == day("2027-01-02")
 }
 
 test "the longest delays that can be recorded still give an estimate" {
   latest = milestone("1950-01-01", "2100-12-31").delay()
   earliest = milestone("2100-12-31", "1950-01-01").delay()
-  expect milestone("2100-12-31").expected(latest).day.year == 2251
-  expect milestone("1950-01-01").expected(earliest).day.year == 1799
+  expect milestone("2100-12-31").expected(none, latest).day.year == 2251
+  expect milestone("1950-01-01").expected(none, earliest).day.year == 1799
+  last_word = word_on("2100-12-30", "2100-12-31")
+  expect milestone("2100-12-31").expected(last_word, latest).day.year == 2251
+  expect milestone("2100-12-31").expected(last_word, earliest).day.year == 2101
+}
+
+fn word_on(date: Str, revised: Str = "") -> Word {
+  Word { day: day(date), revised: if revised == "" { none } else { day(revised) }, author_id: "bo" }
+}
+
+// The layout was announced for April 1, and the word is from March 1.
+fn estimate_for_court(revised: Str, typical_delay: Int?) -> Text {
+  found = milestone("2027-04-01").expected(word_on("2027-03-01", revised), typical_delay)
+  if found.is_guess { "{found.day}, a guess" } else { "{found.day}" }
+}
+
+test estimate_for_court {
+  "", 40             => "2027-05-11"
+  "2027-04-20", 40   => "2027-05-11"
+  "2027-05-12", 40   => "2027-05-12"
+  "2027-04-01", 40   => "2027-05-11"
+  "2027-03-10", 40   => "2027-04-19"
+  "2027-03-10", none => "2027-03-10"
+  "2027-03-10", -20  => "2027-03-31, a guess"
+  "2027-04-20", -20  => "2027-04-20"
+  "2027-04-01", -20  => "2027-03-12"
+  "2027-04-02", -20  => "2027-04-02"
+  "", -30            => "2027-03-02"
+  "", -31            => "2027-03-31, a guess"
+}
+
+test "an actual date overrides word, even if it's before the word's day" {
+  fixed = milestone("2027-01-01", "2027-02-20")
+  expect fixed.expected(word_on("2027-03-01", each("", "2027-06-01")), 40)
+    == Expected { day: day("2027-02-20"), is_actual: true }
 }
 
 test "a project moves through the stages on the right days" {
@@ -69,12 +103,13 @@ test "a project moves through the stages on the right days" {
     ("2027-08-12", Stage.lapsed),
   )
 
-  expect schedule.forecast(10, day(today)).stage == stage
+  expect schedule.forecast(LatestWord {}, 10, day(today)).stage == stage
 }
 
 test "a layout that was fixed before any funding leaves no window" {
   schedule = Schedule { funding: milestone("2027-04-01"), layout: milestone("", "2027-02-01") }
-  expect schedule.forecast(none, day(each("2027-03-01", "2027-04-02"))).stage is :fixed
+  expect schedule.forecast(LatestWord {}, none, day(each("2027-03-01", "2027-04-02"))).stage
+    is :fixed
 }
 
 test "a layout's estimate that's before the funding isn't trusted, whether or not it has passed" {
@@ -87,5 +122,5 @@ test "a layout's estimate that's before the funding isn't trusted, whether or no
     ("2030-01-01", Stage.needs_date),
   )
 
-  expect schedule.forecast(none, day(today)).stage == stage
+  expect schedule.forecast(LatestWord {}, none, day(today)).stage == stage
 }

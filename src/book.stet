@@ -4,7 +4,7 @@ import time { Date }
 import ../share/building { Building }
 import ../share/lead { Lead, Outreach }
 import ../share/practice { Practice }
-import ../share/timing { Forecast, Schedule, TrackRecord }
+import ../share/timing { Forecast, LatestWord, Schedule, TrackRecord }
 import ./account
 import ./state { Project, State }
 import ./truth
@@ -18,6 +18,7 @@ pub data Summary {
   architect: Text,
   record: TrackRecord,
   schedule: Schedule,
+  word: LatestWord,
   forecast: Forecast,
   lead: Lead,
   consultant: Text?,
@@ -98,7 +99,8 @@ fn summarize(db: State, id: Str, project: Project, record: TrackRecord, today: D
     architect: practice_of(db, project).name,
     record,
     schedule: project.schedule,
-    forecast: project.schedule.forecast(record.typical_delay, today),
+    word: project.word,
+    forecast: project.schedule.forecast(project.word, record.typical_delay, today),
     lead: project.lead,
     consultant: project.lead.assignee_id.map(assignee_id => account.name_of(db, assignee_id)),
     outreach: project.outreach,

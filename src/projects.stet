@@ -8,7 +8,7 @@ import ../share/building { Building }
 import ../share/lead { Lead }
 import ../share/practice { Practice }
 import ../share/texts { Line, Name }
-import ../share/timing { Day, Milestone, MilestoneKind, Schedule }
+import ../share/timing { Day, LatestWord, Milestone, MilestoneKind, Schedule }
 import ./access { Action }
 import ./book { Summary }
 import ./calendar
@@ -122,6 +122,7 @@ export mutation add(
     (old db).projects.row(result) is none
       and db.projects.row(result) is some(saved)
       and saved.lead == Lead {}
+      and saved.word == LatestWord {}
       and has_details(saved, details)
       and db.projects.differs_only_at((old db).projects, result)
   }
@@ -151,7 +152,7 @@ export mutation update(
       and change.over(details_of(was)) == result
       and db.projects.row(id) is some(saved)
       and has_details(saved, result)
-      and (saved.lead, saved.outreach) == (was.lead, was.outreach)
+      and (saved.lead, saved.outreach, saved.word) == (was.lead, was.outreach, was.word)
       and db.projects.differs_only_at((old db).projects, id)
   }
 

@@ -9,7 +9,7 @@ import ../share/building { Building }
 import ../share/lead { Lead, Outcome, Outreach }
 import ../share/practice { Practice }
 import ../share/texts { Line, Name, Note, Paragraph }
-import ../share/timing { Day, Milestone, MilestoneKind, Schedule }
+import ../share/timing { Day, LatestWord, Milestone, MilestoneKind, Schedule }
 import ./names
 import ./roles { Role }
 import ./rules
@@ -40,6 +40,7 @@ pub data Project {
   schedule: Schedule,
   lead: Lead = Lead {},
   outreach: Outreach? = none,
+  word: LatestWord = LatestWord {},
 }
 
 pub data ProjectIndexes {

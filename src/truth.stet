@@ -136,14 +136,16 @@ pub spec fn is_record_of(db: State, architect_id: Str, record: TrackRecord) -> B
   record.rests_on(projects_of(db, architect_id).map(((_, project)) => project.schedule))
 }
 
-// The brief's main rule: a project's estimates allow for its own architect's median delay.
+// The brief's main rule: a project's estimates allow for its own architect's median delay, and for
+// no word but its own.
 pub spec fn is_summary(db: State, day: Date, shown: Summary) -> Bool {
   saved = db.projects.row(shown.id) else return false
   is_record_of(db, saved.architect_id, shown.record)
-    and shown.forecast == saved.schedule.forecast(shown.record.typical_delay, day)
+    and shown.forecast == saved.schedule.forecast(saved.word, shown.record.typical_delay, day)
     and shown.architect_id == saved.architect_id
     and shown.name == saved.name
     and shown.schedule == saved.schedule
+    and shown.word == saved.word
     and shown.lead == saved.lead
     and shown.outreach == saved.outreach
 }

@@ -21,7 +21,7 @@ table button_text(kind: MilestoneKind) -> Str {
 
 pub view MilestoneCard(project: Summary, kind: MilestoneKind, today: Date) {
   live milestone = project.schedule.milestone(kind)
-  live expected = @milestone.expected(project.record.typical_delay)
+  live expected = @milestone.expected(project.word.about(kind), project.record.typical_delay)
   live needs_date =
     kind is :layout and is_out_of_date(project.forecast.opens, project.forecast.closes)
   live decision = calls.deciding_on(@milestone)

@@ -5,7 +5,7 @@ import router
 import text_search
 import widgets/combobox { Option }
 import ../../share/building { Building }
-import ../../share/timing { Expected, Milestone, TrackRecord, is_out_of_date }
+import ../../share/timing { Expected, LatestWord, Milestone, TrackRecord, is_out_of_date }
 import ../../src/architects { ListedArchitect }
 import ../../src/book { Summary }
 import ../../src/projects { Details }
@@ -69,7 +69,7 @@ view EditProjectScreen(id: Text) at "/projects/{id}/edit" in Shell {
       router.return_to("/projects/{id}")
     }
   >
-    <ProjectFields details={edit @draft} architects={@all} others={@others}/>
+    <ProjectFields details={edit @draft} architects={@all} others={@others} word={@project.summary.word}/>
     <footer>
       <button type="button" on.click={router.return_to("/projects/{id}")}>"Cancel"</button>
       <button class="primary">"Save project"</button>
@@ -99,6 +99,7 @@ view ProjectFields(
   edit details: Draft<Details>,
   architects: [ListedArchitect],
   others: [Summary],
+  word: LatestWord = LatestWord {},
   children: view(),
 ) {
   var search = ""
@@ -106,8 +107,8 @@ view ProjectFields(
   live chosen = architects.first_where(it => @details.architect_id.value() == some(it.id))
   live typed = [@details.schedule.funding.value(), @details.schedule.layout.value()]
   live record = record_once_saved(@chosen?.id, @typed, others)
-  live opens = @details.schedule.funding.value()?.expected(@record.typical_delay)
-  live closes = @details.schedule.layout.value()?.expected(@record.typical_delay)
+  live opens = @details.schedule.funding.value()?.expected(word.funding, @record.typical_delay)
+  live closes = @details.schedule.layout.value()?.expected(word.layout, @record.typical_delay)
 
   <Field label="Project" value={edit @details.name} required autofocus autocomplete="off"/>
   <div class="field">
