@@ -7,6 +7,7 @@ import ../share/lead { Outcome }
 import ../share/practice { Practice }
 import ../share/timing { milestone }
 import ./history { call_on, correct }
+import ./latest_word { record_word, withdraw_word }
 import ./leads { Firm, assign_lead, close_lead, firm_with_a_lead, reopen_lead, seen_lead }
 import ./main { play }
 import ./people { change_role, consultant, disable, id_of, invited, partner, withdraw_invitation }
@@ -65,6 +66,8 @@ test "nothing that a colleague reads or does tells them what a debrief says" wit
 fn record_a_project(outsider: TestClient) {
   school = add_project(outsider, add_architect(outsider, "Vega"), "School")
   record_actual(outsider, school, :funding, "2027-02-10")
+  record_word(outsider, school, :layout, "2027-07-01")
+  withdraw_word(outsider, school, :layout)
   expect delete_project(outsider, school) fails e and e.kind is :forbidden
 }
 
@@ -78,6 +81,7 @@ const closed_to_consultants = """
   /_calls/architects/list /_calls/architects/one /_calls/architects/add /_calls/architects/update
   /_calls/projects/list /_calls/projects/one /_calls/projects/add /_calls/projects/update
   /_calls/projects/complete /_calls/call_list/get /_calls/leads/close
+  /_calls/latest_word/record /_calls/latest_word/withdraw
   /_calls/history/list /_calls/history/add_note /_calls/history/log_call /_calls/history/correct_call
   """
 
@@ -109,6 +113,8 @@ fn work_on_leads(name: Str, user: TestClient, user_id: Text, pat: TestClient) {
   hall = add_project(user, studio, "{name} hall", funding: milestone("2027-01-01", "2027-02-01"))
   inn = add_project(user, studio, "{name} inn", layout: milestone("2027-02-10", "2027-02-20"))
   record_actual(user, inn, :funding, "2027-02-05")
+  record_word(user, hall, :layout, "2027-07-01")
+  withdraw_word(user, hall, :layout)
   for id in [hall, copy inn] { assign_lead(pat, id, user_id) }
   call_on(user, inn, "2027-02-01", again: "2027-03-08")
   correct(user, inn, 0, from: "2027-02-01", to: "2027-02-02")

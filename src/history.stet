@@ -24,6 +24,8 @@ pub type Happening =
   | called(day: Day, text: Text, again: Day?, corrected: Day?)
   | call_corrected(was: Day, now: Day)
   | noted(Text)
+  | word_recorded(kind: MilestoneKind, revised: Day?)
+  | word_withdrawn(kind: MilestoneKind)
 
 pub data ListedEntry { key id: Text, author: Text, at: Moment, happening: Happening }
 
@@ -51,6 +53,8 @@ fn listed(db: State, call_days: Map<Text, Day>, id: Str, entry: Entry) -> Listed
       :called(day, text, again, if call_days.get(id) == day { none } else { call_days.get(id) })
     :call_corrected(_, was, now) => :call_corrected(was, now)
     :noted(text) => :noted(text)
+    :word_recorded(kind, revised) => :word_recorded(kind, revised)
+    :word_withdrawn(kind) => :word_withdrawn(kind)
   }
 
   ListedEntry { id, author: account.name_of(db, entry.author_id), at: entry.at, happening }

@@ -6,6 +6,7 @@ import ./account_mail
 import ./architects
 import ./call_list
 import ./history
+import ./latest_word
 import ./leads
 import ./people
 import ./projects
@@ -26,6 +27,7 @@ pub fn add(edit router: backend.Router) {
   architects.add_routes(edit router)
   call_list.add_routes(edit router)
   history.add_routes(edit router)
+  latest_word.add_routes(edit router)
   leads.add_routes(edit router)
   people.add_routes(edit router)
   projects.add_routes(edit router)

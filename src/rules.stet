@@ -2,6 +2,7 @@
 // after it. In `all_changes`, a row is none before it's added and after it's removed.
 import time { Date }
 import server/backend { Tx }
+import ../share/timing { Milestone, Word }
 import ./call_log
 import ./names
 import ./roles { Role }
@@ -45,6 +46,8 @@ pub fn has_only_past_days(before: State, after: State, now: Moment) -> Bool {
     is_old_or_past(was?.schedule.funding.actual, saved?.schedule.funding.actual, now)
       and is_old_or_past(was?.schedule.layout.actual, saved?.schedule.layout.actual, now)
       and is_old_or_past(was?.lead.closing?.day, saved?.lead.closing?.day, now)
+      and is_old_or_past(was?.word.funding?.day, saved?.word.funding?.day, now)
+      and is_old_or_past(was?.word.layout?.day, saved?.word.layout?.day, now)
   })
     and after.history.all_changes(before.history, (_, _, new_entry) => {
       entry = new_entry else return true
@@ -139,6 +142,27 @@ pub fn ties_outreach_to_history(before: State, after: State) -> Bool {
 
 fn agrees_with_history(db: State, id: Str) -> Bool {
   db.projects.get(id)?.outreach == call_log.outreach(db, id)
+}
+
+pub fn records_only_own_word(before: State, after: State, user_id: Str) -> Bool {
+  after.projects.all_changes(before.projects, (_, was, new_project) => {
+    saved = new_project else return true
+    is_old_or_own(was?.word.funding, saved.word.funding, saved.schedule.funding, user_id)
+      and is_old_or_own(was?.word.layout, saved.word.layout, saved.schedule.layout, user_id)
+  })
+}
+
+fn is_old_or_own(old_word: Word?, new_word: Word?, milestone: Milestone, user_id: Str) -> Bool {
+  word = new_word else return true
+  old_word == word or (word.author_id == user_id and milestone.actual is none)
+}
+
+pub fn keeps_word_apart(before: State, after: State) -> Bool {
+  after.projects.all_changes(before.projects, (_, old_project, new_project) => {
+    (some(was), some(saved)) = (old_project, new_project) else return true
+    saved.word == was.word
+      or (saved.schedule == was.schedule and saved.architect_id == was.architect_id)
+  })
 }
 
 pub fn keeps_history(before: State, after: State, user_id: Str) -> Bool {

@@ -72,6 +72,8 @@ pub type Event =
   | called(day: Day, text: Paragraph, again: Day?)
   | noted(Note)
   | call_corrected(call_id: Text, was: Day, now: Day)
+  | word_recorded(kind: MilestoneKind, revised: Day?)
+  | word_withdrawn(kind: MilestoneKind)
 
 pub data Entry { author_id: Text, at: Moment, event: Event }
 
@@ -208,6 +210,19 @@ pub State is saved_state.Stored {
       rules.ties_outreach_to_history(before, after),
     )
     proved require kept_outreach
+
+    kept_word = tx.keeps_rule(
+      "word is recorded in one's own name, on a milestone that hasn't happened",
+      rules.records_only_own_word(before, after, tx.user_id),
+    )
+    proved require kept_word
+
+    // So word can't reach a delay or another project's estimates, and an edit can't lose word.
+    kept_apart = tx.keeps_rule(
+      "a project's word never changes along with its dates or its architect",
+      rules.keeps_word_apart(before, after),
+    )
+    proved require kept_apart
 
     kept_history = tx.keeps_rule(
       "history is written in one's own name, and never rewritten",

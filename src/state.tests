@@ -1,7 +1,7 @@
 // These tests break each rule on purpose. The mutations never do, so nothing else would notice if a
 // rule were weakened or removed.
 import ../share/lead { Closing }
-import ../share/timing { day, milestone }
+import ../share/timing { Word, day, milestone }
 import ./call_log
 
 const hall = Project {
@@ -15,6 +15,10 @@ const hall = Project {
 
 fn won_by(closer_id: Str) -> Closing {
   Closing { outcome: :won, closer_id, day: day("2027-03-01") }
+}
+
+fn word_from(author_id: Str) -> Word {
+  Word { day: day("2027-03-01"), revised: day("2027-07-01"), author_id }
 }
 
 fn debrief_for(owner: Str) -> Private<Debrief> { Private(owner, Debrief { text: "Well done." }) }
@@ -155,6 +159,10 @@ test "nothing happens on a day that hasn't come" {
   expect rule_against_change(user, "hall", it => { it.schedule.funding.actual = date }) == rule
   expect rule_against_change(user, "hall", it => { it.schedule.layout.actual = date }) == rule
 
+  word = Word { ..word_from(user), day: date }
+  expect rule_against_change(user, "hall", it => { it.word.funding = word }) == rule
+  expect rule_against_change(user, "hall", it => { it.word.layout = word }) == rule
+
   closing = Closing { ..won_by(user), day: date }
   expect rule_against_change(user, "hall", it => { it.lead.closing = closing }) == rule
 
@@ -278,6 +286,32 @@ test "a lead's first call, latest call and call-back agree with its history" {
   })
 
   expect if is_followed { broken is none } else { broken == rule }
+}
+
+test "word is recorded in one's own name, on a milestone that hasn't happened" {
+  rule = "word is recorded in one's own name, on a milestone that hasn't happened"
+  (user, word) = (each("bo", "pat"), word_from("bo"))
+  broken = if user == "bo" { none } else { some(rule) }
+  expect rule_against_change(user, "hall", it => { it.word.funding = word }) == broken
+  expect rule_against_change(user, "hall", it => { it.word.layout = word }) == broken
+
+  var late = Project { ..hall, name: "New", lead: Lead {}, word: LatestWord { layout: word } }
+  late.schedule.layout.actual = day("2027-02-01")
+  expect rule_against("bo", it => it.projects.put("new", late)) == rule
+}
+
+test "a project's word never changes along with its dates or its architect" {
+  is_moved = each(false, true)
+  broken = rule_against_change("bo", "hall", it => {
+    it.word.layout = word_from("bo")
+    if is_moved {
+      it.architect_id = "vega"
+    } else {
+      it.schedule.layout.announced = day("2027-07-01")
+    }
+  })
+
+  expect broken == "a project's word never changes along with its dates or its architect"
 }
 
 test "history is written in one's own name, and never rewritten" {

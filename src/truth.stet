@@ -3,8 +3,9 @@
 import time { Date }
 import server/backend { ServerZone, Tx }
 import ../share/lead { Call, Closing, Lead }
-import ../share/timing { Day, TrackRecord }
+import ../share/timing { Day, LatestWord, MilestoneKind, TrackRecord, Word }
 import ./book { Summary }
+import ./latest_word { Progress, Report }
 import ./names
 import ./roles { Role }
 import ./state { Entry, Event, Project, State }
@@ -89,6 +90,30 @@ pub spec fn withdraws_invitations(before: State, after: State, sender_id: Str) -
 pub spec fn records(before: State, after: State, id: Str, event: Event) -> Bool {
   any entry_id: Text {
     before.history.row((id, entry_id)) is none and after.history.row((id, entry_id))?.event == event
+  }
+}
+
+// ## Word
+
+pub spec fn is_as_seen(project: Project, kind: MilestoneKind, seen: Progress) -> Bool {
+  seen.dates == project.schedule.milestone(kind) and seen.word == project.word.about(kind)
+}
+
+pub spec fn may_report(project: Project, kind: MilestoneKind, seen: Progress, report: Report, day: Date) -> Bool {
+  is_as_seen(project, kind, seen)
+    and project.schedule.milestone(kind).actual is none
+    and (report.revised is not some(revised) or day < revised)
+}
+
+// A new revised date replaces the last, and "not yet" alone keeps it.
+pub spec fn word_after(last: Word?, report: Report, day: Date, author_id: Text) -> Word {
+  Word { day, revised: if report.revised is some(date) { date } else { last?.revised }, author_id }
+}
+
+pub spec fn with_word(project: Project, kind: MilestoneKind, word: Word?) -> Project {
+  match kind {
+    :funding => Project { ..project, word: LatestWord { ..project.word, funding: word } }
+    :layout => Project { ..project, word: LatestWord { ..project.word, layout: word } }
   }
 }
 

@@ -60,6 +60,7 @@ view HappeningIcon(happening: Happening) {
     :closed(_) | :reopened => <Icon name={icons.flag}/>
     :called(..) => <Icon name={icons.phone}/>
     :noted(_) => <Icon name={icons.message_square}/>
+    :word_recorded(..) | :word_withdrawn(_) => <Icon name={icons.calendar_clock}/>
   }
 }
 
@@ -78,6 +79,10 @@ fn describe(happening: Happening) -> Text {
     :call_corrected(was, now) =>
       "changed the day of a call from {locale.date(was)} to {locale.date(now)}."
     :noted(_) => "added a note."
+    :word_recorded(kind, none) => "recorded word on the {kind.name}: not yet."
+    :word_recorded(kind, some(revised)) =>
+      "recorded word on the {kind.name}: not yet, now due on {locale.date(revised)}."
+    :word_withdrawn(kind) => "withdrew the word on the {kind.name}."
   }
 }
 

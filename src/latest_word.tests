@@ -1,0 +1,216 @@
+import calls { Edit }
+import tasks
+import server/scenarios { TestClient, kill, start, wait }
+import ../share/timing { Stage, TrackRecord, day, milestone }
+import ./account { signed_in }
+import ./call_list { add_library, firm_with_a_lapsed_lead }
+import ./history { call_on }
+import ./leads { Firm, close_lead, reopen_lead }
+import ./main { play, play_with }
+import ./people { consultant }
+import ./projects { Details, add_project, record_actual, summary_of }
+
+with scenarios
+
+pub fn seen_progress(client: TestClient, id: Str, kind: MilestoneKind) -> Seen<Progress> {
+  project = summary_of(client, id)
+  Seen.of(Progress { dates: project.schedule.milestone(kind), word: project.word.about(kind) })
+}
+
+// A blank date stands for "not yet" alone.
+pub fn not_yet(revised: Str = "") -> Report {
+  Report { revised: if revised == "" { none } else { day(revised) } }
+}
+
+pub fn record_word(client: TestClient, id: Str, kind: MilestoneKind, revised: Str = "") {
+  client.send(
+    Server.latest_word.record(id, kind, seen_progress(client, id, kind), not_yet(revised))
+  )
+}
+
+pub fn withdraw_word(client: TestClient, id: Str, kind: MilestoneKind) {
+  client.send(Server.latest_word.withdraw(id, kind, seen_progress(client, id, kind)))
+}
+
+// The project's stage, and its layout's best date.
+fn outlook(client: TestClient, id: Str) -> (Stage, Text) {
+  forecast = summary_of(client, id).forecast
+  (forecast.stage, "{forecast.closes.day}")
+}
+
+fn edit_details(client: TestClient, id: Str, change: fn(edit Details)) {
+  was = client.send(Server.projects.one(id)).details
+  var typed = copy was
+  change(edit typed)
+  _ = client.send(Server.projects.update(id, Edit.of(was, typed)))
+}
+
+// Returns Ann, who has signed in again.
+fn days_later(days: Int) -> TestClient {
+  kill()
+  wait(24h * days)
+  start([])
+  signed_in("ann")
+}
+
+test "word moves just its own estimate, until it's withdrawn" {
+  play(() => {
+    (firm, bo) = (firm_with_a_lapsed_lead(), consultant("bo"))
+    (ann, hall, library) = (firm.ann, firm.hall, add_library(firm))
+    before = (summary_of(ann, hall), summary_of(ann, library))
+    record_word(bo, hall, :layout, "2027-06-01")
+    expect outlook(ann, hall) == (:open, "2027-06-01")
+    expect summary_of(ann, hall).schedule == before.0.schedule
+    expect summary_of(ann, hall).record == TrackRecord { completed: 8, typical_delay: 40 }
+    expect summary_of(ann, library) == before.1
+
+    withdraw_word(ann, hall, :layout)
+    expect summary_of(ann, hall) == before.0
+    expect withdraw_word(ann, hall, :layout) fails e and e.message == "There's no word to withdraw."
+  })
+}
+
+test "each revised date replaces the last, which a bare \"not yet\" keeps" {
+  play(() => {
+    Firm { ann, hall, .. } = firm_with_a_lapsed_lead()
+    holt = summary_of(ann, hall).architect_id
+    court = add_project(ann, holt, "Court", milestone("", "2027-01-15"), milestone("2027-04-01"))
+    for (revised, estimate) in [
+      ("2027-04-20", "2027-05-11"),
+      ("2027-05-12", "2027-05-12"),
+      ("2027-04-01", "2027-05-11"),
+      ("2027-03-10", "2027-04-19"),
+      ("", "2027-04-19"),
+    ] {
+      record_word(ann, court, :layout, revised)
+      expect outlook(ann, court).1 == estimate
+    }
+
+    // Withdrawing it clears the revised date too.
+    withdraw_word(ann, court, :layout)
+    record_word(ann, court, :layout)
+    expect outlook(ann, court).1 == "2027-05-11"
+  })
+}
+
+test "a bare \"not yet\" lasts 30 days, and an actual date overrides it until that's removed" {
+  play(() => {
+    Firm { ann, hall, .. } = firm_with_a_lapsed_lead()
+    record_word(ann, hall, :layout)
+    expect outlook(ann, hall) == (:closing, "2027-03-31")
+    expect outlook(days_later(30), hall) == (:closing, "2027-03-31")
+
+    in_april = days_later(1)
+    expect outlook(in_april, hall) == (:lapsed, "2027-03-31")
+    record_word(in_april, hall, :layout)
+    expect outlook(in_april, hall) == (:closing, "2027-05-01")
+    record_actual(in_april, hall, :layout, "2027-03-20")
+    expect outlook(in_april, hall) == (:fixed, "2027-03-20")
+    expect summary_of(in_april, hall).schedule.layout.delay() == 78
+    edit_details(in_april, hall, it => { it.schedule.layout.actual = none })
+    expect outlook(in_april, hall) == (:closing, "2027-05-01")
+  })
+}
+
+test "word gives a new date to a project that needs one, whether or not its lead is open" {
+  play(() => {
+    firm = firm_with_a_lapsed_lead()
+    (pat, library) = (firm.pat, add_library(firm))
+    call_on(pat, library, "2027-02-19")
+    close_lead(pat, library, :lost)
+    if each(true, false) { reopen_lead(pat, library) }
+    expect outlook(pat, library) == (:needs_date, "2026-11-10")
+    record_word(pat, library, :layout, "2027-09-01")
+    expect outlook(pat, library) == (:open, "2027-09-01")
+  })
+}
+
+test "word on the funding leaves the layout's estimate where it is, but out of date" {
+  play(() => {
+    Firm { ann, hall, .. } = firm_with_a_lapsed_lead()
+    holt = summary_of(ann, hall).architect_id
+    theatre = add_project(ann, holt, "Theatre", milestone("2026-06-01"), milestone("2027-01-01"))
+    expect outlook(ann, theatre) == (:lapsed, "2027-02-10")
+    record_word(ann, theatre, :funding)
+    expect summary_of(ann, theatre).forecast.opens.day == day("2027-03-31")
+    expect outlook(ann, theatre) == (:opening, "2027-02-10")
+    record_word(ann, theatre, :funding, "2027-08-01")
+    expect outlook(ann, theatre) == (:early, "2027-02-10")
+
+    // These are July 1, July 2, July 31 and August 1.
+    for (days, stage) in [(122, Stage.early), (1, :opening), (29, :opening), (1, :needs_date)] {
+      expect outlook(days_later(days), theatre) == (stage, "2027-02-10")
+    }
+  })
+}
+
+test "word needs a milestone that hasn't happened, and a revised date after the firm's today" {
+  // Ten hours behind UTC, it's still February.
+  play_with(["TZ=HST10"], () => {
+    Firm { ann, hall, .. } = firm_with_a_lapsed_lead()
+    expect record_word(ann, hall, :funding, each("", "2027-06-01")) fails e
+      and e.message == "The funding already has an actual date."
+    expect record_word(ann, hall, :layout, "2027-02-28") fails e
+      and e.message == "Choose a day after today."
+    record_word(ann, hall, :layout, each("2027-03-01", "2100-12-31"))
+    expect summary_of(ann, hall).word.layout?.day == day("2027-02-28")
+  })
+}
+
+test "word isn't recorded or withdrawn once its milestone's dates or word have changed" {
+  play(() => {
+    (Firm { ann, hall, .. }, bo) = (firm_with_a_lapsed_lead(), consultant("bo"))
+    record_word(ann, hall, :layout, "2027-05-01")
+    seen = seen_progress(ann, hall, :layout)
+    match each(0..5) {
+      0 => record_word(bo, hall, :layout, "2027-06-01")
+      1 => record_word(bo, hall, :layout)
+      2 => withdraw_word(bo, hall, :layout)
+      3 => record_actual(bo, hall, :layout, "2027-02-20")
+      else => edit_details(bo, hall, it => { it.schedule.layout.announced = day("2027-01-02") })
+    }
+
+    before = ann.send(Server.projects.one(hall))
+    expect ann.send(Server.latest_word.record(hall, :layout, seen, not_yet())) fails e
+      and e.code == "changed_elsewhere"
+    expect ann.send(Server.latest_word.withdraw(hall, :layout, seen)) fails e
+      and e.code == "changed_elsewhere"
+    expect ann.send(Server.projects.one(hall)) == before
+  })
+}
+
+test "an edit keeps the word, and a change to the other milestone doesn't stop it" {
+  play(() => {
+    (Firm { pat, hall, .. }, bo) = (firm_with_a_lapsed_lead(), consultant("bo"))
+    seen = seen_progress(bo, hall, :layout)
+    record_actual(pat, hall, :funding, "2026-11-11")
+    bo.send(Server.latest_word.record(hall, :layout, seen, not_yet("2027-06-01")))
+    word = summary_of(pat, hall).word
+    edit_details(pat, hall, it => {
+      it.name = "Great Hall"
+      it.schedule.layout.announced = day("2027-05-01")
+    })
+
+    expect summary_of(pat, hall).word == word and outlook(pat, hall) == (:open, "2027-06-10")
+  })
+}
+
+test "of two people's word on a milestone at the same moment, exactly one stands" {
+  set_time_limit(5m)
+  play(() => {
+    Firm { pat, ann, hall, .. } = firm_with_a_lapsed_lead()
+    dates = ["2027-06-01", "2027-07-01"]
+    seen = seen_progress(ann, hall, :layout)
+    replies = simulate(only: [], () => {
+      tasks.map_index(2, i => match i {
+        0 => pat.post_call(Server.latest_word.record(hall, :layout, seen, not_yet(dates[0])))
+        else => ann.post_call(Server.latest_word.record(hall, :layout, seen, not_yet(dates[1])))
+      })
+    })
+
+    expect replies.count(reply => reply.status() == 200) == 1
+    expect replies.map(reply => reply.status() == 200)
+      == dates.map(it => it == outlook(ann, hall).1)
+    expect ann.send(Server.history.list(hall)).count(it => it.happening is :word_recorded(..)) == 1
+  })
+}
