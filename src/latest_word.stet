@@ -81,7 +81,7 @@ fn save(
   }
 
   if report.revised is some(day) and day <= today {
-    fail calls.invalid("Choose a day after today.", field: "{kind.name}_revised")
+    fail calls.invalid("Choose a day after today.", field: "revised_{kind.name}")
   }
 
   revised = if report.revised is none { progress.word?.revised } else { report.revised }

@@ -1,5 +1,6 @@
 import calls { Edit }
 import tasks
+import test_tabs { css }
 import server/scenarios { TestClient, kill, start, wait }
 import ../share/timing { Stage, TrackRecord, day, milestone }
 import ./account { signed_in }
@@ -8,7 +9,7 @@ import ./history { call_on }
 import ./leads { Firm, close_lead, reopen_lead }
 import ./main { play, play_with }
 import ./people { consultant }
-import ./projects { Details, add_project, record_actual, summary_of }
+import ./projects { Details, add_architect, add_project, placement, record_actual, summary_of }
 
 with scenarios
 
@@ -212,5 +213,126 @@ test "of two people's word on a milestone at the same moment, exactly one stands
     expect replies.map(reply => reply.status() == 200)
       == dates.map(it => it == outlook(ann, hall).1)
     expect ann.send(Server.history.list(hall)).count(it => it.happening is :word_recorded(..)) == 1
+  })
+}
+
+// ## Through the page
+
+test "one person records word from a project's page, and another withdraws it" with test_tabs {
+  play(() => {
+    Firm { ann, hall, .. } = firm_with_a_lapsed_lead()
+    tab = consultant("bo").open_tab("/projects/{hall}")
+    expect not tab.is_visible("Record word on the funding")
+    tab.click("Record word on the layout")
+    tab.type("Revised layout date", "2027-03-01")
+    tab.click("Save word")
+    expect tab.texts(css(".field .field-error")) == ["Choose a day after today."]
+    tab.type("Revised layout date", "2101-01-01")
+    tab.click("Save word")
+    expect tab.texts(css(".field .field-error")) == ["Enter a date between 1950 and 2100."]
+    tab.type("Revised layout date", "2027-06-01")
+    tab.click("Save word")
+    expect tab.texts(css(".verdict > *")) == ["In the window", "About 92 days left"]
+    expect tab.texts(css(".layout p, .layout small")) == [
+      "Jun 1, 2027",
+      "Announced for Jan 1, 2027. This is their revised date, with no delay added.",
+      "Latest word: not yet, revised to Jun 1, 2027.",
+      "Recorded by bo on Mar 1, 2027.",
+    ]
+    expect tab.is_visible("Usually 40 days late, over 7 milestones")
+
+    // The axis has 273 days from October 1, and the window is from day 40 to day 243.
+    expect placement(tab, ".track .expected") == [14.7, 11.0]
+
+    desk = ann.open_tab("/projects/{hall}")
+    desk.click("Withdraw word on the layout")
+    desk.click("Withdraw")
+    expect desk.texts(css(".verdict > *")) == ["Probably fixed", "May have closed 19 days ago"]
+    expect desk.texts(css(".layout p, .layout small"))
+      == ["Feb 10, 2027", "Announced for Jan 1, 2027, and they're usually 40 days late."]
+    expect desk.texts(css(".happening"))[..2] == [
+      "ann withdrew the word on the layout.",
+      "bo recorded word on the layout: not yet, now due on Jun 1, 2027.",
+    ]
+  })
+}
+
+test "the page says how each estimate was reached, and the form previews the same one"
+    with test_tabs {
+  play(() => {
+    Firm { ann, hall, .. } = firm_with_a_lapsed_lead()
+    (holt, vega) = (summary_of(ann, hall).architect_id, add_architect(ann, "Vega"))
+    (architect, revised, estimate, reason) = each(
+      (copy holt, "", "May 11, 2027", ", and they're usually 40 days late."),
+      (
+        copy holt,
+        "2027-04-20",
+        "May 11, 2027",
+        ", and they're usually 40 days late, which is later than their revised date.",
+      ),
+      (
+        copy holt,
+        "2027-03-10",
+        "Apr 19, 2027",
+        ". This goes by their revised date, and they're usually 40 days late.",
+      ),
+      (
+        copy vega,
+        "2027-03-10",
+        "Mar 10, 2027",
+        ". This goes by their revised date. There's no history to adjust that by.",
+      ),
+    )
+
+    court = add_project(ann, architect, "Court", milestone("2027-04-01"), milestone("2027-12-01"))
+    tab = ann.open_tab("/projects/{court}")
+    tab.click("Record word on the funding")
+    tab.type("Revised funding date", revised)
+    tab.click("Save word")
+    expect tab.texts(css(".funding > p")) == [copy estimate, "Announced for Apr 1, 2027{reason}"]
+    tab.click("Edit")
+    expect tab.texts(css(".estimate"))[0] == "Expect it around {estimate}."
+  })
+}
+
+test "a guess is called one, and overridden word is still shown" with test_tabs {
+  play(() => {
+    Firm { ann, hall, .. } = firm_with_a_lapsed_lead()
+    tab = ann.open_tab("/projects/{hall}")
+    tab.click("Record word on the layout")
+    tab.click("Save word")
+    expect tab.texts(css(".layout .badge, .layout p")) == [
+      "Guess",
+      "Mar 31, 2027",
+      "Announced for Jan 1, 2027. The latest word ruled out the estimate, so this is 30 days after it was heard. That's only a guess at when to ask again.",
+      "Latest word: not yet.",
+    ]
+    expect tab.is_visible(css(".happening", text: "ann recorded word on the layout: not yet."))
+
+    tab.click("Mark as fixed")
+    tab.type("Date", "2027-02-20")
+    tab.click("Record date")
+    expect tab.is_visible("Recorded by ann on Mar 1, 2027. The actual date overrides it.")
+    expect tab.texts(css(".layout button")) == ["Withdraw word"]
+
+    tab.click("Edit")
+    tab.type("Layout fixed on", "")
+    expect tab.texts(css("form .card p"))
+      == ["Expect it around Mar 31, 2027.", "That's only a guess at when to ask again."]
+  })
+}
+
+test "someone who records word that a colleague has just recorded is stopped" with test_tabs {
+  play(() => {
+    (Firm { ann, hall, .. }, bo) = (firm_with_a_lapsed_lead(), consultant("bo"))
+    (tab, is_asking_first) = (ann.open_tab("/projects/{hall}"), each(true, false))
+    if is_asking_first { tab.click("Record word on the layout") }
+    record_word(bo, hall, :layout, "2027-06-01")
+    before = ann.send(Server.projects.one(hall))
+    wait(each(0s, 5s))
+    if not is_asking_first { tab.click("Record word on the layout") }
+    tab.click("Save word")
+    expect tab.has_text(css("dialog"), "has changed since")
+    expect ann.send(Server.projects.one(hall)) == before
   })
 }

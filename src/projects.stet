@@ -10,6 +10,7 @@ import ../share/practice { Practice }
 import ../share/texts { Line, Name }
 import ../share/timing { Day, LatestWord, Milestone, MilestoneKind, Schedule }
 import ./access { Action }
+import ./account
 import ./book { Summary }
 import ./calendar
 import ./history
@@ -34,6 +35,7 @@ pub data ProjectPage {
   summary: Summary,
   details: Details,
   history_size: Int,
+  word_authors: Map<MilestoneKind, Text>,
   practice: Practice,
   debrief: Text?,
   allowed: List<Action>,
@@ -42,6 +44,16 @@ pub data ProjectPage {
 fn details_of(project: Project) -> Details {
   Project { architect_id, name, place, building, schedule, .. } = project
   Details { architect_id, name, place, building, schedule }
+}
+
+// The name of whoever recorded each milestone's word, if it has any.
+fn word_authors(db: State, word: LatestWord) -> Map<MilestoneKind, Text> {
+  var authors = Map<MilestoneKind, Text>()
+  for kind in MilestoneKind.all {
+    if word.about(kind) is some(heard) { authors[kind] = account.name_of(db, heard.author_id) }
+  }
+
+  authors
 }
 
 spec fn has_details(project: Project, details: Details) -> Bool {
@@ -105,6 +117,7 @@ export query one(user: User, db: State, zone: ServerZone, now: Now, id: Text) ->
     summary: book.summary(db, id, project, today),
     details: details_of(project),
     history_size: db.history.count_under(id),
+    word_authors: word_authors(db, project.word),
     practice: book.practice_of(db, project),
     debrief: if db.debriefs.get(id) is some(stored) { access.debrief(actor, stored) } else { none },
     allowed: access.allowed(actor, project.lead),

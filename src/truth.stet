@@ -99,7 +99,13 @@ pub spec fn is_as_seen(project: Project, kind: MilestoneKind, seen: Progress) ->
   seen.dates == project.schedule.milestone(kind) and seen.word == project.word.about(kind)
 }
 
-pub spec fn may_report(project: Project, kind: MilestoneKind, seen: Progress, report: Report, day: Date) -> Bool {
+pub spec fn may_report(
+  project: Project,
+  kind: MilestoneKind,
+  seen: Progress,
+  report: Report,
+  day: Date,
+) -> Bool {
   is_as_seen(project, kind, seen)
     and project.schedule.milestone(kind).actual is none
     and (report.revised is not some(revised) or day < revised)

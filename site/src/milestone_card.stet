@@ -3,10 +3,13 @@ import calls
 import locale
 import time { Date }
 import widgets/dialog
-import ../../share/timing { Day, Milestone, MilestoneKind, is_out_of_date }
+import ../../share/timing {
+  Day, Expected, Milestone, MilestoneKind, days_until_asking_again, is_out_of_date,
+}
 import ../../src/book { Summary }
 import ../../src/projects
 import ./parts { Field }
+import ./word_controls { WordControls }
 import ./words
 
 table question(kind: MilestoneKind) -> Str {
@@ -19,9 +22,10 @@ table button_text(kind: MilestoneKind) -> Str {
   :layout  => "Mark as fixed"
 }
 
-pub view MilestoneCard(project: Summary, kind: MilestoneKind, today: Date) {
+pub view MilestoneCard(project: Summary, kind: MilestoneKind, word_author: Text?, today: Date) {
   live milestone = project.schedule.milestone(kind)
-  live expected = @milestone.expected(project.word.about(kind), project.record.typical_delay)
+  live word = project.word.about(kind)
+  live expected = @milestone.expected(@word, project.record.typical_delay)
   live needs_date =
     kind is :layout and is_out_of_date(project.forecast.opens, project.forecast.closes)
   live decision = calls.deciding_on(@milestone)
@@ -41,16 +45,22 @@ pub view MilestoneCard(project: Summary, kind: MilestoneKind, today: Date) {
         <span class="badge success">"Actual"</span>
       } else if @needs_date {
         <span class="badge stage stage-needs_date">"Out of date"</span>
+      } else if @expected.is_guess {
+        <span class="badge">"Guess"</span>
       } else {
         <span class="badge">"Estimate"</span>
       }
     </h3>
     <p class="date">{locale.date(@expected.day)}</p>
-    <p class="muted">{explanation(@milestone, project.record.typical_delay)}</p>
+    <p class="muted">
+      {explanation(@milestone, @word?.revised, @expected, project.record.typical_delay)}
+    </p>
     if @needs_date { <p class="out-of-date">{words.out_of_date}</p> }
-    if not @expected.is_actual {
-      <button class="small" on.click={@is_asking = true}>{button_text(kind)}</button>
-    }
+    <WordControls project={project} kind={kind} author={word_author}>
+      if not @expected.is_actual {
+        <button class="small" on.click={@is_asking = true}>{button_text(kind)}</button>
+      }
+    </WordControls>
   </div>
   if @is_asking {
     <dialog.Dialog aria-label={question(kind)} on.close={@is_asking = false}>
@@ -67,10 +77,34 @@ pub view MilestoneCard(project: Summary, kind: MilestoneKind, today: Date) {
   }
 }
 
-fn explanation(milestone: Milestone, typical_delay: Int?) -> Text {
+fn explanation(
+  milestone: Milestone,
+  revised: Day?,
+  expected: Expected,
+  typical_delay: Int?,
+) -> Text {
   announced = milestone.announced else return "No date was announced."
   opening = "Announced for {locale.date(announced)}"
   if milestone.delay() is some(delay) { return "{opening}, so it was {words.lateness(delay)}." }
-  typical = typical_delay else return "{opening}. There's no history to adjust that by."
-  "{opening}, and they're usually {words.lateness(typical)}."
+  if expected.is_guess {
+    wait = words.days(days_until_asking_again)
+    return "{opening}. The latest word ruled out the estimate, so this is {wait} after it was heard. {words.only_a_guess}"
+  }
+
+  day = revised else return adjusted(opening, typical_delay)
+  if day <= announced {
+    return adjusted("{opening}. This goes by their revised date", typical_delay)
+  }
+
+  if day == expected.day {
+    return "{opening}. This is their revised date, with no delay added."
+  }
+
+  usually = words.lateness(typical_delay else panic("only a delay can pass the revised date"))
+  "{opening}, and they're usually {usually}, which is later than their revised date."
+}
+
+fn adjusted(basis: Str, typical_delay: Int?) -> Text {
+  typical = typical_delay else return "{basis}. There's no history to adjust that by."
+  "{basis}, and they're usually {words.lateness(typical)}."
 }

@@ -69,7 +69,12 @@ view EditProjectScreen(id: Text) at "/projects/{id}/edit" in Shell {
       router.return_to("/projects/{id}")
     }
   >
-    <ProjectFields details={edit @draft} architects={@all} others={@others} word={@project.summary.word}/>
+    <ProjectFields
+      details={edit @draft}
+      architects={@all}
+      others={@others}
+      word={@project.summary.word}
+    />
     <footer>
       <button type="button" on.click={router.return_to("/projects/{id}")}>"Cancel"</button>
       <button class="primary">"Save project"</button>
@@ -140,7 +145,7 @@ view ProjectFields(
     <Field label="Town" value={edit @details.place} autocomplete="off"/>
   </div>
   <p class="alert">
-    "Enter the first date that the architect announced, and keep it if they name a later one. That's how the book learns how far they slip."
+    "Enter the first date that the architect announced, and keep it if they name a later one. That's how the book learns how far they slip. A later date goes on the project's page, under Record word."
   </p>
   <div class="pair">
     <MilestoneFields
@@ -159,12 +164,19 @@ view ProjectFields(
   </div>
 }
 
-view MilestoneFields(name: Str, past: Str, edit dates: Draft<Milestone>, expected: Expected?, needs_date: Bool = false) {
+view MilestoneFields(
+  name: Str,
+  past: Str,
+  edit dates: Draft<Milestone>,
+  expected: Expected?,
+  needs_date: Bool = false,
+) {
   <div class="card stack">
     <Field label="{name} announced for" type="date" value={edit @dates.announced}/>
     <Field label={past} type="date" value={edit @dates.actual} hint="Blank until it has happened."/>
     if expected is some(estimate) and not estimate.is_actual {
       <p class="estimate">"Expect it around {locale.date(estimate.day)}."</p>
+      if estimate.is_guess { <p>{words.only_a_guess}</p> }
       if needs_date { <p class="out-of-date">{words.out_of_date}</p> }
     }
   </div>

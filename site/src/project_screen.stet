@@ -28,7 +28,7 @@ view ProjectScreen(id: Text) at "/projects/{id}" in Shell {
     <a class="button" href="/projects/{id}/edit"><Icon name={icons.pencil}/>"Edit"</a>
   </Heading>
   <div class="detail">
-    <WindowCard project={@project} today={@found.today}/>
+    <WindowCard project={@project} word_authors={@found.word_authors} today={@found.today}/>
     <aside class="stack">
       <LeadCard found={@found}/>
       <ArchitectCard project={@project} practice={@found.practice}/>
@@ -58,7 +58,7 @@ view DeleteButton(found: ProjectPage) {
   <button class="ghost" on.click={delete()}><Icon name={icons.trash}/>"Delete project"</button>
 }
 
-view WindowCard(project: Summary, today: Date) {
+view WindowCard(project: Summary, word_authors: Map<MilestoneKind, Text>, today: Date) {
   <div class="card stack">
     <p class="row verdict">
       <StageBadge stage={project.forecast.stage}/>
@@ -67,7 +67,12 @@ view WindowCard(project: Summary, today: Date) {
     <WindowChart project={project} today={today}/>
     <div class="pair">
       for kind in MilestoneKind.all {
-        <MilestoneCard project={project} kind={kind} today={today}/>
+        <MilestoneCard
+          project={project}
+          kind={kind}
+          word_author={word_authors.get(kind)}
+          today={today}
+        />
       }
     </div>
   </div>

@@ -2,7 +2,7 @@
 import locale
 import time { Date }
 import ../../share/lead { Outreach }
-import ../../share/timing { Forecast, Stage, TrackRecord, days_between }
+import ../../share/timing { Forecast, Stage, TrackRecord, Word, days_between }
 
 pub fn days(count: Int) -> Text { count.with_noun("day", "days") }
 
@@ -26,15 +26,21 @@ expect habit(TrackRecord { completed: 1, typical_delay: 0 }) == "Usually on time
 expect habit(TrackRecord { completed: 1, typical_delay: -1 }) == "Usually 1 day early"
 
 pub table stage_label(stage: Stage) -> Str {
-  :closing => "Closing soon"
+  :closing    => "Closing soon"
   :needs_date => "Needs a new date"
-  :open    => "In the window"
-  :opening => "Opening soon"
-  :lapsed  => "Probably fixed"
-  :early   => "Too early"
-  :fixed   => "Layout fixed"
+  :open       => "In the window"
+  :opening    => "Opening soon"
+  :lapsed     => "Probably fixed"
+  :early      => "Too early"
+  :fixed      => "Layout fixed"
 }
 
+pub fn said(word: Word) -> Text {
+  revised = word.revised else return "not yet"
+  "not yet, revised to {locale.date(revised)}"
+}
+
+pub const only_a_guess = "That's only a guess at when to ask again."
 pub const out_of_date = "That's before the funding, so it can't be trusted. Ask for a new date."
 
 // Says what happens next to the window, and never words an estimate as a fact.

@@ -1,0 +1,95 @@
+// The architect's latest word on a milestone, and the ways to record and withdraw it.
+import calls
+import locale
+import widgets/dialog
+import ../../share/timing { Day, MilestoneKind }
+import ../../src/book { Summary }
+import ../../src/latest_word { Progress, Report }
+import ./parts { Field }
+import ./words
+
+pub fn progress_of(project: Summary, kind: MilestoneKind) -> Progress {
+  Progress { dates: project.schedule.milestone(kind), word: project.word.about(kind) }
+}
+
+// `author` recorded the word. The children go beside the buttons.
+pub view WordControls(project: Summary, kind: MilestoneKind, author: Text?, children: view()) {
+  live progress = progress_of(project, kind)
+  live decision = calls.deciding_on(@progress)
+  var is_asking = false
+
+  action record(revised_funding: Day?, revised_layout: Day?) {
+    skip if running
+
+    revised = if kind is :funding { revised_funding } else { revised_layout }
+    await Server.latest_word.record(project.id, kind, @decision.seen, Report { revised })
+    @is_asking = false
+  }
+
+  action withdraw() {
+    skip if running
+
+    detail = "Its day and any revised date stop counting. The history keeps both."
+    question = "Withdraw the word on the {kind.name}?"
+    if await dialog.confirm(question, detail: detail, accept: "Withdraw") {
+      await Server.latest_word.withdraw(project.id, kind, @decision.seen)
+    }
+  }
+
+  if @progress.word is some(word) and author is some(name) {
+    <div class="word">
+      <p><strong>"Latest word: "</strong>"{words.said(word)}."</p>
+      <small class="muted">
+        "Recorded by {name} on {locale.date(word.day)}."
+        if @progress.dates.actual is not none { " The actual date overrides it." }
+      </small>
+    </div>
+  }
+  <div class="row actions">
+    children()
+    if @progress.dates.actual is none {
+      <button
+        class="small"
+        aria-label="Record word on the {kind.name}"
+        on.click={@is_asking = true}
+      >
+        "Record word"
+      </button>
+    }
+    if @progress.word is not none {
+      <button
+        class="small ghost"
+        aria-label="Withdraw word on the {kind.name}"
+        on.click={withdraw()}
+      >
+        "Withdraw word"
+      </button>
+    }
+  </div>
+  if @is_asking {
+    <dialog.Dialog aria-label="Word on the {kind.name}" on.close={@is_asking = false}>
+      <form on.submit={record(form)}>
+        <h2>"Word on the {kind.name}"</h2>
+        <p class="muted">
+          "This records that {project.architect} says \"not yet\", as of today. The announced date stays as it is."
+        </p>
+        <RevisedField project={project} kind={kind}/>
+        <footer>
+          <button type="button" on.click={@is_asking = false}>"Cancel"</button>
+          <button class="primary">"Save word"</button>
+        </footer>
+      </form>
+    </dialog.Dialog>
+  }
+}
+
+// The server's refusals use this field's name.
+pub view RevisedField(project: Summary, kind: MilestoneKind) {
+  live hint = if project.word.about(kind)?.revised is some(last) {
+    "Optional. Leave it blank to keep {locale.date(last)}."
+  } else {
+    "Optional. Leave it blank if they gave none."
+  }
+
+  <Field label="Revised {kind.name} date" name="revised_{kind.name}" type="date" hint={@hint}/>
+}
