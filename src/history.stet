@@ -3,11 +3,12 @@ import calls { Seen }
 import server/backend { ServerZone, Tx, User }
 import ../share/lead { Outcome }
 import ../share/texts { Note, Paragraph }
-import ../share/timing { Day, Milestone, MilestoneKind }
+import ../share/timing { Day, LatestWord, Milestone, MilestoneKind }
 import ./access
 import ./account
 import ./calendar
 import ./call_log
+import ./latest_word { Progress, Report }
 import ./state { Entry, Event, Project, State }
 import ./truth
 
@@ -68,7 +69,8 @@ export mutation add_note(edit db: State, edit tx: Tx, id: Text, text: Note) {
   record(edit db, edit tx, id, :noted(text))
 }
 
-// `again` is the day on which to call next, if one was agreed.
+// `again` is the day on which to call next, if one was agreed. `funding` and `layout` are any word
+// that the architect gave, and each comes with its milestone as the caller saw it.
 export mutation log_call(
   edit db: State,
   edit tx: Tx,
@@ -77,24 +79,60 @@ export mutation log_call(
   day: Day,
   text: Paragraph,
   again: Day?,
+  funding: Report? = none,
+  // allow(unchecked-edit): No word is accepted with this default.
+  seen_funding: Seen<Progress?> = Seen.of(none),
+  layout: Report? = none,
+  // allow(unchecked-edit): No word is accepted with this default.
+  seen_layout: Seen<Progress?> = Seen.of(none),
 ) {
   spec found = (old db).projects.row(id)
+  spec now = truth.today(zone, (old tx).now)
   claim succeeds
     == (found is some(was)
       and truth.may_work_on(old tx, was)
-      and day <= truth.today(zone, (old tx).now)
-      and (again is not some(next) or day < next))
+      and day <= now
+      and (again is not some(next) or day < next)
+      and (funding is not some(said)
+        or truth.may_report(was, :funding, seen_funding.value, said, now))
+      and (layout is not some(told)
+        or truth.may_report(was, :layout, seen_layout.value, told, now)))
   claim if succeeds { truth.records(old db, db, id, :called(day, text, again)) }
-  claim if succeeds { truth.sets_outreach(old db, db, id) }
+  claim if succeeds and funding is some(report) {
+    truth.records(old db, db, id, :word_recorded(:funding, report.revised))
+  }
+
+  claim if succeeds and layout is some(report) {
+    truth.records(old db, db, id, :word_recorded(:layout, report.revised))
+  }
+
+  claim if succeeds and found is some(was) {
+    truth.sets_outreach(old db, db, id, LatestWord {
+      funding: truth.word_after(was.word.funding, funding, now, (old tx).user_id),
+      layout: truth.word_after(was.word.layout, layout, now, (old tx).user_id),
+    })
+  }
 
   project = access.project(db, access.writer(tx), id, :call)
-  calendar.check_has_come(day, calendar.today(zone, tx.now), "day")
+  today = calendar.today(zone, tx.now)
+  calendar.check_has_come(day, today, "day")
   if again is some(next) and next <= day {
     fail calls.invalid("Choose a day after this call.", field: "again")
   }
 
+  var word = copy project.word
+  if funding is some(report) {
+    seen_funding.check_unchanged(latest_word.progress_of(project, :funding))
+    word.funding = latest_word.hear(edit db, edit tx, id, project, :funding, report, today)
+  }
+
+  if layout is some(report) {
+    seen_layout.check_unchanged(latest_word.progress_of(project, :layout))
+    word.layout = latest_word.hear(edit db, edit tx, id, project, :layout, report, today)
+  }
+
   record(edit db, edit tx, id, :called(day, text, again))
-  db.projects.put(id, Project { ..project, outreach: call_log.outreach(db, id) })
+  db.projects.put(id, Project { ..project, word, outreach: call_log.outreach(db, id) })
 }
 
 // `call_id` is the id of the call's entry, and `seen` is the day that the call had on the screen.
@@ -116,7 +154,8 @@ export mutation correct_call(
       and (call.again is not some(next) or day < next))
   claim if succeeds and day != seen.value {
     truth.records(old db, db, id, :call_corrected(call_id, seen.value, day))
-      and truth.sets_outreach(old db, db, id)
+      and (old db).projects.row(id) is some(was)
+      and truth.sets_outreach(old db, db, id, was.word)
   }
 
   project = access.project(db, access.writer(tx), id, :correct_call)

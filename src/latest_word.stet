@@ -28,15 +28,18 @@ export mutation record(
   spec today = truth.today(zone, (old tx).now)
   claim succeeds == (found is some(was) and truth.may_report(was, kind, seen.value, report, today))
   claim if succeeds and found is some(was) {
-    word = truth.word_after(was.word.about(kind), report, today, (old tx).user_id)
-    truth.saves_just(old db, db, id, truth.with_word(was, kind, word))
+    heard = truth.word_after(was.word.about(kind), report, today, (old tx).user_id)
+    truth.saves_just(old db, db, id, truth.with_word(was, kind, heard))
   }
 
   claim if succeeds {
     truth.records(old db, db, id, :word_recorded(kind, report.revised))
   }
 
-  save(edit db, edit tx, id, kind, seen, report, calendar.today(zone, tx.now))
+  project = access.project(db, access.writer(tx), id, :update)
+  seen.check_unchanged(progress_of(project, kind))
+  word = hear(edit db, edit tx, id, project, kind, report, calendar.today(zone, tx.now))
+  set_word(edit db, id, project, kind, word)
 }
 
 export mutation withdraw(
@@ -64,19 +67,18 @@ export mutation withdraw(
   history.record(edit db, edit tx, id, :word_withdrawn(kind))
 }
 
-fn save(
+// Checks a report and adds it to the history. It returns the milestone's new word, for the caller
+// to save.
+pub fn hear(
   edit db: State,
   edit tx: Tx,
   id: Str,
+  project: Project,
   kind: MilestoneKind,
-  seen: Seen<Progress>,
   report: Report,
   today: Date,
-) {
-  project = access.project(db, access.writer(tx), id, :update)
-  progress = progress_of(project, kind)
-  seen.check_unchanged(progress)
-  if progress.dates.actual is not none {
+) -> Word {
+  if project.schedule.milestone(kind).actual is not none {
     fail calls.invalid("The {kind.name} already has an actual date.")
   }
 
@@ -84,12 +86,12 @@ fn save(
     fail calls.invalid("Choose a day after today.", field: "revised_{kind.name}")
   }
 
-  revised = if report.revised is none { progress.word?.revised } else { report.revised }
-  set_word(edit db, id, project, kind, Word { day: today, revised, author_id: tx.user_id })
   history.record(edit db, edit tx, id, :word_recorded(kind, report.revised))
+  revised = if report.revised is none { project.word.about(kind)?.revised } else { report.revised }
+  Word { day: today, revised, author_id: tx.user_id }
 }
 
-fn progress_of(project: Project, kind: MilestoneKind) -> Progress {
+pub fn progress_of(project: Project, kind: MilestoneKind) -> Progress {
   Progress { dates: project.schedule.milestone(kind), word: project.word.about(kind) }
 }
 

@@ -6,7 +6,7 @@ import ../share/timing { Stage, TrackRecord, day, milestone }
 import ./account { signed_in }
 import ./call_list { add_library, firm_with_a_lapsed_lead }
 import ./history { call_on }
-import ./leads { Firm, close_lead, reopen_lead }
+import ./leads { Firm, close_lead, firm_with_a_lead, reopen_lead }
 import ./main { play, play_with }
 import ./people { consultant }
 import ./projects { Details, add_architect, add_project, placement, record_actual, summary_of }
@@ -216,6 +216,47 @@ test "of two people's word on a milestone at the same moment, exactly one stands
   })
 }
 
+// ## With a call
+
+// Logs a call for February 25.
+fn call_with_word(client: TestClient, id: Str, funding: Report? = none, layout: Report? = none) {
+  seen = MilestoneKind.all.map(kind => Seen.of(some(seen_progress(client, id, kind).value)))
+  client.send(
+    Server.history.log_call(id, day("2027-02-25"), "", none, funding, seen[0], layout, seen[1])
+  )
+}
+
+test "a call and its word are saved together, or not at all" {
+  play(() => {
+    (Firm { ann, ann_id, hall, .. }, bo) = (firm_with_a_lapsed_lead(), consultant("bo"))
+    (before, june) = (ann.send(Server.projects.one(hall)), not_yet("2027-06-01"))
+    expect call_with_word(ann, hall, layout: not_yet("2027-03-01")) fails e
+      and e.message == "Choose a day after today."
+    expect call_with_word(ann, hall, funding: not_yet(), layout: june) fails e
+      and e.message == "The funding already has an actual date."
+    expect call_with_word(bo, hall, layout: june) fails e and e.kind is :forbidden
+    expect ann.send(
+      Server.history.log_call(hall, day("2027-02-25"), "", none, layout: june)
+    ) fails e and e.code == "changed_elsewhere"
+    expect ann.send(Server.projects.one(hall)) == before
+
+    call_with_word(ann, hall, layout: june)
+    expect summary_of(ann, hall).outreach?.last == day("2027-02-25")
+    expect summary_of(ann, hall).word.layout
+      == Word { day: day("2027-03-01"), revised: day("2027-06-01"), author_id: ann_id }
+  })
+}
+
+test "word on the funding isn't saved if the same call's word on the layout is refused" {
+  play(() => {
+    Firm { ann, hall, .. } = firm_with_a_lead()
+    before = ann.send(Server.projects.one(hall))
+    expect call_with_word(ann, hall, not_yet("2027-04-01"), not_yet("2027-02-27")) fails e
+      and e.field == "revised_layout"
+    expect ann.send(Server.projects.one(hall)) == before
+  })
+}
+
 // ## Through the page
 
 test "one person records word from a project's page, and another withdraws it" with test_tabs {
@@ -334,5 +375,84 @@ test "someone who records word that a colleague has just recorded is stopped" wi
     tab.click("Save word")
     expect tab.has_text(css("dialog"), "has changed since")
     expect ann.send(Server.projects.one(hall)) == before
+  })
+}
+
+test "a call gives word on both milestones, once, whatever the network does" with test_tabs {
+  play(() => {
+    Firm { ann, hall, .. } = firm_with_a_lead()
+    tab = ann.open_tab("/projects/{hall}")
+    tab.click("Log a call")
+    tab.type("Called on", "2027-02-25")
+    tab.click("Word on the funding: not yet")
+    tab.click("Word on the layout: not yet")
+    tab.type("Revised layout date", "2027-03-01")
+    tab.click("Save call")
+    expect tab.texts(css(".field .field-error")) == ["Choose a day after today."]
+    tab.type("Revised layout date", "2027-09-01")
+    tab.set_network(each(:ok, :lost_reply(1), :repeat(5s)))
+    tab.click("Save call")
+    wait(45s)
+    expect tab.texts(css(".milestone .date")) == ["Mar 31, 2027", "Sep 1, 2027"]
+    expect tab.texts(css(".happening"))[..4] == [
+      "ann called on Feb 25, 2027.",
+      "ann recorded word on the layout: not yet, now due on Sep 1, 2027.",
+      "ann recorded word on the funding: not yet.",
+      "Partner assigned the lead to ann.",
+    ]
+
+    // Her own word doesn't stop her next.
+    tab.click("Record word on the layout")
+    expect tab.is_visible("Optional. Leave it blank to keep Sep 1, 2027.")
+    tab.click("Save word")
+    tab.click("Log a call")
+    tab.click("Word on the layout: not yet")
+    tab.click("Save call")
+    expect tab.count(css("dialog")) == 0 and tab.count(css(".happening")) == 8
+  })
+}
+
+test "a colleague's change to a milestone stops just a call that gives word on it" with test_tabs {
+  play(() => {
+    (Firm { ann, hall, .. }, bo) = (firm_with_a_lead(), consultant("bo"))
+    (tab, kind) = (ann.open_tab("/projects/{hall}"), each(MilestoneKind.funding, :layout))
+    tab.click("Log a call")
+    tab.click("Word on the {kind.name}: not yet")
+    if each(true, false) {
+      record_word(bo, hall, :layout, "2027-06-01")
+    } else {
+      record_actual(bo, hall, :layout, "2027-02-20")
+    }
+
+    before = ann.send(Server.projects.one(hall))
+    wait(each(0s, 5s))
+    tab.click("Save call")
+    if kind is :layout {
+      expect tab.has_text(css("dialog"), "has changed since")
+      expect tab.is_checked("Word on the layout: not yet")
+      expect ann.send(Server.projects.one(hall)) == before
+    } else {
+      expect tab.is_visible("Called today") and summary_of(ann, hall).word.funding is not none
+    }
+  })
+}
+
+test "a call with word is stopped by a change since the page was opened" with test_tabs {
+  play(() => {
+    (Firm { ann, hall, .. }, bo) = (firm_with_a_lapsed_lead(), consultant("bo"))
+    tab = ann.open_tab("/projects/{hall}")
+    record_word(bo, hall, :layout, "2027-06-01")
+    wait(5s)
+    tab.click("Log a call")
+    expect not tab.is_visible("Word on the funding: not yet")
+    tab.click("Word on the layout: not yet")
+    tab.click("Save call")
+    expect tab.has_text(css("dialog"), "has changed since")
+      and summary_of(ann, hall).outreach is none
+
+    // She has now been told, so she may go ahead.
+    tab.click("Save call")
+    expect tab.is_visible("Recorded by ann on Mar 1, 2027.")
+    expect outlook(ann, hall) == (:open, "2027-06-01")
   })
 }

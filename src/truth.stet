@@ -95,14 +95,14 @@ pub spec fn records(before: State, after: State, id: Str, event: Event) -> Bool 
 
 // ## Word
 
-pub spec fn is_as_seen(project: Project, kind: MilestoneKind, seen: Progress) -> Bool {
-  seen.dates == project.schedule.milestone(kind) and seen.word == project.word.about(kind)
+pub spec fn is_as_seen(project: Project, kind: MilestoneKind, seen: Progress?) -> Bool {
+  seen == Progress { dates: project.schedule.milestone(kind), word: project.word.about(kind) }
 }
 
 pub spec fn may_report(
   project: Project,
   kind: MilestoneKind,
-  seen: Progress,
+  seen: Progress?,
   report: Report,
   day: Date,
 ) -> Bool {
@@ -112,7 +112,8 @@ pub spec fn may_report(
 }
 
 // A new revised date replaces the last, and "not yet" alone keeps it.
-pub spec fn word_after(last: Word?, report: Report, day: Date, author_id: Text) -> Word {
+pub spec fn word_after(last: Word?, given: Report?, day: Date, author_id: Text) -> Word? {
+  report = given else return last
   Word { day, revised: if report.revised is some(date) { date } else { last?.revised }, author_id }
 }
 
@@ -147,13 +148,13 @@ pub spec fn calls_of(db: State, project_id: Str) -> [Call] {
   })
 }
 
-// This project's first call, latest call and call-back now agree with its history. Nothing else
-// about it has changed, and nor has any other project.
-pub spec fn sets_outreach(before: State, after: State, id: Str) -> Bool {
+// This project's first call, latest call and call-back now agree with its history, and it has
+// that word. Nothing else about it has changed, and nor has any other project.
+pub spec fn sets_outreach(before: State, after: State, id: Str, word: LatestWord) -> Bool {
   before.projects.row(id) is some(was)
     and after.projects.row(id) is some(saved)
     and lead.sums_up(saved.outreach, calls_of(after, id))
-    and saves_just(before, after, id, Project { ..was, outreach: saved.outreach })
+    and saves_just(before, after, id, Project { ..was, word, outreach: saved.outreach })
 }
 
 // ## Replies

@@ -1,36 +1,75 @@
 // The forms that log a call to a project's architect, and correct its day.
-import calls
+import calls { Seen }
 import icons { Icon }
 import locale
 import time { Date }
 import widgets/dialog
-import ../../share/timing { Day }
+import ../../share/texts { Paragraph }
+import ../../share/timing { Day, MilestoneKind }
 import ../../src/book { Summary }
 import ../../src/history
+import ../../src/latest_word { Progress, Report }
 import ./parts { Field }
+import ./word_controls { RevisedField }
 
-pub view CallDialog(project: Summary, today: Date, on.close) {
+pub view CallDialog(
+  project: Summary,
+  today: Date,
+  seen_funding: Seen<Progress?>,
+  seen_layout: Seen<Progress?>,
+  on.close,
+) {
+  var has_funding_word = false
+  var has_layout_word = false
+
+  action save(day: Day, text: Paragraph, again: Day?, revised_funding: Day?, revised_layout: Day?) {
+    skip if running
+
+    await Server.history.log_call(
+      project.id,
+      day,
+      text,
+      again,
+      if @has_funding_word { Report { revised: revised_funding } } else { none },
+      seen_if(@has_funding_word, seen_funding),
+      if @has_layout_word { Report { revised: revised_layout } } else { none },
+      seen_if(@has_layout_word, seen_layout),
+    )
+    await on.close()
+  }
+
   <dialog.Dialog aria-label="A call" on.close={on.close()}>
     // allow(unchecked-edit): It only adds a call, and suggests today's date.
-    <form
-      key={project.id}
-      on.submit={
-        await Server.history.log_call(project.id, form)
-        on.close()
-      }
-    >
+    <form key={project.id} on.submit={save(form)}>
       <h2>"A call to {project.architect}"</h2>
       <label>"What did they say?" <textarea name="text" autofocus></textarea></label>
       <div class="pair">
         <Field label="Called on" name="day" type="date" value={today} required/>
         <Field label="Call again on" name="again" type="date" hint="Optional."/>
       </div>
+      <WordFields project={project} kind={:funding} is_given={edit @has_funding_word}/>
+      <WordFields project={project} kind={:layout} is_given={edit @has_layout_word}/>
       <footer>
         <button type="button" on.click={on.close()}>"Cancel"</button>
         <button class="primary">"Save call"</button>
       </footer>
     </form>
   </dialog.Dialog>
+}
+
+fn seen_if(has_word: Bool, seen: Seen<Progress?>) -> Seen<Progress?> {
+  // allow(unchecked-edit): A change to a milestone only stops a call that gives word on it.
+  if has_word { seen } else { Seen.of(none) }
+}
+
+// These stay if a colleague records the actual date meanwhile, so that nothing is dropped unseen.
+view WordFields(project: Summary, kind: MilestoneKind, edit is_given: Bool) {
+  if @is_given or project.schedule.milestone(kind).actual is none {
+    <label>
+      <input type="checkbox" checked={edit @is_given}/>"Word on the {kind.name}: not yet"
+    </label>
+  }
+  if @is_given { <RevisedField project={project} kind={kind}/> }
 }
 
 // `day` is the one that the call has now.

@@ -10,10 +10,13 @@ import ../../src/projects { ProjectPage }
 import ./assign_menu { AssignMenu }
 import ./call_dialog { CallDialog }
 import ./parts { CallStatus, Consultant, OutcomeBadge }
+import ./word_controls { progress_of }
 
 pub view LeadCard(found: ProjectPage) {
   live project = found.summary
   live decision = calls.deciding_on(@project.lead)
+  live funding = calls.deciding_on(some(progress_of(@project, :funding)))
+  live layout = calls.deciding_on(some(progress_of(@project, :layout)))
   var is_calling = false
   var is_closing = false
 
@@ -60,7 +63,13 @@ pub view LeadCard(found: ProjectPage) {
     if found.allowed.has(:reopen) { <button on.click={reopen()}>"Reopen lead"</button> }
   </div>
   if @is_calling {
-    <CallDialog project={@project} today={found.today} on.close={@is_calling = false}/>
+    <CallDialog
+      project={@project}
+      today={found.today}
+      seen_funding={@funding.seen}
+      seen_layout={@layout.seen}
+      on.close={@is_calling = false}
+    />
   }
   if @is_closing {
     <CloseDialog project={@project} on.close={@is_closing = false}/>
