@@ -195,6 +195,12 @@ pub type Stage = closing | needs_date | open | opening | lapsed | early | fixed
 
 pub data Forecast { opens: Expected, closes: Expected, stage: Stage }
 
+// The date that a stage turns on. It's the funding's if the window has yet to open or has no known
+// end, and otherwise the layout's.
+pub fn Forecast.turning_point(self) -> Expected {
+  if @stage is :early | :opening | :needs_date { @opens } else { @closes }
+}
+
 // A layout's estimate that's before the funding says nothing of when the window closes.
 pub fn is_out_of_date(opens: Expected, closes: Expected) -> Bool {
   claim result == (not closes.is_actual and time.epoch_day(closes.day) < time.epoch_day(opens.day))

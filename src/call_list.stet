@@ -34,7 +34,10 @@ export query get(_user: User, db: State, zone: ServerZone, now: Now) -> CallList
   var leads = all.filter(is_live)
   prove truth.lists_just(db, today, leads, it => needs_attention(it))
   leads.sort_by(
-    project => (Int(project.forecast.stage), days_between(today, turning_day(project)).abs())
+    project => (
+      Int(project.forecast.stage),
+      days_between(today, project.forecast.turning_point().day).abs(),
+    )
   )
   CallList { today, leads }
 }
@@ -64,15 +67,4 @@ spec fn is_as_near(today: Date, first: Date, second: Date) -> Bool {
 
 fn is_live(project: Summary) -> Bool {
   project.lead.standing(project.forecast.stage, project.outreach) is :unassigned | :assigned
-}
-
-// The day on which the project's window closes or closed, unless it has yet to open or has no known
-// end. Then it's the day of the funding.
-fn turning_day(project: Summary) -> Date {
-  forecast = project.forecast
-  if forecast.stage is :early | :opening | :needs_date {
-    forecast.opens.day
-  } else {
-    forecast.closes.day
-  }
 }

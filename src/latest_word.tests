@@ -456,3 +456,30 @@ test "a call with word is stopped by a change since the page was opened" with te
     expect outlook(ann, hall) == (:open, "2027-06-01")
   })
 }
+
+test "the call list goes by word, and says when it was last heard" with test_tabs {
+  play(() => {
+    firm = firm_with_a_lapsed_lead()
+    (hall, library) = (firm.hall, add_library(firm))
+    holt = summary_of(firm.ann, hall).architect_id
+    inn = add_project(firm.ann, holt, "Inn", milestone("2026-06-01"), milestone("2027-01-01"))
+    barn = add_project(firm.ann, holt, "Barn", milestone("2026-06-01"), milestone("2027-01-01"))
+    _ = add_project(firm.ann, holt, "Depot", milestone("2026-06-01"), milestone("2027-01-01"))
+    record_word(firm.ann, hall, :layout)
+    record_word(firm.ann, library, :layout, "2027-03-20")
+    record_word(firm.ann, inn, :layout, "2027-12-01")
+    record_word(firm.ann, barn, :funding, "2027-03-03")
+    ann = days_later(3)
+    record_word(ann, inn, :funding)
+
+    tab = ann.open_tab("/?whose=everyone")
+    expect tab.texts(css(".group h2, .what a, .countdown, .guess, .heard")) == [
+      "Closing soon", "Library", "About 16 days left", "Word heard 3 days ago",
+      "Hall", "About 27 days left", "A guess at when to ask again", "Word heard 3 days ago",
+      "Needs a new date", "Barn", "Probably funded 1 day ago", "Word heard 3 days ago",
+      "Opening soon", "Inn", "Opens in about 30 days", "A guess at when to ask again",
+      "Word heard today",
+      "Probably fixed", "Depot", "May have closed 22 days ago",
+    ]
+  })
+}

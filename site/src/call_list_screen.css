@@ -25,7 +25,7 @@ li + li { border-top: 1px solid var(--border) }
 .what a:hover { text-decoration: underline }
 .habit { white-space: nowrap }
 .when { grid-area: when; align-self: stretch }
-.next { grid-area: next; display: grid }
+.next { grid-area: next; display: grid; padding-block: .3rem }
 .countdown { font-weight: 500 }
 .who { grid-area: who; min-width: 0 }
 .who :global(button) { width: 100%; justify-content: space-between }

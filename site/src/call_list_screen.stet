@@ -110,6 +110,12 @@ view Group(stage: Stage, leads: [Summary], today: Date, may_assign: Bool) {
             <div class="when"><WindowBar project={project} months={@months} today={today}/></div>
             <div class="next">
               <strong class="countdown">{words.countdown(project.forecast, today)}</strong>
+              if project.forecast.turning_point().is_guess {
+                <small class="muted guess">"A guess at when to ask again"</small>
+              }
+              if words.last_heard(project.word, today) is some(heard) {
+                <small class="muted heard">{heard}</small>
+              }
               <small><CallStatus outreach={project.outreach} today={today}/></small>
             </div>
             <div class="who">

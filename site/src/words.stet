@@ -2,7 +2,7 @@
 import locale
 import time { Date }
 import ../../share/lead { Outreach }
-import ../../share/timing { Forecast, Stage, TrackRecord, Word, days_between }
+import ../../share/timing { Forecast, LatestWord, Stage, TrackRecord, Word, days_between }
 
 pub fn days(count: Int) -> Text { count.with_noun("day", "days") }
 
@@ -71,6 +71,11 @@ pub fn call_status(outreach: Outreach?, today: Date) -> Text {
   }
 
   "Called {ago(so_far.last, today)}"
+}
+
+pub fn last_heard(word: LatestWord, today: Date) -> Text? {
+  latest = try [word.funding, word.layout].filter_map(it => it?.day).max()
+  "Word heard {ago(latest, today)}"
 }
 
 fn ago(day: Date, today: Date) -> Text {
