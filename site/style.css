@@ -43,7 +43,7 @@ h2 { font-size: 1.3rem }
 
 /* Each stage has one color, which its badges, bars and headings share. */
 .stage-closing { --stage: var(--warning-mark); --stage-ink: var(--warning); --stage-soft: var(--warning-soft) }
-.stage-needs_date { --stage: var(--ink-5); --stage-ink: var(--ink-5); --stage-soft: var(--tint-5) }
+.stage-needs_date { --stage: var(--ink-4); --stage-ink: var(--ink-4); --stage-soft: var(--tint-4) }
 .stage-open { --stage: var(--success-mark); --stage-ink: var(--success); --stage-soft: var(--success-soft) }
 .stage-opening { --stage: var(--chart-1); --stage-ink: var(--primary-text); --stage-soft: var(--selected) }
 .stage-lapsed { --stage: var(--destructive); --stage-ink: var(--destructive); --stage-soft: var(--destructive-soft) }

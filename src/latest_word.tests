@@ -378,6 +378,20 @@ test "someone who records word that a colleague has just recorded is stopped" wi
   })
 }
 
+test "word that a colleague has just replaced isn't withdrawn" with test_tabs {
+  play(() => {
+    (Firm { ann, hall, .. }, bo) = (firm_with_a_lapsed_lead(), consultant("bo"))
+    record_word(ann, hall, :layout)
+    tab = ann.open_tab("/projects/{hall}")
+    tab.click("Withdraw word on the layout")
+    record_word(bo, hall, :layout, "2027-06-01")
+    wait(each(0s, 5s))
+    tab.click("Withdraw")
+    expect tab.has_text(css("body"), "has changed since")
+    expect outlook(ann, hall) == (:open, "2027-06-01")
+  })
+}
+
 test "a call gives word on both milestones, once, whatever the network does" with test_tabs {
   play(() => {
     Firm { ann, hall, .. } = firm_with_a_lead()

@@ -20,6 +20,8 @@ fn month_start(day: Date, months_later: Int) -> Date {
   day.with_day(1).plus_months(months_later) else panic("the book's dates are far from the limits")
 }
 
+pub fn Axis.has(self, day: Date) -> Bool { @first <= day <= @last }
+
 // A day that's off the axis goes at the nearer end.
 pub fn Axis.percent(self, day: Date) -> F64 {
   length = days_between(@first, @last)
@@ -39,4 +41,5 @@ test "an axis covers its days, however few or far apart they are" {
   expect covering(today, []).ticks().map(tick => "{tick}") == ["2027-04-01"]
   expect covering(today, [far]).ticks().size == 6 and covering(today, [far]).percent(far) < 100.0
   expect year_around(today).percent(far) == 100.0
+  expect covering(today, [far]).has(far) and not year_around(today).has(far)
 }

@@ -49,6 +49,9 @@ pub view CallDialog(
       </div>
       <WordFields project={project} kind={:funding} is_given={edit @has_funding_word}/>
       <WordFields project={project} kind={:layout} is_given={edit @has_layout_word}/>
+      if @has_funding_word or @has_layout_word {
+        <small class="muted">"Word is dated today, whatever the day of the call."</small>
+      }
       <footer>
         <button type="button" on.click={on.close()}>"Cancel"</button>
         <button class="primary">"Save call"</button>

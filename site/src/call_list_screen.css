@@ -1,7 +1,7 @@
 .groups { --gap: 1.25rem }
 .totals { grid-template-columns: repeat(5, 1fr) }
 @media (max-width: 40rem) {
-  .totals { grid-template-columns: repeat(3, 1fr) }
+  .totals { grid-template-columns: repeat(3, auto) }
 }
 .group { display: grid; gap: .5rem; container-type: inline-size }
 .title { --gap: .1rem .75rem; align-items: baseline }

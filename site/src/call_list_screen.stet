@@ -51,7 +51,7 @@ view CallListScreen(edit whose: Scope? = none) at "/" in Shell {
       <div class="empty"><Icon name={icons.phone_off}/><p>{@scope.if_empty}</p></div>
     } else {
       <Totals leads={@shown} today={@list.today}/>
-      <Legend/>
+      <Legend forecasts={@shown.map(project => project.forecast)}/>
       for stage in Stage.all {
         leads = @shown.filter(project => project.forecast.stage == stage)
         if not leads.is_empty() {

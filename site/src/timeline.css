@@ -1,7 +1,7 @@
 .months { position: relative; height: 1.2rem; overflow: hidden; font-size: .75rem; color: var(--muted-foreground) }
 .months span { position: absolute; padding-left: .25rem; white-space: nowrap }
 
-.track { position: relative; min-height: 2.5rem; height: 100%; overflow: clip; overflow-clip-margin: .5rem }
+.track { position: relative; min-height: 2.5rem; height: 100% }
 .track i { position: absolute }
 .track .tick, .track .today { inset-block: 0 }
 .track .expected { top: calc(50% - .65rem); height: .9rem; min-width: 3px }
@@ -18,12 +18,15 @@
     color-mix(in srgb, var(--tone) 35%, transparent);
 }
 
-/* A window with no known end fades out just after its funding. */
-.endless { width: 1.75rem; mask-image: linear-gradient(to right, black 35%, transparent) }
-
 /* A date that has really happened is drawn as a solid wall. */
 .opened { border-left: 5px solid var(--stage-ink) }
 .closed { border-right: 5px solid var(--stage-ink) }
+
+/* A window with no known end is only marked at its funding, which is solid once it has come. */
+.funded { width: .7rem; height: .7rem; rotate: 45deg; border: 2px solid var(--stage-ink, currentColor); background: var(--card) }
+.funded.for-certain { background: var(--stage-ink) }
+.funded.off-axis { opacity: .35 }
+.track .funded { top: calc(50% - .55rem); margin-left: -.35rem }
 
 .chart { display: grid }
 .chart .track { height: 3.25rem }

@@ -1,7 +1,7 @@
 // Draws a project's window on an axis, over a thin line for the dates that were announced.
 import locale
 import time { Date }
-import ../../share/timing { Expected, is_out_of_date }
+import ../../share/timing { Expected, Forecast, is_out_of_date }
 import ../../src/book { Summary }
 import ./axis { Axis }
 
@@ -12,7 +12,7 @@ pub view WindowChart(project: Summary, today: Date) {
   <div class="chart">
     <Months months={@months}/>
     <WindowBar project={project} months={@months} today={today}/>
-    <Legend/>
+    <Legend forecasts={[project.forecast]}/>
   </div>
 }
 
@@ -56,8 +56,9 @@ pub view WindowBar(project: Summary, months: Axis, today: Date) {
     }
     if @needs_date {
       <i
-        class="expected endless"
-        class.opened={@opens.is_actual and months.percent(@opens.day) > 0.0}
+        class="funded"
+        class.for-certain={@opens.is_actual}
+        class.off-axis={not months.has(@opens.day)}
         style.left="{months.percent(@opens.day).round_to(1)}%"
       ></i>
     } else if @opens.day <= @closes.day {
@@ -86,10 +87,13 @@ fn dated(expected: Expected) -> Text {
   "{if expected.is_actual { "on" } else { "around" }} {locale.date(expected.day)}"
 }
 
-pub view Legend() {
+pub view Legend(forecasts: [Forecast]) {
   <p class="legend" aria-hidden="true">
     <span><i class="expected"></i>"Likely window"</span>
     <span><i class="actual"></i>"Actual date"</span>
+    if forecasts.any(it => is_out_of_date(it.opens, it.closes)) {
+      <span><i class="funded"></i>"Funding only"</span>
+    }
     <span><i class="announced"></i>"As announced"</span>
     <span><i class="today"></i>"Today"</span>
   </p>

@@ -43,6 +43,13 @@ pub view WordControls(project: Summary, kind: MilestoneKind, author: Text?, chil
         "Recorded by {name} on {locale.date(word.day)}."
         if @progress.dates.actual is not none { " The actual date overrides it." }
       </small>
+      <button
+        class="small link"
+        aria-label="Withdraw word on the {kind.name}"
+        on.click={withdraw()}
+      >
+        "Withdraw word"
+      </button>
     </div>
   }
   <div class="row actions">
@@ -54,15 +61,6 @@ pub view WordControls(project: Summary, kind: MilestoneKind, author: Text?, chil
         on.click={@is_asking = true}
       >
         "Record word"
-      </button>
-    }
-    if @progress.word is not none {
-      <button
-        class="small ghost"
-        aria-label="Withdraw word on the {kind.name}"
-        on.click={withdraw()}
-      >
-        "Withdraw word"
       </button>
     }
   </div>
