@@ -7,6 +7,7 @@ import ../share/tally { Approach, Tally }
 import ../share/timing { Day, Milestone, MilestoneKind, Stage, day }
 import ./account { signed_in }
 import ./history { correct }
+import ./latest_word { Report, call_with_word, edit_details, record_word, withdraw_word }
 import ./leads { assign_lead, close_lead, reopen_lead }
 import ./main { play }
 import ./people { disable, enable, id_of, invited, partner }
@@ -20,16 +21,24 @@ type Offset = Int where -60 <= it <= 40
 type Length = Int where 1 <= it <= 60
 type Slot = Int where 0 <= it <= 2
 
+// "Not yet", with or without a revised date.
+data Said { revised: Offset? }
+
 data Plan {
   studio: Studio,
   funding: Offset,
   length: Length,
   assignee: Who?,
   calls: [(Offset, Length?); 3],
+  word: (MilestoneKind, Said)?,
 }
 
 type Deed =
   | complete(MilestoneKind, Offset)
+  | uncomplete(MilestoneKind)
+  | hear(MilestoneKind, Said)
+  | withdraw(MilestoneKind)
+  | call_and_hear(funding: Said?, layout: Said?)
   | move(Studio)
   | assign(Who?)
   | call(Offset, gap: Length?)
@@ -42,7 +51,29 @@ type Step = work(Who, Slot, Deed) | oversee(Slot, Deed) | bo_leaves_or_returns |
 
 // ## The model
 
-data Dates { announced: Int, actual: Int? = none }
+data Dates { announced: Int, actual: Int? = none, heard_on: Int? = none, revised: Int? = none }
+
+// Returns whether the word is allowed.
+fn Dates.hear(edit self, said: Said, today: Int) -> Bool {
+  if @actual is not none { return false }
+  if said.revised is some(revised) {
+    if revised <= today { return false }
+    @revised = revised
+  }
+
+  @heard_on = today
+  true
+}
+
+fn Dates.best(self, delay: Int) -> Int {
+  if @actual is some(actual) { return actual }
+  var estimate = @announced + delay
+  if @revised is some(revised) {
+    estimate = if revised > @announced { max(revised, estimate) } else { revised + delay }
+  }
+
+  if @heard_on is some(heard_on) and estimate <= heard_on { heard_on + 30 } else { estimate }
+}
 
 data Rung { on: Int, again: Int? }
 
@@ -57,6 +88,10 @@ data Row {
   history_size: Int = 1,
 }
 
+fn Row.dates(self, kind: MilestoneKind) -> edit Dates {
+  if kind is :funding { @funding } else { @layout }
+}
+
 data Model { rows: List<Row> = [], today: Int = 0, has_bo_left: Bool = false }
 
 // Returns whether the deed is allowed.
@@ -64,9 +99,25 @@ fn Model.apply(edit self, who: Who, at: Int, deed: Deed) -> Bool {
   var row = @rows[at]
   (is_partner, is_open) = (who is :pat, row.outcome is none)
   may_work = is_open and (is_partner or row.assignee == who)
+  var entries: Int? = none  // Word leaves an entry even if it changes nothing.
   match deed {
     :complete(:funding, on) if on <= @today => row.funding.actual = on
     :complete(:layout, on) if on <= @today => row.layout.actual = on
+    :uncomplete(kind) => row.dates(kind).actual = none
+    :hear(kind, said) => {
+      if not row.dates(kind).hear(said, @today) { return false }
+      entries = 1
+    }
+    :withdraw(kind) if row.dates(kind).heard_on is not none => {
+      row.dates(kind).heard_on = none
+      row.dates(kind).revised = none
+    }
+    :call_and_hear(funding, layout) if may_work => {
+      if funding is some(said) and not row.funding.hear(said, @today) { return false }
+      if layout is some(said) and not row.layout.hear(said, @today) { return false }
+      row.calls.push(Rung { on: -4, again: none })
+      entries = 1 + [funding, layout].count(it => it is not none)
+    }
     :move(studio) => row.studio = studio
     :assign(to) if is_partner and is_open and not (to == :bo and @has_bo_left) => row.assignee = to
     :call(on, gap) if may_work and on <= @today =>
@@ -84,7 +135,7 @@ fn Model.apply(edit self, who: Who, at: Int, deed: Deed) -> Bool {
     else => return false
   }
 
-  if row != @rows[at] { row.history_size += 1 }
+  row.history_size += entries else if row != @rows[at] { 1 } else { 0 }
   @rows[at] = row
   true
 }
@@ -113,10 +164,7 @@ fn Model.typical_delay(self, studio: Studio) -> Int? {
 
 fn Model.window(self, row: Row) -> (Int, Int) {
   delay = @typical_delay(row.studio) else 0
-  (
-    row.funding.actual else (row.funding.announced + delay),
-    row.layout.actual else (row.layout.announced + delay),
-  )
+  (row.funding.best(delay), row.layout.best(delay))
 }
 
 fn Model.stage(self, row: Row) -> Stage {
@@ -173,6 +221,8 @@ fn date(offset: Int) -> Day {
   Day.of(day("2027-03-01").plus_days(offset) else never) else never
 }
 
+fn report_of(said: Said) -> Report { Report { revised: said.revised.map(it => date(it)) } }
+
 fn name_of(who: Who) -> Text {
   if who is :pat { "Partner" } else { who.name }
 }
@@ -181,6 +231,12 @@ fn Office.send(self, who: Who, row: Row, deed: Deed) {
   (client, id) = (@clients[Int(who)], row.id)
   match deed {
     :complete(kind, on) => record_actual(client, id, kind, "{date(on)}")
+    :uncomplete(:funding) => edit_details(client, id, it => { it.schedule.funding.actual = none })
+    :uncomplete(:layout) => edit_details(client, id, it => { it.schedule.layout.actual = none })
+    :hear(kind, said) => record_word(client, id, kind, said.revised.map(on => "{date(on)}") else "")
+    :withdraw(kind) => withdraw_word(client, id, kind)
+    :call_and_hear(funding, layout) =>
+      call_with_word(client, id, funding.map(report_of), layout.map(report_of))
     :move(studio) => {
       was = client.send(Server.projects.one(id)).details
       moved = Details { ..was, architect_id: @studios[Int(studio)] }
@@ -218,6 +274,12 @@ fn compare_projects(office: Office, model: Model) {
     expect found.summary.architect == row.studio.name
     expect found.summary.consultant == row.assignee.map(name_of)
     expect found.summary.outreach == row.outreach()
+    for kind in MilestoneKind.all {
+      (word, dates) = (found.summary.word.about(kind), row.dates(kind))
+      expect word?.day == dates.heard_on.map(on => date(on))
+        and word?.revised == dates.revised.map(date)
+    }
+
     expect found.history_size == row.history_size
 
     debrief = row.outcome.map(outcome => "Why it was {outcome.name}")
@@ -244,7 +306,8 @@ fn tallies(groups: [Group]) -> Map<Text, Tally> {
   Map.of(groups.filter(it => it.tally.total() > 0), it => (it.label, it.tally))
 }
 
-test "the server agrees with a plain model of the book" (plans: [Plan; 3], steps: [Step; 24])
+// A step can take a day, and nobody's session lasts for 30.
+test "the server agrees with a plain model of the book" (plans: [Plan; 3], steps: [Step; 29])
     with scenarios {
   set_time_limit(5m)
   play(() => {
@@ -269,6 +332,9 @@ test "the server agrees with a plain model of the book" (plans: [Plan; 3], steps
       model.rows.push(Row { id, studio: plan.studio, funding, layout })
       try_in_both(office, edit model, :pat, slot, :assign(plan.assignee))
       for (on, gap) in plan.calls { try_in_both(office, edit model, :pat, slot, :call(on, gap)) }
+      if plan.word is some((kind, said)) {
+        try_in_both(office, edit model, :ann, slot, :hear(kind, said))
+      }
     }
 
     for step in steps {

@@ -68,6 +68,7 @@ def check_large_book():
     # Each architect's delays run from 0 to 9 days, so their median of 4.5 is rounded down to 4.
     assert {lead["forecast"]["closes"]["day"] for lead in leads} == {"2099-01-05"}
     check_long_history(leads[0]["id"])
+    check_word(leads[0]["id"])
 
 
 def check_long_history(project_id):
@@ -83,6 +84,23 @@ def check_long_history(project_id):
     timed("history/correct_call", id=project_id, call_id=call_id, seen="2020-02-10", day="2020-02-05")
     outreach = call("projects/one", id=project_id)["summary"]["outreach"]
     assert (outreach["first"], outreach["last"]) == ("2020-02-05", "2020-02-10")
+
+
+def check_word(project_id):
+    def summary():
+        return call("projects/one", id=project_id)["summary"]
+
+    def seen():
+        project = summary()
+        return {"dates": project["schedule"]["layout"], "word": project["word"].get("layout")}
+
+    timed("latest_word/record", id=project_id, kind="layout", seen=seen(), report={"revised": "2100-12-31"})
+    assert summary()["forecast"]["closes"]["day"] == "2100-12-31"
+    word = {"layout": {"revised": "2098-01-01"}, "seen_layout": seen()}
+    timed("history/log_call", id=project_id, day="2020-02-11", text="x" * 2000, again=None, **word)
+    assert summary()["forecast"]["closes"]["day"] == "2098-01-05"
+    timed("latest_word/withdraw", id=project_id, kind="layout", seen=seen())
+    assert summary()["forecast"]["closes"]["day"] == "2099-01-05"
 
 
 settings = {**os.environ, "ADMIN_EMAIL": "pat@example.com", "ADMIN_PASSWORD": "a-password"}
