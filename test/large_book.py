@@ -1,40 +1,16 @@
 #!/usr/bin/env python3
 """Fills the built server with far more than a firm would record, and reads each long list back."""
-import json
-import os
-import subprocess
+import sys
 import time
-import urllib.request
-import uuid
 from concurrent.futures import ThreadPoolExecutor
+from pathlib import Path
+
+sys.path.append(str(Path(__file__).resolve().parent.parent / "support"))
+from built_server import call, signed_in
 
 ARCHITECTS = 300
 PROJECTS_EACH = 10
 CALLS = 1000
-URL = os.environ["URL"]
-browser = urllib.request.build_opener(
-    urllib.request.ProxyHandler({}), urllib.request.HTTPCookieProcessor()
-)
-
-
-def call(name, **arguments):
-    headers = {
-        "content-type": "application/json",
-        "origin": URL,
-        "idempotency-key": str(uuid.uuid4()),
-    }
-    request = urllib.request.Request(f"{URL}/_calls/{name}", json.dumps(arguments).encode(), headers)
-    with browser.open(request, timeout=60) as reply:
-        return json.loads(reply.read() or "null")
-
-
-def wait_for_server():
-    for _ in range(300):
-        try:
-            return browser.open(f"{URL}/healthz", timeout=5).close()
-        except OSError:
-            time.sleep(0.1)
-    raise SystemExit("The server didn't start.")
 
 
 def add_architect_with_projects(number):
@@ -56,7 +32,6 @@ def timed(name, **arguments):
 
 
 def check_large_book():
-    call("account/sign_in", email="pat@example.com", password="a-password")
     with ThreadPoolExecutor(8) as pool:
         list(pool.map(add_architect_with_projects, range(ARCHITECTS)))
 
@@ -94,7 +69,8 @@ def check_word(project_id):
         project = summary()
         return {"dates": project["schedule"]["layout"], "word": project["word"].get("layout")}
 
-    timed("latest_word/record", id=project_id, kind="layout", seen=seen(), report={"revised": "2100-12-31"})
+    report = {"revised": "2100-12-31"}
+    timed("latest_word/record", id=project_id, kind="layout", seen=seen(), report=report)
     assert summary()["forecast"]["closes"]["day"] == "2100-12-31"
     word = {"layout": {"revised": "2098-01-01"}, "seen_layout": seen()}
     timed("history/log_call", id=project_id, day="2020-02-11", text="x" * 2000, again=None, **word)
@@ -103,11 +79,5 @@ def check_word(project_id):
     assert summary()["forecast"]["closes"]["day"] == "2099-01-05"
 
 
-settings = {**os.environ, "ADMIN_EMAIL": "pat@example.com", "ADMIN_PASSWORD": "a-password"}
-server = subprocess.Popen([os.environ["PROGRAM"]], env=settings, stderr=subprocess.DEVNULL)
-try:
-    wait_for_server()
+with signed_in():
     check_large_book()
-finally:
-    server.terminate()
-    server.wait()

@@ -1,0 +1,46 @@
+"""Runs the built server for a script in test/, and calls it as its first partner."""
+import contextlib
+import json
+import os
+import subprocess
+import time
+import urllib.request
+import uuid
+
+URL = os.environ["URL"]
+browser = urllib.request.build_opener(
+    urllib.request.ProxyHandler({}), urllib.request.HTTPCookieProcessor()
+)
+
+
+def call(name, **arguments):
+    headers = {
+        "content-type": "application/json",
+        "origin": URL,
+        "idempotency-key": str(uuid.uuid4()),
+    }
+    request = urllib.request.Request(f"{URL}/_calls/{name}", json.dumps(arguments).encode(), headers)
+    with browser.open(request, timeout=60) as reply:
+        return json.loads(reply.read() or "null")
+
+
+def wait_for_server():
+    for _ in range(300):
+        try:
+            return browser.open(f"{URL}/healthz", timeout=5).close()
+        except OSError:
+            time.sleep(0.1)
+    raise SystemExit("The server didn't start.")
+
+
+@contextlib.contextmanager
+def signed_in():
+    settings = {**os.environ, "ADMIN_EMAIL": "pat@example.com", "ADMIN_PASSWORD": "a-password"}
+    server = subprocess.Popen([os.environ["PROGRAM"]], env=settings, stderr=subprocess.DEVNULL)
+    try:
+        wait_for_server()
+        call("account/sign_in", email="pat@example.com", password="a-password")
+        yield
+    finally:
+        server.terminate()
+        server.wait()
