@@ -1,14 +1,16 @@
 # Before the Walls Are Fixed
 
-An acoustics firm's lead book. The time to call an architect is after a building is funded and before its layout is settled. Consultants record when those two milestones were announced for and when they really happened, and the book works out how late each architect usually is. Its call list then shows which windows are probably opening or closing. Partners assign the leads, and see which were won, lost or approached too late.
+An acoustics firm's lead book. The time to call an architect is after a building is funded and before its layout is settled. Consultants record when those two milestones were announced for and when they really happened, and the book works out how late each architect usually is. Its call list then shows which windows are probably opening or closing. When an architect says "not yet", or names a new date, anyone can record that word, which moves the estimate and leaves the architect's record alone. Partners assign the leads, and see which were won, lost or approached too late.
 
     ADMIN_EMAIL=you@example.com ADMIN_PASSWORD=a-long-password stet run --watch
 
-Open http://127.0.0.1:8081 and sign in with those, as the first partner. Give your name under Your account, and invite the others under People. `stet run` prints each invitation in place of mailing it. The server also starts with no settings, but then nobody can sign in. `--watch` and the tests need Node 22.15 or later, and test/large_book.py needs Python 3.
+Open http://127.0.0.1:8081 and sign in with those, as the first partner. Give your name under Your account, and invite the others under People. `stet run` prints each invitation in place of mailing it. The server also starts with no settings, but then nobody can sign in. `--watch` and the tests need Node 22.15 or later, and the .py scripts in test/ need Python 3.
 
 NOTES.md has the rules.
 
 ## Limits
+- **A date that's 30 days after the latest word is only a guess at when to ask again.** The book uses it when the estimate would otherwise be on or before the day that the architect said "not yet". It then counts like any other estimate, so the lead can be "Closing soon" on no better evidence. The project's page, its form and the call list call it a guess.
+- **A release from before word was recorded won't open data that this one has saved.** Back up before you deploy.
 - **Someone who has accepted an invitation stays** when its sender is disabled or made a consultant. So when a partner leaves, look through People for an account that you don't know.
 - **Invitations from before senders were recorded stay too.** People shows them as Invited, with no sender. Withdraw them, or send them again.
 - **Names that merely look alike count as different,** such as one with a Cyrillic А for an A, or one that's typed backward after a mark that reverses text. People who already shared a name keep it.
@@ -18,22 +20,24 @@ NOTES.md has the rules.
 `stet prove` shows these for every input, in each call that returns.
 
 **What the server sends**
-- **Estimates.** An architect's typical delay is the median of all their completed milestones' delays and of nobody else's. With an even number, that's halfway between the middle two, rounded down. An estimate is the announced date plus that delay, or the announced date without a history, and an actual date always replaces it. This holds from the saved rows to the replies for the call list, the projects and the architects.
-- **Stages.** A project is in its window just when its best dates and the firm's today say so, and is opening or closing for the 30 days beforehand. Its layout counts as fixed only on an actual date, and a funded project is never too early.
-- **Lists.** The list of projects has each one once, and an architect's has just theirs. The call list has each open lead once, unless its layout is fixed, nobody has it and nobody has called about it. It's grouped by stage, and in each the date that's nearest to today comes first.
+- **Estimates.** An architect's typical delay is the median of all their completed milestones' delays and of nobody else's. With an even number, that's halfway between the middle two, rounded down. Without word, an estimate is the announced date plus that delay, or the announced date without a history. With word, it follows the rules in NOTES.md, is after the word's day, and is never before a date that the architect has put it off until. An actual date always replaces it. No word has any part in a delay, or in another milestone's estimate. This holds from the saved rows to the replies for the call list, the projects and the architects.
+- **Stages.** A project is in its window just when its best dates and the firm's today say so, and is opening or closing for the 30 days beforehand. Its layout counts as fixed only on an actual date, and a funded project is never too early. It needs a new date just when its funding's best date has come and its layout's estimate is before that, and no project with such an estimate is ever "Probably fixed".
+- **Lists.** The list of projects has each one once, and an architect's has just theirs. The call list has each open lead once, unless its layout is fixed, nobody has it and nobody has called about it. It's grouped by stage, and in each the date that's nearest to today comes first. For those that need a new date, that's the funding's.
 - **Results.** They have each lead that was closed in the chosen year once, with its outcome, its consultant, and where its first call fell. The totals count those leads, and a win rate is right to the nearest percent.
 - **Debriefs.** None of the seven queries in src/privacy.stet, which are all that a consultant may call today, depends on a colleague's debrief or on whether there is one. Its consultant and the partners are shown it. Only one function can look inside a saved debrief.
 
 **Of every mutation, even one that's added later**
 - **Leads.** Only a partner assigns one. Only its consultant or a partner closes it or logs a call on it. Once it's closed, it keeps its outcome and its consultant until a partner reopens it. A debrief is only saved as its lead closes, belongs to that lead's consultant, and goes when it's reopened.
 - **Calls.** Only a partner, or the consultant of an open lead, corrects one. Whenever a call is logged or corrected, the lead's first call, latest call and call-back agree with its history, corrections included, and nothing else can make them disagree.
+- **Word.** It's recorded under its author's own account, and only on a milestone with no actual date. No change to a project alters both its word and its dates or its architect.
 - **Names.** Nobody is given a name that another account has. Which spellings count as one name is only tested.
 - **The book.** Only a partner deletes a project or an architect, and every project has an architect. A history entry is saved under its author's own account, is never rewritten, and goes only with its project. It's shown with that account's current name, which its owner can change.
-- **Days.** No actual date, call or closing is saved that's later than the date in UTC 24 hours on. That allows for any time zone.
+- **Days.** No actual date, call, closing or day of word is saved that's later than the date in UTC 24 hours on. That allows for any time zone.
 
 **Of each mutation that there is today**
-- Assigning, closing and reopening a lead, logging or correcting a call, adding a note, recording an actual date, and adding, editing or deleting a project or an architect are each accepted just when NOTES.md allows it. Each saves what was asked for, such as the outcome that was chosen. Logging or correcting a call changes nothing about a project but its calls.
-- So they refuse a day after the firm's today, a second architect or project of the same name, and an edit or a decision from a screen that's out of date.
+- Assigning, closing and reopening a lead, logging or correcting a call, adding a note, recording an actual date, recording or withdrawing word, and adding, editing or deleting a project or an architect are each accepted just when NOTES.md allows it. Each saves what was asked for, such as the outcome that was chosen. Logging or correcting a call changes nothing about a project but its calls, and any word that's given with one.
+- Word is dated the firm's today, keeps the last revised date unless it has a new one, leaves its entry in the history, and changes no other part of any project. A call that's accepted saves all of its word. Editing a project keeps its word.
+- They refuse a day that should have come and hasn't, a revised date that isn't after the firm's today, a second architect or project of the same name, and an edit or a decision from a screen that's out of date.
 - Changing someone's role or access, or withdrawing their invitation, is refused if their role or access has changed since the partner saw it, even if it has been changed back.
 - Disabling someone or withdrawing their invitation takes back their open leads. Disabling a partner or making them a consultant takes just their invitations off the list of those waiting, and takes back those invitees' open leads. None of these changes any other project.
 
@@ -46,23 +50,24 @@ NOTES.md has the rules.
 - The store's unique indexes stop any other code from saving an architect's or a project's name twice.
 
 ## What's only tested
-- Everything on the screens, including the order of the stages, the drawings, the phone links, the warning about a partner's invitations, and the estimates that the form previews. Page tests compare them with answers that were worked out by hand.
-- The names in replies, the list of architects apart from their delays, the results' years and their breakdowns by timing, consultant and architect, and that each change leaves its entry in the history. src/book.tests also compares the server with a plain model of the book, on generated steps.
+- Everything on the screens, including the order of the stages, the drawings, the sentences on how an estimate was reached, when word was last heard, the phone links, the warning about a partner's invitations, and the estimates that the form previews. Page tests compare them with answers that were worked out by hand.
+- The names in replies, the list of architects apart from their delays, the results' years and their breakdowns by timing, consultant and architect, and that each other change leaves its entry in the history. src/book.tests also compares the server with a plain model of the book, on generated steps.
 - That a mutation changes nothing beyond what was asked for, where the rules above don't say so.
 - That a correction is ordered after the entries before it, and that the history shows a call's corrected day.
 - That a name which is free is accepted, and which one ADMIN_EMAIL's partner gets.
 - That an invitation or a change of role or access takes effect, that an invitation's sender is recorded, that a withdrawn link stops working, and that inviting someone again stops an earlier decision about them.
 - That visitors and people who have left get nothing, that only partners open Results and People, and that a partner is always left.
 - That no mutation's reply gives away a debrief, and that no reply gives a consultant a colleague's email address.
+- That a call which is refused for its word saves nothing, which rests on the store's transactions.
 - That an allowed change is saved, and only once, through races, lost replies and crashes.
-- That a book of 3,000 projects, and a project with 1,000 calls, can be filled and read back.
+- That a book of 3,000 projects, and a project with 1,000 calls, can be filled and read back, and that a book from before word was recorded opens as it was.
 
 ## Where things are
-- share/timing.stet has the delays, estimates and stages. Start reading there.
+- share/timing.stet has the delays, word, estimates and stages. Start reading there.
 - src/state.stet has the saved data and names its rules, which src/rules.stet spells out. src/access.stet says who may do what, src/names.stet who may have a name, and src/call_log.stet what a history says about its calls. Most of the rest of src/ is queries and mutations.
 - The book's queries and mutations begin with their claims, in words that src/truth.stet defines. proofs/ has the proofs that took a long search.
 - site/ is the page, which starts in site/src/app.stet.
-- `stet test` runs the .tests files, and `--scripts` adds those in test/. support/ has the script that starts Chromium for test/play.sh. After changing a saved type, run `stet accept`.
+- `stet test` runs the .tests files, and `--scripts` adds those in test/. support/ has what those scripts need, including a small book that an earlier release saved. After changing a saved type, run `stet accept`.
 
 The page uses Stet's look, data tables, dialogs, menus, tabs, toasts, tooltips, combobox and icons. The timelines and bars are drawn by hand, since Stet has no part for charts. The call list isn't a data table, because its rows share a calendar and their order is the advice. Projects has the same leads in a table to sort and filter.
 
