@@ -7,12 +7,13 @@ import ../share/lead { Outcome }
 import ../share/practice { Practice }
 import ../share/timing { milestone }
 import ./history { call_on, correct }
-import ./latest_word { record_word, withdraw_word }
+import ./latest_word { call_with_word, not_yet, record_word, withdraw_word }
 import ./leads { Firm, assign_lead, close_lead, firm_with_a_lead, reopen_lead, seen_lead }
 import ./main { play }
 import ./people { change_role, consultant, disable, id_of, invited, partner, withdraw_invitation }
 import ./projects { Details, add_architect, add_project, delete_project, record_actual }
 import ./architects
+import ./account
 
 // This finds each export by itself, and fails if a visitor or someone who has left can use one, or
 // if a consultant can use one that isn't listed below. The firm shares one book, so nothing keeps
@@ -65,6 +66,8 @@ test "nothing that a colleague reads or does tells them what a debrief says" wit
 // two_worlds can't make up arguments that these calls accept.
 fn record_a_project(outsider: TestClient) {
   school = add_project(outsider, add_architect(outsider, "Vega"), "School")
+  assign_lead(partner(), school, outsider.send(Server.account.me()).id)
+  call_with_word(outsider, school, not_yet(), not_yet("2027-08-01"))
   record_actual(outsider, school, :funding, "2027-02-10")
   record_word(outsider, school, :layout, "2027-07-01")
   withdraw_word(outsider, school, :layout)
@@ -115,6 +118,9 @@ fn work_on_leads(name: Str, user: TestClient, user_id: Text, pat: TestClient) {
   record_actual(user, inn, :funding, "2027-02-05")
   record_word(user, hall, :layout, "2027-07-01")
   withdraw_word(user, hall, :layout)
+  school = add_project(user, studio, "{name} school")
+  assign_lead(pat, school, user_id)
+  call_with_word(user, school, not_yet(), not_yet("2027-08-01"))
   for id in [hall, copy inn] { assign_lead(pat, id, user_id) }
   call_on(user, inn, "2027-02-01", again: "2027-03-08")
   correct(user, inn, 0, from: "2027-02-01", to: "2027-02-02")

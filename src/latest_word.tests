@@ -219,7 +219,12 @@ test "of two people's word on a milestone at the same moment, exactly one stands
 // ## With a call
 
 // Logs a call for February 25.
-pub fn call_with_word(client: TestClient, id: Str, funding: Report? = none, layout: Report? = none) {
+pub fn call_with_word(
+  client: TestClient,
+  id: Str,
+  funding: Report? = none,
+  layout: Report? = none,
+) {
   seen = MilestoneKind.all.map(kind => Seen.of(some(seen_progress(client, id, kind).value)))
   client.send(
     Server.history.log_call(id, day("2027-02-25"), "", none, funding, seen[0], layout, seen[1])
