@@ -1,7 +1,7 @@
 # Notes
 
 ## Open questions
-None.
+- **Should a search look through a colleague's debrief?** Its ticket says that anyone may search, and that debriefs are searched. But only the partners and a lead's consultant may read its debrief, and even a count of matches would give its words away. So each person's search covers just the debriefs that they may read, and two people can get different results.
 
 ## Rules that must always hold
 
@@ -17,7 +17,7 @@ None.
 - A call's day is only corrected by the assigned consultant while the lead is open, or by a partner, even once it's closed.
 - A closed lead keeps its outcome and its consultant until a partner reopens it.
 - Only a partner opens the report of the firm's results, deletes anything, or manages people.
-- A lead's debrief is read only by the partners, and by the consultant who had the lead when it was closed.
+- A lead's debrief is read only by the partners, and by the consultant who had the lead when it was closed. It makes no difference to anyone else's search.
 
 ### Estimates
 - An architect's typical delay is the median delay of their completed milestones, and of nobody else's.
@@ -39,6 +39,10 @@ None.
 - A lead's first call, latest call and call-back always agree with its history, corrections included.
 - A call and the word that's given with it are saved together, or not at all.
 - Nobody overwrites or decides on something that has changed since they saw it.
+
+### Searching what was written
+- A search changes nothing in the book.
+- Each text that's shown has the phrase in it, and no project is listed twice.
 
 ## Other rules that a user would notice
 - Funding and layout delays go into one median, including those of the project that's being estimated. An early milestone is a negative delay.
@@ -72,3 +76,8 @@ None.
 - A partner whom ADMIN_EMAIL adds is never refused, and gets the first free name of "Partner", "Partner 2" and so on.
 - Names of architects, and of one architect's projects, count as the same if they differ only in case or in the spaces around them.
 - A phone number is shown as it was typed. Its link stops at the first letter, comma, slash or #, and keeps only the digits and a leading +, which is one that comes before any digit, as in "(+44) 113". In such a number, "(0)" is dropped. With no digits left, there's no link.
+- "Search what was written" is for anyone in the firm. It looks through projects' notes, what was said on calls, and the debriefs that the person may read, on open and closed leads. It leaves out names, notes on an architect, and the entries that the book writes itself. The table's search and filters don't narrow it.
+- A phrase is 2 to 100 characters once the spaces around it are dropped, and has no wildcards. A text matches if the whole phrase is anywhere in it, ignoring case, so "STRASSE" finds "Straße". Accents count, however they were typed, and so do the spaces and line breaks inside a phrase or a text.
+- A project that's found shows how many of its texts match, and the newest of those. A note's day is the firm's day when it was saved, a call's is the day that it has now, and a debrief's is the day that its lead was closed. Of two on one day, the one that was saved later is newer. A debrief is saved as its lead closes, and correcting a call doesn't count as saving it again.
+- Found projects go by the day of the text that's shown, most recent first, and then by their name and their architect's, ignoring case. The first 20 are shown, with the number found in all.
+- A search stays on Projects, and follows changes to the book, until it's cleared, another phrase is tried or the page is reloaded.
