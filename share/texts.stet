@@ -10,3 +10,6 @@ pub type Paragraph = Text where it.char_count() <= 2_000, "Keep this to 2,000 ch
 
 pub type Note = Text
   where not it.is_blank() and it.char_count() <= 2_000, "Write a note of up to 2,000 characters."
+
+pub type Phrase = Text
+  where 2 <= unicode.trim(it).char_count() <= 100, "Enter a phrase of 2 to 100 characters."

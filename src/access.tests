@@ -84,7 +84,7 @@ const closed_to_consultants = """
   /_calls/architects/list /_calls/architects/one /_calls/architects/add /_calls/architects/update
   /_calls/projects/list /_calls/projects/one /_calls/projects/add /_calls/projects/update
   /_calls/projects/complete /_calls/call_list/get /_calls/leads/close
-  /_calls/latest_word/record /_calls/latest_word/withdraw
+  /_calls/latest_word/record /_calls/latest_word/withdraw /_calls/search/find
   /_calls/history/list /_calls/history/add_note /_calls/history/log_call /_calls/history/correct_call
   """
 

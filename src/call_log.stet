@@ -23,7 +23,7 @@ pub fn outreach(db: State, project_id: Str) -> Outreach? {
   Outreach.of(list(db, project_id))
 }
 
-fn entries_of(db: State, project_id: Str) -> List<((Text, Text), Entry)> {
+pub fn entries_of(db: State, project_id: Str) -> List<((Text, Text), Entry)> {
   claim identical(result, truth.history_of(db, project_id))
 
   found = db.history.all().under(project_id).to_list()
@@ -50,7 +50,7 @@ fn entries_of(db: State, project_id: Str) -> List<((Text, Text), Entry)> {
 }
 
 // By the id of the call's entry.
-fn corrected_days(entries: [((Text, Text), Entry)]) -> Map<Text, Day> {
+pub fn corrected_days(entries: [((Text, Text), Entry)]) -> Map<Text, Day> {
   claim every id: Text { result.get(id) == truth.corrections_of(entries, id).last() }
 
   var days = Map<Text, Day>()

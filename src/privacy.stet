@@ -2,12 +2,14 @@
 // there is one. Nothing calls this code.
 import server/backend { Now, ServerZone, User }
 import server/private_rows { Private }
+import ../share/texts { Phrase }
 import ./account
 import ./architects
 import ./call_list
 import ./history
 import ./projects
 import ./roles { Role }
+import ./search
 import ./state { Debrief, State }
 
 // Every query that a consultant may call. Add a case for each new one.
@@ -19,6 +21,7 @@ pub type Query =
   | history(id: Text)
   | projects
   | project(id: Text)
+  | search(Phrase)
 
 // Another debrief for a project, or none to remove the one that it has.
 pub data Swap { project_id: Text, debrief: Private<Debrief>? }
@@ -47,6 +50,7 @@ pub fn hidden_debrief_changes_no_reply(
     :history(id) => ignores(edit db, swap, it => history.list(user, it, id))
     :projects => ignores(edit db, swap, it => projects.list(user, it, zone, now))
     :project(id) => ignores(edit db, swap, it => projects.one(user, it, zone, now, id))
+    :search(phrase) => ignores(edit db, swap, it => search.find(user, it, zone, phrase))
   }
 }
 

@@ -12,6 +12,7 @@ import ./people
 import ./projects
 import ./reset
 import ./results
+import ./search
 import ./state { database }
 
 // To keep one user from filling the server, add `calls_per_tenant` (`stet doc OVERLOAD`).
@@ -33,6 +34,7 @@ pub fn add(edit router: backend.Router) {
   projects.add_routes(edit router)
   reset.add_routes(edit router)
   results.add_routes(edit router)
+  search.add_routes(edit router)
   backend.add_sign_out(edit router, database)
   router.background(() => account_mail.send_links(database))
 }

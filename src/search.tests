@@ -1,0 +1,235 @@
+import server/scenarios { TestClient, checkpoint, move_clock }
+import ../share/practice { Practice }
+import ../share/texts { Name, Note, Paragraph }
+import ../share/timing { day, days_between }
+import ./history { correct }
+import ./leads { Firm, assign_lead, close_lead, firm_with_a_lead, reopen_lead }
+import ./main { play, play_with }
+import ./people { consultant, invited, partner }
+import ./projects { add_architect, add_project, delete_project, summary_of }
+import ./architects
+
+with scenarios
+
+fn add_note(client: TestClient, id: Str, text: Note) {
+  client.send(Server.history.add_note(id, text))
+}
+
+fn log_call(client: TestClient, id: Str, date: Str, text: Paragraph) {
+  client.send(Server.history.log_call(id, day(date), text, none))
+}
+
+fn set_today(date: Str) {
+  today = time.date(Moment.checked_from_ms(checkpoint().at) else never)
+  move_clock(24h * days_between(today, day(date)))
+}
+
+fn found(client: TestClient, phrase: Phrase) -> List<Text> {
+  client.send(Server.search.find(phrase)).hits.map(hit => {
+    Writing { source, day: date, text, .. } = hit.newest
+    "{hit.architect}'s {hit.name} has {hit.count}, {source.name} of {date}: {text}"
+  })
+}
+
+fn names_found(client: TestClient, phrase: Phrase) -> List<Text> {
+  client.send(Server.search.find(phrase)).hits.map(hit => copy hit.name)
+}
+
+const hall_note = "The plant room is over the stage."
+const hall_call = "They may move the Plant Room, or split the plant room in two."
+const court_note = "Plant rooms on the roof, 50% glazed."
+
+data Book { pat: TestClient, ann: TestClient, bo: TestClient, hall: Text, court: Text, mill: Text }
+
+// It's written during February, and is handed over on March 1, 2027.
+fn written_book() -> Book {
+  set_today("2027-02-10")
+  (Firm { pat, ann, ann_id, hall }, bo) = (firm_with_a_lead(), consultant("bo"))
+  court = add_project(bo, add_architect(bo, "Vega"), "Court")
+  mill = add_project(ann, summary_of(ann, hall).architect_id, "Mill")
+  assign_lead(pat, mill, ann_id)
+  add_note(ann, hall, hall_note)
+  set_today("2027-02-20")
+  add_note(bo, court, court_note)
+  set_today("2027-02-27")
+  log_call(ann, hall, "2027-02-25", hall_call)
+  log_call(ann, mill, "2027-02-15", "Asked about our fee.")
+  close_lead(ann, mill, :lost, "Our fee was too high.")
+  set_today("2027-03-01")
+  Book { pat, ann, bo, hall, court, mill }
+}
+
+// Each of 25 projects gets a note, on the day in February that it's named after.
+fn note_atriums() -> List<Text> {
+  set_today("2027-02-01")
+  pat = partner()
+  studio = add_architect(pat, "Ito")
+  var ids = List<Text>()
+  for number in 1..=25 {
+    set_today("2027-02-{number.zero_pad(2)}")
+    id = add_project(pat, studio, "Tower {number}")
+    add_note(pat, id, "An atrium.")
+    ids.push(id)
+  }
+
+  ids
+}
+
+fn towers(newest: Int, oldest: Int) -> List<Text> {
+  List.filled_by(newest - oldest + 1, i => "Tower {newest - i}")
+}
+
+test "each project is found once, with its count and its newest matching text" {
+  play(() => {
+    expect found(written_book().bo, " PLANT room ") == [
+      "Holt's Hall has 2, call of 2027-02-25: {hall_call}",
+      "Vega's Court has 1, note of 2027-02-20: {court_note}",
+    ]
+  })
+}
+
+test "a debrief is found by its consultant and the partners, until its lead is reopened" {
+  play(() => {
+    Book { pat, ann, bo, mill, .. } = written_book()
+    for reader in [copy ann, copy pat] {
+      expect found(reader, "fee")
+        == ["Holt's Mill has 2, debrief of 2027-02-27: Our fee was too high."]
+    }
+
+    just_the_call = "Holt's Mill has 1, call of 2027-02-15: Asked about our fee."
+    expect found(bo, "fee") == [copy just_the_call]
+    expect bo.send(Server.search.find("too high")) == Found { total: 0, hits: [] }
+    reopen_lead(pat, mill)
+    for reader in [ann, pat] { expect found(reader, "fee") == [copy just_the_call] }
+  })
+}
+
+test "a call goes by its corrected day" {
+  play(() => {
+    Book { ann, hall, .. } = written_book()
+    correct(ann, hall, 0, from: "2027-02-25", to: "2027-02-05")
+    expect found(ann, "plant room") == [
+      "Vega's Court has 1, note of 2027-02-20: {court_note}",
+      "Holt's Hall has 2, note of 2027-02-10: {hall_note}",
+    ]
+  })
+}
+
+test "on one day, projects go by name, and a project's texts by when they were saved" {
+  play(() => {
+    Book { ann, bo, hall, court, .. } = written_book()
+    for id in [court, copy hall] { add_note(bo, id, "Plant room again.") }
+    expect found(bo, "plant room") == [
+      "Vega's Court has 2, note of 2027-03-01: Plant room again.",
+      "Holt's Hall has 3, note of 2027-03-01: Plant room again.",
+    ]
+
+    log_call(ann, hall, "2027-03-01", "The plant room stays.")
+    after_the_call = found(bo, "plant room")
+    expect after_the_call == [
+      "Vega's Court has 2, note of 2027-03-01: Plant room again.",
+      "Holt's Hall has 4, call of 2027-03-01: The plant room stays.",
+    ]
+
+    // A correction doesn't count as saving that call again.
+    correct(ann, hall, 0, from: "2027-02-25", to: "2027-03-01")
+    expect found(bo, "plant room") == after_the_call
+  })
+}
+
+test "a debrief is newer than what was saved before its lead last closed, and no more" {
+  play(() => {
+    Firm { pat, ann, hall, .. } = firm_with_a_lead()
+    close_lead(ann, hall, :won, "A fair fee.")
+    reopen_lead(pat, hall)
+    add_note(ann, hall, "The fee is in doubt.")
+    close_lead(ann, hall, :lost, "A high fee.")
+    expect found(ann, "fee") == ["Holt's Hall has 2, debrief of 2027-03-01: A high fee."]
+    add_note(ann, hall, "No fee after all.")
+    expect found(ann, "fee") == ["Holt's Hall has 3, note of 2027-03-01: No fee after all."]
+  })
+}
+
+test "ties go by the project's name and then the architect's, ignoring case" {
+  play(() => {
+    pat = partner()
+    (vega, holt) = (add_architect(pat, "Vega"), add_architect(pat, "holt"))
+    for (studio, name) in [
+      (copy vega, "Mill"),
+      (copy holt, "mill"),
+      (vega, "barn"),
+      (holt, "Court"),
+    ] {
+      add_note(pat, add_project(pat, studio, name), "An atrium.")
+    }
+
+    expect pat.send(Server.search.find("atrium")).hits.map(it => "{it.name}, {it.architect}")
+      == ["barn, Vega", "Court, holt", "mill, holt", "Mill, Vega"]
+  })
+}
+
+test "only the whole phrase matches, only in what people wrote, and nothing is saved" {
+  play(() => {
+    Book { pat, hall, court, mill, .. } = written_book()
+    _ = pat.send(Server.architects.add(Practice { name: "Ito", notes: "They like an atrium." }))
+    ids = [hall, court, mill]
+    before = ids.map(id => pat.send(Server.history.list(id)))
+    expect names_found(pat, "50%") == ["Court"] and names_found(pat, "ag") == ["Hall"]
+    missing: List<Phrase> = [
+      "room plant",
+      "p.ant",
+      "plant%",
+      "Holt",
+      "Court",
+      "recorded the project",
+      "lost",
+      "atrium",
+    ]
+    for phrase in missing {
+      expect pat.send(Server.search.find(phrase)) == Found { total: 0, hits: [] }
+    }
+
+    expect ids.map(id => pat.send(Server.history.list(id))) == before
+  })
+}
+
+test "case is ignored in any alphabet, but accents aren't" {
+  play(() => {
+    Firm { ann, hall, .. } = firm_with_a_lead()
+    add_note(ann, hall, "The cafe\u{301} on Lange Straße, and ΟΔΟΣ.")
+    matching: List<Phrase> = ["CAFÉ", "STRASSE", "οδος", "\u{a0}lange\t"]
+    for phrase in matching { expect names_found(ann, phrase) == ["Hall"] }
+    expect names_found(ann, "cafe").is_empty()
+  })
+}
+
+test "the server refuses a phrase that isn't 2 to 100 characters without its spaces" {
+  play(() => {
+    ann = consultant("ann")
+    longest = "é".repeat(100)
+    phrases = ["", "   ", " a ", "é", "{longest}a", "ab", "  {longest}  "]
+    expect phrases.map(it => ann.post("/_calls/search/find", "\{\"phrase\":\"{it}\"}").status())
+      == [400, 400, 400, 400, 400, 200, 200]
+  })
+}
+
+test "a note's day is the firm's" {
+  // Ten hours behind UTC, it's still February.
+  play_with(["TZ=HST10"], () => {
+    Firm { ann, hall, .. } = firm_with_a_lead()
+    add_note(ann, hall, "An atrium.")
+    expect found(ann, "atrium") == ["Holt's Hall has 1, note of 2027-02-28: An atrium."]
+  })
+}
+
+test "the first 20 projects are sent, with the number found in all" {
+  play(() => {
+    ids = note_atriums()
+    pat = written_book().pat
+    expect pat.send(Server.search.find("atrium")).total == 25
+    expect names_found(pat, "atrium") == towers(25, 6)
+    delete_project(pat, ids[24])
+    expect pat.send(Server.search.find("atrium")).total == 24
+    expect names_found(pat, "atrium") == towers(24, 5)
+  })
+}
