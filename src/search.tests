@@ -1,4 +1,5 @@
-import server/scenarios { TestClient, checkpoint, move_clock }
+import test_tabs { BrowserTab, css }
+import server/scenarios { TestClient, becomes_true, checkpoint, move_clock, wait }
 import ../share/practice { Practice }
 import ../share/texts { Name, Note, Paragraph }
 import ../share/timing { day, days_between }
@@ -231,5 +232,116 @@ test "the first 20 projects are sent, with the number found in all" {
     delete_project(pat, ids[24])
     expect pat.send(Server.search.find("atrium")).total == 24
     expect names_found(pat, "atrium") == towers(24, 5)
+  })
+}
+
+// ## Through the page
+
+const box = "Search what was written"
+
+fn search_in(tab: BrowserTab, phrase: Str) {
+  tab.type(box, phrase)
+  tab.click("Find")
+}
+
+fn how_many(tab: BrowserTab) -> List<Text> { tab.texts(css(".written [role=status]")) }
+
+test "the page shows what was found, and still does after a look at a project" with test_tabs {
+  play(() => {
+    Book { bo, court, .. } = written_book()
+    tab = bo.open_tab("/projects")
+    expect how_many(tab).is_empty()
+    search_in(tab, " PLANT room ")
+    shown = tab.texts(css(".written li > *"))
+    expect how_many(tab) == ["Found 2 projects for “PLANT room”."]
+      and shown == [
+        "Hall", "Holt · 2 matching texts", hall_call, "Call on Feb 25, 2027",
+        "Court", "Vega · 1 matching text", court_note, "Note on Feb 20, 2027",
+      ]
+
+    tab.click(css(".written a", text: "Court"))
+    expect tab.address() == "/projects/{court}"
+    if each(true, false) { tab.back() } else { tab.click("Projects") }
+    expect tab.value(box) == " PLANT room " and tab.texts(css(".written li > *")) == shown
+
+    if each(true, false) { tab.click("Clear") } else { tab.type(box, "") }
+    expect tab.value(box) == "" and how_many(tab).is_empty()
+  })
+}
+
+test "the page shows a debrief only to those who may read it, and only while it stands"
+    with test_tabs {
+  play(() => {
+    Book { pat, ann, bo, mill, .. } = written_book()
+    (tab, colleague) = (ann.open_tab("/projects"), bo.open_tab("/projects"))
+    search_in(tab, "fee")
+    search_in(colleague, "fee")
+    expect how_many(tab) == ["Found 1 project for “fee”."]
+    expect tab.texts(css(".written li > *"))
+      == ["Mill", "Holt · 2 matching texts", "Our fee was too high.", "Debrief on Feb 27, 2027"]
+    just_the_call = colleague.texts(css(".written li > *"))
+    expect just_the_call
+      == ["Mill", "Holt · 1 matching text", "Asked about our fee.", "Call on Feb 15, 2027"]
+    reopen_lead(pat, mill)
+    expect becomes_true(5s, () => tab.texts(css(".written li > *")) == just_the_call)
+  })
+}
+
+test "a phrase that's too short or too long is refused beside the box" with test_tabs {
+  play(() => {
+    tab = written_book().bo.open_tab("/projects")
+    search_in(tab, "fee")
+    search_in(tab, each("", "  ", " a ", "a".repeat(101)))
+    expect tab.texts(css(".written .field .field-error"))
+      == ["Enter a phrase of 2 to 100 characters."]
+    expect how_many(tab).is_empty()
+
+    longest = "a".repeat(100)
+    search_in(tab, " {longest} ")
+    expect how_many(tab) == ["Nothing was found for “{longest}”."]
+    expect tab.count(css(".field-error")) == 0
+  })
+}
+
+test "the two searches don't narrow each other" with test_tabs {
+  play(() => {
+    tab = written_book().bo.open_tab("/projects")
+    search_in(tab, "plant room")
+    expect tab.texts(css("tbody a")).sorted() == ["Court", "Hall", "Mill"]
+    tab.type("Search", "mill")
+    tab.click(css("button:not(th *)", text: "Lead"))
+    tab.click("Lost")
+    expect tab.texts(css("tbody a")) == ["Mill"]
+    expect tab.texts(css(".written a")) == ["Hall", "Court"]
+  })
+}
+
+test "the page says how many were found beyond the first 20" with test_tabs {
+  play(() => {
+    _ = note_atriums()
+    tab = written_book().pat.open_tab("/projects")
+    search_in(tab, "atrium")
+    expect how_many(tab) == ["Found 25 projects for “atrium”. These are the first 20."]
+    expect tab.texts(css(".written a")) == towers(25, 6)
+    tab.click(css(".written a", text: "Tower 25"))
+    tab.click("Delete project")
+    tab.click("Delete")
+    expect how_many(tab) == ["Found 24 projects for “atrium”. These are the first 20."]
+    expect tab.texts(css(".written a")) == towers(24, 5)
+  })
+}
+
+test "a search that can't reach the server says so, and can be tried again" with test_tabs {
+  play(() => {
+    tab = written_book().bo.open_tab("/projects")
+    search_in(tab, "plant room")
+    tab.set_network(:offline)
+    search_in(tab, "fee")
+    expect how_many(tab) == ["Searching…"] and tab.count(css(".written li")) == 0
+    wait(1m)
+    expect how_many(tab) == ["The server can't be reached. Please try again."]
+    tab.set_network(:ok)
+    tab.click("Find")
+    expect becomes_true(10s, () => how_many(tab) == ["Found 1 project for “fee”."])
   })
 }

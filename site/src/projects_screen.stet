@@ -4,6 +4,7 @@ import ../../src/projects
 import ./layout { Shell }
 import ./parts { Heading, RecordProjectLink }
 import ./project_table { ProjectTable }
+import ./written_search { WrittenSearch }
 
 // This outlives the screen, so that a search is still there after a look at one of its projects.
 var query = Query {}
@@ -14,5 +15,6 @@ view ProjectsScreen() at "/projects" in Shell {
   <Heading title="Projects" about="Every building in the book, past and present.">
     <RecordProjectLink/>
   </Heading>
+  <WrittenSearch/>
   <ProjectTable projects={@all} query={edit @query}/>
 }
