@@ -44,6 +44,7 @@ def check_large_book():
     assert {lead["forecast"]["closes"]["day"] for lead in leads} == {"2099-01-05"}
     check_long_history(leads[0]["id"])
     check_word(leads[0]["id"])
+    check_search([lead["id"] for lead in leads])
 
 
 def check_long_history(project_id):
@@ -77,6 +78,23 @@ def check_word(project_id):
     assert summary()["forecast"]["closes"]["day"] == "2098-01-05"
     timed("latest_word/withdraw", id=project_id, kind="layout", seen=seen())
     assert summary()["forecast"]["closes"]["day"] == "2099-01-05"
+
+
+def check_search(project_ids):
+    """Every project gets a note of the greatest length, with the longest phrase at its end."""
+    phrase = "Plant room " * 9 + "É"
+    text = ("Größe " * 400)[: 2000 - len(phrase)] + phrase
+    with ThreadPoolExecutor(8) as pool:
+        list(pool.map(lambda id: call("history/add_note", id=id, text=text), project_ids))
+
+    found = timed("search/find", phrase=phrase.lower())
+    assert found["total"] == len(project_ids)
+    assert [hit["newest"]["text"] for hit in found["hits"]] == [text] * 20
+
+    # Only the long history has these calls, and the one that came with word is the latest.
+    [hit] = timed("search/find", phrase="X" * 100)["hits"]
+    assert (hit["id"], hit["count"], hit["newest"]["day"]) == (project_ids[0], CALLS + 1, "2020-02-11")
+    assert timed("search/find", phrase="x" * 99 + "y") == {"total": 0, "hits": []}
 
 
 with signed_in():
