@@ -4,7 +4,7 @@ import calls { Edit }
 import server/scenarios { TestClient, kill, start, wait }
 import ../share/lead { Outcome, Outreach }
 import ../share/tally { Approach, Tally }
-import ../share/timing { Day, Milestone, MilestoneKind, Stage, day }
+import ../share/timing { Day, Milestone, MilestoneKind, Stage, day, days_between }
 import ./account { signed_in }
 import ./history { correct }
 import ./latest_word { Report, call_with_word, edit_details, record_word, withdraw_word }
@@ -13,6 +13,7 @@ import ./main { play }
 import ./people { disable, enable, id_of, invited, partner }
 import ./projects { Details, add_architect, add_project, delete_project, record_actual }
 import ./results { Group }
+import ./search { Source }
 import ./call_list
 
 type Who = pat | ann | bo
@@ -43,6 +44,7 @@ type Deed =
   | assign(Who?)
   | call(Offset, gap: Length?)
   | correct(call: Slot, Offset)
+  | note
   | close(Outcome)
   | reopen
   | delete
@@ -75,21 +77,32 @@ fn Dates.best(self, delay: Int) -> Int {
   if @heard_on is some(heard_on) and estimate <= heard_on { heard_on + 30 } else { estimate }
 }
 
-data Rung { on: Int, again: Int? }
+// `position` is how long the history was when it was saved.
+data Written { source: Source, on: Int, position: Int, text: Text }
+
+data Rung { on: Int, again: Int?, position: Int, text: Text = "" }
 
 data Row {
   id: Text,
+  name: Text,
   studio: Studio,
   funding: Dates,
   layout: Dates,
   assignee: Who? = none,
   outcome: Outcome? = none,
   calls: List<Rung> = [],
+  notes: List<Written> = [],
+  debrief: Written? = none,
   history_size: Int = 1,
 }
 
 fn Row.dates(self, kind: MilestoneKind) -> edit Dates {
   if kind is :funding { @funding } else { @layout }
+}
+
+// What the next note or call says. Every third one is on another subject.
+fn Row.next_text(self) -> Text {
+  if @history_size % 3 == 0 { "Roof {@history_size}" } else { "And WHY {@history_size}?" }
 }
 
 data Model { rows: List<Row> = [], today: Int = 0, has_bo_left: Bool = false }
@@ -99,6 +112,7 @@ fn Model.apply(edit self, who: Who, at: Int, deed: Deed) -> Bool {
   var row = @rows[at]
   (is_partner, is_open) = (who is :pat, row.outcome is none)
   may_work = is_open and (is_partner or row.assignee == who)
+  (position, text) = (row.history_size, row.next_text())
   var entries: Int? = none  // Word leaves an entry even if it changes nothing.
   match deed {
     :complete(:funding, on) if on <= @today => row.funding.actual = on
@@ -115,19 +129,28 @@ fn Model.apply(edit self, who: Who, at: Int, deed: Deed) -> Bool {
     :call_and_hear(funding, layout) if may_work => {
       if funding is some(said) and not row.funding.hear(said, @today) { return false }
       if layout is some(said) and not row.layout.hear(said, @today) { return false }
-      row.calls.push(Rung { on: -4, again: none })
+      row.calls.push(Rung { on: -4, again: none, position })
       entries = 1 + [funding, layout].count(it => it is not none)
     }
     :move(studio) => row.studio = studio
     :assign(to) if is_partner and is_open and not (to == :bo and @has_bo_left) => row.assignee = to
     :call(on, gap) if may_work and on <= @today =>
-      row.calls.push(Rung { on, again: gap.map(days => on + days) })
+      row.calls.push(Rung { on, again: gap.map(days => on + days), position, text })
     :correct(call, on) if (may_work or is_partner) and on <= @today => {
       if row.calls[call].again is some(again) and again <= on { return false }
       row.calls[call].on = on
     }
-    :close(outcome) if may_work => row.outcome = outcome
-    :reopen if is_partner and not is_open => row.outcome = none
+    :note => row.notes.push(Written { source: :note, on: @today, position, text })
+    :close(outcome) if may_work => {
+      row.outcome = outcome
+      row.debrief = Written {
+        source: :debrief,
+        on: @today,
+        position,
+        text: "Why it was {outcome.name}",
+      }
+    }
+    :reopen if is_partner and not is_open => (row.outcome, row.debrief) = (none, none)
     :delete if is_partner and is_open => {
       _ = @rows.remove(at)
       return true
@@ -196,6 +219,14 @@ fn Row.outreach(self) -> Outreach? {
   Outreach { first: date(first.on), last: date(latest.on), again: latest.again.map(date) }
 }
 
+// The texts that `who` finds by searching for "why", with the newest last.
+fn Row.whys(self, who: Who) -> List<Written> {
+  var all = @notes
+    + @calls.map(it => Written { source: :call, on: it.on, position: it.position, text: it.text })
+  if @debrief is some(debrief) and (who is :pat or @assignee == who) { all.push(debrief) }
+  all.filter(it => it.text.lower_ascii().contains("why")).sorted_by(it => (it.on, it.position))
+}
+
 // The closed leads of each group that has any.
 fn Model.tallies(self, label_of: fn(Row) -> Text) -> Map<Text, Tally> {
   var found = Map<Text, Tally>()
@@ -243,9 +274,11 @@ fn Office.send(self, who: Who, row: Row, deed: Deed) {
       _ = client.send(Server.projects.update(id, Edit.of(was, moved)))
     }
     :assign(to) => assign_lead(client, id, to.map(it => @people[Int(it)]))
-    :call(on, gap) =>
-      client.send(Server.history.log_call(id, date(on), "", gap.map(days => date(on + days))))
+    :call(on, gap) => client.send(
+      Server.history.log_call(id, date(on), row.next_text(), gap.map(days => date(on + days)))
+    )
     :correct(call, on) => correct(client, id, call, "{date(row.calls[call].on)}", "{date(on)}")
+    :note => client.send(Server.history.add_note(id, row.next_text()))
     :close(outcome) => close_lead(client, id, outcome, "Why it was {outcome.name}")
     :reopen => reopen_lead(client, id)
     :delete => delete_project(client, id)
@@ -302,6 +335,27 @@ fn compare_lists(pat: TestClient, model: Model) {
     == model.tallies(it => it.assignee.map(name_of) else "Unassigned")
 }
 
+fn compare_search(office: Office, model: Model, who: Who) {
+  var expected = model.rows.filter_map(row => {
+    whys = row.whys(who)
+    newest = try whys.last()
+    (copy row.name, whys.size, newest.source, newest.on, copy newest.text)
+  })
+
+  expected.sort_by(((name, _, _, on, _)) => (-on, name[..]))
+  found = office.clients[Int(who)].send(Server.search.find("why"))
+  expect found.total == expected.size
+  expect found.hits.map(
+    it => (
+      it.name,
+      it.count,
+      it.newest.source,
+      days_between(date(0), it.newest.day),
+      it.newest.text,
+    )
+  ) == expected
+}
+
 fn tallies(groups: [Group]) -> Map<Text, Tally> {
   Map.of(groups.filter(it => it.tally.total() > 0), it => (it.label, it.tally))
 }
@@ -329,7 +383,7 @@ test "the server agrees with a plain model of the book" (plans: [Plan; 3], steps
         Milestone { announced: date(funding.announced) },
         Milestone { announced: date(layout.announced) },
       )
-      model.rows.push(Row { id, studio: plan.studio, funding, layout })
+      model.rows.push(Row { id, name: "Project {slot}", studio: plan.studio, funding, layout })
       try_in_both(office, edit model, :pat, slot, :assign(plan.assignee))
       for (on, gap) in plan.calls { try_in_both(office, edit model, :pat, slot, :call(on, gap)) }
       if plan.word is some((kind, said)) {
@@ -361,6 +415,7 @@ test "the server agrees with a plain model of the book" (plans: [Plan; 3], steps
       model.take_back_leads()
       compare_projects(office, model)
       compare_lists(pat, model)
+      for who in [Who.pat, Who.ann] { compare_search(office, model, who) }
     }
   })
 }
