@@ -1,13 +1,16 @@
 // The words in which queries and mutations claim to be true to the saved book. Only claims use
 // them, so they look at every row and use no index. Don't merge one with the code that it checks.
 import time { Date }
-import server/backend { ServerZone, Tx }
+import unicode
+import server/backend { ServerZone, Tx, User }
 import ../share/lead { Call, Closing, Lead }
 import ../share/timing { Day, LatestWord, MilestoneKind, TrackRecord, Word }
+import ./access
 import ./book { Summary }
 import ./latest_word { Progress, Report }
 import ./names
 import ./roles { Role }
+import ./search { Hit, Writing }
 import ./state { Entry, Event, Project, State }
 
 pub spec fn today(zone: ServerZone, now: Moment) -> Date { zone.to_local(now).date }
@@ -199,4 +202,72 @@ pub spec fn lists_just(
         any shown in listed { shown.id == id }
       }
     }
+}
+
+// ## Searches
+
+pub spec fn has_phrase(text: Str, phrase: Str) -> Bool {
+  unicode.name_key(text).contains(unicode.name_key(phrase))
+}
+
+pub spec fn notes_and_calls_of(db: State, zone: ServerZone, id: Str) -> [Writing] {
+  history = history_of(db, id)
+  history.filter_map((((_, entry_id), entry)) => {
+    if entry.event is :noted(text) {
+      some(Writing { source: :note, day: today(zone, entry.at), entry_id, text })
+    } else if entry.event is :called(logged, text, _) {
+      day = corrections_of(history, entry_id).last() else logged
+      some(Writing { source: :call, day, entry_id, text })
+    } else {
+      none
+    }
+  })
+}
+
+// The text of the project's debrief, if this user may read it. Only access.debrief can look inside.
+pub spec fn debrief_for(db: State, user: User, id: Str) -> Text? {
+  access.debrief(access.reader(user), try db.debriefs.row(id))
+}
+
+// A debrief was saved when its lead was last closed.
+pub spec fn dated_debrief(db: State, id: Str, text: Text) -> Writing? {
+  closing = try db.projects.row(id)?.lead.closing
+  ((_, entry_id), _) = try history_of(db, id).last_where(((_, it)) => it.event is :closed(_))
+  Writing { source: :debrief, day: closing.day, entry_id, text }
+}
+
+// Those of a project's texts that have the phrase. `debrief` is none unless it's to be searched.
+pub spec fn matches_of(
+  db: State,
+  zone: ServerZone,
+  phrase: Str,
+  id: Str,
+  debrief: Text?,
+) -> [Writing] {
+  history = notes_and_calls_of(db, zone, id)
+  texts = if debrief is some(text) and dated_debrief(db, id, text) is some(dated) {
+    history + [dated]
+  } else {
+    history
+  }
+
+  texts.filter(it => has_phrase(it.text, phrase))
+}
+
+// It has the project's names, the number of its matches and the newest of them.
+pub spec fn is_hit(db: State, zone: ServerZone, phrase: Str, hit: Hit, debrief: Text?) -> Bool {
+  saved = db.projects.row(hit.id) else return false
+  matches = matches_of(db, zone, phrase, hit.id, debrief)
+  hit.name == saved.name
+    and db.architects.row(saved.architect_id)?.practice.name == hit.architect
+    and hit.count == matches.size
+    and matches.has(hit.newest)
+    and every other in matches {
+      other.day < hit.newest.day
+        or (other.day == hit.newest.day and other.entry_id <= hit.newest.entry_id)
+    }
+}
+
+pub spec fn is_found(db: State, user: User, zone: ServerZone, phrase: Str, id: Str) -> Bool {
+  not matches_of(db, zone, phrase, id, debrief_for(db, user, id)).is_empty()
 }

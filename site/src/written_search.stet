@@ -66,7 +66,9 @@ view HitRow(hit: Hit) {
       "{hit.architect} · {hit.count.with_noun("matching text", "matching texts")}"
     </small>
     <p class="typed">{hit.newest.text}</p>
-    <small class="muted">"{source_label(hit.newest.source)} on {locale.date(hit.newest.day)}"</small>
+    <small class="muted">
+      "{source_label(hit.newest.source)} on {locale.date(hit.newest.day)}"
+    </small>
   </li>
 }
 
