@@ -1,6 +1,6 @@
 # Before the Walls Are Fixed
 
-An acoustics firm's lead book. The time to call an architect is after a building is funded and before its layout is settled. Consultants record when those two milestones were announced for and when they really happened, and the book works out how late each architect usually is. Its call list then shows which windows are probably opening or closing. When an architect says "not yet", or names a new date, anyone can record that word, which moves the estimate and leaves the architect's record alone. Partners assign the leads, and see which were won, lost or approached too late.
+An acoustics firm's lead book. The time to call an architect is after a building is funded and before its layout is settled. Consultants record when those two milestones were announced for and when they really happened, and the book works out how late each architect usually is. Its call list then shows which windows are probably opening or closing. When an architect says "not yet", or names a new date, anyone can record that word, which moves the estimate and leaves the architect's record alone. "Search what was written", on Projects, finds a project by a phrase in its notes, calls or debrief. Partners assign the leads, and see which were won, lost or approached too late.
 
     ADMIN_EMAIL=you@example.com ADMIN_PASSWORD=a-long-password stet run --watch
 
@@ -10,6 +10,8 @@ NOTES.md has the rules.
 
 ## Limits
 - **A date that's 30 days after the latest word is only a guess at when to ask again.** The book uses it when the estimate would otherwise be on or before the day that the architect said "not yet". It then counts like any other estimate, so the lead can be "Closing soon" on no better evidence. The project's page, its form and the call list call it a guess.
+- **A search only covers the debriefs that the person may read,** so a consultant can find fewer projects than a partner does.
+- **A search reads every note and call,** and does so again after each save for as long as its results are on a screen. That took about 0.15 s for 10 MB of text.
 - **A release from before word was recorded won't open data that this one has saved.** Back up before you deploy.
 - **Someone who has accepted an invitation stays** when its sender is disabled or made a consultant. So when a partner leaves, look through People for an account that you don't know.
 - **Invitations from before senders were recorded stay too.** People shows them as Invited, with no sender. Withdraw them, or send them again.
@@ -24,7 +26,8 @@ NOTES.md has the rules.
 - **Stages.** A project is in its window just when its best dates and the firm's today say so, and is opening or closing for the 30 days beforehand. Its layout counts as fixed only on an actual date, and a funded project is never too early. It needs a new date just when its funding's best date has come and its layout's estimate is before that, and no project with such an estimate is ever "Probably fixed".
 - **Lists.** The list of projects has each one once, and an architect's has just theirs. The call list has each open lead once, unless its layout is fixed, nobody has it and nobody has called about it. It's grouped by stage, and in each the date that's nearest to today comes first. For those that need a new date, that's the funding's.
 - **Results.** They have each lead that was closed in the chosen year once, with its outcome, its consultant, and where its first call fell. The totals count those leads, and a win rate is right to the nearest percent.
-- **Debriefs.** None of the seven queries in src/privacy.stet, which are all that a consultant may call today, depends on a colleague's debrief or on whether there is one. Its consultant and the partners are shown it. Only one function can look inside a saved debrief.
+- **Searches.** A search counts just the projects that have the phrase in a note, a call or a debrief that the person may read. It lists the first 20 in the order that NOTES.md gives, and none twice. Each has its name, its architect's, the number of its matching texts, and the newest of those with its day and its kind. Each text that's shown has the phrase in it. Which spellings count as the same phrase, and the limits on its length, are only tested. A search is a query, which the compiler doesn't let change the book.
+- **Debriefs.** None of the eight queries in src/privacy.stet, which are all that a consultant may call today, depends on a colleague's debrief or on whether there is one. Its consultant and the partners are shown it. Only one function can look inside a saved debrief.
 
 **Of every mutation, even one that's added later**
 - **Leads.** Only a partner assigns one. Only its consultant or a partner closes it or logs a call on it. Once it's closed, it keeps its outcome and its consultant until a partner reopens it. A debrief is only saved as its lead closes, belongs to that lead's consultant, and goes when it's reopened.
@@ -51,7 +54,7 @@ NOTES.md has the rules.
 
 ## What's only tested
 - Everything on the screens, including the order of the stages, the drawings, the sentences on how an estimate was reached, when word was last heard, the phone links, the warning about a partner's invitations, and the estimates that the form previews. Page tests compare them with answers that were worked out by hand.
-- The names in replies, the list of architects apart from their delays, the results' years and their breakdowns by timing, consultant and architect, and that each other change leaves its entry in the history. src/book.tests also compares the server with a plain model of the book, on generated steps.
+- The names in replies other than a search's, the list of architects apart from their delays, the results' years and their breakdowns by timing, consultant and architect, and that each other change leaves its entry in the history. src/book.tests also compares the server with a plain model of the book, on generated steps.
 - That a mutation changes nothing beyond what was asked for, where the rules above don't say so.
 - That a correction is ordered after the entries before it, and that the history shows a call's corrected day.
 - That a name which is free is accepted, and which one ADMIN_EMAIL's partner gets.
@@ -60,7 +63,7 @@ NOTES.md has the rules.
 - That no mutation's reply gives away a debrief, and that no reply gives a consultant a colleague's email address.
 - That a call which is refused for its word saves nothing, which rests on the store's transactions.
 - That an allowed change is saved, and only once, through races, lost replies and crashes.
-- That a book of 3,000 projects, and a project with 1,000 calls, can be filled and read back, and that a book from before word was recorded opens as it was.
+- That a book of 3,000 projects, and a project with 1,000 calls, can be filled, read back and searched, and that a book from before word was recorded opens as it was.
 
 ## Where things are
 - share/timing.stet has the delays, word, estimates and stages. Start reading there.
@@ -69,7 +72,7 @@ NOTES.md has the rules.
 - site/ is the page, which starts in site/src/app.stet.
 - `stet test` runs the .tests files, and `--scripts` adds those in test/. support/ has what those scripts need, including a small book that an earlier release saved. After changing a saved type, run `stet accept`.
 
-The page uses Stet's look, data tables, dialogs, menus, tabs, toasts, tooltips, combobox and icons. The timelines and bars are drawn by hand, since Stet has no part for charts. The call list isn't a data table, because its rows share a calendar and their order is the advice. Projects has the same leads in a table to sort and filter.
+The page uses Stet's look, data tables, dialogs, menus, tabs, toasts, tooltips, combobox and icons. The timelines and bars are drawn by hand, since Stet has no part for charts. The call list isn't a data table, because its rows share a calendar and their order is the advice. Projects has the same leads in a table to sort and filter. A search's results aren't a data table either, since each is a passage to read and their order is fixed.
 
 ## Putting it online
 Stet's pages are experimental, and `stet doc KNOWN.pages` lists their known bugs.

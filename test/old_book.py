@@ -71,6 +71,8 @@ def check():
     with signed_in():
         found = read_book()
         assert found == expected, found
+        assert call("search/find", phrase="not yet")["total"] == len(SCHEDULES)
+        assert [it["name"] for it in call("search/find", phrase="dear")["hits"]] == ["Hall", "Library"]
 
         library = found["projects"]["Library"]
         seen, report = {"dates": library["schedule"]["layout"]}, {"revised": "2099-09-01"}
