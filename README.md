@@ -15,6 +15,7 @@ NOTES.md has the rules.
 - **A release from before word was recorded won't open data that this one has saved.** Back up before you deploy.
 - **Someone who has accepted an invitation stays** when its sender is disabled or made a consultant. So when a partner leaves, look through People for an account that you don't know.
 - **Invitations from before senders were recorded stay too.** People shows them as Invited, with no sender. Withdraw them, or send them again.
+- **The history shows each author's current name,** which they can change.
 - **Names that merely look alike count as different,** such as one with a Cyrillic А for an A, or one that's typed backward after a mark that reverses text. People who already shared a name keep it.
 - **A phone link only has the digits before the first letter, comma, slash or #.** So it dials no extension or second number, and "Tel. 0113 496 0102" has no link. An extension or a second number that follows any other mark, such as a hyphen, is run into the first. Only "(0)" itself is dropped after a +, and nothing checks that the number is real.
 
@@ -22,29 +23,33 @@ NOTES.md has the rules.
 `stet prove` shows these for every input, in each call that returns.
 
 **What the server sends**
-- **Estimates.** An architect's typical delay is the median of all their completed milestones' delays and of nobody else's. With an even number, that's halfway between the middle two, rounded down. Without word, an estimate is the announced date plus that delay, or the announced date without a history. With word, it follows the rules in NOTES.md, is after the word's day, and is never before a date that the architect has put it off until. An actual date always replaces it. No word has any part in a delay, or in another milestone's estimate. This holds from the saved rows to the replies for the call list, the projects and the architects.
-- **Stages.** A project is in its window just when its best dates and the firm's today say so, and is opening or closing for the 30 days beforehand. Its layout counts as fixed only on an actual date, and a funded project is never too early. It needs a new date just when its funding's best date has come and its layout's estimate is before that, and no project with such an estimate is ever "Probably fixed".
+- **Estimates.** An architect's typical delay is the median of all their completed milestones' delays and of nobody else's. With an even number, that's halfway between the middle two, rounded down. Without word, an estimate is the announced date plus that delay, or the announced date without a history. An actual date always replaces an estimate. This holds for the call list, the projects and the architects.
+- **Estimates with word.** They follow the rules in NOTES.md, and fall after the day of the word. If the revised date is later than the announced one, the estimate is never before it. Word changes no delay, and no other milestone's estimate.
+- **Stages.** A window is open from the funding's actual or estimated date through the layout's estimate. It's "Opening soon" for the 30 days before it opens, and "Closing soon" once it has 30 days or fewer left. A layout counts as fixed only on an actual date, and a funded project is never too early. If the layout's estimate is before the funding, the project is never "Probably fixed", and "Needs a new date" from the funding's date on.
 - **Lists.** The list of projects has each one once, and an architect's has just theirs. The call list has each open lead once, unless its layout is fixed, nobody has it and nobody has called about it. It's grouped by stage, and in each the date that's nearest to today comes first. For those that need a new date, that's the funding's.
 - **Results.** They have each lead that was closed in the chosen year once, with its outcome, its consultant, and where its first call fell. The totals count those leads, and a win rate is right to the nearest percent.
 - **Searches.** A search counts just the projects that have the phrase in a note, a call or a debrief that the person may read. It lists the first 20 in the order that NOTES.md gives, and none twice. Each has its name, its architect's, the number of its matching texts, and the newest of those with its day and its kind. Each text that's shown has the phrase in it. Which spellings count as the same phrase, and the limits on its length, are only tested. A search is a query, which the compiler doesn't let change the book.
 - **Debriefs.** None of the eight queries in src/privacy.stet, which are all that a consultant may call today, depends on a colleague's debrief or on whether there is one. Its consultant and the partners are shown it. Only one function can look inside a saved debrief.
 
-**Of every mutation, even one that's added later**
+**Of every change to the book, even by code that's added later**
 - **Leads.** Only a partner assigns one. Only its consultant or a partner closes it or logs a call on it. Once it's closed, it keeps its outcome and its consultant until a partner reopens it. A debrief is only saved as its lead closes, belongs to that lead's consultant, and goes when it's reopened.
-- **Calls.** Only a partner, or the consultant of an open lead, corrects one. Whenever a call is logged or corrected, the lead's first call, latest call and call-back agree with its history, corrections included, and nothing else can make them disagree.
+- **Calls.** Only a partner, or the consultant of an open lead, corrects one. A lead's first call, latest call and call-back stay in agreement with its history, corrections included.
 - **Word.** It's recorded under its author's own account, and only on a milestone with no actual date. No change to a project alters both its word and its dates or its architect.
-- **Names.** Nobody is given a name that another account has. Which spellings count as one name is only tested.
-- **The book.** Only a partner deletes a project or an architect, and every project has an architect. A history entry is saved under its author's own account, is never rewritten, and goes only with its project. It's shown with that account's current name, which its owner can change.
-- **Days.** No actual date, call, closing or day of word is saved that's later than the date in UTC 24 hours on. That allows for any time zone.
+- **Names.** No person is given a name that another account has. Which spellings count as one name is only tested.
+- **The book.** Only a partner deletes a project or an architect, and every project has an architect. A history entry is saved under its author's own account, is never rewritten, and goes only with its project.
+- **Days.** No actual date, call, closing or word is dated later than tomorrow in UTC. The extra day allows for any time zone.
 
-**Of each mutation that there is today**
+**Of the changes that people can make today**
 - Assigning, closing and reopening a lead, logging or correcting a call, adding a note, recording an actual date, recording or withdrawing word, and adding, editing or deleting a project or an architect are each accepted just when NOTES.md allows it. Each saves what was asked for, such as the outcome that was chosen. Logging or correcting a call changes nothing about a project but its calls, and any word that's given with one.
+- Those changes refuse a future day for something that has happened, a revised date that isn't after the firm's today, and a second architect or project of the same name.
+- They also refuse an edit or a decision if its subject has changed since the person saw it. For a closing, that's the lead's consultant and outcome, and not its calls or dates. That the page tells the server what they saw is only tested.
 - Word is dated the firm's today, keeps the last revised date unless it has a new one, leaves its entry in the history, and changes no other part of any project. A call that's accepted saves all of its word. Editing a project keeps its word.
-- They refuse a day that should have come and hasn't, a revised date that isn't after the firm's today, a second architect or project of the same name, and an edit or a decision from a screen that's out of date.
 - Changing someone's role or access, or withdrawing their invitation, is refused if their role or access has changed since the partner saw it, even if it has been changed back.
 - Disabling someone or withdrawing their invitation takes back their open leads. Disabling a partner or making them a consultant takes just their invitations off the list of those waiting, and takes back those invitees' open leads. None of these changes any other project.
 
 **Where the proofs stop.** They begin at a query's or a mutation's arguments and end at its result, so they don't cover signing in, the network or the page. They take the word of Stet's libraries for the store, time zones and which names of architects and projects are the same. They don't rule out a panic, which fails its request and saves nothing.
+
+They also take a history's order and times as they find them. That its entries are in the order that they were saved, each with the time of saving, is only tested. A note's day rests on that, and so does which of two calls or texts on one day is the later, and which correction of a call is the latest.
 
 ## What's checked as it runs
 - That only a partner sets someone else's name, and that the count of an account's changes only goes up, on every save.
@@ -56,7 +61,7 @@ NOTES.md has the rules.
 - Everything on the screens, including the order of the stages, the drawings, the sentences on how an estimate was reached, when word was last heard, the phone links, the warning about a partner's invitations, and the estimates that the form previews. Page tests compare them with answers that were worked out by hand.
 - The names in replies other than a search's, the list of architects apart from their delays, the results' years and their breakdowns by timing, consultant and architect, and that each other change leaves its entry in the history. src/book.tests also compares the server with a plain model of the book, on generated steps.
 - That a mutation changes nothing beyond what was asked for, where the rules above don't say so.
-- That a correction is ordered after the entries before it, and that the history shows a call's corrected day.
+- The history as it's shown, including each entry's author and a call's corrected day.
 - That a name which is free is accepted, and which one ADMIN_EMAIL's partner gets.
 - That an invitation or a change of role or access takes effect, that an invitation's sender is recorded, that a withdrawn link stops working, and that inviting someone again stops an earlier decision about them.
 - That visitors and people who have left get nothing, that only partners open Results and People, and that a partner is always left.
