@@ -36,3 +36,35 @@ These limits in README.md were tried, and are as it says. The owner's tickets as
 - A bare "not yet" moves a lead from "Probably fixed" to "Closing soon" on a guess.
 - "аnn", with a Cyrillic а, is accepted beside "ann".
 - "0113 496 0102 - 12" links to tel:0113496010212.
+
+## 2027-01-09, a second review, at 495aa4c
+
+**Two small bugs were found, both on the page.** Neither changes what's in the book. No wrong estimate, leak or lost save was found.
+
+### Bugs
+1. **Adding an architect while recording a project says that the project's text may not have been saved.**
+   - **Input:** Open "Record a project", and type "Barn" as the project. Click "New architect", type "Zed", and click "Add to the book". Enter the two announced dates, and click "Save project".
+   - **Right answer:** No warning. Nobody else changed anything, "Barn" stays in its field, and the project is saved. This is the usual way to record a new architect's first project.
+   - **What it did:** As soon as Zed was added, it said "This page has changed, and your text may not have been saved. You had typed: “Barn”". That was still there on Barn's own page after the save, and stays until it's dismissed. On a phone, 390 by 750, it covers the navigation bar, so a press on "Call list" did nothing. The same words are the only warning when typing really has been lost.
+   - At the same step, a half-typed date is cleared. With 03/04 and no year under "Funded on", the project was then saved as not yet funded.
+2. **A project's chart leaves out the mark for an actual funding that came on the first of a month.**
+   - **Input:** Record a project whose funding was announced for 2026-11-01 and came that day, with its layout announced for 2027-06-01. Open its page.
+   - **Right answer:** The window starts with the solid mark that the legend calls "Actual date", as it does with 2026-11-02 for both dates.
+   - **What it did:** There's no mark, so the funding is drawn like an estimate. The same goes for that actual date with no announced one. The words under the chart are right, and the call list does draw the mark.
+
+### What was tried
+The server's and the page's code was read again, apart from src/truth.stet. The built server was then tried by HTTP and in Chromium, and the clock and the disk in scenes.
+- **Mail:** a relay that refuses, defers, stalls or is down, with good invitations among the bad, and a kill while mail was waiting. Odd addresses, a leaver's reset link, an invitation that's 400 days old, and withdrawing one that had been accepted.
+- **Data:** a kill during eight callers' notes, after which all 715 that had been answered were there and in order. A full disk, two servers on one folder, and a journal that was cut short, altered or removed, with which the server won't start.
+- **Clocks and settings:** a clock set back a day across a restart, a call typed over midnight, far and misspelled time zones, and browsers in other zones and languages. SITE_URL with a path, and ADMIN_EMAIL naming someone who was disabled.
+- **Sessions:** one that ended under an open call, and under a debrief before a colleague signed in. Nine tabs over plain http, by a local network's name.
+- **Screens:** the architect picker while a colleague moves the project or renames the architect, the tables' searches, filters and sorting, made-up addresses, each signed-in screen at 360 pixels, and up to 150 random steps from each of six screens.
+- **Size:** with 1,000 architects, 3,000 projects and 2,500 closed leads, Projects, Architects, Results, the edit form and a project with 1,000 long calls each opened in under 2 s.
+
+### For the owner
+These were all seen, and each follows a written rule or could fairly have been wanted. The first review's questions are still open.
+1. **Should a call with no call-back cancel the one that was agreed?** Log a call on 2027-01-05 with a call-back on 2027-02-01, and then "No answer." on 2027-01-09. "Call back in 23 days" becomes "Called today", so that call-back never comes due. The form doesn't show that there is one, and calls its field optional.
+2. **Should a wrong outcome be correctable without moving the result?** The only way is to reopen the lead and close it again. One that was closed as lost in 2027, and put right in January 2028, leaves 2027's results and is a win of 2028. If its consultant has been disabled, the result goes to "Unassigned", and the lead can't be given back to them. The question before reopening mentions neither.
+3. **Should People show that an invitation failed or has expired?** When the relay refuses the address, the invitation is accepted all the same, and only the server's log says that no mail went. People has that person as Invited, as it does someone whose link expired a year ago.
+4. **Should the project form survive a reload once an architect is picked?** Before that, the name and the dates come back. After it, a reload, or a look at another screen and Back, empties the form and only quotes what was typed.
+5. **Should the chart mark a layout that was fixed before its funding?** With the layout fixed on 2026-09-10 and the funding on 2026-11-20, neither actual date is drawn, on the project's page or in the call list.
