@@ -39,6 +39,7 @@
 - A lead's first call, latest call and call-back always agree with its history, corrections included.
 - A call and the word that's given with it are saved together, or not at all.
 - Nobody overwrites or decides on something that has changed since they saw it.
+- A click or a tap beside a dialog never loses what was entered in it.
 
 ### Searching what was written
 - A search changes nothing in the book.
@@ -62,6 +63,7 @@
 - Whoever closes a lead chooses its outcome. Closing it as too late doesn't record a layout date. A canceled project is closed as lost.
 - A result belongs to the lead's consultant, whoever closed it, and to the year in which it was closed. The win rate is out of all closed leads.
 - Results place the first call before, in or after the window by the best dates known now, so that can change as word and actual dates come in. While the layout's estimate is out of date, a call is in the window from the funding's best date on, and before it otherwise.
+- A dialog that has fields stays open at a click or a tap beside it. Cancel and Escape close it, and drop what was entered.
 - A call can be logged for an earlier day. The latest call decides when to call back, which has to be after that call. Of two calls on one day, the one that was logged later is the latest.
 - A call's corrected day can't be after today, and has to be before that call's call-back day. The correction is refused if that call's day has changed since it was seen. It leaves the outcome, the closing day and the debrief alone, and Results go by the corrected days.
 - A corrected call's entry stays as it was saved, with the day that it has now beside it, and a new entry says who changed it, from what and to what. A correction to the same day saves nothing.

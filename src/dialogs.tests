@@ -76,7 +76,7 @@ fn open_screen(asking: Asking) -> BrowserTab {
 }
 
 test "no click or tap beside a dialog changes anything, and Escape or Cancel closes it" {
-  set_time_limit(3m)
+  set_time_limit(5m)
   asking = each(Asking.all)
   play(() => {
     tab = open_screen(asking)

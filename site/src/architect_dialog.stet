@@ -1,15 +1,14 @@
 // The forms that add an architect and edit one.
 import editing { Draft }
-import widgets/dialog
 import ../../share/practice { Practice }
 import ../../src/architects
-import ./parts { Field }
+import ./parts { Field, FormDialog }
 
 // `on.added` is given the new architect's id.
 pub view NewArchitectDialog(on.added: Text, on.close) {
   var draft = Draft<Practice>.blank()
 
-  <dialog.Dialog aria-label="A new architect" on.close={on.close()}>
+  <FormDialog aria-label="A new architect" on.close={on.close()}>
     <form
       edits={edit @draft}
       key={0}
@@ -25,13 +24,13 @@ pub view NewArchitectDialog(on.added: Text, on.close) {
         <button class="primary">"Add to the book"</button>
       </footer>
     </form>
-  </dialog.Dialog>
+  </FormDialog>
 }
 
 pub view EditArchitectDialog(id: Str, practice: Practice, on.close) {
   var draft = Draft.of(practice)
 
-  <dialog.Dialog aria-label="Edit architect" on.close={on.close()}>
+  <FormDialog aria-label="Edit architect" on.close={on.close()}>
     <form
       edits={edit @draft}
       key={id}
@@ -47,7 +46,7 @@ pub view EditArchitectDialog(id: Str, practice: Practice, on.close) {
         <button class="primary">"Save"</button>
       </footer>
     </form>
-  </dialog.Dialog>
+  </FormDialog>
 }
 
 view PracticeFields(edit practice: Draft<Practice>) {

@@ -3,13 +3,12 @@ import calls { Seen }
 import icons { Icon }
 import locale
 import time { Date }
-import widgets/dialog
 import ../../share/texts { Paragraph }
 import ../../share/timing { Day, MilestoneKind }
 import ../../src/book { Summary }
 import ../../src/history
 import ../../src/latest_word { Progress, Report }
-import ./parts { Field }
+import ./parts { Field, FormDialog }
 import ./word_controls { RevisedField }
 
 pub view CallDialog(
@@ -38,7 +37,7 @@ pub view CallDialog(
     await on.close()
   }
 
-  <dialog.Dialog aria-label="A call" on.close={on.close()}>
+  <FormDialog aria-label="A call" on.close={on.close()}>
     // allow(unchecked-edit): It only adds a call, and suggests today's date.
     <form key={project.id} on.submit={save(form)}>
       <h2>"A call to {project.architect}"</h2>
@@ -57,7 +56,7 @@ pub view CallDialog(
         <button class="primary">"Save call"</button>
       </footer>
     </form>
-  </dialog.Dialog>
+  </FormDialog>
 }
 
 fn seen_if(has_word: Bool, seen: Seen<Progress?>) -> Seen<Progress?> {
@@ -89,7 +88,7 @@ pub view CorrectCall(project_id: Str, call_id: Str, day: Day) {
     "Correct the day"
   </button>
   if @is_asking {
-    <dialog.Dialog aria-label="When was the call?" on.close={@is_asking = false}>
+    <FormDialog aria-label="When was the call?" on.close={@is_asking = false}>
       <form
         key={call_id}
         on.submit={
@@ -107,6 +106,6 @@ pub view CorrectCall(project_id: Str, call_id: Str, day: Day) {
           <button class="primary">"Save day"</button>
         </footer>
       </form>
-    </dialog.Dialog>
+    </FormDialog>
   }
 }

@@ -9,7 +9,7 @@ import ../../src/leads
 import ../../src/projects { ProjectPage }
 import ./assign_menu { AssignMenu }
 import ./call_dialog { CallDialog }
-import ./parts { CallStatus, Consultant, OutcomeBadge }
+import ./parts { CallStatus, Consultant, FormDialog, OutcomeBadge }
 import ./word_controls { progress_of }
 
 pub view LeadCard(found: ProjectPage) {
@@ -100,7 +100,7 @@ table meaning(outcome: Outcome) -> Str {
 view CloseDialog(project: Summary, on.close) {
   live decision = calls.deciding_on(project.lead)
 
-  <dialog.Dialog aria-label="How did it end?" on.close={on.close()}>
+  <FormDialog aria-label="How did it end?" on.close={on.close()}>
     <form
       on.submit={
         await Server.leads.close(project.id, @decision.seen, form)
@@ -127,5 +127,5 @@ view CloseDialog(project: Summary, on.close) {
         <button class="primary">"Save outcome"</button>
       </footer>
     </form>
-  </dialog.Dialog>
+  </FormDialog>
 }

@@ -2,13 +2,12 @@
 import calls
 import locale
 import time { Date }
-import widgets/dialog
 import ../../share/timing {
   Day, Expected, Milestone, MilestoneKind, days_until_asking_again, is_out_of_date,
 }
 import ../../src/book { Summary }
 import ../../src/projects
-import ./parts { Field }
+import ./parts { Field, FormDialog }
 import ./word_controls { WordControls }
 import ./words
 
@@ -63,7 +62,7 @@ pub view MilestoneCard(project: Summary, kind: MilestoneKind, word_author: Text?
     </WordControls>
   </div>
   if @is_asking {
-    <dialog.Dialog aria-label={question(kind)} on.close={@is_asking = false}>
+    <FormDialog aria-label={question(kind)} on.close={@is_asking = false}>
       <form on.submit={record(form)}>
         <h2>{question(kind)}</h2>
         <p class="muted">"This replaces the estimate, and joins {project.architect}'s history."</p>
@@ -73,7 +72,7 @@ pub view MilestoneCard(project: Summary, kind: MilestoneKind, word_author: Text?
           <button class="primary">"Record date"</button>
         </footer>
       </form>
-    </dialog.Dialog>
+    </FormDialog>
   }
 }
 

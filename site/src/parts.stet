@@ -2,6 +2,7 @@
 import avatar { Avatar }
 import icons { Icon }
 import time { Date }
+import widgets/dialog
 import ../../share/lead { Outcome, Outreach }
 import ../../share/timing { Stage }
 import ./words
@@ -13,6 +14,12 @@ pub view Field(label: Str, hint: Str = "", ...input) {
     <label>{label} <input .../></label>
     if not hint.is_empty() { <small class="muted">{hint}</small> }
   </div>
+}
+
+// A dialog that has fields. Escape closes it, but a click beside it doesn't, since that's easily a
+// slip. The role stops a screen reader from announcing it as an alert.
+pub view FormDialog(on.close, children: view(), ...dialog) {
+  <dialog.AlertDialog role="dialog" on.close={on.close()} ...>children()</dialog.AlertDialog>
 }
 
 // A screen's title, with its buttons as the children.

@@ -10,7 +10,7 @@ import widgets/toasts
 import ../../src/people { Person, Rights }
 import ../../src/roles { Role }
 import ./layout { Shell }
-import ./parts { Field, Heading }
+import ./parts { Field, FormDialog, Heading }
 
 table role_label(role: Role) -> Str {
   :consultant => "Consultant"
@@ -131,7 +131,7 @@ view PersonMenu(person: Person, everyone: [Person]) {
 }
 
 view InviteDialog(on.close) {
-  <dialog.Dialog aria-label="Invitation" on.close={on.close()}>
+  <FormDialog aria-label="Invitation" on.close={on.close()}>
     <form
       on.submit={
         await Server.people.invite(form)
@@ -154,5 +154,5 @@ view InviteDialog(on.close) {
         <button class="primary">"Invite"</button>
       </footer>
     </form>
-  </dialog.Dialog>
+  </FormDialog>
 }

@@ -5,7 +5,7 @@ import widgets/dialog
 import ../../share/timing { Day, MilestoneKind }
 import ../../src/book { Summary }
 import ../../src/latest_word { Progress, Report }
-import ./parts { Field }
+import ./parts { Field, FormDialog }
 import ./words
 
 pub fn progress_of(project: Summary, kind: MilestoneKind) -> Progress {
@@ -65,7 +65,7 @@ pub view WordControls(project: Summary, kind: MilestoneKind, author: Text?, chil
     }
   </div>
   if @is_asking {
-    <dialog.Dialog aria-label="Word on the {kind.name}" on.close={@is_asking = false}>
+    <FormDialog aria-label="Word on the {kind.name}" on.close={@is_asking = false}>
       <form on.submit={record(form)}>
         <h2>"Word on the {kind.name}"</h2>
         <p class="muted">
@@ -77,7 +77,7 @@ pub view WordControls(project: Summary, kind: MilestoneKind, author: Text?, chil
           <button class="primary">"Save word"</button>
         </footer>
       </form>
-    </dialog.Dialog>
+    </FormDialog>
   }
 }
 
