@@ -243,3 +243,52 @@ test "someone who corrects a call that a colleague has just corrected is stopped
     expect summary_of(ann, hall).outreach?.last == day("2027-02-19")
   })
 }
+
+// ## The call-back that's already agreed
+
+test "a call keeps the agreed call-back, unless the caller changes or clears it" with test_tabs {
+  play(() => {
+    Firm { ann, hall, .. } = firm_with_a_lead()
+    call_on(ann, hall, "2027-02-25", again: "2027-03-24")
+    tab = ann.open_tab("/projects/{hall}")
+    tab.click("Log a call")
+    tab.type("What did they say?", "No answer.")
+    tab.click("Save call")
+    expect tab.texts(css(".call-status, .typed")) == ["Call back in 23 days", "No answer."]
+
+    for (again, status) in [("2027-03-10", "Call back in 9 days"), ("", "Called today")] {
+      tab.click("Log a call")
+      tab.type("Call again on", again)
+      tab.click("Save call")
+      expect tab.texts(css(".call-status")) == [status]
+    }
+  })
+}
+
+test "a call-back that's due isn't offered again" with test_tabs {
+  play(() => {
+    Firm { ann, hall, .. } = firm_with_a_lead()
+    call_on(ann, hall, "2027-02-25", again: each("2027-03-01", "2027-02-27"))
+    tab = ann.open_tab("/projects/{hall}")
+    tab.click("Log a call")
+    expect tab.value("Call again on") == "" and tab.texts(css("dialog small")) == ["Optional."]
+    tab.click("Save call")
+    expect tab.texts(css(".call-status")) == ["Called today"]
+  })
+}
+
+test "the form names the agreed call-back, which an earlier call doesn't clear" with test_tabs {
+  play(() => {
+    Firm { ann, hall, .. } = firm_with_a_lead()
+    call_on(ann, hall, "2027-02-25", again: "2027-03-24")
+    tab = ann.open_tab("/projects/{hall}")
+    tab.click("Log a call")
+    expect tab.value("Call again on") == "2027-03-24"
+    expect tab.is_visible("Mar 24, 2027 is already agreed. Keep, change or clear it.")
+    tab.type("Called on", "2027-02-10")
+    tab.type("Call again on", "")
+    tab.click("Save call")
+    expect tab.texts(css(".happening"))[0] == "ann called on Feb 10, 2027."
+    expect tab.texts(css(".call-status")) == ["Call back in 23 days"]
+  })
+}
