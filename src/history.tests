@@ -292,3 +292,49 @@ test "the form names the agreed call-back, which an earlier call doesn't clear" 
     expect tab.texts(css(".call-status")) == ["Call back in 23 days"]
   })
 }
+
+type DaysAgo = Int where 0 <= it <= 4
+type DaysLater = Int where 1 <= it <= 8
+
+data PastCall { ago: DaysAgo, again: DaysLater? }
+
+fn from_today(days: Int) -> Text { "{day("2027-03-01").plus_days(days) else never}" }
+
+fn log_past(client: TestClient, id: Str, call: PastCall) {
+  again = call.again.map(later => from_today(later - call.ago)) else ""
+  call_on(client, id, from_today(-call.ago), again: again)
+}
+
+fn call_back_to_come(client: TestClient, id: Str) -> Day? {
+  again = try summary_of(client, id).outreach?.again
+  if again > day("2027-03-01") { again } else { none }
+}
+
+// A partner may log a call too, while the form is open.
+test "a caller who leaves the call-back alone neither loses, moves nor makes one that's to come" (
+  earlier: [PastCall?; 2],
+  meanwhile: PastCall?,
+  ago: DaysAgo,
+  has_word: Bool,
+) with test_tabs {
+  set_time_limit(5m)
+  play(() => {
+    Firm { pat, ann, hall, .. } = firm_with_a_lead()
+    for call in earlier.filter_map(it => it) { log_past(ann, hall, call) }
+    tab = ann.open_tab("/projects/{hall}")
+    tab.click("Log a call")
+    tab.type("What did they say?", "No answer.")
+    tab.type("Called on", from_today(-ago))
+    if has_word { tab.click("Word on the layout: not yet") }
+    if meanwhile is some(call) {
+      log_past(pat, hall, call)
+      wait(5s)
+    }
+
+    agreed = call_back_to_come(ann, hall)
+    expect tab.value("Call again on") == (agreed.map(it => "{it}") else "")
+    expect tab.has_text(css("dialog"), "already agreed") == (agreed is not none)
+    tab.click("Save call")
+    expect tab.texts(css(".typed")) == ["No answer."] and call_back_to_come(ann, hall) == agreed
+  })
+}
