@@ -65,6 +65,7 @@
 - Results place the first call before, in or after the window by the best dates known now, so that can change as word and actual dates come in. While the layout's estimate is out of date, a call is in the window from the funding's best date on, and before it otherwise.
 - A dialog that has fields stays open at a click or a tap beside it. Cancel and Escape close it, and drop what was entered.
 - A call can be logged for an earlier day. The latest call decides when to call back, which has to be after that call. Of two calls on one day, the one that was logged later is the latest.
+- If a lead's call-back is after today, "Call again on" starts with that day and says that it's already agreed, so a call only cancels it if the caller clears the field. Otherwise the field starts blank. Until it's touched, it follows a colleague's call.
 - A call's corrected day can't be after today, and has to be before that call's call-back day. The correction is refused if that call's day has changed since it was seen. It leaves the outcome, the closing day and the debrief alone, and Results go by the corrected days.
 - A corrected call's entry stays as it was saved, with the day that it has now beside it, and a new entry says who changed it, from what and to what. A correction to the same day saves nothing.
 - A date or a detail that has been changed and then changed back counts as unchanged, so it doesn't stop a colleague's edit. That includes a call's day, and word that was recorded and then withdrawn.

@@ -3,6 +3,7 @@ import calls { Seen }
 import icons { Icon }
 import locale
 import time { Date }
+import ../../share/lead { Outreach }
 import ../../share/texts { Paragraph }
 import ../../share/timing { Day, MilestoneKind }
 import ../../src/book { Summary }
@@ -38,13 +39,13 @@ pub view CallDialog(
   }
 
   <FormDialog aria-label="A call" on.close={on.close()}>
-    // allow(unchecked-edit): It only adds a call, and suggests today's date.
+    // allow(unchecked-edit): It only adds a call, and suggests its dates.
     <form key={project.id} on.submit={save(form)}>
       <h2>"A call to {project.architect}"</h2>
       <label>"What did they say?" <textarea name="text" autofocus></textarea></label>
       <div class="pair">
         <Field label="Called on" name="day" type="date" value={today} required/>
-        <Field label="Call again on" name="again" type="date" hint="Optional."/>
+        <CallBackField outreach={project.outreach} today={today}/>
       </div>
       <WordFields project={project} kind={:funding} is_given={edit @has_funding_word}/>
       <WordFields project={project} kind={:layout} is_given={edit @has_layout_word}/>
@@ -57,6 +58,18 @@ pub view CallDialog(
       </footer>
     </form>
   </FormDialog>
+}
+
+// The latest call decides when to call back, so a blank field would cancel one that's agreed.
+view CallBackField(outreach: Outreach?, today: Date) {
+  live agreed = if outreach?.is_due(today) == false { outreach?.again } else { none }
+  live hint = if @agreed is some(day) {
+    "{locale.date(day)} is already agreed. Keep, change or clear it."
+  } else {
+    "Optional."
+  }
+
+  <Field label="Call again on" name="again" type="date" value={@agreed} hint={@hint}/>
 }
 
 fn seen_if(has_word: Bool, seen: Seen<Progress?>) -> Seen<Progress?> {
