@@ -10,7 +10,7 @@ import ./projects { record_actual, summary_of }
 // Starts the server and runs a scene.
 pub fn play(scene: fn()) { play_with([], scene) }
 
-pub fn play_with(more_settings: [Str], scene: fn()) {
+pub fn play_with(more_settings: [Str], files: [(Str, [u8])] = [], scene: fn()) {
   settings: [Str] = [
     "ADMIN_EMAIL=pat@example.com",
     "ADMIN_PASSWORD=a-password",
@@ -19,7 +19,7 @@ pub fn play_with(more_settings: [Str], scene: fn()) {
     "SITE_URL=https://app.example",
   ]
 
-  scenarios.run(main, settings: settings + more_settings, scene)
+  scenarios.run(main, settings: settings + more_settings, files: files, scene)
 }
 
 test "dates, leads, debriefs and history all last through a restart" with scenarios {

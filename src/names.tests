@@ -12,6 +12,7 @@ import ./account { signed_in }
 with scenarios
 
 const refusal = "Someone in the firm already has that name."
+pub const blank_refusal = "Enter a name with something visible in it."
 
 fn rename(client: TestClient, name: Str) {
   was = client.send(Server.account.me()).name
@@ -35,6 +36,16 @@ test "nobody takes a colleague's name, however it's typed, even once they're dis
     wait(1m)
     expect since.outgoing_calls("MAIL").is_empty()
     expect pat.send(Server.people.list()).map(it => it.name) == ["Partner", "ANN LEE", "Ann Leeson"]
+  })
+}
+
+test "nobody is given a name with nothing visible in it" {
+  play(() => {
+    (pat, ann) = (partner(), consultant("ann"))
+    expect rename(ann, "\u{200B}") fails e and e.message == blank_refusal
+    expect pat.send(Server.people.invite("\u{200B}", "bo@example.com", :consultant)) fails e
+      and e.message == blank_refusal
+    expect pat.send(Server.people.list()).map(it => it.name) == ["Partner", "ann"]
   })
 }
 

@@ -34,12 +34,12 @@ def wait_for_server():
 
 
 @contextlib.contextmanager
-def signed_in():
-    settings = {**os.environ, "ADMIN_EMAIL": "pat@example.com", "ADMIN_PASSWORD": "a-password"}
+def signed_in(email="pat@example.com"):
+    settings = {**os.environ, "ADMIN_EMAIL": email, "ADMIN_PASSWORD": "a-password"}
     server = subprocess.Popen([os.environ["PROGRAM"]], env=settings, stderr=subprocess.DEVNULL)
     try:
         wait_for_server()
-        call("account/sign_in", email="pat@example.com", password="a-password")
+        call("account/sign_in", email=email, password="a-password")
         yield
     finally:
         server.terminate()

@@ -1,0 +1,185 @@
+// Architects, and projects of one architect, whose names only differ in ways that don't show.
+import calls { Edit, Seen }
+import test_tabs { css }
+import server/scenarios { TestClient }
+import ../share/practice { Practice }
+import ../share/timing { day }
+import ./architects
+import ./latest_word { edit_details }
+import ./main { play, play_with }
+import ./names { blank_refusal }
+import ./people { consultant, partner }
+import ./projects { add_architect, add_project, summary_of }
+
+with scenarios
+
+const blank = "\u{200B}"
+
+fn edit_practice(client: TestClient, id: Str, change: fn(edit Practice)) {
+  was = client.send(Server.architects.one(id)).practice
+  var typed = copy was
+  change(edit typed)
+  _ = client.send(Server.architects.update(id, Edit.of(was, typed)))
+}
+
+fn rename_architect(client: TestClient, id: Str, name: Str) {
+  edit_practice(client, id, it => { it.name = name })
+}
+
+fn move_project(client: TestClient, id: Str, architect_id: Str) {
+  edit_details(client, id, it => { it.architect_id = architect_id })
+}
+
+fn architect_names(client: TestClient) -> List<Text> {
+  client.send(Server.architects.list()).map(it => it.name)
+}
+
+test "an architect isn't added again, or given another's name, with other spaces or hidden marks" {
+  play(() => {
+    ann = consultant("ann")
+    (holt, vega) = (add_architect(ann, "Holt & Co"), add_architect(ann, "Vega"))
+    refusal = "Holt & Co is already in the book."
+    for name in [
+      "Holt&Co",
+      "Holt  & Co",
+      "Holt\u{A0}& Co",
+      "Ho\u{AD}lt & Co",
+      "Holt\u{200B} & Co",
+    ] {
+      expect add_architect(ann, name) fails e and e.message == refusal
+      expect rename_architect(ann, vega, name) fails e and e.message == refusal
+    }
+
+    _ = add_architect(ann, "Holt and Co")
+    rename_architect(ann, holt, "HOLT & CO")
+    expect architect_names(ann) == ["HOLT & CO", "Holt and Co", "Vega"]
+  })
+}
+
+test "an architect doesn't get a project again with other spaces, even by a move" {
+  play(() => {
+    ann = consultant("ann")
+    (holt, vega) = (add_architect(ann, "Holt & Co"), add_architect(ann, "Vega"))
+    _ = add_project(ann, holt, "Town Hall")
+    refusal = "This architect's Town Hall is already in the book."
+    expect add_project(ann, holt, "Town  Hall") fails e and e.message == refusal
+    vegas = add_project(ann, vega, "Town  Hall")
+    expect move_project(ann, vegas, holt) fails e and e.message == refusal
+  })
+}
+
+test "no architect or project is given a name with nothing visible in it" with test_tabs {
+  play(() => {
+    ann = consultant("ann")
+    tab = ann.open_tab("/architects")
+    tab.click("Add architect")
+    tab.type("Practice", blank)
+    tab.click("Add to the book")
+    expect tab.texts(css(".field .field-error")) == [blank_refusal]
+
+    tab.visit("/projects/{add_project(ann, add_architect(ann, "Vega"), "Court")}/edit")
+    tab.type("Project", blank)
+    tab.click("Save project")
+    expect tab.texts(css(".field .field-error")) == [blank_refusal]
+    expect add_project(ann, add_architect(ann, "Holt"), blank) fails e
+      and e.message == blank_refusal
+  })
+}
+
+test "architects are listed word by word, though spaces don't count in comparing them" {
+  play(() => {
+    ann = consultant("ann")
+    for name in ["Dean", "de Vries", "Cole"] { _ = add_architect(ann, name) }
+    expect architect_names(ann) == ["Cole", "de Vries", "Dean"]
+  })
+}
+
+// ## A book that already has such names
+
+// support/save_twins_book.py says what's in it.
+const saved_files = embed "../support/twins_book/"
+
+fn play_old_book(scene: fn()) {
+  paths = saved_files.map(((name, _)) => "data/{name}")
+  play_with([], files: List.filled_by(paths.size, i => (paths[i][..], saved_files[i].1)), scene)
+}
+
+fn architect_id(client: TestClient, name: Str) -> Text {
+  copy (client.send(Server.architects.list()).first_where(it => it.name == name) else never).id
+}
+
+fn project_id(client: TestClient, name: Str) -> Text {
+  copy (client.send(Server.projects.list()).first_where(it => it.name == name) else never).id
+}
+
+test "a book with twins and blank names opens with the estimates that it had" {
+  play_old_book(() => {
+    shown = partner().send(Server.projects.list())
+    expect shown.map(it => "{it.name}: {it.forecast.opens.day} to {it.forecast.closes.day}") == [
+      "Town Hall: 2026-08-30 to 2027-06-30",
+      "Town\u{A0}Hall: 2027-07-30 to 2027-10-30",
+      "Mill: 2027-04-01 to 2027-09-01",
+      "{blank}: 2027-06-01 to 2027-12-01",
+    ]
+    expect partner().send(Server.people.list()).map(it => it.name) == [blank, "Partner"]
+  })
+}
+
+test "such a name stops no other edit, and its form changes nothing else" with test_tabs {
+  play_old_book(() => {
+    ann = consultant("ann")
+    for name in ["Holt & Co", "Holt  & Co", blank] {
+      id = architect_id(ann, name)
+      tab = ann.open_tab("/architects/{id}")
+      tab.click("Edit")
+      tab.type("Phone", "0113 496 0102")
+      tab.click("Save")
+      expect ann.send(Server.architects.one(id)).practice
+        == Practice { name, phone: "0113 496 0102" }
+    }
+
+    for name in ["Town Hall", "Town\u{A0}Hall", "Mill", blank] {
+      id = project_id(ann, name)
+      var wanted = ann.send(Server.projects.one(id)).details
+      wanted.schedule.layout.announced = day("2028-01-10")
+      tab = ann.open_tab("/projects/{id}/edit")
+      tab.type("Layout announced for", "2028-01-10")
+      tab.click("Save project")
+      expect ann.send(Server.projects.one(id)).details == wanted
+    }
+
+    move_project(ann, project_id(ann, blank), architect_id(ann, "Vega"))
+  })
+}
+
+test "twins get no third, and aren't respelled or moved into being twins again" {
+  play_old_book(() => {
+    ann = consultant("ann")
+    (second, vega) = (architect_id(ann, "Holt  & Co"), architect_id(ann, "Vega"))
+    expect add_architect(ann, "Holt&Co") fails e and e.message.contains("already in the book")
+    expect rename_architect(ann, second, "HOLT  & CO") fails e
+      and e.message == "Holt & Co is already in the book."
+
+    move_project(ann, project_id(ann, "Town Hall"), vega)
+    expect move_project(ann, project_id(ann, "Town\u{A0}Hall"), vega) fails e
+      and e.message == "This architect's Town Hall is already in the book."
+  })
+}
+
+test "a twin's project is moved to the first, and a partner then deletes the twin" with test_tabs {
+  play_old_book(() => {
+    (pat, ann) = (partner(), consultant("ann"))
+    (second, mill) = (architect_id(ann, "Holt  & Co"), project_id(ann, "Mill"))
+    tab = ann.open_tab("/projects/{mill}/edit")
+    tab.type("Architect", "Holt")
+    expect tab.texts(css("[role=option]")) == ["Holt & Co", "Holt & Co"]
+    tab.click(css("[role=option]:last-child"))
+    expect tab.is_visible("Usually 90 days late")
+    tab.click("Save project")
+    expect summary_of(ann, mill).architect_id == architect_id(ann, "Holt & Co")
+    expect tab.texts(css(".milestone .date")) == ["Jun 30, 2027", "Nov 30, 2027"]
+
+    pat.send(Server.architects.delete(second, Seen.of(Practice { name: "Holt  & Co" })))
+    expect architect_names(ann) == ["Holt & Co", "Vega", blank]
+  })
+}
