@@ -51,6 +51,8 @@ pub fn key(name: Str) -> Text {
   unicode.name_key(visible).replace("ı", "i").replace("i\u{307}", "i")
 }
 
+pub fn is_visible(name: Str) -> Bool { not key(name).is_empty() }
+
 const blank_braille_cell = '\u{2800}'
 
 fn is_unseen(c: Char) -> Bool {

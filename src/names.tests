@@ -146,17 +146,17 @@ test "names are the same just if they differ only in case, spaces or invisible c
 }
 
 type Holder = ann | bo | cy | di  // Ann and Bo have joined, and the others never accept.
-type Wanted = lee | kim | joy
+pub type Wanted = lee | kim | joy
 
-table Gap | text: Str {
+pub table Gap | text: Str {
   nothing | ""
   space   | " "
   hidden  | "\u{200B}"
 }
 
-data Spelling { wanted: Wanted, letters: [(Bool, Gap); 3] }
+pub data Spelling { wanted: Wanted, letters: [(Bool, Gap); 3] }
 
-fn Spelling.text(self) -> Text {
+pub fn Spelling.text(self) -> Text {
   var typed = ""
   for i, (is_capital, gap) in @letters {
     letter = @wanted.name[i..i + 1]

@@ -20,6 +20,30 @@ pub fn gives_only_free_names(before: State, after: State, tx: Tx) -> Bool {
   })
 }
 
+pub fn makes_no_twin_architect(before: State, after: State) -> Bool {
+  after.architects.all_changes(before.architects, (id, was, saved) => {
+    name = saved?.practice.name else return true
+    if was?.practice.name == name { return true }
+    namesakes = after.architects.all_with_key(it => it.key, names.key(name)).keys()
+    namesakes.all(other_id => other_id == id)
+  })
+}
+
+pub fn makes_no_twin_project(before: State, after: State) -> Bool {
+  after.projects.all_changes(before.projects, (id, was, new_project) => {
+    saved = new_project else return true
+    if was?.architect_id == saved.architect_id and was?.name == saved.name { return true }
+    key = (copy saved.architect_id, names.key(saved.name))
+    after.projects.all_with_key(it => it.key, key).keys().all(other_id => other_id == id)
+  })
+}
+
+pub fn gives_only_visible_names(before: State, after: State) -> Bool {
+  after.names.all_new_values(before.names, it => it, names.is_visible)
+    and after.architects.all_new_values(before.architects, it => it.practice.name, names.is_visible)
+    and after.projects.all_new_values(before.projects, it => it.name, names.is_visible)
+}
+
 pub fn raises_account_revisions(before: State, after: State) -> Bool {
   after.account_revisions.all_changes(before.account_revisions, (_, was, saved) => {
     (saved else 0) > (was else 0)

@@ -24,11 +24,12 @@ pub NameIndexes is store.Indexes<Text, Name> {
 
 pub data Architect { practice: Practice }
 
-pub data ArchitectIndexes { name: store.Index<Text> }
+pub data ArchitectIndexes { name: store.Index<Text>, key: store.Index<Text> }
 
 pub ArchitectIndexes is store.Indexes<Text, Architect> {
   fn add_keys(edit self, _id: Text, architect: Architect) {
     @name.add_unique(unicode.name_key(architect.practice.name))
+    @key.add(names.key(architect.practice.name))
   }
 }
 
@@ -46,6 +47,7 @@ pub data Project {
 pub data ProjectIndexes {
   architect: store.Index<Text>,
   name: store.Index<(Text, Text)>,
+  key: store.Index<(Text, Text)>,
   open_lead: store.Index<Text>,
 }
 
@@ -53,6 +55,7 @@ pub ProjectIndexes is store.Indexes<Text, Project> {
   fn add_keys(edit self, _id: Text, project: Project) {
     @architect.add(project.architect_id)
     @name.add_unique((project.architect_id, unicode.name_key(project.name)))
+    @key.add((project.architect_id, names.key(project.name)))
     if project.lead.closing is none and project.lead.assignee_id is some(id) { @open_lead.add(id) }
   }
 }
@@ -139,6 +142,23 @@ pub State is saved_state.Stored {
       rules.gives_only_free_names(before, after, tx),
     )
     proved require kept_names
+
+    kept_architects = tx.keeps_rule(
+      "no change makes a second architect of the same name",
+      rules.makes_no_twin_architect(before, after),
+    )
+    proved require kept_architects
+
+    kept_projects = tx.keeps_rule(
+      "no change gives an architect a second project of the same name",
+      rules.makes_no_twin_project(before, after),
+    )
+    proved require kept_projects
+
+    tx.guard_rule(
+      "a new name has something visible in it",
+      rules.gives_only_visible_names(before, after),
+    )
 
     tx.guard_rule(
       "an account's revision only goes up",

@@ -23,7 +23,8 @@ fn word_from(author_id: Str) -> Word {
 
 fn debrief_for(owner: Str) -> Private<Debrief> { Private(owner, Debrief { text: "Well done." }) }
 
-// Ann has the lead on the hall, and has won the inn. Nobody has the barn.
+// Ann has the lead on the hall, and has won the inn. Nobody has the barn, or Zed's namesake
+// of the hall.
 fn sample_state() -> State {
   var sample = State {}
   sample.account_revisions.insert("ann", 2)
@@ -34,6 +35,14 @@ fn sample_state() -> State {
   sample.projects.insert("inn", Project { ..hall, name: "Inn", lead: won })
   sample.debriefs.insert("inn", debrief_for("ann"))
   sample.projects.insert("barn", Project { ..hall, name: "Barn", lead: Lead {} })
+  sample.architects.insert("zed", architect("Zed"))
+  sample.projects.insert("namesake", Project {
+    ..hall,
+    architect_id: "zed",
+    name: "Ha ll",
+    lead: Lead {},
+  })
+
   sample.history.insert(("hall", "1"), entry("ann", :recorded))
   sample
 }
@@ -109,6 +118,32 @@ test "no change gives two people the same name" {
   expect rule_against_account_edit((it, _, ids) => it.names.put(ids.cy, each("CY", "Di"))) is none
   expect rule_against_account_edit((it, _, ids) => it.names.put(ids.cy, "q uin")) == rule
   expect rule_against_account_edit((it, _, ids) => it.names.put(ids.quin, "Cy")) == rule
+}
+
+fn architect(name: Name) -> Architect { Architect { practice: Practice { name } } }
+
+test "no change makes a second architect of the same name" {
+  rule = "no change makes a second architect of the same name"
+  expect rule_against("bo", it => it.architects.put("holt", architect("H OLT"))) is none
+  expect rule_against("bo", it => it.architects.put(each("vega", "new"), architect("H OLT")))
+    == rule
+}
+
+test "no change gives an architect a second project of the same name" {
+  rule = "no change gives an architect a second project of the same name"
+  twin = Project { ..hall, name: "H ALL", lead: Lead {} }
+  expect rule_against_change("bo", "hall", it => { it.name = twin.name }) is none
+  expect rule_against("bo", it => it.projects.put(each("barn", "new"), twin)) == rule
+  expect rule_against("bo", it => it.projects.put("new", Project { ..twin, architect_id: "vega" }))
+    is none
+  expect rule_against_change("bo", "namesake", it => { it.architect_id = "holt" }) == rule
+}
+
+test "a new name has something visible in it" {
+  (rule, name) = ("a new name has something visible in it", "\u{200B} \u{AD}")
+  expect rule_against("bo", it => it.names.put("bo", name)) == rule
+  expect rule_against("bo", it => it.architects.put(each("vega", "new"), architect(name))) == rule
+  expect rule_against_change("bo", "barn", it => { it.name = name }) == rule
 }
 
 test "an account's revision only goes up" {

@@ -1,5 +1,6 @@
 // Architects, and projects of one architect, whose names only differ in ways that don't show.
-import calls { Edit, Seen }
+import calls { CallError, Edit, Seen }
+import tasks
 import test_tabs { css }
 import server/scenarios { TestClient }
 import ../share/practice { Practice }
@@ -7,9 +8,10 @@ import ../share/timing { day }
 import ./architects
 import ./latest_word { edit_details }
 import ./main { play, play_with }
-import ./names { blank_refusal }
+import ./names { Spelling, Wanted, blank_refusal }
 import ./people { consultant, partner }
-import ./projects { add_architect, add_project, summary_of }
+import ./projects { Details, add_architect, add_project, summary_of }
+import ../share/texts { Name }
 
 with scenarios
 
@@ -91,6 +93,92 @@ test "architects are listed word by word, though spaces don't count in comparing
     ann = consultant("ann")
     for name in ["Dean", "de Vries", "Cole"] { _ = add_architect(ann, name) }
     expect architect_names(ann) == ["Cole", "de Vries", "Dean"]
+  })
+}
+
+test "of several changes that would make twins at the same moment, one stands" {
+  play(() => {
+    simulate(only: [], () => {
+      (pat, ann) = (partner(), consultant("ann"))
+      (holt, vega) = (add_architect(ann, "Holt"), add_architect(ann, "Vega"))
+      was = ann.send(Server.projects.one(add_project(ann, vega, "Town Hall")))
+      moved = Details { ..was.details, architect_id: holt }
+      renaming = Edit.of(Practice { name: "Vega" }, Practice { name: "ZedLee" })
+      replies = tasks.map_index(4, i => match i {
+        0 => ann.post_call(Server.architects.add(Practice { name: "Zed Lee" }))
+        1 => pat.post_call(Server.architects.update(vega, renaming))
+        2 => ann.post_call(Server.projects.add(Details { ..moved, name: "TownHall" }))
+        else => pat.post_call(Server.projects.update(was.summary.id, Edit.of(was.details, moved)))
+      })
+
+      holts = ann.send(Server.architects.one(holt)).projects.map(it => it.name)
+      stands = ["Zed Lee", "ZedLee", "TownHall", "Town Hall"].map(
+        name => architect_names(ann).has(name) or holts.has(name)
+      )
+      expect stands[0] != stands[1] and stands[2] != stands[3]
+      expect replies.map(reply => reply.status() == 200) == stands
+    })
+  })
+}
+
+type Slot = Int where 0 <= it <= 2
+
+// A spelling of none has nothing visible in it. A slot that's past the end adds a row.
+type NameStep = architect(Slot, Spelling?) | project(Slot, architect: Slot, Spelling?)
+
+// `owner` is a project's architect's id, and is "" for an architect.
+data Named { id: Text, owner: Text, wanted: Wanted, name: Text }
+
+// Saves the name, and expects that to work just if no other row of that owner has it.
+fn try_name(
+  edit rows: List<Named>,
+  slot: Slot,
+  owner: Str,
+  spelling: Spelling?,
+  save: fn(Text?, Name) -> Text fails CallError,
+) {
+  id = rows.get(slot).map(it => copy it.id)
+  typed = spelling else {
+    expect save(id, "\u{2060} \u{AD}") fails e and e.message == blank_refusal
+    return
+  }
+
+  if rows.any(it => id != it.id and it.owner == owner and it.wanted == typed.wanted) {
+    expect save(id, typed.text()) fails e and e.message.ends_with("is already in the book.")
+    return
+  }
+
+  row = Named { id: save(id, typed.text()), owner, wanted: typed.wanted, name: typed.text() }
+  if id is none { rows.push(row) } else { rows[slot] = row }
+}
+
+test "a name is accepted just if it can be seen and makes no twin" (steps: [NameStep; 24]) {
+  set_time_limit(2m)
+  play(() => {
+    pat = partner()
+    var studios = List<Named>(), jobs = List<Named>()
+    for step in steps {
+      match step {
+        :architect(slot, spelling) => try_name(edit studios, slot, "", spelling, (known, name) => {
+          id = known else return add_architect(pat, name)
+          rename_architect(pat, id, name)
+          id
+        })
+        :project(slot, architect, spelling) if not studios.is_empty() => {
+          owner = studios[architect % studios.size].id
+          try_name(edit jobs, slot, owner, spelling, (known, name) => {
+            id = known else return add_project(pat, owner, name)
+            edit_details(pat, id, it => { (it.architect_id, it.name) = (owner, name) })
+            id
+          })
+        }
+        else => continue
+      }
+
+      expect architect_names(pat).sorted() == studios.map(it => it.name).sorted()
+      expect pat.send(Server.projects.list()).map(it => (it.architect_id, it.name)).sorted()
+        == jobs.map(it => (it.owner, it.name)).sorted()
+    }
   })
 }
 
