@@ -32,7 +32,8 @@
 
 ### The book
 - Nothing is recorded as having happened on a day that hasn't come.
-- No architect is in the book twice, and nor is any of their projects.
+- No change makes a second architect of the same name, or gives one architect a second project of the same name.
+- No change gives an architect, a project or a person a name with nothing visible in it.
 - Every project has an architect.
 - A lead that has been called stays on the call list until it's closed.
 - Nobody writes history in someone else's name, and nobody rewrites it. It only goes when its project is deleted.
@@ -77,7 +78,8 @@
 - People's names count as the same if they differ only in case, spaces or invisible characters. A change of name or an invitation that would repeat one is refused. Invited and disabled people hold their names, and a withdrawn invitation frees its name.
 - People who already share a name keep it until they change it. Respelling it, even just in case, is a change, and is refused while someone else has it.
 - A partner whom ADMIN_EMAIL adds is never refused, and gets the first free name of "Partner", "Partner 2" and so on.
-- Names of architects, and of one architect's projects, count as the same if they differ only in case or in the spaces around them.
+- Names of architects, and of one architect's projects, are compared as people's are, whenever one is added or renamed, or a project changes architect.
+- Twins and blank names that a book already has stay until they're changed, and stop no other edit. Respelling a twin is refused while the other has the name. A project with a blank name can be moved, unless its new architect has one too.
 - A phone number is shown as it was typed. Its link stops at the first letter, comma, slash or #, and keeps only the digits and a leading +, which is one that comes before any digit, as in "(+44) 113". In such a number, "(0)" is dropped. With no digits left, there's no link.
 - "Search what was written" is for anyone in the firm. It looks through projects' notes, what was said on calls, and the debriefs that the person may read, on open and closed leads. It leaves out names, notes on an architect, and the entries that the book writes itself. The table's search and filters don't narrow it.
 - A phrase is 2 to 100 characters once the spaces around it are dropped, and has no wildcards. A text matches if the whole phrase is anywhere in it, ignoring case, so "STRASSE" finds "Straße". Accents count, however they were typed, and so do the spaces and line breaks inside a phrase or a text.

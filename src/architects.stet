@@ -1,12 +1,12 @@
 // The architects whose projects the firm follows.
 import calls { Edit, Seen }
-import unicode
 import server/backend { Now, ServerZone, Staff, Tx, User }
 import ../share/practice { Practice }
 import ../share/timing { TrackRecord }
 import ./access
 import ./book { Summary }
 import ./calendar
+import ./names
 import ./state { Architect, State }
 import ./truth
 
@@ -51,11 +51,11 @@ export query one(_user: User, db: State, zone: ServerZone, now: Now, id: Text) -
 }
 
 export mutation add(_user: User, edit db: State, edit tx: Tx, practice: Practice) -> Text {
-  claim succeeds == is_free(old db, none, practice.name)
+  claim succeeds == (names.is_visible(practice.name) and is_free(old db, none, practice.name))
   claim if succeeds { db.architects.row(result)?.practice == practice }
 
   id = tx.new_id()
-  check_name_is_free(db, id, practice.name)
+  check_name(db, id, practice.name)
   db.architects.insert(id, Architect { practice })
   id
 }
@@ -64,15 +64,19 @@ export mutation update(_user: User, edit db: State, id: Text, change: Edit<Pract
   claim succeeds
     == ((old db).architects.row(id) is some(was)
       and change.over(was.practice) returns typed
-      and is_free(old db, id, typed.name))
+      and (typed.name == was.practice.name
+        or (names.is_visible(typed.name) and is_free(old db, id, typed.name))))
   claim if succeeds {
     (old db).architects.row(id) is some(was)
       and change.over(was.practice) == result
       and db.architects.row(id)?.practice == result
   }
 
-  practice = change.over(access.architect(db, id).practice)
-  check_name_is_free(db, id, practice.name)
+  saved = access.architect(db, id).practice
+  practice = change.over(saved)
+
+  // An older book may have twins or a blank name, which mustn't stop another edit.
+  if practice.name != saved.name { check_name(db, id, practice.name) }
   db.architects.put(id, Architect { practice })
   practice
 }
@@ -94,14 +98,16 @@ export mutation delete(_: Staff, edit db: State, id: Text, seen: Seen<Practice>)
 // No architect has this name, apart from `own_id`.
 spec fn is_free(db: State, own_id: Text?, name: Str) -> Bool {
   every (id, other) in db.architects.entries() {
-    own_id == id or unicode.name_key(other.practice.name) != unicode.name_key(name)
+    own_id == id or names.key(other.practice.name) != names.key(name)
   }
 }
 
 // A second entry would split the architect's history in two.
-fn check_name_is_free(db: State, id: Str, name: Str) {
-  (other_id, other) = db.architects.find(it => it.name, unicode.name_key(name)) else return
-  if other_id != id {
-    fail calls.invalid("{other.practice.name} is already in the book.", field: "name")
-  }
+fn check_name(db: State, id: Str, name: Str) {
+  claim succeeds == (names.is_visible(name) and is_free(db, id, name))
+
+  names.check_is_visible(name, field: "name")
+  namesakes = db.architects.all_with_key(it => it.key, names.key(name)).to_list()
+  (_, twin) = namesakes.first_where(((other_id, _)) => other_id != id) else return
+  fail calls.invalid("{twin.practice.name} is already in the book.", field: "name")
 }

@@ -1,4 +1,5 @@
-// People's names. The history shows who wrote something by name alone, so no two may share one.
+// Which names count as the same, and who may have one. The history shows who wrote something by
+// name alone, so no two people may share one.
 import calls
 import unicode
 import server/backend { Tx }
@@ -6,14 +7,18 @@ import ../share/texts { Name }
 import ./state { State }
 import ./truth
 
-// People who shared a name before this was refused may keep it, exactly as it's spelled.
-pub fn give(edit db: State, tx: Tx, id: Str, name: Name) {
-  claim succeeds == ((old db).names.row(id) == name or truth.is_free_name(old db, tx, id, name))
+// People whose name was shared or blank before that was refused may keep it, just as it's spelled.
+// This is inline so that the proof of `State.rules` follows its edit.
+pub inline fn give(edit db: State, tx: Tx, id: Str, name: Name) {
+  claim succeeds
+    == ((old db).names.row(id) == name
+      or (is_visible(name) and truth.is_free_name(old db, tx, id, name)))
   claim if succeeds {
     db.names.row(id) == name and db.names.differs_only_at((old db).names, id)
   }
 
   if db.names.get(id) == name { return }
+  check_is_visible(name)
   if not is_free(db, tx, id, name) {
     fail calls.invalid("Someone in the firm already has that name.")
   }
@@ -51,7 +56,15 @@ pub fn key(name: Str) -> Text {
   unicode.name_key(visible).replace("ı", "i").replace("i\u{307}", "i")
 }
 
-pub fn is_visible(name: Str) -> Bool { not key(name).is_empty() }
+pub fn is_visible(name: Str) -> Bool { name.chars.any(c => not is_unseen(c)) }
+
+pub fn check_is_visible(name: Str, field: Str? = none) {
+  claim succeeds == is_visible(name)
+
+  if not is_visible(name) {
+    fail calls.invalid("Enter a name with something visible in it.", field: field)
+  }
+}
 
 const blank_braille_cell = '\u{2800}'
 

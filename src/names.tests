@@ -87,6 +87,14 @@ test "people who already share a name keep it until they change it" {
   expect give(edit db, tx, id, "Ann Lee") fails e and e.message == refusal
 }
 
+test "someone whose name is already blank keeps it until they change it" {
+  var db = State {}
+  tx = saved_state.fake_tx("", Moment.epoch())
+  db.names.insert("ann", "\u{200B}")
+  expect give(edit db, tx, "ann", "\u{200B}") succeeds
+  expect give(edit db, tx, "ann", "\u{AD}") fails e and e.message == blank_refusal
+}
+
 test "of several people who want a name at the same moment, one gets it" {
   play(() => {
     simulate(only: [], () => {
@@ -141,6 +149,7 @@ test "names are the same just if they differ only in case, spaces or invisible c
     "\u{E0041}",
   )
   expect key("{gap}REN{gap}E{gap}\u{301}{gap}") == key("René")
+  expect not is_visible("{gap} {gap}") and is_visible("{gap}.")
   expect key("Straße") == key("STRASSE") and key("İpek Işık") == key("ipek IŞIK")
   expect key(each("René", "Re-ne", "Rene 2", "Rene.", "Ren")) != key("Rene")
 }
@@ -149,9 +158,9 @@ type Holder = ann | bo | cy | di  // Ann and Bo have joined, and the others neve
 pub type Wanted = lee | kim | joy
 
 pub table Gap | text: Str {
-  nothing | ""
-  space   | " "
-  hidden  | "\u{200B}"
+  nothing     | ""
+  space       | " "
+  hidden      | "\u{200B}"
 }
 
 pub data Spelling { wanted: Wanted, letters: [(Bool, Gap); 3] }

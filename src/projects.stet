@@ -1,7 +1,6 @@
 // Recording projects and their dates, which anyone in the firm may do.
 import calls { Edit, Seen }
 import time { Date }
-import unicode
 import server/backend { Now, ServerZone, Staff, Tx, User }
 import server/private_rows { Private }
 import ../share/building { Building }
@@ -14,6 +13,7 @@ import ./account
 import ./book { Summary }
 import ./calendar
 import ./history
+import ./names
 import ./roles { Role }
 import ./state { Debrief, Project, State }
 import ./truth
@@ -65,11 +65,20 @@ spec fn has_details(project: Project, details: Details) -> Bool {
 // The architect is in the book, and has no project of this name apart from `own_id`.
 spec fn fits_in(db: State, own_id: Text?, details: Details) -> Bool {
   architect_id = details.architect_id else return false
-  db.architects.row(architect_id) is not none and every (id, other) in db.projects.entries() {
-    own_id == id
-      or other.architect_id != architect_id
-      or unicode.name_key(other.name) != unicode.name_key(details.name)
+  db.architects.row(architect_id) is not none and is_free(db, own_id, architect_id, details.name)
+}
+
+spec fn is_free(db: State, own_id: Text?, architect_id: Str, name: Str) -> Bool {
+  every (id, other) in db.projects.entries() {
+    own_id == id or other.architect_id != architect_id or names.key(other.name) != names.key(name)
   }
+}
+
+// The project keeps its name, and stays with its architect, who is in the book.
+spec fn stays_put(db: State, project: Project, details: Details) -> Bool {
+  details.name == project.name
+    and details.architect_id == project.architect_id
+    and db.architects.row(project.architect_id) is not none
 }
 
 spec fn makes_sense(schedule: Schedule, today: Date) -> Bool {
@@ -141,12 +150,15 @@ export mutation add(
   }
 
   claim succeeds
-    == (fits_in(old db, none, details)
+    == (names.is_visible(details.name)
+      and fits_in(old db, none, details)
       and makes_sense(details.schedule, truth.today(zone, (old tx).now)))
 
   id = tx.new_id()
-  architect_id = checked_architect(db, id, details)
+  architect_id = checked_architect(db, details)
   Details { name, place, building, schedule, .. } = details
+  names.check_is_visible(name, field: "name")
+  check_has_no_twin(db, id, architect_id, name)
   check_dates(schedule, calendar.today(zone, tx.now))
   db.projects.insert(id, Project { architect_id, name, place, building, schedule })
   history.record(edit db, edit tx, id, :recorded)
@@ -172,13 +184,21 @@ export mutation update(
   claim succeeds
     == ((old db).projects.row(id) is some(was)
       and change.over(details_of(was)) returns typed
-      and fits_in(old db, id, typed)
+      and (typed.name == was.name or names.is_visible(typed.name))
+      and (stays_put(old db, was, typed) or fits_in(old db, id, typed))
       and makes_sense(typed.schedule, truth.today(zone, (old tx).now)))
 
   saved = access.project(db, access.writer(tx), id, :update)
   details = change.over(details_of(saved))
-  architect_id = checked_architect(db, id, details)
+  architect_id = checked_architect(db, details)
   Details { name, place, building, schedule, .. } = details
+
+  // An older book may have twins or a blank name, which mustn't stop another edit.
+  if name != saved.name { names.check_is_visible(name, field: "name") }
+  if name != saved.name or architect_id != saved.architect_id {
+    check_has_no_twin(db, id, architect_id, name)
+  }
+
   check_dates(schedule, calendar.today(zone, tx.now))
   db.projects.put(id, Project { ..saved, architect_id, name, place, building, schedule })
   if Details { ..details_of(saved), schedule } != details {
@@ -251,20 +271,23 @@ fn record_new_dates(edit db: State, edit tx: Tx, id: Str, before: Schedule, afte
   }
 }
 
-// Returns the id of the chosen architect, who mustn't have another project of this name. A second
-// copy would count twice toward their delay, and could be given to a second consultant.
-fn checked_architect(db: State, id: Str, details: Details) -> Text {
+fn checked_architect(db: State, details: Details) -> Text {
   chosen = details.architect_id else ""
   if details.architect_id is none or not db.architects.has(chosen) {
     fail calls.invalid("Choose an architect who is in the book.", field: "architect_id")
   }
 
-  namesake = db.projects.find(it => it.name, (copy chosen, unicode.name_key(details.name)))
-  if namesake is some((other_id, other)) and other_id != id {
-    fail calls.invalid("This architect's {other.name} is already in the book.", field: "name")
-  }
-
   chosen
+}
+
+// A second copy would count twice toward the architect's delay, and could be given to a second
+// consultant.
+fn check_has_no_twin(db: State, id: Str, architect_id: Str, name: Str) {
+  claim succeeds == is_free(db, id, architect_id, name)
+
+  namesakes = db.projects.all_with_key(it => it.key, (architect_id, names.key(name))).to_list()
+  (_, twin) = namesakes.first_where(((other_id, _)) => other_id != id) else return
+  fail calls.invalid("This architect's {twin.name} is already in the book.", field: "name")
 }
 
 // Only the announced dates have to be in order, since a layout can really be fixed before the money

@@ -24,11 +24,12 @@ pub NameIndexes is store.Indexes<Text, Name> {
 
 pub data Architect { practice: Practice }
 
+// `name` only puts them in order. `key` isn't unique, since an older book may have twins.
 pub data ArchitectIndexes { name: store.Index<Text>, key: store.Index<Text> }
 
 pub ArchitectIndexes is store.Indexes<Text, Architect> {
   fn add_keys(edit self, _id: Text, architect: Architect) {
-    @name.add_unique(unicode.name_key(architect.practice.name))
+    @name.add(unicode.name_key(architect.practice.name))
     @key.add(names.key(architect.practice.name))
   }
 }
@@ -46,15 +47,13 @@ pub data Project {
 
 pub data ProjectIndexes {
   architect: store.Index<Text>,
-  name: store.Index<(Text, Text)>,
-  key: store.Index<(Text, Text)>,
+  key: store.Index<(Text, Text)>,  // An older book may have twins here too.
   open_lead: store.Index<Text>,
 }
 
 pub ProjectIndexes is store.Indexes<Text, Project> {
   fn add_keys(edit self, _id: Text, project: Project) {
     @architect.add(project.architect_id)
-    @name.add_unique((project.architect_id, unicode.name_key(project.name)))
     @key.add((project.architect_id, names.key(project.name)))
     if project.lead.closing is none and project.lead.assignee_id is some(id) { @open_lead.add(id) }
   }
