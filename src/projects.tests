@@ -369,3 +369,67 @@ test "a call or a note that the partner hasn't seen isn't deleted with its proje
     expect summary_of(ann, hall).name == "Hall"
   })
 }
+
+// ## A new architect, from the project's form
+
+fn add_zed(tab: BrowserTab) {
+  tab.click("New architect")
+  tab.type("Practice", "Zed")
+  tab.click("Add to the book")
+}
+
+fn notices(tab: BrowserTab) -> List<Text> {
+  wait(5s)
+  tab.texts(css("#notices > *"))
+}
+
+test "adding an architect chooses them, with no warning and the rest of the form as it was"
+    with test_tabs {
+  play(() => {
+    tab = consultant("ann").open_tab("/projects/new")
+    typed = [
+      ("Project", "Barn"),
+      ("Town", "Leeds"),
+      ("Funding announced for", "2027-04-01"),
+      ("Layout announced for", "2027-10-01"),
+    ]
+    for (field, text) in typed { tab.type(field, text) }
+    tab.type("Architect", "Ze")
+    expect tab.is_visible("No architect has that name.")
+    add_zed(tab)
+    expect tab.value("Architect") == "Zed" and notices(tab) == []
+    for (field, text) in typed { expect tab.value(field) == text }
+
+    tab.click("Save project")
+    expect tab.is_visible("Other building in Leeds, by Zed") and tab.texts(css("h1")) == ["Barn"]
+    expect tab.texts(css(".milestone .date")) == ["Apr 1, 2027", "Oct 1, 2027"]
+    expect notices(tab) == []
+  })
+}
+
+fn press_each(tab: BrowserTab, keys: Str) {
+  for key in keys.words() { tab.press(key) }
+}
+
+test "a date with no year yet is still there once an architect has been added" with test_tabs {
+  play(() => {
+    tab = consultant("ann").open_tab("/projects/new")
+    tab.resize(390, 750)
+    tab.focus("Funded on")
+    press_each(tab, "0 2 1 1")
+    add_zed(tab)
+    tab.focus("Funded on")
+    press_each(tab, "tab tab 2 0 2 7")
+    expect tab.value("Funded on") == "2027-02-11"
+  })
+}
+
+test "the warning is still given for typing that a reload has lost" with test_tabs {
+  play(() => {
+    tab = consultant("ann").open_tab("/projects/new")
+    tab.type("Project", "Barn")
+    add_zed(tab)
+    tab.reload()
+    expect tab.value("Project") == "" and notices(tab).any(it => it.contains("“Barn”"))
+  })
+}
