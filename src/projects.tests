@@ -7,7 +7,7 @@ import ./call_list { busy_firm }
 import ./history { call_on }
 import ./leads { Firm, close_lead, firm_with_a_lead }
 import ./main { play, play_with }
-import ./people { consultant }
+import ./people { consultant, partner }
 
 with scenarios
 
@@ -372,16 +372,13 @@ test "a call or a note that the partner hasn't seen isn't deleted with its proje
 
 // ## A new architect, from the project's form
 
-fn add_zed(tab: BrowserTab) {
+fn add_from_form(tab: BrowserTab, name: Str) {
   tab.click("New architect")
-  tab.type("Practice", "Zed")
+  tab.type("Practice", name)
   tab.click("Add to the book")
 }
 
-fn notices(tab: BrowserTab) -> List<Text> {
-  wait(5s)
-  tab.texts(css("#notices > *"))
-}
+fn notices(tab: BrowserTab) -> List<Text> { tab.texts(css("#notices > *")) }
 
 test "adding an architect chooses them, with no warning and the rest of the form as it was"
     with test_tabs {
@@ -396,13 +393,14 @@ test "adding an architect chooses them, with no warning and the rest of the form
     for (field, text) in typed { tab.type(field, text) }
     tab.type("Architect", "Ze")
     expect tab.is_visible("No architect has that name.")
-    add_zed(tab)
+    add_from_form(tab, "Zed")
     expect tab.value("Architect") == "Zed" and notices(tab) == []
     for (field, text) in typed { expect tab.value(field) == text }
 
     tab.click("Save project")
     expect tab.is_visible("Other building in Leeds, by Zed") and tab.texts(css("h1")) == ["Barn"]
     expect tab.texts(css(".milestone .date")) == ["Apr 1, 2027", "Oct 1, 2027"]
+    wait(5s)
     expect notices(tab) == []
   })
 }
@@ -417,7 +415,7 @@ test "a date with no year yet is still there once an architect has been added" w
     tab.resize(390, 750)
     tab.focus("Funded on")
     press_each(tab, "0 2 1 1")
-    add_zed(tab)
+    add_from_form(tab, "Zed")
     tab.focus("Funded on")
     press_each(tab, "tab tab 2 0 2 7")
     expect tab.value("Funded on") == "2027-02-11"
@@ -428,8 +426,60 @@ test "the warning is still given for typing that a reload has lost" with test_ta
   play(() => {
     tab = consultant("ann").open_tab("/projects/new")
     tab.type("Project", "Barn")
-    add_zed(tab)
+    add_from_form(tab, "Zed")
     tab.reload()
     expect tab.value("Project") == "" and notices(tab).any(it => it.contains("“Barn”"))
+  })
+}
+
+const every_field = [
+  ("Project", "Barn"),
+  ("Kind of building", "studio"),
+  ("Town", "Leeds"),
+  ("Funding announced for", "2027-01-10"),
+  ("Funded on", "2027-02-11"),
+  ("Layout announced for", "2027-02-01"),
+  ("Layout fixed on", "2027-02-20"),
+]
+
+type Detour = seek_nobody | seek_holt | pick_holt | add_yew | cancel_yew | colleague_adds
+
+fn take_detour(tab: BrowserTab, detour: Detour, number: Int) {
+  match detour {
+    :seek_nobody => tab.type("Architect", "Qu")
+    :seek_holt => tab.type("Architect", "Ho")
+    :pick_holt => {
+      tab.type("Architect", "Ho")
+      tab.click("Holt")
+    }
+    :add_yew => add_from_form(tab, "Yew {number}")
+    :cancel_yew => {
+      tab.click("New architect")
+      tab.type("Practice", "Yew")
+      tab.click(css("dialog button", text: "Cancel"))
+    }
+    :colleague_adds => {
+      _ = add_architect(partner(), "Vega {number}")
+      wait(2s)
+    }
+  }
+}
+
+test "however an architect is sought or added, the form keeps all that's in it, with no warning"
+    with test_tabs {
+  set_time_limit(5m)
+  detours = [each(Detour.all), each(Detour.all)]
+  play(() => {
+    ann = consultant("ann")
+    _ = add_architect(ann, "Holt")
+    tab = ann.open_tab("/projects/new")
+    for (field, text) in every_field { tab.type(field, text) }
+    for number, detour in detours { take_detour(tab, detour, number) }
+    add_from_form(tab, "Zed")
+    expect tab.value("Architect") == "Zed" and notices(tab) == []
+    for (field, text) in every_field { expect tab.value(field) == text }
+
+    tab.click("Save project")
+    expect tab.is_visible("Studio in Leeds, by Zed") and notices(tab) == []
   })
 }
