@@ -65,6 +65,7 @@
 - A result belongs to the lead's consultant, whoever closed it, and to the year in which it was closed. The win rate is out of all closed leads.
 - Results place the first call before, in or after the window by the best dates known now, so that can change as word and actual dates come in. While the layout's estimate is out of date, a call is in the window from the funding's best date on, and before it otherwise.
 - A dialog that has fields stays open at a click or a tap beside it. Cancel and Escape close it, and drop what was entered.
+- An architect who is added from the project form is chosen there, with no warning. Every other field keeps what's in it, even a half-typed date.
 - A call can be logged for an earlier day. The latest call decides when to call back, which has to be after that call. Of two calls on one day, the one that was logged later is the latest.
 - If a lead's call-back is after today, "Call again on" starts with that day and says that it's already agreed, so a call only cancels it if the caller clears the field. Otherwise the field starts blank. Until it's touched, it follows a colleague's call.
 - A call's corrected day can't be after today, and has to be before that call's call-back day. The correction is refused if that call's day has changed since it was seen. It leaves the outcome, the closing day and the debrief alone, and Results go by the corrected days.

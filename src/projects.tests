@@ -412,13 +412,13 @@ fn press_each(tab: BrowserTab, keys: Str) {
 test "a date with no year yet is still there once an architect has been added" with test_tabs {
   play(() => {
     tab = consultant("ann").open_tab("/projects/new")
-    tab.resize(390, 750)
+    tab.resize(each(390, 1280), 750)
     tab.focus("Funded on")
     press_each(tab, "0 2 1 1")
     add_from_form(tab, "Zed")
     tab.focus("Funded on")
     press_each(tab, "tab tab 2 0 2 7")
-    expect tab.value("Funded on") == "2027-02-11"
+    expect tab.value("Funded on") == "2027-02-11" and notices(tab) == []
   })
 }
 
@@ -479,6 +479,22 @@ test "however an architect is sought or added, the form keeps all that's in it, 
     expect tab.value("Architect") == "Zed" and notices(tab) == []
     for (field, text) in every_field { expect tab.value(field) == text }
 
+    tab.click("Save project")
+    expect tab.is_visible("Studio in Leeds, by Zed") and notices(tab) == []
+  })
+}
+
+// The form itself refuses "Qu", and the server refuses Holt, who already has a barn.
+test "an architect who is added after a refused save brings no warning either" with test_tabs {
+  play(() => {
+    ann = consultant("ann")
+    _ = add_project(ann, add_architect(ann, "Holt"), "Barn")
+    tab = ann.open_tab("/projects/new")
+    for (field, text) in every_field { tab.type(field, text) }
+    tab.type("Architect", each("Qu", "Holt"))
+    tab.click("Save project")
+    expect tab.count(css(".field-error")) == 1
+    add_from_form(tab, "Zed ")
     tab.click("Save project")
     expect tab.is_visible("Studio in Leeds, by Zed") and notices(tab) == []
   })

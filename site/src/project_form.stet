@@ -1,5 +1,6 @@
 // The screens that record a project and correct one.
 import editing { Draft }
+import form_state
 import locale
 import router
 import text_search
@@ -23,6 +24,7 @@ view NewProjectScreen(architect: Text? = none) at "/projects/new" in Shell {
 
   <Heading title="Record a project" about="Finished ones help too: they show how dates slip."/>
   <form
+    id="new-project"
     class="project-form"
     edits={edit @draft}
     key={0}
@@ -31,8 +33,7 @@ view NewProjectScreen(architect: Text? = none) at "/projects/new" in Shell {
       router.replace("/projects/{id}")
     }
   >
-    // The key clears a search that found nobody, which would otherwise hide the new architect.
-    <ProjectFields key={@added_id} details={edit @draft} architects={@all} others={@others}>
+    <ProjectFields details={edit @draft} architects={@all} others={@others} added_id={@added_id}>
       <button type="button" on.click={@is_adding_architect = true}>"New architect"</button>
     </ProjectFields>
     <footer>
@@ -43,9 +44,12 @@ view NewProjectScreen(architect: Text? = none) at "/projects/new" in Shell {
   if @is_adding_architect {
     <NewArchitectDialog
       on.added={
+        @is_adding_architect = false
+
+        // The field is about to be replaced, and text that's left in it may be reported as lost.
+        await form_state.enter("new-project", "architect", "")
         @draft.architect_id.set(value)
         @added_id = value
-        @is_adding_architect = false
       }
       on.close={@is_adding_architect = false}
     />
@@ -99,16 +103,16 @@ fn record_once_saved(architect_id: Text?, typed: [Milestone?], others: [Summary]
   TrackRecord { completed: delays.size, typical_delay: timing.median(delays) }
 }
 
-// `others` has every project apart from this one. The children go beside the choice of architect.
+// `others` has every project apart from this one, and `added_id` is that of the last architect who
+// was added from this form. The children go beside the choice of architect.
 view ProjectFields(
   edit details: Draft<Details>,
   architects: [ListedArchitect],
   others: [Summary],
   word: LatestWord = LatestWord {},
+  added_id: Str = "",
   children: view(),
 ) {
-  var search = ""
-  live matches = architects.filter(it => text_search.contains(it.name, @search)).map(option_for)
   live chosen = architects.first_where(it => @details.architect_id.value() == some(it.id))
   live typed = [@details.schedule.funding.value(), @details.schedule.layout.value()]
   live record = record_once_saved(@chosen?.id, @typed, others)
@@ -118,17 +122,14 @@ view ProjectFields(
   <Field label="Project" value={edit @details.name} required autofocus autocomplete="off"/>
   <div class="field">
     <div class="choice">
-      <label>
-        "Architect"
-        <combobox.SelectField
-          value={edit @details.architect_id}
-          options={@matches}
-          saved={@chosen.map(option_for)}
-          no_options="No architect has that name."
-          required
-          on.search={@search = value}
-        />
-      </label>
+      // The key clears a search that would otherwise hide the new architect. Keep it off the other
+      // fields, which would be replaced too, and lose a date that's half typed.
+      <ArchitectField
+        key={added_id}
+        id={edit @details.architect_id}
+        architects={architects}
+        chosen={@chosen}
+      />
       children()
     </div>
     if @chosen is not none {
@@ -162,6 +163,28 @@ view ProjectFields(
       needs_date={(@opens, @closes) is (some(from), some(to)) and is_out_of_date(from, to)}
     />
   </div>
+}
+
+view ArchitectField(
+  edit id: Draft<Text?>,
+  architects: [ListedArchitect],
+  chosen: ListedArchitect?,
+) {
+  var search = ""
+  live matches = architects.filter(it => text_search.contains(it.name, @search)).map(option_for)
+
+  <label>
+    "Architect"
+    <combobox.SelectField
+      name="architect"
+      value={edit @id}
+      options={@matches}
+      saved={chosen.map(option_for)}
+      no_options="No architect has that name."
+      required
+      on.search={@search = value}
+    />
+  </label>
 }
 
 view MilestoneFields(
