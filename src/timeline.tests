@@ -1,11 +1,12 @@
 // The marks for actual dates, on a project's chart and in the call list. Scenes start on March 1,
 // 2027, so the call list's calendar has 365 days from December 1.
 import test_tabs { BrowserTab, css }
+import time { Date }
 import server/scenarios
-import ../share/timing { milestone }
+import ../share/timing { Milestone, day, days_between, milestone }
 import ./leads { assign_lead }
 import ./main { play }
-import ./people { invited, partner }
+import ./people { id_of, invited, partner }
 import ./projects { add_architect, add_project, placement }
 
 with scenarios, test_tabs
@@ -49,3 +50,41 @@ test "a layout that was fixed before its funding has both days marked, and no wi
     expect marks(tab) == (some(22.2), some(11.0)) and tab.count(css(".track .expected")) == 0
   })
 }
+
+// These are on, just before and well inside the first days of both kinds of chart.
+const past_days = ["2026-11-01", "2026-11-30", "2026-12-01", "2027-01-10", "2027-03-01"]
+
+fn either_kind(estimated: [Str]) -> List<Milestone> {
+  past_days.map(it => milestone("", it)) + estimated.map(it => milestone(it))
+}
+
+fn percent(dates: Milestone, first: Date, last: Date) -> F64? {
+  actual = try dates.actual
+  if actual < first { return none }
+  (100.0 * F64(days_between(first, actual)) / F64(days_between(first, last))).round_to(1)
+}
+
+// Vega has no history, so an estimate is the announced date.
+test "a chart marks each actual date within its span, where it falls, and nothing else" {
+  set_time_limit(5m)
+  funding = each(either_kind(["2026-10-15", "2027-01-20"]))
+  layout = each(either_kind(["2027-01-25", "2027-06-01"]))
+  play(() => {
+    pat = partner()
+    hall = add_project(pat, add_architect(pat, "Vega"), "Hall", funding, layout)
+    assign_lead(pat, hall, id_of(pat, "pat"))
+    (opens, closes) = (best_day(funding), best_day(layout))
+    own_first = min(opens, closes).with_day(1)
+    own_last = max(closes, day("2027-03-01")).with_day(1).plus_months(1) else never
+    for (address, first, last) in [
+      ("/projects/{hall}", own_first, own_last),
+      ("/", day("2026-12-01"), day("2027-12-01")),
+    ] {
+      tab = pat.open_tab(address)
+      expect marks(tab) == (percent(funding, first, last), percent(layout, first, last))
+      expect tab.count(css(".track .expected")) == if opens <= closes { 1 } else { 0 }
+    }
+  })
+}
+
+fn best_day(dates: Milestone) -> Date { dates.actual else dates.announced else never }
