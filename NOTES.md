@@ -60,6 +60,7 @@
 - The call list shows when word was last heard on either milestone, even one that has since happened.
 - A window is open from the day of its funding through the day of its layout's estimate. After that it's "Probably fixed", and stays on the call list until someone records the date or closes the lead.
 - But a layout's estimate that's before the funding's best date is out of date. The project is "Too early" or "Opening soon" until that date, and from then on "Needs a new date", where the most recent funding comes first. The estimate is still shown, marked as out of date, but no screen says that the window has closed or counts the days left, and the drawing marks just the funding.
+- A chart marks each actual date that's within its span, and puts no "Actual date" mark at its edge for one that isn't. While the layout's estimate is out of date, the funding's mark is its solid diamond. A layout that was fixed before its funding has no window.
 - A project is "Not pursued" if its layout is fixed, nobody has its lead and no call has been logged on it. It's off the call list and isn't a result, so past projects can be recorded just for their dates.
 - Whoever closes a lead chooses its outcome. Closing it as too late doesn't record a layout date. A canceled project is closed as lost.
 - A result belongs to the lead's consultant, whoever closed it, and to the year in which it was closed. The win rate is out of all closed leads.

@@ -4,7 +4,7 @@
 .track { position: relative; min-height: 2.5rem; height: 100% }
 .track i { position: absolute }
 .track .tick, .track .today { inset-block: 0 }
-.track .expected { top: calc(50% - .65rem); height: .9rem; min-width: 3px }
+.track .expected, .track .lone { top: calc(50% - .65rem); height: .9rem; min-width: 3px }
 .track .announced { top: calc(50% + .55rem) }
 
 .tick { border-left: 1px solid var(--border) }
@@ -21,6 +21,7 @@
 /* A date that has really happened is drawn as a solid wall. */
 .opened { border-left: 5px solid var(--stage-ink) }
 .closed { border-right: 5px solid var(--stage-ink) }
+.lone.closed { margin-left: -5px }
 
 /* A window with no known end is only marked at its funding, which is solid once it has come. */
 .funded { width: .7rem; height: .7rem; rotate: 45deg; border: 2px solid var(--stage-ink, currentColor); background: var(--card) }

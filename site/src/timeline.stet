@@ -38,6 +38,8 @@ pub view WindowBar(project: Summary, months: Axis, today: Date) {
   live opens = project.forecast.opens
   live closes = project.forecast.closes
   live needs_date = is_out_of_date(@opens, @closes)
+  live marks_funding = @opens.is_actual and months.has(@opens.day)
+  live marks_layout = @closes.is_actual and months.has(@closes.day)
   live layout = if @needs_date { "needs a new date" } else { dated(@closes) }
   live label = "Funding {dated(@opens)}, layout {@layout}"
 
@@ -64,12 +66,20 @@ pub view WindowBar(project: Summary, months: Axis, today: Date) {
     } else if @opens.day <= @closes.day {
       <Stretch
         class="expected"
-        class.opened={@opens.is_actual and months.percent(@opens.day) > 0.0}
-        class.closed={@closes.is_actual}
+        class.opened={@marks_funding}
+        class.closed={@marks_layout}
         months={months}
         from={@opens.day}
         to={@closes.day}
       />
+    } else {
+      // The layout was fixed before the funding, so there's no window between them.
+      if @marks_funding {
+        <Stretch class="lone opened" months={months} from={@opens.day} to={@opens.day}/>
+      }
+      if @marks_layout {
+        <Stretch class="lone closed" months={months} from={@closes.day} to={@closes.day}/>
+      }
     }
     <i class="today" style.left="{months.percent(today).round_to(1)}%"></i>
   </div>
