@@ -2,6 +2,7 @@
 """Fills the built server with far more than a firm would record, and reads each long list back."""
 import sys
 import time
+import urllib.error
 from concurrent.futures import ThreadPoolExecutor
 from pathlib import Path
 
@@ -45,6 +46,7 @@ def check_large_book():
     check_long_history(leads[0]["id"])
     check_word(leads[0]["id"])
     check_search([lead["id"] for lead in leads])
+    check_names(leads[0]["id"])
 
 
 def check_long_history(project_id):
@@ -95,6 +97,30 @@ def check_search(project_ids):
     [hit] = timed("search/find", phrase="X" * 100)["hits"]
     assert (hit["id"], hit["count"], hit["newest"]["day"]) == (project_ids[0], CALLS + 1, "2020-02-11")
     assert timed("search/find", phrase="x" * 99 + "y") == {"total": 0, "hits": []}
+
+
+def check_taken(name, **arguments):
+    try:
+        call(name, **arguments)
+    except urllib.error.HTTPError as refusal:
+        assert "is already in the book" in refusal.read().decode()
+    else:
+        raise AssertionError(f"{name} made a twin")
+
+
+def check_names(project_id):
+    """Both names are of the greatest length, and they only differ in case and in what can't be seen."""
+    name, twin = "É\u200b" * 50, "\u00a0é" * 50
+    architect_id = timed("architects/add", practice={"name": name})
+    check_taken("architects/add", practice={"name": twin})
+    was = call("projects/one", id=project_id)["details"]
+    other = call("architects/one", id=was["architect_id"])["practice"]
+    renaming = {"was": other, "now": {**other, "name": twin}}
+    check_taken("architects/update", id=was["architect_id"], change=renaming)
+
+    moved = {**was, "architect_id": architect_id, "name": name}
+    timed("projects/update", id=project_id, change={"was": was, "now": moved})
+    check_taken("projects/add", details={**moved, "name": twin})
 
 
 with signed_in():
