@@ -1,7 +1,7 @@
 # Notes
 
 ## Open questions
-- **Should a search look through a colleague's debrief?** Its ticket says that anyone may search, and that debriefs are searched. But only the partners and a lead's consultant may read its debrief, and even a count of matches would give its words away. So each person's search covers just the debriefs that they may read, and two people can get different results.
+None.
 
 ## Rules that must always hold
 

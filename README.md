@@ -4,19 +4,25 @@ An acoustics firm's lead book. The time to call an architect is after a building
 
     ADMIN_EMAIL=you@example.com ADMIN_PASSWORD=a-long-password stet run --watch
 
-Open http://127.0.0.1:8081 and sign in with those, as the first partner. Give your name under Your account, and invite the others under People. `stet run` prints each invitation in place of mailing it. The server also starts with no settings, but then nobody can sign in. `--watch` and the tests need Node 22.15 or later, and the .py scripts in test/ need Python 3.
+Open http://127.0.0.1:8081 and sign in with those, as the first partner. Give your name under Your account, and invite the others under People. `stet run` prints each invitation in place of mailing it. The server also starts with no settings, but then nobody can sign in. `--watch` and the tests need Node 22.15 or later, some page tests need Chromium, and the .py scripts in test/ need Python 3.
 
 NOTES.md has the rules.
 
 ## Limits
 - **A date that's 30 days after the latest word is only a guess at when to ask again.** The book uses it when the estimate would otherwise be on or before the day that the architect said "not yet". It then counts like any other estimate, so the lead can be "Closing soon" on no better evidence. The project's page, its form and the call list call it a guess.
 - **A search only covers the debriefs that the person may read,** so a consultant can find fewer projects than a partner does.
+- **A search tells ’ from ', and one kind of space from another.** Its ties put "École" after "Zoo".
 - **A search reads every note and call,** and does so again after each save for as long as its results are on a screen. That took about 0.15 s for 10 MB of text.
+- **A call can't be corrected to its call-back's day or later.**
+- **Reopening a lead and closing it again moves its result** to the new day, and away from a consultant who has left.
+- **Once an architect is picked, a reload empties the project form,** and only quotes its text.
 - **A release from before word was recorded won't open data that this one has saved.** Back up before you deploy.
 - **Someone who has accepted an invitation stays** when its sender is disabled or made a consultant. So when a partner leaves, look through People for an account that you don't know.
 - **Invitations from before senders were recorded stay too.** People shows them as Invited, with no sender. Withdraw them, or send them again.
+- **People shows "Invited" even if the mail failed or the link no longer works,** as after a disabling. Inviting them again sends a new link, though someone who is disabled has to be enabled first.
 - **The history shows each author's current name,** which they can change.
-- **Names that merely look alike count as different,** such as one with a Cyrillic А for an A, or one that's typed backward after a mark that reverses text. People who already shared a name keep it.
+- **Names that merely look alike count as different,** such as one with a Cyrillic А for an A, or one that's typed backward after a mark that reverses text.
+- **Twins and blank names that a book already has stay until they're changed.** Each twin architect has their own typical delay. To join two, move one's projects to the other, and have a partner delete the one that's left empty.
 - **A phone link only has the digits before the first letter, comma, slash or #.** So it dials no extension or second number, and "Tel. 0113 496 0102" has no link. An extension or a second number that follows any other mark, such as a hyphen, is run into the first. Only "(0)" itself is dropped after a +, and nothing checks that the number is real.
 
 ## What's proved
@@ -35,19 +41,19 @@ NOTES.md has the rules.
 - **Leads.** Only a partner assigns one. Only its consultant or a partner closes it or logs a call on it. Once it's closed, it keeps its outcome and its consultant until a partner reopens it. A debrief is only saved as its lead closes, belongs to that lead's consultant, and goes when it's reopened.
 - **Calls.** Only a partner, or the consultant of an open lead, corrects one. A lead's first call, latest call and call-back stay in agreement with its history, corrections included.
 - **Word.** It's recorded under its author's own account, and only on a milestone with no actual date. No change to a project alters both its word and its dates or its architect.
-- **Names.** No person is given a name that another account has. Which spellings count as one name is only tested.
+- **Names.** No person is given a name that another account has. No architect is added with another's name or renamed to it, and no project is added, renamed or moved so that its architect has another of that name. Which spellings count as one name is only tested.
 - **The book.** Only a partner deletes a project or an architect, and every project has an architect. A history entry is saved under its author's own account, is never rewritten, and goes only with its project.
 - **Days.** No actual date, call, closing or word is dated later than tomorrow in UTC. The extra day allows for any time zone.
 
 **Of the changes that people can make today**
 - Assigning, closing and reopening a lead, logging or correcting a call, adding a note, recording an actual date, recording or withdrawing word, and adding, editing or deleting a project or an architect are each accepted just when NOTES.md allows it. Each saves what was asked for, such as the outcome that was chosen. Logging or correcting a call changes nothing about a project but its calls, and any word that's given with one.
-- Those changes refuse a future day for something that has happened, a revised date that isn't after the firm's today, and a second architect or project of the same name.
+- Those changes refuse a future day for something that has happened, a revised date that isn't after the firm's today, a second architect or project of the same name, and a new name for either with nothing visible in it. A name that's left as it was stops no edit, unless it's a project's and its new architect has that name already. Which characters count as visible is only tested.
 - They also refuse an edit or a decision if its subject has changed since the person saw it. For a closing, that's the lead's consultant and outcome, and not its calls or dates. That the page tells the server what they saw is only tested.
 - Word is dated the firm's today, keeps the last revised date unless it has a new one, leaves its entry in the history, and changes no other part of any project. A call that's accepted saves all of its word. Editing a project keeps its word.
 - Changing someone's role or access, or withdrawing their invitation, is refused if their role or access has changed since the partner saw it, even if it has been changed back.
 - Disabling someone or withdrawing their invitation takes back their open leads. Disabling a partner or making them a consultant takes just their invitations off the list of those waiting, and takes back those invitees' open leads. None of these changes any other project.
 
-**Where the proofs stop.** They begin at a query's or a mutation's arguments and end at its result, so they don't cover signing in, the network or the page. They take the word of Stet's libraries for the store, time zones and which names of architects and projects are the same. They don't rule out a panic, which fails its request and saves nothing.
+**Where the proofs stop.** They begin at a query's or a mutation's arguments and end at its result, so they don't cover signing in, the network or the page. They take the word of Stet's libraries for the store and time zones. They don't rule out a panic, which fails its request and saves nothing.
 
 They also take a history's order and times as they find them. That its entries are in the order that they were saved, each with the time of saving, is only tested. A note's day rests on that, and so does which of two calls or texts on one day is the later, and which correction of a call is the latest.
 
@@ -55,10 +61,11 @@ They also take a history's order and times as they find them. That its entries a
 - That only a partner sets someone else's name, and that the count of an account's changes only goes up, on every save.
 - That every waiting invitation's recorded sender is still a partner and isn't disabled, and that the record stays for as long as the invitation waits, on every save.
 - That the firm's time zone isn't over a day ahead of UTC, which the proof about days rests on.
-- The store's unique indexes stop any other code from saving an architect's or a project's name twice.
+- That no architect, project or person is given a name with nothing visible in it, on every save.
 
 ## What's only tested
 - Everything on the screens, including the order of the stages, the drawings, the sentences on how an estimate was reached, when word was last heard, the phone links, the warning about a partner's invitations, and the estimates that the form previews. Page tests compare them with answers that were worked out by hand.
+- That each dialog with fields outlasts a click or a tap beside it, that "Log a call" starts with the agreed call-back, and that "New architect" leaves the rest of the project form alone. package.stet also keeps the page from using the two kinds of Stet's dialog that close at such a click.
 - The names in replies other than a search's, the list of architects apart from their delays, the results' years and their breakdowns by timing, consultant and architect, and that each other change leaves its entry in the history. src/book.tests also compares the server with a plain model of the book, on generated steps.
 - That a mutation changes nothing beyond what was asked for, where the rules above don't say so.
 - The history as it's shown, including each entry's author and a call's corrected day.
@@ -68,16 +75,16 @@ They also take a history's order and times as they find them. That its entries a
 - That no mutation's reply gives away a debrief, and that no reply gives a consultant a colleague's email address.
 - That a call which is refused for its word saves nothing, which rests on the store's transactions.
 - That an allowed change is saved, and only once, through races, lost replies and crashes.
-- That a book of 3,000 projects, and a project with 1,000 calls, can be filled, read back and searched, and that a book from before word was recorded opens as it was.
+- That a book of 3,000 projects, and a project with 1,000 calls, can be filled, read back and searched, and that a book from before word was recorded opens as it was. So does one with twins and blank names.
 
 ## Where things are
 - share/timing.stet has the delays, word, estimates and stages. Start reading there.
-- src/state.stet has the saved data and names its rules, which src/rules.stet spells out. src/access.stet says who may do what, src/names.stet who may have a name, and src/call_log.stet what a history says about its calls. Most of the rest of src/ is queries and mutations.
+- src/state.stet has the saved data and names its rules, which src/rules.stet spells out. src/access.stet says who may do what, src/names.stet which names are the same and who may have one, and src/call_log.stet what a history says about its calls. Most of the rest of src/ is queries and mutations.
 - The book's queries and mutations begin with their claims, in words that src/truth.stet defines. proofs/ has the proofs that took a long search.
 - site/ is the page, which starts in site/src/app.stet.
-- `stet test` runs the .tests files, and `--scripts` adds those in test/. support/ has what those scripts need, including a small book that an earlier release saved. After changing a saved type, run `stet accept`.
+- `stet test` runs the .tests files, and `--scripts` adds those in test/. support/ has what those scripts need, and two small books that earlier releases saved. After changing a saved type, run `stet accept`.
 
-The page uses Stet's look, data tables, dialogs, menus, tabs, toasts, tooltips, combobox and icons. The timelines and bars are drawn by hand, since Stet has no part for charts. The call list isn't a data table, because its rows share a calendar and their order is the advice. Projects has the same leads in a table to sort and filter. A search's results aren't a data table either, since each is a passage to read and their order is fixed.
+The page uses Stet's look, data tables, dialogs, menus, tabs, toasts, tooltips, combobox and icons. A dialog with fields is Stet's AlertDialog, since its plain Dialog closes at a click beside it. The timelines and bars are drawn by hand, since Stet has no part for charts. The call list isn't a data table, because its rows share a calendar and their order is the advice. Projects has the same leads in a table to sort and filter. A search's results aren't a data table either, since each is a passage to read and their order is fixed.
 
 ## Putting it online
 Stet's pages are experimental, and `stet doc KNOWN.pages` lists their known bugs.
