@@ -8,13 +8,21 @@ import ./state { State }
 import ./truth
 
 // People whose name was shared or blank before that was refused may keep it, just as it's spelled.
-// This is inline so that the proof of `State.rules` follows its edit.
-pub inline fn give(edit db: State, tx: Tx, id: Str, name: Name) {
+pub fn give(edit db: State, tx: Tx, id: Str, name: Name) {
   claim succeeds
     == ((old db).names.row(id) == name
       or (is_visible(name) and truth.is_free_name(old db, tx, id, name)))
   claim if succeeds {
     db.names.row(id) == name and db.names.differs_only_at((old db).names, id)
+  }
+
+  // That a new name is free, in the index's terms, which the proof of `State.rules` needs.
+  claim if succeeds and (old db).names.row(id) != name {
+    every other: Text {
+      other == id
+        or tx.members.get(other) is none
+        or not db.names.rows_with(it => it.key, key(name)).has(other)
+    }
   }
 
   if db.names.get(id) == name { return }
