@@ -1,14 +1,4 @@
-pub fn day(text: Str) -> Day {
-  Day.of(Date.parse(text) else panic("not a date")) else panic("out of range")
-}
-
-// A blank stands for a date that isn't known.
-pub fn milestone(announced: Str, actual: Str = "") -> Milestone {
-  Milestone {
-    announced: if announced == "" { none } else { day(announced) },
-    actual: if actual == "" { none } else { day(actual) },
-  }
-}
+import ../support/dates { day, day_or_none, milestone }
 
 expect median([]) is none
 expect median([400, -3, 10]) == 10
@@ -59,7 +49,7 @@ test "the longest delays that can be recorded still give an estimate" {
 }
 
 fn word_on(date: Str, revised: Str = "") -> Word {
-  Word { day: day(date), revised: if revised == "" { none } else { day(revised) }, author_id: "bo" }
+  Word { day: day(date), revised: day_or_none(revised), author_id: "bo" }
 }
 
 // The layout was announced for April 1, and the word is from March 1.

@@ -5,7 +5,7 @@ import server/scenarios { TestClient, anonymous }
 import server/two_worlds
 import ../share/lead { Outcome }
 import ../share/practice { Practice }
-import ../share/timing { milestone }
+import ../support/dates { milestone }
 import ./history { call_on, correct }
 import ./latest_word { call_with_word, not_yet, record_word, withdraw_word }
 import ./leads { Firm, assign_lead, close_lead, firm_with_a_lead, reopen_lead, seen_lead }

@@ -1,6 +1,6 @@
 import test_tabs { css }
 import server/scenarios { wait }
-import ../share/timing { milestone }
+import ../support/dates { milestone }
 import ./main { play }
 import ./people { consultant, partner }
 import ./projects { add_architect, add_project, placement }

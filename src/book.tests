@@ -4,7 +4,8 @@ import calls { Edit }
 import server/scenarios { TestClient, kill, start, wait }
 import ../share/lead { Outcome, Outreach }
 import ../share/tally { Approach, Tally }
-import ../share/timing { Day, Milestone, MilestoneKind, Stage, day, days_between }
+import ../share/timing { Milestone, MilestoneKind, Stage, days_between }
+import ../support/dates { day_at, text_or_blank }
 import ./account { signed_in }
 import ./history { correct }
 import ./latest_word { Report, call_with_word, edit_details, record_word, withdraw_word }
@@ -216,7 +217,11 @@ fn Model.approach(self, row: Row) -> Approach {
 fn Row.outreach(self) -> Outreach? {
   in_order = @calls.sorted_by(it => it.on)
   (first, latest) = (try in_order.first(), try in_order.last())
-  Outreach { first: date(first.on), last: date(latest.on), again: latest.again.map(date) }
+  Outreach {
+    first: day_at(first.on),
+    last: day_at(latest.on),
+    again: latest.again.map(on => day_at(on)),
+  }
 }
 
 // The texts that `who` finds by searching for "why", with the newest last.
@@ -248,11 +253,7 @@ fn Model.tallies(self, label_of: fn(Row) -> Text) -> Map<Text, Tally> {
 // These lists are in the order of Who and of Studio.
 data Office { clients: List<TestClient>, people: List<Text>, studios: List<Text> }
 
-fn date(offset: Int) -> Day {
-  Day.of(day("2027-03-01").plus_days(offset) else never) else never
-}
-
-fn report_of(said: Said) -> Report { Report { revised: said.revised.map(it => date(it)) } }
+fn report_of(said: Said) -> Report { Report { revised: said.revised.map(it => day_at(it)) } }
 
 fn name_of(who: Who) -> Text {
   if who is :pat { "Partner" } else { who.name }
@@ -261,10 +262,11 @@ fn name_of(who: Who) -> Text {
 fn Office.send(self, who: Who, row: Row, deed: Deed) {
   (client, id) = (@clients[Int(who)], row.id)
   match deed {
-    :complete(kind, on) => record_actual(client, id, kind, "{date(on)}")
+    :complete(kind, on) => record_actual(client, id, kind, "{day_at(on)}")
     :uncomplete(:funding) => edit_details(client, id, it => { it.schedule.funding.actual = none })
     :uncomplete(:layout) => edit_details(client, id, it => { it.schedule.layout.actual = none })
-    :hear(kind, said) => record_word(client, id, kind, said.revised.map(on => "{date(on)}") else "")
+    :hear(kind, said) =>
+      record_word(client, id, kind, text_or_blank(said.revised.map(on => day_at(on))))
     :withdraw(kind) => withdraw_word(client, id, kind)
     :call_and_hear(funding, layout) =>
       call_with_word(client, id, funding.map(report_of), layout.map(report_of))
@@ -275,9 +277,9 @@ fn Office.send(self, who: Who, row: Row, deed: Deed) {
     }
     :assign(to) => assign_lead(client, id, to.map(it => @people[Int(it)]))
     :call(on, gap) => client.send(
-      Server.history.log_call(id, date(on), row.next_text(), gap.map(days => date(on + days)))
+      Server.history.log_call(id, day_at(on), row.next_text(), gap.map(days => day_at(on + days)))
     )
-    :correct(call, on) => correct(client, id, call, "{date(row.calls[call].on)}", "{date(on)}")
+    :correct(call, on) => correct(client, id, call, "{day_at(row.calls[call].on)}", "{day_at(on)}")
     :note => client.send(Server.history.add_note(id, row.next_text()))
     :close(outcome) => close_lead(client, id, outcome, "Why it was {outcome.name}")
     :reopen => reopen_lead(client, id)
@@ -302,15 +304,15 @@ fn compare_projects(office: Office, model: Model) {
     found = office.clients[Int(Who.ann)].send(Server.projects.one(row.id))
     Forecast { opens, closes, stage } = found.summary.forecast
     expect found.summary.record.typical_delay == model.typical_delay(row.studio)
-    expect (opens.day, closes.day) == (date(model.window(row).0), date(model.window(row).1))
+    expect (opens.day, closes.day) == (day_at(model.window(row).0), day_at(model.window(row).1))
     expect stage == model.stage(row)
     expect found.summary.architect == row.studio.name
     expect found.summary.consultant == row.assignee.map(name_of)
     expect found.summary.outreach == row.outreach()
     for kind in MilestoneKind.all {
       (word, dates) = (found.summary.word.about(kind), row.dates(kind))
-      expect word?.day == dates.heard_on.map(on => date(on))
-        and word?.revised == dates.revised.map(date)
+      expect word?.day == dates.heard_on.map(on => day_at(on))
+        and word?.revised == dates.revised.map(on => day_at(on))
     }
 
     expect found.history_size == row.history_size
@@ -350,7 +352,7 @@ fn compare_search(office: Office, model: Model, who: Who) {
       it.name,
       it.count,
       it.newest.source,
-      days_between(date(0), it.newest.day),
+      days_between(day_at(0), it.newest.day),
       it.newest.text,
     )
   ) == expected
@@ -380,8 +382,8 @@ test "the server agrees with a plain model of the book" (plans: [Plan; 3], steps
         pat,
         office.studios[Int(plan.studio)],
         "Project {slot}",
-        Milestone { announced: date(funding.announced) },
-        Milestone { announced: date(layout.announced) },
+        Milestone { announced: day_at(funding.announced) },
+        Milestone { announced: day_at(layout.announced) },
       )
       model.rows.push(Row { id, name: "Project {slot}", studio: plan.studio, funding, layout })
       try_in_both(office, edit model, :pat, slot, :assign(plan.assignee))

@@ -1,6 +1,6 @@
 import test_tabs { css }
 import server/scenarios { TestClient, becomes_true, wait }
-import ../share/timing { milestone }
+import ../support/dates { milestone }
 import ./history { call_on, correct }
 import ./leads { Firm, assign_lead, close_lead, firm_with_a_lead }
 import ./main { play }

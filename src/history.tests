@@ -2,7 +2,7 @@ import tasks
 import test_tabs { css }
 import server/scenarios { TestClient, wait }
 import ../share/lead { Outreach }
-import ../share/timing { day, milestone }
+import ../support/dates { day, day_at, day_or_none, milestone, text_or_blank }
 import ./leads { Firm, assign_lead, close_lead, firm_with_a_lead }
 import ./main { play }
 import ./people { consultant, invited, partner }
@@ -12,8 +12,7 @@ import ./results
 with scenarios
 
 pub fn call_on(client: TestClient, id: Str, date: Str, again: Str = "") {
-  next = if again == "" { none } else { some(day(again)) }
-  client.send(Server.history.log_call(id, day(date), "", next))
+  client.send(Server.history.log_call(id, day(date), "", day_or_none(again)))
 }
 
 // These are in the order that they were logged.
@@ -298,11 +297,9 @@ type DaysLater = Int where 1 <= it <= 8
 
 data PastCall { ago: DaysAgo, again: DaysLater? }
 
-fn from_today(days: Int) -> Text { "{day("2027-03-01").plus_days(days) else never}" }
-
 fn log_past(client: TestClient, id: Str, call: PastCall) {
-  again = call.again.map(later => from_today(later - call.ago)) else ""
-  call_on(client, id, from_today(-call.ago), again: again)
+  again = call.again.map(later => day_at(later - call.ago))
+  call_on(client, id, "{day_at(-call.ago)}", again: text_or_blank(again))
 }
 
 fn call_back_to_come(client: TestClient, id: Str) -> Day? {
@@ -324,7 +321,7 @@ test "a caller who leaves the call-back alone neither loses, moves nor makes one
     tab = ann.open_tab("/projects/{hall}")
     tab.click("Log a call")
     tab.type("What did they say?", "No answer.")
-    tab.type("Called on", from_today(-ago))
+    tab.type("Called on", "{day_at(-ago)}")
     if has_word { tab.click("Word on the layout: not yet") }
     if meanwhile is some(call) {
       log_past(pat, hall, call)
@@ -332,7 +329,7 @@ test "a caller who leaves the call-back alone neither loses, moves nor makes one
     }
 
     agreed = call_back_to_come(ann, hall)
-    expect tab.value("Call again on") == (agreed.map(it => "{it}") else "")
+    expect tab.value("Call again on") == text_or_blank(agreed)
     expect tab.has_text(css("dialog"), "already agreed") == (agreed is not none)
     tab.click("Save call")
     expect tab.texts(css(".typed")) == ["No answer."] and call_back_to_come(ann, hall) == agreed

@@ -2,7 +2,8 @@ import calls { Edit }
 import tasks
 import test_tabs { css }
 import server/scenarios { TestClient, kill, start, wait }
-import ../share/timing { Stage, TrackRecord, day, milestone }
+import ../share/timing { Stage, TrackRecord }
+import ../support/dates { day, day_or_none, milestone }
 import ./account { signed_in }
 import ./call_list { add_library, firm_with_a_lapsed_lead }
 import ./history { call_on }
@@ -19,9 +20,7 @@ pub fn seen_progress(client: TestClient, id: Str, kind: MilestoneKind) -> Seen<P
 }
 
 // A blank date stands for "not yet" alone.
-pub fn not_yet(revised: Str = "") -> Report {
-  Report { revised: if revised == "" { none } else { day(revised) } }
-}
+pub fn not_yet(revised: Str = "") -> Report { Report { revised: day_or_none(revised) } }
 
 pub fn record_word(client: TestClient, id: Str, kind: MilestoneKind, revised: Str = "") {
   client.send(

@@ -1,7 +1,7 @@
 // Scenes run the real main on a simulated network, disk and clock.
 import test_tabs { css }
 import server/scenarios { kill, start, wait }
-import ../share/timing { day }
+import ../support/dates { day }
 import ./history
 import ./leads { Firm, close_lead, firm_with_a_lead, seen_lead }
 import ./people { consultant }

@@ -1,7 +1,7 @@
 import test_tabs { BrowserTab, css }
 import server/scenarios { TestClient, becomes_true, wait }
 import ../share/practice { Practice }
-import ../share/timing { day, milestone }
+import ../support/dates { day, day_at, milestone, text_or_blank }
 import ./architects
 import ./call_list { busy_firm }
 import ./history { call_on }
@@ -220,12 +220,8 @@ test "the form's estimate allows for a delay that has just been typed" with test
 type Lateness = Int where -30 <= it <= 50
 
 fn new_year_milestone(lateness: Lateness?) -> Milestone {
-  milestone("2027-01-01", actual_text(lateness))
-}
-
-fn actual_text(lateness: Lateness?) -> Text {
-  days = lateness else return ""
-  "{day("2027-01-01").plus_days(days) else never}"
+  new_year = "2027-01-01"
+  Milestone { announced: day(new_year), actual: lateness.map(days => day_at(days, from: new_year)) }
 }
 
 test "whatever is typed, the form previews the estimates that the saved project has" (
@@ -252,8 +248,9 @@ test "whatever is typed, the form previews the estimates that the saved project 
     tab.type("Project", "Theater")
     tab.type("Funding announced for", "2027-01-01")
     tab.type("Layout announced for", "2027-02-01")
-    tab.type("Funded on", if is_layout { "" } else { actual_text(typed) })
-    tab.type("Layout fixed on", if is_layout { actual_text(typed) } else { "" })
+    actual = text_or_blank(new_year_milestone(typed).actual)
+    tab.type("Funded on", if is_layout { "" } else { actual })
+    tab.type("Layout fixed on", if is_layout { actual } else { "" })
     previews = tab.texts(css(".estimate"))
     tab.click("Save project")
 

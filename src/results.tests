@@ -1,6 +1,6 @@
 import test_tabs { css }
 import server/scenarios { TestClient, kill, start, wait }
-import ../share/timing { milestone }
+import ../support/dates { milestone }
 import ./history { call_on }
 import ./leads { Firm, assign_lead, close_lead, firm_with_a_lead, reopen_lead }
 import ./main { play }

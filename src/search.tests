@@ -2,7 +2,8 @@ import test_tabs { BrowserTab, css }
 import server/scenarios { TestClient, becomes_true, checkpoint, move_clock, wait }
 import ../share/practice { Practice }
 import ../share/texts { Name, Note, Paragraph }
-import ../share/timing { day, days_between }
+import ../share/timing { days_between }
+import ../support/dates { day }
 import ./history { correct }
 import ./leads { Firm, assign_lead, close_lead, firm_with_a_lead, reopen_lead }
 import ./main { play, play_with }

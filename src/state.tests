@@ -1,7 +1,8 @@
 // These tests break each rule on purpose. The mutations never do, so nothing else would notice if a
 // rule were weakened or removed.
 import ../share/lead { Closing }
-import ../share/timing { Word, day, milestone }
+import ../share/timing { Word }
+import ../support/dates { day, milestone }
 import ./call_log
 
 const hall = Project {

@@ -3,7 +3,8 @@
 import test_tabs { BrowserTab, css }
 import time { Date }
 import server/scenarios
-import ../share/timing { Milestone, day, days_between, milestone }
+import ../share/timing { Milestone, days_between }
+import ../support/dates { day, milestone }
 import ./leads { assign_lead }
 import ./main { play }
 import ./people { id_of, invited, partner }

@@ -4,7 +4,6 @@ import tasks
 import test_tabs { css }
 import server/scenarios { TestClient }
 import ../share/practice { Practice }
-import ../share/timing { day }
 import ./architects
 import ./latest_word { edit_details }
 import ./main { play, play_with }
@@ -12,6 +11,7 @@ import ./names { Spelling, Wanted, blank_refusal }
 import ./people { consultant, partner }
 import ./projects { Details, add_architect, add_project, summary_of }
 import ../share/texts { Name }
+import ../support/dates { day }
 
 with scenarios
 
