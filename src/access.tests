@@ -5,15 +5,18 @@ import server/scenarios { TestClient, anonymous }
 import server/two_worlds
 import ../share/lead { Outcome }
 import ../share/practice { Practice }
+import ../support/accounts {
+  change_role, consultant, disable, id_of, invited, partner, withdraw_invitation,
+}
 import ../support/dates { milestone }
+import ../support/scenes { play }
+import ./account
+import ./architects
 import ./history { call_on, correct }
 import ./latest_word { call_with_word, not_yet, record_word, withdraw_word }
 import ./leads { Firm, assign_lead, close_lead, firm_with_a_lead, reopen_lead, seen_lead }
-import ./main { play }
-import ./people { change_role, consultant, disable, id_of, invited, partner, withdraw_invitation }
+import ./people
 import ./projects { Details, add_architect, add_project, delete_project, record_actual }
-import ./architects
-import ./account
 
 // This finds each export by itself, and fails if a visitor or someone who has left can use one, or
 // if a consultant can use one that isn't listed below. The firm shares one book, so nothing keeps

@@ -1,8 +1,8 @@
 import test_tabs { css }
 import server/scenarios { wait }
+import ../support/accounts { consultant, partner }
 import ../support/dates { milestone }
-import ./main { play }
-import ./people { consultant, partner }
+import ../support/scenes { play }
 import ./projects { add_architect, add_project, placement }
 
 with scenarios

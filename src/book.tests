@@ -1,21 +1,20 @@
 // Runs generated steps on the real server and on a plain model of NOTES.md, and compares them after
 // each one. The model shares no code with the server, and counts days from March 1, 2027.
 import calls { Edit }
-import server/scenarios { TestClient, kill, start, wait }
+import server/scenarios { TestClient }
 import ../share/lead { Outcome, Outreach }
 import ../share/tally { Approach, Tally }
 import ../share/timing { Milestone, MilestoneKind, Stage, days_between }
+import ../support/accounts { disable, enable, id_of, invited, partner, signed_in }
 import ../support/dates { day_at, text_or_blank }
-import ./account { signed_in }
+import ../support/scenes { days_later, play }
+import ./call_list
 import ./history { correct }
 import ./latest_word { Report, call_with_word, edit_details, record_word, withdraw_word }
 import ./leads { assign_lead, close_lead, reopen_lead }
-import ./main { play }
-import ./people { disable, enable, id_of, invited, partner }
 import ./projects { Details, add_architect, add_project, delete_project, record_actual }
 import ./results { Group }
 import ./search { Source }
-import ./call_list
 
 type Who = pat | ann | bo
 type Studio = holt | vega
@@ -407,9 +406,7 @@ test "the server agrees with a plain model of the book" (plans: [Plan; 3], steps
           }
         }
         :restart_next_day => {
-          kill()
-          wait(24h)
-          start([])
+          days_later(1)
           model.today += 1
         }
       }

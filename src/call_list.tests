@@ -1,10 +1,10 @@
 import test_tabs { css }
 import server/scenarios { TestClient, becomes_true, wait }
+import ../support/accounts { disable, invited, partner }
 import ../support/dates { milestone }
+import ../support/scenes { play }
 import ./history { call_on, correct }
 import ./leads { Firm, assign_lead, close_lead, firm_with_a_lead }
-import ./main { play }
-import ./people { disable, invited, partner }
 import ./projects { add_architect, add_project, placement, record_actual, summary_of }
 import ./results
 

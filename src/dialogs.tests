@@ -1,10 +1,10 @@
 // What closes a dialog that has fields, and what doesn't.
 import test_tabs { BrowserTab, css, role }
 import server/scenarios { becomes_true }
+import ../support/accounts { disable }
+import ../support/scenes { play }
 import ./history { call_on }
 import ./leads { Firm, firm_with_a_lead }
-import ./main { play }
-import ./people { disable }
 import ./projects { summary_of }
 
 with scenarios, test_tabs

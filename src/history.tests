@@ -2,10 +2,10 @@ import tasks
 import test_tabs { css }
 import server/scenarios { TestClient, wait }
 import ../share/lead { Outreach }
+import ../support/accounts { consultant, invited, partner }
 import ../support/dates { day, day_at, day_or_none, milestone, text_or_blank }
+import ../support/scenes { play }
 import ./leads { Firm, assign_lead, close_lead, firm_with_a_lead }
-import ./main { play }
-import ./people { consultant, invited, partner }
 import ./projects { add_architect, add_project, summary_of }
 import ./results
 

@@ -1,15 +1,14 @@
 import calls { Edit }
 import tasks
 import test_tabs { css }
-import server/scenarios { TestClient, kill, start, wait }
+import server/scenarios { TestClient, wait }
 import ../share/timing { Stage, TrackRecord }
+import ../support/accounts { consultant, signed_in }
 import ../support/dates { day, day_or_none, milestone }
-import ./account { signed_in }
+import ../support/scenes { days_later, play, play_with }
 import ./call_list { add_library, firm_with_a_lapsed_lead }
 import ./history { call_on }
 import ./leads { Firm, close_lead, firm_with_a_lead, reopen_lead }
-import ./main { play, play_with }
-import ./people { consultant }
 import ./projects { Details, add_architect, add_project, placement, record_actual, summary_of }
 
 with scenarios
@@ -43,14 +42,6 @@ pub fn edit_details(client: TestClient, id: Str, change: fn(edit Details)) {
   var typed = copy was
   change(edit typed)
   _ = client.send(Server.projects.update(id, Edit.of(was, typed)))
-}
-
-// Returns Ann, who has signed in again.
-fn days_later(days: Int) -> TestClient {
-  kill()
-  wait(24h * days)
-  start([])
-  signed_in("ann")
 }
 
 test "word moves just its own estimate, until it's withdrawn" {
@@ -98,9 +89,11 @@ test "a bare \"not yet\" lasts 30 days, and an actual date overrides it until th
     Firm { ann, hall, .. } = firm_with_a_lapsed_lead()
     record_word(ann, hall, :layout)
     expect outlook(ann, hall) == (:closing, "2027-03-31")
-    expect outlook(days_later(30), hall) == (:closing, "2027-03-31")
+    days_later(30)
+    expect outlook(signed_in("ann"), hall) == (:closing, "2027-03-31")
 
-    in_april = days_later(1)
+    days_later(1)
+    in_april = signed_in("ann")
     expect outlook(in_april, hall) == (:lapsed, "2027-03-31")
     record_word(in_april, hall, :layout)
     expect outlook(in_april, hall) == (:closing, "2027-05-01")
@@ -139,7 +132,8 @@ test "word on the funding leaves the layout's estimate where it is, but out of d
 
     // These are July 1, July 2, July 31 and August 1.
     for (days, stage) in [(122, Stage.early), (1, :opening), (29, :opening), (1, :needs_date)] {
-      expect outlook(days_later(days), theatre) == (stage, "2027-02-10")
+      days_later(days)
+      expect outlook(signed_in("ann"), theatre) == (stage, "2027-02-10")
     }
   })
 }
@@ -487,7 +481,8 @@ test "the call list goes by word, and says when it was last heard" with test_tab
     record_word(firm.ann, library, :layout, "2027-03-20")
     record_word(firm.ann, inn, :layout, "2027-12-01")
     record_word(firm.ann, barn, :funding, "2027-03-03")
-    ann = days_later(3)
+    days_later(3)
+    ann = signed_in("ann")
     record_word(ann, inn, :funding)
 
     tab = ann.open_tab("/?whose=everyone")

@@ -1,8 +1,9 @@
 import tasks
 import test_tabs { css }
 import server/scenarios { TestClient, becomes_true, wait }
-import ./main { play }
-import ./people { consultant, disable, id_of, invited, partner, withdraw_invitation }
+import ../support/accounts { consultant, disable, id_of, invited, partner, withdraw_invitation }
+import ../support/scenes { play }
+import ./people
 import ./projects { add_architect, add_project, summary_of }
 
 with scenarios

@@ -1,26 +1,11 @@
-// Scenes run the real main on a simulated network, disk and clock.
 import test_tabs { css }
 import server/scenarios { kill, start, wait }
+import ../support/accounts { consultant }
 import ../support/dates { day }
+import ../support/scenes { play }
 import ./history
 import ./leads { Firm, close_lead, firm_with_a_lead, seen_lead }
-import ./people { consultant }
 import ./projects { record_actual, summary_of }
-
-// Starts the server and runs a scene.
-pub fn play(scene: fn()) { play_with([], scene) }
-
-pub fn play_with(more_settings: [Str], files: [(Str, [u8])] = [], scene: fn()) {
-  settings: [Str] = [
-    "ADMIN_EMAIL=pat@example.com",
-    "ADMIN_PASSWORD=a-password",
-    "SMTP={scenarios.mail_relay_address("smtp")}",
-    "MAIL_FROM=app@example.com",
-    "SITE_URL=https://app.example",
-  ]
-
-  scenarios.run(main, settings: settings + more_settings, files: files, scene)
-}
 
 test "dates, leads, debriefs and history all last through a restart" with scenarios {
   play(() => {

@@ -4,10 +4,13 @@ import test_tabs
 import server/members
 import server/saved_state
 import server/scenarios { TestClient, checkpoint, start, wait }
-import ./main { play }
-import ./people { consultant, disable, id_of, invited, partner, withdraw_invitation }
+import ../support/accounts {
+  consultant, disable, id_of, invited, partner, signed_in, withdraw_invitation,
+}
+import ../support/scenes { play }
+import ./account
+import ./people
 import ./state { database }
-import ./account { signed_in }
 
 with scenarios
 

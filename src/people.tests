@@ -1,62 +1,17 @@
 import tasks
-import test_tabs { css, open_tab }
+import test_tabs { css }
 import server/scenarios { TestClient, anonymous, checkpoint, wait }
-import ./account { mailed_code, signed_in }
+import ../support/accounts {
+  accept, change_role, disable, enable, id_of, invited, mailed_code, partner, seen_rights,
+  send_invitation, signed_in,
+}
+import ../support/scenes { play }
 import ./history
 import ./leads { assign_lead }
-import ./main { play }
 import ./people
 import ./projects { add_architect, add_project, summary_of }
 import ./reset
 import ./roles { Role }
-
-pub fn partner() -> TestClient { signed_in("pat") }
-pub fn consultant(name: Str) -> TestClient { invited(name).0 }
-
-// Returns someone whom the partner has invited, and their account's id.
-pub fn invited(name: Str, role: Role = :consultant) -> (TestClient, Text) {
-  pat = partner()
-  accept(send_invitation(pat, name, role))
-  (signed_in(name), id_of(pat, name))
-}
-
-// Returns the code in the link that they're mailed.
-fn send_invitation(staff: TestClient, name: Str, role: Role = :consultant) -> Text {
-  since = checkpoint()
-  staff.send(Server.people.invite(name, "{name}@example.com", role))
-  mailed_code(name, since)
-}
-
-fn accept(code: Str) {
-  anonymous().send(Server.reset.set_password(code, "a-password"))
-}
-
-pub fn id_of(staff: TestClient, name: Str) -> Text {
-  everyone = staff.send(Server.people.list())
-  copy (everyone.first_where(it => it.email == "{name}@example.com") else panic("not listed")).id
-}
-
-fn seen_rights(staff: TestClient, id: Str) -> Seen<Rights> {
-  everyone = staff.send(Server.people.list())
-  person = everyone.first_where(it => it.id == id) else panic("not listed")
-  Seen.of(Rights { role: person.role, is_disabled: person.is_disabled, revision: person.revision })
-}
-
-pub fn change_role(staff: TestClient, id: Str, role: Role) {
-  staff.send(Server.people.set_role(id, seen_rights(staff, id), role))
-}
-
-pub fn disable(staff: TestClient, id: Str) {
-  staff.send(Server.people.set_disabled(id, seen_rights(staff, id), true))
-}
-
-pub fn enable(staff: TestClient, id: Str) {
-  staff.send(Server.people.set_disabled(id, seen_rights(staff, id), false))
-}
-
-pub fn withdraw_invitation(staff: TestClient, id: Str) {
-  staff.send(Server.people.withdraw(id, seen_rights(staff, id)))
-}
 
 test "a partner invites another, demotes them, and disables them" with scenarios, test_tabs {
   play(() => {

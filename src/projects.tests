@@ -1,17 +1,15 @@
 import test_tabs { BrowserTab, css }
 import server/scenarios { TestClient, becomes_true, wait }
 import ../share/practice { Practice }
+import ../support/accounts { consultant, partner }
 import ../support/dates { day, day_at, milestone, text_or_blank }
+import ../support/scenes { play, play_with }
 import ./architects
 import ./call_list { busy_firm }
 import ./history { call_on }
 import ./leads { Firm, close_lead, firm_with_a_lead }
-import ./main { play, play_with }
-import ./people { consultant, partner }
 
 with scenarios
-
-// Scenes start on March 1, 2027.
 
 pub fn add_architect(client: TestClient, name: Name) -> Text {
   client.send(Server.architects.add(Practice { name }))

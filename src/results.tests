@@ -1,10 +1,10 @@
 import test_tabs { css }
-import server/scenarios { TestClient, kill, start, wait }
+import server/scenarios { TestClient }
+import ../support/accounts { invited, partner }
 import ../support/dates { milestone }
+import ../support/scenes { days_later, play }
 import ./history { call_on }
 import ./leads { Firm, assign_lead, close_lead, firm_with_a_lead, reopen_lead }
-import ./main { play }
-import ./people { invited, partner }
 import ./projects { add_architect, add_project, placement }
 
 with scenarios
@@ -69,9 +69,7 @@ test "each year has the leads that were closed in it" with test_tabs {
   play(() => {
     Firm { ann, hall, .. } = firm_with_a_lead()
     close_lead(ann, hall, :won)
-    kill()
-    wait(24h * 310)
-    start([])
+    days_later(310)
     pat = partner()
     close_lead(pat, finished(pat, add_architect(pat, "Vega"), "Inn"), :lost)
 

@@ -1,15 +1,14 @@
 import test_tabs { BrowserTab, css }
-import server/scenarios { TestClient, becomes_true, checkpoint, move_clock, wait }
+import server/scenarios { TestClient, becomes_true, wait }
 import ../share/practice { Practice }
-import ../share/texts { Name, Note, Paragraph }
-import ../share/timing { days_between }
+import ../share/texts { Note, Paragraph }
+import ../support/accounts { consultant, partner }
 import ../support/dates { day }
+import ../support/scenes { play, play_with, set_today }
+import ./architects
 import ./history { correct }
 import ./leads { Firm, assign_lead, close_lead, firm_with_a_lead, reopen_lead }
-import ./main { play, play_with }
-import ./people { consultant, invited, partner }
 import ./projects { add_architect, add_project, delete_project, summary_of }
-import ./architects
 
 with scenarios
 
@@ -19,11 +18,6 @@ fn add_note(client: TestClient, id: Str, text: Note) {
 
 fn log_call(client: TestClient, id: Str, date: Str, text: Paragraph) {
   client.send(Server.history.log_call(id, day(date), text, none))
-}
-
-fn set_today(date: Str) {
-  today = time.date(Moment.checked_from_ms(checkpoint().at) else never)
-  move_clock(24h * days_between(today, day(date)))
 }
 
 fn found(client: TestClient, phrase: Phrase) -> List<Text> {

@@ -4,10 +4,10 @@ import test_tabs { BrowserTab, css }
 import time { Date }
 import server/scenarios
 import ../share/timing { Milestone, days_between }
+import ../support/accounts { id_of, invited, partner }
 import ../support/dates { day, milestone }
+import ../support/scenes { play }
 import ./leads { assign_lead }
-import ./main { play }
-import ./people { id_of, invited, partner }
 import ./projects { add_architect, add_project, placement }
 
 with scenarios, test_tabs

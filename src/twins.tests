@@ -4,14 +4,15 @@ import tasks
 import test_tabs { css }
 import server/scenarios { TestClient }
 import ../share/practice { Practice }
+import ../share/texts { Name }
+import ../support/accounts { consultant, partner }
+import ../support/dates { day }
+import ../support/scenes { play, play_with }
 import ./architects
 import ./latest_word { edit_details }
-import ./main { play, play_with }
 import ./names { Spelling, Wanted, blank_refusal }
-import ./people { consultant, partner }
+import ./people
 import ./projects { Details, add_architect, add_project, summary_of }
-import ../share/texts { Name }
-import ../support/dates { day }
 
 with scenarios
 

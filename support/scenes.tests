@@ -1,0 +1,34 @@
+// Scenes run the real main on a simulated network, disk and clock. They start on March 1, 2027.
+import time
+import server/scenarios { checkpoint, kill, move_clock, start, wait }
+import ../share/timing { days_between }
+import ../src/main
+import ./dates { day }
+
+// Starts the server and runs a scene.
+pub fn play(scene: fn()) { play_with([], scene) }
+
+pub fn play_with(more_settings: [Str], files: [(Str, [u8])] = [], scene: fn()) {
+  settings: [Str] = [
+    "ADMIN_EMAIL=pat@example.com",
+    "ADMIN_PASSWORD=a-password",
+    "SMTP={scenarios.mail_relay_address("smtp")}",
+    "MAIL_FROM=app@example.com",
+    "SITE_URL=https://app.example",
+  ]
+
+  scenarios.run(main.main, settings: settings + more_settings, files: files, scene)
+}
+
+// Stops the server, and starts it again after this long. Nobody's session lasts for 30 days.
+pub fn days_later(days: Int) {
+  kill()
+  wait(24h * days)
+  start([])
+}
+
+// Sets the clock, forward or back, while the server keeps running.
+pub fn set_today(date: Str) {
+  today = time.date(Moment.checked_from_ms(checkpoint().at) else never)
+  move_clock(24h * days_between(today, day(date)))
+}
