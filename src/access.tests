@@ -1,4 +1,4 @@
-import calls { Edit, Seen }
+import calls { Seen }
 import server/access_test { Customer }
 import server/request_search
 import server/scenarios { TestClient, anonymous }
@@ -10,13 +10,14 @@ import ../support/accounts {
 }
 import ../support/dates { milestone }
 import ../support/scenes { play }
+import ../support/steps {
+  add_architect, add_project, assign_lead, close_lead, correct_call, delete_project, edit_details,
+  log_call, not_yet, record_actual, record_word, reopen_lead, seen_lead, withdraw_word,
+}
 import ./account
 import ./architects
-import ./history { call_on, correct }
-import ./latest_word { call_with_word, not_yet, record_word, withdraw_word }
-import ./leads { Firm, assign_lead, close_lead, firm_with_a_lead, reopen_lead, seen_lead }
+import ./leads { Firm, firm_with_a_lead }
 import ./people
-import ./projects { Details, add_architect, add_project, delete_project, record_actual }
 
 // This finds each export by itself, and fails if a visitor or someone who has left can use one, or
 // if a consultant can use one that isn't listed below. The firm shares one book, so nothing keeps
@@ -70,7 +71,7 @@ test "nothing that a colleague reads or does tells them what a debrief says" wit
 fn record_a_project(outsider: TestClient) {
   school = add_project(outsider, add_architect(outsider, "Vega"), "School")
   assign_lead(partner(), school, outsider.send(Server.account.me()).id)
-  call_with_word(outsider, school, not_yet(), not_yet("2027-08-01"))
+  log_call(outsider, school, "2027-02-25", funding: not_yet(), layout: not_yet("2027-08-01"))
   record_actual(outsider, school, :funding, "2027-02-10")
   record_word(outsider, school, :layout, "2027-07-01")
   withdraw_word(outsider, school, :layout)
@@ -123,10 +124,10 @@ fn work_on_leads(name: Str, user: TestClient, user_id: Text, pat: TestClient) {
   withdraw_word(user, hall, :layout)
   school = add_project(user, studio, "{name} school")
   assign_lead(pat, school, user_id)
-  call_with_word(user, school, not_yet(), not_yet("2027-08-01"))
+  log_call(user, school, "2027-02-25", funding: not_yet(), layout: not_yet("2027-08-01"))
   for id in [hall, copy inn] { assign_lead(pat, id, user_id) }
-  call_on(user, inn, "2027-02-01", again: "2027-03-08")
-  correct(user, inn, 0, from: "2027-02-01", to: "2027-02-02")
+  log_call(user, inn, "2027-02-01", again: "2027-03-08")
+  correct_call(user, inn, 0, from: "2027-02-01", to: "2027-02-02")
   for outcome in [Outcome.lost, Outcome.too_late] {
     close_lead(user, inn, outcome)
     reopen_lead(pat, inn)
@@ -141,8 +142,7 @@ fn undo_mistakes(name: Str, user: TestClient, pat: TestClient) {
   barn = add_project(user, studio, "{name} barn")
   record_actual(user, barn, :funding, "2027-02-05")
   record_actual(user, barn, :layout, "2027-02-25")
-  was = user.send(Server.projects.one(barn)).details
-  _ = user.send(Server.projects.update(barn, Edit.of(was, Details { ..was, place: "Leeds" })))
+  edit_details(user, barn, it => { it.place = "Leeds" })
   delete_project(pat, barn)
   pat.send(Server.architects.delete(studio, Seen.of(mistake)))
 

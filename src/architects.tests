@@ -3,7 +3,8 @@ import server/scenarios { wait }
 import ../support/accounts { consultant, partner }
 import ../support/dates { milestone }
 import ../support/scenes { play }
-import ./projects { add_architect, add_project, placement }
+import ../support/steps { add_architect, add_project }
+import ./projects { placement }
 
 with scenarios
 

@@ -1,6 +1,6 @@
 // Runs generated steps on the real server and on a plain model of NOTES.md, and compares them after
 // each one. The model shares no code with the server, and counts days from March 1, 2027.
-import calls { Edit }
+import calls
 import server/scenarios { TestClient }
 import ../share/lead { Outcome, Outreach }
 import ../share/tally { Approach, Tally }
@@ -8,11 +8,13 @@ import ../share/timing { Milestone, MilestoneKind, Stage, days_between }
 import ../support/accounts { disable, enable, id_of, invited, partner, signed_in }
 import ../support/dates { day_at, text_or_blank }
 import ../support/scenes { days_later, play }
+import ../support/steps {
+  add_architect, add_note, add_project, assign_lead, close_lead, correct_call, delete_project,
+  edit_details, log_call, move_project, record_actual, record_word, reopen_lead, withdraw_word,
+}
 import ./call_list
-import ./history { correct }
-import ./latest_word { Report, call_with_word, edit_details, record_word, withdraw_word }
-import ./leads { assign_lead, close_lead, reopen_lead }
-import ./projects { Details, add_architect, add_project, delete_project, record_actual }
+import ./latest_word { Report }
+import ./projects
 import ./results { Group }
 import ./search { Source }
 
@@ -267,19 +269,22 @@ fn Office.send(self, who: Who, row: Row, deed: Deed) {
     :hear(kind, said) =>
       record_word(client, id, kind, text_or_blank(said.revised.map(on => day_at(on))))
     :withdraw(kind) => withdraw_word(client, id, kind)
-    :call_and_hear(funding, layout) =>
-      call_with_word(client, id, funding.map(report_of), layout.map(report_of))
-    :move(studio) => {
-      was = client.send(Server.projects.one(id)).details
-      moved = Details { ..was, architect_id: @studios[Int(studio)] }
-      _ = client.send(Server.projects.update(id, Edit.of(was, moved)))
-    }
-    :assign(to) => assign_lead(client, id, to.map(it => @people[Int(it)]))
-    :call(on, gap) => client.send(
-      Server.history.log_call(id, day_at(on), row.next_text(), gap.map(days => day_at(on + days)))
+    :call_and_hear(funding, layout) => log_call(
+      client,
+      id,
+      "{day_at(-4)}",
+      funding: funding.map(report_of),
+      layout: layout.map(report_of),
     )
-    :correct(call, on) => correct(client, id, call, "{day_at(row.calls[call].on)}", "{day_at(on)}")
-    :note => client.send(Server.history.add_note(id, row.next_text()))
+    :move(studio) => move_project(client, id, @studios[Int(studio)])
+    :assign(to) => assign_lead(client, id, to.map(it => @people[Int(it)]))
+    :call(on, gap) => {
+      again = text_or_blank(gap.map(days => day_at(on + days)))
+      log_call(client, id, "{day_at(on)}", row.next_text(), again)
+    }
+    :correct(call, on) =>
+      correct_call(client, id, call, "{day_at(row.calls[call].on)}", "{day_at(on)}")
+    :note => add_note(client, id, row.next_text())
     :close(outcome) => close_lead(client, id, outcome, "Why it was {outcome.name}")
     :reopen => reopen_lead(client, id)
     :delete => delete_project(client, id)

@@ -3,9 +3,12 @@ import server/scenarios { TestClient, becomes_true, wait }
 import ../support/accounts { disable, invited, partner }
 import ../support/dates { milestone }
 import ../support/scenes { play }
-import ./history { call_on, correct }
-import ./leads { Firm, assign_lead, close_lead, firm_with_a_lead }
-import ./projects { add_architect, add_project, placement, record_actual, summary_of }
+import ../support/steps {
+  add_architect, add_project, assign_lead, close_lead, correct_call, log_call, record_actual,
+  summary_of,
+}
+import ./leads { Firm, firm_with_a_lead }
+import ./projects { placement }
 import ./results
 
 with scenarios
@@ -32,8 +35,8 @@ pub fn busy_firm() -> TestClient {
   arena = add_project(ann, vega, "Arena")
   for id in [copy barn, copy court, gallery, copy arena] { assign_lead(pat, id, ann_id) }
   close_lead(ann, arena, :won)
-  call_on(ann, barn, "2027-02-10", again: "2027-02-26")
-  call_on(ann, court, "2027-02-19")
+  log_call(ann, barn, "2027-02-10", again: "2027-02-26")
+  log_call(ann, court, "2027-02-19")
   ann
 }
 
@@ -127,7 +130,7 @@ test "a lead that was called stays on the list when its consultant leaves after 
     with test_tabs {
   play(() => {
     Firm { pat, ann, ann_id, hall } = firm_with_a_lead()
-    call_on(ann, hall, "2027-02-20", again: "2027-03-03")
+    log_call(ann, hall, "2027-02-20", again: "2027-03-03")
     record_actual(ann, hall, :layout, "2027-02-25")
     disable(pat, ann_id)
     tab = pat.open_tab("/?whose=unassigned")
@@ -152,7 +155,7 @@ test "on the last day of a window, a call-back that was agreed for today is due"
   play(() => {
     pat = partner()
     hall = add_project(pat, add_architect(pat, "Holt"), "Hall", layout: milestone("2027-03-01"))
-    call_on(pat, hall, "2027-02-20", again: "2027-03-01")
+    log_call(pat, hall, "2027-02-20", again: "2027-03-01")
     tab = pat.open_tab("/")
     expect tab.texts(css(".countdown, .due")) == ["May close today", "Call back today"]
     expect tab.texts(css(".stats dd")) == ["1", "0", "0", "0", "1"]
@@ -241,12 +244,12 @@ test "while its layout needs a new date, a first call is in the window from the 
   play(() => {
     firm = firm_with_a_lapsed_lead()
     (pat, library) = (firm.pat, add_library(firm))
-    call_on(pat, library, "2027-02-25")
+    log_call(pat, library, "2027-02-25")
     close_lead(pat, library, :won)
     expect pat.send(Server.results.get(none)).leads.map(it => it.approach) == [:in_window]
-    correct(pat, library, 0, from: "2027-02-25", to: "2027-02-19")
+    correct_call(pat, library, 0, from: "2027-02-25", to: "2027-02-19")
     expect pat.send(Server.results.get(none)).leads.map(it => it.approach) == [:before_window]
-    correct(pat, library, 0, from: "2027-02-19", to: "2027-02-20")
+    correct_call(pat, library, 0, from: "2027-02-19", to: "2027-02-20")
     expect pat.send(Server.results.get(none)).leads.map(it => it.approach) == [:in_window]
 
     // A layout that was really fixed before the funding left no window.

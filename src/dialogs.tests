@@ -3,9 +3,8 @@ import test_tabs { BrowserTab, css, role }
 import server/scenarios { becomes_true }
 import ../support/accounts { disable }
 import ../support/scenes { play }
-import ./history { call_on }
+import ../support/steps { log_call, summary_of }
 import ./leads { Firm, firm_with_a_lead }
-import ./projects { summary_of }
 
 with scenarios, test_tabs
 
@@ -65,7 +64,7 @@ table Asking      | button: Str                                   | field: Str  
 
 fn open_screen(asking: Asking) -> BrowserTab {
   Firm { pat, hall, .. } = firm_with_a_lead()
-  call_on(pat, hall, "2027-02-20")
+  log_call(pat, hall, "2027-02-20")
   pat.open_tab(match asking {
     :call | :correction | :closing | :actual_date | :word => "/projects/{hall}"
     :new_architect => "/architects"

@@ -3,45 +3,34 @@ import test_tabs { css }
 import server/scenarios { TestClient, wait }
 import ../share/lead { Outreach }
 import ../support/accounts { consultant, invited, partner }
-import ../support/dates { day, day_at, day_or_none, milestone, text_or_blank }
+import ../support/dates { day, day_at, milestone, text_or_blank }
 import ../support/scenes { play }
-import ./leads { Firm, assign_lead, close_lead, firm_with_a_lead }
-import ./projects { add_architect, add_project, summary_of }
+import ../support/steps {
+  add_architect, add_note, add_project, assign_lead, call_ids, close_lead, correct_call, log_call,
+  summary_of,
+}
+import ./leads { Firm, firm_with_a_lead }
 import ./results
+import ./projects
 
 with scenarios
-
-pub fn call_on(client: TestClient, id: Str, date: Str, again: Str = "") {
-  client.send(Server.history.log_call(id, day(date), "", day_or_none(again)))
-}
-
-// These are in the order that they were logged.
-fn call_ids(client: TestClient, id: Str) -> List<Text> {
-  entries = client.send(Server.history.list(id))
-  entries.filter(it => it.happening is :called(..)).map(it => copy it.id).reversed()
-}
-
-pub fn correct(client: TestClient, id: Str, position: Int, from: Str, to: Str) {
-  call_id = call_ids(client, id)[position]
-  client.send(Server.history.correct_call(id, call_id, Seen.of(day(from)), day(to)))
-}
 
 test "anyone adds a note, but only the assigned consultant or a partner logs a call" {
   play(() => {
     (Firm { pat, ann, hall, .. }, bo) = (firm_with_a_lead(), consultant("bo"))
-    bo.send(Server.history.add_note(hall, "I hear the budget has grown."))
-    expect call_on(bo, hall, "2027-03-01") fails e and e.kind is :forbidden
-    call_on(each(copy ann, copy pat), hall, "2027-03-01")
+    add_note(bo, hall, "I hear the budget has grown.")
+    expect log_call(bo, hall, "2027-03-01") fails e and e.kind is :forbidden
+    log_call(each(copy ann, copy pat), hall, "2027-03-01")
     close_lead(ann, hall, :won)
-    expect call_on(ann, hall, "2027-03-01") fails e and e.message == "This lead has been closed."
+    expect log_call(ann, hall, "2027-03-01") fails e and e.message == "This lead has been closed."
   })
 }
 
 test "a call can't be in the future, or its follow-up before it" {
   play(() => {
     Firm { ann, hall, .. } = firm_with_a_lead()
-    expect call_on(ann, hall, "2027-03-02") fails e and e.message == "That day hasn't come yet."
-    expect call_on(ann, hall, "2027-03-01", again: "2027-03-01") fails e
+    expect log_call(ann, hall, "2027-03-02") fails e and e.message == "That day hasn't come yet."
+    expect log_call(ann, hall, "2027-03-01", again: "2027-03-01") fails e
       and e.message == "Choose a day after this call."
     expect summary_of(ann, hall).outreach is none
   })
@@ -50,12 +39,12 @@ test "a call can't be in the future, or its follow-up before it" {
 test "the latest call sets the follow-up, whichever is logged last" {
   play(() => {
     Firm { ann, hall, .. } = firm_with_a_lead()
-    call_on(ann, hall, "2027-02-20", again: "2027-03-10")
-    call_on(ann, hall, "2027-02-05", again: "2027-02-19")
+    log_call(ann, hall, "2027-02-20", again: "2027-03-10")
+    log_call(ann, hall, "2027-02-05", again: "2027-02-19")
     expect summary_of(ann, hall).outreach
       == Outreach { first: day("2027-02-05"), last: day("2027-02-20"), again: day("2027-03-10") }
 
-    call_on(ann, hall, "2027-03-01")
+    log_call(ann, hall, "2027-03-01")
     expect summary_of(ann, hall).outreach
       == Outreach { first: day("2027-02-05"), last: day("2027-03-01"), again: none }
   })
@@ -65,24 +54,24 @@ test "the latest call sets the follow-up, whichever is logged last" {
 
 fn firm_with_two_calls() -> Firm {
   firm = firm_with_a_lead()
-  call_on(firm.ann, firm.hall, "2027-02-10", again: "2027-02-26")
-  call_on(firm.ann, firm.hall, "2027-02-20", again: "2027-03-15")
+  log_call(firm.ann, firm.hall, "2027-02-10", again: "2027-02-26")
+  log_call(firm.ann, firm.hall, "2027-02-20", again: "2027-03-15")
   firm
 }
 
 test "a lead goes by the corrected days, and of two calls on one day by the later one" {
   play(() => {
     Firm { ann, hall, .. } = firm_with_two_calls()
-    correct(ann, hall, 1, from: "2027-02-20", to: "2027-02-05")
+    correct_call(ann, hall, 1, from: "2027-02-20", to: "2027-02-05")
     expect summary_of(ann, hall).outreach
       == Outreach { first: day("2027-02-05"), last: day("2027-02-10"), again: day("2027-02-26") }
 
-    correct(ann, hall, 1, from: "2027-02-05", to: "2027-02-10")
+    correct_call(ann, hall, 1, from: "2027-02-05", to: "2027-02-10")
     expect summary_of(ann, hall).outreach
       == Outreach { first: day("2027-02-10"), last: day("2027-02-10"), again: day("2027-03-15") }
 
     // A new call doesn't bring back the days as they were logged.
-    call_on(ann, hall, "2027-02-15")
+    log_call(ann, hall, "2027-02-15")
     expect summary_of(ann, hall).outreach
       == Outreach { first: day("2027-02-10"), last: day("2027-02-15"), again: none }
   })
@@ -92,17 +81,18 @@ test "a correction that's refused, or that changes nothing, saves nothing" {
   play(() => {
     (Firm { ann, hall, .. }, bo) = (firm_with_two_calls(), consultant("bo"))
     before = (summary_of(ann, hall), ann.send(Server.history.list(hall)))
-    expect correct(ann, hall, 1, from: "2027-02-20", to: "2027-03-02") fails e
+    expect correct_call(ann, hall, 1, from: "2027-02-20", to: "2027-03-02") fails e
       and e.message == "That day hasn't come yet."
-    expect correct(ann, hall, 0, from: "2027-02-10", to: "2027-02-26") fails e
+    expect correct_call(ann, hall, 0, from: "2027-02-10", to: "2027-02-26") fails e
       and e.message == "Choose a day before this call's call-back."
     for position, from in ["2027-02-10", "2027-02-20"] {
-      expect correct(bo, hall, position, from, to: "2027-02-01") fails e and e.kind is :forbidden
+      expect correct_call(bo, hall, position, from, to: "2027-02-01") fails e
+        and e.kind is :forbidden
     }
 
-    expect correct(ann, hall, 1, from: "2027-02-19", to: "2027-02-18") fails e
+    expect correct_call(ann, hall, 1, from: "2027-02-19", to: "2027-02-18") fails e
       and e.code == "changed_elsewhere"
-    correct(ann, hall, 1, from: "2027-02-20", to: "2027-02-20")
+    correct_call(ann, hall, 1, from: "2027-02-20", to: "2027-02-20")
     expect (summary_of(ann, hall), ann.send(Server.history.list(hall))) == before
   })
 }
@@ -178,12 +168,12 @@ test "a partner corrects a call's day on a closed lead, and the results follow" 
     hall =
       add_project(ann, add_architect(ann, "Holt"), "Hall", milestone("2027-01-20", "2027-01-20"))
     assign_lead(pat, hall, ann_id)
-    call_on(ann, hall, "2026-02-10")
+    log_call(ann, hall, "2026-02-10")
     close_lead(ann, hall, :lost, "Too dear.")
     expect pat.send(Server.results.get(none)).leads.map(it => it.approach) == [:before_window]
     expect not ann.open_tab("/projects/{hall}")
       .is_visible("Correct the day of the call on Feb 10, 2026")
-    expect correct(ann, hall, 0, from: "2026-02-10", to: "2027-02-10") fails e
+    expect correct_call(ann, hall, 0, from: "2026-02-10", to: "2027-02-10") fails e
       and e.message == "This lead has been closed."
     lead = summary_of(ann, hall).lead
 
@@ -235,7 +225,7 @@ test "someone who corrects a call that a colleague has just corrected is stopped
     office = pat.open_tab("/projects/{hall}")
     office.click("Correct the day of the call on Feb 20, 2027")
     office.type("Called on", "2027-02-18")
-    correct(ann, hall, 1, from: "2027-02-20", to: "2027-02-19")
+    correct_call(ann, hall, 1, from: "2027-02-20", to: "2027-02-19")
     wait(each(0s, 5s))
     office.click("Save day")
     expect office.has_text(css("dialog"), "has changed since")
@@ -248,7 +238,7 @@ test "someone who corrects a call that a colleague has just corrected is stopped
 test "a call keeps the agreed call-back, unless the caller changes or clears it" with test_tabs {
   play(() => {
     Firm { ann, hall, .. } = firm_with_a_lead()
-    call_on(ann, hall, "2027-02-25", again: "2027-03-24")
+    log_call(ann, hall, "2027-02-25", again: "2027-03-24")
     tab = ann.open_tab("/projects/{hall}")
     tab.click("Log a call")
     tab.type("What did they say?", "No answer.")
@@ -267,7 +257,7 @@ test "a call keeps the agreed call-back, unless the caller changes or clears it"
 test "a call-back that's due isn't offered again" with test_tabs {
   play(() => {
     Firm { ann, hall, .. } = firm_with_a_lead()
-    call_on(ann, hall, "2027-02-25", again: each("2027-03-01", "2027-02-27"))
+    log_call(ann, hall, "2027-02-25", again: each("2027-03-01", "2027-02-27"))
     tab = ann.open_tab("/projects/{hall}")
     tab.click("Log a call")
     expect tab.value("Call again on") == "" and tab.texts(css("dialog small")) == ["Optional."]
@@ -279,7 +269,7 @@ test "a call-back that's due isn't offered again" with test_tabs {
 test "the form names the agreed call-back, which an earlier call doesn't clear" with test_tabs {
   play(() => {
     Firm { ann, hall, .. } = firm_with_a_lead()
-    call_on(ann, hall, "2027-02-25", again: "2027-03-24")
+    log_call(ann, hall, "2027-02-25", again: "2027-03-24")
     tab = ann.open_tab("/projects/{hall}")
     tab.click("Log a call")
     expect tab.value("Call again on") == "2027-03-24"
@@ -299,7 +289,7 @@ data PastCall { ago: DaysAgo, again: DaysLater? }
 
 fn log_past(client: TestClient, id: Str, call: PastCall) {
   again = call.again.map(later => day_at(later - call.ago))
-  call_on(client, id, "{day_at(-call.ago)}", again: text_or_blank(again))
+  log_call(client, id, "{day_at(-call.ago)}", again: text_or_blank(again))
 }
 
 fn call_back_to_come(client: TestClient, id: Str) -> Day? {

@@ -4,44 +4,23 @@ import test_tabs { css }
 import server/scenarios { TestClient, wait }
 import ../share/timing { Stage, TrackRecord }
 import ../support/accounts { consultant, signed_in }
-import ../support/dates { day, day_or_none, milestone }
+import ../support/dates { day, milestone }
 import ../support/scenes { days_later, play, play_with }
+import ../support/steps {
+  add_architect, add_project, close_lead, edit_details, log_call, not_yet, record_actual,
+  record_word, reopen_lead, seen_progress, summary_of, withdraw_word,
+}
 import ./call_list { add_library, firm_with_a_lapsed_lead }
-import ./history { call_on }
-import ./leads { Firm, close_lead, firm_with_a_lead, reopen_lead }
-import ./projects { Details, add_architect, add_project, placement, record_actual, summary_of }
+import ./history
+import ./leads { Firm, firm_with_a_lead }
+import ./projects { placement }
 
 with scenarios
-
-pub fn seen_progress(client: TestClient, id: Str, kind: MilestoneKind) -> Seen<Progress> {
-  project = summary_of(client, id)
-  Seen.of(Progress { dates: project.schedule.milestone(kind), word: project.word.about(kind) })
-}
-
-// A blank date stands for "not yet" alone.
-pub fn not_yet(revised: Str = "") -> Report { Report { revised: day_or_none(revised) } }
-
-pub fn record_word(client: TestClient, id: Str, kind: MilestoneKind, revised: Str = "") {
-  client.send(
-    Server.latest_word.record(id, kind, seen_progress(client, id, kind), not_yet(revised))
-  )
-}
-
-pub fn withdraw_word(client: TestClient, id: Str, kind: MilestoneKind) {
-  client.send(Server.latest_word.withdraw(id, kind, seen_progress(client, id, kind)))
-}
 
 // The project's stage, and its layout's best date.
 fn outlook(client: TestClient, id: Str) -> (Stage, Text) {
   forecast = summary_of(client, id).forecast
   (forecast.stage, "{forecast.closes.day}")
-}
-
-pub fn edit_details(client: TestClient, id: Str, change: fn(edit Details)) {
-  was = client.send(Server.projects.one(id)).details
-  var typed = copy was
-  change(edit typed)
-  _ = client.send(Server.projects.update(id, Edit.of(was, typed)))
 }
 
 test "word moves just its own estimate, until it's withdrawn" {
@@ -109,7 +88,7 @@ test "word gives a new date to a project that needs one, whether or not its lead
   play(() => {
     firm = firm_with_a_lapsed_lead()
     (pat, library) = (firm.pat, add_library(firm))
-    call_on(pat, library, "2027-02-19")
+    log_call(pat, library, "2027-02-19")
     close_lead(pat, library, :lost)
     if each(true, false) { reopen_lead(pat, library) }
     expect outlook(pat, library) == (:needs_date, "2026-11-10")
@@ -211,34 +190,21 @@ test "of two people's word on a milestone at the same moment, exactly one stands
 
 // ## With a call
 
-// Logs a call for February 25.
-pub fn call_with_word(
-  client: TestClient,
-  id: Str,
-  funding: Report? = none,
-  layout: Report? = none,
-) {
-  seen = MilestoneKind.all.map(kind => Seen.of(some(seen_progress(client, id, kind).value)))
-  client.send(
-    Server.history.log_call(id, day("2027-02-25"), "", none, funding, seen[0], layout, seen[1])
-  )
-}
-
 test "a call and its word are saved together, or not at all" {
   play(() => {
     (Firm { ann, ann_id, hall, .. }, bo) = (firm_with_a_lapsed_lead(), consultant("bo"))
     (before, june) = (ann.send(Server.projects.one(hall)), not_yet("2027-06-01"))
-    expect call_with_word(ann, hall, layout: not_yet("2027-03-01")) fails e
+    expect log_call(ann, hall, "2027-02-25", layout: not_yet("2027-03-01")) fails e
       and e.message == "Choose a day after today."
-    expect call_with_word(ann, hall, funding: not_yet(), layout: june) fails e
+    expect log_call(ann, hall, "2027-02-25", funding: not_yet(), layout: june) fails e
       and e.message == "The funding already has an actual date."
-    expect call_with_word(bo, hall, layout: june) fails e and e.kind is :forbidden
+    expect log_call(bo, hall, "2027-02-25", layout: june) fails e and e.kind is :forbidden
     expect ann.send(
       Server.history.log_call(hall, day("2027-02-25"), "", none, layout: june)
     ) fails e and e.code == "changed_elsewhere"
     expect ann.send(Server.projects.one(hall)) == before
 
-    call_with_word(ann, hall, layout: june)
+    log_call(ann, hall, "2027-02-25", layout: june)
     expect summary_of(ann, hall).outreach?.last == day("2027-02-25")
     expect summary_of(ann, hall).word.layout
       == Word { day: day("2027-03-01"), revised: day("2027-06-01"), author_id: ann_id }
@@ -249,8 +215,13 @@ test "word on the funding isn't saved if the same call's word on the layout is r
   play(() => {
     Firm { ann, hall, .. } = firm_with_a_lead()
     before = ann.send(Server.projects.one(hall))
-    expect call_with_word(ann, hall, not_yet("2027-04-01"), not_yet("2027-02-27")) fails e
-      and e.field == "revised_layout"
+    expect log_call(
+      ann,
+      hall,
+      "2027-02-25",
+      funding: not_yet("2027-04-01"),
+      layout: not_yet("2027-02-27"),
+    ) fails e and e.field == "revised_layout"
     expect ann.send(Server.projects.one(hall)) == before
   })
 }

@@ -3,24 +3,13 @@ import test_tabs { css }
 import server/scenarios { TestClient, becomes_true, wait }
 import ../support/accounts { consultant, disable, id_of, invited, partner, withdraw_invitation }
 import ../support/scenes { play }
+import ../support/steps {
+  add_architect, add_project, assign_lead, close_lead, reopen_lead, seen_lead, summary_of,
+}
 import ./people
-import ./projects { add_architect, add_project, summary_of }
+import ./projects
 
 with scenarios
-
-pub fn seen_lead(client: TestClient, id: Str) -> Seen<Lead> { Seen.of(summary_of(client, id).lead) }
-
-pub fn assign_lead(client: TestClient, id: Str, assignee_id: Text?) {
-  client.send(Server.leads.assign(id, seen_lead(client, id), assignee_id))
-}
-
-pub fn close_lead(client: TestClient, id: Str, outcome: Outcome, debrief: Paragraph = "") {
-  client.send(Server.leads.close(id, seen_lead(client, id), outcome, debrief))
-}
-
-pub fn reopen_lead(client: TestClient, id: Str) {
-  client.send(Server.leads.reopen(id, seen_lead(client, id)))
-}
 
 pub data Firm { pat: TestClient, ann: TestClient, ann_id: Text, hall: Text }
 

@@ -3,9 +3,10 @@ import server/scenarios { kill, start, wait }
 import ../support/accounts { consultant }
 import ../support/dates { day }
 import ../support/scenes { play }
+import ../support/steps { close_lead, record_actual, seen_lead, summary_of }
 import ./history
-import ./leads { Firm, close_lead, firm_with_a_lead, seen_lead }
-import ./projects { record_actual, summary_of }
+import ./leads { Firm, firm_with_a_lead }
+import ./projects
 
 test "dates, leads, debriefs and history all last through a restart" with scenarios {
   play(() => {

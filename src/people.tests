@@ -6,10 +6,9 @@ import ../support/accounts {
   send_invitation, signed_in,
 }
 import ../support/scenes { play }
+import ../support/steps { add_architect, add_project, assign_lead, summary_of }
 import ./history
-import ./leads { assign_lead }
 import ./people
-import ./projects { add_architect, add_project, summary_of }
 import ./reset
 import ./roles { Role }
 

@@ -1,48 +1,18 @@
 import test_tabs { BrowserTab, css }
-import server/scenarios { TestClient, becomes_true, wait }
+import server/scenarios { becomes_true, wait }
 import ../share/practice { Practice }
 import ../support/accounts { consultant, partner }
 import ../support/dates { day, day_at, milestone, text_or_blank }
 import ../support/scenes { play, play_with }
+import ../support/steps {
+  add_architect, add_note, add_project, close_lead, delete_project, log_call, move_project,
+  record_actual, seen_contents, summary_of,
+}
 import ./architects
 import ./call_list { busy_firm }
-import ./history { call_on }
-import ./leads { Firm, close_lead, firm_with_a_lead }
+import ./leads { Firm, firm_with_a_lead }
 
 with scenarios
-
-pub fn add_architect(client: TestClient, name: Name) -> Text {
-  client.send(Server.architects.add(Practice { name }))
-}
-
-pub fn add_project(
-  client: TestClient,
-  architect_id: Str,
-  name: Name,
-  funding: Milestone = milestone("2027-02-01"),
-  layout: Milestone = milestone("2027-06-01"),
-) -> Text {
-  details = Details { architect_id, name, schedule: Schedule { funding, layout } }
-  client.send(Server.projects.add(details))
-}
-
-pub fn summary_of(client: TestClient, id: Str) -> Summary {
-  client.send(Server.projects.one(id)).summary
-}
-
-pub fn record_actual(client: TestClient, id: Str, kind: MilestoneKind, date: Str) {
-  seen = Seen.of(summary_of(client, id).schedule.milestone(kind))
-  client.send(Server.projects.complete(id, kind, seen, day(date)))
-}
-
-fn seen_contents(client: TestClient, id: Str) -> Seen<Contents> {
-  ProjectPage { details, summary, history_size, .. } = client.send(Server.projects.one(id))
-  Seen.of(Contents { details, lead: summary.lead, history_size })
-}
-
-pub fn delete_project(client: TestClient, id: Str) {
-  client.send(Server.projects.delete(id, seen_contents(client, id)))
-}
 
 test "an actual date moves that architect's estimates, and nobody else's" {
   play(() => {
@@ -69,8 +39,7 @@ test "a project that's moved to another architect takes its delays along" {
     (holt, vega) = (add_architect(ann, "Holt"), add_architect(ann, "Vega"))
     hall = add_project(ann, holt, "Hall", funding: milestone("2027-01-01", "2027-01-31"))
     (school, clinic) = (add_project(ann, holt, "School"), add_project(ann, vega, "Clinic"))
-    was = ann.send(Server.projects.one(hall)).details
-    _ = ann.send(Server.projects.update(hall, Edit.of(was, Details { ..was, architect_id: vega })))
+    move_project(ann, hall, vega)
     expect summary_of(ann, school).record.typical_delay is none
     expect summary_of(ann, clinic).record.typical_delay == 30
   })
@@ -353,9 +322,9 @@ test "a call or a note that the partner hasn't seen isn't deleted with its proje
     office = pat.open_tab("/projects/{hall}")
     office.click("Delete project")
     if each(true, false) {
-      call_on(ann, hall, "2027-03-01")
+      log_call(ann, hall, "2027-03-01")
     } else {
-      ann.send(Server.history.add_note(hall, "This one is real."))
+      add_note(ann, hall, "This one is real.")
     }
 
     wait(5s)

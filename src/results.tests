@@ -3,9 +3,11 @@ import server/scenarios { TestClient }
 import ../support/accounts { invited, partner }
 import ../support/dates { milestone }
 import ../support/scenes { days_later, play }
-import ./history { call_on }
-import ./leads { Firm, assign_lead, close_lead, firm_with_a_lead, reopen_lead }
-import ./projects { add_architect, add_project, placement }
+import ../support/steps {
+  add_architect, add_project, assign_lead, close_lead, log_call, reopen_lead,
+}
+import ./leads { Firm, firm_with_a_lead }
+import ./projects { placement }
 
 with scenarios
 
@@ -29,8 +31,8 @@ test "the partner sees how the closed leads ended, by timing, consultant and arc
     ] {
       id = finished(ann, architect_id, name)
       assign_lead(pat, id, assignee_id)
-      call_on(pat, id, first_call)
-      call_on(pat, id, "2027-02-25")
+      log_call(pat, id, first_call)
+      log_call(pat, id, "2027-02-25")
       close_lead(pat, id, outcome)
     }
 

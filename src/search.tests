@@ -1,24 +1,18 @@
 import test_tabs { BrowserTab, css }
 import server/scenarios { TestClient, becomes_true, wait }
 import ../share/practice { Practice }
-import ../share/texts { Note, Paragraph }
+import ../share/texts { Note }
 import ../support/accounts { consultant, partner }
-import ../support/dates { day }
 import ../support/scenes { play, play_with, set_today }
+import ../support/steps {
+  add_architect, add_note, add_project, assign_lead, close_lead, correct_call, delete_project,
+  log_call, reopen_lead, summary_of,
+}
 import ./architects
-import ./history { correct }
-import ./leads { Firm, assign_lead, close_lead, firm_with_a_lead, reopen_lead }
-import ./projects { add_architect, add_project, delete_project, summary_of }
+import ./history
+import ./leads { Firm, firm_with_a_lead }
 
 with scenarios
-
-fn add_note(client: TestClient, id: Str, text: Note) {
-  client.send(Server.history.add_note(id, text))
-}
-
-fn log_call(client: TestClient, id: Str, date: Str, text: Paragraph) {
-  client.send(Server.history.log_call(id, day(date), text, none))
-}
 
 fn found(client: TestClient, phrase: Phrase) -> List<Text> {
   client.send(Server.search.find(phrase)).hits.map(hit => {
@@ -103,7 +97,7 @@ test "a debrief is found by its consultant and the partners, until its lead is r
 test "a call goes by its corrected day" {
   play(() => {
     Book { ann, hall, .. } = written_book()
-    correct(ann, hall, 0, from: "2027-02-25", to: "2027-02-05")
+    correct_call(ann, hall, 0, from: "2027-02-25", to: "2027-02-05")
     expect found(ann, "plant room") == [
       "Vega's Court has 1, note of 2027-02-20: {court_note}",
       "Holt's Hall has 2, note of 2027-02-10: {hall_note}",
@@ -128,7 +122,7 @@ test "on one day, projects go by name, and a project's texts by when they were s
     ]
 
     // A correction doesn't count as saving that call again.
-    correct(ann, hall, 0, from: "2027-02-25", to: "2027-03-01")
+    correct_call(ann, hall, 0, from: "2027-02-25", to: "2027-03-01")
     expect found(bo, "plant room") == after_the_call
   })
 }

@@ -7,8 +7,8 @@ import ../share/timing { Milestone, days_between }
 import ../support/accounts { id_of, invited, partner }
 import ../support/dates { day, milestone }
 import ../support/scenes { play }
-import ./leads { assign_lead }
-import ./projects { add_architect, add_project, placement }
+import ../support/steps { add_architect, add_project, assign_lead }
+import ./projects { placement }
 
 with scenarios, test_tabs
 

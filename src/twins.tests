@@ -8,30 +8,17 @@ import ../share/texts { Name }
 import ../support/accounts { consultant, partner }
 import ../support/dates { day }
 import ../support/scenes { play, play_with }
+import ../support/steps {
+  add_architect, add_project, edit_details, move_project, rename_architect, summary_of,
+}
 import ./architects
-import ./latest_word { edit_details }
 import ./names { Spelling, Wanted, blank_refusal }
 import ./people
-import ./projects { Details, add_architect, add_project, summary_of }
+import ./projects { Details }
 
 with scenarios
 
 const blank = "\u{200B}"
-
-fn edit_practice(client: TestClient, id: Str, change: fn(edit Practice)) {
-  was = client.send(Server.architects.one(id)).practice
-  var typed = copy was
-  change(edit typed)
-  _ = client.send(Server.architects.update(id, Edit.of(was, typed)))
-}
-
-fn rename_architect(client: TestClient, id: Str, name: Str) {
-  edit_practice(client, id, it => { it.name = name })
-}
-
-fn move_project(client: TestClient, id: Str, architect_id: Str) {
-  edit_details(client, id, it => { it.architect_id = architect_id })
-}
 
 fn architect_names(client: TestClient) -> List<Text> {
   client.send(Server.architects.list()).map(it => it.name)
