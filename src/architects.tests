@@ -2,9 +2,8 @@ import test_tabs { css }
 import server/scenarios { wait }
 import ../support/accounts { consultant, partner }
 import ../support/dates { milestone }
-import ../support/scenes { play }
+import ../support/scenes { placement, play }
 import ../support/steps { add_architect, add_project }
-import ./projects { placement }
 
 with scenarios
 

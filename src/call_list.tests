@@ -1,72 +1,15 @@
 import test_tabs { css }
-import server/scenarios { TestClient, becomes_true, wait }
+import server/scenarios { becomes_true, wait }
 import ../support/accounts { disable, invited, partner }
 import ../support/dates { milestone }
-import ../support/scenes { play }
+import ../support/firms { Firm, add_library, busy_firm, firm_with_a_lapsed_lead, firm_with_a_lead }
+import ../support/scenes { placement, play }
 import ../support/steps {
-  add_architect, add_project, assign_lead, close_lead, correct_call, log_call, record_actual,
-  summary_of,
+  add_architect, add_project, close_lead, correct_call, log_call, record_actual, summary_of,
 }
-import ./leads { Firm, firm_with_a_lead }
-import ./projects { placement }
 import ./results
 
 with scenarios
-
-// Holt is usually 40 days late, and Vega has no history. Ann has the barn, the court and the
-// gallery, and has won the arena. This returns her client.
-pub fn busy_firm() -> TestClient {
-  (pat, (ann, ann_id)) = (partner(), invited("ann"))
-  (holt, vega) = (add_architect(ann, "Holt"), add_architect(ann, "Vega"))
-  _ = add_project(
-    ann,
-    holt,
-    "Old Mill",
-    milestone("2026-01-01", "2026-02-10"),
-    milestone("2026-06-01", "2026-07-11"),
-  )
-  _ = add_project(ann, holt, "Depot", milestone("2027-02-01"), milestone("2027-09-01"))
-  _ = add_project(ann, vega, "Factory", milestone("2027-06-01"), milestone("2027-09-01"))
-  _ = add_project(ann, vega, "Embassy", milestone("2026-06-01"), milestone("2027-02-24"))
-  _ = add_project(ann, vega, "Chapel", milestone("2027-01-01"), milestone("2027-03-05"))
-  barn = add_project(ann, holt, "Barn", milestone("2026-10-01"), milestone("2027-02-01"))
-  court = add_project(ann, holt, "Court", milestone("2026-10-01"), milestone("2027-03-01"))
-  gallery = add_project(ann, vega, "Gallery", milestone("2026-06-01"), milestone("", "2027-02-02"))
-  arena = add_project(ann, vega, "Arena")
-  for id in [copy barn, copy court, gallery, copy arena] { assign_lead(pat, id, ann_id) }
-  close_lead(ann, arena, :won)
-  log_call(ann, barn, "2027-02-10", again: "2027-02-26")
-  log_call(ann, court, "2027-02-19")
-  ann
-}
-
-// Holt's three finished projects were 40 days late at each milestone, and so was the funding of the
-// hall, which is Ann's lead. Its layout was announced for January 1, so its estimate is
-// February 10.
-pub fn firm_with_a_lapsed_lead() -> Firm {
-  (pat, (ann, ann_id)) = (partner(), invited("ann"))
-  holt = add_architect(ann, "Holt")
-  for name in ["Old Bank", "Old Dock", "Old Mill"] {
-    _ = add_project(
-      ann,
-      holt,
-      name,
-      milestone("2026-01-01", "2026-02-10"),
-      milestone("2026-06-01", "2026-07-11"),
-    )
-  }
-
-  hall =
-    add_project(ann, holt, "Hall", milestone("2026-10-01", "2026-11-10"), milestone("2027-01-01"))
-  assign_lead(pat, hall, ann_id)
-  Firm { pat, ann, ann_id, hall }
-}
-
-// It was funded nine days ago, almost a year late.
-pub fn add_library(firm: Firm, layout: Str = "2026-10-01") -> Text {
-  holt = summary_of(firm.pat, firm.hall).architect_id
-  add_project(firm.pat, holt, "Library", milestone("2026-03-01", "2027-02-20"), milestone(layout))
-}
 
 test "a partner sees every open lead, the most urgent first, allowing for each architect's delay"
     with test_tabs {

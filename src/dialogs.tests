@@ -2,9 +2,9 @@
 import test_tabs { BrowserTab, css, role }
 import server/scenarios { becomes_true }
 import ../support/accounts { disable }
+import ../support/firms { Firm, firm_with_a_lead }
 import ../support/scenes { play }
 import ../support/steps { log_call, summary_of }
-import ./leads { Firm, firm_with_a_lead }
 
 with scenarios, test_tabs
 

@@ -4,14 +4,11 @@ import server/scenarios { TestClient, wait }
 import ../share/lead { Outreach }
 import ../support/accounts { consultant, invited, partner }
 import ../support/dates { day, day_at, milestone, text_or_blank }
+import ../support/firms { Firm, firm_with_a_lead }
 import ../support/scenes { play }
-import ../support/steps {
-  add_architect, add_note, add_project, assign_lead, call_ids, close_lead, correct_call, log_call,
-  summary_of,
-}
-import ./leads { Firm, firm_with_a_lead }
-import ./results
+import ../support/steps { add_architect, add_note, add_project, assign_lead, call_ids, close_lead, correct_call, log_call, summary_of }
 import ./projects
+import ./results
 
 with scenarios
 

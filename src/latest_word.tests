@@ -5,15 +5,11 @@ import server/scenarios { TestClient, wait }
 import ../share/timing { Stage, TrackRecord }
 import ../support/accounts { consultant, signed_in }
 import ../support/dates { day, milestone }
-import ../support/scenes { days_later, play, play_with }
-import ../support/steps {
-  add_architect, add_project, close_lead, edit_details, log_call, not_yet, record_actual,
-  record_word, reopen_lead, seen_progress, summary_of, withdraw_word,
-}
-import ./call_list { add_library, firm_with_a_lapsed_lead }
+import ../support/firms { Firm, add_library, firm_with_a_lapsed_lead, firm_with_a_lead }
+import ../support/scenes { days_later, placement, play, play_with }
+import ../support/steps { add_architect, add_project, close_lead, edit_details, log_call, not_yet, record_actual, record_word, reopen_lead, seen_progress, summary_of, withdraw_word }
 import ./history
-import ./leads { Firm, firm_with_a_lead }
-import ./projects { placement }
+import ./projects
 
 with scenarios
 

@@ -1,25 +1,14 @@
 import tasks
 import test_tabs { css }
-import server/scenarios { TestClient, becomes_true, wait }
-import ../support/accounts { consultant, disable, id_of, invited, partner, withdraw_invitation }
+import server/scenarios { becomes_true, wait }
+import ../support/accounts { consultant, disable, id_of, invited, withdraw_invitation }
+import ../support/firms { Firm, firm_with_a_lead }
 import ../support/scenes { play }
-import ../support/steps {
-  add_architect, add_project, assign_lead, close_lead, reopen_lead, seen_lead, summary_of,
-}
+import ../support/steps { add_project, assign_lead, close_lead, reopen_lead, seen_lead, summary_of }
 import ./people
 import ./projects
 
 with scenarios
-
-pub data Firm { pat: TestClient, ann: TestClient, ann_id: Text, hall: Text }
-
-// Pat is the partner, and has given the lead on the hall to Ann.
-pub fn firm_with_a_lead() -> Firm {
-  (pat, (ann, ann_id)) = (partner(), invited("ann"))
-  hall = add_project(ann, add_architect(ann, "Holt"), "Hall")
-  assign_lead(pat, hall, ann_id)
-  Firm { pat, ann, ann_id, hall }
-}
 
 test "only the assigned consultant or a partner closes a lead" {
   play(() => {

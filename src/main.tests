@@ -2,10 +2,11 @@ import test_tabs { css }
 import server/scenarios { kill, start, wait }
 import ../support/accounts { consultant }
 import ../support/dates { day }
+import ../support/firms { Firm, firm_with_a_lead }
 import ../support/scenes { play }
 import ../support/steps { close_lead, record_actual, seen_lead, summary_of }
 import ./history
-import ./leads { Firm, firm_with_a_lead }
+import ./leads
 import ./projects
 
 test "dates, leads, debriefs and history all last through a restart" with scenarios {

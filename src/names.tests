@@ -8,6 +8,7 @@ import ../support/accounts {
   consultant, disable, id_of, invited, partner, signed_in, withdraw_invitation,
 }
 import ../support/scenes { play }
+import ../support/spellings { Spelling, blank_refusal }
 import ./account
 import ./people
 import ./state { database }
@@ -15,7 +16,6 @@ import ./state { database }
 with scenarios
 
 const refusal = "Someone in the firm already has that name."
-pub const blank_refusal = "Enter a name with something visible in it."
 
 fn rename(client: TestClient, name: Str) {
   was = client.send(Server.account.me()).name
@@ -158,25 +158,6 @@ test "names are the same just if they differ only in case, spaces or invisible c
 }
 
 type Holder = ann | bo | cy | di  // Ann and Bo have joined, and the others never accept.
-pub type Wanted = lee | kim | joy
-
-pub table Gap | text: Str {
-  nothing     | ""
-  space       | " "
-  hidden      | "\u{200B}"
-}
-
-pub data Spelling { wanted: Wanted, letters: [(Bool, Gap); 3] }
-
-pub fn Spelling.text(self) -> Text {
-  var typed = ""
-  for i, (is_capital, gap) in @letters {
-    letter = @wanted.name[i..i + 1]
-    typed += "{if is_capital { letter.upper_ascii() } else { letter }}{gap.text}"
-  }
-
-  typed
-}
 
 type NameStep = name(Holder, Spelling) | leave(Holder)
 

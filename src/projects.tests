@@ -3,14 +3,10 @@ import server/scenarios { becomes_true, wait }
 import ../share/practice { Practice }
 import ../support/accounts { consultant, partner }
 import ../support/dates { day, day_at, milestone, text_or_blank }
-import ../support/scenes { play, play_with }
-import ../support/steps {
-  add_architect, add_note, add_project, close_lead, delete_project, log_call, move_project,
-  record_actual, seen_contents, summary_of,
-}
+import ../support/firms { Firm, busy_firm, firm_with_a_lead }
+import ../support/scenes { placement, play, play_with }
+import ../support/steps { add_architect, add_note, add_project, close_lead, delete_project, log_call, move_project, record_actual, seen_contents, summary_of }
 import ./architects
-import ./call_list { busy_firm }
-import ./leads { Firm, firm_with_a_lead }
 
 with scenarios
 
@@ -251,14 +247,6 @@ test "clearing a mistaken actual date brings the estimate back" with test_tabs {
     tab.click("Save project")
     expect tab.texts(css(".milestone .date")) == ["Feb 1, 2027", "Jun 1, 2027"]
   })
-}
-
-// Gives the percentages in the style of something that's drawn on an axis.
-pub fn placement(tab: BrowserTab, selector: Str) -> List<F64> {
-  style = tab.attribute(css(selector), "style") else ""
-  style.split(';')
-    .list()
-    .filter_map(rule => (try rule.cut(':').1).replace("%", "").trim().to_float())
 }
 
 test "the chart draws the likely window, the announced one and today" with test_tabs {

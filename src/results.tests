@@ -2,12 +2,11 @@ import test_tabs { css }
 import server/scenarios { TestClient }
 import ../support/accounts { invited, partner }
 import ../support/dates { milestone }
-import ../support/scenes { days_later, play }
+import ../support/firms { Firm, firm_with_a_lead }
+import ../support/scenes { days_later, placement, play }
 import ../support/steps {
   add_architect, add_project, assign_lead, close_lead, log_call, reopen_lead,
 }
-import ./leads { Firm, firm_with_a_lead }
-import ./projects { placement }
 
 with scenarios
 

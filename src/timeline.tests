@@ -6,9 +6,8 @@ import server/scenarios
 import ../share/timing { Milestone, days_between }
 import ../support/accounts { id_of, invited, partner }
 import ../support/dates { day, milestone }
-import ../support/scenes { play }
+import ../support/scenes { placement, play }
 import ../support/steps { add_architect, add_project, assign_lead }
-import ./projects { placement }
 
 with scenarios, test_tabs
 

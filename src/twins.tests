@@ -8,11 +8,11 @@ import ../share/texts { Name }
 import ../support/accounts { consultant, partner }
 import ../support/dates { day }
 import ../support/scenes { play, play_with }
+import ../support/spellings { Spelling, Wanted, blank_refusal }
 import ../support/steps {
   add_architect, add_project, edit_details, move_project, rename_architect, summary_of,
 }
 import ./architects
-import ./names { Spelling, Wanted, blank_refusal }
 import ./people
 import ./projects { Details }
 

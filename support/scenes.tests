@@ -1,4 +1,5 @@
 // Scenes run the real main on a simulated network, disk and clock. They start on March 1, 2027.
+import test_tabs { BrowserTab, css }
 import time
 import server/scenarios { checkpoint, kill, move_clock, start, wait }
 import ../share/timing { days_between }
@@ -31,4 +32,12 @@ pub fn days_later(days: Int) {
 pub fn set_today(date: Str) {
   today = time.date(Moment.checked_from_ms(checkpoint().at) else never)
   move_clock(24h * days_between(today, day(date)))
+}
+
+// Gives the percentages in the style of something that's drawn on an axis.
+pub fn placement(tab: BrowserTab, selector: Str) -> List<F64> {
+  style = tab.attribute(css(selector), "style") else ""
+  style.split(';')
+    .list()
+    .filter_map(rule => (try rule.cut(':').1).replace("%", "").trim().to_float())
 }
