@@ -7,7 +7,7 @@ import ../share/practice { Practice }
 import ../share/texts { Name }
 import ../support/accounts { consultant, partner }
 import ../support/dates { day }
-import ../support/scenes { play, play_with }
+import ../support/scenes { play, play_book_with_twins }
 import ../support/spellings { Spelling, Wanted, blank_refusal }
 import ../support/steps {
   add_architect, add_project, edit_details, move_project, rename_architect, summary_of,
@@ -172,14 +172,6 @@ test "a name is accepted just if it can be seen and makes no twin" (steps: [Name
 
 // ## A book that already has such names
 
-// support/save_twins_book.py says what's in it.
-const saved_files = embed "../support/twins_book/"
-
-fn play_old_book(scene: fn()) {
-  paths = saved_files.map(((name, _)) => "data/{name}")
-  play_with([], files: List.filled_by(paths.size, i => (paths[i][..], saved_files[i].1)), scene)
-}
-
 fn architect_id(client: TestClient, name: Str) -> Text {
   copy (client.send(Server.architects.list()).first_where(it => it.name == name) else never).id
 }
@@ -189,7 +181,7 @@ fn project_id(client: TestClient, name: Str) -> Text {
 }
 
 test "a book with twins and blank names opens with the estimates that it had" {
-  play_old_book(() => {
+  play_book_with_twins(() => {
     shown = partner().send(Server.projects.list())
     expect shown.map(it => "{it.name}: {it.forecast.opens.day} to {it.forecast.closes.day}") == [
       "Town Hall: 2026-08-30 to 2027-06-30",
@@ -202,7 +194,7 @@ test "a book with twins and blank names opens with the estimates that it had" {
 }
 
 test "such a name stops no other edit, and its form changes nothing else" with test_tabs {
-  play_old_book(() => {
+  play_book_with_twins(() => {
     ann = consultant("ann")
     for name in ["Holt & Co", "Holt  & Co", blank] {
       id = architect_id(ann, name)
@@ -229,7 +221,7 @@ test "such a name stops no other edit, and its form changes nothing else" with t
 }
 
 test "twins get no third, and aren't respelled or moved into being twins again" {
-  play_old_book(() => {
+  play_book_with_twins(() => {
     ann = consultant("ann")
     (second, vega) = (architect_id(ann, "Holt  & Co"), architect_id(ann, "Vega"))
     expect add_architect(ann, "Holt&Co") fails e and e.message.contains("already in the book")
@@ -243,7 +235,7 @@ test "twins get no third, and aren't respelled or moved into being twins again" 
 }
 
 test "a twin's project is moved to the first, and a partner then deletes the twin" with test_tabs {
-  play_old_book(() => {
+  play_book_with_twins(() => {
     (pat, ann) = (partner(), consultant("ann"))
     (second, mill) = (architect_id(ann, "Holt  & Co"), project_id(ann, "Mill"))
     tab = ann.open_tab("/projects/{mill}/edit")

@@ -2,6 +2,7 @@
 import contextlib
 import json
 import os
+import shutil
 import subprocess
 import time
 import urllib.request
@@ -44,3 +45,20 @@ def signed_in(email="pat@example.com"):
     finally:
         server.terminate()
         server.wait()
+
+
+def read_book():
+    projects = call("projects/list")
+    return {
+        "projects": {it["name"]: it for it in projects},
+        "histories": {it["name"]: call("history/list", id=it["id"]) for it in projects},
+        "results": {it["name"]: it for it in call("results/get", year=None)["leads"]},
+    }
+
+
+def copy_data(source, target):
+    """Copies the book in one folder's data/ to another, which mustn't have a data/ yet."""
+    (target / "data").mkdir(mode=0o700)
+    for path in (source / "data").glob("state.*"):
+        if path.name != "state.room":  # That only reserves space on the disk.
+            shutil.copyfile(path, target / "data" / path.name)

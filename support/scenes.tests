@@ -21,6 +21,15 @@ pub fn play_with(more_settings: [Str], files: [(Str, [u8])] = [], scene: fn()) {
   scenarios.run(main.main, settings: settings + more_settings, files: files, scene)
 }
 
+const book_with_twins = embed "older_books/with_twins/data/"
+
+// Starts with a book that an earlier release saved. older_books/with_twins/save.py says what's in it.
+pub fn play_book_with_twins(scene: fn()) {
+  paths = book_with_twins.map(((name, _)) => "data/{name}")
+  files = List.filled_by(paths.size, i => (paths[i][..], book_with_twins[i].1))
+  play_with([], files: files, scene)
+}
+
 // Stops the server, and starts it again after this long. Nobody's session lasts for 30 days.
 pub fn days_later(days: Int) {
   kill()

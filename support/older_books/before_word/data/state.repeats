@@ -1,0 +1,1 @@
+lª]þýØgoAƒ‹êÖ8É¤¤ßp¥¥^Úé)æ˜¾”
