@@ -5,11 +5,16 @@ import server/scenarios { TestClient, anonymous }
 import server/two_worlds
 import ../share/lead { Outcome }
 import ../share/practice { Practice }
-import ../support/accounts { change_role, consultant, disable, id_of, invited, partner, withdraw_invitation }
+import ../support/accounts {
+  change_role, consultant, disable, id_of, invited, partner, withdraw_invitation,
+}
 import ../support/dates { milestone }
 import ../support/firms { Firm, firm_with_a_lead }
 import ../support/scenes { play }
-import ../support/steps { add_architect, add_project, assign_lead, close_lead, correct_call, delete_project, edit_details, log_call, not_yet, record_actual, record_word, reopen_lead, seen_lead, withdraw_word }
+import ../support/steps {
+  add_architect, add_project, assign_lead, close_lead, correct_call, delete_project, edit_details,
+  log_call, not_yet, record_actual, record_word, reopen_lead, seen_lead, withdraw_word,
+}
 import ./account
 import ./architects
 import ./leads

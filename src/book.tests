@@ -8,7 +8,10 @@ import ../share/timing { Milestone, MilestoneKind, Stage, days_between }
 import ../support/accounts { disable, enable, id_of, invited, partner, signed_in }
 import ../support/dates { day_at, text_or_blank }
 import ../support/scenes { days_later, play }
-import ../support/steps { add_architect, add_note, add_project, assign_lead, close_lead, correct_call, delete_project, edit_details, log_call, move_project, record_actual, record_word, reopen_lead, withdraw_word }
+import ../support/steps {
+  add_architect, add_note, add_project, assign_lead, close_lead, correct_call, delete_project,
+  edit_details, log_call, move_project, record_actual, record_word, reopen_lead, withdraw_word,
+}
 import ./call_list
 import ./latest_word { Report }
 import ./projects

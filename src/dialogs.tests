@@ -2,7 +2,7 @@
 import test_tabs { BrowserTab, css, role }
 import server/scenarios { becomes_true }
 import ../support/accounts { disable }
-import ../support/firms { Firm, firm_with_a_lead }
+import ../support/firms { Firm, SmallFirm, firm_with_a_finished_project, firm_with_a_lead }
 import ../support/scenes { play }
 import ../support/steps { log_call, summary_of }
 
@@ -105,5 +105,25 @@ test "a click beside the dialog for signing in again keeps what was typed there 
     click_beside(tab)
     tap_above(tab)
     expect tab.value("Email") == "pat@example.com"
+  })
+}
+
+test "Escape drops what was entered in a dialog, and Enter saves it" {
+  play(() => {
+    SmallFirm { ann, hall, .. } = firm_with_a_finished_project()
+    (tab, word) = (ann.open_tab("/projects/{hall}"), "Word on the layout: not yet")
+    tab.click("Log a call")
+    tab.type("What did they say?", "No answer.")
+    tab.click(word)
+    tab.press("escape")
+    tab.click("Log a call")
+    expect tab.value("What did they say?") == "" and not tab.is_checked(word)
+    tab.click("Cancel")
+
+    tab.click("Mark as funded")
+    tab.type("Date", "2027-02-11")
+    tab.press("enter")
+    expect tab.count(css("dialog")) == 0
+    expect tab.texts(css(".milestone .date")) == ["Feb 11, 2027", "Jun 11, 2027"]
   })
 }

@@ -4,9 +4,12 @@ import server/scenarios { TestClient, wait }
 import ../share/lead { Outreach }
 import ../support/accounts { consultant, invited, partner }
 import ../support/dates { day, day_at, milestone, text_or_blank }
-import ../support/firms { Firm, firm_with_a_lead }
+import ../support/firms { Firm, SmallFirm, firm_with_a_finished_project, firm_with_a_lead }
 import ../support/scenes { play }
-import ../support/steps { add_architect, add_note, add_project, assign_lead, call_ids, close_lead, correct_call, log_call, summary_of }
+import ../support/steps {
+  add_architect, add_note, add_project, assign_lead, call_ids, close_lead, correct_call, log_call,
+  summary_of,
+}
 import ./projects
 import ./results
 
@@ -156,6 +159,22 @@ test "the history says who did what to a project, newest first" with test_tabs {
       "Partner assigned the lead to ann.",
       "ann recorded the project.",
     ]
+  })
+}
+
+test "an edit to both of a milestone's dates leaves one entry" with test_tabs {
+  play(() => {
+    SmallFirm { ann, hall, mill, .. } = firm_with_a_finished_project()
+    tab = ann.open_tab("/projects/{mill}/edit")
+    tab.type("Layout announced for", "2026-06-11")
+    tab.type("Layout fixed on", "")
+    tab.click("Save project")
+    expect tab.texts(css(".happening")) == [
+      "ann changed the announced layout date from Jun 1, 2026 to Jun 11, 2026, and removed the actual layout date of Jul 1, 2026.",
+      "ann recorded the project.",
+    ]
+    tab.visit("/projects/{hall}")
+    expect tab.texts(css(".milestone .date")) == ["Feb 11, 2027", "Jun 11, 2027"]
   })
 }
 

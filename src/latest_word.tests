@@ -5,9 +5,15 @@ import server/scenarios { TestClient, wait }
 import ../share/timing { Stage, TrackRecord }
 import ../support/accounts { consultant, signed_in }
 import ../support/dates { day, milestone }
-import ../support/firms { Firm, add_library, firm_with_a_lapsed_lead, firm_with_a_lead }
-import ../support/scenes { days_later, placement, play, play_with }
-import ../support/steps { add_architect, add_project, close_lead, edit_details, log_call, not_yet, record_actual, record_word, reopen_lead, seen_progress, summary_of, withdraw_word }
+import ../support/firms {
+  Firm, SmallFirm, add_library, firm_with_a_finished_project, firm_with_a_lapsed_lead,
+  firm_with_a_lead,
+}
+import ../support/scenes { days_later, placement, play, play_with, refusals }
+import ../support/steps {
+  add_architect, add_project, close_lead, edit_details, log_call, not_yet, record_actual,
+  record_word, reopen_lead, seen_progress, summary_of, withdraw_word,
+}
 import ./history
 import ./projects
 
@@ -388,6 +394,47 @@ test "a call gives word on both milestones, once, whatever the network does" wit
     tab.click("Word on the layout: not yet")
     tab.click("Save call")
     expect tab.count(css("dialog")) == 0 and tab.count(css(".happening")) == 8
+  })
+}
+
+test "a call gives no word on a milestone whose box was unticked again" with test_tabs {
+  play(() => {
+    SmallFirm { ann, hall, .. } = firm_with_a_finished_project()
+    tab = ann.open_tab("/projects/{hall}")
+    before = tab.texts(css(".happening"))
+    tab.click("Log a call")
+    tab.click("Word on the layout: not yet")
+    tab.type("Revised layout date", "2027-09-01")
+    tab.click("Word on the layout: not yet")
+    tab.click("Word on the funding: not yet")
+    tab.type("Revised funding date", "2027-03-20")
+    tab.click("Save call")
+    added: List<Text> = [
+      "ann called on Mar 1, 2027.",
+      "ann recorded word on the funding: not yet, now due on Mar 20, 2027.",
+    ]
+    expect tab.texts(css(".happening")) == added + before
+    expect tab.texts(css(".milestone .date")) == ["Mar 20, 2027", "Jun 21, 2027"]
+    expect tab.texts(css(".verdict .badge")) == ["Opening soon"]
+  })
+}
+
+test "a call is refused for its day first, and then for its word on the funding" with test_tabs {
+  play(() => {
+    SmallFirm { ann, hall, .. } = firm_with_a_finished_project()
+    tab = ann.open_tab("/projects/{hall}")
+    tab.click("Log a call")
+    tab.type("Called on", "2027-03-02")
+    for kind in MilestoneKind.all {
+      tab.click("Word on the {kind.name}: not yet")
+      tab.type("Revised {kind.name} date", "2027-02-01")
+    }
+
+    tab.click("Save call")
+    expect refusals(tab) == ["Called on", "That day hasn't come yet."]
+    tab.type("Called on", "2027-03-01")
+    tab.click("Save call")
+    expect refusals(tab) == ["Revised funding date", "Choose a day after today."]
   })
 }
 

@@ -1,7 +1,10 @@
 import tasks
 import test_tabs { css }
 import server/scenarios { TestClient, anonymous, checkpoint, wait }
-import ../support/accounts { accept, change_role, disable, enable, id_of, invited, mailed_code, partner, seen_rights, send_invitation, signed_in }
+import ../support/accounts {
+  accept, change_role, disable, enable, id_of, invited, mailed_code, partner, seen_rights,
+  send_invitation, signed_in,
+}
 import ../support/scenes { play }
 import ../support/steps { add_architect, add_project, assign_lead, summary_of }
 import ./history

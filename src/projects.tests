@@ -3,9 +3,14 @@ import server/scenarios { becomes_true, wait }
 import ../share/practice { Practice }
 import ../support/accounts { consultant, partner }
 import ../support/dates { day, day_at, milestone, text_or_blank }
-import ../support/firms { Firm, busy_firm, firm_with_a_lead }
+import ../support/firms {
+  Firm, SmallFirm, busy_firm, firm_with_a_finished_project, firm_with_a_lead,
+}
 import ../support/scenes { placement, play, play_with }
-import ../support/steps { add_architect, add_note, add_project, close_lead, delete_project, log_call, move_project, record_actual, seen_contents, summary_of }
+import ../support/steps {
+  add_architect, add_note, add_project, close_lead, delete_project, log_call, move_project,
+  record_actual, seen_contents, summary_of,
+}
 import ./architects
 
 with scenarios
@@ -449,5 +454,25 @@ test "an architect who is added after a refused save brings no warning either" w
     add_from_form(tab, "Zed ")
     tab.click("Save project")
     expect tab.is_visible("Studio in Leeds, by Zed") and notices(tab) == []
+  })
+}
+
+test "the preview counts a funding before the layout is typed, and follows a new architect"
+    with test_tabs {
+  play(() => {
+    SmallFirm { ann, holt, .. } = firm_with_a_finished_project()
+    tab = ann.open_tab("/architects/{holt}")
+    tab.click("Record a project")
+    expect tab.is_visible("Usually 20 days late")
+    tab.type("Funding announced for", "2027-01-01")
+    tab.type("Funded on", "2027-02-20")
+    expect tab.is_visible("Usually 30 days late") and tab.count(css(".estimate")) == 0
+    tab.type("Layout announced for", "2027-06-01")
+    expect tab.texts(css(".estimate")) == ["Expect it around Jul 1, 2027."]
+
+    add_from_form(tab, "Zed")
+    expect tab.value("Architect") == "Zed" and notices(tab) == []
+    expect tab.is_visible("Usually 50 days late")
+    expect tab.texts(css(".estimate")) == ["Expect it around Jul 21, 2027."]
   })
 }

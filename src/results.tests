@@ -1,12 +1,13 @@
 import test_tabs { css }
 import server/scenarios { TestClient }
-import ../support/accounts { invited, partner }
+import ../support/accounts { id_of, invited, partner, withdraw_invitation }
 import ../support/dates { milestone }
-import ../support/firms { Firm, firm_with_a_lead }
+import ../support/firms { Firm, SmallFirm, firm_with_a_finished_project, firm_with_a_lead }
 import ../support/scenes { days_later, placement, play }
 import ../support/steps {
   add_architect, add_project, assign_lead, close_lead, log_call, reopen_lead,
 }
+import ./people
 
 with scenarios
 
@@ -96,5 +97,22 @@ test "a period with no results says so, and says nothing of other periods" with 
     )
 
     expect pat.open_tab(address).texts(css(".empty")).join("") == notice
+  })
+}
+
+test "someone whose invitation was withdrawn keeps their own row beside a namesake" with test_tabs {
+  play(() => {
+    SmallFirm { pat, hall, mill, .. } = firm_with_a_finished_project()
+    pat.send(Server.people.invite("Cy", "cy@example.com", :consultant))
+    assign_lead(pat, hall, id_of(pat, "cy"))
+    close_lead(pat, hall, :won)
+    withdraw_invitation(pat, id_of(pat, "cy"))
+    pat.send(Server.people.invite("Cy", "other-cy@example.com", :consultant))
+    assign_lead(pat, mill, id_of(pat, "other-cy"))
+    close_lead(pat, mill, :lost)
+
+    tab = pat.open_tab("/results")
+    expect tab.texts(css(".by-consultant .name")) == ["Cy", "Cy"]
+    expect tab.texts(css(".by-consultant small")) == ["1 won", "1 lost"]
   })
 }

@@ -5,7 +5,10 @@ import ../share/texts { Note }
 import ../support/accounts { consultant, partner }
 import ../support/firms { Firm, firm_with_a_lead }
 import ../support/scenes { play, play_with, set_today }
-import ../support/steps { add_architect, add_note, add_project, assign_lead, close_lead, correct_call, delete_project, log_call, reopen_lead, summary_of }
+import ../support/steps {
+  add_architect, add_note, add_project, assign_lead, close_lead, correct_call, delete_project,
+  log_call, reopen_lead, summary_of,
+}
 import ./architects
 import ./history
 

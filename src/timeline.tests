@@ -6,6 +6,7 @@ import server/scenarios
 import ../share/timing { Milestone, days_between }
 import ../support/accounts { id_of, invited, partner }
 import ../support/dates { day, milestone }
+import ../support/firms { SmallFirm, firm_with_a_finished_project }
 import ../support/scenes { placement, play }
 import ../support/steps { add_architect, add_project, assign_lead }
 
@@ -48,6 +49,23 @@ test "a layout that was fixed before its funding has both days marked, and no wi
     expect marks(tab) == (some(55.6), some(10.0)) and tab.count(css(".track .expected")) == 0
     tab.click("Call list")
     expect marks(tab) == (some(22.2), some(11.0)) and tab.count(css(".track .expected")) == 0
+  })
+}
+
+test "a funding's diamond is faded at the edge of a calendar that starts after it" {
+  play(() => {
+    SmallFirm { pat, vega, hall, .. } = firm_with_a_finished_project()
+    court = add_project(pat, vega, "Court", milestone("", "2026-11-10"), milestone("2026-10-01"))
+    tab = pat.open_tab("/")
+    expect tab.texts(css(".stage-needs_date .countdown")) == ["Funded 111 days ago"]
+    expect placement(tab, ".track .funded.for-certain.off-axis") == [0.0]
+    expect tab.is_visible("Funding only")
+
+    tab.visit("/projects/{court}")
+    expect tab.count(css(".track .funded.for-certain")) == 1 and tab.count(css(".off-axis")) == 0
+    expect tab.is_visible("Funding only")
+    tab.visit("/projects/{hall}")
+    expect tab.is_visible("Likely window") and not tab.is_visible("Funding only")
   })
 }
 

@@ -7,7 +7,8 @@ import ../share/practice { Practice }
 import ../share/texts { Name }
 import ../support/accounts { consultant, partner }
 import ../support/dates { day }
-import ../support/scenes { play, play_book_with_twins }
+import ../support/firms { SmallFirm, firm_with_a_finished_project }
+import ../support/scenes { play, play_book_with_twins, refusals }
 import ../support/spellings { Spelling, Wanted, blank_refusal }
 import ../support/steps {
   add_architect, add_project, edit_details, move_project, rename_architect, summary_of,
@@ -73,6 +74,21 @@ test "no architect or project is given a name with nothing visible in it" with t
     expect tab.texts(css(".field .field-error")) == [blank_refusal]
     expect add_project(ann, add_architect(ann, "Holt"), blank) fails e
       and e.message == blank_refusal
+  })
+}
+
+test "a project is refused for its name before its dates" with test_tabs {
+  play(() => {
+    SmallFirm { ann, holt, .. } = firm_with_a_finished_project()
+    tab = ann.open_tab("/projects/new?architect={holt}")
+    tab.type("Project", "H all")
+    tab.type("Funding announced for", "2027-06-01")
+    tab.type("Layout announced for", "2027-05-01")
+    tab.click("Save project")
+    expect refusals(tab) == ["Project", "This architect's Hall is already in the book."]
+    tab.type("Project", "Inn")
+    tab.click("Save project")
+    expect refusals(tab) == ["Layout announced for", "Enter a date after the funding."]
   })
 }
 

@@ -68,3 +68,22 @@ pub fn busy_firm() -> TestClient {
   log_call(ann, court, "2027-02-19")
   ann
 }
+
+pub data SmallFirm {
+  pat: TestClient,
+  ann: TestClient,
+  holt: Text,
+  vega: Text,
+  hall: Text,
+  mill: Text,
+}
+
+// The same as `firm_with_a_lead`, but Holt also has the mill, whose funding was 10 days late and
+// whose layout was 30. So Holt is usually 20 days late. Vega has no projects.
+pub fn firm_with_a_finished_project() -> SmallFirm {
+  Firm { pat, ann, hall, .. } = firm_with_a_lead()
+  (holt, vega) = (summary_of(ann, hall).architect_id, add_architect(ann, "Vega"))
+  (funding, layout) = (milestone("2026-01-01", "2026-01-11"), milestone("2026-06-01", "2026-07-01"))
+  mill = add_project(ann, holt, "Mill", funding, layout)
+  SmallFirm { pat, ann, holt, vega, hall, mill }
+}

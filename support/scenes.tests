@@ -23,7 +23,8 @@ pub fn play_with(more_settings: [Str], files: [(Str, [u8])] = [], scene: fn()) {
 
 const book_with_twins = embed "older_books/with_twins/data/"
 
-// Starts with a book that an earlier release saved. older_books/with_twins/save.py says what's in it.
+// Starts with a book that an earlier release saved. older_books/with_twins/save.py says what's in
+// it.
 pub fn play_book_with_twins(scene: fn()) {
   paths = book_with_twins.map(((name, _)) => "data/{name}")
   files = List.filled_by(paths.size, i => (paths[i][..], book_with_twins[i].1))
@@ -49,4 +50,9 @@ pub fn placement(tab: BrowserTab, selector: Str) -> List<F64> {
   style.split(';')
     .list()
     .filter_map(rule => (try rule.cut(':').1).replace("%", "").trim().to_float())
+}
+
+// Every refusal on the screen. One that's under a field comes after that field's label.
+pub fn refusals(tab: BrowserTab) -> List<Text> {
+  tab.texts(css(".field:has(.field-error) > label, .field-error, .form-error, #notices > *"))
 }
