@@ -121,6 +121,13 @@ pub fn LatestWord.about(self, kind: MilestoneKind) -> Word? {
   }
 }
 
+// All that's known of one milestone. Its word is only changed by someone who has seen this.
+pub data Progress { dates: Milestone, word: Word? }
+
+pub fn Progress.of(schedule: Schedule, word: LatestWord, kind: MilestoneKind) -> Progress {
+  Progress { dates: schedule.milestone(kind), word: word.about(kind) }
+}
+
 // ## Estimates
 
 // When word rules out an estimate, the book guesses that it's worth asking again this much later.

@@ -3,13 +3,13 @@ import calls { Seen }
 import server/backend { ServerZone, Tx, User }
 import ../share/lead { Outcome }
 import ../share/texts { Note, Paragraph }
-import ../share/timing { Day, LatestWord, Milestone, MilestoneKind }
+import ../share/timing { Day, LatestWord, Milestone, MilestoneKind, Progress }
 import ./access
 import ./account
 import ./calendar
 import ./call_log
-import ./latest_word { Progress, Report }
-import ./state { Entry, Event, Project, State }
+import ./latest_word { Report }
+import ./state { Entry, Event, State }
 import ./truth
 
 // An Event as the page shows it, with a name in place of an id. A call has the day that it was
@@ -107,32 +107,22 @@ export mutation log_call(
   }
 
   claim if succeeds and found is some(was) {
-    truth.sets_outreach(old db, db, id, LatestWord {
+    truth.sets_outreach_and_word(old db, db, id, LatestWord {
       funding: truth.word_after(was.word.funding, funding, now, (old tx).user_id),
       layout: truth.word_after(was.word.layout, layout, now, (old tx).user_id),
     })
   }
 
-  project = access.project(db, access.writer(tx), id, :call)
+  _ = access.project(db, access.writer(tx), id, :call)
   today = calendar.today(zone, tx.now)
   calendar.check_has_come(day, today, "day")
   if again is some(next) and next <= day {
     fail calls.invalid("Choose a day after this call.", field: "again")
   }
 
-  var word = copy project.word
-  if funding is some(report) {
-    seen_funding.check_unchanged(latest_word.progress_of(project, :funding))
-    word.funding = latest_word.hear(edit db, edit tx, id, project, :funding, report, today)
-  }
-
-  if layout is some(report) {
-    seen_layout.check_unchanged(latest_word.progress_of(project, :layout))
-    word.layout = latest_word.hear(edit db, edit tx, id, project, :layout, report, today)
-  }
-
-  record(edit db, edit tx, id, :called(day, text, again))
-  db.projects.put(id, Project { ..project, word, outreach: call_log.outreach(db, id) })
+  latest_word.record_if_given(edit db, edit tx, id, :funding, seen_funding, funding, today)
+  latest_word.record_if_given(edit db, edit tx, id, :layout, seen_layout, layout, today)
+  record_in_calls(edit db, edit tx, id, :called(day, text, again))
 }
 
 // `call_id` is the id of the call's entry, and `seen` is the day that the call had on the screen.
@@ -155,10 +145,10 @@ export mutation correct_call(
   claim if succeeds and day != seen.value {
     truth.records(old db, db, id, :call_corrected(call_id, seen.value, day))
       and (old db).projects.row(id) is some(was)
-      and truth.sets_outreach(old db, db, id, was.word)
+      and truth.sets_outreach_and_word(old db, db, id, was.word)
   }
 
-  project = access.project(db, access.writer(tx), id, :correct_call)
+  _ = access.project(db, access.writer(tx), id, :correct_call)
   calls_so_far = call_log.list(db, id)
   call = calls_so_far.first_where(it => it.id == call_id)
     else fail calls.not_found("That call isn't in this project's history.")
@@ -169,6 +159,12 @@ export mutation correct_call(
   }
 
   if day == call.day { return }
-  record(edit db, edit tx, id, :call_corrected(call_id, call.day, day))
-  db.projects.put(id, Project { ..project, outreach: call_log.outreach(db, id) })
+  record_in_calls(edit db, edit tx, id, :call_corrected(call_id, call.day, day))
+}
+
+// Adds a call or a correction to the history, and brings the lead's outreach up to date with it.
+fn record_in_calls(edit db: State, edit tx: Tx, id: Str, take event: Event) {
+  record(edit db, edit tx, id, event)
+  outreach = call_log.outreach(db, id)
+  _ = db.projects.update(id, project => { project.outreach = outreach })
 }

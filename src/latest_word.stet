@@ -2,15 +2,12 @@
 import calls { Seen }
 import time { Date }
 import server/backend { ServerZone, Tx }
-import ../share/timing { Day, Milestone, MilestoneKind, Word }
+import ../share/timing { Day, MilestoneKind, Progress, Word }
 import ./access
 import ./calendar
 import ./history
 import ./state { Project, State }
 import ./truth
-
-// All that's known of one milestone. Its word is only changed by someone who has seen this.
-pub data Progress { dates: Milestone, word: Word? }
 
 // "Not yet", with a revised date if the architect gave one.
 pub data Report { revised: Day? = none }
@@ -37,9 +34,8 @@ export mutation record(
   }
 
   project = access.project(db, access.writer(tx), id, :update)
-  seen.check_unchanged(progress_of(project, kind))
-  word = hear(edit db, edit tx, id, project, kind, report, calendar.today(zone, tx.now))
-  set_word(edit db, id, project, kind, word)
+  seen.check_unchanged(Progress.of(project.schedule, project.word, kind))
+  save_report(edit db, edit tx, id, project, kind, report, calendar.today(zone, tx.now))
 }
 
 export mutation withdraw(
@@ -61,23 +57,39 @@ export mutation withdraw(
   claim if succeeds { truth.records(old db, db, id, :word_withdrawn(kind)) }
 
   project = access.project(db, access.writer(tx), id, :update)
-  seen.check_unchanged(progress_of(project, kind))
+  seen.check_unchanged(Progress.of(project.schedule, project.word, kind))
   if project.word.about(kind) is none { fail calls.invalid("There's no word to withdraw.") }
-  set_word(edit db, id, project, kind, none)
+  save_word(edit db, id, project, kind, none)
   history.record(edit db, edit tx, id, :word_withdrawn(kind))
 }
 
-// Checks a report and adds it to the history. It returns the milestone's new word, for the caller
-// to save.
-pub fn hear(
+// The same as `record`, for word that may come with a call. A call that gives none on this
+// milestone isn't stopped by a change to it.
+pub fn record_if_given(
   edit db: State,
   edit tx: Tx,
   id: Str,
-  project: Project,
+  kind: MilestoneKind,
+  seen: Seen<Progress?>,
+  given: Report?,
+  today: Date,
+) {
+  report = given else return
+  project = access.project(db, access.writer(tx), id, :update)
+  seen.check_unchanged(Progress.of(project.schedule, project.word, kind))
+  save_report(edit db, edit tx, id, project, kind, report, today)
+}
+
+// Checks a report, makes it the milestone's word, and adds it to the history.
+fn save_report(
+  edit db: State,
+  edit tx: Tx,
+  id: Str,
+  take project: Project,
   kind: MilestoneKind,
   report: Report,
   today: Date,
-) -> Word {
+) {
   if project.schedule.milestone(kind).actual is not none {
     fail calls.invalid("The {kind.name} already has an actual date.")
   }
@@ -86,16 +98,18 @@ pub fn hear(
     fail calls.invalid("Choose a day after today.", field: "revised_{kind.name}")
   }
 
-  history.record(edit db, edit tx, id, :word_recorded(kind, report.revised))
   revised = if report.revised is none { project.word.about(kind)?.revised } else { report.revised }
-  Word { day: today, revised, author_id: tx.user_id }
+  save_word(edit db, id, project, kind, Word { day: today, revised, author_id: tx.user_id })
+  history.record(edit db, edit tx, id, :word_recorded(kind, report.revised))
 }
 
-pub fn progress_of(project: Project, kind: MilestoneKind) -> Progress {
-  Progress { dates: project.schedule.milestone(kind), word: project.word.about(kind) }
-}
-
-fn set_word(edit db: State, id: Str, take project: Project, kind: MilestoneKind, take word: Word?) {
+fn save_word(
+  edit db: State,
+  id: Str,
+  take project: Project,
+  kind: MilestoneKind,
+  take word: Word?,
+) {
   match kind {
     :funding => project.word.funding = word
     :layout => project.word.layout = word

@@ -4,10 +4,10 @@ import time { Date }
 import unicode
 import server/backend { ServerZone, Tx, User }
 import ../share/lead { Call, Closing, Lead }
-import ../share/timing { Day, LatestWord, MilestoneKind, TrackRecord, Word }
+import ../share/timing { Day, LatestWord, MilestoneKind, Progress, TrackRecord, Word }
 import ./access
 import ./book { Summary }
-import ./latest_word { Progress, Report }
+import ./latest_word { Report }
 import ./names
 import ./roles { Role }
 import ./search { Hit, Writing }
@@ -153,7 +153,7 @@ pub spec fn calls_of(db: State, project_id: Str) -> [Call] {
 
 // This project's first call, latest call and call-back now agree with its history, and it has
 // that word. Nothing else about it has changed, and nor has any other project.
-pub spec fn sets_outreach(before: State, after: State, id: Str, word: LatestWord) -> Bool {
+pub spec fn sets_outreach_and_word(before: State, after: State, id: Str, word: LatestWord) -> Bool {
   before.projects.row(id) is some(was)
     and after.projects.row(id) is some(saved)
     and lead.sums_up(saved.outreach, calls_of(after, id))

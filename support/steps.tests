@@ -5,11 +5,11 @@ import server/scenarios { TestClient }
 import ../share/lead { Lead, Outcome }
 import ../share/practice { Practice }
 import ../share/texts { Name, Note, Paragraph }
-import ../share/timing { Milestone, MilestoneKind, Schedule }
+import ../share/timing { Milestone, MilestoneKind, Progress, Schedule }
 import ../src/architects
 import ../src/book { Summary }
 import ../src/history
-import ../src/latest_word { Progress, Report }
+import ../src/latest_word { Report }
 import ../src/leads
 import ../src/projects { Contents, Details, ProjectPage }
 import ./dates { day, day_or_none, milestone }
@@ -93,7 +93,7 @@ pub fn reopen_lead(client: TestClient, id: Str) {
 
 pub fn seen_progress(client: TestClient, id: Str, kind: MilestoneKind) -> Seen<Progress> {
   project = summary_of(client, id)
-  Seen.of(Progress { dates: project.schedule.milestone(kind), word: project.word.about(kind) })
+  Seen.of(Progress.of(project.schedule, project.word, kind))
 }
 
 // A blank date stands for "not yet" alone.

@@ -5,10 +5,10 @@ import locale
 import time { Date }
 import ../../share/lead { Outreach }
 import ../../share/texts { Paragraph }
-import ../../share/timing { Day, MilestoneKind }
+import ../../share/timing { Day, MilestoneKind, Progress }
 import ../../src/book { Summary }
 import ../../src/history
-import ../../src/latest_word { Progress, Report }
+import ../../src/latest_word { Report }
 import ./parts { Field, FormDialog }
 import ./word_controls { RevisedField }
 

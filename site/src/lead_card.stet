@@ -4,19 +4,19 @@ import icons { Icon }
 import locale
 import widgets/dialog
 import ../../share/lead { Closing, Outcome }
+import ../../share/timing { Progress }
 import ../../src/book { Summary }
 import ../../src/leads
 import ../../src/projects { ProjectPage }
 import ./assign_menu { AssignMenu }
 import ./call_dialog { CallDialog }
 import ./parts { CallStatus, Consultant, FormDialog, OutcomeBadge }
-import ./word_controls { progress_of }
 
 pub view LeadCard(found: ProjectPage) {
   live project = found.summary
   live decision = calls.deciding_on(@project.lead)
-  live funding = calls.deciding_on(some(progress_of(@project, :funding)))
-  live layout = calls.deciding_on(some(progress_of(@project, :layout)))
+  live funding = calls.deciding_on(some(Progress.of(@project.schedule, @project.word, :funding)))
+  live layout = calls.deciding_on(some(Progress.of(@project.schedule, @project.word, :layout)))
   var is_calling = false
   var is_closing = false
 

@@ -2,19 +2,15 @@
 import calls
 import locale
 import widgets/dialog
-import ../../share/timing { Day, MilestoneKind }
+import ../../share/timing { Day, MilestoneKind, Progress }
 import ../../src/book { Summary }
-import ../../src/latest_word { Progress, Report }
+import ../../src/latest_word { Report }
 import ./parts { Field, FormDialog }
 import ./words
 
-pub fn progress_of(project: Summary, kind: MilestoneKind) -> Progress {
-  Progress { dates: project.schedule.milestone(kind), word: project.word.about(kind) }
-}
-
 // `author` recorded the word. The children go beside the buttons.
 pub view WordControls(project: Summary, kind: MilestoneKind, author: Text?, children: view()) {
-  live progress = progress_of(project, kind)
+  live progress = Progress.of(project.schedule, project.word, kind)
   live decision = calls.deciding_on(@progress)
   var is_asking = false
 
