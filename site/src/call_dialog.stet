@@ -10,30 +10,26 @@ import ../../src/book { Summary }
 import ../../src/history
 import ../../src/latest_word { Report }
 import ./parts { Field, FormDialog }
-import ./word_controls { RevisedField }
+import ./word_controls { RevisedDates, RevisedField }
 
-pub view CallDialog(
-  project: Summary,
-  today: Date,
-  seen_funding: Seen<Progress?>,
-  seen_layout: Seen<Progress?>,
-  on.close,
-) {
-  var has_funding_word = false
-  var has_layout_word = false
+// `seen` has each milestone as the caller saw it, in the order of MilestoneKind.
+pub view CallDialog(project: Summary, today: Date, seen: [Seen<Progress?>], on.close) {
+  var has_word = MilestoneKind.all.map(_ => false)
 
-  action save(day: Day, text: Paragraph, again: Day?, revised_funding: Day?, revised_layout: Day?) {
+  fn word_on(kind: MilestoneKind, typed: RevisedDates) -> (Report?, Seen<Progress?>) {
+    if @has_word[Int(kind)] { return (typed.report(kind), seen[Int(kind)]) }
+
+    // allow(unchecked-edit): A change to a milestone only stops a call that gives word on it.
+    (none, Seen.of(none))
+  }
+
+  action save(day: Day, text: Paragraph, again: Day?, typed: RevisedDates) {
     skip if running
 
+    (funding, seen_funding) = word_on(:funding, typed)
+    (layout, seen_layout) = word_on(:layout, typed)
     await Server.history.log_call(
-      project.id,
-      day,
-      text,
-      again,
-      if @has_funding_word { Report { revised: revised_funding } } else { none },
-      seen_if(@has_funding_word, seen_funding),
-      if @has_layout_word { Report { revised: revised_layout } } else { none },
-      seen_if(@has_layout_word, seen_layout),
+      project.id, day, text, again, funding, seen_funding, layout, seen_layout,
     )
     await on.close()
   }
@@ -47,9 +43,10 @@ pub view CallDialog(
         <Field label="Called on" name="day" type="date" value={today} required/>
         <CallBackField outreach={project.outreach} today={today}/>
       </div>
-      <WordFields project={project} kind={:funding} is_given={edit @has_funding_word}/>
-      <WordFields project={project} kind={:layout} is_given={edit @has_layout_word}/>
-      if @has_funding_word or @has_layout_word {
+      for i, kind in MilestoneKind.all key i {
+        <WordFields project={project} kind={kind} is_given={edit @has_word[i]}/>
+      }
+      if @has_word.has(true) {
         <small class="muted">"Word is dated today, whatever the day of the call."</small>
       }
       <footer>
@@ -70,11 +67,6 @@ view CallBackField(outreach: Outreach?, today: Date) {
   }
 
   <Field label="Call again on" name="again" type="date" value={@agreed} hint={@hint}/>
-}
-
-fn seen_if(has_word: Bool, seen: Seen<Progress?>) -> Seen<Progress?> {
-  // allow(unchecked-edit): A change to a milestone only stops a call that gives word on it.
-  if has_word { seen } else { Seen.of(none) }
 }
 
 // These stay if a colleague records the actual date meanwhile, so that nothing is dropped unseen.

@@ -15,6 +15,8 @@ import ./parts { CallStatus, Consultant, FormDialog, OutcomeBadge }
 pub view LeadCard(found: ProjectPage) {
   live project = found.summary
   live decision = calls.deciding_on(@project.lead)
+
+  // These are decided on here, so that a change from before the dialog opened stops a call's word.
   live funding = calls.deciding_on(some(Progress.of(@project.schedule, @project.word, :funding)))
   live layout = calls.deciding_on(some(Progress.of(@project.schedule, @project.word, :layout)))
   var is_calling = false
@@ -66,8 +68,7 @@ pub view LeadCard(found: ProjectPage) {
     <CallDialog
       project={@project}
       today={found.today}
-      seen_funding={@funding.seen}
-      seen_layout={@layout.seen}
+      seen={[@funding.seen, @layout.seen]}
       on.close={@is_calling = false}
     />
   }

@@ -14,11 +14,10 @@ pub view WordControls(project: Summary, kind: MilestoneKind, author: Text?, chil
   live decision = calls.deciding_on(@progress)
   var is_asking = false
 
-  action record(revised_funding: Day?, revised_layout: Day?) {
+  action record(typed: RevisedDates) {
     skip if running
 
-    revised = if kind is :funding { revised_funding } else { revised_layout }
-    await Server.latest_word.record(project.id, kind, @decision.seen, Report { revised })
+    await Server.latest_word.record(project.id, kind, @decision.seen, typed.report(kind))
     @is_asking = false
   }
 
@@ -77,7 +76,14 @@ pub view WordControls(project: Summary, kind: MilestoneKind, author: Text?, chil
   }
 }
 
-// The server's refusals use this field's name.
+// What a form's RevisedFields hold. Each milestone's field has its own name, since a call's form
+// may have both and the server's refusal names one. A field that isn't drawn is read as none.
+pub data RevisedDates { revised_funding: Day?, revised_layout: Day? }
+
+pub fn RevisedDates.report(self, kind: MilestoneKind) -> Report {
+  Report { revised: if kind is :funding { @revised_funding } else { @revised_layout } }
+}
+
 pub view RevisedField(project: Summary, kind: MilestoneKind) {
   live hint = if project.word.about(kind)?.revised is some(last) {
     "Optional. Leave it blank to keep {locale.date(last)}."
