@@ -13,7 +13,7 @@ import ./delay_chart { DelayChart }
 import ./layout { Shell }
 import ./parts { Heading, RecordProjectLink }
 import ./project_table { ProjectTable }
-import ./words
+import ./wording
 
 view ArchitectScreen(id: Text) at "/architects/{id}" in Shell {
   live me = await Server.account.me()
@@ -21,7 +21,7 @@ view ArchitectScreen(id: Text) at "/architects/{id}" in Shell {
   var query = Query {}
   var is_editing = false
 
-  <Heading title={@found.practice.name} about={words.habit_and_basis(@found.record)}>
+  <Heading title={@found.practice.name} about={wording.habit_and_basis(@found.record)}>
     if @me.is_partner and @found.projects.is_empty() {
       <DeleteButton id={id} practice={@found.practice}/>
     }

@@ -6,7 +6,7 @@ import ../../src/architects { ListedArchitect }
 import ./architect_dialog { NewArchitectDialog }
 import ./layout { Shell }
 import ./parts { Heading }
-import ./words
+import ./wording
 
 data Row { id: Text, name: Text, contact: Text, delay: Int?, completed: Int, projects: Int }
 
@@ -49,7 +49,7 @@ view ArchitectsScreen() at "/architects" in Shell {
           <small class="subline">{row.contact}</small>
         }
         "delay" => if row.delay is some(delay) {
-          "{words.lateness(delay)}"
+          "{wording.lateness(delay)}"
         } else {
           <span class="muted">"No history yet"</span>
         }

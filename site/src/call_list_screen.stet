@@ -12,7 +12,7 @@ import ./axis
 import ./layout { Shell }
 import ./parts { CallStatus, Consultant, Heading, RecordProjectLink }
 import ./timeline { Legend, Months, WindowBar }
-import ./words
+import ./wording
 
 table Scope  | label: Str   | if_empty: Str {
   mine       | "Mine"       | "You have no open leads. A partner assigns them."
@@ -66,7 +66,7 @@ view Totals(leads: [Summary], today: Date) {
   <dl class="stats totals">
     for stage in [Stage.closing, Stage.needs_date, Stage.open, Stage.opening] {
       <div>
-        <dt>{words.stage_label(stage)}</dt>
+        <dt>{wording.stage_label(stage)}</dt>
         <dd>{leads.count(project => project.forecast.stage == stage)}</dd>
       </div>
     }
@@ -94,7 +94,7 @@ view Group(stage: Stage, leads: [Summary], today: Date, may_assign: Bool) {
 
   <div class="group stage-{stage.name}">
     <div class="row title">
-      <h2>{words.stage_label(stage)}</h2><p class="muted">{advice(stage)}</p>
+      <h2>{wording.stage_label(stage)}</h2><p class="muted">{advice(stage)}</p>
     </div>
     <div class="card sheet">
       <div class="line scale"><div class="when"><Months months={@months}/></div></div>
@@ -104,16 +104,16 @@ view Group(stage: Stage, leads: [Summary], today: Date, may_assign: Bool) {
             <div class="what">
               <a href="/projects/{project.id}">{project.name}</a>
               <small class="subline">
-                "{project.architect} · "<span class="habit">{words.habit(project.record)}</span>
+                "{project.architect} · "<span class="habit">{wording.habit(project.record)}</span>
               </small>
             </div>
             <div class="when"><WindowBar project={project} months={@months} today={today}/></div>
             <div class="next">
-              <strong class="countdown">{words.countdown(project.forecast, today)}</strong>
+              <strong class="countdown">{wording.countdown(project.forecast, today)}</strong>
               if project.forecast.turning_point().is_guess {
                 <small class="muted guess">"A guess at when to ask again"</small>
               }
-              if words.last_heard(project.word, today) is some(heard) {
+              if wording.last_heard(project.word, today) is some(heard) {
                 <small class="muted heard">{heard}</small>
               }
               <small><CallStatus outreach={project.outreach} today={today}/></small>

@@ -3,7 +3,7 @@ import locale
 import time { Date }
 import ../../share/timing { MilestoneKind }
 import ../../src/book { Summary }
-import ./words
+import ./wording
 
 data Slip { project_id: Text, project: Text, kind: MilestoneKind, actual: Date, delay: Int }
 
@@ -50,7 +50,7 @@ pub view DelayChart(projects: [Summary], median: Int) {
           ></i>
           <i class="median" style.left="{@scale.percent(median).round_to(1)}%"></i>
         </div>
-        <span class="delay">{words.lateness(slip.delay)}</span>
+        <span class="delay">{wording.lateness(slip.delay)}</span>
       </li>
     }
   </ul>

@@ -9,7 +9,7 @@ import ../../src/book { Summary }
 import ../../src/projects
 import ./parts { Field, FormDialog }
 import ./word_controls { WordControls }
-import ./words
+import ./wording
 
 table question(kind: MilestoneKind) -> Str {
   :funding => "When was it funded?"
@@ -54,7 +54,7 @@ pub view MilestoneCard(project: Summary, kind: MilestoneKind, word_author: Text?
     <p class="muted">
       {explanation(@milestone, @word?.revised, @expected, project.record.typical_delay)}
     </p>
-    if @needs_date { <p class="out-of-date">{words.out_of_date}</p> }
+    if @needs_date { <p class="out-of-date">{wording.out_of_date}</p> }
     <WordControls project={project} kind={kind} author={word_author}>
       if not @expected.is_actual {
         <button class="small" on.click={@is_asking = true}>{button_text(kind)}</button>
@@ -84,10 +84,10 @@ fn explanation(
 ) -> Text {
   announced = milestone.announced else return "No date was announced."
   opening = "Announced for {locale.date(announced)}"
-  if milestone.delay() is some(delay) { return "{opening}, so it was {words.lateness(delay)}." }
+  if milestone.delay() is some(delay) { return "{opening}, so it was {wording.lateness(delay)}." }
   if expected.is_guess {
-    wait = words.days(days_until_asking_again)
-    return "{opening}. The latest word ruled out the estimate, so this is {wait} after it was heard. {words.only_a_guess}"
+    wait = wording.days(days_until_asking_again)
+    return "{opening}. The latest word ruled out the estimate, so this is {wait} after it was heard. {wording.only_a_guess}"
   }
 
   day = revised else return adjusted(opening, typical_delay)
@@ -99,11 +99,11 @@ fn explanation(
     return "{opening}. This is their revised date, with no delay added."
   }
 
-  usually = words.lateness(typical_delay else panic("only a delay can pass the revised date"))
+  usually = wording.lateness(typical_delay else panic("only a delay can pass the revised date"))
   "{opening}, and they're usually {usually}, which is later than their revised date."
 }
 
 fn adjusted(basis: Str, typical_delay: Int?) -> Text {
   typical = typical_delay else return "{basis}. There's no history to adjust that by."
-  "{basis}, and they're usually {words.lateness(typical)}."
+  "{basis}, and they're usually {wording.lateness(typical)}."
 }

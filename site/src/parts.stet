@@ -5,7 +5,7 @@ import time { Date }
 import widgets/dialog
 import ../../share/lead { Outcome, Outreach }
 import ../../share/timing { Stage }
-import ./words
+import ./wording
 
 // An input and its label. If what's typed is refused, Stet puts the reason after the label, inside
 // the div.
@@ -42,7 +42,7 @@ pub view RecordProjectLink(architect_id: Text? = none) {
 }
 
 pub view StageBadge(stage: Stage) {
-  <span class="badge stage stage-{stage.name}">{words.stage_label(stage)}</span>
+  <span class="badge stage stage-{stage.name}">{wording.stage_label(stage)}</span>
 }
 
 pub view OutcomeBadge(outcome: Outcome) {
@@ -59,6 +59,6 @@ pub view Consultant(name: Text?) {
 
 pub view CallStatus(outreach: Outreach?, today: Date) {
   <span class="call-status" class.due={outreach?.is_due(today) == true}>
-    {words.call_status(outreach, today)}
+    {wording.call_status(outreach, today)}
   </span>
 }

@@ -13,7 +13,7 @@ import ../../src/projects { Details }
 import ./architect_dialog { NewArchitectDialog }
 import ./layout { Shell }
 import ./parts { Field, Heading }
-import ./words
+import ./wording
 
 view NewProjectScreen(architect: Text? = none) at "/projects/new" in Shell {
   live all = await Server.architects.list()
@@ -133,7 +133,7 @@ view ProjectFields(
       children()
     </div>
     if @chosen is not none {
-      <small class="muted">{words.habit(@record)}</small>
+      <small class="muted">{wording.habit(@record)}</small>
     }
   </div>
   <div class="pair">
@@ -199,8 +199,8 @@ view MilestoneFields(
     <Field label={past} type="date" value={edit @dates.actual} hint="Blank until it has happened."/>
     if expected is some(estimate) and not estimate.is_actual {
       <p class="estimate">"Expect it around {locale.date(estimate.day)}."</p>
-      if estimate.is_guess { <p>{words.only_a_guess}</p> }
-      if needs_date { <p class="out-of-date">{words.out_of_date}</p> }
+      if estimate.is_guess { <p>{wording.only_a_guess}</p> }
+      if needs_date { <p class="out-of-date">{wording.out_of_date}</p> }
     }
   </div>
 }

@@ -16,7 +16,7 @@ import ./lead_card { LeadCard }
 import ./milestone_card { MilestoneCard }
 import ./parts { Heading, StageBadge }
 import ./timeline { WindowChart }
-import ./words
+import ./wording
 
 view ProjectScreen(id: Text) at "/projects/{id}" in Shell {
   live found = await Server.projects.one(id)
@@ -62,7 +62,7 @@ view WindowCard(project: Summary, word_authors: Map<MilestoneKind, Text>, today:
   <div class="card stack">
     <p class="row verdict">
       <StageBadge stage={project.forecast.stage}/>
-      <strong>{words.countdown(project.forecast, today)}</strong>
+      <strong>{wording.countdown(project.forecast, today)}</strong>
     </p>
     <WindowChart project={project} today={today}/>
     <div class="pair">
@@ -82,7 +82,7 @@ view ArchitectCard(project: Summary, practice: Practice) {
   <div class="card stack">
     <div>
       <h2><a href="/architects/{project.architect_id}">{practice.name}</a></h2>
-      <p class="muted">{words.habit_and_basis(project.record)}</p>
+      <p class="muted">{wording.habit_and_basis(project.record)}</p>
     </div>
     <Contact practice={practice}/>
   </div>

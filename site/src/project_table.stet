@@ -7,7 +7,7 @@ import ../../share/lead { Standing }
 import ../../share/timing { Stage, is_out_of_date }
 import ../../src/book { Summary }
 import ./parts { StageBadge }
-import ./words
+import ./wording
 
 data Row {
   id: Text,
@@ -42,7 +42,7 @@ fn row_for(project: Summary) -> Row {
 }
 
 fn project_columns() -> List<data_table.Column> {
-  stages = Stage.all.map(it => FilterOption { value: it.name, label: words.stage_label(it) })
+  stages = Stage.all.map(it => FilterOption { value: it.name, label: wording.stage_label(it) })
   standings = Standing.all.map(it => FilterOption { value: it.name, label: it.label })
   [
     data_table.column("name", "Project", cell_class: "wrap", also_shows: ["architect", "place"]),

@@ -6,7 +6,7 @@ import ../../share/timing { Day, MilestoneKind, Progress }
 import ../../src/book { Summary }
 import ../../src/latest_word { Report }
 import ./parts { Field, FormDialog }
-import ./words
+import ./wording
 
 // `author` recorded the word. The children go beside the buttons.
 pub view WordControls(project: Summary, kind: MilestoneKind, author: Text?, children: view()) {
@@ -33,7 +33,7 @@ pub view WordControls(project: Summary, kind: MilestoneKind, author: Text?, chil
 
   if @progress.word is some(word) and author is some(name) {
     <div class="word">
-      <p><strong>"Latest word: "</strong>"{words.said(word)}."</p>
+      <p><strong>"Latest word: "</strong>"{wording.said(word)}."</p>
       <small class="muted">
         "Recorded by {name} on {locale.date(word.day)}."
         if @progress.dates.actual is not none { " The actual date overrides it." }
