@@ -6,7 +6,7 @@ import ../share/timing { TrackRecord }
 import ./access
 import ./book { Summary }
 import ./calendar
-import ./names
+import ./name_checks
 import ./state { Architect, State }
 import ./truth
 
@@ -51,11 +51,11 @@ export query one(_user: User, db: State, zone: ServerZone, now: Now, id: Text) -
 }
 
 export mutation add(_user: User, edit db: State, edit tx: Tx, practice: Practice) -> Text {
-  claim succeeds == (names.is_visible(practice.name) and is_free(old db, none, practice.name))
+  claim succeeds == truth.may_name_architect(old db, none, practice.name)
   claim if succeeds { db.architects.row(result)?.practice == practice }
 
   id = tx.new_id()
-  check_name(db, id, practice.name)
+  name_checks.check_architect(db, id, practice.name)
   db.architects.insert(id, Architect { practice })
   id
 }
@@ -64,19 +64,15 @@ export mutation update(_user: User, edit db: State, id: Text, change: Edit<Pract
   claim succeeds
     == ((old db).architects.row(id) is some(was)
       and change.over(was.practice) returns typed
-      and (typed.name == was.practice.name
-        or (names.is_visible(typed.name) and is_free(old db, id, typed.name))))
+      and truth.may_name_architect(old db, id, typed.name))
   claim if succeeds {
     (old db).architects.row(id) is some(was)
       and change.over(was.practice) == result
       and db.architects.row(id)?.practice == result
   }
 
-  saved = access.architect(db, id).practice
-  practice = change.over(saved)
-
-  // An older book may have twins or a blank name, which mustn't stop another edit.
-  if practice.name != saved.name { check_name(db, id, practice.name) }
+  practice = change.over(access.architect(db, id).practice)
+  name_checks.check_architect(db, id, practice.name)
   db.architects.put(id, Architect { practice })
   practice
 }
@@ -93,21 +89,4 @@ export mutation delete(_: Staff, edit db: State, id: Text, seen: Seen<Practice>)
   }
 
   db.architects.remove(id)
-}
-
-// No architect has this name, apart from `own_id`.
-spec fn is_free(db: State, own_id: Text?, name: Str) -> Bool {
-  every (id, other) in db.architects.entries() {
-    own_id == id or names.key(other.practice.name) != names.key(name)
-  }
-}
-
-// A second entry would split the architect's history in two.
-fn check_name(db: State, id: Str, name: Str) {
-  claim succeeds == (names.is_visible(name) and is_free(db, id, name))
-
-  names.check_is_visible(name, field: "name")
-  namesakes = db.architects.all_with_key(it => it.key, names.key(name)).to_list()
-  (_, twin) = namesakes.first_where(((other_id, _)) => other_id != id) else return
-  fail calls.invalid("{twin.practice.name} is already in the book.", field: "name")
 }

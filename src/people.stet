@@ -12,7 +12,6 @@ import ../share/texts { Name }
 import ./account
 import ./account_mail
 import ./leads
-import ./names
 import ./roles { Role }
 import ./state { database, State }
 import ./truth
@@ -25,7 +24,7 @@ pub fn add_first_partner() {
     "ADMIN_PASSWORD",
     database,
     Role.partner.rank(),
-    (draft, partner) => names.give_placeholder(edit draft.state, draft.tx, partner.id),
+    (draft, partner) => account.give_placeholder_name(edit draft.state, draft.tx, partner.id),
   )
 }
 
@@ -71,7 +70,7 @@ Invitation is backend.Change {
   fn save(self, staff: Staff, edit db: State, edit tx: Tx) {
     member = password_reset.invite(edit tx, @email, members.as_staff(staff), database)
     members.set_role(edit tx, member.id, @role.rank(), members.as_staff(staff), database)
-    names.give(edit db, tx, member.id, @name)
+    account.give_name(edit db, tx, member.id, @name)
     db.invitations.put(member.id, tx.user_id)
     revise(edit db, member.id)
   }

@@ -13,7 +13,7 @@ import ./account
 import ./book { Summary }
 import ./calendar
 import ./history
-import ./names
+import ./name_checks
 import ./roles { Role }
 import ./state { Debrief, Project, State }
 import ./truth
@@ -54,47 +54,6 @@ fn word_authors(db: State, word: LatestWord) -> Map<MilestoneKind, Text> {
   }
 
   authors
-}
-
-spec fn has_details(project: Project, details: Details) -> Bool {
-  details.architect_id == project.architect_id
-    and (details.name, details.place) == (project.name, project.place)
-    and (details.building, details.schedule) == (project.building, project.schedule)
-}
-
-// The architect is in the book, and has no project of this name apart from `own_id`.
-spec fn fits_in(db: State, own_id: Text?, details: Details) -> Bool {
-  architect_id = details.architect_id else return false
-  db.architects.row(architect_id) is not none and is_free(db, own_id, architect_id, details.name)
-}
-
-spec fn is_free(db: State, own_id: Text?, architect_id: Str, name: Str) -> Bool {
-  every (id, other) in db.projects.entries() {
-    own_id == id or other.architect_id != architect_id or names.key(other.name) != names.key(name)
-  }
-}
-
-// The project keeps its name, and stays with its architect, who is in the book.
-spec fn stays_put(db: State, project: Project, details: Details) -> Bool {
-  details.name == project.name
-    and details.architect_id == project.architect_id
-    and db.architects.row(project.architect_id) is not none
-}
-
-spec fn makes_sense(schedule: Schedule, today: Date) -> Bool {
-  Schedule { funding, layout } = schedule
-  (funding.actual is not some(funded) or funded <= today)
-    and (layout.actual is not some(fixed) or fixed <= today)
-    and (funding.announced is not some(first)
-      or layout.announced is not some(second)
-      or first < second)
-}
-
-spec fn with_actual(schedule: Schedule, kind: MilestoneKind, day: Day) -> Schedule {
-  match kind {
-    :funding => Schedule { ..schedule, funding: Milestone { ..schedule.funding, actual: day } }
-    :layout => Schedule { ..schedule, layout: Milestone { ..schedule.layout, actual: day } }
-  }
 }
 
 export query list(_user: User, db: State, zone: ServerZone, now: Now) -> List<Summary> {
@@ -145,20 +104,16 @@ export mutation add(
       and db.projects.row(result) is some(saved)
       and saved.lead == Lead {}
       and saved.word == LatestWord {}
-      and has_details(saved, details)
+      and truth.has_details(saved, details)
       and db.projects.differs_only_at((old db).projects, result)
   }
 
-  claim succeeds
-    == (names.is_visible(details.name)
-      and fits_in(old db, none, details)
-      and makes_sense(details.schedule, truth.today(zone, (old tx).now)))
+  claim succeeds == truth.may_save(old db, none, details, truth.today(zone, (old tx).now))
 
   id = tx.new_id()
   architect_id = checked_architect(db, details)
   Details { name, place, building, schedule, .. } = details
-  names.check_is_visible(name, field: "name")
-  check_has_no_twin(db, id, architect_id, name)
+  name_checks.check_project(db, id, architect_id, name)
   check_dates(schedule, calendar.today(zone, tx.now))
   db.projects.insert(id, Project { architect_id, name, place, building, schedule })
   history.record(edit db, edit tx, id, :recorded)
@@ -176,7 +131,7 @@ export mutation update(
     (old db).projects.row(id) is some(was)
       and change.over(details_of(was)) == result
       and db.projects.row(id) is some(saved)
-      and has_details(saved, result)
+      and truth.has_details(saved, result)
       and (saved.lead, saved.outreach, saved.word) == (was.lead, was.outreach, was.word)
       and db.projects.differs_only_at((old db).projects, id)
   }
@@ -184,21 +139,13 @@ export mutation update(
   claim succeeds
     == ((old db).projects.row(id) is some(was)
       and change.over(details_of(was)) returns typed
-      and (typed.name == was.name or names.is_visible(typed.name))
-      and (stays_put(old db, was, typed) or fits_in(old db, id, typed))
-      and makes_sense(typed.schedule, truth.today(zone, (old tx).now)))
+      and truth.may_save(old db, id, typed, truth.today(zone, (old tx).now)))
 
   saved = access.project(db, access.writer(tx), id, :update)
   details = change.over(details_of(saved))
   architect_id = checked_architect(db, details)
   Details { name, place, building, schedule, .. } = details
-
-  // An older book may have twins or a blank name, which mustn't stop another edit.
-  if name != saved.name { names.check_is_visible(name, field: "name") }
-  if name != saved.name or architect_id != saved.architect_id {
-    check_has_no_twin(db, id, architect_id, name)
-  }
-
+  name_checks.check_project(db, id, architect_id, name)
   check_dates(schedule, calendar.today(zone, tx.now))
   db.projects.put(id, Project { ..saved, architect_id, name, place, building, schedule })
   if Details { ..details_of(saved), schedule } != details {
@@ -227,7 +174,7 @@ export mutation complete(
   claim if succeeds and found is some(was) {
     truth.saves_just(old db, db, id, Project {
       ..was,
-      schedule: with_actual(was.schedule, kind, day),
+      schedule: truth.with_actual(was.schedule, kind, day),
     })
   }
 
@@ -250,7 +197,7 @@ export mutation delete(_: Staff, edit db: State, edit tx: Tx, id: Text, seen: Se
     == ((old db).projects.row(id) is some(was)
       and truth.is_partner(old tx)
       and was.lead.closing is none
-      and has_details(was, seen.value.details)
+      and truth.has_details(was, seen.value.details)
       and was.lead == seen.value.lead
       and (old db).history.count_in(:under(id)) == seen.value.history_size)
   claim if succeeds { truth.saves_just(old db, db, id, none) }
@@ -280,20 +227,10 @@ fn checked_architect(db: State, details: Details) -> Text {
   chosen
 }
 
-// A second copy would count twice toward the architect's delay, and could be given to a second
-// consultant.
-fn check_has_no_twin(db: State, id: Str, architect_id: Str, name: Str) {
-  claim succeeds == is_free(db, id, architect_id, name)
-
-  namesakes = db.projects.all_with_key(it => it.key, (architect_id, names.key(name))).to_list()
-  (_, twin) = namesakes.first_where(((other_id, _)) => other_id != id) else return
-  fail calls.invalid("This architect's {twin.name} is already in the book.", field: "name")
-}
-
 // Only the announced dates have to be in order, since a layout can really be fixed before the money
 // is found.
 fn check_dates(schedule: Schedule, today: Date) {
-  claim succeeds == makes_sense(schedule, today)
+  claim succeeds == truth.makes_sense(schedule, today)
 
   for kind in MilestoneKind.all {
     actual = schedule.milestone(kind).actual else continue

@@ -138,7 +138,8 @@ fn closed_lead(project: Summary) -> ClosedLead? {
 
 fn tally_of(leads: [ClosedLead]) -> Tally { Tally.of(leads.map(lead => lead.outcome)) }
 
-// Groups go by id, since two people can share a name. Those with the most wins come first.
+// Groups go by id, since an older book may have twins, and a withdrawn invitation's results keep
+// a name that someone else may then be given. Those with the most wins come first.
 fn grouped(leads: [ClosedLead], id_and_label: fn(ClosedLead) -> (Text, Text)) -> List<Group> {
   var outcomes = Map<(Text, Text), List<Outcome>>()
   for lead in leads {

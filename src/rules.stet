@@ -12,7 +12,7 @@ pub fn sets_only_own_name(before: State, after: State, user_id: Str) -> Bool {
   after.names.all_changes(before.names, (id, _, _) => id == user_id)
 }
 
-pub fn gives_only_free_names(before: State, after: State, tx: Tx) -> Bool {
+pub fn makes_no_twin_person(before: State, after: State, tx: Tx) -> Bool {
   after.names.all_changes(before.names, (id, _, new_name) => {
     name = new_name else return true
     namesakes = after.names.all_with_key(it => it.key, names.key(name)).keys()

@@ -136,11 +136,11 @@ pub State is saved_state.Stored {
       is_partner or rules.sets_only_own_name(before, after, tx.user_id),
     )
 
-    kept_names = tx.keeps_rule(
+    kept_people = tx.keeps_rule(
       "no change gives two people the same name",
-      rules.gives_only_free_names(before, after, tx),
+      rules.makes_no_twin_person(before, after, tx),
     )
-    proved require kept_names
+    proved require kept_people
 
     kept_architects = tx.keeps_rule(
       "no change makes a second architect of the same name",

@@ -4,11 +4,14 @@ import time { Date }
 import unicode
 import server/backend { ServerZone, Tx, User }
 import ../share/lead { Call, Closing, Lead }
-import ../share/timing { Day, LatestWord, MilestoneKind, Progress, TrackRecord, Word }
+import ../share/timing {
+  Day, LatestWord, Milestone, MilestoneKind, Progress, Schedule, TrackRecord, Word,
+}
 import ./access
 import ./book { Summary }
 import ./latest_word { Report }
 import ./names
+import ./projects { Details }
 import ./roles { Role }
 import ./search { Hit, Writing }
 import ./state { Entry, Event, Project, State }
@@ -21,13 +24,6 @@ pub spec fn is_partner(tx: Tx) -> Bool { tx.role >= Role.partner.rank() }
 
 pub spec fn is_in_firm(tx: Tx, id: Str) -> Bool {
   tx.members.get(id) is some(member) and not member.disabled
-}
-
-// No account has this name, apart from `own_id`.
-pub spec fn is_free_name(db: State, tx: Tx, own_id: Str, name: Str) -> Bool {
-  every (id, other) in db.names.entries() {
-    id == own_id or tx.members.get(id) is none or names.key(other) != names.key(name)
-  }
 }
 
 // The lead is open, and whoever makes this change is its consultant or a partner.
@@ -94,6 +90,77 @@ pub spec fn records(before: State, after: State, id: Str, event: Event) -> Bool 
   any entry_id: Text {
     before.history.row((id, entry_id)) is none and after.history.row((id, entry_id))?.event == event
   }
+}
+
+// ## Names
+
+// `own_id` is whoever is being named. For an architect or a project that's being added, it's none.
+pub spec fn no_other_person_named(db: State, tx: Tx, own_id: Str, name: Str) -> Bool {
+  every (id, other) in db.names.entries() {
+    id == own_id or tx.members.get(id) is none or names.key(other) != names.key(name)
+  }
+}
+
+spec fn no_other_architect_named(db: State, own_id: Text?, name: Str) -> Bool {
+  every (id, other) in db.architects.entries() {
+    own_id == id or names.key(other.practice.name) != names.key(name)
+  }
+}
+
+spec fn no_other_project_named(db: State, own_id: Text?, architect_id: Str, name: Str) -> Bool {
+  every (id, other) in db.projects.entries() {
+    own_id == id or other.architect_id != architect_id or names.key(other.name) != names.key(name)
+  }
+}
+
+pub spec fn may_name_person(db: State, tx: Tx, own_id: Str, name: Str) -> Bool {
+  db.names.row(own_id) == name
+    or (names.is_visible(name) and no_other_person_named(db, tx, own_id, name))
+}
+
+pub spec fn may_name_architect(db: State, own_id: Text?, name: Str) -> Bool {
+  (own_id is some(id) and db.architects.row(id)?.practice.name == name)
+    or (names.is_visible(name) and no_other_architect_named(db, own_id, name))
+}
+
+pub spec fn may_name_project(db: State, own_id: Text?, architect_id: Str, name: Str) -> Bool {
+  was = if own_id is some(id) { db.projects.row(id) } else { none }
+  (was?.name == name and was?.architect_id == architect_id)
+    or ((was?.name == name or names.is_visible(name))
+      and no_other_project_named(db, own_id, architect_id, name))
+}
+
+// ## Projects
+
+pub spec fn has_details(project: Project, details: Details) -> Bool {
+  details.architect_id == project.architect_id
+    and (details.name, details.place) == (project.name, project.place)
+    and (details.building, details.schedule) == (project.building, project.schedule)
+}
+
+pub spec fn makes_sense(schedule: Schedule, day: Date) -> Bool {
+  Schedule { funding, layout } = schedule
+  (funding.actual is not some(funded) or funded <= day)
+    and (layout.actual is not some(fixed) or fixed <= day)
+    and (funding.announced is not some(first)
+      or layout.announced is not some(second)
+      or first < second)
+}
+
+pub spec fn with_actual(schedule: Schedule, kind: MilestoneKind, day: Day) -> Schedule {
+  match kind {
+    :funding => Schedule { ..schedule, funding: Milestone { ..schedule.funding, actual: day } }
+    :layout => Schedule { ..schedule, layout: Milestone { ..schedule.layout, actual: day } }
+  }
+}
+
+// The architect is in the book, and the project may have its name and its dates. `own_id` is none
+// for a new project.
+pub spec fn may_save(db: State, own_id: Text?, details: Details, day: Date) -> Bool {
+  architect_id = details.architect_id else return false
+  db.architects.row(architect_id) is not none
+    and may_name_project(db, own_id, architect_id, details.name)
+    and makes_sense(details.schedule, day)
 }
 
 // ## Word
