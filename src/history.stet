@@ -148,6 +148,8 @@ export mutation correct_call(
       and truth.sets_outreach_and_word(old db, db, id, was.word)
   }
 
+  claim if succeeds and day == seen.value { identical(db, old db) }
+
   _ = access.project(db, access.writer(tx), id, :correct_call)
   calls_so_far = call_log.list(db, id)
   call = calls_so_far.first_where(it => it.id == call_id)
