@@ -8,44 +8,38 @@ import ./parts { Field, FormDialog }
 pub view NewArchitectDialog(on.added: Text, on.close) {
   var draft = Draft<Practice>.blank()
 
-  <FormDialog aria-label="A new architect" on.close={on.close()}>
-    <form
-      edits={edit @draft}
-      key={0}
-      on.submit={
-        id = await Server.architects.add(form)
-        await on.added(id)
-      }
-    >
-      <h2>"Add an architect"</h2>
-      <PracticeFields practice={edit @draft}/>
-      <footer>
-        <button type="button" on.click={on.close()}>"Cancel"</button>
-        <button class="primary">"Add to the book"</button>
-      </footer>
-    </form>
+  <FormDialog
+    title="Add an architect"
+    label="A new architect"
+    submit="Add to the book"
+    edits={edit @draft}
+    key={0}
+    on.submit={
+      id = await Server.architects.add(form)
+      await on.added(id)
+    }
+    on.close={on.close()}
+  >
+    <PracticeFields practice={edit @draft}/>
   </FormDialog>
 }
 
 pub view EditArchitectDialog(id: Str, practice: Practice, on.close) {
   var draft = Draft.of(practice)
 
-  <FormDialog aria-label="Edit architect" on.close={on.close()}>
-    <form
-      edits={edit @draft}
-      key={id}
-      on.submit={
-        await Server.architects.update(id, form)
-        on.close()
-      }
-    >
-      <h2>"Edit {practice.name}"</h2>
-      <PracticeFields practice={edit @draft}/>
-      <footer>
-        <button type="button" on.click={on.close()}>"Cancel"</button>
-        <button class="primary">"Save"</button>
-      </footer>
-    </form>
+  <FormDialog
+    title="Edit {practice.name}"
+    label="Edit architect"
+    submit="Save"
+    edits={edit @draft}
+    key={id}
+    on.submit={
+      await Server.architects.update(id, form)
+      on.close()
+    }
+    on.close={on.close()}
+  >
+    <PracticeFields practice={edit @draft}/>
   </FormDialog>
 }
 

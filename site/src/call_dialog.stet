@@ -34,26 +34,26 @@ pub view CallDialog(project: Summary, today: Date, seen: [Seen<Progress?>], on.c
     await on.close()
   }
 
-  <FormDialog aria-label="A call" on.close={on.close()}>
-    // allow(unchecked-edit): It only adds a call, and suggests its dates.
-    <form key={project.id} on.submit={save(form)}>
-      <h2>"A call to {project.architect}"</h2>
-      <label>"What did they say?" <textarea name="text" autofocus></textarea></label>
-      <div class="pair">
-        <Field label="Called on" name="day" type="date" value={today} required/>
-        <CallBackField outreach={project.outreach} today={today}/>
-      </div>
-      for i, kind in MilestoneKind.all key i {
-        <WordFields project={project} kind={kind} is_given={edit @has_word[i]}/>
-      }
-      if @has_word.has(true) {
-        <small class="muted">"Word is dated today, whatever the day of the call."</small>
-      }
-      <footer>
-        <button type="button" on.click={on.close()}>"Cancel"</button>
-        <button class="primary">"Save call"</button>
-      </footer>
-    </form>
+  // allow(unchecked-edit): It only adds a call, and suggests its dates.
+  <FormDialog
+    title="A call to {project.architect}"
+    label="A call"
+    submit="Save call"
+    key={project.id}
+    on.submit={save(form)}
+    on.close={on.close()}
+  >
+    <label>"What did they say?" <textarea name="text" autofocus></textarea></label>
+    <div class="pair">
+      <Field label="Called on" name="day" type="date" value={today} required/>
+      <CallBackField outreach={project.outreach} today={today}/>
+    </div>
+    for i, kind in MilestoneKind.all key i {
+      <WordFields project={project} kind={kind} is_given={edit @has_word[i]}/>
+    }
+    if @has_word.has(true) {
+      <small class="muted">"Word is dated today, whatever the day of the call."</small>
+    }
   </FormDialog>
 }
 
@@ -93,24 +93,20 @@ pub view CorrectCall(project_id: Str, call_id: Str, day: Day) {
     "Correct the day"
   </button>
   if @is_asking {
-    <FormDialog aria-label="When was the call?" on.close={@is_asking = false}>
-      <form
-        key={call_id}
-        on.submit={
-          await Server.history.correct_call(project_id, call_id, @decision.seen, form)
-          @is_asking = false
-        }
-      >
-        <h2>"When was the call?"</h2>
-        <p class="muted">
-          "The book has it on {locale.date(day)}. The history will show the change."
-        </p>
-        <Field label="Called on" name="day" type="date" value={day} required/>
-        <footer>
-          <button type="button" on.click={@is_asking = false}>"Cancel"</button>
-          <button class="primary">"Save day"</button>
-        </footer>
-      </form>
+    <FormDialog
+      title="When was the call?"
+      submit="Save day"
+      key={call_id}
+      on.submit={
+        await Server.history.correct_call(project_id, call_id, @decision.seen, form)
+        @is_asking = false
+      }
+      on.close={@is_asking = false}
+    >
+      <p class="muted">
+        "The book has it on {locale.date(day)}. The history will show the change."
+      </p>
+      <Field label="Called on" name="day" type="date" value={day} required/>
     </FormDialog>
   }
 }

@@ -101,32 +101,28 @@ table meaning(outcome: Outcome) -> Str {
 view CloseDialog(project: Summary, on.close) {
   live decision = calls.deciding_on(project.lead)
 
-  <FormDialog aria-label="How did it end?" on.close={on.close()}>
-    <form
-      on.submit={
-        await Server.leads.close(project.id, @decision.seen, form)
-        on.close()
+  <FormDialog
+    title="How did it end?"
+    submit="Save outcome"
+    on.submit={
+      await Server.leads.close(project.id, @decision.seen, form)
+      on.close()
+    }
+    on.close={on.close()}
+  >
+    <fieldset name="outcome" class="stack">
+      <legend>"Outcome"</legend>
+      for outcome in Outcome.all {
+        <label>
+          <input type="radio" name="outcome" value={outcome.name} required/>{meaning(outcome)}
+        </label>
       }
-    >
-      <h2>"How did it end?"</h2>
-      <fieldset name="outcome" class="stack">
-        <legend>"Outcome"</legend>
-        for outcome in Outcome.all {
-          <label>
-            <input type="radio" name="outcome" value={outcome.name} required/>{meaning(outcome)}
-          </label>
-        }
-      </fieldset>
-      <div class="field">
-        <label>"Debrief" <textarea name="debrief" data-never-store=""></textarea></label>
-        <small class="muted">
-          "Optional. Only this lead's consultant and the partners can read it."
-        </small>
-      </div>
-      <footer>
-        <button type="button" on.click={on.close()}>"Cancel"</button>
-        <button class="primary">"Save outcome"</button>
-      </footer>
-    </form>
+    </fieldset>
+    <div class="field">
+      <label>"Debrief" <textarea name="debrief" data-never-store=""></textarea></label>
+      <small class="muted">
+        "Optional. Only this lead's consultant and the partners can read it."
+      </small>
+    </div>
   </FormDialog>
 }

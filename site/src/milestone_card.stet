@@ -62,16 +62,14 @@ pub view MilestoneCard(project: Summary, kind: MilestoneKind, word_author: Text?
     </WordControls>
   </div>
   if @is_asking {
-    <FormDialog aria-label={question(kind)} on.close={@is_asking = false}>
-      <form on.submit={record(form)}>
-        <h2>{question(kind)}</h2>
-        <p class="muted">"This replaces the estimate, and joins {project.architect}'s history."</p>
-        <Field label="Date" name="day" type="date" value={today} required/>
-        <footer>
-          <button type="button" on.click={@is_asking = false}>"Cancel"</button>
-          <button class="primary">"Record date"</button>
-        </footer>
-      </form>
+    <FormDialog
+      title={question(kind)}
+      submit="Record date"
+      on.submit={record(form)}
+      on.close={@is_asking = false}
+    >
+      <p class="muted">"This replaces the estimate, and joins {project.architect}'s history."</p>
+      <Field label="Date" name="day" type="date" value={today} required/>
     </FormDialog>
   }
 }

@@ -16,10 +16,30 @@ pub view Field(label: Str, hint: Str = "", ...input) {
   </div>
 }
 
-// A dialog that has fields. Escape closes it, but a click beside it doesn't, since that's easily a
-// slip. The role stops a screen reader from announcing it as an alert.
-pub view FormDialog(on.close, children: view(), ...dialog) {
-  <dialog.AlertDialog role="dialog" on.close={on.close()} ...>children()</dialog.AlertDialog>
+// A dialog with a form in it. The children are its fields, `submit` is its button's text, and any
+// other attribute, such as `on.submit`, goes to the form. A screen reader calls it by its `label`,
+// or else its `title`.
+//
+// Escape and Cancel close it, but a click beside it doesn't, since that's easily a slip. The role
+// stops a screen reader from announcing it as an alert.
+pub view FormDialog(
+  title: Str,
+  label: Str? = none,
+  submit: Str,
+  on.close,
+  children: view(),
+  ...form,
+) {
+  <dialog.AlertDialog role="dialog" aria-label={label else title} on.close={on.close()}>
+    <form ...>
+      <h2>{title}</h2>
+      children()
+      <footer>
+        <button type="button" on.click={on.close()}>"Cancel"</button>
+        <button class="primary">{submit}</button>
+      </footer>
+    </form>
+  </dialog.AlertDialog>
 }
 
 // A screen's title, with its buttons as the children.

@@ -131,28 +131,25 @@ view PersonMenu(person: Person, everyone: [Person]) {
 }
 
 view InviteDialog(on.close) {
-  <FormDialog aria-label="Invitation" on.close={on.close()}>
-    <form
-      on.submit={
-        await Server.people.invite(form)
-        toasts.show("The invitation is on its way.", kind: :success)
-        on.close()
-      }
-    >
-      <h2>"Invite a colleague"</h2>
-      <Field label="Their name" name="name" required autocomplete="off"/>
-      <Field label="Their email" name="email" type="email" required autocomplete="off"/>
-      <label>
-        "Their role"
-        <select name="role">
-          for role in Role.all { <option value={role}>{role_label(role)}</option> }
-        </select>
-      </label>
-      <p class="muted">"A partner can demote or disable any other partner, including you."</p>
-      <footer>
-        <button type="button" on.click={on.close()}>"Cancel"</button>
-        <button class="primary">"Invite"</button>
-      </footer>
-    </form>
+  <FormDialog
+    title="Invite a colleague"
+    label="Invitation"
+    submit="Invite"
+    on.submit={
+      await Server.people.invite(form)
+      toasts.show("The invitation is on its way.", kind: :success)
+      on.close()
+    }
+    on.close={on.close()}
+  >
+    <Field label="Their name" name="name" required autocomplete="off"/>
+    <Field label="Their email" name="email" type="email" required autocomplete="off"/>
+    <label>
+      "Their role"
+      <select name="role">
+        for role in Role.all { <option value={role}>{role_label(role)}</option> }
+      </select>
+    </label>
+    <p class="muted">"A partner can demote or disable any other partner, including you."</p>
   </FormDialog>
 }

@@ -60,18 +60,16 @@ pub view WordControls(project: Summary, kind: MilestoneKind, author: Text?, chil
     }
   </div>
   if @is_asking {
-    <FormDialog aria-label="Word on the {kind.name}" on.close={@is_asking = false}>
-      <form on.submit={record(form)}>
-        <h2>"Word on the {kind.name}"</h2>
-        <p class="muted">
-          "This records that {project.architect} says \"not yet\", as of today. The announced date stays as it is."
-        </p>
-        <RevisedField project={project} kind={kind}/>
-        <footer>
-          <button type="button" on.click={@is_asking = false}>"Cancel"</button>
-          <button class="primary">"Save word"</button>
-        </footer>
-      </form>
+    <FormDialog
+      title="Word on the {kind.name}"
+      submit="Save word"
+      on.submit={record(form)}
+      on.close={@is_asking = false}
+    >
+      <p class="muted">
+        "This records that {project.architect} says \"not yet\", as of today. The announced date stays as it is."
+      </p>
+      <RevisedField project={project} kind={kind}/>
     </FormDialog>
   }
 }
