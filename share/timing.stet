@@ -97,9 +97,16 @@ pub fn track_record(schedules: [Schedule]) -> TrackRecord {
     schedule.funding.delay() is none and schedule.layout.delay() is none
   }
 
+  TrackRecord.of(delays_in(schedules))
+}
+
+pub fn delays_in(schedules: [Schedule]) -> List<Int> {
   funding_delays = schedules.filter_map(schedule => schedule.funding.delay())
   layout_delays = schedules.filter_map(schedule => schedule.layout.delay())
-  delays = funding_delays + layout_delays
+  funding_delays + layout_delays
+}
+
+pub fn TrackRecord.of(delays: [Int]) -> TrackRecord {
   TrackRecord { completed: delays.size, typical_delay: median(delays) }
 }
 

@@ -8,6 +8,7 @@ import ./parts { Field, FormDialog }
 pub view NewArchitectDialog(on.added: Text, on.close) {
   var draft = Draft<Practice>.blank()
 
+  // A form that edits needs a key, to say which record it's for. This one is always for a new one.
   <FormDialog
     title="Add an architect"
     label="A new architect"

@@ -6,25 +6,42 @@ import router
 import text_search
 import widgets/combobox { Option }
 import ../../share/building { Building }
-import ../../share/timing { Expected, LatestWord, Milestone, TrackRecord, is_out_of_date }
+import ../../share/timing { Expected, Milestone }
 import ../../src/architects { ListedArchitect }
-import ../../src/book { Summary }
 import ../../src/projects { Details }
 import ./architect_dialog { NewArchitectDialog }
 import ./layout { Shell }
 import ./parts { Field, Heading }
+import ./project_preview { preview_of }
 import ./wording
+
+const new_form_id = "new-project"
+const architect_field_name = "architect"
 
 view NewProjectScreen(architect: Text? = none) at "/projects/new" in Shell {
   live all = await Server.architects.list()
   live others = await Server.projects.list()
   var draft = Draft<Details>.blank().preset((edit new) => new.architect_id.set(architect))
+  live preview = preview_of(@draft, @all, @others)
   var is_adding_architect = false
-  var added_id = ""
+  var architect_field_key = 0
+
+  // A search in the architect's field could hide the new one, so a new key replaces that field. It
+  // mustn't replace any other, which would lose a date that's half typed.
+  fn choose_added(architect_id: Text) {
+    @is_adding_architect = false
+
+    // Text that's left in a field as it's replaced may be reported as lost.
+    await form_state.enter(new_form_id, architect_field_name, "")
+    @draft.architect_id.set(architect_id)
+    @architect_field_key += 1
+  }
 
   <Heading title="Record a project" about="Finished ones help too: they show how dates slip."/>
+
+  // A form that edits needs a key, to say which record it's for. This one is always for a new one.
   <form
-    id="new-project"
+    id={new_form_id}
     class="project-form"
     edits={edit @draft}
     key={0}
@@ -33,7 +50,13 @@ view NewProjectScreen(architect: Text? = none) at "/projects/new" in Shell {
       router.replace("/projects/{id}")
     }
   >
-    <ProjectFields details={edit @draft} architects={@all} others={@others} added_id={@added_id}>
+    <ProjectFields details={edit @draft} preview={@preview}>
+      <ArchitectField
+        key={@architect_field_key}
+        id={edit @draft.architect_id}
+        architects={@all}
+        chosen={@preview.architect}
+      />
       <button type="button" on.click={@is_adding_architect = true}>"New architect"</button>
     </ProjectFields>
     <footer>
@@ -43,14 +66,7 @@ view NewProjectScreen(architect: Text? = none) at "/projects/new" in Shell {
   </form>
   if @is_adding_architect {
     <NewArchitectDialog
-      on.added={
-        @is_adding_architect = false
-
-        // The field is about to be replaced, and text that's left in it may be reported as lost.
-        await form_state.enter("new-project", "architect", "")
-        @draft.architect_id.set(value)
-        @added_id = value
-      }
+      on.added={await choose_added(value)}
       on.close={@is_adding_architect = false}
     />
   }
@@ -62,6 +78,7 @@ view EditProjectScreen(id: Text) at "/projects/{id}/edit" in Shell {
   live listed = await Server.projects.list()
   live others = @listed.filter(it => it.id != id)
   var draft = Draft.of(@project.details)
+  live preview = preview_of(@draft, @all, @others, @project.summary.word)
 
   <Heading title="Edit project" about={@project.details.name}/>
   <form
@@ -73,12 +90,9 @@ view EditProjectScreen(id: Text) at "/projects/{id}/edit" in Shell {
       router.return_to("/projects/{id}")
     }
   >
-    <ProjectFields
-      details={edit @draft}
-      architects={@all}
-      others={@others}
-      word={@project.summary.word}
-    />
+    <ProjectFields details={edit @draft} preview={@preview}>
+      <ArchitectField id={edit @draft.architect_id} architects={@all} chosen={@preview.architect}/>
+    </ProjectFields>
     <footer>
       <button type="button" on.click={router.return_to("/projects/{id}")}>"Cancel"</button>
       <button class="primary">"Save project"</button>
@@ -90,50 +104,13 @@ fn option_for(architect: ListedArchitect) -> Option {
   Option { value: architect.id, label: architect.name }
 }
 
-// The record that the architect will have once the form is saved, since its own delays count too.
-// A typed milestone is none until its dates make sense.
-fn record_once_saved(architect_id: Text?, typed: [Milestone?], others: [Summary]) -> TrackRecord {
-  var delays = typed.filter_map(milestone => (try milestone).delay())
-  for project in others {
-    if architect_id != project.architect_id { continue }
-    if project.schedule.funding.delay() is some(delay) { delays.push(delay) }
-    if project.schedule.layout.delay() is some(delay) { delays.push(delay) }
-  }
-
-  TrackRecord { completed: delays.size, typical_delay: timing.median(delays) }
-}
-
-// `others` has every project apart from this one, and `added_id` is that of the last architect who
-// was added from this form. The children go beside the choice of architect.
-view ProjectFields(
-  edit details: Draft<Details>,
-  architects: [ListedArchitect],
-  others: [Summary],
-  word: LatestWord = LatestWord {},
-  added_id: Str = "",
-  children: view(),
-) {
-  live chosen = architects.first_where(it => @details.architect_id.value() == some(it.id))
-  live typed = [@details.schedule.funding.value(), @details.schedule.layout.value()]
-  live record = record_once_saved(@chosen?.id, @typed, others)
-  live opens = @details.schedule.funding.value()?.expected(word.funding, @record.typical_delay)
-  live closes = @details.schedule.layout.value()?.expected(word.layout, @record.typical_delay)
-
+// The children are the choice of architect, and whatever goes beside it.
+view ProjectFields(edit details: Draft<Details>, preview: preview_of, children: view()) {
   <Field label="Project" value={edit @details.name} required autofocus autocomplete="off"/>
   <div class="field">
-    <div class="choice">
-      // The key clears a search that would otherwise hide the new architect. Keep it off the other
-      // fields, which would be replaced too, and lose a date that's half typed.
-      <ArchitectField
-        key={added_id}
-        id={edit @details.architect_id}
-        architects={architects}
-        chosen={@chosen}
-      />
-      children()
-    </div>
-    if @chosen is not none {
-      <small class="muted">{wording.habit(@record)}</small>
+    <div class="choice">children()</div>
+    if preview.architect is not none {
+      <small class="muted">{wording.habit(preview.record)}</small>
     }
   </div>
   <div class="pair">
@@ -153,14 +130,14 @@ view ProjectFields(
       name="Funding"
       past="Funded on"
       dates={edit @details.schedule.funding}
-      expected={@opens}
+      expected={preview.opens}
     />
     <MilestoneFields
       name="Layout"
       past="Layout fixed on"
       dates={edit @details.schedule.layout}
-      expected={@closes}
-      needs_date={(@opens, @closes) is (some(from), some(to)) and is_out_of_date(from, to)}
+      expected={preview.closes}
+      needs_date={preview.needs_date}
     />
   </div>
 }
@@ -176,7 +153,7 @@ view ArchitectField(
   <label>
     "Architect"
     <combobox.SelectField
-      name="architect"
+      name={architect_field_name}
       value={edit @id}
       options={@matches}
       saved={chosen.map(option_for)}
