@@ -145,7 +145,7 @@ test "projects that need a new date have their own group, with the latest fundin
     expect tab.texts(css(".stage-needs_date .countdown")) == ["Funded today", "Funded 9 days ago"]
 
     // The axis has 365 days from December 1, and February 20 is day 81.
-    expect placement(tab, ".stage-needs_date li:last-child .funded.for-certain") == [22.2]
+    expect placement(tab, ".stage-needs_date li:last-child .funding-only.for-certain") == [22.2]
   })
 }
 
@@ -159,7 +159,7 @@ test "no screen says that a project which was funded late has closed" with test_
     expect tab.name_of(css(".track")) == "Funding on Feb 20, 2027, layout needs a new date"
 
     // The axis has 396 days from March 1, 2026, and the funding came on day 356.
-    expect placement(tab, ".track .funded.for-certain") == [89.9]
+    expect placement(tab, ".track .funding-only.for-certain") == [89.9]
     expect tab.count(css(".track .expected")) == 0
 
     tab.click("Edit")

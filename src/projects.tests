@@ -266,7 +266,8 @@ test "the chart draws the likely window, the announced one and today" with test_
     expect placement(tab, ".track .expected") == [25.0, 10.0]
     expect placement(tab, ".track .announced") == [10.0, 25.0]
     expect placement(tab, ".track .today") == [49.2]
-    expect tab.count(css(".expected.opened")) == 1 and tab.count(css(".expected.closed")) == 0
+    expect tab.count(css(".expected.marks-funding")) == 1
+      and tab.count(css(".expected.marks-layout")) == 0
     expect tab.name_of(css(".track")) == "Funding on Jan 31, 2027, layout around Apr 19, 2027"
   })
 }

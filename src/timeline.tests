@@ -14,14 +14,24 @@ with scenarios, test_tabs
 
 // Where the funding's and the layout's actual dates are marked, in percent from the left.
 fn marks(tab: BrowserTab) -> (F64?, F64?) {
-  (
-    first_of(tab, ".track .opened, .track .funded.for-certain:not(.off-axis)").map(it => it[0]),
-    first_of(tab, ".track .closed").map(it => (100.0 - it[1]).round_to(1)),
-  )
+  if tab.count(css(".track .no-window")) > 0 {
+    return (right_end(tab, ".track .marks-funding"), left_end(tab, ".track .marks-layout"))
+  }
+
+  funding = ".track .marks-funding, .track .funding-only.for-certain:not(.off-axis)"
+  (left_end(tab, funding), right_end(tab, ".track .marks-layout"))
 }
 
-fn first_of(tab: BrowserTab, selector: Str) -> List<F64>? {
-  if tab.count(css(selector)) == 0 { none } else { placement(tab, selector) }
+fn left_end(tab: BrowserTab, selector: Str) -> F64? {
+  if tab.count(css(selector)) == 0 { none } else { placement(tab, selector)[0] }
+}
+
+fn right_end(tab: BrowserTab, selector: Str) -> F64? {
+  if tab.count(css(selector)) == 0 {
+    none
+  } else {
+    (100.0 - placement(tab, selector)[1]).round_to(1)
+  }
 }
 
 test "a funding on the chart's first day is marked, and one before that day isn't" {
@@ -31,7 +41,7 @@ test "a funding on the chart's first day is marked, and one before that day isn'
     funding = milestone(each(funded, ""), funded)
     court = add_project(pat, add_architect(pat, "Vega"), "Court", funding)
     tab = pat.open_tab("/projects/{court}")
-    expect marks(tab) == (some(0.0), none) and tab.count(css(".track .expected.opened")) == 1
+    expect marks(tab) == (some(0.0), none) and tab.count(css(".track .expected.marks-funding")) == 1
     tab.click("Call list")
     expect marks(tab) == (in_list, none)
   })
@@ -58,11 +68,12 @@ test "a funding's diamond is faded at the edge of a calendar that starts after i
     court = add_project(pat, vega, "Court", milestone("", "2026-11-10"), milestone("2026-10-01"))
     tab = pat.open_tab("/")
     expect tab.texts(css(".stage-needs_date .countdown")) == ["Funded 111 days ago"]
-    expect placement(tab, ".track .funded.for-certain.off-axis") == [0.0]
+    expect placement(tab, ".track .funding-only.for-certain.off-axis") == [0.0]
     expect tab.is_visible("Funding only")
 
     tab.visit("/projects/{court}")
-    expect tab.count(css(".track .funded.for-certain")) == 1 and tab.count(css(".off-axis")) == 0
+    expect tab.count(css(".track .funding-only.for-certain")) == 1
+      and tab.count(css(".off-axis")) == 0
     expect tab.is_visible("Funding only")
     tab.visit("/projects/{hall}")
     expect tab.is_visible("Likely window") and not tab.is_visible("Funding only")

@@ -4,7 +4,7 @@
 .track { position: relative; min-height: 2.5rem; height: 100% }
 .track i { position: absolute }
 .track .tick, .track .today { inset-block: 0 }
-.track .expected, .track .lone { top: calc(50% - .65rem); height: .9rem; min-width: 3px }
+.track .expected, .track .no-window { top: calc(50% - .65rem); height: .9rem; min-width: 3px }
 .track .announced { top: calc(50% + .55rem) }
 
 .tick { border-left: 1px solid var(--border) }
@@ -19,15 +19,18 @@
 }
 
 /* A date that has really happened is drawn as a solid wall. */
-.opened { border-left: 5px solid var(--stage-ink) }
-.closed { border-right: 5px solid var(--stage-ink) }
-.lone.closed { margin-left: -5px }
+.track { --wall: 5px }
+.expected.marks-funding, .no-window.marks-layout { border-left: var(--wall) solid var(--stage-ink) }
+.expected.marks-layout, .no-window.marks-funding { border-right: var(--wall) solid var(--stage-ink) }
 
-/* A window with no known end is only marked at its funding, which is solid once it has come. */
-.funded { width: .7rem; height: .7rem; rotate: 45deg; border: 2px solid var(--stage-ink, currentColor); background: var(--card) }
-.funded.for-certain { background: var(--stage-ink) }
-.funded.off-axis { opacity: .35 }
-.track .funded { top: calc(50% - .55rem); margin-left: -.35rem }
+/* A funding's wall starts on its day and a layout's ends on its day, so in reverse order both stand outside the stretch. */
+.no-window { margin-inline: calc(-1 * var(--wall)) }
+
+/* The diamond is solid once the funding has come. */
+.funding-only { width: .7rem; height: .7rem; rotate: 45deg; border: 2px solid var(--stage-ink, currentColor); background: var(--card) }
+.funding-only.for-certain { background: var(--stage-ink) }
+.funding-only.off-axis { opacity: .35 }
+.track .funding-only { top: calc(50% - .55rem); margin-left: -.35rem }
 
 .chart { display: grid }
 .chart .track { height: 3.25rem }

@@ -38,8 +38,6 @@ pub view WindowBar(project: Summary, months: Axis, today: Date) {
   live opens = project.forecast.opens
   live closes = project.forecast.closes
   live needs_date = is_out_of_date(@opens, @closes)
-  live marks_funding = @opens.is_actual and months.has(@opens.day)
-  live marks_layout = @closes.is_actual and months.has(@closes.day)
   live layout = if @needs_date { "needs a new date" } else { dated(@closes) }
   live label = "Funding {dated(@opens)}, layout {@layout}"
 
@@ -57,32 +55,35 @@ pub view WindowBar(project: Summary, months: Axis, today: Date) {
       <Stretch class="announced" months={months} from={from} to={to}/>
     }
     if @needs_date {
-      <i
-        class="funded"
-        class.for-certain={@opens.is_actual}
-        class.off-axis={not months.has(@opens.day)}
-        style.left="{months.percent(@opens.day).round_to(1)}%"
-      ></i>
-    } else if @opens.day <= @closes.day {
-      <Stretch
-        class="expected"
-        class.opened={@marks_funding}
-        class.closed={@marks_layout}
-        months={months}
-        from={@opens.day}
-        to={@closes.day}
-      />
+      <FundingOnly opens={@opens} months={months}/>
     } else {
-      // The layout was fixed before the funding, so there's no window between them.
-      if @marks_funding {
-        <Stretch class="lone opened" months={months} from={@opens.day} to={@opens.day}/>
-      }
-      if @marks_layout {
-        <Stretch class="lone closed" months={months} from={@closes.day} to={@closes.day}/>
-      }
+      <BetweenMilestones opens={@opens} closes={@closes} months={months}/>
     }
     <i class="today" style.left="{months.percent(today).round_to(1)}%"></i>
   </div>
+}
+
+// The stretch from the earlier milestone to the later, with a wall at each end that's an actual
+// date on the axis. It's only a window if the funding comes first.
+view BetweenMilestones(opens: Expected, closes: Expected, months: Axis) {
+  <Stretch
+    class={if opens.day <= closes.day { "expected" } else { "no-window" }}
+    class.marks-funding={opens.is_actual and months.has(opens.day)}
+    class.marks-layout={closes.is_actual and months.has(closes.day)}
+    months={months}
+    from={min(opens.day, closes.day)}
+    to={max(opens.day, closes.day)}
+  />
+}
+
+// A window with no known end is just a diamond at its funding, whether or not that has come.
+view FundingOnly(opens: Expected, months: Axis) {
+  <i
+    class="funding-only"
+    class.for-certain={opens.is_actual}
+    class.off-axis={not months.has(opens.day)}
+    style.left="{months.percent(opens.day).round_to(1)}%"
+  ></i>
 }
 
 view Stretch(months: Axis, from: Date, to: Date, ...i) {
@@ -102,7 +103,7 @@ pub view Legend(forecasts: [Forecast]) {
     <span><i class="expected"></i>"Likely window"</span>
     <span><i class="actual"></i>"Actual date"</span>
     if forecasts.any(it => is_out_of_date(it.opens, it.closes)) {
-      <span><i class="funded"></i>"Funding only"</span>
+      <span><i class="funding-only"></i>"Funding only"</span>
     }
     <span><i class="announced"></i>"As announced"</span>
     <span><i class="today"></i>"Today"</span>
