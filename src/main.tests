@@ -1,13 +1,44 @@
-import test_tabs { css }
+import test_tabs { css, open_tab }
 import server/scenarios { kill, start, wait }
-import ../support/accounts { consultant }
+import ../support/accounts { consultant, sign_in_by_form }
 import ../support/dates { day }
 import ../support/firms { Firm, firm_with_a_lead }
-import ../support/scenes { play }
+import ../support/scenes { play, set_today }
 import ../support/steps { close_lead, record_actual, seen_lead, summary_of }
 import ./history
 import ./leads
 import ./projects
+
+test "README.md's example gives its estimates, whatever day it is" with scenarios, test_tabs {
+  play(() => {
+    set_today(each("2027-03-01", "2035-03-01", "2040-01-01"))
+    tab = open_tab("/")
+    sign_in_by_form(tab, "pat", "a-password")
+    tab.click("Record a project")
+    tab.click("New architect")
+    tab.type("Practice", "Holt")
+    tab.click("Add to the book")
+    tab.type("Project", "Mill")
+    tab.type("Funding announced for", "2024-01-01")
+    tab.type("Funded on", "2024-01-11")
+    tab.type("Layout announced for", "2024-06-01")
+    tab.type("Layout fixed on", "2024-07-01")
+    tab.click("Save project")
+
+    tab.click("Call list")
+    tab.click("Record a project")
+    tab.type("Architect", "Holt")
+    tab.click(css("[role=option]", text: "Holt"))
+    tab.type("Project", "Hall")
+    tab.type("Funding announced for", "2035-01-01")
+    tab.type("Layout announced for", "2035-06-01")
+    tab.click("Save project")
+    expect tab.is_visible("Usually 20 days late, over 2 milestones")
+    expect tab.texts(css(".milestone .date")) == ["Jan 21, 2035", "Jun 21, 2035"]
+    tab.click("Call list")
+    expect tab.texts(css(".what a")) == ["Hall"]
+  })
+}
 
 test "dates, leads, debriefs and history all last through a restart" with scenarios {
   play(() => {
