@@ -36,6 +36,15 @@ pub fn check_architect(db: State, id: Str, name: Str) {
 pub fn check_project(db: State, id: Str, architect_id: Str, name: Str) {
   claim succeeds == truth.may_name_project(db, id, architect_id, name)
 
+  // That it makes no twin, in the index's terms, which the proof of `State.rules` needs.
+  claim if succeeds {
+    (db.projects.row(id)?.name == name and db.projects.row(id)?.architect_id == architect_id)
+      or every other: Text {
+        other == id
+          or not db.projects.rows_with(it => it.key, (architect_id, names.key(name))).has(other)
+      }
+  }
+
   saved = db.projects.get(id)
   if saved?.name == name and saved?.architect_id == architect_id { return }
   if saved?.name != name { check_is_visible(name, field: "name") }
