@@ -42,7 +42,7 @@ NOTES.md has the detailed rules.
 - **People shows "Invited" even if the mail failed or the link no longer works,** as after a disabling. Inviting them again sends a new link, though someone who is disabled has to be enabled first.
 - **The history shows each author's current name,** which they can change.
 - **Names that merely look alike count as different,** such as one with a Cyrillic А for an A, or one that's typed backward after a mark that reverses text.
-- **A book from an earlier release may have blank names, or *twins*, and they stay until they're changed.** Twins are two people, two architects or two of one architect's projects with the same name. Each twin architect has their own typical delay. To join two, move one's projects to the other, and have a partner delete the one that's left empty.
+- **A book from an earlier release may have blank names, or *twins*, and they stay until they're changed.** Twins are two people, two architects or two of one architect's projects with the same name. Each twin architect has their own typical delay. To join two architects, move one's projects to the other, and have a partner delete the one that's left empty.
 - **A phone link only has the digits before the first letter, comma, slash or #.** So it dials no extension or second number, and "Tel. 0113 496 0102" has no link. An extension or a second number that follows any other mark, such as a hyphen, is run into the first. Only "(0)" itself is dropped after a +, and nothing checks that the number is real.
 
 ## What's proved
@@ -85,7 +85,7 @@ These aren't proved, but the server checks them on every save, and saves nothing
 - Every waiting invitation's recorded sender is still a partner and isn't disabled, and that record stays for as long as the invitation waits.
 - No architect, project or person is given a name with nothing visible in it.
 
-Whenever it works out what day it is, the server also checks that the firm's time zone isn't over a day ahead of UTC. The proof about days rests on that.
+Whenever it works out the firm's today, the server also checks that the firm's time zone isn't over a day ahead of UTC. The proof about days rests on that.
 
 ## What's only tested
 Everything on the screens is only tested, against answers that were worked out by hand. That includes the example above, the order of the stages, the drawings, the sentences on how an estimate was reached, when word was last heard, the phone links, the warning about a partner's invitations, and the estimates that the form previews.
